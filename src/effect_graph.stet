@@ -1,0 +1,91 @@
+// A mix's graph of effects, which is measured as it's built.
+import ./ticks { Cost, Ticks, max_ticks }
+
+// An effect's position in its graph. The first one that's added is 0.
+pub type EffectId = Int
+
+pub data Effect {
+  name: Text,
+  cost: Cost,
+  inputs: List<EffectId>,
+  chain: Ticks,  // The cost of the longest chain that ends with this effect.
+}
+
+pub type GraphError = unknown_input(EffectId) | too_much_work
+
+pub GraphError is Shown {
+  fn text(self) -> Text {
+    match self {
+      :unknown_input(id) => "input {id} isn't an effect of this graph"
+      :too_much_work => "the graph's costs add up to more than {max_ticks} ticks"
+    }
+  }
+}
+
+// An effect's inputs are added before it, so a graph can't have a cycle, and `effects` is always
+// in an order that one core could run.
+pub type Graph {
+  pub readonly effects: List<Effect>,
+  pub readonly work: Ticks,   // The time that one core would need.
+  pub readonly chain: Ticks,  // The time that unlimited cores would need.
+}
+  claim @work == @effects.sum(effect => effect.cost)
+  claim @chain <= @work
+  claim every id, effect in @effects { is_measured(effect, @effects[..id]) }
+  claim every effect in @effects { effect.chain <= @chain }
+  claim if @effects.size == 0 {
+    @chain == 0
+  } else {
+    any effect in @effects { effect.chain == @chain }
+  }
+
+// Whether an effect's inputs are among the earlier ones, and its chain extends the longest of
+// theirs.
+spec fn is_measured(effect: Effect, earlier: [Effect]) -> Bool {
+  wait = effect.chain - effect.cost
+  (every input in effect.inputs { 0 <= input < earlier.size and earlier[input].chain <= wait })
+    and (wait == 0 or any input in effect.inputs { earlier[input].chain == wait })
+}
+
+pub fn Graph.new() -> Graph { Graph { effects: [], work: 0, chain: 0 } }
+
+// Adds an effect that waits for all of `inputs`, and takes at most `cost` ticks on each buffer.
+pub fn Graph.add(edit self, name: Str, cost: Cost, inputs: [EffectId] = []) -> ignorable EffectId
+    fails GraphError {
+  claim succeeds
+    == (old @work + cost <= max_ticks and every input in inputs { 0 <= input < old @effects.size })
+  claim if fails { identical(self, old self) }
+  claim if succeeds {
+    result == old @effects.size
+      and @effects.size == result + 1
+      and @effects[..result] == old @effects
+      and @effects[result].cost == cost
+      and @effects[result].inputs == inputs
+  }
+
+  for input in inputs {
+    if not 0 <= input < @effects.size { fail :unknown_input(input) }
+  }
+
+  work = Ticks.of(@work + cost) else fail :too_much_work
+  chain = if @slowest(inputs) is some(input) { @effects[input].chain + cost } else { cost }
+  @effects.push(Effect { name, cost, inputs, chain })
+  @work = work
+  @chain = max(@chain, chain)
+  @effects.size - 1
+}
+
+// Returns the effects of a longest chain, from first to last.
+pub fn Graph.longest_chain(self) -> List<EffectId> {
+  var path = List<EffectId>()
+  var next: EffectId? = @effects.find_max_by(effect => effect.chain)
+  while next is some(id) {
+    path.push(id)
+    next = @slowest(@effects[id].inputs)
+  }
+
+  path.reverse()
+  path
+}
+
+fn Graph.slowest(self, ids: [EffectId]) -> EffectId? { ids.max_by(id => @effects[id].chain) }

@@ -1,0 +1,47 @@
+import random
+import ./samples
+import ./ticks { max_ticks }
+
+expect cores_for_work(work: 3000, chain: 400, period: 1000) == 5
+expect cores_for_work(work: 2800, chain: 400, period: 1000) == 4
+expect cores_for_work(work: 1000, chain: 400, period: 1000) == 1
+expect cores_for_work(work: 1001, chain: 400, period: 1000) == 2
+expect cores_for_work(work: max_ticks, chain: 1, period: 1) == max_ticks
+
+test "a heavy graph never gets more cores than the textbook gives it" {
+  for period in 2..12 {
+    for chain in 1..period {
+      for work in period + 1..50 {
+        expect cores_for_work(work, chain, period) <= (work - chain).ceil_div(period - chain)
+      }
+    }
+  }
+}
+
+test "a graph with no slack gets only the cores that it can use" {
+  expect cores_needed(samples.side_by_side([1000, 1000, 1000]), 1000) == 3
+}
+
+// The most effects that are ever ready at once, over every set of effects that could have finished.
+fn width(graph: Graph) -> Int {
+  var widest = 0
+  for set in 0..1 << graph.effects.size {
+    is_finished = List.filled_by(graph.effects.size, id => ((set >> id) & 1) == 1)
+    var is_possible = true, ready = 0
+    for id, effect in graph.effects {
+      has_inputs = effect.inputs.all(input => is_finished[input])
+      if is_finished[id] and not has_inputs { is_possible = false }
+      if has_inputs and not is_finished[id] { ready += 1 }
+    }
+
+    if is_possible { widest = max(widest, ready) }
+  }
+
+  widest
+}
+
+test "there's a path for each effect that can be ready at once" (seed: u32) {
+  var rng = random.new(seed)
+  graph = samples.random_graph(edit rng, 8, 1)
+  expect width(graph) <= count_paths(graph)
+}

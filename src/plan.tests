@@ -1,0 +1,75 @@
+import random
+import ./samples { series, side_by_side }
+
+// Returns where the mix was placed, or the reason that it wasn't.
+fn Plan.try_admit(edit self, graph: Graph, period: Period) -> Text {
+  mix = @admit(graph, period) catch refusal { return "{refusal}" }
+  match @placements[mix] {
+    :dedicated(range) => "{range.count} from {range.first}"
+    :shared(core) => "shares {core}"
+  }
+}
+
+test "heavy mixes get their own cores, and light ones fill the first core with room" {
+  var plan = Plan.new(8)
+  expect plan.try_admit(series([60]), 100) == "shares 0"
+  expect plan.try_admit(side_by_side([50, 50, 50]), 100) == "2 from 1"
+  expect plan.try_admit(series([50, 50]), 100) == "shares 3"
+  expect plan.try_admit(series([80]), 200) == "shares 0"
+  expect plan.try_admit(side_by_side([50, 51]), 100) == "2 from 4"
+  expect plan.free_cores() == 2
+}
+
+test "a long chain is blamed, however many cores there are" {
+  var plan = Plan.new(each(0, 1000))
+  expect plan.try_admit(series([60, 41]), 100)
+    == "the chain is too long: effect 0 > effect 1 takes 101 ticks, but a buffer is due every 100, "
+      + "so more cores won't help"
+}
+
+test "a refusal for capacity says what's needed and what's free" {
+  var plan = Plan.new(2)
+  _ = plan.admit(series([70]), 100)
+  expect plan.try_admit(side_by_side([90, 90]), 100)
+    == "not enough capacity: the mix needs 2 dedicated cores, with 1 free"
+
+  _ = plan.admit(series([60]), 100)
+  expect plan.try_admit(series([21]), 50)
+    == "not enough capacity: the mix needs 21 ticks per buffer on one core, "
+      + "and the most that any can spare is 20"
+  expect plan.try_admit(series([20]), 50) == "shares 1"
+}
+
+test "even the lightest mix can't borrow a dedicated core" {
+  var plan = Plan.new(2)
+  _ = plan.admit(side_by_side([51, 51]), 100)
+  expect plan.admit(series([1]), 1000) fails :capacity(:ticks(Shortfall { needed: 1, free: 0 }))
+}
+
+test "an empty graph is refused" {
+  var plan = Plan.new(1)
+  expect plan.try_admit(Graph.new(), 100) == "the mix has no effects"
+}
+
+test "a shared core is never overfilled, and a light mix is refused only if none has room" (
+  seed: u32,
+) {
+  cycle = 720_720  // A multiple of every period up to 16.
+  var rng = random.new(seed), plan = Plan.new(5), busy = [0; 5]
+  for _ in 0..30 {
+    graph = samples.random_graph(edit rng, 4, 3)
+    period = rng.between(graph.chain, 16)
+    demand = graph.work * (cycle / period)
+    mix = plan.admit(graph, period) catch _ {
+      expect busy.all(ticks => ticks + demand > cycle)
+      continue
+    }
+
+    match plan.placements[mix] {
+      :shared(core) => busy[core] += demand
+      :dedicated(range) => for offset in 0..range.count { busy[range.first + offset] += cycle }
+    }
+
+    expect busy.all(ticks => ticks <= cycle)
+  }
+}

@@ -1,0 +1,32 @@
+// Why a mix wasn't accepted.
+import ./ticks { Period, Ticks }
+
+pub type Refusal =
+  | chain(LongChain)    // No number of cores would help.
+  | capacity(Shortage)  // More cores would.
+  | no_effects
+
+// These effects have to run one after another, and that takes longer than the period.
+pub data LongChain { effects: List<Text>, length: Ticks, period: Period }
+
+pub type Shortage =
+  | cores(Shortfall)  // A heavy mix lacks whole cores.
+  | ticks(Shortfall)  // A light mix lacks ticks in each period, even on the emptiest shared core.
+
+pub data Shortfall { needed: Int, free: Int }
+
+pub Refusal is Shown {
+  fn text(self) -> Text {
+    match self {
+      :chain(LongChain { effects, length, period }) =>
+        "the chain is too long: {effects.join(" > ")} takes {length} ticks, "
+          + "but a buffer is due every {period}, so more cores won't help"
+      :capacity(:cores(Shortfall { needed, free })) =>
+        "not enough capacity: the mix needs {needed} dedicated cores, with {free} free"
+      :capacity(:ticks(Shortfall { needed, free })) =>
+        "not enough capacity: the mix needs {needed.with_noun("tick", "ticks")} per buffer "
+          + "on one core, and the most that any can spare is {free}"
+      :no_effects => "the mix has no effects"
+    }
+  }
+}

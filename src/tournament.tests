@@ -1,0 +1,25 @@
+type SmallKey = Int where 0 <= it <= 5  // With so few, ties are common.
+type Step = push(SmallKey?) | set(u8, SmallKey?)
+
+test "the first entry is the leftmost smallest of a plain list" (
+  slots: SmallKey,
+  steps: List<Step>,
+) {
+  var tournament = Tournament.new(slots), keys = List.filled(slots, vacant)
+  for step in steps {
+    match step {
+      :push(key) => {
+        tournament.push(key else vacant)
+        keys.push(key else vacant)
+      }
+      :set(pick, key) => if not keys.is_empty() {
+        slot = Int(pick) % keys.size
+        tournament.set(slot, key else vacant)
+        keys[slot] = key else vacant
+      }
+    }
+
+    smallest = keys.min() else vacant
+    expect tournament.first() == Entry { key: smallest, slot: keys.find(smallest) else 0 }
+  }
+}

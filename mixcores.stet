@@ -1,8 +1,16 @@
 // A federated real-time scheduler for audio graphs, on simulated cores.
+//
+// A mix with more work than one core can do in its period is heavy, and gets cores of its own. The
+// others are light, and share cores by earliest deadline first.
 
 pub module
 
+import ./src/dedicated_cores { DedicatedCores }
 import ./src/effect_graph
+import ./src/mix as mixes
+import ./src/plan { Plan }
+import ./src/refusal
+import ./src/shared_core { SharedCore }
 import ./src/ticks
 
 pub type Ticks = ticks.Ticks
@@ -13,3 +21,84 @@ pub type Graph = effect_graph.Graph
 pub type GraphError = effect_graph.GraphError
 pub type Effect = effect_graph.Effect
 pub type EffectId = effect_graph.EffectId
+
+pub type MixId = plan.MixId
+pub type Placement = plan.Placement
+pub type CoreRange = plan.CoreRange
+
+pub type Refusal = refusal.Refusal
+pub type LongChain = refusal.LongChain
+pub type Shortage = refusal.Shortage
+pub type Shortfall = refusal.Shortfall
+
+pub type Job = mixes.Job
+pub type Event = mixes.Event
+pub type Step = mixes.Step
+pub type Stats = mixes.Stats
+
+// Where a mix is kept: its position in `heavy`, or its core in `light` and its slot there.
+type Home = heavy(Size) | light(Size, Size)
+
+pub type Scheduler {
+  pub readonly now: Ticks = 0,
+  plan: Plan,
+  homes: List<Home> = [],
+  heavy: List<DedicatedCores> = [],
+  light: Map<Size, SharedCore> = Map(),
+}
+
+pub fn Scheduler.new(cores: Size) -> Scheduler { Scheduler { plan: Plan.new(cores) } }
+
+// Accepts a mix if its deadlines can be guaranteed. Its first buffer arrives now, and each is due
+// when the next one arrives, `period` ticks later.
+pub fn Scheduler.add(edit self, graph: Graph, period: Period) -> MixId fails Refusal {
+  claim if fails { identical(self, old self) }
+  claim if succeeds { @placements()[..result] == (old self).placements() }
+  claim (fails :chain(_)) == (graph.chain > period)
+
+  id = @plan.admit(graph, period)
+  mix = mixes.Mix.new(id, graph, period, @now)
+  match @plan.placements[id] {
+    :dedicated(cores) => {
+      @homes.push(:heavy(@heavy.size))
+      @heavy.push(DedicatedCores.new(mix, cores))
+    }
+    :shared(core) => {
+      slot = @light.get_or_insert(core, SharedCore.new(core, @now)).add(mix, graph.work)
+      @homes.push(:light(core, slot))
+    }
+  }
+
+  id
+}
+
+// Returns each mix's cores, indexed by its id.
+pub fn Scheduler.placements(self) -> [Placement] { @plan.placements }
+
+// Counts the cores that no mix uses.
+pub fn Scheduler.free_cores(self) -> Size { @plan.free_cores() }
+
+// Simulates everything up to and including the time `end`.
+//
+// `play` is called once as each job starts, and returns how long it really takes. `observe` gets
+// the events of each mix, and of each core, in time order. Mixes that share no core are simulated
+// one after another, so their events aren't interleaved.
+pub fn Scheduler.run_until(edit self, end: Ticks, play: fn(Job) -> Ticks, observe: fn(Event)) {
+  require end >= @now
+  claim @placements() == (old self).placements()
+  claim never allocates
+  claim never frees
+
+  for edit cores in @heavy { cores.run_until(end, play, observe) }
+  for _, edit core in @light { core.run_until(end, play, observe) }
+  @now = end
+}
+
+pub fn Scheduler.stats(self, mix: MixId) -> Stats {
+  require 0 <= mix < @placements().size
+
+  match @homes[mix] {
+    :heavy(at) => @heavy[at].mix.stats(@now)
+    :light(core, slot) => @light[core].mix(slot).stats(@now)
+  }
+}

@@ -1,0 +1,31 @@
+import ./src/samples { series, side_by_side }
+
+test "mixes join while others are partway through a buffer" {
+  var scheduler = Scheduler.new(3)
+  drums = scheduler.add(side_by_side([8, 8]), 10)
+  bass = scheduler.add(series([5, 5]), 20)
+  scheduler.run_until(3, job => job.declared_cost, _ => {})
+
+  click = scheduler.add(series([1]), 2)
+  expect scheduler.add(side_by_side([8, 8]), 10) fails :capacity(:cores(_))
+  scheduler.run_until(200, job => job.declared_cost, _ => {})
+
+  expect scheduler.placements()
+    == [:dedicated(CoreRange { first: 0, count: 2 }), :shared(2), :shared(2)]
+  expect scheduler.stats(drums) == Stats { delivered: 20, missed: 0, slowest: 8 }
+  expect scheduler.stats(bass) is Stats { delivered: 10, missed: 0, .. }
+  expect scheduler.stats(click) is Stats { delivered: 99, missed: 0, .. }
+}
+
+test "the largest costs, periods and overruns fit, up to the last tick" {
+  longest = ticks.max_ticks
+  var scheduler = Scheduler.new(3)
+  start = each(0, longest - 1, longest)
+  scheduler.run_until(start, _ => 0, _ => {})
+  heavy = scheduler.add(side_by_side([longest / 2, longest / 2]), longest / 2)
+  light = scheduler.add(series([each(1, longest)]), longest)
+  scheduler.run_until(longest, _ => longest, _ => {})
+
+  expect scheduler.stats(heavy).missed == if start == 0 { 2 } else { 0 }
+  expect scheduler.stats(light).missed == 0
+}

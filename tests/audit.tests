@@ -1,0 +1,132 @@
+// Judges a scheduler by its events alone, against the rules in NOTES.md. It's written from those
+// rules, and searches plain maps where the scheduler counts.
+import mixcores { EffectId, Event, Graph, MixId, Placement, Stats }
+
+// What was promised to a mix when it was accepted.
+pub data Promise { graph: Graph, period: Int, added_at: Int, placement: Placement }
+
+pub data JobKey { mix: MixId, buffer: Int, effect: EffectId }
+
+data Progress { ticks_run: Int = 0, finished_at: Int? = none }
+data Core { job: JobKey? = none, since: Int = 0 }
+
+pub fn audit(
+  promises: [Promise],
+  durations: Map<JobKey, Int>,
+  events: [Event],
+  end: Int,
+) -> List<Stats> {
+  check_placements(promises, events)
+  jobs = replay(promises, events)
+  expect jobs.size == durations.size
+  for key, job in jobs {
+    expect if job.finished_at is none {
+      job.ticks_run < durations[key]
+    } else {
+      job.ticks_run == durations[key]
+    }
+  }
+
+  List.filled_by(promises.size, mix => {
+    promise = promises[mix]
+    stats = check_deliveries(mix, promise, jobs, events, end)
+    has_overrun = durations.any(
+      (key, ticks) => key.mix == mix and ticks > promise.graph.effects[key.effect].cost
+    )
+    expect has_overrun or stats.missed == 0
+    stats
+  })
+}
+
+// A mix runs only on its own cores, and nobody else runs on dedicated ones.
+fn check_placements(promises: [Promise], events: [Event]) {
+  for owner, promise in promises {
+    for event in events {
+      expect match promise.placement {
+        :dedicated(cores) =>
+          (event.mix == owner) == (cores.first <= event.core < cores.first + cores.count)
+        :shared(core) => event.mix != owner or event.core == core
+      }
+    }
+  }
+}
+
+// A job starts once, after its buffer has arrived and its inputs have finished. A core runs one job
+// at a time.
+fn replay(promises: [Promise], events: [Event]) -> Map<JobKey, Progress> {
+  var jobs = Map<JobKey, Progress>(), cores = Map<Int, Core>()
+  for event in events {
+    effect = match event.step {
+      :started(id) | :paused(id) | :resumed(id) | :finished(id) => id
+      :delivered | :delivered_late => continue
+    }
+
+    key = JobKey { mix: event.mix, buffer: event.buffer, effect }
+    if event.step is :started(_) {
+      promise = promises[event.mix]
+      expect not jobs.has(key)
+      expect event.time >= promise.added_at + event.buffer * promise.period
+      for input in promise.graph.effects[effect].inputs {
+        expect jobs[JobKey { ..key, effect: input }].finished_at is some(time)
+          and time <= event.time
+      }
+
+      jobs[key] = Progress {}
+    }
+
+    edit core = cores.get_or_insert(event.core, Core {})
+    edit job = jobs[key]
+    expect job.finished_at is none and event.time >= core.since
+    if event.step is :started(_) | :resumed(_) {
+      expect core.job is none
+      core = Core { job: key, since: event.time }
+    } else {
+      expect core.job == key
+      job.ticks_run += event.time - core.since
+      if event.step is :finished(_) { job.finished_at = event.time }
+      core = Core { since: event.time }
+    }
+  }
+
+  jobs
+}
+
+// Buffers are delivered in order, just as their last effects finish. Returns the true stats.
+fn check_deliveries(
+  mix: MixId,
+  promise: Promise,
+  jobs: Map<JobKey, Progress>,
+  events: [Event],
+  end: Int,
+) -> Stats {
+  deliveries =
+    events.filter(event => event.mix == mix and event.step is :delivered | :delivered_late)
+  var stats = Stats { delivered: 0, missed: 0, slowest: 0 }
+  for buffer in 0..=(end - promise.added_at) / promise.period {
+    arrival = promise.added_at + buffer * promise.period
+    due = arrival + promise.period
+    if completion(mix, buffer, promise.graph, jobs) is some(time) {
+      expect deliveries[buffer].buffer == buffer and deliveries[buffer].time == time
+      expect (deliveries[buffer].step is :delivered_late) == (time > due)
+      stats.delivered += 1
+      stats.missed += Int(time > due)
+      stats.slowest = max(stats.slowest, time - arrival)
+    } else if due <= end {
+      stats.missed += 1
+    }
+  }
+
+  expect deliveries.size == stats.delivered
+  stats
+}
+
+// Returns when a buffer's last effect finished, or none if any of them hasn't.
+fn completion(mix: MixId, buffer: Int, graph: Graph, jobs: Map<JobKey, Progress>) -> Int? {
+  var latest = 0
+  for effect in 0..graph.effects.size {
+    job = try jobs.get(JobKey { mix, buffer, effect })
+    latest = max(latest, try job.finished_at)
+  }
+
+  latest
+}

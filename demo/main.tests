@@ -1,0 +1,14 @@
+import system { FakeLog, FakeStdout }
+
+test "the demo shows each refusal, and Guitar's stall spares the mix that shares its core" {
+  var stdout = FakeStdout.new()
+  code = with Console = edit stdout, Log = FakeLog.new() { main() }
+  printed = stdout.out.utf8_lossy()
+
+  expect code == 0
+  expect printed.contains("equalizer > compressor > sum > reverb > limiter takes 1150 ticks")
+  expect printed.contains("needs 3 dedicated cores, with 1 free")
+  expect printed.contains("the most that any can spare is 300")
+  expect printed.contains("Guitar: 500 buffers, 49 missed")
+  expect printed.contains("Vocals: 1333 buffers, 0 missed")
+}

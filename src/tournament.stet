@@ -26,11 +26,18 @@ pub fn Tournament.first(self) -> Entry { @tree[1] }
 pub fn Tournament.key(self, slot: Size) -> Int { @tree[@leaves() + slot].key }
 
 pub fn Tournament.set(edit self, slot: Size, key: Int) {
-  var at = @leaves() + slot
-  @tree[at].key = key
+  var at = @leaves() + slot, winner = Entry { key, slot }
+  @tree[at] = winner
   while at > 1 {
-    left = at & ~1
-    winner = @tree[left + Int(@tree[left + 1].key < @tree[left].key)]
+    // The winner is carried up, so that no level has to wait for the store below it.
+    rival = @tree[at ^ 1]
+    rival_is_left = at & 1
+    rival_wins = rival.key - rival_is_left < winner.key  // The left one wins a tie.
+    winner = Entry {
+      key: min(rival.key, winner.key),
+      slot: if rival_wins { rival.slot } else { winner.slot },
+    }
+
     at >>= 1
     @tree[at] = winner
   }

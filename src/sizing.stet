@@ -9,6 +9,8 @@ import ./ticks { Period, Ticks }
 pub fn cores_needed(graph: Graph, period: Period) -> Int {
   require graph.effects.size > 0, graph.chain <= period
   claim 1 <= result <= graph.effects.size
+  claim latest_finish(graph.work, graph.chain, result) <= period or result == count_paths(graph)
+  claim every fewer in 1..result { latest_finish(graph.work, graph.chain, fewer) > period }
 
   min(cores_for_work(graph.work, graph.chain, period), count_paths(graph))
 }

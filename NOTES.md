@@ -17,3 +17,15 @@
 4. Nobody who joins later takes my dedicated cores, or runs on them.
 5. A refusal tells me truly whether to shorten my chain or find more cores, and changes nothing.
 6. Releasing an effect never searches the graph or allocates.
+
+## Other rules
+- A mix's first buffer arrives at the moment it's added. A buffer that finishes just as the next one
+  arrives is on time.
+- An effect that overruns isn't cut off, and no buffer is dropped. Later buffers wait their turn, so
+  they may be late too until the mix has caught up.
+- A buffer counts as missed as soon as it's due and unfinished.
+- Spare time on a shared core goes first to the overrunning mix whose waiting buffer is newest.
+- An effect may really take no time, though its declared cost is at least a tick.
+- Switching between effects, and pausing one, cost no simulated time.
+- Dedicated cores aren't lent out while they're idle.
+- Events come in time order for each mix and each core, but not across the whole scheduler.

@@ -1,3 +1,89 @@
 # mixcores
-A federated real-time scheduler for audio graphs, on simulated cores. Heavy mixes get cores of
-their own, and light mixes share the rest.
+A federated real-time scheduler for audio graphs, on simulated cores. Each mix is a graph of effects
+that has to finish before its next buffer is due. Heavy mixes get cores of their own, light mixes
+share the rest, and a mix that can't be guaranteed is refused, with the reason.
+
+Add it to a program with `stet add PATH/TO/THIS/FOLDER studio/mixcores`.
+
+```stet
+import studio/mixcores { Graph, Scheduler }
+
+fn main() {
+  // Costs and times are in ticks of your choosing. Here they're microseconds.
+  var graph = Graph.new()
+  mic = graph.add("mic", 100)
+  reverb = graph.add("reverb", 700, [mic])
+  delay = graph.add("delay", 500, [mic])
+  graph.add("sum", 100, [reverb, delay])
+
+  var scheduler = Scheduler.new(cores: 4)
+  vocals = scheduler.add(graph, period: 1000) catch refusal {
+    Console.print("refused: {refusal}")
+    return
+  }
+
+  // The first closure says how long each effect really takes, and the second sees each event.
+  scheduler.run_until(1_000_000, job => job.declared_cost, _ => {})
+
+  stats = scheduler.stats(vocals)
+  Console.print("{stats.delivered} delivered, {stats.missed} missed")  // 1000 delivered, 0 missed
+  Console.print("{scheduler.free_cores()} cores free")  // 2 cores free
+}
+```
+
+| Call | What it does |
+|-|-|
+| `graph.add(name, cost, inputs)` | Adds an effect. Its inputs come first, so there can't be a cycle. |
+| `graph.work`, `graph.chain` | The total cost, and the cost of the longest chain. |
+| `graph.longest_chain()` | That chain's effects. |
+| `scheduler.add(graph, period)` | Admits a mix, even while others play, or fails with a `Refusal`. |
+| `scheduler.placements()` | Each mix's cores: `:dedicated(range)` or `:shared(core)`. |
+| `scheduler.run_until(end, play, observe)` | Simulates up to and including `end`. |
+| `scheduler.stats(mix)` | Buffers delivered and missed, and the slowest one's time. |
+
+A `:chain` refusal names the effects that take too long in a row, and no number of cores would help.
+A `:capacity` refusal says how many cores or ticks were needed, and how many were free. An empty
+graph gets `:no_effects`.
+
+Times run from 0 to 2^60 ticks, and costs and periods from 1. A number outside its range panics, so
+check one from outside with `Cost.of(n)`, `Period.of(n)` or `Ticks.of(n)`.
+
+demo/main.stet plays a session, with refusals, a timeline of the cores and an effect that stalls:
+
+    stet build demo/main.stet -o tmp/demo && tmp/demo
+
+## How it schedules
+- **A heavy mix** has more work than its period. On `n` cores that never idle while an effect is
+  ready, a buffer takes at most `chain + (work - chain) / n` ticks, rounded down (Graham's bound).
+  The mix gets the smallest `n` for which that fits the period. If its graph splits greedily into
+  fewer paths than that, it gets one core for each path, since it could never use more.
+- **A light mix** runs one effect at a time, on the first shared core where the shares
+  `work / period` add up to at most exactly 1. The earliest deadline runs first. A mix that has
+  spent its declared work for the period only gets spare time, so it can't make another one late.
+  Mixes are never moved, so add the largest first if you can.
+- **Each effect has a counter** of unfinished inputs, and joins a preallocated queue at zero.
+
+A session of 100 mixes takes about 20 ns for each effect that's simulated, and a graph of a million
+effects about 70 ns (test/load.stet).
+
+## What's proved
+- A graph's work is the sum of its costs. Each effect's chain is its cost plus the longest of its
+  inputs' chains, and the graph's chain is the longest of all.
+- Adding a mix never changes the cores that another was given, and a refusal changes nothing.
+- A dedicated core is given to only one mix, and no mix is given a core that doesn't exist.
+- Only light mixes share. A heavy mix is given the fewest cores that satisfy Graham's bound, or its
+  count of paths if that's smaller.
+- The chain is blamed exactly when it's longer than the period. Capacity is blamed only when too
+  few cores are free to give the mix its own.
+- `run_until` never allocates or frees, apart from what your closures do.
+
+## What's only tested
+- An effect starts only after its inputs finish, runs exactly once per buffer, and stays on the
+  cores that its mix was given.
+- A mix that keeps to its declared costs meets every deadline, even if effects finish early, others
+  overrun or new mixes join. Graham's bound and the rule for shared cores are known results, which
+  aren't proved here.
+- The count of paths, the sum of a shared core's shares, and the details in a refusal.
+
+An independent audit checks the first two against every event of random, crowded sessions. Indexes
+and arithmetic that the compiler can't prove safe are checked at run time.

@@ -32,3 +32,22 @@ pub fn random_graph(edit rng: random.Rng, max_effects: Int, max_cost: Int) -> Gr
 
   graph
 }
+
+// Strips of effects, which feed group buses and some of the sends, and then a master.
+pub fn console(edit rng: random.Rng, channels: Int, max_cost: Int) -> Graph {
+  var graph = Graph.new()
+  groups = channels.ceil_div(rng.between(2, 12))
+  var buses = List.filled(groups + rng.between(0, 2), List<Int>())
+  for channel in 0..channels {
+    var last = graph.add("trim", rng.between(1, max_cost))
+    for _ in 0..rng.between(0, 4) { last = graph.add("insert", rng.between(1, max_cost), [last]) }
+    buses[channel % groups].push(last)
+    for edit send in buses[groups..] {
+      if rng.chance(0.7) { send.push(last) }
+    }
+  }
+
+  returns = buses.map(inputs => graph.add("bus", rng.between(1, max_cost), inputs))
+  graph.add("master", rng.between(1, max_cost), returns)
+  graph
+}

@@ -1,0 +1,181 @@
+// The plainest way to play a session, which searches for everything. The package has to give
+// exactly the same jobs and events, in the same order.
+import mixcores { CoreRange, EffectId, Event, Graph, Job, MixId, Placement, Stats, Step, Ticks }
+
+type Mix {
+  id: MixId,
+  graph: Graph,
+  period: Int,
+  arrival: Int,
+  stats: Stats = Stats { delivered: 0, missed: 0, slowest: 0 },
+  has_finished: List<Bool> = [],
+  ready: List<EffectId> = [],  // In the order that they became ready, and then by id.
+}
+
+fn Mix.begin_buffer(edit self) {
+  @has_finished = List.filled(@graph.effects.size, false)
+  for id, effect in @graph.effects {
+    if effect.inputs.is_empty() { @ready.push(id) }
+  }
+}
+
+fn Mix.event(self, time: Int, core: Int, step: Step) -> Event {
+  Event { time, core, mix: @id, buffer: @stats.delivered, step }
+}
+
+fn Mix.start(edit self, now: Int, core: Int, observe: fn(Event)) -> Job {
+  effect = @ready.remove(0)
+  observe(@event(now, core, :started(effect)))
+  Job { mix: @id, buffer: @stats.delivered, effect, declared_cost: @graph.effects[effect].cost }
+}
+
+// Returns true if this effect completed its buffer.
+fn Mix.finish(edit self, effect: EffectId, now: Int, core: Int, observe: fn(Event)) -> Bool {
+  observe(@event(now, core, :finished(effect)))
+  @has_finished[effect] = true
+  for id, other in @graph.effects {
+    if other.inputs.has(effect) and other.inputs.all(input => @has_finished[input]) {
+      @ready.push(id)
+    }
+  }
+
+  if @has_finished.has(false) { return false }
+
+  is_late = now - @arrival > @period
+  observe(@event(now, core, if is_late { :delivered_late } else { :delivered }))
+  @stats.delivered += 1
+  @stats.missed += Int(is_late)
+  @stats.slowest = max(@stats.slowest, now - @arrival)
+  @arrival += @period
+  @begin_buffer()
+  true
+}
+
+data Running { finish: Int, core: Int, effect: EffectId }
+
+type Heavy { mix: Mix, idle: List<Int>, running: List<Running> = [], now: Int = 0 }
+
+fn Heavy.run_until(edit self, end: Int, play: fn(Job) -> Ticks, observe: fn(Event)) {
+  loop {
+    first = @running.find_min_by(job => (job.finish, job.core))
+    time = if first is some(at) { @running[at].finish } else { max(@now, @mix.arrival) }
+    if time > end { return }
+    @now = time
+
+    if first is some(at) {
+      done = @running.remove(at)
+      @idle.push(done.core)
+      if @mix.finish(done.effect, @now, done.core, observe) { continue }
+    }
+
+    while not @mix.ready.is_empty() and @idle.pop() is some(core) {
+      job = @mix.start(@now, core, observe)
+      @running.push(Running { finish: @now + play(job), core, effect: job.effect })
+    }
+  }
+}
+
+type Tenant {
+  mix: Mix,
+  period_end: Int,
+  budget: Int = 0,
+  effect: EffectId = 0,
+  remaining: Int? = none,  // The time that `effect` still needs, if it's unfinished.
+}
+
+// Earliest deadline first among those with a budget, and then the newest waiting buffer.
+fn Tenant.rank(self) -> (Int, Int) {
+  if @mix.arrival >= @period_end { return (2, 0) }
+  if @budget > 0 { (0, @period_end) } else { (1, -@mix.arrival) }
+}
+
+type Shared { core: Int, now: Int, tenants: List<Tenant> = [], running: Int? = none }
+
+fn Shared.run_until(edit self, end: Int, play: fn(Job) -> Ticks, observe: fn(Event)) {
+  loop {
+    var renewal = Int.max_value()
+    for edit tenant in @tenants {
+      if tenant.period_end == @now {
+        tenant.period_end += tenant.mix.period
+        tenant.budget = tenant.mix.graph.work
+      }
+
+      renewal = min(renewal, tenant.period_end)
+    }
+
+    slot = @tenants.find_min_by(tenant => tenant.rank()) else panic("a shared core has a mix")
+    if @tenants[slot].mix.arrival <= @now {
+      @switch_to(slot, play, observe)
+      if @run_slice(slot, min(renewal, end), observe) { continue }
+    }
+
+    @now = min(renewal, end)
+    if renewal > end { return }
+  }
+}
+
+fn Shared.switch_to(edit self, slot: Int, play: fn(Job) -> Ticks, observe: fn(Event)) {
+  if @running == slot { return }
+  if @running is some(other) {
+    observe(@tenants[other].mix.event(@now, @core, :paused(@tenants[other].effect)))
+  }
+
+  @running = slot
+  edit tenant = @tenants[slot]
+  if tenant.remaining is none {
+    job = tenant.mix.start(@now, @core, observe)
+    tenant.effect = job.effect
+    tenant.remaining = play(job)
+  } else {
+    observe(tenant.mix.event(@now, @core, :resumed(tenant.effect)))
+  }
+}
+
+// Runs a mix until its effect finishes or its budget is spent. Returns false if `limit` came first.
+fn Shared.run_slice(edit self, slot: Int, limit: Int, observe: fn(Event)) -> Bool {
+  edit tenant = @tenants[slot]
+  remaining = tenant.remaining else panic("the running mix is partway through an effect")
+  wanted = if tenant.budget > 0 { min(remaining, tenant.budget) } else { remaining }
+  ticks = min(wanted, limit - @now)
+  @now += ticks
+  tenant.remaining = remaining - ticks
+  if tenant.budget > 0 { tenant.budget -= ticks }
+  if ticks == remaining {
+    _ = tenant.mix.finish(tenant.effect, @now, @core, observe)
+    tenant.remaining = none
+    @running = none
+  }
+
+  ticks == wanted
+}
+
+pub data PlainScheduler { now: Int = 0, heavy: List<Heavy> = [], light: Map<Int, Shared> = Map() }
+
+// Admission isn't modeled, so the caller says where the mix was placed.
+pub fn PlainScheduler.add(edit self, id: MixId, graph: Graph, period: Int, placement: Placement) {
+  var mix = Mix { id, graph, period, arrival: @now }
+  mix.begin_buffer()
+  match placement {
+    :dedicated(CoreRange { first, count }) =>
+      @heavy.push(Heavy { mix, idle: List.filled_by(count, at => first + count - 1 - at) })
+    :shared(core) => {
+      edit shared = @light.get_or_insert(core, Shared { core, now: @now })
+      shared.tenants.push(Tenant { mix, period_end: @now })
+    }
+  }
+}
+
+pub fn PlainScheduler.run_until(edit self, end: Int, play: fn(Job) -> Ticks, observe: fn(Event)) {
+  for edit cores in @heavy { cores.run_until(end, play, observe) }
+  for _, edit core in @light { core.run_until(end, play, observe) }
+  @now = end
+}
+
+// Returns each mix's stats, indexed by its id.
+pub fn PlainScheduler.stats(self) -> List<Stats> {
+  mixes = @heavy.map(cores => cores.mix)
+    + @light.values().flat_map(core => core.tenants.map(tenant => tenant.mix))
+  mixes.sorted_by(mix => mix.id).map(mix => {
+    Stats { ..mix.stats, missed: mix.stats.missed + max(0, @now - mix.arrival) / mix.period }
+  })
+}

@@ -57,14 +57,14 @@ pub fn Scheduler.add(edit self, graph: Graph, period: Period) -> MixId fails Ref
   claim (fails :chain(_)) == (graph.chain > period)
 
   id = @plan.admit(graph, period)
-  mix = mixes.Mix.new(id, graph, period, @now)
+  mix = mixes.Mix.new(id, period, @now)
   match @plan.placements[id] {
     :dedicated(cores) => {
       @homes.push(:heavy(@heavy.size))
-      @heavy.push(DedicatedCores.new(mix, cores))
+      @heavy.push(DedicatedCores.new(mix, graph, cores))
     }
     :shared(core) => {
-      slot = @light.get_or_insert(core, SharedCore.new(core, @now)).add(mix, graph.work)
+      slot = @light.get_or_insert(core, SharedCore.new(core, @now)).add(mix, graph)
       @homes.push(:light(core, slot))
     }
   }

@@ -89,3 +89,16 @@ pub fn Countdown.finish(edit self, effect: EffectId) -> Bool {
   @finished = 0
   true
 }
+
+pub data Task { effect: EffectId, cost: Cost }
+
+// Returns the effects in the order that they're released when they run one at a time. That doesn't
+// depend on how long they take, so it's the same for every buffer.
+pub fn one_at_a_time(graph: Graph) -> List<Task> {
+  var countdown = Countdown.new(graph)
+  List.filled_by(graph.effects.size, _ => {
+    effect = countdown.take_ready()
+    _ = countdown.finish(effect)
+    Task { effect, cost: graph.effects[effect].cost }
+  })
+}

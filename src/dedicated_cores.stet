@@ -1,6 +1,7 @@
 // Plays a heavy mix on its own cores. No core idles while an effect is ready, which is what the
 // bounds in sizing.stet rely on.
-import ./effect_graph { EffectId }
+import ./countdown { Countdown }
+import ./effect_graph { EffectId, Graph }
 import ./mix { Event, Job, Mix }
 import ./plan { CoreRange }
 import ./ticks { Ticks }
@@ -9,6 +10,7 @@ import ./tournament { Tournament, vacant }
 // A slot is a core's position among the mix's own.
 pub type DedicatedCores {
   pub readonly mix: Mix,
+  countdown: Countdown,
   first_core: Size,
   now: Ticks = 0,           // The time of the latest event.
   running: List<EffectId>,  // Each busy slot's effect.
@@ -17,11 +19,12 @@ pub type DedicatedCores {
   idle_count: Size,
 }
 
-pub fn DedicatedCores.new(take mix: Mix, cores: CoreRange) -> DedicatedCores {
+pub fn DedicatedCores.new(mix: Mix, graph: Graph, cores: CoreRange) -> DedicatedCores {
   require cores.count >= 1
 
   DedicatedCores {
     mix,
+    countdown: Countdown.new(graph),
     first_core: cores.first,
     running: List.filled(cores.count, 0),
     finish_times: Tournament.new(cores.count),
@@ -39,8 +42,11 @@ pub fn DedicatedCores.run_until(edit self, end: Ticks, play: fn(Job) -> Ticks, o
     @now = time
 
     if not is_between_buffers {
-      is_delivered = @mix.finish(@running[next.slot], @now, @first_core + next.slot, observe)
-      if is_delivered or not @mix.has_ready() {
+      core = @first_core + next.slot
+      observe(@mix.event(@now, core, :finished(@running[next.slot])))
+      is_delivered = @countdown.finish(@running[next.slot])
+      if is_delivered { @mix.deliver(@now, core, observe) }
+      if is_delivered or not @countdown.has_ready() {
         @rest(next.slot)
         continue
       }
@@ -48,7 +54,7 @@ pub fn DedicatedCores.run_until(edit self, end: Ticks, play: fn(Job) -> Ticks, o
       @start(next.slot, play, observe)
     }
 
-    while @idle_count > 0 and @mix.has_ready() {
+    while @idle_count > 0 and @countdown.has_ready() {
       @idle_count -= 1
       @start(@idle[@idle_count], play, observe)
     }
@@ -56,9 +62,10 @@ pub fn DedicatedCores.run_until(edit self, end: Ticks, play: fn(Job) -> Ticks, o
 }
 
 fn DedicatedCores.start(edit self, slot: Size, play: fn(Job) -> Ticks, observe: fn(Event)) {
-  job = @mix.start(@now, @first_core + slot, observe)
-  @running[slot] = job.effect
-  @finish_times.set(slot, @now + play(job))
+  effect = @countdown.take_ready()
+  cost = @countdown.declared_cost(effect)
+  @running[slot] = effect
+  @finish_times.set(slot, @now + @mix.start(effect, cost, @now, @first_core + slot, play, observe))
 }
 
 fn DedicatedCores.rest(edit self, slot: Size) {

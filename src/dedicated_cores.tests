@@ -1,11 +1,10 @@
 import random
-import ./effect_graph { Graph }
 import ./mix { Stats }
 import ./samples
 import ./sizing
 
 fn playing(graph: Graph, period: Int, count: Size) -> DedicatedCores {
-  DedicatedCores.new(Mix.new(0, graph, period, 0), CoreRange { first: 4, count })
+  DedicatedCores.new(Mix.new(0, period, 0), graph, CoreRange { first: 4, count })
 }
 
 test "branches run side by side, and their sum waits for the slower" {

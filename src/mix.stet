@@ -1,6 +1,5 @@
 // An accepted mix as it plays: which buffer it's on, and how its buffers have fared.
-import ./countdown { Countdown }
-import ./effect_graph { EffectId, Graph }
+import ./effect_graph { EffectId }
 import ./plan { MixId }
 import ./ticks { Cost, Period, Ticks }
 
@@ -28,41 +27,34 @@ pub data Stats {
 pub type Mix {
   id: MixId,
   pub readonly period: Period,
-  countdown: Countdown,
   buffer: Int = 0,            // The first that hasn't been delivered.
   pub readonly arrival: Int,  // When that buffer arrived, or will.
   late: Int = 0,
   slowest: Ticks = 0,
 }
 
-pub fn Mix.new(id: MixId, graph: Graph, period: Period, now: Ticks) -> Mix {
-  Mix { id, period, countdown: Countdown.new(graph), arrival: now }
-}
-
-pub fn Mix.has_ready(self) -> Bool { @countdown.has_ready() }
+pub fn Mix.new(id: MixId, period: Period, now: Ticks) -> Mix { Mix { id, period, arrival: now } }
 
 pub fn Mix.event(self, time: Ticks, core: Size, step: Step) -> Event {
   Event { time, core, mix: @id, buffer: @buffer, step }
 }
 
-// Starts the next effect that's ready.
-pub fn Mix.start(edit self, now: Ticks, core: Size, observe: fn(Event)) -> Job {
-  effect = @countdown.take_ready()
-  observe(@event(now, core, :started(effect)))
-  Job { mix: @id, buffer: @buffer, effect, declared_cost: @countdown.declared_cost(effect) }
-}
-
-// Returns true if this effect completed its buffer.
-pub fn Mix.finish(
-  edit self,
+// Starts an effect, and returns how long it really takes.
+pub inline fn Mix.start(
+  self,
   effect: EffectId,
+  declared_cost: Cost,
   now: Ticks,
   core: Size,
+  play: fn(Job) -> Ticks,
   observe: fn(Event),
-) -> ignorable Bool {
-  observe(@event(now, core, :finished(effect)))
-  if not @countdown.finish(effect) { return false }
+) -> Ticks {
+  observe(@event(now, core, :started(effect)))
+  play(Job { mix: @id, buffer: @buffer, effect, declared_cost })
+}
 
+// Delivers the buffer whose last effect has just finished, and moves on to the next.
+pub fn Mix.deliver(edit self, now: Ticks, core: Size, observe: fn(Event)) {
   elapsed = now - @arrival
   is_late = elapsed > @period
   observe(@event(now, core, if is_late { :delivered_late } else { :delivered }))
@@ -70,7 +62,6 @@ pub fn Mix.finish(
   @slowest = max(@slowest, elapsed)
   @buffer += 1
   @arrival += @period
-  true
 }
 
 pub fn Mix.stats(self, now: Ticks) -> Stats {

@@ -2,7 +2,8 @@
 //
 // Plain EDF lets one mix's overrun make all the others late. So each mix has a budget of its
 // declared work in every period, and once that's spent it only gets time that nobody else wants.
-import ./effect_graph { EffectId }
+import ./countdown { Task }
+import ./effect_graph { EffectId, Graph }
 import ./mix { Event, Job, Mix }
 import ./ticks { Ticks, max_ticks }
 import ./tournament { Tournament, vacant }
@@ -13,11 +14,15 @@ const over_budget = 4 * max_ticks
 type Tenant {
   mix: Mix,
   work: Ticks,
+  tasks: List<Task>,  // In the order that they run.
   period_end: Int,
-  budget: Ticks = 0,         // What's left of `work` in this period.
-  effect: EffectId? = none,  // The one that has started and not finished.
-  remaining: Ticks = 0,      // The time that it still needs.
+  budget: Ticks = 0,          // What's left of `work` in this period.
+  at: Size = 0,               // The first task that hasn't finished.
+  has_started: Bool = false,  // Whether that task has.
+  remaining: Ticks = 0,       // The time that it still needs, if so.
 }
+
+fn Tenant.effect(self) -> EffectId { @tasks[@at].effect }
 
 // The smallest runs first. Among mixes that are over budget, that's the one that's least behind, so
 // that a runaway can't keep the others from catching up.
@@ -41,12 +46,13 @@ pub fn SharedCore.new(core: Size, now: Ticks) -> SharedCore {
 }
 
 // Returns the mix's slot.
-pub fn SharedCore.add(edit self, take mix: Mix, work: Ticks) -> Size {
+pub fn SharedCore.add(edit self, mix: Mix, graph: Graph) -> Size {
   require mix.arrival == @now
 
   @period_ends.push(@now)
   @priorities.push(vacant)
-  @tenants.push(Tenant { mix, work, period_end: @now })
+  tasks = countdown.one_at_a_time(graph)
+  @tenants.push(Tenant { mix, work: graph.work, tasks, period_end: @now })
   @tenants.size - 1
 }
 
@@ -62,7 +68,7 @@ pub fn SharedCore.run_until(edit self, end: Ticks, play: fn(Job) -> Ticks, obser
     urgent = @priorities.first()
     if urgent.key != vacant {
       @switch_to(urgent.slot, play, observe)
-      if @run_slice(urgent.slot, limit, observe) { continue }
+      if @run_slice(urgent.slot, limit, play, observe) { continue }
     }
 
     @now = limit
@@ -85,40 +91,76 @@ fn SharedCore.renew_budgets(edit self) {
 fn SharedCore.switch_to(edit self, slot: Size, play: fn(Job) -> Ticks, observe: fn(Event)) {
   if @running == slot { return }
   if @running is some(other) {
-    effect = @tenants[other].effect else panic("the running mix is partway through an effect")
-    observe(@tenants[other].mix.event(@now, @core, :paused(effect)))
+    observe(@tenants[other].mix.event(@now, @core, :paused(@tenants[other].effect())))
   }
 
   @running = slot
   edit tenant = @tenants[slot]
-  if tenant.effect is some(effect) {
+  Task { effect, cost } = tenant.tasks[tenant.at]
+  if tenant.has_started {
     observe(tenant.mix.event(@now, @core, :resumed(effect)))
   } else {
-    job = tenant.mix.start(@now, @core, observe)
-    tenant.effect = job.effect
-    tenant.remaining = play(job)
+    tenant.has_started = true
+    tenant.remaining = tenant.mix.start(effect, cost, @now, @core, play, observe)
   }
 }
 
-// Runs a mix until its effect finishes or its budget is spent. Returns false if `limit` came first.
-fn SharedCore.run_slice(edit self, slot: Size, limit: Ticks, observe: fn(Event)) -> Bool {
+// Runs a mix until its buffer is delivered or its budget is spent, since its priority can't change
+// before then. Returns false if `limit` came first, and found it partway through an effect.
+fn SharedCore.run_slice(
+  edit self,
+  slot: Size,
+  limit: Ticks,
+  play: fn(Job) -> Ticks,
+  observe: fn(Event),
+) -> Bool {
   edit tenant = @tenants[slot]
   has_budget = tenant.budget > 0
-  wanted = if has_budget { min(tenant.remaining, tenant.budget) } else { tenant.remaining }
-  ticks = min(wanted, limit - @now)
-  @now += ticks
-  tenant.remaining -= ticks
-  if has_budget { tenant.budget -= ticks }
-  if ticks < wanted { return false }
+  stop = if has_budget { min(limit, @now + tenant.budget) } else { limit }
+  finish = tenant.run_tasks(@now, stop, @core, play, observe)
+  now = min(finish, stop)
+  if has_budget { tenant.budget -= now - @now }
+  tenant.remaining = finish - now
+  @now = now
 
-  if tenant.remaining == 0 {
-    effect = tenant.effect.take() else panic("the running mix is partway through an effect")
-    tenant.mix.finish(effect, @now, @core, observe)
+  if finish == now {
+    tenant.finish_task(now, @core, observe)
     @running = none
   }
 
-  // Most effects leave the priority as it was, and then the tree needn't be touched.
   priority = tenant.priority()
-  if priority != @priorities.key(slot) { @priorities.set(slot, priority) }
+  if priority == @priorities.key(slot) { return finish == now }
+  @priorities.set(slot, priority)
   true
+}
+
+// Goes from task to task, until it has started the buffer's last, or one that lasts until `stop`.
+// Returns when that one would finish.
+fn Tenant.run_tasks(
+  edit self,
+  now: Ticks,
+  stop: Ticks,
+  core: Size,
+  play: fn(Job) -> Ticks,
+  observe: fn(Event),
+) -> Int {
+  var at = @at, finish = now + @remaining
+  while finish < stop and at + 1 < @tasks.size {
+    observe(@mix.event(finish, core, :finished(@tasks[at].effect)))
+    at += 1
+    finish += @mix.start(@tasks[at].effect, @tasks[at].cost, finish, core, play, observe)
+  }
+
+  @at = at
+  finish
+}
+
+fn Tenant.finish_task(edit self, now: Ticks, core: Size, observe: fn(Event)) {
+  observe(@mix.event(now, core, :finished(@effect())))
+  @has_started = false
+  @at += 1
+  if @at == @tasks.size {
+    @mix.deliver(now, core, observe)
+    @at = 0
+  }
 }

@@ -5,9 +5,7 @@ import ./ticks { Cost, Period }
 // Each mix is one effect, with a cost and a period.
 fn core_with(mixes: [(Cost, Period)]) -> SharedCore {
   var core = SharedCore.new(0, 0)
-  for id, (cost, period) in mixes {
-    _ = core.add(Mix.new(id, samples.series([cost]), period, 0), cost)
-  }
+  for id, (cost, period) in mixes { _ = core.add(Mix.new(id, period, 0), samples.series([cost])) }
 
   core
 }

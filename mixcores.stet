@@ -98,7 +98,7 @@ pub fn Scheduler.stats(self, mix: MixId) -> Stats {
   require 0 <= mix < @placements().size
 
   match @homes[mix] {
-    :heavy(at) => @heavy[at].mix.stats(@now)
+    :heavy(at) => @heavy[at].mix().stats(@now)
     :light(core, slot) => @light[core].mix(slot).stats(@now)
   }
 }

@@ -20,7 +20,6 @@ pub type Countdown {
   sources: Int,
   released: Int,
   taken: Int = 0,
-  finished: Int = 0,
 }
 
 pub fn Countdown.new(graph: Graph) -> Countdown {
@@ -62,9 +61,8 @@ pub fn Countdown.take_ready(edit self) -> EffectId {
   @ready[@taken - 1]
 }
 
-// Releases the effects that waited only for this one. Returns true if it was the buffer's last, and
-// then the countdown starts again for the next buffer.
-pub fn Countdown.finish(edit self, effect: EffectId) -> Bool {
+// Releases the effects that waited only for this one.
+pub inline fn Countdown.finish(edit self, effect: EffectId) {
   claim never allocates
 
   node = @nodes[effect]
@@ -81,13 +79,12 @@ pub fn Countdown.finish(edit self, effect: EffectId) -> Bool {
   }
 
   @released = released
-  @finished += 1
-  if @finished < @nodes.size { return false }
+}
 
+// Begins the next buffer, once all of this one's effects have finished.
+pub fn Countdown.restart(edit self) {
   @released = @sources
   @taken = 0
-  @finished = 0
-  true
 }
 
 pub data Task { effect: EffectId, cost: Cost }
@@ -98,7 +95,7 @@ pub fn one_at_a_time(graph: Graph) -> List<Task> {
   var countdown = Countdown.new(graph)
   List.filled_by(graph.effects.size, _ => {
     effect = countdown.take_ready()
-    _ = countdown.finish(effect)
+    countdown.finish(effect)
     Task { effect, cost: graph.effects[effect].cost }
   })
 }

@@ -6,9 +6,10 @@ test "an effect that names an input twice is released once" {
   doubler = graph.add("doubler", 1, [0, 0])
   var countdown = Countdown.new(graph)
   expect countdown.take_ready() == 0 and not countdown.has_ready()
-  expect not countdown.finish(0)
+  countdown.finish(0)
   expect countdown.take_ready() == doubler and not countdown.has_ready()
-  expect countdown.finish(doubler)
+  countdown.finish(doubler)
+  expect not countdown.has_ready()
 }
 
 test "it releases what a search would find, in whatever order effects finish" (seed: u32) {
@@ -27,7 +28,10 @@ test "it releases what a search would find, in whatever order effects finish" (s
 
       effect = running.swap_remove(rng.below(running.size))
       finished.push(effect)
-      expect countdown.finish(effect) == (finished.size == graph.effects.size)
+      countdown.finish(effect)
     }
+
+    expect not countdown.has_ready()
+    countdown.restart()
   }
 }

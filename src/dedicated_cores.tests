@@ -28,19 +28,19 @@ test "branches run side by side, and their sum waits for the slower" {
     "sum at 9 on 4",
     "effect 0 at 10 on 4",
   ]
-  expect cores.mix.stats(10) == Stats { delivered: 1, missed: 0, slowest: 10 }
+  expect cores.mix().stats(10) == Stats { delivered: 1, missed: 0, slowest: 10 }
 }
 
 test "an overrun is counted as soon as its buffer is due, and the mix catches up" {
   var cores = playing(samples.side_by_side([6, 6]), 10, 2)
   cores.run_until(9, _ => 15, _ => {})
-  expect cores.mix.stats(9).missed == 0
+  expect cores.mix().stats(9).missed == 0
   cores.run_until(10, job => job.declared_cost, _ => {})
-  expect cores.mix.stats(10) == Stats { delivered: 0, missed: 1, slowest: 0 }
+  expect cores.mix().stats(10) == Stats { delivered: 0, missed: 1, slowest: 0 }
 
   // The buffers are delivered at 15, 21, 27 and 36.
   cores.run_until(40, job => job.declared_cost, _ => {})
-  expect cores.mix.stats(40) == Stats { delivered: 4, missed: 2, slowest: 15 }
+  expect cores.mix().stats(40) == Stats { delivered: 4, missed: 2, slowest: 15 }
 }
 
 test "the calculated cores meet every period that the chain allows, even if effects finish early" (
@@ -61,6 +61,6 @@ test "the calculated cores meet every period that the chain allows, even if effe
       },
       _ => {},
     )
-    expect cores.mix.stats(8 * period).missed == 0
+    expect cores.mix().stats(8 * period).missed == 0
   }
 }

@@ -1,7 +1,7 @@
 // Plays a heavy mix on its own cores. No core idles while an effect is ready, which is what the
 // bounds in sizing.stet rely on.
 import hint
-import ./countdown { Countdown }
+import ./countdown { Countdown, Task }
 import ./effect_graph { EffectId, Graph }
 import ./finish_line { FinishLine, LongLine, Run, ShortLine }
 import ./mix { Event, Job, Mix }
@@ -90,7 +90,7 @@ fn Player.run_until<L: FinishLine>(
       if finish > end { return }
       now = finish
       observe(@mix.event(now, @first_core + slot, :finished(effect)))
-      @countdown.finish(effect)
+      @countdown.finish([effect])
       if not @countdown.has_ready() {
         line.remove_first()
         @idle[@idle_count] = slot
@@ -119,7 +119,6 @@ inline fn Player.start(
   play: fn(Job) -> Ticks,
   observe: fn(Event),
 ) -> (EffectId, Ticks) {
-  effect = @countdown.take_ready()
-  cost = @countdown.declared_cost(effect)
+  Task { effect, cost } = @countdown.take_ready()
   (effect, @mix.start(effect, cost, now, @first_core + slot, play, observe))
 }

@@ -143,6 +143,16 @@ pub fn Countdown.take_ready(edit self) -> Task {
   @queue[@taken - 1]
 }
 
+// The effects that are ready, from the one that has been for longest.
+pub fn Countdown.ready(self) -> [Task] { @queue[@taken..@released] }
+
+// Takes the first `count` of those.
+pub fn Countdown.take_first(edit self, count: Size) {
+  require count <= @released - @taken
+
+  @taken += count
+}
+
 // Finishes each effect in turn, and releases those that waited only for it, in order of id.
 pub inline fn Countdown.finish(edit self, effects: [EffectId]) {
   claim never allocates

@@ -8,6 +8,9 @@ import ./mix { Event, Job, Mix }
 import ./plan { CoreRange }
 import ./ticks { Ticks }
 
+// The most effects that finish before the countdown hears of them.
+const batch_size = 64
+
 // Each of these gets its own copy of the loop.
 type Line =
   | two(ShortLine<2>)
@@ -37,6 +40,7 @@ type Player {
   first_core: Size,
   idle: List<Size>,  // The first `idle_count` of these are a stack of the idle slots.
   idle_count: Size,
+  next_event: Int,
 }
 
 pub fn DedicatedCores.new(mix: Mix, graph: Graph, cores: CoreRange) -> DedicatedCores {
@@ -48,6 +52,7 @@ pub fn DedicatedCores.new(mix: Mix, graph: Graph, cores: CoreRange) -> Dedicated
     first_core: cores.first,
     idle: List.filled_by(cores.count, at => cores.count - 1 - at),
     idle_count: cores.count,
+    next_event: mix.arrival,
   }
 
   DedicatedCores { player, line: Line.new(cores.count) }
@@ -56,7 +61,8 @@ pub fn DedicatedCores.new(mix: Mix, graph: Graph, cores: CoreRange) -> Dedicated
 pub fn DedicatedCores.mix(self) -> Mix { @player.mix }
 
 pub fn DedicatedCores.run_until(edit self, end: Ticks, play: fn(Job) -> Ticks, observe: fn(Event)) {
-  match edit @line {
+  if @player.next_event > end { return }
+  @player.next_event = match edit @line {
     :two(line) => @player.run_until(edit line, end, play, observe)
     :three(line) => @player.run_until(edit line, end, play, observe)
     :four(line) => @player.run_until(edit line, end, play, observe)
@@ -66,59 +72,71 @@ pub fn DedicatedCores.run_until(edit self, end: Ticks, play: fn(Job) -> Ticks, o
   }
 }
 
+// Returns the time of the first event after `end`.
 fn Player.run_until<L: FinishLine>(
   edit self,
   edit line: L,
   end: Ticks,
   play: fn(Job) -> Ticks,
   observe: fn(Event),
-) {
+) -> Int {
   hint.no_inline()
-  var now = @mix.arrival
-  if line.is_empty() and now > end { return }
-
+  var now = @next_event, finished = [0; batch_size]
   loop {
     while @idle_count > 0 and @countdown.has_ready() {
       @idle_count -= 1
       slot = @idle[@idle_count]
-      (effect, duration) = @start(slot, now, play, observe)
-      line.add(slot, effect, now, duration)
+      Task { effect, cost } = @countdown.take_ready()
+      line.add(slot, effect, now, @mix.start(effect, cost, now, @first_core + slot, play, observe))
     }
 
-    loop {
-      Run { finish, slot, effect } = line.first()
-      if finish > end { return }
-      now = finish
-      observe(@mix.event(now, @first_core + slot, :finished(effect)))
-      @countdown.finish([effect])
-      if not @countdown.has_ready() {
-        line.remove_first()
-        @idle[@idle_count] = slot
-        @idle_count += 1
-        if line.is_empty() {
-          @mix.deliver(now, @first_core + slot, observe)
-          @countdown.restart()
-          now = max(now, @mix.arrival)
-          if now > end { return }
-        }
+    while @countdown.has_ready() and line.first().finish < end {
+      count = @run_batch(edit line, edit finished, end, play, observe)
+      @countdown.finish(finished[..count])
+    }
 
-        break
-      }
+    Run { finish, slot, effect } = line.first()
+    if finish > end { return finish }
+    now = finish
+    observe(@mix.event(now, @first_core + slot, :finished(effect)))
+    @countdown.finish([effect])
+    line.remove_first()
+    @idle[@idle_count] = slot
+    @idle_count += 1
 
-      (next, duration) = @start(slot, now, play, observe)
-      line.replace_first(next, duration)
-      if @idle_count > 0 { break }
+    if @idle_count == @idle.size and not @countdown.has_ready() {
+      @mix.deliver(now, @first_core + slot, observe)
+      @countdown.restart()
+      now = max(now, @mix.arrival)
+      if now > end { return now }
     }
   }
 }
 
-inline fn Player.start(
+// While effects are waiting for a core, each core that comes free just takes the next. Whatever it
+// releases would queue behind them, so that's left for afterward, and both loops stay small.
+// Returns how many effects it has put in `finished`.
+inline fn Player.run_batch<L: FinishLine>(
   edit self,
-  slot: Size,
-  now: Ticks,
+  edit line: L,
+  edit finished: [EffectId],
+  end: Ticks,
   play: fn(Job) -> Ticks,
   observe: fn(Event),
-) -> (EffectId, Ticks) {
-  Task { effect, cost } = @countdown.take_ready()
-  (effect, @mix.start(effect, cost, now, @first_core + slot, play, observe))
+) -> Size {
+  var count: Size = 0
+  tasks = @countdown.ready().first_items(finished.size)
+  while count < tasks.size {
+    Run { finish, slot, effect } = line.first()
+    if finish >= end { break }
+    finished[count] = effect
+    core = @first_core + slot
+    observe(@mix.event(finish, core, :finished(effect)))
+    next = tasks[count]
+    line.replace_first(next.effect, @mix.start(next.effect, next.cost, finish, core, play, observe))
+    count += 1
+  }
+
+  @countdown.take_first(count)
+  count
 }

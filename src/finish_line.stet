@@ -8,8 +8,6 @@ import ./tournament { Tournament, vacant }
 pub data Run { finish: Int, slot: Size, effect: EffectId }
 
 pub trait FinishLine {
-  is_empty(self) -> Bool
-
   // If nothing is running, this finishes after the last tick.
   first(self) -> Run
 
@@ -39,8 +37,6 @@ pub fn ShortLine.new() -> ShortLine<n> {
 fn key(finish: Int, slot: Size) -> u64 { u64(min(finish, max_ticks + 1)) * max_short + u64(slot) }
 
 pub ShortLine<n> is FinishLine {
-  fn is_empty(self) -> Bool { @keys[0] == empty_key }
-
   inline fn first(self) -> Run {
     slot = Int(@keys[0] % max_short)
     Run { finish: Int(@keys[0] / max_short), slot, effect: @effects[slot] }
@@ -79,8 +75,6 @@ pub fn LongLine.new(slots: Size) -> LongLine {
 }
 
 pub LongLine is FinishLine {
-  fn is_empty(self) -> Bool { @finishes.first().key == vacant }
-
   fn first(self) -> Run {
     first = @finishes.first()
     Run { finish: first.key, slot: first.slot, effect: @effects[first.slot] }

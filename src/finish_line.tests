@@ -22,7 +22,6 @@ fn check_against_a_list<L: FinishLine>(edit line: L, slots: Size, seed: u32) {
     }
 
     runs.sort_by(run => (run.finish, run.slot))
-    expect line.is_empty() == runs.is_empty()
     expect match runs.first_where(run => run.finish <= max_ticks) {
       some(first) => line.first() == first
       none => line.first().finish > max_ticks

@@ -29,3 +29,21 @@ test "the largest costs, periods and overruns fit, up to the last tick" {
   expect scheduler.stats(heavy).missed == if start == 0 { 2 } else { 0 }
   expect scheduler.stats(light).missed == 0
 }
+
+test "an effect that waited for a core can start the longest overrun on the last ticks" {
+  longest = ticks.max_ticks
+  var scheduler = Scheduler.new(8), started = 0
+  scheduler.run_until(longest - each(0..3), _ => 0, _ => {})
+  _ = scheduler.add(side_by_side(List.filled(16, 1)), 2)
+  expect scheduler.free_cores() == 0
+
+  // Only the last core comes free.
+  scheduler.run_until(
+    longest,
+    job => if job.effect == 7 { 0 } else { longest },
+    event => {
+      if event.step is :started(_) { started += 1 }
+    },
+  )
+  expect started == 9
+}

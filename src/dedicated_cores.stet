@@ -16,7 +16,7 @@ type Line =
   | two(ShortLine<2>)
   | three(ShortLine<3>)
   | four(ShortLine<4>)
-  | six(ShortLine<6>)
+  | five(ShortLine<5>)
   | eight(ShortLine<8>)
   | long(LongLine)
 
@@ -25,11 +25,15 @@ fn Line.new(slots: Size) -> Line {
     0..=2 => :two(ShortLine<2>.new())
     3 => :three(ShortLine<3>.new())
     4 => :four(ShortLine<4>.new())
-    5..=6 => :six(ShortLine<6>.new())
-    7..=8 => :eight(ShortLine<8>.new())
+    5 => :five(ShortLine<5>.new())
+    6..=8 => :eight(ShortLine<8>.new())
     else => :long(LongLine.new(slots))
   }
 }
+
+// Any slot of a short line can be added to this with no check. It's no real limit, since a session
+// never uses more cores than it has effects in memory.
+type FirstCore = Int where 0 <= it <= (1 << 56) - finish_line.max_short
 
 pub type DedicatedCores { player: Player, line: Line }
 
@@ -37,7 +41,7 @@ pub type DedicatedCores { player: Player, line: Line }
 type Player {
   mix: Mix,
   countdown: Countdown,
-  first_core: Size,
+  first_core: FirstCore,
   idle: List<Size>,  // The first `idle_count` of these are a stack of the idle slots.
   idle_count: Size,
   next_event: Int,
@@ -66,7 +70,7 @@ pub fn DedicatedCores.run_until(edit self, end: Ticks, play: fn(Job) -> Ticks, o
     :two(line) => @player.run_until(edit line, end, play, observe)
     :three(line) => @player.run_until(edit line, end, play, observe)
     :four(line) => @player.run_until(edit line, end, play, observe)
-    :six(line) => @player.run_until(edit line, end, play, observe)
+    :five(line) => @player.run_until(edit line, end, play, observe)
     :eight(line) => @player.run_until(edit line, end, play, observe)
     :long(line) => @player.run_until(edit line, end, play, observe)
   }

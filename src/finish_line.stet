@@ -14,7 +14,8 @@ pub trait FinishLine {
   // Starts an effect on an idle slot.
   add(edit self, slot: Size, effect: EffectId, now: Ticks, duration: Ticks)
 
-  // Starts an effect on the first one's slot, just as that finishes.
+  // Starts an effect on the first one's slot, just as that finishes. That has to be before the
+  // last tick, or a short line's key could overflow.
   replace_first(edit self, effect: EffectId, duration: Ticks)
 
   remove_first(edit self)
@@ -51,9 +52,8 @@ pub ShortLine<n> is FinishLine {
   }
 
   inline fn replace_first(edit self, effect: EffectId, duration: Ticks) {
-    Run { finish, slot, .. } = @first()
-    @effects[slot] = effect
-    var carried = key(finish + duration, slot)
+    @effects[@first().slot] = effect
+    var carried = @keys[0] + u64(duration) * max_short
     for at in 1..n {
       (@keys[at - 1], carried) = (min(@keys[at], carried), max(@keys[at], carried))
     }

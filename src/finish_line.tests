@@ -13,7 +13,7 @@ fn check_against_a_list<L: FinishLine>(edit line: L, slots: Size, seed: u32) {
     } else if runs[0].finish <= max_ticks {
       first = runs.remove(0)
       now = first.finish
-      if rng.chance(0.3) {
+      if now == max_ticks or rng.chance(0.3) {
         line.remove_first()
       } else {
         line.replace_first(effect, duration)

@@ -6,9 +6,10 @@
 // - If it feeds one effect, which has no other input, that follower is queued with no counting.
 // - The counters of the largest joins, such as buses, are packed into one word, the tally. If it
 //   only feeds those, one addition steps them all.
-// - Otherwise it visits each of its outputs.
+// - It visits any other outputs one by one.
 import hint
-import ./effect_graph { EffectId, Graph }
+import sorted
+import ./effect_graph { Effect, EffectId, Graph }
 import ./fanout { Fanout }
 import ./ticks { Cost }
 
@@ -27,15 +28,13 @@ const visit_flag = u64(1)
 // What finishing an effect does.
 type Node { step: u64, follower: Task }
 
-// Where a join is counted in the tally. Each input adds `unit`, and the last one carries into
-// `flag`. Both are 0 for an effect that isn't counted there.
-type Field { unit: u64 = 0, flag: u64 = 0 }
-
+// What a visit needs to know of an effect.
 type Counter {
   cost: Cost,
   inputs: Size,
   waiting: Int,  // The inputs that haven't finished for this buffer, unless the tally counts them.
-  flag: u64,
+  visits_start: Size,
+  visits_end: Size,
 }
 
 // Each effect enters `queue` once per buffer, so it never wraps. The effects that have no inputs
@@ -52,8 +51,8 @@ pub type Countdown {
   joins: List<Task>,  // The tally's joins, in order of id, as their flags are.
 
   // These two are empty if no effect visits its outputs.
-  fanout: Fanout,
   counters: List<Counter>,
+  visits: List<EffectId>,  // Each counter has a slice of this, with its outputs outside the tally.
 }
 
 // The bits of a join's counter, below its flag.
@@ -80,24 +79,26 @@ fn choose_joins(graph: Graph) -> List<EffectId> {
   chosen
 }
 
-fn Node.new(graph: Graph, outputs: [EffectId], fields: [Field]) -> Node {
+fn Node.new(graph: Graph, outputs: [EffectId], units: [u64]) -> Node {
   if outputs is [only] and graph.effects[only].inputs.size == 1 {
     return Node { step: 0, follower: Task.of(graph, only) }
   }
 
-  var step = if outputs.all(output => fields[output].unit != 0) { 0 } else { visit_flag }
-  for output in outputs { step += fields[output].unit }
+  var step = if outputs.all(output => units[output] != 0) { 0 } else { visit_flag }
+  for output in outputs { step += units[output] }
   Node { step, follower: no_follower }
 }
 
 pub fn Countdown.new(graph: Graph) -> Countdown {
   size = graph.effects.size
   joins = choose_joins(graph)
-  var fields = List.filled(size, Field {}), flags = visit_flag, tally = u64(0)
+
+  // Each of a join's inputs adds its unit to the tally, and the last one carries into its flag.
+  var units = List.filled(size, u64(0)), flags = visit_flag, tally = u64(0)
   for join in joins {
     unit = u64(1) << flags.bit_width()
     flag = unit << counter_bits(graph, join)
-    fields[join] = Field { unit, flag }
+    units[join] = unit
     flags |= flag
     tally += flag - unit * u64(graph.effects[join].inputs.size)
   }
@@ -112,11 +113,23 @@ pub fn Countdown.new(graph: Graph) -> Countdown {
   }
 
   edges = Fanout.new(graph)
-  nodes = List.filled_by(size, id => Node.new(graph, edges.of(id), fields))
+  nodes = List.filled_by(size, id => Node.new(graph, edges.of(id), units))
   has_visits = nodes.any(node => node.step & visit_flag != 0)
+  var visits = List<EffectId>()
   counters = List.filled_by(if has_visits { size } else { 0 }, id => {
-    inputs = graph.effects[id].inputs.size
-    Counter { cost: graph.effects[id].cost, inputs, waiting: inputs, flag: fields[id].flag }
+    visits_start = visits.size
+    for output in edges.of(id) {
+      if units[output] == 0 { visits.push(output) }
+    }
+
+    Effect { cost, inputs, .. } = graph.effects[id]
+    Counter {
+      cost,
+      inputs: inputs.size,
+      waiting: inputs.size,
+      visits_start,
+      visits_end: visits.size,
+    }
   })
 
   Countdown {
@@ -128,8 +141,8 @@ pub fn Countdown.new(graph: Graph) -> Countdown {
     first_tally: tally,
     flags,
     joins: joins.map(join => Task.of(graph, join)),
-    fanout: if has_visits { edges } else { Fanout.new(Graph.new()) },
     counters,
+    visits,
   }
 }
 
@@ -169,10 +182,13 @@ pub inline fn Countdown.finish(edit self, effects: [EffectId]) {
     if raised != 0 {
       hint.cold_path()
       tally ^= raised
-      released = if raised & visit_flag == 0 {
-        @release_joins(raised, released)
-      } else {
-        @visit_outputs(effect, raised, released)
+      first = released
+      if raised != visit_flag { released = @release_joins(raised, released) }
+      if raised & visit_flag != 0 {
+        released = @visit_outputs(effect, released)
+        if raised != visit_flag and released - first > 1 {
+          sort_by_id(edit @queue[first..released])
+        }
       }
     }
   }
@@ -183,7 +199,7 @@ pub inline fn Countdown.finish(edit self, effects: [EffectId]) {
 
 // Queues the joins whose flags were raised, and returns where the queue now ends.
 inline fn Countdown.release_joins(edit self, raised: u64, queue_end: Int) -> Int {
-  var left = raised, released = queue_end
+  var left = raised & ~visit_flag, released = queue_end
   while left != 0 {
     flags_below = @flags & ~visit_flag & ~left & (left - 1)
     @queue[released] = @joins[flags_below.count_ones()]
@@ -195,19 +211,22 @@ inline fn Countdown.release_joins(edit self, raised: u64, queue_end: Int) -> Int
 }
 
 // Queues the outputs that are now ready, and returns where the queue now ends.
-inline fn Countdown.visit_outputs(edit self, effect: EffectId, raised: u64, queue_end: Int) -> Int {
-  var left = raised, released = queue_end
-  for output in @fanout.of(effect) {
+inline fn Countdown.visit_outputs(edit self, effect: EffectId, queue_end: Int) -> Int {
+  var released = queue_end
+  for output in @visits[@counters[effect].visits_start..@counters[effect].visits_end] {
     edit counter = @counters[output]
-    is_ready = (counter.waiting == 1) | (left & counter.flag != 0)
-    left &= ~counter.flag
-    waiting = counter.waiting - Int(counter.flag == 0)
-    counter.waiting = if is_ready { counter.inputs } else { waiting }
+    is_ready = counter.waiting == 1
+    counter.waiting += (counter.inputs & -Int(is_ready)) - 1  // At zero, it starts again.
     @queue[released] = Task { effect: output, cost: counter.cost }
     released += Int(is_ready)
   }
 
   released
+}
+
+fn sort_by_id(edit tasks: [Task]) {
+  hint.no_inline()
+  sorted.sort_unstable(edit tasks, (a, b) => a.effect < b.effect)
 }
 
 // Begins the next buffer, once all of this one's effects have finished.

@@ -48,35 +48,40 @@ pub type Countdown {
   tally: u64,
   first_tally: u64,
   flags: u64,
-  joins: List<Task>,  // The tally's joins, in order of id, as their flags are.
+  joins: List<Task>,       // The tally's joins, in order of id, as their flags are.
+  join_of_flag: [u8; 64],  // For each flag's bit, a position in `joins`.
 
   // These two are empty if no effect visits its outputs.
   counters: List<Counter>,
   visits: List<EffectId>,  // Each counter has a slice of this, with its outputs outside the tally.
 }
 
-// The bits of a join's counter, below its flag.
-fn counter_bits(graph: Graph, join: EffectId) -> Int {
-  u64(graph.effects[join].inputs.size - 1).bit_width()
-}
+// The bits that a join takes in the tally, which are a counter and then a flag.
+fn tally_bits(join: Effect) -> Int { u64(join.inputs.size - 1).bit_width() + 1 }
 
-// Returns the joins that fit in the tally, preferring those with the most inputs.
+// Returns the joins that fit in the tally, in order of id. The widest are given room first.
 fn choose_joins(graph: Graph) -> List<EffectId> {
+  var places = List<Int>(), room = 63  // `places` has the number of joins of each width.
+  for effect in graph.effects {
+    if effect.inputs.size <= 1 { continue }
+    places.grow_to(tally_bits(effect) + 1, 0)
+    places[tally_bits(effect)] += 1
+  }
+
+  for bits in reverse 2..places.size {
+    places[bits] = min(places[bits], room / bits)
+    room -= places[bits] * bits
+  }
+
   var joins = List<EffectId>()
   for id, effect in graph.effects {
-    if effect.inputs.size > 1 { joins.push(id) }
+    if effect.inputs.size > 1 and places[tally_bits(effect)] > 0 {
+      places[tally_bits(effect)] -= 1
+      joins.push(id)
+    }
   }
 
-  joins.sort_by_int(id => -graph.effects[id].inputs.size)
-  var chosen = List<EffectId>(), used = 1
-  for join in joins {
-    used += counter_bits(graph, join) + 1
-    if used > 64 { break }
-    chosen.push(join)
-  }
-
-  chosen.sort_by_int(id => id)
-  chosen
+  joins
 }
 
 fn Node.new(graph: Graph, outputs: [EffectId], units: [u64]) -> Node {
@@ -95,10 +100,12 @@ pub fn Countdown.new(graph: Graph) -> Countdown {
 
   // Each of a join's inputs adds its unit to the tally, and the last one carries into its flag.
   var units = List.filled(size, u64(0)), flags = visit_flag, tally = u64(0)
-  for join in joins {
+  var join_of_flag = [u8(0); 64]
+  for at, join in joins {
     unit = u64(1) << flags.bit_width()
-    flag = unit << counter_bits(graph, join)
+    flag = unit << (tally_bits(graph.effects[join]) - 1)
     units[join] = unit
+    join_of_flag[flag.trailing_zeros()] = u8(at)
     flags |= flag
     tally += flag - unit * u64(graph.effects[join].inputs.size)
   }
@@ -141,6 +148,7 @@ pub fn Countdown.new(graph: Graph) -> Countdown {
     first_tally: tally,
     flags,
     joins: joins.map(join => Task.of(graph, join)),
+    join_of_flag,
     counters,
     visits,
   }
@@ -201,8 +209,7 @@ pub inline fn Countdown.finish(edit self, effects: [EffectId]) {
 inline fn Countdown.release_joins(edit self, raised: u64, queue_end: Int) -> Int {
   var left = raised & ~visit_flag, released = queue_end
   while left != 0 {
-    flags_below = @flags & ~visit_flag & ~left & (left - 1)
-    @queue[released] = @joins[flags_below.count_ones()]
+    @queue[released] = @joins[@join_of_flag[left.trailing_zeros()]]
     released += 1
     left &= left - 1
   }

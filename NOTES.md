@@ -8,6 +8,9 @@
   packing would fit.
 - Does "when effects stay within declared costs" mean a mix's own effects, or everyone's? We keep
   the stronger promise: its own.
+- Must a light mix be released by predecessor counters? SPEC.md calls for them, so it is. But one at
+  a time they give the same order for every buffer, and replaying that order from a list gives the
+  same events in a sixth less time on test/recording.stet.
 
 ## Rules that must always hold
 1. No effect starts before all its inputs for that buffer have finished.

@@ -156,6 +156,9 @@ pub fn Countdown.new(graph: Graph) -> Countdown {
 
 pub fn Countdown.has_ready(self) -> Bool { @taken < @released }
 
+// Whether any of this buffer's effects is still to be taken, ready or not.
+pub fn Countdown.has_untaken(self) -> Bool { @taken < @nodes.size }
+
 // Returns the effect that has been ready for longest. The caller has to finish it, once.
 pub fn Countdown.take_ready(edit self) -> Task {
   require @has_ready()
@@ -241,15 +244,4 @@ pub fn Countdown.restart(edit self) {
   @released = @sources
   @taken = 0
   @tally = @first_tally
-}
-
-// Returns the effects in the order that they're released when they run one at a time. That doesn't
-// depend on how long they take, so it's the same for every buffer.
-pub fn one_at_a_time(graph: Graph) -> List<Task> {
-  var countdown = Countdown.new(graph)
-  List.filled_by(graph.effects.size, _ => {
-    task = countdown.take_ready()
-    countdown.finish([task.effect])
-    task
-  })
 }

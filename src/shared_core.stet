@@ -2,7 +2,7 @@
 //
 // Plain EDF lets one mix's overrun make all the others late. So each mix has a budget of its
 // declared work in every period, and once that's spent it only gets time that nobody else wants.
-import ./countdown { Task }
+import ./countdown { Countdown, Task }
 import ./effect_graph { EffectId, Graph }
 import ./mix { Event, Job, Mix }
 import ./ticks { Ticks, max_ticks }
@@ -14,15 +14,16 @@ const over_budget = 4 * max_ticks
 type Tenant {
   mix: Mix,
   work: Ticks,
-  tasks: List<Task>,  // In the order that they run.
+  countdown: Countdown,
   period_end: Int,
-  budget: Ticks = 0,          // What's left of `work` in this period.
-  at: Size = 0,               // The first task that hasn't finished.
-  has_started: Bool = false,  // Whether that task has.
-  remaining: Ticks = 0,       // The time that it still needs, if so.
+  budget: Ticks = 0,         // What's left of `work` in this period.
+  effect: EffectId? = none,  // The one that has started and not finished.
+  remaining: Ticks = 0,      // The time that it still needs.
 }
 
-fn Tenant.effect(self) -> EffectId { @tasks[@at].effect }
+fn Tenant.running_effect(self) -> EffectId {
+  @effect else panic("the running mix is partway through an effect")
+}
 
 // The smallest runs first. Among mixes that are over budget, that's the one that's least behind, so
 // that a runaway can't keep the others from catching up.
@@ -51,8 +52,7 @@ pub fn SharedCore.add(edit self, mix: Mix, graph: Graph) -> Size {
 
   @period_ends.push(@now)
   @priorities.push(vacant)
-  tasks = countdown.one_at_a_time(graph)
-  @tenants.push(Tenant { mix, work: graph.work, tasks, period_end: @now })
+  @tenants.push(Tenant { mix, work: graph.work, countdown: Countdown.new(graph), period_end: @now })
   @tenants.size - 1
 }
 
@@ -91,16 +91,16 @@ fn SharedCore.renew_budgets(edit self) {
 fn SharedCore.switch_to(edit self, slot: Size, play: fn(Job) -> Ticks, observe: fn(Event)) {
   if @running == slot { return }
   if @running is some(other) {
-    observe(@tenants[other].mix.event(@now, @core, :paused(@tenants[other].effect())))
+    observe(@tenants[other].mix.event(@now, @core, :paused(@tenants[other].running_effect())))
   }
 
   @running = slot
   edit tenant = @tenants[slot]
-  Task { effect, cost } = tenant.tasks[tenant.at]
-  if tenant.has_started {
+  if tenant.effect is some(effect) {
     observe(tenant.mix.event(@now, @core, :resumed(effect)))
   } else {
-    tenant.has_started = true
+    Task { effect, cost } = tenant.countdown.take_ready()
+    tenant.effect = effect
     tenant.remaining = tenant.mix.start(effect, cost, @now, @core, play, observe)
   }
 }
@@ -117,14 +117,14 @@ fn SharedCore.run_slice(
   edit tenant = @tenants[slot]
   has_budget = tenant.budget > 0
   stop = if has_budget { min(limit, @now + tenant.budget) } else { limit }
-  finish = tenant.run_tasks(@now, stop, @core, play, observe)
+  finish = tenant.run_effects(@now, stop, @core, play, observe)
   now = min(finish, stop)
   if has_budget { tenant.budget -= now - @now }
   tenant.remaining = finish - now
   @now = now
 
   if finish == now {
-    tenant.finish_task(now, @core, observe)
+    tenant.finish_effect(now, @core, observe)
     @running = none
   }
 
@@ -134,9 +134,9 @@ fn SharedCore.run_slice(
   true
 }
 
-// Goes from task to task, until it has started the buffer's last, or one that lasts until `stop`.
-// Returns when that one would finish.
-fn Tenant.run_tasks(
+// Goes from effect to effect, until it has started the buffer's last, or one that lasts until
+// `stop`. Returns when that one would finish.
+fn Tenant.run_effects(
   edit self,
   now: Ticks,
   stop: Ticks,
@@ -144,23 +144,25 @@ fn Tenant.run_tasks(
   play: fn(Job) -> Ticks,
   observe: fn(Event),
 ) -> Int {
-  var at = @at, finish = now + @remaining
-  while finish < stop and at + 1 < @tasks.size {
-    observe(@mix.event(finish, core, :finished(@tasks[at].effect)))
-    at += 1
-    finish += @mix.start(@tasks[at].effect, @tasks[at].cost, finish, core, play, observe)
+  var effect = @running_effect(), finish = now + @remaining
+  while finish < stop and @countdown.has_untaken() {
+    observe(@mix.event(finish, core, :finished(effect)))
+    @countdown.finish([effect])
+    next = @countdown.take_ready()
+    effect = next.effect
+    finish += @mix.start(effect, next.cost, finish, core, play, observe)
   }
 
-  @at = at
+  @effect = effect
   finish
 }
 
-fn Tenant.finish_task(edit self, now: Ticks, core: Size, observe: fn(Event)) {
-  observe(@mix.event(now, core, :finished(@effect())))
-  @has_started = false
-  @at += 1
-  if @at == @tasks.size {
+fn Tenant.finish_effect(edit self, now: Ticks, core: Size, observe: fn(Event)) {
+  observe(@mix.event(now, core, :finished(@running_effect())))
+  @countdown.finish([@running_effect()])
+  @effect = none
+  if not @countdown.has_untaken() {
     @mix.deliver(now, core, observe)
-    @at = 0
+    @countdown.restart()
   }
 }

@@ -35,7 +35,8 @@ fn Tenant.priority(self) -> Int {
 // A slot is a mix's position in `tenants`, and in both tournaments.
 pub type SharedCore {
   core: Size,
-  now: Ticks,
+  now: Ticks,            // This lags behind the scheduler's while nothing happens here.
+  next_change: Int = 0,  // Nothing happens before this.
   tenants: List<Tenant> = [],
   period_ends: Tournament,
   priorities: Tournament,
@@ -48,11 +49,18 @@ pub fn SharedCore.new(core: Size, now: Ticks) -> SharedCore {
 
 // Returns the mix's slot.
 pub fn SharedCore.add(edit self, mix: Mix, graph: Graph) -> Size {
-  require mix.arrival == @now
+  require mix.arrival >= @now
 
-  @period_ends.push(@now)
+  @next_change = mix.arrival
+  @period_ends.push(mix.arrival)
   @priorities.push(vacant)
-  @tenants.push(Tenant { mix, work: graph.work, countdown: Countdown.new(graph), period_end: @now })
+  @tenants.push(Tenant {
+    mix,
+    work: graph.work,
+    countdown: Countdown.new(graph),
+    period_end: mix.arrival,
+  })
+
   @tenants.size - 1
 }
 
@@ -61,6 +69,7 @@ pub fn SharedCore.mix(self, slot: Size) -> read Mix { @tenants[slot].mix }
 pub fn SharedCore.run_until(edit self, end: Ticks, play: fn(Job) -> Ticks, observe: fn(Event)) {
   require end >= @now
 
+  if @next_change > end { return }
   loop {
     @renew_budgets()
     renewal = @period_ends.first().key
@@ -72,7 +81,14 @@ pub fn SharedCore.run_until(edit self, end: Ticks, play: fn(Job) -> Ticks, obser
     }
 
     @now = limit
-    if renewal > end { return }
+    if renewal > end { break }
+  }
+
+  @next_change = @period_ends.first().key
+  if @running is some(slot) {
+    Tenant { remaining, budget, .. } = @tenants[slot]
+    slice = if budget > 0 { min(remaining, budget) } else { remaining }
+    @next_change = min(@next_change, @now + slice)
   }
 }
 

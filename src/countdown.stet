@@ -25,7 +25,7 @@ const no_follower = Task { effect: 0, cost: 1 }
 // The tally's lowest bit is raised by an effect that has to visit its outputs.
 const visit_flag = u64(1)
 
-// What finishing an effect does.
+// Finishing an effect adds its `step` to the tally, and queues its follower.
 type Node { step: u64, follower: Task }
 
 // What a visit needs to know of an effect.
@@ -46,10 +46,9 @@ pub type Countdown {
   released: Int,
   taken: Int = 0,
   tally: u64,
-  first_tally: u64,
-  flags: u64,
-  joins: List<Task>,       // The tally's joins, in order of id, as their flags are.
-  join_of_flag: [u8; 64],  // For each flag's bit, a position in `joins`.
+  first_tally: u64,   // The tally as a buffer begins.
+  flags: u64,         // Each join's flag, in order of id, and `visit_flag`.
+  joins: List<Task>,  // Each flag's join, at its `place_of`.
 
   // These two are empty if no effect visits its outputs.
   counters: List<Counter>,
@@ -58,6 +57,9 @@ pub type Countdown {
 
 // The bits that a join takes in the tally, which are a counter and then a flag.
 fn tally_bits(join: Effect) -> Int { u64(join.inputs.size - 1).bit_width() + 1 }
+
+// Numbers the lowest of some flags. They're at least two bits apart.
+inline fn place_of(flags: u64) -> Int { flags.trailing_zeros() / 2 }
 
 // Returns the joins that fit in the tally, in order of id. The widest are given room first.
 fn choose_joins(graph: Graph) -> List<EffectId> {
@@ -96,16 +98,15 @@ fn Node.new(graph: Graph, outputs: [EffectId], units: [u64]) -> Node {
 
 pub fn Countdown.new(graph: Graph) -> Countdown {
   size = graph.effects.size
-  joins = choose_joins(graph)
 
   // Each of a join's inputs adds its unit to the tally, and the last one carries into its flag.
   var units = List.filled(size, u64(0)), flags = visit_flag, tally = u64(0)
-  var join_of_flag = [u8(0); 64]
-  for at, join in joins {
+  var joins = List<Task>()
+  for join in choose_joins(graph) {
     unit = u64(1) << flags.bit_width()
     flag = unit << (tally_bits(graph.effects[join]) - 1)
     units[join] = unit
-    join_of_flag[flag.trailing_zeros()] = u8(at)
+    joins.grow_to(place_of(flag) + 1, Task.of(graph, join))
     flags |= flag
     tally += flag - unit * u64(graph.effects[join].inputs.size)
   }
@@ -147,8 +148,7 @@ pub fn Countdown.new(graph: Graph) -> Countdown {
     tally,
     first_tally: tally,
     flags,
-    joins: joins.map(join => Task.of(graph, join)),
-    join_of_flag,
+    joins,
     counters,
     visits,
   }
@@ -212,7 +212,7 @@ pub inline fn Countdown.finish(edit self, effects: [EffectId]) {
 inline fn Countdown.release_joins(edit self, raised: u64, queue_end: Int) -> Int {
   var left = raised & ~visit_flag, released = queue_end
   while left != 0 {
-    @queue[released] = @joins[@join_of_flag[left.trailing_zeros()]]
+    @queue[released] = @joins[place_of(left)]
     released += 1
     left &= left - 1
   }

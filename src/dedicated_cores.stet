@@ -44,7 +44,7 @@ type Player {
   first_core: FirstCore,
   idle: List<Size>,  // The first `idle_count` of these are a stack of the idle slots.
   idle_count: Size,
-  next_event: Int,
+  next_event: Int,  // When an effect next finishes, or else when the next buffer starts.
 }
 
 pub fn DedicatedCores.new(mix: Mix, graph: Graph, cores: CoreRange) -> DedicatedCores {

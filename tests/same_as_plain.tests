@@ -100,3 +100,24 @@ test "light mixes that join a core, few or many" (seed: u32, behavior: Behavior)
 
   for _ in 0..8 { pair.advance(rng.between(0, common_period) >> rng.below(4)) }
 }
+
+test "more effects wait than one batch holds, on each number of cores, up to the last tick" {
+  cores = each(2..=10)
+  var rng = random.new(cores), pair = Pair.new(cores, 1, each(Behavior.all))
+  graph = samples.console(edit rng, 80, 6)
+  period = graph.chain + (graph.work - graph.chain) / cores
+  pair.advance(max_ticks - period * 3 / 2)
+  pair.offer(graph, period)
+  expect pair.fast.free_cores() == 0
+  pair.advance(max_ticks)
+}
+
+test "a join and a split that one effect releases start in order of id" {
+  var graph = samples.side_by_side([1, 2]), pair = Pair.new(4, 1, :exact)
+  graph.add("split", 3, [1])
+  graph.add("join", 3, [0, 1])
+  graph.add("split", 3, [1])
+  pair.offer(graph, each(graph.chain, graph.work))
+  expect pair.fast.placements().size == 1
+  pair.advance(30)
+}

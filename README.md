@@ -61,10 +61,19 @@ demo/main.stet plays a session, with refusals, a timeline of the cores and an ef
   `work / period` add up to at most exactly 1. The earliest deadline runs first. A mix that has
   spent its declared work for the period only gets spare time, so it can't make another one late.
   Mixes are never moved, so add the largest first if you can.
-- **Each effect has a counter** of unfinished inputs, and joins a preallocated queue at zero.
+- **Predecessor counters** put each effect on a preallocated queue as its last input finishes. The
+  counters of a graph's buses share one word, so that one addition steps them all, and the next
+  effect in a strip, which has only one input, is queued directly.
 
-A session of 100 mixes takes about 20 ns for each effect that's simulated, and a graph of a million
-effects about 70 ns (test/load.stet).
+## Speed
+A simulated minute of a recording session, with 54 mixes on 64 cores, takes about 0.7 s and 0.6 MB.
+That's 6 ns for each effect, including the caller's closures.
+
+    stet build test/recording.stet -o tmp/recording && tmp/recording 60
+
+A mix is fastest if it's made of strips and buses, and has at most eight cores. Tangled graphs take
+about 11 ns an effect, 5,000 mixes of one effect 45 ns, and a graph of a million effects 60 ns
+(test/load.stet).
 
 ## What's proved
 - A graph's work is the sum of its costs. Each effect's chain is its cost plus the longest of its
@@ -85,5 +94,6 @@ effects about 70 ns (test/load.stet).
   aren't proved here.
 - The count of paths, the sum of a shared core's shares, and the details in a refusal.
 
-An independent audit checks the first two against every event of random, crowded sessions. Indexes
-and arithmetic that the compiler can't prove safe are checked at run time.
+An independent audit checks the first two against every event of random, crowded sessions. Tests also
+compare every job, event and statistic, in order, with a plain scheduler's (tests/plain.tests).
+Indexes and arithmetic that the compiler can't prove safe are checked at run time.

@@ -72,7 +72,7 @@ That's 6 ns for each effect, including the caller's closures.
     stet build test/recording.stet -o tmp/recording && tmp/recording 60
 
 A mix is fastest if it's made of strips and buses, and has at most eight cores. Tangled graphs take
-about 11 ns an effect, 5,000 mixes of one effect 45 ns, and a graph of a million effects 60 ns
+about 11 ns an effect, 5,000 mixes of one effect 50 ns, and a graph of a million effects 60 ns
 (test/load.stet).
 
 ## What's proved

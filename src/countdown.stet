@@ -7,7 +7,6 @@
 // - The counters of the largest joins, such as buses, are packed into one word, the tally. If it
 //   only feeds those, one addition steps them all.
 // - It visits any other outputs one by one.
-import hint
 import sorted
 import ./effect_graph { Effect, EffectId, Graph }
 import ./fanout { Fanout }
@@ -191,7 +190,6 @@ pub inline fn Countdown.finish(edit self, effects: [EffectId]) {
     tally += step
     raised = tally & @flags
     if raised != 0 {
-      hint.cold_path()
       tally ^= raised
       first = released
       if raised != visit_flag { released = @release_joins(raised, released) }
@@ -235,7 +233,6 @@ inline fn Countdown.visit_outputs(edit self, effect: EffectId, queue_end: Int) -
 }
 
 fn sort_by_id(edit tasks: [Task]) {
-  hint.no_inline()
   sorted.sort_unstable(edit tasks, (a, b) => a.effect < b.effect)
 }
 

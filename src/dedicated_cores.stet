@@ -1,6 +1,5 @@
 // Plays a heavy mix on its own cores. No core idles while an effect is ready, which is what the
 // bounds in sizing.stet rely on.
-import hint
 import ./countdown { Countdown, Task }
 import ./effect_graph { EffectId, Graph }
 import ./finish_line { FinishLine, LongLine, Run, ShortLine }
@@ -84,7 +83,6 @@ fn Player.run_until<L: FinishLine>(
   play: fn(Job) -> Ticks,
   observe: fn(Event),
 ) -> Int {
-  hint.no_inline()
   var now = @next_event, finished = [0; batch_size]
   loop {
     while @idle_count > 0 and @countdown.has_ready() {

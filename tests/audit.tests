@@ -7,7 +7,7 @@ pub data Promise { graph: Graph, period: Int, added_at: Int, placement: Placemen
 
 pub data JobKey { mix: MixId, buffer: Int, effect: EffectId }
 
-data Progress { ticks_run: Int = 0, finished_at: Int? = none }
+data Progress { started_at: Int, ticks_run: Int = 0, finished_at: Int? = none }
 data Core { job: JobKey? = none, since: Int = 0 }
 
 pub fn audit(
@@ -30,6 +30,10 @@ pub fn audit(
   List.filled_by(promises.size, mix => {
     promise = promises[mix]
     stats = check_deliveries(mix, promise, jobs, events, end)
+    if promise.placement is :dedicated(cores) {
+      check_no_idling(mix, promise, cores.count, jobs, end)
+    }
+
     has_overrun = durations.any(
       (key, ticks) => key.mix == mix and ticks > promise.graph.effects[key.effect].cost
     )
@@ -71,7 +75,7 @@ fn replay(promises: [Promise], events: [Event]) -> Map<JobKey, Progress> {
           and time <= event.time
       }
 
-      jobs[key] = Progress {}
+      jobs[key] = Progress { started_at: event.time }
     }
 
     edit core = cores.get_or_insert(event.core, Core {})
@@ -89,6 +93,39 @@ fn replay(promises: [Promise], events: [Event]) -> Map<JobKey, Progress> {
   }
 
   jobs
+}
+
+// An effect that's ready only waits while all of its mix's dedicated cores are busy.
+fn check_no_idling(
+  mix: MixId,
+  promise: Promise,
+  cores: Int,
+  jobs: Map<JobKey, Progress>,
+  end: Int,
+) {
+  var busy = List.filled(end + 1, 0)
+  for key, job in jobs {
+    if key.mix != mix { continue }
+    for tick in job.started_at..(job.finished_at else (end + 1)) { busy[tick] += 1 }
+  }
+
+  var begins = promise.added_at, buffer = 0
+  while begins <= end {
+    for id, effect in promise.graph.effects {
+      key = JobKey { mix, buffer, effect: id }
+      var ready = begins
+      for input in effect.inputs {
+        ready = max(ready, jobs.get(JobKey { ..key, effect: input })?.finished_at else (end + 1))
+      }
+
+      started = jobs.get(key)?.started_at else (end + 1)
+      expect ready <= started and busy[ready..started].all(count => count == cores)
+    }
+
+    delivered = completion(mix, buffer, promise.graph, jobs) else return
+    buffer += 1
+    begins = max(delivered, promise.added_at + buffer * promise.period)
+  }
 }
 
 // Buffers are delivered in order, just as their last effects finish. Returns the true stats.

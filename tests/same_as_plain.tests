@@ -1,5 +1,6 @@
 // Plays sessions on the package and on the plain scheduler, and compares all that a caller sees.
-import mixcores { Event, Graph, Job, Scheduler }
+// The plain one takes the placements as given, so the deadlines are checked too.
+import mixcores { Event, Graph, Job, MixId, Scheduler }
 import random
 import ../src/samples
 import ../src/ticks { max_ticks }
@@ -20,17 +21,20 @@ CallLog is Calls {
 
 type Behavior = exact | early | overruns | stalls
 
-type Player { rng: random.Rng, behavior: Behavior }
+type Player { rng: random.Rng, behavior: Behavior, overrunners: Set<MixId> = Set() }
 
 fn Player.play(edit self, job: Job) -> Int {
   Calls.note(:played(job))
   cost = job.declared_cost
-  match @behavior {
+  duration = match @behavior {
     :exact => cost
     :overruns if @rng.chance(0.1) => @rng.between(cost, min(8 * cost, max_ticks))
     :stalls if @rng.chance(0.02) => (1 << @rng.between(0, 60)) - @rng.below(2)
     else => @rng.between(0, cost)
   }
+
+  if duration > cost { @overrunners.add(job.mix) }
+  duration
 }
 
 fn observe(event: Event) { Calls.note(:observed(event)) }
@@ -53,7 +57,10 @@ fn Pair.advance(edit self, ticks: Int) {
   with Calls = edit seen { @fast.run_until(end, job => @player.play(job), observe) }
   with Calls = edit expected { @plain.run_until(end, job => twin.play(job), observe) }
   expect seen == expected
-  for mix, stats in @plain.stats() { expect @fast.stats(mix) == stats }
+  for mix, stats in @plain.stats() {
+    expect @fast.stats(mix) == stats
+    expect stats.missed == 0 or @player.overrunners.has(mix)
+  }
 }
 
 // Small costs make ties common, and large ones reach the last tick.

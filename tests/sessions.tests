@@ -1,5 +1,5 @@
 // Random sessions, in which mixes keep asking to join until the cores are crowded.
-import mixcores { Event, Job, Scheduler }
+import mixcores { Event, Graph, Job, Scheduler }
 import random
 import ../src/samples
 import ./audit { JobKey, Promise }
@@ -32,6 +32,10 @@ fn Session.offer_mix(edit self, edit rng: random.Rng) {
     graph.work * rng.between(2, 4) + rng.below(2)
   }
 
+  @offer(graph, period)
+}
+
+fn Session.offer(edit self, graph: Graph, period: Int) {
   mix = @scheduler.add(graph, period) catch :capacity(_) { return }
   @promises.push(Promise {
     graph,
@@ -58,6 +62,11 @@ fn Session.run_until(edit self, end: Int) {
   }
 }
 
+fn Session.audit(self) {
+  true_stats = audit.audit(@promises, @durations, @events, @scheduler.now)
+  for mix, stats in true_stats { expect @scheduler.stats(mix) == stats }
+}
+
 fn random_session(seed: u32, behavior: Behavior, stride: Int = 1000) -> Session {
   var rng = random.new(seed)
   var session = Session { seed, behavior, stride, scheduler: Scheduler.new(rng.between(1, 9)) }
@@ -71,14 +80,70 @@ fn random_session(seed: u32, behavior: Behavior, stride: Int = 1000) -> Session 
 }
 
 test "every rule holds throughout a crowded session" (seed: u32, behavior: Behavior) {
-  session = random_session(seed, behavior)
-  true_stats =
-    audit.audit(session.promises, session.durations, session.events, session.scheduler.now)
-  for mix, stats in true_stats { expect session.scheduler.stats(mix) == stats }
+  random_session(seed, behavior).audit()
 }
 
 test "going a tick at a time gives the same events" (seed: u32, behavior: Behavior) {
   in_leaps = random_session(seed, behavior).events
   in_ticks = random_session(seed, behavior, stride: 1).events
   expect in_leaps.sorted_by(event => event.mix) == in_ticks.sorted_by(event => event.mix)
+}
+
+// Plays a graph with the shortest period that Graham's bound allows on this many cores.
+fn tight_session(graph: Graph, cores: Size, seed: u32, behavior: Behavior) -> Session {
+  period = graph.chain + (graph.work - graph.chain) / cores
+  var session = Session { seed, behavior, stride: period, scheduler: Scheduler.new(2 * cores) }
+
+  // It's added twice, so that one copy may overrun.
+  for _ in 0..2 {
+    session.offer(graph, period)
+    session.run_until(session.scheduler.now + period * 3 / 2)
+  }
+
+  expect session.promises.size == 2
+  session
+}
+
+test "every rule holds for a large mix with no time to spare" (seed: u32, behavior: Behavior) {
+  var rng = random.new(seed)
+  graph = if rng.chance(0.5) {
+    samples.console(edit rng, rng.between(1, 60), 9)
+  } else {
+    samples.random_graph(edit rng, 200, 9)
+  }
+
+  tight_session(graph, rng.between(1, 1 << rng.between(2, 5)), seed, behavior).audit()
+}
+
+test "every rule holds for wide buses and full batches, on few cores or many" {
+  cores = each(1, 2, 3, 4, 5, 6, 7, 8, 9, 16, 33)
+  var rng = random.new(cores)
+  session = tight_session(samples.console(edit rng, 140, 6), cores, 1, each(Behavior.all))
+  session.audit()
+}
+
+// The long effect is started last, once the short ones have kept every core busy.
+test "the worst order of effects takes the whole period, and no more" {
+  cores = each(2, 3, 4, 5, 8, 9, 40)
+  graph = samples.side_by_side(List.filled(40 * cores + each(0, cores - 1), 1) + [7])
+  session = tight_session(graph, cores, 1, :exact)
+  session.audit()
+  expect session.scheduler.free_cores() == 0
+  expect session.scheduler.stats(0).slowest == session.promises[0].period
+}
+
+test "every rule holds on a shared core that's exactly full" (seed: u32, behavior: Behavior) {
+  var rng = random.new(seed), twelfths = 12
+  var session = Session { seed, behavior, stride: rng.between(1, 9), scheduler: Scheduler.new(1) }
+  while twelfths > 0 {
+    share = rng.between(1, min(twelfths, 4))
+    effects = rng.between(1, 5)
+    session.offer(samples.series(List.filled(effects, share)), 12 * effects)
+    session.run_until(session.scheduler.now + rng.below(30))
+    twelfths -= share
+  }
+
+  expect session.scheduler.add(samples.series([1]), 1_000_000) fails :capacity(_)
+  session.run_until(session.scheduler.now + 300)
+  session.audit()
 }

@@ -1,4 +1,7 @@
 // A mix's graph of effects, which is measured as it's built.
+
+must only panic explicitly
+
 import ./ticks { Cost, Ticks, max_ticks }
 
 // An effect's position in its graph. The first one that's added is 0.
@@ -77,9 +80,25 @@ pub fn Graph.add(edit self, name: Str, cost: Cost, inputs: [EffectId] = []) -> i
 
 // Returns the effects of a longest chain, from first to last.
 pub fn Graph.longest_chain(self) -> List<EffectId> {
+  claim every id in result { 0 <= id < @effects.size }
+  claim every at in 1..result.size { @effects[result[at]].inputs.has(result[at - 1]) }
+  claim result.sum(id => @cost_of(id)) == @chain
+  claim terminates
+
   var path = List<EffectId>()
   var next: EffectId? = @effects.find_max_by(effect => effect.chain)
   while next is some(id) {
+    invariant every step in path { 0 <= step < @effects.size }
+    invariant every at in 1..path.size { @effects[path[at - 1]].inputs.has(path[at]) }
+    invariant if next is some(input) {
+      0 <= input < @effects.size
+        and (path.size == 0 or @effects[path[path.size - 1]].inputs.has(input))
+        and path.sum(step => @cost_of(step)) + @effects[input].chain == @chain
+    } else {
+      path.sum(step => @cost_of(step)) == @chain
+    }
+    decreases (next else -1) + 1
+
     path.push(id)
     next = @slowest(@effects[id].inputs)
   }
@@ -88,4 +107,12 @@ pub fn Graph.longest_chain(self) -> List<EffectId> {
   path
 }
 
-fn Graph.slowest(self, ids: [EffectId]) -> EffectId? { ids.max_by(id => @effects[id].chain) }
+pub spec fn Graph.cost_of(self, id: Int) -> Int {
+  if 0 <= id < @effects.size { @effects[id].cost } else { 0 }
+}
+
+fn Graph.slowest(self, ids: [EffectId]) -> EffectId? {
+  proved require every id in ids { 0 <= id < @effects.size }
+
+  ids.max_by(id => @effects[id].chain)
+}

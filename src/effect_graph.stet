@@ -97,6 +97,7 @@ pub fn Graph.longest_chain(self) -> List<EffectId> {
     } else {
       path.sum(step => @cost_of(step)) == @chain
     }
+
     decreases (next else -1) + 1
 
     path.push(id)

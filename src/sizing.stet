@@ -6,7 +6,7 @@ import ./effect_graph { Graph }
 import ./ticks { Period, Ticks }
 
 // Returns the smaller of the two counts that are each enough.
-pub fn cores_needed(graph: Graph, period: Period) -> Int {
+pub fn cores_needed(graph: Graph, period: Period) -> Size {
   require graph.effects.size > 0, graph.chain <= period
   claim 1 <= result <= graph.effects.size
   claim latest_finish(graph.work, graph.chain, result) <= period or result == count_paths(graph)

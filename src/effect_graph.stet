@@ -108,6 +108,23 @@ pub fn Graph.longest_chain(self) -> List<EffectId> {
   path
 }
 
+// Whether all of an effect's inputs are done. `done` has a flag for each effect.
+pub spec fn Graph.has_inputs(self, id: Int, done: [Bool]) -> Bool {
+  0 <= id < @effects.size and every input in @effects[id].inputs { is_done(done, input) }
+}
+
+pub inline spec fn is_done(done: [Bool], id: Int) -> Bool { 0 <= id < done.size and done[id] }
+
+// Whether a buffer could get to this point, where no effect is done without its inputs.
+pub spec fn Graph.allows(self, done: [Bool]) -> Bool {
+  done.size == @effects.size and every id in 0..done.size { not done[id] or @has_inputs(id, done) }
+}
+
+// Counts the effects that are running or could start, once these are done.
+pub spec fn Graph.count_active(self, done: [Bool]) -> Int {
+  range_list(0, @effects.size).count(id => @has_inputs(id, done) and not is_done(done, id))
+}
+
 pub spec fn Graph.cost_of(self, id: Int) -> Int {
   if 0 <= id < @effects.size { @effects[id].cost } else { 0 }
 }

@@ -125,6 +125,14 @@ pub spec fn Graph.count_active(self, done: [Bool]) -> Int {
   range_list(0, @effects.size).count(id => @has_inputs(id, done) and not is_done(done, id))
 }
 
+// Counts the times that `output` names `input`.
+pub spec fn Graph.count_edges(self, input: Int, output: Int) -> Int {
+  claim result >= 0
+  claim if result > 0 { 0 <= input < output < @effects.size }
+
+  if 0 <= output < @effects.size { @effects[output].inputs.count_of(input) } else { 0 }
+}
+
 pub spec fn Graph.cost_of(self, id: Int) -> Int {
   if 0 <= id < @effects.size { @effects[id].cost } else { 0 }
 }

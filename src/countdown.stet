@@ -10,19 +10,12 @@
 import sorted
 import ./effect_graph { Effect, EffectId, Graph }
 import ./fanout { Fanout }
+import ./tally { Tally, visit_flag }
+import ./task { Task }
 import ./ticks { Cost }
-
-pub data Task { effect: EffectId, cost: Cost }
-
-fn Task.of(graph: Graph, effect: EffectId) -> Task {
-  Task { effect, cost: graph.effects[effect].cost }
-}
 
 // A graph's first effect has no inputs, so it can't be a follower.
 const no_follower = Task { effect: 0, cost: 1 }
-
-// The tally's lowest bit is raised by an effect that has to visit its outputs.
-const visit_flag = u64(1)
 
 // Finishing an effect adds its `step` to the tally, and queues its follower.
 type Node { step: u64, follower: Task }
@@ -44,71 +37,25 @@ pub type Countdown {
   sources: Size,
   released: Int,
   taken: Int = 0,
-  tally: u64,
-  first_tally: u64,   // The tally as a buffer begins.
-  flags: u64,         // Each join's flag, in order of id, and `visit_flag`.
-  joins: List<Task>,  // Each flag's join, at its `place_of`.
+  tally: Tally,
+  word: u64,  // The counters that the tally packs.
 
   // These two are empty if no effect visits its outputs.
   counters: List<Counter>,
   visits: List<EffectId>,  // Each counter has a slice of this, with its outputs outside the tally.
 }
 
-// The bits that a join takes in the tally, which are a counter and then a flag.
-fn tally_bits(join: Effect) -> Int { u64(join.inputs.size - 1).bit_width() + 1 }
-
-// Numbers the lowest of some flags. They're at least two bits apart.
-inline fn place_of(flags: u64) -> Int { flags.trailing_zeros() / 2 }
-
-// Returns the joins that fit in the tally, in order of id. The widest are given room first.
-fn choose_joins(graph: Graph) -> List<EffectId> {
-  var places = List<Int>(), room = 63  // `places` has the number of joins of each width.
-  for effect in graph.effects {
-    if effect.inputs.size <= 1 { continue }
-    places.grow_to(tally_bits(effect) + 1, 0)
-    places[tally_bits(effect)] += 1
-  }
-
-  for bits in reverse 2..places.size {
-    places[bits] = min(places[bits], room / bits)
-    room -= places[bits] * bits
-  }
-
-  var joins = List<EffectId>()
-  for id, effect in graph.effects {
-    if effect.inputs.size > 1 and places[tally_bits(effect)] > 0 {
-      places[tally_bits(effect)] -= 1
-      joins.push(id)
-    }
-  }
-
-  joins
-}
-
-fn Node.new(graph: Graph, outputs: [EffectId], units: [u64]) -> Node {
+fn Node.new(graph: Graph, outputs: [EffectId], tally: Tally, units: [u64]) -> Node {
   if outputs is [only] and graph.effects[only].inputs.size == 1 {
     return Node { step: 0, follower: Task.of(graph, only) }
   }
 
-  var step = if outputs.all(output => units[output] != 0) { 0 } else { visit_flag }
-  for output in outputs { step += units[output] }
-  Node { step, follower: no_follower }
+  Node { step: tally.step_for(outputs, units), follower: no_follower }
 }
 
 pub fn Countdown.new(graph: Graph) -> Countdown {
   size = graph.effects.size
-
-  // Each of a join's inputs adds its unit to the tally, and the last one carries into its flag.
-  var units = List.filled(size, u64(0)), flags = visit_flag, tally = u64(0)
-  var joins = List<Task>()
-  for join in choose_joins(graph) {
-    unit = u64(1) << flags.bit_width()
-    flag = unit << (tally_bits(graph.effects[join]) - 1)
-    units[join] = unit
-    joins.grow_to(place_of(flag) + 1, Task.of(graph, join))
-    flags |= flag
-    tally += flag - unit * u64(graph.effects[join].inputs.size)
-  }
+  (tally, units) = Tally.new(graph)
 
   // The queue has a spare place, since `finish` writes one before it knows whether to keep it.
   var queue = List.filled(size + 1, no_follower), sources = 0
@@ -120,7 +67,7 @@ pub fn Countdown.new(graph: Graph) -> Countdown {
   }
 
   edges = Fanout.new(graph)
-  nodes = List.filled_by(size, id => Node.new(graph, edges.of(id), units))
+  nodes = List.filled_by(size, id => Node.new(graph, edges.of(id), tally, units))
   has_visits = nodes.any(node => node.step & visit_flag != 0)
   var visits = List<EffectId>()
   counters = List.filled_by(if has_visits { size } else { 0 }, id => {
@@ -139,18 +86,7 @@ pub fn Countdown.new(graph: Graph) -> Countdown {
     }
   })
 
-  Countdown {
-    nodes,
-    queue,
-    sources,
-    released: sources,
-    tally,
-    first_tally: tally,
-    flags,
-    joins,
-    counters,
-    visits,
-  }
+  Countdown { nodes, queue, sources, released: sources, tally, word: tally.start, counters, visits }
 }
 
 pub fn Countdown.has_ready(self) -> Bool { @taken < @released }
@@ -180,19 +116,22 @@ pub fn Countdown.take_first(edit self, count: Size) {
 pub inline fn Countdown.finish(edit self, effects: [EffectId]) {
   claim never allocates
 
-  var released = @released, tally = @tally
+  var released = @released, word = @word
   for effect in effects {
     // The place is written either way, to save a branch that's hard to predict.
     Node { step, follower } = @nodes[effect]
     @queue[released] = follower
     released += Int(follower.effect != no_follower.effect)
 
-    tally += step
-    raised = tally & @flags
+    word += step
+    raised = word & @tally.flags
     if raised != 0 {
-      tally ^= raised
+      word ^= raised
       first = released
-      if raised != visit_flag { released = @release_joins(raised, released) }
+      if raised != visit_flag {
+        released = @tally.release_joins(raised, edit @queue, released)
+      }
+
       if raised & visit_flag != 0 {
         released = @visit_outputs(effect, released)
         if raised != visit_flag and released - first > 1 {
@@ -203,19 +142,7 @@ pub inline fn Countdown.finish(edit self, effects: [EffectId]) {
   }
 
   @released = released
-  @tally = tally
-}
-
-// Queues the joins whose flags were raised, and returns where the queue now ends.
-inline fn Countdown.release_joins(edit self, raised: u64, queue_end: Int) -> Int {
-  var left = raised & ~visit_flag, released = queue_end
-  while left != 0 {
-    @queue[released] = @joins[place_of(left)]
-    released += 1
-    left &= left - 1
-  }
-
-  released
+  @word = word
 }
 
 // Queues the outputs that are now ready, and returns where the queue now ends.
@@ -240,5 +167,5 @@ fn sort_by_id(edit tasks: [Task]) {
 pub fn Countdown.restart(edit self) {
   @released = @sources
   @taken = 0
-  @tally = @first_tally
+  @word = @tally.start
 }

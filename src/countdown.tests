@@ -48,7 +48,7 @@ test "joins that nearly fill the tally, fill it exactly, or spill out of it" {
   for id in 3..3 + pairs { graph.add("pair", 1, [id, rng.between(id - 2, id)]) }
 
   countdown = Countdown.new(graph)
-  expect countdown.flags.bit_width() == min(4 + 2 * pairs, 64)
+  expect countdown.tally.flags.bit_width() == min(4 + 2 * pairs, 64)
   expect countdown.counters.is_empty() == (pairs <= 30)
   check_against_a_search(graph, edit rng)
 }

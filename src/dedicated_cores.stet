@@ -1,10 +1,11 @@
 // Plays a heavy mix on its own cores. No core idles while an effect is ready, which is what the
 // bounds in sizing.stet rely on.
-import ./countdown { Countdown, Task }
+import ./countdown { Countdown }
 import ./effect_graph { EffectId, Graph }
 import ./finish_line { FinishLine, LongLine, Run, ShortLine }
 import ./mix { Event, Job, Mix }
 import ./plan { CoreRange }
+import ./task { Task }
 import ./ticks { Ticks }
 
 // The most effects that finish before the countdown hears of them.

@@ -125,6 +125,10 @@ pub spec fn Graph.count_active(self, done: [Bool]) -> Int {
   range_list(0, @effects.size).count(id => @has_inputs(id, done) and not is_done(done, id))
 }
 
+pub spec fn Graph.count_inputs(self, id: Int) -> Int {
+  if 0 <= id < @effects.size { @effects[id].inputs.size } else { 0 }
+}
+
 // Counts the times that `output` names `input`.
 pub spec fn Graph.count_edges(self, input: Int, output: Int) -> Int {
   claim result >= 0

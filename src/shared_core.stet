@@ -2,9 +2,10 @@
 //
 // Plain EDF lets one mix's overrun make all the others late. So each mix has a budget of its
 // declared work in every period, and once that's spent it only gets time that nobody else wants.
-import ./countdown { Countdown, Task }
+import ./countdown { Countdown }
 import ./effect_graph { EffectId, Graph }
 import ./mix { Event, Job, Mix }
+import ./task { Task }
 import ./ticks { Ticks, max_ticks }
 import ./tournament { Tournament, vacant }
 

@@ -102,3 +102,27 @@ pub proof fn one_bit_is_in_one_field(bit: Int, low: Int, high: Int) {
   require 0 <= bit < 64, 0 <= low <= high <= 64, bit <= low or high <= bit
   claim field(u64(1) <<% bit, low, high) == if bit == low and low < high { 1 } else { 0 } by bits
 }
+
+pub proof fn one_bit_is_inside(bit: Int, high: Int) {
+  require 1 <= bit < high <= 64
+  claim ends_by(u64(1) <<% bit, high), (u64(1) <<% bit) & 1 == 0 by bits
+}
+
+pub proof fn lowest_bit_is_outside(word: u64, low: Int, high: Int) {
+  require word <= 1, 1 <= low <= high <= 64
+  claim ends_by(word, high), field(word, low, high) == 0 by bits
+}
+
+pub proof fn masking_adds_no_bits(word: u64, flags: u64, high: Int) {
+  require ends_by(word, high), flags & 1 == 1
+  claim ends_by(word ^ (word & flags), high) by bits
+  claim (word & flags) & 1 == word & 1, (word ^ (word & flags)) & 1 == 0 by bits
+}
+
+pub proof fn lowest_bit_is_cleared(word: u64) {
+  require word != 0
+  claim has_bit(word, word.trailing_zeros()) by bits
+  claim every bit in 0..64 {
+    has_bit(word & (word -% 1), bit) == (has_bit(word, bit) and bit != word.trailing_zeros())
+  } by bits
+}

@@ -45,12 +45,18 @@ pub type Countdown {
   visits: List<EffectId>,  // Each counter has a slice of this, with its outputs outside the tally.
 }
 
-fn Node.new(graph: Graph, outputs: [EffectId], tally: Tally, units: [u64]) -> Node {
+fn Node.new(
+  graph: Graph,
+  effect: EffectId,
+  outputs: [EffectId],
+  tally: Tally,
+  units: [u64],
+) -> Node {
   if outputs is [only] and graph.effects[only].inputs.size == 1 {
     return Node { step: 0, follower: Task.of(graph, only) }
   }
 
-  Node { step: tally.step_for(outputs, units), follower: no_follower }
+  Node { step: tally.step_for(proof_only(effect), outputs, units), follower: no_follower }
 }
 
 pub fn Countdown.new(graph: Graph) -> Countdown {
@@ -67,7 +73,7 @@ pub fn Countdown.new(graph: Graph) -> Countdown {
   }
 
   edges = Fanout.new(graph)
-  nodes = List.filled_by(size, id => Node.new(graph, edges.of(id), tally, units))
+  nodes = List.filled_by(size, id => Node.new(graph, id, edges.of(id), tally, units))
   has_visits = nodes.any(node => node.step & visit_flag != 0)
   var visits = List<EffectId>()
   counters = List.filled_by(if has_visits { size } else { 0 }, id => {

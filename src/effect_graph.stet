@@ -113,6 +113,27 @@ pub spec fn Graph.has_inputs(self, id: Int, done: [Bool]) -> Bool {
   0 <= id < @effects.size and every input in @effects[id].inputs { is_done(done, input) }
 }
 
+// Counts an effect's inputs that aren't done.
+pub spec fn Graph.count_waiting(self, id: Int, done: [Bool]) -> Int {
+  opaque
+
+  claim 0 <= result <= @count_inputs(id)
+  claim @has_inputs(id, done) == (0 <= id < @effects.size and result == 0)
+  claim if not done.has(true) { result == @count_inputs(id) }
+
+  if 0 <= id < @effects.size {
+    @effects[id].inputs.count(input => not is_done(done, input))
+  } else {
+    0
+  }
+}
+
+pub proof fn Graph.finishing_counts_down(self, effect: Int, done: [Bool], id: Int) {
+  require 0 <= effect < done.size, not done[effect]
+  claim @count_waiting(id, done.with_item_at(effect, true))
+    == @count_waiting(id, done) - @count_edges(effect, id)
+}
+
 pub inline spec fn is_done(done: [Bool], id: Int) -> Bool { 0 <= id < done.size and done[id] }
 
 // Whether a buffer could get to this point, where no effect is done without its inputs.

@@ -3,11 +3,14 @@
 // Each of those joins has a field, which is a counter and then a flag. Each of its inputs adds the
 // field's unit to the word, and the last one carries into its flag.
 
+must only panic explicitly
+
 part proofs/tally
 
 import ./bit_fields { ends_by, field, top_value }
 import ./effect_graph { Effect, EffectId, Graph }
-import ./task { Task, count_in }
+import ./fanout { are_outputs }
+import ./task { Task, count_in, is_queue, push_if }
 
 // The lowest bit is raised by an effect that has outputs outside the tally, and has to visit them.
 pub const visit_flag = u64(1)
@@ -26,7 +29,67 @@ pub type Tally {
   claim are_joins(@joins, @flags, @offsets, @graph)
 
 // Whether the tally has this effect's counter.
-pub spec fn Tally.counts(self, id: Int) -> Bool { full(@offsets, id) > 0 }
+pub spec fn Tally.counts(self, id: Int) -> Bool {
+  claim if result { @graph.count_inputs(id) > 1 }
+
+  full(@offsets, id) > 0
+}
+
+// Whether each field of the word is as far from its flag as its join is from being ready. Once a
+// join has been released, its field is 0.
+pub spec fn Tally.shows(self, word: u64, done: [Bool]) -> Bool {
+  opaque
+
+  word & visit_flag == 0 and is_inside(word, @offsets) and every id in 0..@graph.effects.size {
+    waiting = @graph.count_waiting(id, done)
+    value(word, @offsets, id)
+      == if @counts(id) and waiting > 0 { full(@offsets, id) - waiting } else { 0 }
+  }
+}
+
+// Whether each field of the step has a unit for each time that its join names this effect.
+pub spec fn Tally.is_step(self, step: u64, effect: Int) -> Bool {
+  opaque
+
+  is_inside(step, @offsets) and every id in 0..@graph.effects.size {
+    value(step, @offsets, id) == if @counts(id) { @graph.count_edges(effect, id) } else { 0 }
+  }
+}
+
+pub spec fn Tally.has_flag(self, raised: u64, id: Int) -> Bool {
+  claim if result { raised > visit_flag }
+
+  has_bit(raised, flag_bit(@offsets, id))
+}
+
+// Adding an effect's step raises the flags of exactly the joins that waited only for it.
+pub proof fn Tally.step_is_added(self, word: u64, step: u64, effect: Int, done: [Bool]) {
+  require @shows(word, done), @is_step(step, effect), 0 <= effect < done.size, not done[effect]
+
+  after = done.with_item_at(effect, true)
+  raised = (word +% step) & @flags
+  claim word + step <= u64.max_value()
+  claim every id in 0..@graph.effects.size {
+    @has_flag(raised, id)
+      == (@counts(id) and @graph.has_inputs(id, after) and not @graph.has_inputs(id, done))
+  }
+
+  claim raised & visit_flag == step & visit_flag
+  claim @shows((word +% step) ^ raised, after)
+
+  unfold @shows(word, done)
+  unfold @is_step(step, effect)
+  prove every id in 0..@graph.effects.size {
+    @graph.count_waiting(id, after)
+      == @graph.count_waiting(id, done) - @graph.count_edges(effect, id)
+  } by {
+    @graph.finishing_counts_down(effect, done, id)
+  }
+
+  values_add(word, step, @offsets)
+  flags_are_taken(word +% step, @flags, @offsets)
+  unfold @shows((word +% step) ^ raised, after)
+}
 
 pub spec fn Tally.has_units(self, units: [u64]) -> Bool { are_units(units, @offsets) }
 
@@ -97,18 +160,59 @@ pub fn Tally.new(graph: Graph) -> (Tally, List<u64>) {
 }
 
 // Returns what finishing an effect with these outputs adds to the word.
-pub fn Tally.step_for(self, outputs: [EffectId], units: [u64]) -> u64 {
+internal fn Tally.step_for(
+  self,
+  effect: ProofOnly<EffectId>,
+  outputs: [EffectId],
+  units: [u64],
+) -> u64 {
+  proved require @has_units(units), are_outputs(outputs, @graph, effect)
+  claim @is_step(result, effect)
+  claim (result & visit_flag == 0) == every output in outputs { @counts(output) }
+
+  prove every output in outputs { @graph.count_edges(effect, output) > 0 }
   var step = if outputs.all(output => units[output] != 0) { 0 } else { visit_flag }
-  for output in outputs { step += units[output] }
+  spec first = step
+  proof no_field_has_the_lowest_bit(step, @offsets)
+  for at, output in outputs {
+    invariant is_inside(step, @offsets), step & 1 == first
+    invariant every id in 0..@graph.effects.size {
+      value(step, @offsets, id) == if @counts(id) { outputs[..at].count_of(id) } else { 0 }
+    }
+
+    prove outputs[..at].count_of(output) < @graph.count_edges(effect, output)
+    proof unit_is_in_one_field(units, @offsets, output)
+    proof values_add(step, units[output], @offsets)
+    step += units[output]
+  }
+
   step
 }
 
 // Queues the joins whose flags were raised, and returns where the queue now ends.
-pub inline fn Tally.release_joins(self, raised: u64, edit queue: [Task], queue_end: Int) -> Int {
-  var left = raised & ~visit_flag, released = queue_end
+internal inline fn Tally.release_joins(self, raised: u64, edit queue: [Task], end: Int) -> Int {
+  proved require is_queue(queue, end, @graph), raised & @flags == raised
+  proved require every id in 0..@graph.effects.size {
+    if @has_flag(raised, id) { count_in(queue[..end], id) == 0 }
+  }
+
+  claim result >= end, is_queue(queue, result, @graph), queue[..end] == (old queue)[..end]
+  claim every id in 0..@graph.effects.size {
+    count_in(queue[..result], id) == count_in((old queue)[..end], id) + Int(@has_flag(raised, id))
+  }
+
+  var left = raised & ~visit_flag, released = end
+  prove every bit in 1..65 { has_bit(left, bit) == has_bit(raised, bit) }
   while left != 0 {
-    queue[released] = @joins[place_of(left)]
-    released += 1
+    invariant left & raised == left, left & visit_flag == 0
+    invariant released >= end, is_queue(queue, released, @graph), queue[..end] == (old queue)[..end]
+    invariant every id in 0..@graph.effects.size {
+      count_in(queue[..released], id) + Int(@has_flag(left, id))
+        == count_in((old queue)[..end], id) + Int(@has_flag(raised, id))
+    }
+
+    proof lowest_flag_is_taken(self, left, raised)
+    released = push_if(true, @joins[place_of(left)], edit queue, released, @graph)
     left &= left - 1
   }
 

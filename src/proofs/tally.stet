@@ -148,3 +148,137 @@ proof fn join_is_appended(graph: Graph, offsets: [Int], flags: u64, start: u64, 
   prove top <<% low == u64(1) <<% (high - 1) by bits
   set_bit_if(flags, high - 1, true)
 }
+
+proof fn empty_fields_are_zero(word: u64, offsets: [Int], id: Int) {
+  about value(word, offsets, id)
+  claim full(offsets, id) > 0 or value(word, offsets, id) == 0
+
+  if 0 <= id < offsets.size - 1 { unfold field(word, offsets[id], offsets[id + 1]) }
+}
+
+proof fn no_field_has_the_lowest_bit(word: u64, offsets: [Int]) {
+  require word <= 1, are_rising(offsets)
+  claim is_inside(word, offsets) by {
+    bit_fields.lowest_bit_is_outside(word, 1, offsets[offsets.size - 1])
+  }
+
+  claim every id in 0..offsets.size - 1 { value(word, offsets, id) == 0 } by {
+    bit_fields.lowest_bit_is_outside(word, offsets[id], offsets[id + 1])
+  }
+}
+
+proof fn unit_is_in_one_field(units: [u64], offsets: [Int], join: Int) {
+  require are_rising(offsets), are_units(units, offsets), 0 <= join < units.size
+  claim is_inside(units[join], offsets), units[join] & 1 == 0
+  claim every id in 0..units.size {
+    value(units[join], offsets, id) == Int(id == join and full(offsets, id) > 0)
+  }
+
+  if full(offsets, join) == 0 {
+    no_field_has_the_lowest_bit(0, offsets)
+  } else {
+    bit_fields.one_bit_is_inside(offsets[join], offsets[units.size])
+    prove every id in 0..units.size { value(units[join], offsets, id) == Int(id == join) } by {
+      prove offsets[id] <= offsets[id + 1]
+      prove id <= join or offsets[join + 1] <= offsets[id]
+      prove id >= join or offsets[id + 1] <= offsets[join]
+      bit_fields.one_bit_is_in_one_field(offsets[join], offsets[id], offsets[id + 1])
+    }
+  }
+}
+
+spec fn can_add(a: u64, b: u64, offsets: [Int]) -> Bool {
+  are_rising(offsets) and (a & 1 == 0 or b & 1 == 0) and every id in 0..offsets.size - 1 {
+    value(a, offsets, id) + value(b, offsets, id) <= full(offsets, id)
+  }
+}
+
+proof fn nothing_carries_into(id: Int, a: u64, b: u64, offsets: [Int]) {
+  require can_add(a, b, offsets), 0 <= id < offsets.size
+  claim bit_fields.has_no_carry(a, b, offsets[id])
+
+  if id == 0 {
+    bit_fields.first_bits_add(a, b)
+  } else {
+    nothing_carries_into(id - 1, a, b, offsets)
+    prove value(a, offsets, id - 1) + value(b, offsets, id - 1) <= full(offsets, id - 1)
+    if offsets[id - 1] < offsets[id] { bit_fields.fields_add(a, b, offsets[id - 1], offsets[id]) }
+  }
+}
+
+// One addition steps every field.
+proof fn values_add(a: u64, b: u64, offsets: [Int]) {
+  require can_add(a, b, offsets), is_inside(a, offsets), is_inside(b, offsets)
+  claim a + b <= u64.max_value(), is_inside(a +% b, offsets), (a +% b) & 1 == (a & 1) + (b & 1)
+  claim every id in 0..offsets.size - 1 {
+    value(a +% b, offsets, id) == value(a, offsets, id) + value(b, offsets, id)
+  } by {
+    nothing_carries_into(id, a, b, offsets)
+    if offsets[id] < offsets[id + 1] { bit_fields.fields_add(a, b, offsets[id], offsets[id + 1]) }
+  }
+
+  bit_fields.first_bits_add(a, b)
+  nothing_carries_into(offsets.size - 1, a, b, offsets)
+  bit_fields.words_add(a, b, offsets[offsets.size - 1])
+}
+
+proof fn flags_are_taken(word: u64, flags: u64, offsets: [Int]) {
+  require are_flags(flags, offsets), is_inside(word, offsets)
+  require every id in 0..offsets.size - 1 { value(word, offsets, id) <= full(offsets, id) }
+
+  raised = word & flags
+  claim raised & 1 == word & 1, (word ^ raised) & 1 == 0, is_inside(word ^ raised, offsets)
+  claim every id in 0..offsets.size - 1 {
+    is_full = full(offsets, id) > 0 and value(word, offsets, id) == full(offsets, id)
+    has_bit(raised, flag_bit(offsets, id)) == is_full
+      and value(word ^ raised, offsets, id) == if is_full { 0 } else { value(word, offsets, id) }
+  } by {
+    if full(offsets, id) > 0 {
+      bit_fields.flag_is_taken(word, flags, offsets[id], offsets[id + 1])
+    }
+  }
+
+  bit_fields.masking_adds_no_bits(word, flags, offsets[offsets.size - 1])
+}
+
+proof fn lowest_flag_is_taken(tally: Tally, left: u64, raised: u64) {
+  require left != 0, left & 1 == 0, left & raised == left, raised & tally.flags == raised
+
+  bit = left.trailing_zeros()
+  rest = left & (left -% 1)
+  claim rest & 1 == 0, rest & raised == rest
+  claim bit / 2 < tally.joins.size
+  join = tally.joins[bit / 2]
+  claim join.is_of(tally.graph), tally.has_flag(raised, join.effect)
+  claim every id in 0..tally.graph.effects.size {
+    Int(tally.has_flag(left, id)) == Int(tally.has_flag(rest, id)) + Int(id == join.effect)
+  }
+
+  bit_fields.lowest_bit_is_cleared(left)
+  prove bit >= 1, has_bit(raised, bit), has_bit(tally.flags, bit) by bits
+  prove flag_bit(tally.offsets, join.effect) == bit
+  prove every id in 0..tally.graph.effects.size {
+    id == join.effect or flag_bit(tally.offsets, id) != bit
+  } by {
+    prove id <= join.effect or tally.offsets[join.effect + 1] <= tally.offsets[id]
+    prove id >= join.effect or tally.offsets[id + 1] <= tally.offsets[join.effect]
+  }
+}
+
+pub proof fn Tally.start_shows_nothing_done(self, done: [Bool]) {
+  require not done.has(true)
+  claim @shows(@start, done)
+
+  unfold @shows(@start, done)
+}
+
+pub proof fn Tally.zero_steps_no_join(self, effect: Int) {
+  require every id in 0..@graph.effects.size {
+    @graph.count_edges(effect, id) == 0 or not @counts(id)
+  }
+
+  claim @is_step(0, effect)
+
+  no_field_has_the_lowest_bit(0, @offsets)
+  unfold @is_step(0, effect)
+}

@@ -12,22 +12,13 @@ import ./effect_graph { Effect, EffectId, Graph }
 import ./fanout { Fanout }
 import ./tally { Tally, visit_flag }
 import ./task { Task }
-import ./ticks { Cost }
+import ./visits { Visits }
 
 // A graph's first effect has no inputs, so it can't be a follower.
 const no_follower = Task { effect: 0, cost: 1 }
 
 // Finishing an effect adds its `step` to the tally, and queues its follower.
 type Node { step: u64, follower: Task }
-
-// What a visit needs to know of an effect.
-type Counter {
-  cost: Cost,
-  inputs: Size,
-  waiting: Int,  // The inputs that haven't finished for this buffer, unless the tally counts them.
-  visits_start: Size,
-  visits_end: Size,
-}
 
 // Each effect enters `queue` once per buffer, so it never wraps. The effects that have no inputs
 // stay at its front from one buffer to the next.
@@ -39,10 +30,8 @@ pub type Countdown {
   taken: Int = 0,
   tally: Tally,
   word: u64,  // The counters that the tally packs.
-
-  // These two are empty if no effect visits its outputs.
-  counters: List<Counter>,
-  visits: List<EffectId>,  // Each counter has a slice of this, with its outputs outside the tally.
+  visits: Visits,
+  pub readonly done: ProofOnly<List<Bool>>,  // Which of this buffer's effects have been finished.
 }
 
 fn Node.new(
@@ -75,24 +64,17 @@ pub fn Countdown.new(graph: Graph) -> Countdown {
   edges = Fanout.new(graph)
   nodes = List.filled_by(size, id => Node.new(graph, id, edges.of(id), tally, units))
   has_visits = nodes.any(node => node.step & visit_flag != 0)
-  var visits = List<EffectId>()
-  counters = List.filled_by(if has_visits { size } else { 0 }, id => {
-    visits_start = visits.size
-    for output in edges.of(id) {
-      if units[output] == 0 { visits.push(output) }
-    }
-
-    Effect { cost, inputs, .. } = graph.effects[id]
-    Counter {
-      cost,
-      inputs: inputs.size,
-      waiting: inputs.size,
-      visits_start,
-      visits_end: visits.size,
-    }
-  })
-
-  Countdown { nodes, queue, sources, released: sources, tally, word: tally.start, counters, visits }
+  visits = if has_visits { Visits.new(graph, edges, tally, units) } else { Visits.empty(tally) }
+  Countdown {
+    nodes,
+    queue,
+    sources,
+    released: sources,
+    tally,
+    word: tally.start,
+    visits,
+    done: proof_only(graph.none_done()),
+  }
 }
 
 pub fn Countdown.has_ready(self) -> Bool { @taken < @released }
@@ -139,30 +121,18 @@ pub inline fn Countdown.finish(edit self, effects: [EffectId]) {
       }
 
       if raised & visit_flag != 0 {
-        released = @visit_outputs(effect, released)
+        released = @visits.release_outputs(effect, edit @queue, released, @done)
         if raised != visit_flag and released - first > 1 {
           sort_by_id(edit @queue[first..released])
         }
       }
     }
+
+    @done = proof_only(@done.with_item_at(effect, true))
   }
 
   @released = released
   @word = word
-}
-
-// Queues the outputs that are now ready, and returns where the queue now ends.
-inline fn Countdown.visit_outputs(edit self, effect: EffectId, queue_end: Int) -> Int {
-  var released = queue_end
-  for output in @visits[@counters[effect].visits_start..@counters[effect].visits_end] {
-    edit counter = @counters[output]
-    is_ready = counter.waiting == 1
-    counter.waiting += (counter.inputs & -Int(is_ready)) - 1  // At zero, it starts again.
-    @queue[released] = Task { effect: output, cost: counter.cost }
-    released += Int(is_ready)
-  }
-
-  released
 }
 
 fn sort_by_id(edit tasks: [Task]) {
@@ -174,4 +144,5 @@ pub fn Countdown.restart(edit self) {
   @released = @sources
   @taken = 0
   @word = @tally.start
+  @done = proof_only(@tally.graph.none_done())
 }

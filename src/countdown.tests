@@ -49,6 +49,6 @@ test "joins that nearly fill the tally, fill it exactly, or spill out of it" {
 
   countdown = Countdown.new(graph)
   expect countdown.tally.flags.bit_width() == min(4 + 2 * pairs, 64)
-  expect countdown.counters.is_empty() == (pairs <= 30)
+  expect countdown.visits.has_counters() == (pairs > 30)
   check_against_a_search(graph, edit rng)
 }

@@ -134,6 +134,12 @@ pub proof fn Graph.finishing_counts_down(self, effect: Int, done: [Bool], id: In
     == @count_waiting(id, done) - @count_edges(effect, id)
 }
 
+pub spec fn Graph.none_done(self) -> [Bool] {
+  claim result.size == @effects.size, not result.has(true)
+
+  @effects.map(_ => false)
+}
+
 pub inline spec fn is_done(done: [Bool], id: Int) -> Bool { 0 <= id < done.size and done[id] }
 
 // Whether a buffer could get to this point, where no effect is done without its inputs.

@@ -91,7 +91,13 @@ pub proof fn Tally.step_is_added(self, word: u64, step: u64, effect: Int, done: 
   unfold @shows((word +% step) ^ raised, after)
 }
 
-pub spec fn Tally.has_units(self, units: [u64]) -> Bool { are_units(units, @offsets) }
+pub spec fn Tally.has_units(self, units: [u64]) -> Bool {
+  claim if result {
+    units.size == @graph.effects.size and every id, unit in units { (unit != 0) == @counts(id) }
+  }
+
+  are_units(units, @offsets)
+}
 
 // The bits that a join's field takes.
 fn bits_for(join: Effect) -> Int {

@@ -22,11 +22,11 @@ type Line =
 
 fn Line.new(slots: Size) -> Line {
   match slots {
-    0..=2 => :two(ShortLine<2>.new())
-    3 => :three(ShortLine<3>.new())
-    4 => :four(ShortLine<4>.new())
-    5 => :five(ShortLine<5>.new())
-    6..=8 => :eight(ShortLine<8>.new())
+    0..=2 => :two(ShortLine<2>.new(slots))
+    3 => :three(ShortLine<3>.new(slots))
+    4 => :four(ShortLine<4>.new(slots))
+    5 => :five(ShortLine<5>.new(slots))
+    6..=8 => :eight(ShortLine<8>.new(slots))
     else => :long(LongLine.new(slots))
   }
 }

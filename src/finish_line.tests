@@ -30,7 +30,7 @@ fn check_against_a_list<L: FinishLine>(edit line: L, slots: Size, seed: u32) {
 }
 
 test "each kind of line finishes effects in order of time, and then of slot" (seed: u32) {
-  var three = ShortLine<3>.new(), eight = ShortLine<8>.new(), long = LongLine.new(11)
+  var three = ShortLine<3>.new(3), eight = ShortLine<8>.new(8), long = LongLine.new(11)
   check_against_a_list(edit three, 3, seed)
   check_against_a_list(edit eight, 8, seed)
   check_against_a_list(edit long, 11, seed)

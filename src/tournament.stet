@@ -16,11 +16,16 @@ pub type Tournament {
   pub readonly keys: ProofOnly<List<Int>>,
 }
   claim @tree.size >= 2, @tree.size % 2 == 0, @keys.size == @slots, @slots <= @tree.size / 2
+  claim is_power_of_two(@tree.size / 2)
   claim every entry in @tree { entry.key >= 0 }
   claim every slot in 0..@tree.size / 2 {
     @tree[@tree.size / 2 + slot] == Entry { key: @keys.get(slot) else vacant, slot }
   }
   claim every parent in 1..@tree.size / 2 { has_winner(@tree, parent) }
+
+spec fn is_power_of_two(n: Int) -> Bool {
+  n == 1 or (n > 1 and n % 2 == 0 and is_power_of_two(n / 2))
+}
 
 spec fn has_winner(tree: [Entry], parent: Int) -> Bool {
   if not 0 <= 2 * parent < tree.size - 1 { return false }
@@ -32,7 +37,11 @@ pub fn Tournament.new(slots: Size) -> Tournament {
   claim result.slots == slots, every key in result.keys { key == vacant }
 
   var leaves = 1
-  while leaves < slots { leaves *= 2 }
+  while leaves < slots {
+    invariant is_power_of_two(leaves)
+
+    leaves *= 2
+  }
 
   var tree = List.filled(2 * leaves, Entry { key: vacant, slot: 0 })
   for slot in 0..leaves { tree[leaves + slot].slot = slot }
@@ -50,9 +59,16 @@ pub fn Tournament.new(slots: Size) -> Tournament {
 // Returns the smallest key. The lowest slot wins a tie.
 pub fn Tournament.first(self) -> Entry {
   claim every key in @keys { result.key <= key }
-  claim result.key == vacant or (result.slot < @slots and @keys[result.slot] == result.key)
+  claim if @slots > 0 {
+    result.slot < @slots and @keys[result.slot] == result.key
+  } else {
+    result.key == vacant
+  }
+
+  claim result.key >= 0
 
   proof is_a_leaf(self, 1)
+  proof left_edge_wins_ties(self, @leaves())
   prove every slot in 0..@slots { @tree[1].key <= @keys[slot] } by {
     loses_to_the_root(self, @leaves() + slot)
   }
@@ -147,5 +163,19 @@ proof fn loses_to_the_root(tournament: Tournament, at: Int) {
   if at > 1 {
     prove has_winner(tournament.tree, at / 2)
     loses_to_the_root(tournament, at / 2)
+  }
+}
+
+proof fn left_edge_wins_ties(tournament: Tournament, at: Int) {
+  tree = tournament.tree
+
+  require at < tree.size, at >= 1, is_power_of_two(at)
+
+  claim if tree[at].key == tree[1].key { tree[at] == tree[1] }
+
+  if at > 1 {
+    prove has_winner(tree, at / 2)
+    loses_to_the_root(tournament, at + 1)
+    left_edge_wins_ties(tournament, at / 2)
   }
 }

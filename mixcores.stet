@@ -57,7 +57,7 @@ pub fn Scheduler.add(edit self, graph: Graph, period: Period) -> MixId fails Ref
   claim (fails :chain(_)) == (graph.chain > period)
 
   id = @plan.admit(graph, period)
-  mix = mixes.Mix.new(id, period, @now)
+  mix = mixes.Mix.new(id, graph, period, @plan.placements[id].cores(), @now)
   match @plan.placements[id] {
     :dedicated(cores) => {
       @homes.push(:heavy(@heavy.size))

@@ -13,6 +13,7 @@ must only panic explicitly
 import sorted
 import ./effect_graph { EffectId, Graph, is_done }
 import ./fanout { Fanout, are_outputs }
+import ./ledger { Ledger }
 import ./tally { Tally, visit_flag }
 import ./task { Task, count_in, is_queue, push_if, size_counts_effects }
 import ./visits { Visits }
@@ -152,6 +153,17 @@ pub spec fn Countdown.is_ready(self, id: Int) -> Bool {
 
 pub spec fn Countdown.is_fresh(self) -> Bool {
   every id in 0..@graph.effects.size { not @is_taken(id) and not @done[id] }
+}
+
+// Whether the effects that it has handed out, and been told of, are those in a mix's events.
+pub spec fn Countdown.follows(self, ledger: Ledger) -> Bool {
+  claim if result {
+    every id in 0..ledger.stages.size { @is_ready(id) == ledger.is_ready(id) }
+  }
+
+  @graph == ledger.terms.graph
+    and @done == ledger.done()
+    and every id, stage in ledger.stages { @is_taken(id) == (stage is not :waiting) }
 }
 
 pub fn Countdown.has_ready(self) -> Bool {

@@ -1,12 +1,18 @@
 // Plays a heavy mix on its own cores. No core idles while an effect is ready, which is what the
 // bounds in sizing.stet rely on.
+
+must only panic explicitly
+
+part proofs/dedicated_cores
+
 import ./countdown { Countdown }
 import ./effect_graph { EffectId, Graph }
-import ./finish_line { FinishLine, LongLine, Run, ShortLine }
+import ./finish_line { FinishLine, LongLine, Run, ShortLine, never_comes }
+import ./ledger { Ledger }
 import ./mix { Event, Job, Mix }
 import ./plan { CoreRange }
-import ./task { Task }
-import ./ticks { Ticks }
+import ./task { Task, count_in }
+import ./ticks { Ticks, max_ticks }
 
 // The most effects that finish before the countdown hears of them.
 const batch_size = 64
@@ -21,6 +27,9 @@ type Line =
   | long(LongLine)
 
 fn Line.new(slots: Size) -> Line {
+  require slots > 0
+  claim result.slots().are_empty(slots)
+
   match slots {
     0..=2 => :two(ShortLine<2>.new(slots))
     3 => :three(ShortLine<3>.new(slots))
@@ -36,6 +45,7 @@ fn Line.new(slots: Size) -> Line {
 type FirstCore = Int where 0 <= it <= (1 << 56) - finish_line.max_short
 
 pub type DedicatedCores { player: Player, line: Line }
+  claim @player.is_playing(@line.slots()), @player.can_resume_at(@player.next_event)
 
 // A slot is a core's position among the mix's own.
 type Player {
@@ -49,22 +59,29 @@ type Player {
 
 pub fn DedicatedCores.new(mix: Mix, graph: Graph, cores: CoreRange) -> DedicatedCores {
   require cores.count >= 1
+  proved require mix.is_new(graph, cores), graph.effects.size > 0
+  claim result.mix() == mix
 
   player = Player {
     mix,
     countdown: Countdown.new(graph),
-    first_core: cores.first,
+    first_core: FirstCore.of(cores.first)
+      else panic("each core that's in use has an effect in memory"),
     idle: List.filled_by(cores.count, at => cores.count - 1 - at),
     idle_count: cores.count,
     next_event: mix.arrival,
   }
 
-  DedicatedCores { player, line: Line.new(cores.count) }
+  line = Line.new(cores.count)
+  proof slots_begin_idle(mix.ledger, line.slots(), player.idle)
+  DedicatedCores { player, line }
 }
 
 pub fn DedicatedCores.mix(self) -> Mix { @player.mix }
 
 pub fn DedicatedCores.run_until(edit self, end: Ticks, play: fn(Job) -> Ticks, observe: fn(Event)) {
+  claim @mix().ledger.terms == (old self).mix().ledger.terms
+
   if @player.next_event > end { return }
   @player.next_event = match edit @line {
     :two(line) => @player.run_until(edit line, end, play, observe)
@@ -84,30 +101,33 @@ fn Player.run_until<L: FinishLine>(
   play: fn(Job) -> Ticks,
   observe: fn(Event),
 ) -> Int {
+  proved require @is_playing(slots_of(line)), @can_resume_at(@next_event), @next_event <= end
+  claim @is_playing(slots_of(line)), @can_resume_at(result), result > end
+  claim @mix.ledger.terms == old @mix.ledger.terms
+
   var now = @next_event, finished = [0; batch_size]
   loop {
-    while @idle_count > 0 and @countdown.has_ready() {
-      @idle_count -= 1
-      slot = @idle[@idle_count]
-      Task { effect, cost } = @countdown.take_ready()
-      line.add(slot, effect, now, @mix.start(effect, cost, now, @first_core + slot, play, observe))
-    }
+    invariant @is_playing(slots_of(line)), @can_resume_at(now), now <= end
+    invariant @mix.ledger.terms == old @mix.ledger.terms
+    decreases (2 * max_ticks - @mix.arrival, @mix.ledger.count_unfinished())
 
+    spec before = @mix.ledger
+    @start_ready(edit line, now, play, observe)
     while @countdown.has_ready() and line.first().finish < end {
-      count = @run_batch(edit line, edit finished, end, play, observe)
-      @countdown.finish(finished[..count])
+      invariant @is_playing(slots_of(line)), @is_busy(), is_later(@mix.ledger, before)
+      decreases @mix.ledger.count_unfinished()
+
+      @run_batch(edit line, edit finished, end, play, observe)
     }
 
-    Run { finish, slot, effect } = line.first()
+    Run { finish, slot, .. } = line.first()
     if finish > end { return finish }
     now = finish
-    observe(@mix.event(now, @first_core + slot, :finished(effect)))
-    @countdown.finish([effect])
-    line.remove_first()
-    @idle[@idle_count] = slot
-    @idle_count += 1
+    @finish_first(edit line, observe)
 
+    proof is_complete_when_idle(self, slots_of(line))
     if @idle_count == @idle.size and not @countdown.has_ready() {
+      proof slots_stay_idle(@mix.ledger, slots_of(line), @idle_slots())
       @mix.deliver(now, @first_core + slot, observe)
       @countdown.restart()
       now = max(now, @mix.arrival)
@@ -116,30 +136,117 @@ fn Player.run_until<L: FinishLine>(
   }
 }
 
+// Starts effects until none is ready, or no core is idle.
+inline fn Player.start_ready<L: FinishLine>(
+  edit self,
+  edit line: L,
+  now: Ticks,
+  play: fn(Job) -> Ticks,
+  observe: fn(Event),
+) {
+  proved require @is_playing(slots_of(line)), @can_resume_at(now)
+  claim @is_playing(slots_of(line)), @is_busy(), is_later(@mix.ledger, old @mix.ledger)
+
+  while @idle_count > 0 and @countdown.has_ready() {
+    invariant @is_playing(slots_of(line)),
+      @can_resume_at(now),
+      is_later(@mix.ledger, old @mix.ledger)
+
+    spec (ledger, slots, idle) = (@mix.ledger, slots_of(line), @idle_slots())
+    @idle_count -= 1
+    slot = @idle[@idle_count]
+    prove slot == idle[@idle_count]
+    Task { effect, cost } = @countdown.take_ready()
+    duration = @mix.start(effect, cost, now, @first_core + slot, play, observe)
+    proof slot_is_filled(ledger, slots, idle, effect, duration)
+    line.add(slot, effect, now, duration)
+    prove @idle_slots() == idle[..@idle_count], @mix.ledger.stages[effect] is :running(_, _)
+  }
+}
+
+// Finishes the first effect, and leaves its core idle.
+inline fn Player.finish_first<L: FinishLine>(edit self, edit line: L, observe: fn(Event)) {
+  proved require @is_playing(slots_of(line)), line.first().finish <= max_ticks
+  claim @is_playing(slots_of(line)), has_advanced(@mix.ledger, old @mix.ledger)
+  claim @mix.ledger.clock == (old line).first().finish
+
+  Run { finish, slot, effect } = line.first()
+  spec idle = @idle_slots()
+  proof slot_is_freed(@mix.ledger, slots_of(line), idle, slot)
+  @mix.finish(effect, finish, @first_core + slot, observe)
+  @countdown.finish([effect])
+  line.remove_first()
+  @idle[@idle_count] = slot
+  @idle_count += 1
+  prove @idle_slots() == idle + [slot]
+}
+
 // While effects are waiting for a core, each core that comes free just takes the next. Whatever it
 // releases would queue behind them, so that's left for afterward, and both loops stay small.
-// Returns how many effects it has put in `finished`.
+// `finished` is scratch space.
 inline fn Player.run_batch<L: FinishLine>(
   edit self,
   edit line: L,
-  edit finished: [EffectId],
+  edit finished: [EffectId; batch_size],
   end: Ticks,
   play: fn(Job) -> Ticks,
   observe: fn(Event),
-) -> Size {
+) {
+  proved require @is_playing(slots_of(line)), @is_busy()
+  proved require @countdown.has_ready(), line.first().finish < end
+  claim @is_playing(slots_of(line)), @is_busy(), has_advanced(@mix.ledger, old @mix.ledger)
+
   var count: Size = 0
   tasks = @countdown.ready().first_items(finished.size)
+  proof batch_begins(@countdown, @mix.ledger, finished)
   while count < tasks.size {
+    invariant count <= tasks.size, is_batch(@countdown, @mix.ledger, finished, count)
+    invariant are_slots(@mix.ledger, slots_of(line), []), is_later(@mix.ledger, old @mix.ledger)
+    invariant if count == 0 {
+      line.first().finish < end
+    } else {
+      has_advanced(@mix.ledger, old @mix.ledger)
+    }
+
     Run { finish, slot, effect } = line.first()
     if finish >= end { break }
+    spec ledger = @mix.ledger
+    proof slot_is_freed(ledger, slots_of(line), [], slot)
+    proof batch_has_next(@countdown, ledger, finished, count)
+    hand_over(edit @mix, edit line, @first_core + slot, tasks[count], play, observe)
+    proof batch_grows(@countdown, ledger, @mix.ledger, finished, count, effect)
     finished[count] = effect
-    core = @first_core + slot
-    observe(@mix.event(finish, core, :finished(effect)))
-    next = tasks[count]
-    line.replace_first(next.effect, @mix.start(next.effect, next.cost, finish, core, play, observe))
     count += 1
   }
 
+  proof unfold is_batch(@countdown, @mix.ledger, finished, count)
   @countdown.take_first(count)
-  count
+  @countdown.finish(finished[..count])
+  prove @idle_slots() == []
+}
+
+// Finishes the first effect, and starts the next on the same core.
+inline fn hand_over<L: FinishLine>(
+  edit mix: Mix,
+  edit line: L,
+  core: Size,
+  next: Task,
+  play: fn(Job) -> Ticks,
+  observe: fn(Event),
+) {
+  proved require are_slots(mix.ledger, slots_of(line), []), line.first().finish < max_ticks
+  proved require core == mix.ledger.terms.cores.first + line.first().slot
+  proved require next.is_of(mix.ledger.terms.graph), mix.ledger.is_ready(next.effect)
+  claim are_slots(mix.ledger, slots_of(line), []), has_advanced(mix.ledger, old mix.ledger)
+  claim is_handed_over(old mix.ledger, mix.ledger, (old line).first().effect, next.effect)
+
+  Run { finish, slot, effect } = line.first()
+  proof slot_is_freed(mix.ledger, slots_of(line), [], slot)
+  mix.finish(effect, finish, core, observe)
+  spec between = mix.ledger
+  duration = mix.start(next.effect, next.cost, finish, core, play, observe)
+  spec freed = slots_of(line).freed(slot)
+  proof slot_is_filled(between, freed, [slot], next.effect, duration)
+  line.replace_first(next.effect, duration)
+  prove slots_of(line) == freed.filled(slot, next.effect, finish + duration)
 }

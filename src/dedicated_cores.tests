@@ -4,7 +4,8 @@ import ./samples
 import ./sizing
 
 fn playing(graph: Graph, period: Int, count: Size) -> DedicatedCores {
-  DedicatedCores.new(Mix.new(0, period, 0), graph, CoreRange { first: 4, count })
+  cores = CoreRange { first: 4, count }
+  DedicatedCores.new(Mix.new(0, graph, period, cores, 0), graph, cores)
 }
 
 test "branches run side by side, and their sum waits for the slower" {

@@ -1,7 +1,13 @@
 // An accepted mix as it plays: which buffer it's on, and how its buffers have fared.
-import ./effect_graph { EffectId }
-import ./plan { MixId }
-import ./ticks { Cost, Period, Ticks }
+//
+// Every job and event is made here, and each caller has to prove that the mix's ledger allows it.
+
+must only panic explicitly
+
+import ./effect_graph { EffectId, Graph }
+import ./ledger { Ledger, Terms }
+import ./plan { CoreRange, MixId }
+import ./ticks { Cost, Period, Ticks, max_ticks }
 
 // One effect's run on one buffer. A mix's buffers are numbered from 0.
 pub data Job { mix: MixId, buffer: Int, effect: EffectId, declared_cost: Cost }
@@ -31,17 +37,30 @@ pub type Mix {
   pub readonly arrival: Int,  // When that buffer arrived, or will.
   late: Int = 0,
   slowest: Ticks = 0,
+  pub readonly ledger: ProofOnly<Ledger>,
+}
+  claim @ledger.terms.id == @id, @ledger.terms.period == @period, @ledger.arrival == @arrival
+  claim @ledger.stages.size == @ledger.terms.graph.effects.size, @ledger.clock >= @arrival
+  claim 0 <= @late <= @buffer <= @arrival <= 2 * max_ticks
+
+pub fn Mix.new(id: MixId, graph: Graph, period: Period, cores: CoreRange, now: Ticks) -> Mix {
+  spec ledger = Ledger.new(Terms { id, graph, period, cores }, now)
+  claim result.ledger == ledger
+
+  Mix { id, period, arrival: now, ledger: proof_only(ledger) }
 }
 
-pub fn Mix.new(id: MixId, period: Period, now: Ticks) -> Mix { Mix { id, period, arrival: now } }
+pub spec fn Mix.is_new(self, graph: Graph, cores: CoreRange) -> Bool {
+  @ledger == Ledger.new(Terms { id: @id, graph, period: @period, cores }, @arrival)
+}
 
-pub fn Mix.event(self, time: Ticks, core: Size, step: Step) -> Event {
+fn Mix.event(self, time: Ticks, core: Size, step: Step) -> Event {
   Event { time, core, mix: @id, buffer: @buffer, step }
 }
 
 // Starts an effect, and returns how long it really takes.
-pub inline fn Mix.start(
-  self,
+internal inline fn Mix.start(
+  edit self,
   effect: EffectId,
   declared_cost: Cost,
   now: Ticks,
@@ -49,12 +68,66 @@ pub inline fn Mix.start(
   play: fn(Job) -> Ticks,
   observe: fn(Event),
 ) -> Ticks {
+  proved require @ledger.is_ready(effect), @ledger.may_use(now, core)
+  proved require declared_cost == @ledger.terms.graph.cost_of(effect)
+  claim @ledger == (old @ledger).started(effect, now, core, result)
+
   observe(@event(now, core, :started(effect)))
-  play(Job { mix: @id, buffer: @buffer, effect, declared_cost })
+  duration = play(Job { mix: @id, buffer: @buffer, effect, declared_cost })
+  @ledger = proof_only(@ledger.started(effect, now, core, duration))
+  duration
+}
+
+internal fn Mix.pause(
+  edit self,
+  effect: EffectId,
+  left: Ticks,
+  now: Ticks,
+  core: Size,
+  observe: fn(Event),
+) {
+  proved require @ledger.stage(effect) == :running(core, now + left), @ledger.may_use(now, core)
+  claim @ledger == (old @ledger).moved(effect, now, :paused(left))
+
+  observe(@event(now, core, :paused(effect)))
+  @ledger = proof_only(@ledger.moved(effect, now, :paused(left)))
+}
+
+internal fn Mix.resume(
+  edit self,
+  effect: EffectId,
+  left: Ticks,
+  now: Ticks,
+  core: Size,
+  observe: fn(Event),
+) {
+  proved require @ledger.stage(effect) == :paused(left), @ledger.may_use(now, core)
+  claim @ledger == (old @ledger).moved(effect, now, :running(core, now + left))
+
+  observe(@event(now, core, :resumed(effect)))
+  @ledger = proof_only(@ledger.moved(effect, now, :running(core, now + left)))
+}
+
+// An effect finishes just when it has had all the time that it takes.
+internal inline fn Mix.finish(
+  edit self,
+  effect: EffectId,
+  now: Ticks,
+  core: Size,
+  observe: fn(Event),
+) {
+  proved require @ledger.stage(effect) == :running(core, now), @ledger.may_use(now, core)
+  claim @ledger == (old @ledger).moved(effect, now, :finished)
+
+  observe(@event(now, core, :finished(effect)))
+  @ledger = proof_only(@ledger.moved(effect, now, :finished))
 }
 
 // Delivers the buffer whose last effect has just finished, and moves on to the next.
-pub fn Mix.deliver(edit self, now: Ticks, core: Size, observe: fn(Event)) {
+internal fn Mix.deliver(edit self, now: Ticks, core: Size, observe: fn(Event)) {
+  proved require @ledger.is_complete(), now == @ledger.clock, @ledger.may_use(now, core)
+  claim @ledger == (old @ledger).delivered()
+
   elapsed = now - @arrival
   is_late = elapsed > @period
   observe(@event(now, core, if is_late { :delivered_late } else { :delivered }))
@@ -62,6 +135,7 @@ pub fn Mix.deliver(edit self, now: Ticks, core: Size, observe: fn(Event)) {
   @slowest = max(@slowest, elapsed)
   @buffer += 1
   @arrival += @period
+  @ledger = proof_only(@ledger.delivered())
 }
 
 pub fn Mix.stats(self, now: Ticks) -> Stats {

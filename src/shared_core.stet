@@ -108,13 +108,14 @@ fn SharedCore.renew_budgets(edit self) {
 fn SharedCore.switch_to(edit self, slot: Size, play: fn(Job) -> Ticks, observe: fn(Event)) {
   if @running == slot { return }
   if @running is some(other) {
-    observe(@tenants[other].mix.event(@now, @core, :paused(@tenants[other].running_effect())))
+    edit tenant = @tenants[other]
+    tenant.mix.pause(tenant.running_effect(), tenant.remaining, @now, @core, observe)
   }
 
   @running = slot
   edit tenant = @tenants[slot]
   if tenant.effect is some(effect) {
-    observe(tenant.mix.event(@now, @core, :resumed(effect)))
+    tenant.mix.resume(effect, tenant.remaining, @now, @core, observe)
   } else {
     Task { effect, cost } = tenant.countdown.take_ready()
     tenant.effect = effect
@@ -163,7 +164,7 @@ fn Tenant.run_effects(
 ) -> Int {
   var effect = @running_effect(), finish = now + @remaining
   while finish < stop and @countdown.has_untaken() {
-    observe(@mix.event(finish, core, :finished(effect)))
+    @mix.finish(effect, finish, core, observe)
     @countdown.finish([effect])
     next = @countdown.take_ready()
     effect = next.effect
@@ -175,7 +176,7 @@ fn Tenant.run_effects(
 }
 
 fn Tenant.finish_effect(edit self, now: Ticks, core: Size, observe: fn(Event)) {
-  observe(@mix.event(now, core, :finished(@running_effect())))
+  @mix.finish(@running_effect(), now, core, observe)
   @countdown.finish([@running_effect()])
   @effect = none
   if not @countdown.has_untaken() {

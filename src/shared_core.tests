@@ -1,11 +1,15 @@
 import ./mix { Stats }
+import ./plan { CoreRange }
 import ./samples
 import ./ticks { Cost, Period }
 
 // Each mix is one effect, with a cost and a period.
 fn core_with(mixes: [(Cost, Period)]) -> SharedCore {
   var core = SharedCore.new(0, 0)
-  for id, (cost, period) in mixes { _ = core.add(Mix.new(id, period, 0), samples.series([cost])) }
+  for id, (cost, period) in mixes {
+    graph = samples.series([cost])
+    _ = core.add(Mix.new(id, graph, period, CoreRange { first: 0, count: 1 }, 0), graph)
+  }
 
   core
 }

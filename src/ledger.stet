@@ -1,0 +1,83 @@
+// The rules that a mix's events have to keep. A ledger records what's happened to the buffer that a
+// mix is on, and mix.stet has each event prove that its ledger allows it. None of this runs.
+import ./effect_graph { Graph }
+import ./plan { CoreRange }
+
+// An effect only moves on from waiting to finished, though it may pause on the way.
+pub spec type Stage =
+  | waiting
+  | running(Int, Int)  // Its core, and when it would finish.
+  | paused(Int)        // The time that it still needs.
+  | finished
+
+// What a mix was promised when it was accepted.
+pub spec data Terms { id: Int, graph: Graph, period: Int, cores: CoreRange }
+
+pub spec data Ledger {
+  terms: Terms,
+  arrival: Int,
+  clock: Int,           // The time of the buffer's latest event, or else when it can begin.
+  stages: List<Stage>,  // Each effect's.
+  has_overrun: Bool,    // Whether any effect, on any buffer, has taken more than its cost.
+}
+
+pub spec fn Ledger.new(terms: Terms, arrival: Int) -> Ledger {
+  stages = terms.graph.effects.map(_ => Stage.waiting)
+  Ledger { terms, arrival, clock: arrival, stages, has_overrun: false }
+}
+
+// Events come in time order, and only on the mix's cores.
+pub spec fn Ledger.may_use(self, now: Int, core: Int) -> Bool {
+  now >= @clock and @terms.cores.first <= core < @terms.cores.first + @terms.cores.count
+}
+
+// An effect starts only once for a buffer, and only after all its inputs have finished.
+pub spec fn Ledger.is_ready(self, effect: Int) -> Bool {
+  @stage(effect) is :waiting and @terms.graph.has_inputs(effect, @done())
+}
+
+// A buffer is delivered only once every effect has finished.
+pub spec fn Ledger.is_complete(self) -> Bool {
+  every stage in @stages { stage is :finished }
+}
+
+pub spec fn Ledger.moved(self, effect: Int, now: Int, stage: Stage) -> Ledger {
+  require 0 <= effect < @stages.size
+
+  Ledger { ..self, clock: now, stages: @stages.with_item_at(effect, stage) }
+}
+
+pub spec fn Ledger.started(self, effect: Int, now: Int, core: Int, duration: Int) -> Ledger {
+  require 0 <= effect < @stages.size
+
+  has_overrun = @has_overrun or duration > @terms.graph.cost_of(effect)
+  Ledger { ..@moved(effect, now, :running(core, now + duration)), has_overrun }
+}
+
+// The next buffer can begin once it has arrived.
+pub spec fn Ledger.delivered(self) -> Ledger {
+  next = Ledger.new(@terms, @deadline())
+  Ledger { ..next, clock: max(@clock, next.arrival), has_overrun: @has_overrun }
+}
+
+pub spec fn Ledger.deadline(self) -> Int { @arrival + @terms.period }
+
+// An effect that doesn't exist can't start or run.
+pub inline spec fn Ledger.stage(self, effect: Int) -> Stage {
+  if 0 <= effect < @stages.size { @stages[effect] } else { :finished }
+}
+
+pub spec fn Ledger.done(self) -> [Bool] { @stages.map(stage => stage is :finished) }
+
+pub spec fn Ledger.count_running(self) -> Int { @stages.count(stage => stage is :running(_, _)) }
+
+pub spec fn Ledger.count_unfinished(self) -> Int { @stages.count(stage => stage is not :finished) }
+
+// A buffer can't get stuck, since its first unfinished effect has all its inputs.
+pub proof fn Ledger.can_go_on(self) {
+  require @stages.size == @terms.graph.effects.size, not @is_complete()
+  require every stage in @stages { stage is :waiting | :finished }
+  claim any effect in 0..@stages.size { @is_ready(effect) }
+
+  if @stages.find_where(stage => stage is :waiting) is some(first) { prove @is_ready(first) }
+}

@@ -114,7 +114,7 @@ fn Player.run_until<L: FinishLine>(
     spec before = @mix.ledger
     @start_ready(edit line, now, play, observe)
     while @countdown.has_ready() and line.first().finish < end {
-      invariant @is_playing(slots_of(line)), @is_busy(), is_later(@mix.ledger, before)
+      invariant @is_playing(slots_of(line)), @is_busy(), @mix.ledger.is_later(before)
       decreases @mix.ledger.count_unfinished()
 
       @run_batch(edit line, edit finished, end, play, observe)
@@ -145,12 +145,12 @@ inline fn Player.start_ready<L: FinishLine>(
   observe: fn(Event),
 ) {
   proved require @is_playing(slots_of(line)), @can_resume_at(now)
-  claim @is_playing(slots_of(line)), @is_busy(), is_later(@mix.ledger, old @mix.ledger)
+  claim @is_playing(slots_of(line)), @is_busy(), @mix.ledger.is_later(old @mix.ledger)
 
   while @idle_count > 0 and @countdown.has_ready() {
     invariant @is_playing(slots_of(line)),
       @can_resume_at(now),
-      is_later(@mix.ledger, old @mix.ledger)
+      @mix.ledger.is_later(old @mix.ledger)
 
     spec (ledger, slots, idle) = (@mix.ledger, slots_of(line), @idle_slots())
     @idle_count -= 1
@@ -167,7 +167,7 @@ inline fn Player.start_ready<L: FinishLine>(
 // Finishes the first effect, and leaves its core idle.
 inline fn Player.finish_first<L: FinishLine>(edit self, edit line: L, observe: fn(Event)) {
   proved require @is_playing(slots_of(line)), line.first().finish <= max_ticks
-  claim @is_playing(slots_of(line)), has_advanced(@mix.ledger, old @mix.ledger)
+  claim @is_playing(slots_of(line)), @mix.ledger.has_advanced(old @mix.ledger)
   claim @mix.ledger.clock == (old line).first().finish
 
   Run { finish, slot, effect } = line.first()
@@ -194,18 +194,18 @@ inline fn Player.run_batch<L: FinishLine>(
 ) {
   proved require @is_playing(slots_of(line)), @is_busy()
   proved require @countdown.has_ready(), line.first().finish < end
-  claim @is_playing(slots_of(line)), @is_busy(), has_advanced(@mix.ledger, old @mix.ledger)
+  claim @is_playing(slots_of(line)), @is_busy(), @mix.ledger.has_advanced(old @mix.ledger)
 
   var count: Size = 0
   tasks = @countdown.ready().first_items(finished.size)
   proof batch_begins(@countdown, @mix.ledger, finished)
   while count < tasks.size {
     invariant count <= tasks.size, is_batch(@countdown, @mix.ledger, finished, count)
-    invariant are_slots(@mix.ledger, slots_of(line), []), is_later(@mix.ledger, old @mix.ledger)
+    invariant are_slots(@mix.ledger, slots_of(line), []), @mix.ledger.is_later(old @mix.ledger)
     invariant if count == 0 {
       line.first().finish < end
     } else {
-      has_advanced(@mix.ledger, old @mix.ledger)
+      @mix.ledger.has_advanced(old @mix.ledger)
     }
 
     Run { finish, slot, effect } = line.first()
@@ -237,7 +237,7 @@ inline fn hand_over<L: FinishLine>(
   proved require are_slots(mix.ledger, slots_of(line), []), line.first().finish < max_ticks
   proved require core == mix.ledger.terms.cores.first + line.first().slot
   proved require next.is_of(mix.ledger.terms.graph), mix.ledger.is_ready(next.effect)
-  claim are_slots(mix.ledger, slots_of(line), []), has_advanced(mix.ledger, old mix.ledger)
+  claim are_slots(mix.ledger, slots_of(line), []), mix.ledger.has_advanced(old mix.ledger)
   claim is_handed_over(old mix.ledger, mix.ledger, (old line).first().effect, next.effect)
 
   Run { finish, slot, effect } = line.first()

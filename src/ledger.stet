@@ -36,6 +36,11 @@ pub spec fn Ledger.is_ready(self, effect: Int) -> Bool {
   @stage(effect) is :waiting and @terms.graph.has_inputs(effect, @done())
 }
 
+// An effect finishes just when it has had all the time that it takes.
+pub spec fn Ledger.may_finish(self, effect: Int, now: Int, core: Int) -> Bool {
+  @stage(effect) == :running(core, now) and @may_use(now, core)
+}
+
 // A buffer is delivered only once every effect has finished.
 pub spec fn Ledger.is_complete(self) -> Bool {
   every stage in @stages { stage is :finished }
@@ -72,6 +77,21 @@ pub spec fn Ledger.done(self) -> [Bool] { @stages.map(stage => stage is :finishe
 pub spec fn Ledger.count_running(self) -> Int { @stages.count(stage => stage is :running(_, _)) }
 
 pub spec fn Ledger.count_unfinished(self) -> Int { @stages.count(stage => stage is not :finished) }
+
+// Whether it's on the same buffer, and no less far through it.
+pub spec fn Ledger.is_later(self, before: Ledger) -> Bool {
+  @terms == before.terms
+    and @arrival == before.arrival
+    and @count_unfinished() <= before.count_unfinished()
+}
+
+pub spec fn Ledger.has_advanced(self, before: Ledger) -> Bool {
+  @is_later(before) and @count_unfinished() < before.count_unfinished()
+}
+
+pub spec fn Ledger.is_level_with(self, before: Ledger) -> Bool {
+  @is_later(before) and @count_unfinished() == before.count_unfinished()
+}
 
 // A buffer can't get stuck, since its first unfinished effect has all its inputs.
 pub proof fn Ledger.can_go_on(self) {

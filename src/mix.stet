@@ -108,7 +108,6 @@ internal fn Mix.resume(
   @ledger = proof_only(@ledger.moved(effect, now, :running(core, now + left)))
 }
 
-// An effect finishes just when it has had all the time that it takes.
 internal inline fn Mix.finish(
   edit self,
   effect: EffectId,
@@ -116,7 +115,7 @@ internal inline fn Mix.finish(
   core: Size,
   observe: fn(Event),
 ) {
-  proved require @ledger.stage(effect) == :running(core, now), @ledger.may_use(now, core)
+  proved require @ledger.may_finish(effect, now, core)
   claim @ledger == (old @ledger).moved(effect, now, :finished)
 
   observe(@event(now, core, :finished(effect)))

@@ -2,125 +2,152 @@
 //
 // Plain EDF lets one mix's overrun make all the others late. So each mix has a budget of its
 // declared work in every period, and once that's spent it only gets time that nobody else wants.
-import ./countdown { Countdown }
-import ./effect_graph { EffectId, Graph }
+
+must only panic explicitly
+
+import ./effect_graph { Graph }
+import ./ledger { Terms }
 import ./mix { Event, Job, Mix }
-import ./task { Task }
+import ./plan { CoreRange }
+import ./tenant { Tenant }
 import ./ticks { Ticks, max_ticks }
 import ./tournament { Tournament, vacant }
 
-// Even less a buffer's arrival, this is later than any period's end.
-const over_budget = 4 * max_ticks
-
-type Tenant {
-  mix: Mix,
-  work: Ticks,
-  countdown: Countdown,
-  period_end: Int,
-  budget: Ticks = 0,         // What's left of `work` in this period.
-  effect: EffectId? = none,  // The one that has started and not finished.
-  remaining: Ticks = 0,      // The time that it still needs.
-}
-
-fn Tenant.running_effect(self) -> EffectId {
-  @effect else panic("the running mix is partway through an effect")
-}
-
-// The smallest runs first. Among mixes that are over budget, that's the one that's least behind, so
-// that a runaway can't keep the others from catching up.
-fn Tenant.priority(self) -> Int {
-  if @mix.arrival >= @period_end { return vacant }
-  if @budget > 0 { @period_end } else { over_budget - @mix.arrival }
-}
-
 // A slot is a mix's position in `tenants`, and in both tournaments.
 pub type SharedCore {
-  core: Size,
-  now: Ticks,            // This lags behind the scheduler's while nothing happens here.
-  next_change: Int = 0,  // Nothing happens before this.
+  pub readonly core: Size,
+  now: Ticks,        // This lags behind the scheduler's while nothing happens here.
+  next_change: Int,  // Nothing happens before this.
   tenants: List<Tenant> = [],
   period_ends: Tournament,
   priorities: Tournament,
   running: Size? = none,  // The slot whose effect is on the core.
 }
+  claim @period_ends.keys.size == @tenants.size, @priorities.keys.size == @tenants.size
+  claim if @running is some(slot) { slot < @tenants.size }
+  claim every slot, tenant in @tenants {
+    tenant.is_at(@now, @core, @running == slot)
+      and @period_ends.keys[slot] == tenant.period_end
+      and @priorities.keys[slot] == tenant.priority()
+  }
+
+// Each slot's.
+pub spec fn SharedCore.terms(self) -> [Terms] { @tenants.map(tenant => tenant.mix.ledger.terms) }
+
+// Whether the core has done all that was due before this time, though its own clock may lag.
+pub spec fn SharedCore.has_reached(self, time: Int) -> Bool {
+  @now <= time <= @next_change and @is_quiet_before(@next_change)
+}
+
+// Whether no period ends, no mix is owed the core, and no effect or budget runs out.
+spec fn SharedCore.is_quiet_before(self, time: Int) -> Bool {
+  if time <= @now { return true }
+  (every tenant in @tenants { tenant.period_end >= time }) and match @running {
+    some(slot) => @is_most_urgent(slot) and @now + @tenants[slot].slice() >= time
+    none => every tenant in @tenants { not tenant.has_buffer() }
+  }
+}
+
+spec fn SharedCore.is_most_urgent(self, slot: Int) -> Bool {
+  keys = @priorities.keys
+  0 <= slot < keys.size and every other, key in keys { keys[slot] + Int(other < slot) <= key }
+}
 
 pub fn SharedCore.new(core: Size, now: Ticks) -> SharedCore {
-  SharedCore { core, now, period_ends: Tournament.new(0), priorities: Tournament.new(0) }
+  claim result.core == core, result.terms().size == 0, result.has_reached(now)
+
+  SharedCore {
+    core,
+    now,
+    next_change: now,
+    period_ends: Tournament.new(0),
+    priorities: Tournament.new(0),
+  }
 }
 
 // Returns the mix's slot.
 pub fn SharedCore.add(edit self, mix: Mix, graph: Graph) -> Size {
-  require mix.arrival >= @now
+  proved require @has_reached(mix.arrival)
+  proved require mix.is_new(graph, CoreRange { first: @core, count: 1 }), graph.effects.size > 0
+  claim @has_reached(mix.arrival), @core == old @core
+  claim @terms() == (old self).terms() + [mix.ledger.terms], result == (old self).terms().size
 
   @next_change = mix.arrival
   @period_ends.push(mix.arrival)
   @priorities.push(vacant)
-  @tenants.push(Tenant {
-    mix,
-    work: graph.work,
-    countdown: Countdown.new(graph),
-    period_end: mix.arrival,
-  })
-
+  @tenants.push(Tenant.new(mix, graph))
   @tenants.size - 1
 }
 
-pub fn SharedCore.mix(self, slot: Size) -> read Mix { @tenants[slot].mix }
+pub fn SharedCore.mix(self, slot: Size) -> read Mix {
+  require slot < @tenants.size
+
+  @tenants[slot].mix
+}
 
 pub fn SharedCore.run_until(edit self, end: Ticks, play: fn(Job) -> Ticks, observe: fn(Event)) {
   require end >= @now
+  claim @terms() == (old self).terms(), @core == old @core
+  claim if (old self).is_quiet_before(old @next_change) { @has_reached(end) }
 
   if @next_change > end { return }
   loop {
+    invariant @now <= end, @terms() == (old self).terms()
+    decreases (end - @now, @time_to_last_arrivals(), @count_unfinished())
+
     @renew_budgets()
     renewal = @period_ends.first().key
     limit = min(renewal, end)
     urgent = @priorities.first()
-    if urgent.key != vacant {
+    if urgent.key == vacant {
+      @idle_until(limit)
+    } else {
       @switch_to(urgent.slot, play, observe)
       if @run_slice(urgent.slot, limit, play, observe) { continue }
     }
 
-    @now = limit
     if renewal > end { break }
   }
 
   @next_change = @period_ends.first().key
   if @running is some(slot) {
-    Tenant { remaining, budget, .. } = @tenants[slot]
-    slice = if budget > 0 { min(remaining, budget) } else { remaining }
-    @next_change = min(@next_change, @now + slice)
+    @next_change = min(@next_change, @now + @tenants[slot].slice())
   }
 }
 
 // Begins a new period for each mix whose last one has just ended.
 fn SharedCore.renew_budgets(edit self) {
+  claim @has_same_buffers(old self), @now == old @now
+  claim every tenant in @tenants { tenant.period_end > @now }
+
   while @period_ends.first().key <= @now {
+    invariant @has_same_buffers(old self)
+    decreases @period_ends.keys.count(key => key <= @now)
+
     slot = @period_ends.first().slot
     edit tenant = @tenants[slot]
-    tenant.period_end += tenant.mix.period
-    tenant.budget = tenant.work
+    tenant.renew()
     @period_ends.set(slot, tenant.period_end)
     @priorities.set(slot, tenant.priority())
   }
 }
 
-fn SharedCore.switch_to(edit self, slot: Size, play: fn(Job) -> Ticks, observe: fn(Event)) {
-  if @running == slot { return }
-  if @running is some(other) {
-    edit tenant = @tenants[other]
-    tenant.mix.pause(tenant.running_effect(), tenant.remaining, @now, @core, observe)
-  }
+fn SharedCore.idle_until(edit self, limit: Ticks) {
+  proved require limit >= @now
+  proved require every tenant in @tenants { tenant.period_end >= limit and not tenant.has_buffer() }
 
+  @now = limit
+}
+
+fn SharedCore.switch_to(edit self, slot: Size, play: fn(Job) -> Ticks, observe: fn(Event)) {
+  proved require slot < @tenants.size and @tenants[slot].has_buffer()
+  claim @running == slot, @has_same_buffers(old self), @now == old @now
+  claim @period_ends.keys == old @period_ends.keys, @priorities.keys == old @priorities.keys
+
+  if @running == slot { return }
+  if @running is some(other) { @tenants[other].give_way(@now, @core, observe) }
   @running = slot
-  edit tenant = @tenants[slot]
-  if tenant.effect is some(effect) {
-    tenant.mix.resume(effect, tenant.remaining, @now, @core, observe)
-  } else {
-    Task { effect, cost } = tenant.countdown.take_ready()
-    tenant.effect = effect
-    tenant.remaining = tenant.mix.start(effect, cost, @now, @core, play, observe)
-  }
+  @tenants[slot].take_core(@now, @core, play, observe)
 }
 
 // Runs a mix until its buffer is delivered or its budget is spent, since its priority can't change
@@ -132,55 +159,48 @@ fn SharedCore.run_slice(
   play: fn(Job) -> Ticks,
   observe: fn(Event),
 ) -> Bool {
-  edit tenant = @tenants[slot]
-  has_budget = tenant.budget > 0
-  stop = if has_budget { min(limit, @now + tenant.budget) } else { limit }
-  finish = tenant.run_effects(@now, stop, @core, play, observe)
-  now = min(finish, stop)
-  if has_budget { tenant.budget -= now - @now }
-  tenant.remaining = finish - now
-  @now = now
-
-  if finish == now {
-    tenant.finish_effect(now, @core, observe)
-    @running = none
+  proved require @running == slot, @is_most_urgent(slot), limit >= @now
+  proved require every tenant in @tenants { tenant.period_end >= limit }
+  claim @terms() == (old self).terms(), @period_ends.keys == old @period_ends.keys
+  claim old @now <= @now <= limit
+  claim if result {
+    @now > old @now or @has_finished_more(old self)
+  } else {
+    @now == limit and @running == slot and @is_most_urgent(slot) and @tenants[slot].slice() > 0
   }
 
+  edit tenant = @tenants[slot]
+  @now = tenant.run_slice(@now, limit, @core, play, observe)
+  has_finished = tenant.effect is none
+  if has_finished { @running = none }
+
   priority = tenant.priority()
-  if priority == @priorities.key(slot) { return finish == now }
+  if priority == @priorities.key(slot) { return has_finished }
   @priorities.set(slot, priority)
   true
 }
 
-// Goes from effect to effect, until it has started the buffer's last, or one that lasts until
-// `stop`. Returns when that one would finish.
-fn Tenant.run_effects(
-  edit self,
-  now: Ticks,
-  stop: Ticks,
-  core: Size,
-  play: fn(Job) -> Ticks,
-  observe: fn(Event),
-) -> Int {
-  var effect = @running_effect(), finish = now + @remaining
-  while finish < stop and @countdown.has_untaken() {
-    @mix.finish(effect, finish, core, observe)
-    @countdown.finish([effect])
-    next = @countdown.take_ready()
-    effect = next.effect
-    finish += @mix.start(effect, next.cost, finish, core, play, observe)
-  }
+// Effects can take no time, so these two measure the progress that's made within a tick.
+spec fn SharedCore.time_to_last_arrivals(self) -> Int {
+  claim result >= 0
 
-  @effect = effect
-  finish
+  @tenants.sum(tenant => 2 * max_ticks - tenant.mix.arrival)
 }
 
-fn Tenant.finish_effect(edit self, now: Ticks, core: Size, observe: fn(Event)) {
-  @mix.finish(@running_effect(), now, core, observe)
-  @countdown.finish([@running_effect()])
-  @effect = none
-  if not @countdown.has_untaken() {
-    @mix.deliver(now, core, observe)
-    @countdown.restart()
-  }
+spec fn SharedCore.count_unfinished(self) -> Int {
+  claim result >= 0
+
+  @tenants.sum(tenant => tenant.mix.ledger.count_unfinished())
+}
+
+spec fn SharedCore.has_same_buffers(self, before: SharedCore) -> Bool {
+  @terms() == before.terms()
+    and @time_to_last_arrivals() == before.time_to_last_arrivals()
+    and @count_unfinished() == before.count_unfinished()
+}
+
+spec fn SharedCore.has_finished_more(self, before: SharedCore) -> Bool {
+  @time_to_last_arrivals() < before.time_to_last_arrivals()
+    or (@time_to_last_arrivals() == before.time_to_last_arrivals()
+      and @count_unfinished() < before.count_unfinished())
 }

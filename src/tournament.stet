@@ -65,12 +65,12 @@ pub fn Tournament.first(self) -> Entry {
     result.key == vacant
   }
 
+  claim every slot in 0..min(result.slot, @slots) { result.key < @keys[slot] }
   claim result.key >= 0
 
   proof is_a_leaf(self, 1)
-  proof left_edge_wins_ties(self, @leaves())
-  prove every slot in 0..@slots { @tree[1].key <= @keys[slot] } by {
-    loses_to_the_root(self, @leaves() + slot)
+  prove every slot in 0..@slots { @tree[1].beats(Entry { key: @keys[slot], slot }) } by {
+    loses_to_the_root(self, @leaves(), @leaves() + slot)
   }
 
   @tree[1]
@@ -156,26 +156,47 @@ proof fn is_a_leaf(tournament: Tournament, at: Int) {
   }
 }
 
-proof fn loses_to_the_root(tournament: Tournament, at: Int) {
-  require 1 <= at < tournament.tree.size
-  claim tournament.tree[1].key <= tournament.tree[at].key
-
-  if at > 1 {
-    prove has_winner(tournament.tree, at / 2)
-    loses_to_the_root(tournament, at / 2)
-  }
+spec fn Entry.beats(self, other: Entry) -> Bool {
+  @key < other.key or (@key == other.key and @slot <= other.slot)
 }
 
-proof fn left_edge_wins_ties(tournament: Tournament, at: Int) {
+// A row of the tree runs from a power of two up to the next.
+proof fn loses_to_the_root(tournament: Tournament, row: Int, at: Int) {
   tree = tournament.tree
 
-  require at < tree.size, at >= 1, is_power_of_two(at)
+  require is_power_of_two(row), 1 <= row <= at < 2 * row <= tree.size
 
-  claim if tree[at].key == tree[1].key { tree[at] == tree[1] }
+  claim tree[1].beats(tree[at])
 
   if at > 1 {
     prove has_winner(tree, at / 2)
-    loses_to_the_root(tournament, at + 1)
-    left_edge_wins_ties(tournament, at / 2)
+    slots_rise_along_a_row(tournament, row, at / 2 * 2, at / 2 * 2 + 1)
+    loses_to_the_root(tournament, row / 2, at / 2)
   }
+}
+
+proof fn slots_rise_along_a_row(tournament: Tournament, row: Int, left: Int, right: Int) {
+  tree = tournament.tree
+
+  require is_power_of_two(row), 1 <= row <= left < right < 2 * row <= tree.size
+  decreases tree.size - row
+
+  claim tree[left].slot < tree[right].slot
+
+  if row < tree.size / 2 {
+    next_power_is_double(row, tree.size / 2)
+    prove has_winner(tree, left), has_winner(tree, right)
+    from_left = 2 * left + Int(tree[left] != tree[2 * left])
+    from_right = 2 * right + Int(tree[right] != tree[2 * right])
+    slots_rise_along_a_row(tournament, 2 * row, from_left, from_right)
+  } else {
+    prove tree[tree.size / 2 + (left - row)].slot < tree[tree.size / 2 + (right - row)].slot
+  }
+}
+
+proof fn next_power_is_double(smaller: Int, larger: Int) {
+  require is_power_of_two(smaller), is_power_of_two(larger), 1 <= smaller < larger
+  claim 2 * smaller <= larger
+
+  if smaller > 1 { next_power_is_double(smaller / 2, larger / 2) }
 }

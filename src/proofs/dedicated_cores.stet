@@ -98,16 +98,6 @@ spec fn Player.can_resume_at(self, now: Int) -> Bool {
   now >= 0 and not @mix.ledger.is_complete() and (@is_busy() or now == @mix.ledger.clock)
 }
 
-spec fn is_later(ledger: Ledger, before: Ledger) -> Bool {
-  ledger.terms == before.terms
-    and ledger.arrival == before.arrival
-    and ledger.count_unfinished() <= before.count_unfinished()
-}
-
-spec fn has_advanced(ledger: Ledger, before: Ledger) -> Bool {
-  is_later(ledger, before) and ledger.count_unfinished() < before.count_unfinished()
-}
-
 proof fn slots_begin_idle(ledger: Ledger, slots: Slots, idle: [Int]) {
   count = ledger.terms.cores.count
 

@@ -1,0 +1,214 @@
+// A light mix on a shared core, with its budget and the effect that it's partway through.
+
+must only panic explicitly
+
+import ./countdown { Countdown }
+import ./effect_graph { EffectId, Graph }
+import ./ledger { Ledger }
+import ./mix { Event, Job, Mix }
+import ./plan { CoreRange }
+import ./task { Task }
+import ./ticks { Ticks, max_ticks }
+import ./tournament { vacant }
+
+// Even less a buffer's arrival, this is later than any period's end.
+const over_budget = 4 * max_ticks
+
+pub type Tenant {
+  pub readonly mix: Mix,
+  work: Ticks,
+  countdown: Countdown,
+  pub readonly period_end: Int,
+  pub readonly budget: Ticks = 0,         // What's left of `work` in this period.
+  pub readonly effect: EffectId? = none,  // The one that has started and not finished.
+  remaining: Ticks = 0,                   // The time that it still needs.
+}
+  claim @work == @mix.ledger.terms.graph.work, @countdown.follows(@mix.ledger)
+  claim is_only_underway(@effect, @mix.ledger), not @mix.ledger.is_complete()
+  claim @mix.arrival <= @period_end <= 2 * max_ticks
+  claim is_whole_periods(@period_end - @mix.arrival, @mix.period)
+  claim @effect is none or @mix.arrival < @period_end
+
+spec fn is_only_underway(effect: EffectId?, ledger: Ledger) -> Bool {
+  (if effect is some(id) { 0 <= id < ledger.stages.size }) and every id, stage in ledger.stages {
+    (stage is :running(_, _) | :paused(_)) == (effect == id)
+  }
+}
+
+spec fn is_whole_periods(time: Int, period: Int) -> Bool {
+  time == 0 or (0 < period <= time and is_whole_periods(time - period, period))
+}
+
+// Whether the tenant is in step with its core.
+pub spec fn Tenant.is_at(self, now: Int, core: Size, is_running: Bool) -> Bool {
+  ledger = @mix.ledger
+  ledger.terms.cores == CoreRange { first: core, count: 1 }
+    and now <= @period_end
+    and (not @has_buffer() or @period_end - @mix.period <= now)
+    and ledger.clock <= max(now, ledger.arrival)
+    and match @effect {
+      some(id) => ledger.stage(id)
+        == if is_running { :running(core, now + @remaining) } else { :paused(@remaining) }
+      none => not is_running
+    }
+}
+
+// Whether it's as far through the same buffer, with the same priority.
+pub spec fn Tenant.is_level_with(self, before: Tenant) -> Bool {
+  @mix.ledger.is_level_with(before.mix.ledger)
+    and @period_end == before.period_end
+    and @budget == before.budget
+}
+
+internal fn Tenant.new(mix: Mix, graph: Graph) -> Tenant {
+  proved require mix.is_new(graph, mix.ledger.terms.cores), graph.effects.size > 0
+  claim result.mix == mix, result.period_end == mix.arrival, result.effect is none
+
+  prove mix.ledger.stages[0] is :waiting
+  Tenant { mix, work: graph.work, countdown: Countdown.new(graph), period_end: mix.arrival }
+}
+
+// Whether a buffer has arrived that hasn't been delivered.
+pub fn Tenant.has_buffer(self) -> Bool { @mix.arrival < @period_end }
+
+// The smallest runs first. Among mixes that are over budget, that's the one that's least behind, so
+// that a runaway can't keep the others from catching up.
+pub fn Tenant.priority(self) -> Int {
+  if not @has_buffer() { return vacant }
+  if @budget > 0 { @period_end } else { over_budget - @mix.arrival }
+}
+
+// How long it can run before its effect finishes or its budget is spent.
+pub fn Tenant.slice(self) -> Ticks {
+  if @budget > 0 { min(@remaining, @budget) } else { @remaining }
+}
+
+fn Tenant.running_effect(self) -> EffectId {
+  proved require @effect is not none
+
+  @effect else never
+}
+
+// Begins the next period.
+internal fn Tenant.renew(edit self) {
+  proved require @period_end <= max_ticks
+
+  @period_end += @mix.period
+  @budget = @work
+}
+
+internal fn Tenant.give_way(edit self, now: Ticks, core: Size, observe: fn(Event)) {
+  proved require @is_at(now, core, true)
+  claim @is_at(now, core, false), @is_level_with(old self)
+
+  @mix.pause(@running_effect(), @remaining, now, core, observe)
+}
+
+internal fn Tenant.take_core(
+  edit self,
+  now: Ticks,
+  core: Size,
+  play: fn(Job) -> Ticks,
+  observe: fn(Event),
+) {
+  proved require @is_at(now, core, false), @has_buffer()
+  claim @is_at(now, core, true), @is_level_with(old self)
+
+  if @effect is some(effect) {
+    @mix.resume(effect, @remaining, now, core, observe)
+  } else {
+    proof @mix.ledger.can_go_on()
+    Task { effect, cost } = @countdown.take_ready()
+    @effect = effect
+    @remaining = @mix.start(effect, cost, now, core, play, observe)
+    prove @mix.ledger.stages[effect] is :running(_, _)
+  }
+}
+
+// Runs until the buffer is delivered, the budget is spent or `limit` comes, and returns that time.
+internal fn Tenant.run_slice(
+  edit self,
+  start: Ticks,
+  limit: Ticks,
+  core: Size,
+  play: fn(Job) -> Ticks,
+  observe: fn(Event),
+) -> Ticks {
+  proved require @is_at(start, core, true), start <= limit <= @period_end
+  claim start <= result <= limit, @is_at(result, core, @effect is not none)
+  claim @period_end == old @period_end, @mix.ledger.terms == old @mix.ledger.terms
+  claim @budget == if old @budget > 0 { old @budget - (result - start) } else { 0 }
+  claim if @effect is none {
+    @mix.arrival > old @mix.arrival or @mix.ledger.has_advanced(old @mix.ledger)
+  } else {
+    @mix.arrival == old @mix.arrival
+      and @slice() > 0
+      and (result == limit or (old @budget > 0 and @budget == 0))
+  }
+
+  has_budget = @budget > 0
+  stop = if has_budget { min(limit, start + @budget) } else { limit }
+  finish = @run_effects(start, stop, core, play, observe)
+  now = min(finish, stop)
+  if has_budget { @budget -= now - start }
+  @remaining = finish - now
+  if finish == now { @finish_effect(now, core, observe) }
+  now
+}
+
+// Whether the tenant's effect is on this core until `finish`.
+spec fn Tenant.runs_until(self, finish: Int, core: Int) -> Bool {
+  @effect is some(id) and @mix.ledger.may_finish(id, finish, core)
+}
+
+// Goes from effect to effect, until it has started the buffer's last, or one that lasts until
+// `stop`. Returns when that one would finish.
+fn Tenant.run_effects(
+  edit self,
+  now: Ticks,
+  stop: Ticks,
+  core: Size,
+  play: fn(Job) -> Ticks,
+  observe: fn(Event),
+) -> Int {
+  proved require @runs_until(now + @remaining, core), @mix.ledger.clock <= now <= stop
+  claim @runs_until(result, core), now <= result <= stop + max_ticks, @mix.ledger.clock <= stop
+  claim @mix.ledger.is_later(old @mix.ledger)
+
+  var effect = @running_effect(), finish = now + @remaining
+  while finish < stop and @countdown.has_untaken() {
+    invariant @countdown.follows(@mix.ledger), is_only_underway(effect, @mix.ledger)
+    invariant @mix.ledger.may_finish(effect, finish, core), @mix.ledger.is_later(old @mix.ledger)
+    invariant now <= finish <= stop + max_ticks, @mix.ledger.clock <= stop
+    decreases @mix.ledger.count_unfinished()
+
+    @mix.finish(effect, finish, core, observe)
+    @countdown.finish([effect])
+    prove @countdown.follows(@mix.ledger)
+    proof @mix.ledger.can_go_on()
+    next = @countdown.take_ready()
+    effect = next.effect
+    finish += @mix.start(effect, next.cost, finish, core, play, observe)
+  }
+
+  @effect = effect
+  finish
+}
+
+fn Tenant.finish_effect(edit self, now: Ticks, core: Size, observe: fn(Event)) {
+  proved require @runs_until(now, core)
+  spec finished = (old @mix.ledger).moved(old @effect else 0, now, :finished)
+  claim @effect is none
+  claim @mix.ledger == if finished.is_complete() { finished.delivered() } else { finished }
+
+  effect = @running_effect()
+  @mix.finish(effect, now, core, observe)
+  @countdown.finish([effect])
+  @effect = none
+  prove @countdown.follows(@mix.ledger)
+  if not @countdown.has_untaken() {
+    @mix.deliver(now, core, observe)
+    @countdown.restart()
+    prove @mix.ledger.stages[effect] is :waiting
+  }
+}

@@ -7,6 +7,7 @@ pub module
 
 import ./src/dedicated_cores { DedicatedCores }
 import ./src/effect_graph
+import ./src/ledger { Terms }
 import ./src/mix as mixes
 import ./src/plan { Plan }
 import ./src/refusal
@@ -45,7 +46,30 @@ pub type Scheduler {
   homes: List<Home> = [],
   heavy: List<DedicatedCores> = [],
   light: Map<Size, SharedCore> = Map(),
+  terms: ProofOnly<List<Terms>> = proof_only([]),  // What each mix was promised.
 }
+  // Every mix that plays is held to the cores of its placement.
+  claim @terms.size == @plan.placements.size
+  claim every id, terms in @terms {
+    terms.id == id and terms.cores == @plan.placements[id].cores()
+  }
+  claim every cores in @heavy { @terms.has(cores.mix().ledger.terms) }
+  claim every _, shared in @light {
+    every terms in shared.terms() { @terms.has(terms) }
+  }
+
+  // Every mix that was accepted plays.
+  claim @homes.size == @terms.size
+  claim every id, home in @homes {
+    match home {
+      :heavy(at) => at < @heavy.size and @heavy[at].mix().ledger.terms == @terms[id]
+      :light(core, slot) =>
+        @light.get(core) is some(shared) and shared.terms().get(slot) == @terms[id]
+    }
+  }
+
+  // Nothing was due in the time that a shared core has skipped.
+  claim every core, shared in @light { shared.core == core and shared.has_reached(@now) }
 
 pub fn Scheduler.new(cores: Size) -> Scheduler { Scheduler { plan: Plan.new(cores) } }
 
@@ -55,6 +79,10 @@ pub fn Scheduler.add(edit self, graph: Graph, period: Period) -> MixId fails Ref
   claim if fails { identical(self, old self) }
   claim if succeeds { @placements()[..result] == (old self).placements() }
   claim (fails :chain(_)) == (graph.chain > period)
+  claim if succeeds {
+    @terms
+      == old @terms + [Terms { id: result, graph, period, cores: @placements()[result].cores() }]
+  }
 
   id = @plan.admit(graph, period)
   mix = mixes.Mix.new(id, graph, period, @plan.placements[id].cores(), @now)
@@ -69,6 +97,7 @@ pub fn Scheduler.add(edit self, graph: Graph, period: Period) -> MixId fails Ref
     }
   }
 
+  @terms = proof_only(@terms + [mix.ledger.terms])
   id
 }
 
@@ -86,6 +115,7 @@ pub fn Scheduler.free_cores(self) -> Size { @plan.free_cores() }
 pub fn Scheduler.run_until(edit self, end: Ticks, play: fn(Job) -> Ticks, observe: fn(Event)) {
   require end >= @now
   claim @placements() == (old self).placements()
+  claim @terms == old @terms, @now == end
   claim never allocates
   claim never frees
 

@@ -5,6 +5,9 @@
 
 pub module
 
+must only panic explicitly
+must terminate
+
 import ./src/dedicated_cores { DedicatedCores }
 import ./src/effect_graph
 import ./src/ledger { Terms }

@@ -184,8 +184,8 @@ pub fn Countdown.has_untaken(self) -> Bool {
 }
 
 // Returns the effect that has been ready for longest. The caller has to finish it, once.
-pub fn Countdown.take_ready(edit self) -> Task {
-  require @has_ready()
+internal fn Countdown.take_ready(edit self) -> Task {
+  proved require @has_ready()
   claim @graph == old @graph, @done == old @done
   claim result.is_of(@graph), (old self).is_ready(result.effect)
   claim every id in 0..@graph.effects.size {

@@ -12,7 +12,7 @@ import ./ledger { Ledger }
 import ./mix { Event, Job, Mix }
 import ./plan { CoreRange }
 import ./task { Task, count_in }
-import ./ticks { Ticks, max_ticks }
+import ./ticks { Ticks, Time, max_ticks }
 
 // The most effects that finish before the countdown hears of them.
 const batch_size = 64
@@ -54,12 +54,13 @@ type Player {
   first_core: FirstCore,
   idle: List<Size>,  // The first `idle_count` of these are a stack of the idle slots.
   idle_count: Size,
-  next_event: Int,  // When an effect next finishes, or else when the next buffer starts.
+  next_event: Time,  // When an effect next finishes, or else when the next buffer starts.
 }
 
 pub fn DedicatedCores.new(mix: Mix, graph: Graph, cores: CoreRange) -> DedicatedCores {
   require cores.count >= 1
   proved require mix.is_new(graph, cores), graph.effects.size > 0
+  proved require cores.first + cores.count <= 1 << 56
   claim result.mix() == mix
 
   player = Player {
@@ -100,12 +101,13 @@ fn Player.run_until<L: FinishLine>(
   end: Ticks,
   play: fn(Job) -> Ticks,
   observe: fn(Event),
-) -> Int {
-  proved require @is_playing(slots_of(line)), @can_resume_at(@next_event), @next_event <= end
+) -> Time {
+  require @next_event <= end
+  proved require @is_playing(slots_of(line)), @can_resume_at(@next_event)
   claim @is_playing(slots_of(line)), @can_resume_at(result), result > end
   claim @mix.ledger.terms == old @mix.ledger.terms
 
-  var now = @next_event, finished = [0; batch_size]
+  var now: Ticks = @next_event, finished = [0; batch_size]
   loop {
     invariant @is_playing(slots_of(line)), @can_resume_at(now), now <= end
     invariant @mix.ledger.terms == old @mix.ledger.terms
@@ -123,15 +125,15 @@ fn Player.run_until<L: FinishLine>(
     Run { finish, slot, .. } = line.first()
     if finish > end { return finish }
     now = finish
-    @finish_first(edit line, observe)
+    @finish_first(edit line, now, observe)
 
     proof is_complete_when_idle(self, slots_of(line))
     if @idle_count == @idle.size and not @countdown.has_ready() {
       proof slots_stay_idle(@mix.ledger, slots_of(line), @idle_slots())
-      @mix.deliver(now, @first_core + slot, observe)
+      @mix.deliver(now, @core_of(slot), observe)
       @countdown.restart()
+      if @mix.arrival > end { return @mix.arrival }
       now = max(now, @mix.arrival)
-      if now > end { return now }
     }
   }
 }
@@ -153,11 +155,9 @@ inline fn Player.start_ready<L: FinishLine>(
       @mix.ledger.is_later(old @mix.ledger)
 
     spec (ledger, slots, idle) = (@mix.ledger, slots_of(line), @idle_slots())
-    @idle_count -= 1
-    slot = @idle[@idle_count]
-    prove slot == idle[@idle_count]
+    slot = @pop_idle()
     Task { effect, cost } = @countdown.take_ready()
-    duration = @mix.start(effect, cost, now, @first_core + slot, play, observe)
+    duration = @mix.start(effect, cost, now, @core_of(slot), play, observe)
     proof slot_is_filled(ledger, slots, idle, effect, duration)
     line.add(slot, effect, now, duration)
     prove @idle_slots() == idle[..@idle_count], @mix.ledger.stages[effect] is :running(_, _)
@@ -165,20 +165,22 @@ inline fn Player.start_ready<L: FinishLine>(
 }
 
 // Finishes the first effect, and leaves its core idle.
-inline fn Player.finish_first<L: FinishLine>(edit self, edit line: L, observe: fn(Event)) {
-  proved require @is_playing(slots_of(line)), line.first().finish <= max_ticks
+inline fn Player.finish_first<L: FinishLine>(
+  edit self,
+  edit line: L,
+  now: Ticks,
+  observe: fn(Event),
+) {
+  proved require @is_playing(slots_of(line)), line.first().finish == now
   claim @is_playing(slots_of(line)), @mix.ledger.has_advanced(old @mix.ledger)
-  claim @mix.ledger.clock == (old line).first().finish
+  claim @mix.ledger.clock == now
 
-  Run { finish, slot, effect } = line.first()
-  spec idle = @idle_slots()
-  proof slot_is_freed(@mix.ledger, slots_of(line), idle, slot)
-  @mix.finish(effect, finish, @first_core + slot, observe)
+  Run { slot, effect, .. } = line.first()
+  proof slot_is_freed(@mix.ledger, slots_of(line), @idle_slots(), slot)
+  @mix.finish(effect, now, @core_of(slot), observe)
   @countdown.finish([effect])
   line.remove_first()
-  @idle[@idle_count] = slot
-  @idle_count += 1
-  prove @idle_slots() == idle + [slot]
+  @push_idle(slot)
 }
 
 // While effects are waiting for a core, each core that comes free just takes the next. Whatever it
@@ -213,7 +215,7 @@ inline fn Player.run_batch<L: FinishLine>(
     spec ledger = @mix.ledger
     proof slot_is_freed(ledger, slots_of(line), [], slot)
     proof batch_has_next(@countdown, ledger, finished, count)
-    hand_over(edit @mix, edit line, @first_core + slot, tasks[count], play, observe)
+    hand_over(edit @mix, edit line, @core_of(slot), tasks[count], play, observe)
     proof batch_grows(@countdown, ledger, @mix.ledger, finished, count, effect)
     finished[count] = effect
     count += 1
@@ -249,4 +251,26 @@ inline fn hand_over<L: FinishLine>(
   proof slot_is_filled(between, freed, [slot], next.effect, duration)
   line.replace_first(next.effect, duration)
   prove slots_of(line) == freed.filled(slot, next.effect, finish + duration)
+}
+
+inline fn Player.core_of(self, slot: Size) -> Size {
+  proved require @first_core + slot <= 1 << 56
+
+  @first_core + slot
+}
+
+inline fn Player.pop_idle(edit self) -> Size {
+  proved require 0 < @idle_count <= @idle.size
+  claim (old self).idle_slots() == @idle_slots() + [result]
+
+  @idle_count -= 1
+  @idle[@idle_count]
+}
+
+inline fn Player.push_idle(edit self, slot: Size) {
+  proved require @idle_count < @idle.size
+  claim @idle_slots() == (old self).idle_slots() + [slot]
+
+  @idle[@idle_count] = slot
+  @idle_count += 1
 }

@@ -7,10 +7,10 @@ must only panic explicitly
 part proofs/finish_line
 
 import ./effect_graph { EffectId }
-import ./ticks { Ticks, max_ticks }
+import ./ticks { Ticks, Time, max_ticks }
 import ./tournament { Tournament, vacant }
 
-pub data Run { finish: Int, slot: Size, effect: EffectId }
+pub data Run { finish: Time, slot: Size, effect: EffectId }
 
 // Times after the last tick never come, so a line needn't tell them apart, or from an idle slot.
 pub const never_comes = max_ticks + 1
@@ -22,7 +22,6 @@ pub trait FinishLine {
 
   // If nothing is running, this finishes after the last tick.
   first(self) -> Run
-    claim result.finish >= 0
     claim every finish in @finishes() { min(result.finish, never_comes) <= finish }
     claim if result.finish <= max_ticks {
       result.slot < @finishes().size

@@ -127,14 +127,23 @@ internal fn Mix.deliver(edit self, now: Ticks, core: Size, observe: fn(Event)) {
   proved require @ledger.is_complete(), now == @ledger.clock, @ledger.may_use(now, core)
   claim @ledger == (old @ledger).delivered()
 
+  observe(@close_buffer(now, core))
+}
+
+// Returns the event of its delivery.
+fn Mix.close_buffer(edit self, now: Ticks, core: Size) -> Event {
+  proved require now == @ledger.clock
+  claim @ledger == (old @ledger).delivered()
+
   elapsed = now - @arrival
   is_late = elapsed > @period
-  observe(@event(now, core, if is_late { :delivered_late } else { :delivered }))
+  event = @event(now, core, if is_late { :delivered_late } else { :delivered })
   @late += Int(is_late)
   @slowest = max(@slowest, elapsed)
   @buffer += 1
   @arrival += @period
   @ledger = proof_only(@ledger.delivered())
+  event
 }
 
 pub fn Mix.stats(self, now: Ticks) -> Stats {

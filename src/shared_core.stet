@@ -10,7 +10,7 @@ import ./ledger { Terms }
 import ./mix { Event, Job, Mix }
 import ./plan { CoreRange }
 import ./tenant { Tenant }
-import ./ticks { Ticks, max_ticks }
+import ./ticks { Ticks, Time, max_ticks }
 import ./tournament { Tournament, vacant }
 
 // A slot is a mix's position in `tenants`, and in both tournaments.
@@ -86,7 +86,7 @@ pub fn SharedCore.mix(self, slot: Size) -> read Mix {
 }
 
 pub fn SharedCore.run_until(edit self, end: Ticks, play: fn(Job) -> Ticks, observe: fn(Event)) {
-  require end >= @now
+  proved require end >= @now
   claim @terms() == (old self).terms(), @core == old @core
   claim if (old self).is_quiet_before(old @next_change) { @has_reached(end) }
 
@@ -96,7 +96,7 @@ pub fn SharedCore.run_until(edit self, end: Ticks, play: fn(Job) -> Ticks, obser
     decreases (end - @now, @time_to_last_arrivals(), @count_unfinished())
 
     @renew_budgets()
-    renewal = @period_ends.first().key
+    renewal = @next_renewal()
     limit = min(renewal, end)
     urgent = @priorities.first()
     if urgent.key == vacant {
@@ -109,10 +109,14 @@ pub fn SharedCore.run_until(edit self, end: Ticks, play: fn(Job) -> Ticks, obser
     if renewal > end { break }
   }
 
-  @next_change = @period_ends.first().key
-  if @running is some(slot) {
-    @next_change = min(@next_change, @now + @tenants[slot].slice())
-  }
+  @next_change = @find_next_change()
+}
+
+fn SharedCore.next_renewal(self) -> Time { @period_ends.first().key }
+
+fn SharedCore.find_next_change(self) -> Int {
+  slot = @running else return @next_renewal()
+  min(@next_renewal(), @now + @tenants[slot].slice())
 }
 
 // Begins a new period for each mix whose last one has just ended.
@@ -120,7 +124,7 @@ fn SharedCore.renew_budgets(edit self) {
   claim @has_same_buffers(old self), @now == old @now
   claim every tenant in @tenants { tenant.period_end > @now }
 
-  while @period_ends.first().key <= @now {
+  while @next_renewal() <= @now {
     invariant @has_same_buffers(old self)
     decreases @period_ends.keys.count(key => key <= @now)
 
@@ -145,9 +149,12 @@ fn SharedCore.switch_to(edit self, slot: Size, play: fn(Job) -> Ticks, observe: 
   claim @period_ends.keys == old @period_ends.keys, @priorities.keys == old @priorities.keys
 
   if @running == slot { return }
-  if @running is some(other) { @tenants[other].give_way(@now, @core, observe) }
+  if @running is some(other) {
+    tenant_at(edit @tenants, other).give_way(@now, @core, observe)
+  }
+
   @running = slot
-  @tenants[slot].take_core(@now, @core, play, observe)
+  tenant_at(edit @tenants, slot).take_core(@now, @core, play, observe)
 }
 
 // Runs a mix until its buffer is delivered or its budget is spent, since its priority can't change
@@ -169,7 +176,7 @@ fn SharedCore.run_slice(
     @now == limit and @running == slot and @is_most_urgent(slot) and @tenants[slot].slice() > 0
   }
 
-  edit tenant = @tenants[slot]
+  edit tenant = tenant_at(edit @tenants, slot)
   @now = tenant.run_slice(@now, limit, @core, play, observe)
   has_finished = tenant.effect is none
   if has_finished { @running = none }
@@ -178,6 +185,11 @@ fn SharedCore.run_slice(
   if priority == @priorities.key(slot) { return has_finished }
   @priorities.set(slot, priority)
   true
+}
+
+// This is for the functions that take a caller's closures, where claims can't prove an index.
+inline fn tenant_at(tenants: [Tenant], slot: Size) -> edit Tenant {
+  tenants.get(slot) else panic("each slot has a tenant")
 }
 
 // Effects can take no time, so these two measure the progress that's made within a tick.

@@ -146,13 +146,21 @@ internal fn Tenant.run_slice(
       and (result == limit or (old @budget > 0 and @budget == 0))
   }
 
-  has_budget = @budget > 0
-  stop = if has_budget { min(limit, start + @budget) } else { limit }
+  stop = if @budget > 0 { min(limit, start + @budget) } else { limit }
   finish = @run_effects(start, stop, core, play, observe)
-  now = min(finish, stop)
-  if has_budget { @budget -= now - start }
-  @remaining = finish - now
+  now = @charge(start, stop, finish)
   if finish == now { @finish_effect(now, core, observe) }
+  now
+}
+
+// Accounts for the time from `start` to the earlier of the other two, which it returns.
+inline fn Tenant.charge(edit self, start: Ticks, stop: Ticks, finish: Int) -> Ticks {
+  proved require start <= min(finish, stop), finish <= stop + max_ticks
+  proved require @budget == 0 or stop <= start + @budget
+
+  now = min(finish, stop)
+  if @budget > 0 { @budget -= now - start }
+  @remaining = finish - now
   now
 }
 

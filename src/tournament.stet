@@ -76,15 +76,15 @@ pub fn Tournament.first(self) -> Entry {
   @tree[1]
 }
 
-pub fn Tournament.key(self, slot: Size) -> Int {
-  require slot < @slots
+internal fn Tournament.key(self, slot: Size) -> Int {
+  proved require slot < @slots
   claim result == @keys[slot]
 
   @tree[@leaves() + slot].key
 }
 
-pub fn Tournament.set(edit self, slot: Size, key: Int) {
-  require slot < @slots, key >= 0
+internal fn Tournament.set(edit self, slot: Size, key: Int) {
+  proved require slot < @slots, key >= 0
   claim @keys == (old @keys).with_item_at(slot, key)
 
   var at = @leaves() + slot, winner = Entry { key, slot }

@@ -83,6 +83,7 @@ spec fn Player.is_playing(self, slots: Slots) -> Bool {
     and cores.count == @idle.size
     and @idle_count <= @idle.size
     and @idle.size > 0
+    and cores.first + cores.count <= 1 << 56
     and @mix.ledger.stages.size > 0
     and @countdown.follows(@mix.ledger)
     and are_slots(@mix.ledger, slots, @idle_slots())

@@ -8,9 +8,11 @@ part proofs/dedicated_cores
 import ./countdown { Countdown }
 import ./effect_graph { EffectId, Graph }
 import ./finish_line { FinishLine, LongLine, Run, ShortLine, never_comes }
+import ./graham { keeps_pace }
 import ./ledger { Ledger }
 import ./mix { Event, Job, Mix }
 import ./plan { CoreRange }
+import ./sizing
 import ./task { Task, count_in }
 import ./ticks { Ticks, Time, max_ticks }
 
@@ -46,6 +48,7 @@ type FirstCore = Int where 0 <= it <= (1 << 56) - finish_line.max_short
 
 pub type DedicatedCores { player: Player, line: Line }
   claim @player.is_playing(@line.slots()), @player.can_resume_at(@player.next_event)
+  claim @player.can_rest_until(@player.next_event)
 
 // A slot is a core's position among the mix's own.
 type Player {
@@ -61,6 +64,7 @@ pub fn DedicatedCores.new(mix: Mix, graph: Graph, cores: CoreRange) -> Dedicated
   require cores.count >= 1
   proved require mix.is_new(graph, cores), graph.effects.size > 0
   proved require cores.first + cores.count <= 1 << 56
+  proved require sizing.are_enough(cores.count, graph, mix.period)
   claim result.mix() == mix
 
   player = Player {
@@ -74,6 +78,7 @@ pub fn DedicatedCores.new(mix: Mix, graph: Graph, cores: CoreRange) -> Dedicated
   }
 
   line = Line.new(cores.count)
+  proof graham.buffer_begins(mix.ledger)
   proof slots_begin_idle(mix.ledger, line.slots(), player.idle)
   DedicatedCores { player, line }
 }
@@ -81,7 +86,7 @@ pub fn DedicatedCores.new(mix: Mix, graph: Graph, cores: CoreRange) -> Dedicated
 pub fn DedicatedCores.mix(self) -> Mix { @player.mix }
 
 pub fn DedicatedCores.run_until(edit self, end: Ticks, play: fn(Job) -> Ticks, observe: fn(Event)) {
-  claim @mix().ledger.terms == (old self).mix().ledger.terms
+  claim @mix().ledger.terms == (old self).mix().ledger.terms, @mix().ledger.has_time_after(end)
 
   if @player.next_event > end { return }
   @player.next_event = match edit @line {
@@ -104,7 +109,7 @@ fn Player.run_until<L: FinishLine>(
 ) -> Time {
   require @next_event <= end
   proved require @is_playing(slots_of(line)), @can_resume_at(@next_event)
-  claim @is_playing(slots_of(line)), @can_resume_at(result), result > end
+  claim @is_playing(slots_of(line)), @can_resume_at(result), @can_rest_until(result), result > end
   claim @mix.ledger.terms == old @mix.ledger.terms
 
   var now: Ticks = @next_event, finished = [0; batch_size]
@@ -123,12 +128,14 @@ fn Player.run_until<L: FinishLine>(
     }
 
     Run { finish, slot, .. } = line.first()
+    proof waiting_keeps_pace(@mix.ledger, slots_of(line), @idle_slots(), min(finish, never_comes))
     if finish > end { return finish }
     now = finish
     @finish_first(edit line, now, observe)
 
     proof is_complete_when_idle(self, slots_of(line))
     if @idle_count == @idle.size and not @countdown.has_ready() {
+      proof graham.deadline_is_met(@mix.ledger)
       proof slots_stay_idle(@mix.ledger, slots_of(line), @idle_slots())
       @mix.deliver(now, @core_of(slot), observe)
       @countdown.restart()
@@ -171,7 +178,7 @@ inline fn Player.finish_first<L: FinishLine>(
   now: Ticks,
   observe: fn(Event),
 ) {
-  proved require @is_playing(slots_of(line)), line.first().finish == now
+  proved require @is_playing(slots_of(line)), @is_busy(), line.first().finish == now
   claim @is_playing(slots_of(line)), @mix.ledger.has_advanced(old @mix.ledger)
   claim @mix.ledger.clock == now
 
@@ -204,6 +211,7 @@ inline fn Player.run_batch<L: FinishLine>(
   while count < tasks.size {
     invariant count <= tasks.size, is_batch(@countdown, @mix.ledger, finished, count)
     invariant are_slots(@mix.ledger, slots_of(line), []), @mix.ledger.is_later(old @mix.ledger)
+    invariant keeps_pace(@mix.ledger)
     invariant if count == 0 {
       line.first().finish < end
     } else {
@@ -239,6 +247,8 @@ inline fn hand_over<L: FinishLine>(
   proved require are_slots(mix.ledger, slots_of(line), []), line.first().finish < max_ticks
   proved require core == mix.ledger.terms.cores.first + line.first().slot
   proved require next.is_of(mix.ledger.terms.graph), mix.ledger.is_ready(next.effect)
+  proved require keeps_pace(mix.ledger)
+  claim keeps_pace(mix.ledger)
   claim are_slots(mix.ledger, slots_of(line), []), mix.ledger.has_advanced(old mix.ledger)
   claim is_handed_over(old mix.ledger, mix.ledger, (old line).first().effect, next.effect)
 

@@ -67,6 +67,9 @@ pub spec fn Ledger.delivered(self) -> Ledger {
 
 pub spec fn Ledger.deadline(self) -> Int { @arrival + @terms.period }
 
+// Whether the buffer isn't yet due, or else its mix has lost its guarantee.
+pub spec fn Ledger.has_time_after(self, now: Int) -> Bool { @has_overrun or now < @deadline() }
+
 // An effect that doesn't exist can't start or run.
 pub inline spec fn Ledger.stage(self, effect: Int) -> Stage {
   if 0 <= effect < @stages.size { @stages[effect] } else { :finished }
@@ -77,6 +80,49 @@ pub spec fn Ledger.done(self) -> [Bool] { @stages.map(stage => stage is :finishe
 pub spec fn Ledger.count_running(self) -> Int { @stages.count(stage => stage is :running(_, _)) }
 
 pub spec fn Ledger.count_unfinished(self) -> Int { @stages.count(stage => stage is not :finished) }
+
+// Whether every effect that has started had its inputs.
+pub spec fn Ledger.is_orderly(self) -> Bool {
+  @stages.size == @terms.graph.effects.size
+    and every id, stage in @stages { stage is :waiting or @terms.graph.has_inputs(id, @done()) }
+}
+
+// The declared costs of the effects that haven't started.
+pub spec fn Ledger.waiting_work(self) -> Int { cost_of_waiting(@terms.graph, @stages) }
+
+spec fn cost_of_waiting(graph: Graph, stages: [Stage]) -> Int {
+  claim result >= 0
+  claim every id, stage in stages { stage is not :waiting or result >= graph.cost_of(id) }
+
+  stage = stages.last() else return 0
+  last = stages.size - 1
+  cost_of_waiting(graph, stages[..last]) + if stage is :waiting { graph.cost_of(last) } else { 0 }
+}
+
+pub proof fn Ledger.all_work_is_waiting(self) {
+  graph = @terms.graph
+
+  require @stages.size == graph.effects.size, every stage in @stages { stage is :waiting }
+
+  claim @waiting_work() == graph.work
+
+  prove every size in 0..=@stages.size {
+    cost_of_waiting(graph, @stages[..size]) == graph.effects[..size].sum(effect => effect.cost)
+  }
+}
+
+pub proof fn Ledger.starting_takes_work(self, after: Ledger, effect: Int) {
+  require 0 <= effect < @stages.size, after.terms == @terms, after.stage(effect) is not :waiting
+  require after.stages == @stages.with_item_at(effect, after.stage(effect))
+
+  taken = if @stage(effect) is :waiting { @terms.graph.cost_of(effect) } else { 0 }
+  claim after.waiting_work() == @waiting_work() - taken
+
+  prove every size in 0..=@stages.size {
+    cost_of_waiting(@terms.graph, after.stages[..size])
+      == cost_of_waiting(@terms.graph, @stages[..size]) - if effect < size { taken } else { 0 }
+  }
+}
 
 // Whether it's on the same buffer, and no less far through it.
 pub spec fn Ledger.is_later(self, before: Ledger) -> Bool {

@@ -40,7 +40,7 @@ pub type Mix {
   pub readonly ledger: ProofOnly<Ledger>,
 }
   claim @ledger.terms.id == @id, @ledger.terms.period == @period, @ledger.arrival == @arrival
-  claim @ledger.stages.size == @ledger.terms.graph.effects.size, @ledger.clock >= @arrival
+  claim @ledger.is_orderly(), @ledger.clock >= @arrival
   claim 0 <= @late <= @buffer <= @arrival <= 2 * max_ticks
 
 pub fn Mix.new(id: MixId, graph: Graph, period: Period, cores: CoreRange, now: Ticks) -> Mix {

@@ -118,6 +118,10 @@ pub fn Plan.admit(edit self, graph: Graph, period: Period) -> MixId fails Refusa
     }
   }
 
+  claim if succeeds and @placements[result] is :dedicated(range) {
+    sizing.are_enough(range.count, graph, period)
+  }
+
   // The chain is blamed exactly when it's too long, and capacity only when the cores ran out.
   claim (fails :chain(_)) == (graph.chain > period)
   claim (fails :no_effects) == (graph.effects.size == 0)

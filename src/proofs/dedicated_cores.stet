@@ -86,6 +86,7 @@ spec fn Player.is_playing(self, slots: Slots) -> Bool {
     and cores.first + cores.count <= 1 << 56
     and @mix.ledger.stages.size > 0
     and @countdown.follows(@mix.ledger)
+    and keeps_pace(@mix.ledger)
     and are_slots(@mix.ledger, slots, @idle_slots())
 }
 
@@ -97,6 +98,29 @@ spec fn Player.is_busy(self) -> Bool {
 // Whether no effect would have been kept waiting, if the player went on from this time.
 spec fn Player.can_resume_at(self, now: Int) -> Bool {
   now >= 0 and not @mix.ledger.is_complete() and (@is_busy() or now == @mix.ledger.clock)
+}
+
+// Whether no deadline comes before this time.
+spec fn Player.can_rest_until(self, time: Int) -> Bool {
+  @mix.ledger.has_time_after(min(time - 1, max_ticks))
+}
+
+spec fn can_wait(ledger: Ledger, idle: [Int]) -> Bool {
+  keeps_pace(ledger)
+    and ledger.is_orderly()
+    and (idle.size == 0 or every id in 0..ledger.stages.size { not ledger.is_ready(id) })
+}
+
+proof fn waiting_keeps_pace(ledger: Ledger, slots: Slots, idle: [Int], time: Int) {
+  require are_slots(ledger, slots, idle), can_wait(ledger, idle), not ledger.is_complete()
+  require every finish in slots.finishes { time <= finish }
+
+  later = Ledger { ..ledger, clock: max(time, ledger.clock) }
+  claim keeps_pace(later), ledger.has_time_after(time - 1)
+
+  unfold are_slots(ledger, slots, idle)
+  graham.time_passes(ledger, later.clock)
+  graham.deadline_is_met(later)
 }
 
 proof fn slots_begin_idle(ledger: Ledger, slots: Slots, idle: [Int]) {
@@ -128,14 +152,18 @@ proof fn slot_is_filled(ledger: Ledger, slots: Slots, idle: [Int], effect: Int, 
   slot = idle[idle.size - 1]
   after = ledger.started(effect, ledger.clock, ledger.terms.cores.first + slot, duration)
   filled = slots.filled(slot, effect, ledger.clock + duration)
-  claim are_slots(after, filled, idle[..idle.size - 1])
 
+  require keeps_pace(ledger)
+
+  claim are_slots(after, filled, idle[..idle.size - 1]), keeps_pace(after)
+
+  graham.effect_starts(ledger, effect, ledger.terms.cores.first + slot, duration)
   unfold are_slots(ledger, slots, idle)
   unfold are_slots(after, filled, idle[..idle.size - 1])
 }
 
 proof fn slot_is_freed(ledger: Ledger, slots: Slots, idle: [Int], slot: Int) {
-  require are_slots(ledger, slots, idle), 0 <= slot < slots.finishes.size
+  require are_slots(ledger, slots, idle), can_wait(ledger, idle), 0 <= slot < slots.finishes.size
 
   (now, effect) = (slots.finishes[slot], slots.effects[slot])
 
@@ -143,10 +171,12 @@ proof fn slot_is_freed(ledger: Ledger, slots: Slots, idle: [Int], slot: Int) {
 
   claim ledger.stage(effect) == :running(ledger.terms.cores.first + slot, now), now >= ledger.clock
   after = ledger.moved(effect, now, :finished)
-  claim are_slots(after, slots.freed(slot), idle + [slot])
+  claim are_slots(after, slots.freed(slot), idle + [slot]), keeps_pace(after)
 
   unfold are_slots(ledger, slots, idle)
   prove not idle.has(slot), ledger.stage(effect) is :running(_, _)
+  waiting_keeps_pace(ledger, slots, idle, now)
+  graham.effect_finishes(Ledger { ..ledger, clock: now }, effect)
   unfold are_slots(after, slots.freed(slot), idle + [slot])
 }
 

@@ -71,8 +71,18 @@ pub type Scheduler {
     }
   }
 
+  // A shared core has just the shares that admission counted.
+  claim every placement in @plan.placements {
+    if placement is :shared(core) { @light.has(core) }
+  }
+  claim every core, shared in @light {
+    shared.shares() == plan.shares_on(core, @plan.placements, @plan.shares)
+  }
+
   // Nothing was due in the time that a shared core has skipped.
   claim every core, shared in @light { shared.core == core and shared.has_reached(@now) }
+
+  claim every cores in @heavy { cores.mix().ledger.has_time_after(@now) }
 
 pub fn Scheduler.new(cores: Size) -> Scheduler { Scheduler { plan: Plan.new(cores) } }
 
@@ -130,8 +140,20 @@ pub fn Scheduler.run_until(edit self, end: Ticks, play: fn(Job) -> Ticks, observ
 pub fn Scheduler.stats(self, mix: MixId) -> Stats {
   require 0 <= mix < @placements().size
 
+  // A mix that has kept to its declared costs has no late buffer, delivered or not.
+  claim if not @mix(mix).ledger.has_overrun {
+    result.missed == 0 and result.slowest <= @terms[mix].period
+  }
+
+  @mix(mix).stats(@now)
+}
+
+fn Scheduler.mix(self, mix: MixId) -> mixes.Mix {
+  require 0 <= mix < @placements().size
+  claim result.ledger.terms == @terms[mix], result.ledger.has_time_after(@now)
+
   match @homes[mix] {
-    :heavy(at) => @heavy[at].mix().stats(@now)
-    :light(core, slot) => @light[core].mix(slot).stats(@now)
+    :heavy(at) => @heavy[at].mix()
+    :light(core, slot) => @light[core].mix(slot)
   }
 }

@@ -15,6 +15,8 @@ pub spec data Budgets {
 pub spec fn Budgets.can_be_met(self) -> Bool {
   opaque
 
+  claim if result { @are_valid() }
+
   @are_valid() and every due: Int { due < @now or @total_lead(due) >= 0 }
 }
 

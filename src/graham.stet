@@ -81,7 +81,7 @@ pub proof fn effect_starts(ledger: Ledger, effect: Int, core: Int, duration: Int
   claim keeps_pace(after)
 
   unfold keeps_pace(ledger)
-  ledger.starting_takes_work(after, effect)
+  ledger.only_starting_takes_work(after, effect)
   prove every progress in 0..=ledger.terms.graph.chain {
     if has_made(progress, ledger) and not after.has_overrun { has_made(progress, after) }
   } by {
@@ -99,7 +99,7 @@ pub proof fn effect_finishes(ledger: Ledger, effect: Int) {
   claim keeps_pace(after)
 
   unfold keeps_pace(ledger)
-  ledger.starting_takes_work(after, effect)
+  ledger.only_starting_takes_work(after, effect)
   prove every progress in 0..=ledger.terms.graph.chain {
     if has_made(progress, ledger) { has_made(progress, after) }
   } by {
@@ -208,7 +208,7 @@ proof fn running_work_falls(stages: [Stage], now: Int, time: Int) {
 
 pub proof fn deadline_is_met(ledger: Ledger) {
   require keeps_pace(ledger)
-  claim ledger.has_overrun or ledger.clock <= ledger.deadline()
+  claim ledger.is_in_time()
   claim keeps_pace(ledger.delivered())
 
   unfold keeps_pace(ledger)

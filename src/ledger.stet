@@ -2,6 +2,7 @@
 // mix is on, and mix.stet has each event prove that its ledger allows it. None of this runs.
 import ./effect_graph { Graph }
 import ./plan { CoreRange }
+import ./ticks { Period }
 
 // An effect only moves on from waiting to finished, though it may pause on the way.
 pub spec type Stage =
@@ -11,7 +12,7 @@ pub spec type Stage =
   | finished
 
 // What a mix was promised when it was accepted.
-pub spec data Terms { id: Int, graph: Graph, period: Int, cores: CoreRange }
+pub spec data Terms { id: Int, graph: Graph, period: Period, cores: CoreRange }
 
 pub spec data Ledger {
   terms: Terms,
@@ -45,6 +46,9 @@ pub spec fn Ledger.may_finish(self, effect: Int, now: Int, core: Int) -> Bool {
 pub spec fn Ledger.is_complete(self) -> Bool {
   every stage in @stages { stage is :finished }
 }
+
+// And it's delivered by its deadline, unless its own mix has overrun.
+pub spec fn Ledger.is_in_time(self) -> Bool { @has_overrun or @clock <= @deadline() }
 
 pub spec fn Ledger.moved(self, effect: Int, now: Int, stage: Stage) -> Ledger {
   require 0 <= effect < @stages.size
@@ -111,7 +115,7 @@ pub proof fn Ledger.all_work_is_waiting(self) {
   }
 }
 
-pub proof fn Ledger.starting_takes_work(self, after: Ledger, effect: Int) {
+pub proof fn Ledger.only_starting_takes_work(self, after: Ledger, effect: Int) {
   require 0 <= effect < @stages.size, after.terms == @terms, after.stage(effect) is not :waiting
   require after.stages == @stages.with_item_at(effect, after.stage(effect))
 

@@ -42,6 +42,7 @@ pub type Mix {
   claim @ledger.terms.id == @id, @ledger.terms.period == @period, @ledger.arrival == @arrival
   claim @ledger.is_orderly(), @ledger.clock >= @arrival
   claim 0 <= @late <= @buffer <= @arrival <= 2 * max_ticks
+  claim @ledger.has_overrun or (@late == 0 and @slowest <= @period)
 
 pub fn Mix.new(id: MixId, graph: Graph, period: Period, cores: CoreRange, now: Ticks) -> Mix {
   spec ledger = Ledger.new(Terms { id, graph, period, cores }, now)
@@ -125,6 +126,7 @@ internal inline fn Mix.finish(
 // Delivers the buffer whose last effect has just finished, and moves on to the next.
 internal fn Mix.deliver(edit self, now: Ticks, core: Size, observe: fn(Event)) {
   proved require @ledger.is_complete(), now == @ledger.clock, @ledger.may_use(now, core)
+  proved require @ledger.is_in_time()
   claim @ledger == (old @ledger).delivered()
 
   observe(@close_buffer(now, core))
@@ -132,7 +134,7 @@ internal fn Mix.deliver(edit self, now: Ticks, core: Size, observe: fn(Event)) {
 
 // Returns the event of its delivery.
 fn Mix.close_buffer(edit self, now: Ticks, core: Size) -> Event {
-  proved require now == @ledger.clock
+  proved require now == @ledger.clock, @ledger.is_in_time()
   claim @ledger == (old @ledger).delivered()
 
   elapsed = now - @arrival
@@ -147,6 +149,10 @@ fn Mix.close_buffer(edit self, now: Ticks, core: Size) -> Event {
 }
 
 pub fn Mix.stats(self, now: Ticks) -> Stats {
+  claim if not @ledger.has_overrun and now < @ledger.deadline() {
+    result.missed == 0 and result.slowest <= @period
+  }
+
   overdue = if now < @arrival { 0 } else { (now - @arrival) / @period }
   Stats { delivered: @buffer, missed: @late + overdue, slowest: @slowest }
 }

@@ -5,7 +5,9 @@
 
 must only panic explicitly
 
+import ./edf { Budgets }
 import ./effect_graph { Graph }
+import ./headroom { Share, fit_one_core }
 import ./ledger { Terms }
 import ./mix { Event, Job, Mix }
 import ./plan { CoreRange }
@@ -31,12 +33,30 @@ pub type SharedCore {
       and @priorities.keys[slot] == tenant.priority()
   }
 
+  // Each mix can have the rest of its budget before its period ends, whatever the others do.
+  claim budgets_of(@tenants, @now).can_be_met()
+
+spec fn budgets_of(tenants: [Tenant], now: Int) -> Budgets {
+  Budgets {
+    shares: tenants.map(tenant => share_of(tenant.mix.ledger.terms)),
+    period_ends: tenants.map(tenant => tenant.period_end),
+    owed: tenants.map(tenant => tenant.owed()),
+    now,
+  }
+}
+
+spec fn share_of(terms: Terms) -> Share { Share { work: terms.graph.work, period: terms.period } }
+
+pub spec fn SharedCore.shares(self) -> [Share] { @terms().map(terms => share_of(terms)) }
+
 // Each slot's.
 pub spec fn SharedCore.terms(self) -> [Terms] { @tenants.map(tenant => tenant.mix.ledger.terms) }
 
 // Whether the core has done all that was due before this time, though its own clock may lag.
 pub spec fn SharedCore.has_reached(self, time: Int) -> Bool {
-  @now <= time <= @next_change and @is_quiet_before(@next_change)
+  @now <= time <= @next_change
+    and @is_quiet_before(@next_change)
+    and every tenant in @tenants { tenant.mix.ledger.has_time_after(time) }
 }
 
 // Whether no period ends, no mix is owed the core, and no effect or budget runs out.
@@ -56,6 +76,7 @@ spec fn SharedCore.is_most_urgent(self, slot: Int) -> Bool {
 pub fn SharedCore.new(core: Size, now: Ticks) -> SharedCore {
   claim result.core == core, result.terms().size == 0, result.has_reached(now)
 
+  proof edf.nothing_is_owed(budgets_of([], now))
   SharedCore {
     core,
     now,
@@ -69,6 +90,7 @@ pub fn SharedCore.new(core: Size, now: Ticks) -> SharedCore {
 pub fn SharedCore.add(edit self, mix: Mix, graph: Graph) -> Size {
   proved require @has_reached(mix.arrival)
   proved require mix.is_new(graph, CoreRange { first: @core, count: 1 }), graph.effects.size > 0
+  proved require fit_one_core(@shares() + [share_of(mix.ledger.terms)])
   claim @has_reached(mix.arrival), @core == old @core
   claim @terms() == (old self).terms() + [mix.ledger.terms], result == (old self).terms().size
 
@@ -76,6 +98,9 @@ pub fn SharedCore.add(edit self, mix: Mix, graph: Graph) -> Size {
   @period_ends.push(mix.arrival)
   @priorities.push(vacant)
   @tenants.push(Tenant.new(mix, graph))
+  spec (before, after) = (budgets_of(old @tenants, @now), budgets_of(@tenants, @now))
+  prove after.shares == (old self).shares() + [share_of(mix.ledger.terms)]
+  proof edf.mix_joins(before, after, share_of(mix.ledger.terms), mix.arrival)
   @tenants.size - 1
 }
 
@@ -129,10 +154,13 @@ fn SharedCore.renew_budgets(edit self) {
     decreases @period_ends.keys.count(key => key <= @now)
 
     slot = @period_ends.first().slot
+    spec before = budgets_of(@tenants, @now)
+    proof edf.budget_was_given(before, slot)
     edit tenant = @tenants[slot]
     tenant.renew()
     @period_ends.set(slot, tenant.period_end)
     @priorities.set(slot, tenant.priority())
+    proof edf.period_begins(before, budgets_of(@tenants, @now), slot)
   }
 }
 
@@ -141,6 +169,7 @@ fn SharedCore.idle_until(edit self, limit: Ticks) {
   proved require every tenant in @tenants { tenant.period_end >= limit and not tenant.has_buffer() }
 
   @now = limit
+  proof edf.nothing_is_owed(budgets_of(@tenants, @now))
 }
 
 fn SharedCore.switch_to(edit self, slot: Size, play: fn(Job) -> Ticks, observe: fn(Event)) {
@@ -155,6 +184,7 @@ fn SharedCore.switch_to(edit self, slot: Size, play: fn(Job) -> Ticks, observe: 
 
   @running = slot
   tenant_at(edit @tenants, slot).take_core(@now, @core, play, observe)
+  prove budgets_of(@tenants, @now) == budgets_of(old @tenants, @now)
 }
 
 // Runs a mix until its buffer is delivered or its budget is spent, since its priority can't change
@@ -182,6 +212,16 @@ fn SharedCore.run_slice(
   if has_finished { @running = none }
 
   priority = tenant.priority()
+  proof {
+    (before, after) = (budgets_of(old @tenants, old @now), budgets_of(@tenants, @now))
+    prove after.shares == before.shares
+    if before.owed[slot] > 0 {
+      edf.earliest_deadline_runs(before, after, slot)
+    } else {
+      edf.nothing_is_owed(after)
+    }
+  }
+
   if priority == @priorities.key(slot) { return has_finished }
   @priorities.set(slot, priority)
   true

@@ -27,7 +27,7 @@ pub type Tenant {
   claim is_only_underway(@effect, @mix.ledger), not @mix.ledger.is_complete()
   claim @mix.arrival <= @period_end <= 2 * max_ticks
   claim is_whole_periods(@period_end - @mix.arrival, @mix.period)
-  claim @effect is none or @mix.arrival < @period_end
+  claim @mix.arrival < @period_end or every stage in @mix.ledger.stages { stage is :waiting }
 
 spec fn is_only_underway(effect: EffectId?, ledger: Ledger) -> Bool {
   (if effect is some(id) { 0 <= id < ledger.stages.size }) and every id, stage in ledger.stages {
@@ -44,6 +44,7 @@ pub spec fn Tenant.is_at(self, now: Int, core: Size, is_running: Bool) -> Bool {
   ledger = @mix.ledger
   ledger.terms.cores == CoreRange { first: core, count: 1 }
     and now <= @period_end
+    and @is_within_budget()
     and (not @has_buffer() or @period_end - @mix.period <= now)
     and ledger.clock <= max(now, ledger.arrival)
     and match @effect {
@@ -51,6 +52,20 @@ pub spec fn Tenant.is_at(self, now: Int, core: Size, is_running: Bool) -> Bool {
         == if is_running { :running(core, now + @remaining) } else { :paused(@remaining) }
       none => not is_running
     }
+}
+
+// The ticks that it can still claim in this period.
+pub spec fn Tenant.owed(self) -> Int {
+  if @has_buffer() { @budget } else { 0 }
+}
+
+// Whether its budget covers all that it has left to do, unless it has overrun.
+pub spec fn Tenant.is_within_budget(self) -> Bool {
+  ledger = @mix.ledger
+  needed = ledger.waiting_work() + if @effect is none { 0 } else { max(@remaining, 1) }
+  ledger.has_overrun
+    or not @has_buffer()
+    or (ledger.deadline() == @period_end and 0 < needed <= @budget)
 }
 
 // Whether it's as far through the same buffer, with the same priority.
@@ -91,7 +106,15 @@ fn Tenant.running_effect(self) -> EffectId {
 
 // Begins the next period.
 internal fn Tenant.renew(edit self) {
-  proved require @period_end <= max_ticks
+  proved require @period_end <= max_ticks, @is_within_budget(), @owed() == 0
+  claim @is_within_budget(), @owed() == @mix.ledger.terms.graph.work
+
+  prove @mix.ledger.has_overrun or not @has_buffer()
+  proof if not @has_buffer() {
+    @mix.ledger.all_work_is_waiting()
+    prove @mix.ledger.stage(@effect else 0) is :waiting
+    prove @effect is none
+  }
 
   @period_end += @mix.period
   @budget = @work
@@ -102,6 +125,9 @@ internal fn Tenant.give_way(edit self, now: Ticks, core: Size, observe: fn(Event
   claim @is_at(now, core, false), @is_level_with(old self)
 
   @mix.pause(@running_effect(), @remaining, now, core, observe)
+  proof {
+    (old @mix.ledger).only_starting_takes_work(@mix.ledger, @effect else never)
+  }
 }
 
 internal fn Tenant.take_core(
@@ -122,6 +148,10 @@ internal fn Tenant.take_core(
     @effect = effect
     @remaining = @mix.start(effect, cost, now, core, play, observe)
     prove @mix.ledger.stages[effect] is :running(_, _)
+  }
+
+  proof {
+    (old @mix.ledger).only_starting_takes_work(@mix.ledger, @effect else never)
   }
 }
 
@@ -169,6 +199,11 @@ spec fn Tenant.runs_until(self, finish: Int, core: Int) -> Bool {
   @effect is some(id) and @mix.ledger.may_finish(id, finish, core)
 }
 
+// Whether the buffer can still be done at the planned time, if it goes on from `finish`.
+spec fn keeps_to(planned: Int, finish: Int, ledger: Ledger, before: Ledger) -> Bool {
+  ledger.has_overrun or (not before.has_overrun and finish + ledger.waiting_work() <= planned)
+}
+
 // Goes from effect to effect, until it has started the buffer's last, or one that lasts until
 // `stop`. Returns when that one would finish.
 fn Tenant.run_effects(
@@ -182,21 +217,28 @@ fn Tenant.run_effects(
   proved require @runs_until(now + @remaining, core), @mix.ledger.clock <= now <= stop
   claim @runs_until(result, core), now <= result <= stop + max_ticks, @mix.ledger.clock <= stop
   claim @mix.ledger.is_later(old @mix.ledger)
+  spec planned = now + max(old @remaining, 1) + (old @mix.ledger).waiting_work()
+  claim keeps_to(planned, max(result, now + 1), @mix.ledger, old @mix.ledger)
 
   var effect = @running_effect(), finish = now + @remaining
   while finish < stop and @countdown.has_untaken() {
     invariant @countdown.follows(@mix.ledger), is_only_underway(effect, @mix.ledger)
     invariant @mix.ledger.may_finish(effect, finish, core), @mix.ledger.is_later(old @mix.ledger)
     invariant now <= finish <= stop + max_ticks, @mix.ledger.clock <= stop
+    invariant keeps_to(planned, max(finish, now + 1), @mix.ledger, old @mix.ledger)
     decreases @mix.ledger.count_unfinished()
 
+    spec before = @mix.ledger
     @mix.finish(effect, finish, core, observe)
+    spec between = @mix.ledger
+    proof before.only_starting_takes_work(between, effect)
     @countdown.finish([effect])
     prove @countdown.follows(@mix.ledger)
     proof @mix.ledger.can_go_on()
     next = @countdown.take_ready()
     effect = next.effect
     finish += @mix.start(effect, next.cost, finish, core, play, observe)
+    proof between.only_starting_takes_work(@mix.ledger, effect)
   }
 
   @effect = effect
@@ -204,11 +246,14 @@ fn Tenant.run_effects(
 }
 
 fn Tenant.finish_effect(edit self, now: Ticks, core: Size, observe: fn(Event)) {
-  proved require @runs_until(now, core)
+  proved require @runs_until(now, core), @mix.ledger.has_time_after(now - 1)
   spec finished = (old @mix.ledger).moved(old @effect else 0, now, :finished)
   claim @effect is none
   claim @mix.ledger == if finished.is_complete() { finished.delivered() } else { finished }
+  claim finished.waiting_work() == (old @mix.ledger).waiting_work()
+  claim finished.is_complete() or finished.waiting_work() > 0
 
+  proof @mix.ledger.only_starting_takes_work(finished, @running_effect())
   effect = @running_effect()
   @mix.finish(effect, now, core, observe)
   @countdown.finish([effect])

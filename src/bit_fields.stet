@@ -45,8 +45,25 @@ pub proof fn first_bits_add(a: u64, b: u64) {
 pub proof fn fields_add(a: u64, b: u64, low: Int, high: Int) {
   require 0 <= low < high <= 64, has_no_carry(a, b, low)
   require field(a, low, high) + field(b, low, high) <= top_value(low, high)
-  claim has_no_carry(a, b, high) by bits
-  claim field(a +% b, low, high) == field(a, low, high) + field(b, low, high) by bits
+  claim has_no_carry(a, b, high)
+  claim field(a +% b, low, high) == field(a, low, high) + field(b, low, high)
+
+  prove has_no_carry(a, b, high) by bits
+
+  lower_parts_add(a, b, low, high)
+  upper_parts_add(below(a, high), below(b, high), low)
+}
+
+proof fn lower_parts_add(a: u64, b: u64, low: Int, high: Int) {
+  require 0 <= low < high <= 64, has_no_carry(a, b, low), has_no_carry(a, b, high)
+  claim below(a +% b, high) == below(a, high) +% below(b, high) by bits
+  claim has_no_carry(below(a, high), below(b, high), low) by bits
+  claim has_no_carry(below(a, high), below(b, high), 64) by bits
+}
+
+proof fn upper_parts_add(a: u64, b: u64, low: Int) {
+  require 0 <= low < 64, has_no_carry(a, b, low), has_no_carry(a, b, 64)
+  claim (a +% b) >> low == (a >> low) + (b >> low) by bits
 }
 
 pub proof fn words_add(a: u64, b: u64, high: Int) {
@@ -95,7 +112,16 @@ proof fn parts_are_joined(lower: u64, upper: u64, low: Int, high: Int) {
 
 pub proof fn earlier_field_stays(word: u64, value: u64, shift: Int, low: Int, high: Int) {
   require 0 <= low <= high <= shift < 64
-  claim field(word | (value <<% shift), low, high) == field(word, low, high) by bits
+  claim field(word | (value <<% shift), low, high) == field(word, low, high)
+
+  prove below(value <<% shift, shift) == 0 by bits
+
+  lower_part_stays(word, value <<% shift, shift, high)
+}
+
+proof fn lower_part_stays(word: u64, upper: u64, shift: Int, high: Int) {
+  require 0 <= high <= shift < 64, below(upper, shift) == 0
+  claim below(word | upper, high) == below(word, high) by bits
 }
 
 pub proof fn one_bit_is_in_one_field(bit: Int, low: Int, high: Int) {

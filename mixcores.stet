@@ -82,6 +82,7 @@ pub type Scheduler {
   // Nothing was due in the time that a shared core has skipped.
   claim every core, shared in @light { shared.core == core and shared.has_reached(@now) }
 
+  // No buffer on dedicated cores is overdue, unless its own mix has overrun.
   claim every cores in @heavy { cores.mix().ledger.has_time_after(@now) }
 
 pub fn Scheduler.new(cores: Size) -> Scheduler { Scheduler { plan: Plan.new(cores) } }
@@ -93,8 +94,8 @@ pub fn Scheduler.add(edit self, graph: Graph, period: Period) -> MixId fails Ref
   claim if succeeds { @placements()[..result] == (old self).placements() }
   claim (fails :chain(_)) == (graph.chain > period)
   claim if succeeds {
-    @terms
-      == old @terms + [Terms { id: result, graph, period, cores: @placements()[result].cores() }]
+    cores = @placements()[result].cores()
+    @terms == old @terms + [Terms { id: result, graph, period, cores, added_at: @now }]
   }
 
   id = @plan.admit(graph, period)
@@ -140,9 +141,12 @@ pub fn Scheduler.run_until(edit self, end: Ticks, play: fn(Job) -> Ticks, observ
 pub fn Scheduler.stats(self, mix: MixId) -> Stats {
   require 0 <= mix < @placements().size
 
-  // A mix that has kept to its declared costs has no late buffer, delivered or not.
+  // A mix that has kept to its declared costs has delivered every buffer that's due, in time.
   claim if not @mix(mix).ledger.has_overrun {
-    result.missed == 0 and result.slowest <= @terms[mix].period
+    Terms { period, added_at, .. } = @terms[mix]
+    result.missed == 0
+      and result.slowest <= period
+      and @now < added_at + (result.delivered + 1) * period
   }
 
   @mix(mix).stats(@now)

@@ -12,7 +12,7 @@ pub spec type Stage =
   | finished
 
 // What a mix was promised when it was accepted.
-pub spec data Terms { id: Int, graph: Graph, period: Period, cores: CoreRange }
+pub spec data Terms { id: Int, graph: Graph, period: Period, cores: CoreRange, added_at: Int }
 
 pub spec data Ledger {
   terms: Terms,

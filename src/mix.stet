@@ -42,17 +42,19 @@ pub type Mix {
   claim @ledger.terms.id == @id, @ledger.terms.period == @period, @ledger.arrival == @arrival
   claim @ledger.is_orderly(), @ledger.clock >= @arrival
   claim 0 <= @late <= @buffer <= @arrival <= 2 * max_ticks
+  claim @arrival == @ledger.terms.added_at + @buffer * @period
   claim @ledger.has_overrun or (@late == 0 and @slowest <= @period)
 
 pub fn Mix.new(id: MixId, graph: Graph, period: Period, cores: CoreRange, now: Ticks) -> Mix {
-  spec ledger = Ledger.new(Terms { id, graph, period, cores }, now)
+  spec ledger = Ledger.new(Terms { id, graph, period, cores, added_at: now }, now)
   claim result.ledger == ledger
 
   Mix { id, period, arrival: now, ledger: proof_only(ledger) }
 }
 
 pub spec fn Mix.is_new(self, graph: Graph, cores: CoreRange) -> Bool {
-  @ledger == Ledger.new(Terms { id: @id, graph, period: @period, cores }, @arrival)
+  @ledger
+    == Ledger.new(Terms { id: @id, graph, period: @period, cores, added_at: @arrival }, @arrival)
 }
 
 fn Mix.event(self, time: Ticks, core: Size, step: Step) -> Event {
@@ -149,6 +151,7 @@ fn Mix.close_buffer(edit self, now: Ticks, core: Size) -> Event {
 }
 
 pub fn Mix.stats(self, now: Ticks) -> Stats {
+  claim @ledger.terms.added_at + (result.delivered + 1) * @period == @ledger.deadline()
   claim if not @ledger.has_overrun and now < @ledger.deadline() {
     result.missed == 0 and result.slowest <= @period
   }

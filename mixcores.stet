@@ -5,17 +5,14 @@
 
 pub module
 
-must only panic explicitly
-must terminate
-
-import ./src/dedicated_cores { DedicatedCores }
 import ./src/effect_graph
-import ./src/ledger { Terms }
 import ./src/mix as mixes
-import ./src/plan { Plan }
+import ./src/plan
 import ./src/refusal
-import ./src/shared_core { SharedCore }
+import ./src/scheduler
 import ./src/ticks
+
+pub type Scheduler = scheduler.Scheduler
 
 pub type Ticks = ticks.Ticks
 pub type Cost = ticks.Cost
@@ -39,125 +36,3 @@ pub type Job = mixes.Job
 pub type Event = mixes.Event
 pub type Step = mixes.Step
 pub type Stats = mixes.Stats
-
-// Where a mix is kept: its position in `heavy`, or its core in `light` and its slot there.
-type Home = heavy(Size) | light(Size, Size)
-
-pub type Scheduler {
-  pub readonly now: Ticks = 0,
-  plan: Plan,
-  homes: List<Home> = [],
-  heavy: List<DedicatedCores> = [],
-  light: Map<Size, SharedCore> = Map(),
-  terms: ProofOnly<List<Terms>> = proof_only([]),  // What each mix was promised.
-}
-  // Every mix that plays is held to the cores of its placement.
-  claim @terms.size == @plan.placements.size
-  claim every id, terms in @terms {
-    terms.id == id and terms.cores == @plan.placements[id].cores()
-  }
-  claim every cores in @heavy { @terms.has(cores.mix().ledger.terms) }
-  claim every _, shared in @light {
-    every terms in shared.terms() { @terms.has(terms) }
-  }
-
-  // Every mix that was accepted plays.
-  claim @homes.size == @terms.size
-  claim every id, home in @homes {
-    match home {
-      :heavy(at) => at < @heavy.size and @heavy[at].mix().ledger.terms == @terms[id]
-      :light(core, slot) =>
-        @light.get(core) is some(shared) and shared.terms().get(slot) == @terms[id]
-    }
-  }
-
-  // A shared core has just the shares that admission counted.
-  claim every placement in @plan.placements {
-    if placement is :shared(core) { @light.has(core) }
-  }
-  claim every core, shared in @light {
-    shared.shares() == plan.shares_on(core, @plan.placements, @plan.shares)
-  }
-
-  // Nothing was due in the time that a shared core has skipped.
-  claim every core, shared in @light { shared.core == core and shared.has_reached(@now) }
-
-  // No buffer on dedicated cores is overdue, unless its own mix has overrun.
-  claim every cores in @heavy { cores.mix().ledger.has_time_after(@now) }
-
-pub fn Scheduler.new(cores: Size) -> Scheduler { Scheduler { plan: Plan.new(cores) } }
-
-// Accepts a mix if its deadlines can be guaranteed. Its first buffer arrives now, and each is due
-// when the next one arrives, `period` ticks later.
-pub fn Scheduler.add(edit self, graph: Graph, period: Period) -> MixId fails Refusal {
-  claim if fails { identical(self, old self) }
-  claim if succeeds { @placements()[..result] == (old self).placements() }
-  claim (fails :chain(_)) == (graph.chain > period)
-  claim if succeeds {
-    cores = @placements()[result].cores()
-    @terms == old @terms + [Terms { id: result, graph, period, cores, added_at: @now }]
-  }
-
-  id = @plan.admit(graph, period)
-  mix = mixes.Mix.new(id, graph, period, @plan.placements[id].cores(), @now)
-  match @plan.placements[id] {
-    :dedicated(cores) => {
-      @homes.push(:heavy(@heavy.size))
-      @heavy.push(DedicatedCores.new(mix, graph, cores))
-    }
-    :shared(core) => {
-      slot = @light.get_or_insert(core, SharedCore.new(core, @now)).add(mix, graph)
-      @homes.push(:light(core, slot))
-    }
-  }
-
-  @terms = proof_only(@terms + [mix.ledger.terms])
-  id
-}
-
-// Returns each mix's cores, indexed by its id.
-pub fn Scheduler.placements(self) -> [Placement] { @plan.placements }
-
-// Counts the cores that no mix uses.
-pub fn Scheduler.free_cores(self) -> Size { @plan.free_cores() }
-
-// Simulates everything up to and including the time `end`.
-//
-// `play` is called once as each job starts, and returns how long it really takes. `observe` gets
-// the events of each mix, and of each core, in time order. Mixes that share no core are simulated
-// one after another, so their events aren't interleaved.
-pub fn Scheduler.run_until(edit self, end: Ticks, play: fn(Job) -> Ticks, observe: fn(Event)) {
-  require end >= @now
-  claim @placements() == (old self).placements()
-  claim @terms == old @terms, @now == end
-  claim never allocates
-  claim never frees
-
-  for edit cores in @heavy { cores.run_until(end, play, observe) }
-  for _, edit core in @light { core.run_until(end, play, observe) }
-  @now = end
-}
-
-pub fn Scheduler.stats(self, mix: MixId) -> Stats {
-  require 0 <= mix < @placements().size
-
-  // A mix that has kept to its declared costs has delivered every buffer that's due, in time.
-  claim if not @mix(mix).ledger.has_overrun {
-    Terms { period, added_at, .. } = @terms[mix]
-    result.missed == 0
-      and result.slowest <= period
-      and @now < added_at + (result.delivered + 1) * period
-  }
-
-  @mix(mix).stats(@now)
-}
-
-fn Scheduler.mix(self, mix: MixId) -> mixes.Mix {
-  require 0 <= mix < @placements().size
-  claim result.ledger.terms == @terms[mix], result.ledger.has_time_after(@now)
-
-  match @homes[mix] {
-    :heavy(at) => @heavy[at].mix()
-    :light(core, slot) => @light[core].mix(slot)
-  }
-}

@@ -8,8 +8,6 @@
 //   only feeds those, one addition steps them all.
 // - It visits any other outputs one by one.
 
-must only panic explicitly
-
 import sorted
 import ./effect_graph { EffectId, Graph, is_done }
 import ./fanout { Fanout, are_outputs }

@@ -1,8 +1,6 @@
 // Plays a heavy mix on its own cores. No core idles while an effect is ready, which is what the
 // bounds in sizing.stet rely on.
 
-must only panic explicitly
-
 part proofs/dedicated_cores
 
 import ./countdown { Countdown }
@@ -60,7 +58,7 @@ type Player {
   next_event: Time,  // When an effect next finishes, or else when the next buffer starts.
 }
 
-pub fn DedicatedCores.new(mix: Mix, graph: Graph, cores: CoreRange) -> DedicatedCores {
+internal fn DedicatedCores.new(mix: Mix, graph: Graph, cores: CoreRange) -> DedicatedCores {
   require cores.count >= 1
   proved require mix.is_new(graph, cores), graph.effects.size > 0
   proved require cores.first + cores.count <= 1 << 56

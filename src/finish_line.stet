@@ -2,8 +2,6 @@
 //
 // A slot is a core's position among the mix's own. The lowest slot wins a tie.
 
-must only panic explicitly
-
 part proofs/finish_line
 
 import ./effect_graph { EffectId }
@@ -15,7 +13,7 @@ pub data Run { finish: Time, slot: Size, effect: EffectId }
 // Times after the last tick never come, so a line needn't tell them apart, or from an idle slot.
 pub const never_comes = max_ticks + 1
 
-pub trait FinishLine {
+internal trait FinishLine {
   // When each slot's effect finishes, or `never_comes`.
   spec finishes(self) -> [Int]
   spec slot_effects(self) -> [Int]

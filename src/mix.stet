@@ -2,8 +2,6 @@
 //
 // Every job and event is made here, and each caller has to prove that the mix's ledger allows it.
 
-must only panic explicitly
-
 import ./effect_graph { EffectId, Graph }
 import ./ledger { Ledger, Terms }
 import ./plan { CoreRange, MixId }

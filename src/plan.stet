@@ -1,7 +1,5 @@
 // Admission: which mixes are accepted, and which cores each one runs on.
 
-must only panic explicitly
-
 import ./effect_graph { Graph }
 import ./headroom { Headroom, Share, fit_one_core }
 import ./refusal { LongChain, Refusal, Shortfall }

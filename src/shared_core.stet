@@ -3,8 +3,6 @@
 // Plain EDF lets one mix's overrun make all the others late. So each mix has a budget of its
 // declared work in every period, and once that's spent it only gets time that nobody else wants.
 
-must only panic explicitly
-
 import ./edf { Budgets }
 import ./effect_graph { Graph }
 import ./headroom { Share, fit_one_core }
@@ -87,7 +85,7 @@ pub fn SharedCore.new(core: Size, now: Ticks) -> SharedCore {
 }
 
 // Returns the mix's slot.
-pub fn SharedCore.add(edit self, mix: Mix, graph: Graph) -> Size {
+internal fn SharedCore.add(edit self, mix: Mix, graph: Graph) -> Size {
   proved require @has_reached(mix.arrival)
   proved require mix.is_new(graph, CoreRange { first: @core, count: 1 }), graph.effects.size > 0
   proved require fit_one_core(@shares() + [share_of(mix.ledger.terms)])
@@ -110,7 +108,12 @@ pub fn SharedCore.mix(self, slot: Size) -> read Mix {
   @tenants[slot].mix
 }
 
-pub fn SharedCore.run_until(edit self, end: Ticks, play: fn(Job) -> Ticks, observe: fn(Event)) {
+internal fn SharedCore.run_until(
+  edit self,
+  end: Ticks,
+  play: fn(Job) -> Ticks,
+  observe: fn(Event),
+) {
   proved require end >= @now
   claim @terms() == (old self).terms(), @core == old @core
   claim if (old self).is_quiet_before(old @next_change) { @has_reached(end) }

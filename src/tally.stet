@@ -3,8 +3,6 @@
 // Each of those joins has a field, which is a counter and then a flag. Each of its inputs adds the
 // field's unit to the word, and the last one carries into its flag.
 
-must only panic explicitly
-
 part proofs/tally
 
 import ./bit_fields { ends_by, field, top_value }

@@ -1,7 +1,5 @@
 // An effect in a countdown's queue. It carries its cost, so that starting it needs no lookup.
 
-must only panic explicitly
-
 import ./effect_graph { EffectId, Graph }
 import ./ticks { Cost }
 

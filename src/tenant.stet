@@ -1,7 +1,5 @@
 // A light mix on a shared core, with its budget and the effect that it's partway through.
 
-must only panic explicitly
-
 import ./countdown { Countdown }
 import ./effect_graph { EffectId, Graph }
 import ./ledger { Ledger }

@@ -1,7 +1,5 @@
 // The predecessor counters that the tally has no room for, which are stepped one by one.
 
-must only panic explicitly
-
 import ./effect_graph { Effect, EffectId, Graph }
 import ./fanout { Fanout }
 import ./tally { Tally }

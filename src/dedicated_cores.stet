@@ -133,14 +133,35 @@ fn Player.run_until<L: FinishLine>(
 
     proof is_complete_when_idle(self, slots_of(line))
     if @idle_count == @idle.size and not @countdown.has_ready() {
-      proof graham.deadline_is_met(@mix.ledger)
-      proof slots_stay_idle(@mix.ledger, slots_of(line), @idle_slots())
-      @mix.deliver(now, @core_of(slot), observe)
-      @countdown.restart()
+      @deliver(proof_only(slots_of(line)), now, slot, observe)
       if @mix.arrival > end { return @mix.arrival }
       now = max(now, @mix.arrival)
     }
   }
+}
+
+// Delivers the buffer whose last effect has just finished on this slot, and readies the next.
+inline fn Player.deliver(
+  edit self,
+  slots: ProofOnly<Slots>,
+  now: Ticks,
+  slot: Size,
+  observe: fn(Event),
+) {
+  proved require @is_playing(slots),
+    @mix.ledger.is_complete(),
+    now == @mix.ledger.clock,
+    slot < @idle.size
+  claim @is_playing(slots),
+    not @mix.ledger.is_complete(),
+    @mix.ledger.terms == old @mix.ledger.terms
+  claim @mix.arrival > old @mix.arrival, @mix.ledger.clock == max(now, @mix.arrival)
+
+  proof graham.deadline_is_met(@mix.ledger)
+  proof slots_stay_idle(@mix.ledger, slots, @idle_slots())
+  @mix.deliver(now, @core_of(slot), observe)
+  @countdown.restart()
+  prove @mix.ledger.stages[0] is :waiting
 }
 
 // Starts effects until none is ready, or no core is idle.

@@ -137,14 +137,20 @@ internal fn SharedCore.run_until(
     if renewal > end { break }
   }
 
-  @next_change = @find_next_change()
+  @note_next_change()
 }
 
 fn SharedCore.next_renewal(self) -> Time { @period_ends.first().key }
 
-fn SharedCore.find_next_change(self) -> Int {
-  slot = @running else return @next_renewal()
-  min(@next_renewal(), @now + @tenants[slot].slice())
+fn SharedCore.note_next_change(edit self) {
+  proved require @is_quiet_before(@now + 1)
+  claim @has_reached(@now)
+
+  @next_change = @next_renewal()
+  prove every tenant in @tenants { @next_change <= tenant.period_end }
+  if @running is some(slot) {
+    @next_change = min(@next_change, @now + @tenants[slot].slice())
+  }
 }
 
 // Begins a new period for each mix whose last one has just ended.

@@ -47,8 +47,10 @@ fn Session.offer(edit self, graph: Graph, period: Int) {
 
 fn Session.run_until(edit self, end: Int) {
   loop {
+    (from, to) = (@scheduler.now, min(end, @scheduler.now + @stride))
+    earlier_events = @events.size
     @scheduler.run_until(
-      min(end, @scheduler.now + @stride),
+      to,
       job => {
         key = JobKey { mix: job.mix, buffer: job.buffer, effect: job.effect }
         expect not @durations.has(key)
@@ -58,6 +60,9 @@ fn Session.run_until(edit self, end: Int) {
       },
       event => @events.push(event),
     )
+
+    // No event is left over from time that was skipped, or comes early.
+    expect @events[earlier_events..].all(event => from <= event.time <= to)
     if @scheduler.now == end { return }
   }
 }

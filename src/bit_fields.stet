@@ -36,19 +36,11 @@ pub spec fn has_no_carry(a: u64, b: u64, bit: Int) -> Bool {
   below(a, bit) <= below(~b, bit)
 }
 
-pub proof fn first_bits_add(a: u64, b: u64) {
-  require a & 1 == 0 or b & 1 == 0
-  claim has_no_carry(a, b, 1) by bits
-  claim (a +% b) & 1 == (a & 1) + (b & 1) by bits
-}
-
 pub proof fn fields_add(a: u64, b: u64, low: Int, high: Int) {
   require 0 <= low < high <= 64, has_no_carry(a, b, low)
   require field(a, low, high) + field(b, low, high) <= top_value(low, high)
   claim has_no_carry(a, b, high)
   claim field(a +% b, low, high) == field(a, low, high) + field(b, low, high)
-
-  prove has_no_carry(a, b, high) by bits
 
   lower_parts_add(a, b, low, high)
   upper_parts_add(below(a, high), below(b, high), low)
@@ -97,7 +89,7 @@ proof fn shifted_value_fits(value: u64, low: Int, high: Int) {
   require 1 <= low < high <= 64, value <= top_value(low, high)
   claim (value <<% low) >> low == value by bits
   claim below(value <<% low, low) == 0 by bits
-  claim ends_by(value <<% low, high) by { cases low }
+  claim ends_by(value <<% low, high)
 }
 
 proof fn parts_are_joined(lower: u64, upper: u64, low: Int, high: Int) {
@@ -113,8 +105,6 @@ proof fn parts_are_joined(lower: u64, upper: u64, low: Int, high: Int) {
 pub proof fn earlier_field_stays(word: u64, value: u64, shift: Int, low: Int, high: Int) {
   require 0 <= low <= high <= shift < 64
   claim field(word | (value <<% shift), low, high) == field(word, low, high)
-
-  prove below(value <<% shift, shift) == 0 by bits
 
   lower_part_stays(word, value <<% shift, shift, high)
 }
@@ -132,17 +122,6 @@ pub proof fn one_bit_is_in_one_field(bit: Int, low: Int, high: Int) {
 pub proof fn one_bit_is_inside(bit: Int, high: Int) {
   require 1 <= bit < high <= 64
   claim ends_by(u64(1) <<% bit, high), (u64(1) <<% bit) & 1 == 0 by bits
-}
-
-pub proof fn lowest_bit_is_outside(word: u64, low: Int, high: Int) {
-  require word <= 1, 1 <= low <= high <= 64
-  claim ends_by(word, high), field(word, low, high) == 0 by bits
-}
-
-pub proof fn masking_adds_no_bits(word: u64, flags: u64, high: Int) {
-  require ends_by(word, high), flags & 1 == 1
-  claim ends_by(word ^ (word & flags), high) by bits
-  claim (word & flags) & 1 == word & 1, (word ^ (word & flags)) & 1 == 0 by bits
 }
 
 pub proof fn lowest_bit_is_cleared(word: u64) {

@@ -85,7 +85,6 @@ fn Node.new(
   proved require tally.graph == graph, tally.has_units(units), are_outputs(outputs, graph, effect)
   claim result.is_for(effect, tally)
 
-  prove every output in outputs { graph.count_edges(effect, output) > 0 }
   if outputs is [only] and graph.effects[only].inputs.size == 1 {
     proof tally.zero_steps_no_join(effect)
     return Node { step: 0, follower: Task.of(graph, only) }
@@ -103,7 +102,6 @@ pub fn Countdown.new(graph: Graph) -> Countdown {
   // The queue has a spare place, since `finish` writes one before it knows whether to keep it.
   var queue = List.filled(size + 1, no_follower), sources = 0
   for id, effect in graph.effects {
-    invariant is_queue(queue, sources, graph)
     invariant every other in 0..size {
       count_in(queue[..sources], other) == Int(other < id and graph.count_inputs(other) == 0)
     }
@@ -176,7 +174,6 @@ pub fn Countdown.has_ready(self) -> Bool {
 pub fn Countdown.has_untaken(self) -> Bool {
   claim result == any id in 0..@graph.effects.size { not @is_taken(id) }
 
-  prove every id in 0..@graph.effects.size { count_in(@queue[..@taken], id) == Int(@is_taken(id)) }
   proof size_counts_effects(@queue[..@taken], @nodes.size)
   @taken < @nodes.size
 }
@@ -228,7 +225,6 @@ internal inline fn Countdown.finish(edit self, effects: [EffectId]) {
   for at, effect in effects {
     invariant has_released(@queue, released, @graph, @done), @tally.shows(word, @done)
     invariant @visits.tally == @tally, @visits.shows(@done)
-    invariant @visits.has_counters() == (old @visits).has_counters()
     invariant released >= @released, @queue[..@released] == (old @queue)[..@released]
     invariant every id in 0..@graph.effects.size {
       @done[id] == ((old @done)[id] or effects[..at].has(id))
@@ -240,7 +236,6 @@ internal inline fn Countdown.finish(edit self, effects: [EffectId]) {
   }
 
   prove @queue[..@taken] == (old @queue)[..@taken], @queue[..@sources] == (old @queue)[..@sources]
-  prove every id in effects { count_in(@queue[..@taken], id) > 0 }
   @released = released
   @word = word
 }
@@ -270,9 +265,7 @@ inline fn Node.release(
   claim result >= end, queue[..end] == (old queue)[..end]
 
   proof {
-    unfold @is_for(effect, tally)
     tally.step_is_added(word, @step, effect, done)
-    if @step & visit_flag == 0 { visits.can_be_skipped(effect, done) }
     prove every id in 0..done.size {
       graph.has_inputs(id, after)
           == (graph.count_waiting(id, done) == graph.count_edges(effect, id))
@@ -320,7 +313,6 @@ internal fn Countdown.restart(edit self) {
   proved require every is_finished in @done { is_finished }
   claim @graph == old @graph, @is_fresh()
 
-  proof @tally.start_shows_nothing_done(@graph.none_done())
   prove every id in 0..@done.size { @is_taken(id) and @graph.count_waiting(id, @done) == 0 }
   @released = @sources
   @taken = 0

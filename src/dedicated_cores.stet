@@ -112,7 +112,6 @@ fn Player.run_until<L: FinishLine>(
 
   var now: Ticks = @next_event, finished = [0; batch_size]
   loop {
-    invariant @is_playing(slots_of(line)), @can_resume_at(now), now <= end
     invariant @mix.ledger.terms == old @mix.ledger.terms
     decreases (2 * max_ticks - @mix.arrival, @mix.ledger.count_unfinished())
 
@@ -161,7 +160,6 @@ inline fn Player.deliver(
   proof slots_stay_idle(@mix.ledger, slots, @idle_slots())
   @mix.deliver(now, @core_of(slot), observe)
   @countdown.restart()
-  prove @mix.ledger.stages[0] is :waiting
 }
 
 // Starts effects until none is ready, or no core is idle.
@@ -186,7 +184,6 @@ inline fn Player.start_ready<L: FinishLine>(
     duration = @mix.start(effect, cost, now, @core_of(slot), play, observe)
     proof slot_is_filled(ledger, slots, idle, effect, duration)
     line.add(slot, effect, now, duration)
-    prove @idle_slots() == idle[..@idle_count], @mix.ledger.stages[effect] is :running(_, _)
   }
 }
 

@@ -55,32 +55,20 @@ inline spec fn Budgets.slots(self) -> [Int] { range_list(0, @shares.size) }
 pub proof fn nothing_is_owed(budgets: Budgets) {
   require budgets.are_valid(), every ticks in budgets.owed { ticks == 0 }
   claim budgets.can_be_met()
-
-  prove every due: Int {
-    if due >= budgets.now { budgets.total_lead(due) >= 0 }
-  } by {
-    nothing_is_due(budgets, due)
-  }
-
-  unfold budgets.can_be_met()
 }
 
 proof fn nothing_is_due(budgets: Budgets, due: Int) {
   require budgets.are_valid(), due >= budgets.now
   require every slot, ticks in budgets.owed { ticks == 0 or budgets.period_ends[slot] > due }
   claim budgets.total_lead(due) >= 0
-
-  prove every slot in budgets.slots() { budgets.lead(slot, due) >= 0 }
 }
 
 pub proof fn budget_was_given(budgets: Budgets, slot: Int) {
   require budgets.can_be_met(), budgets.period_ends.get(slot) == budgets.now
   claim budgets.owed.get(slot) == 0
 
-  unfold budgets.can_be_met()
   prove every other in budgets.slots() { budgets.lead(other, budgets.now) <= 0 }
   prove budgets.total_lead(budgets.now) >= 0
-  prove budgets.lead(slot, budgets.now) == 0
 }
 
 pub proof fn period_begins(before: Budgets, after: Budgets, slot: Int) {
@@ -99,15 +87,11 @@ pub proof fn period_begins(before: Budgets, after: Budgets, slot: Int) {
 
   claim after.can_be_met()
 
-  unfold before.can_be_met()
   prove every due: Int {
     if due >= after.now { after.total_lead(due) >= before.total_lead(due) }
   } by {
     prove before.lead(slot, due) <= 0 <= after.lead(slot, due)
-    sum_le(after.slots(), other => before.lead(other, due), other => after.lead(other, due))
   }
-
-  unfold after.can_be_met()
 }
 
 pub proof fn earliest_deadline_runs(before: Budgets, after: Budgets, slot: Int) {
@@ -130,12 +114,11 @@ pub proof fn earliest_deadline_runs(before: Budgets, after: Budgets, slot: Int) 
       nothing_is_due(after, due)
     } else {
       lead_is_kept(before, after, slot, due, before.shares.size)
+
+      // This is where it matters that the shares add up to at most 1.
       prove ticks * numerator(before.shares) <= ticks * denominator(before.shares)
-      prove after.total_lead(due) >= before.total_lead(due)
     }
   }
-
-  unfold after.can_be_met()
 }
 
 // Every mix falls behind at its own speed, and the one that runs gains at the core's.
@@ -167,8 +150,6 @@ pub proof fn mix_joins(before: Budgets, after: Budgets, share: Share, arrival: I
   require after.period_ends == before.period_ends + [arrival]
   claim after.can_be_met()
 
-  unfold before.can_be_met()
-  prove denominator(after.shares) == denominator(before.shares) * share.period
   prove every slot in before.slots() {
     speeds(after.shares)[slot] == speeds(before.shares)[slot] * share.period
   }
@@ -184,6 +165,4 @@ pub proof fn mix_joins(before: Budgets, after: Budgets, share: Share, arrival: I
     )
     prove before.total_lead(due) >= 0, after.lead(before.shares.size, due) >= 0
   }
-
-  unfold after.can_be_met()
 }

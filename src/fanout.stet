@@ -49,8 +49,6 @@ fn find_ends(graph: Graph) -> List<Size> {
 
   var ends = List.filled(graph.effects.size + 1, Size(0))
   for output, effect in graph.effects {
-    invariant every id, count in ends { count == count_uses(graph.effects[..output], id) }
-
     for at, input in effect.inputs {
       invariant every id, count in ends {
         count == count_uses(graph.effects[..output], id) + effect.inputs[..at].count_of(id)
@@ -98,8 +96,6 @@ pub fn Fanout.new(graph: Graph) -> Fanout {
     }
   }
 
-  prove count_uses(graph.effects, graph.effects.size) == 0
-  prove every id in 0..graph.effects.size { starts[id + 1] == ends[id] }
   Fanout { starts, outputs, graph: proof_only(graph) }
 }
 

@@ -66,12 +66,7 @@ pub proof fn buffer_begins(ledger: Ledger) {
 
   claim keeps_pace(ledger)
 
-  if not ledger.has_overrun {
-    ledger.all_work_is_waiting()
-    prove has_made(0, ledger) by { unfold has_made(0, ledger) }
-  }
-
-  unfold keeps_pace(ledger)
+  if not ledger.has_overrun { prove has_made(0, ledger) }
 }
 
 pub proof fn effect_starts(ledger: Ledger, effect: Int, core: Int, duration: Int) {
@@ -80,16 +75,9 @@ pub proof fn effect_starts(ledger: Ledger, effect: Int, core: Int, duration: Int
   after = ledger.started(effect, ledger.clock, core, duration)
   claim keeps_pace(after)
 
-  unfold keeps_pace(ledger)
-  ledger.only_starting_takes_work(after, effect)
   prove every progress in 0..=ledger.terms.graph.chain {
     if has_made(progress, ledger) and not after.has_overrun { has_made(progress, after) }
-  } by {
-    unfold has_made(progress, ledger)
-    unfold has_made(progress, after)
   }
-
-  unfold keeps_pace(after)
 }
 
 pub proof fn effect_finishes(ledger: Ledger, effect: Int) {
@@ -98,16 +86,9 @@ pub proof fn effect_finishes(ledger: Ledger, effect: Int) {
   after = ledger.moved(effect, ledger.clock, :finished)
   claim keeps_pace(after)
 
-  unfold keeps_pace(ledger)
-  ledger.only_starting_takes_work(after, effect)
   prove every progress in 0..=ledger.terms.graph.chain {
     if has_made(progress, ledger) { has_made(progress, after) }
-  } by {
-    unfold has_made(progress, ledger)
-    unfold has_made(progress, after)
   }
-
-  unfold keeps_pace(after)
 }
 
 spec fn can_wait_until(time: Int, ledger: Ledger) -> Bool {
@@ -124,7 +105,6 @@ pub proof fn time_passes(ledger: Ledger, time: Int) {
   after = Ledger { ..ledger, clock: time }
   claim keeps_pace(after)
 
-  unfold keeps_pace(ledger)
   gain = if none_is_ready(ledger) { time - ledger.clock } else { 0 }
   chain = ledger.terms.graph.chain
   prove every progress in 0..=chain {
@@ -138,8 +118,6 @@ pub proof fn time_passes(ledger: Ledger, time: Int) {
       cores_are_busy(ledger, time, progress)
     }
   }
-
-  unfold keeps_pace(after)
 }
 
 proof fn cores_are_busy(ledger: Ledger, time: Int, progress: Int) {
@@ -166,7 +144,6 @@ proof fn chains_advance(ledger: Ledger, time: Int, progress: Int) {
   claim has_made(more, after), more <= ledger.terms.graph.chain
 
   unfold has_made(progress, ledger)
-  running_work_falls(ledger.stages, ledger.clock, time)
   prove every id, effect in ledger.terms.graph.effects {
     if ledger.stage(id) is not :finished {
       ledger.count_running() > 0
@@ -175,10 +152,6 @@ proof fn chains_advance(ledger: Ledger, time: Int, progress: Int) {
   } by {
     is_behind_a_running_effect(ledger, time, progress, id)
   }
-
-  prove ledger.count_running() > 0, more <= ledger.terms.graph.chain
-  prove after.waiting_work() == ledger.waiting_work()
-  unfold has_made(more, after)
 }
 
 proof fn is_behind_a_running_effect(ledger: Ledger, time: Int, progress: Int, id: Int) {
@@ -192,7 +165,6 @@ proof fn is_behind_a_running_effect(ledger: Ledger, time: Int, progress: Int, id
   claim ledger.count_running() > 0, more <= effect.chain
   claim if ledger.stage(id) is :waiting { more + effect.cost <= effect.chain }
 
-  prove not ledger.is_ready(id)
   if effect.inputs.first_where(input => ledger.stage(input) is not :finished) is some(input) {
     is_behind_a_running_effect(ledger, time, progress, input)
   }
@@ -211,27 +183,10 @@ pub proof fn deadline_is_met(ledger: Ledger) {
   claim ledger.is_in_time()
   claim keeps_pace(ledger.delivered())
 
-  unfold keeps_pace(ledger)
-  (graph, cores) = (ledger.terms.graph, ledger.terms.cores.count)
-  prove every progress in 0..=graph.chain {
+  // There are at most `chain` ticks of progress, and each other tick does work on every core.
+  prove every progress in 0..=ledger.terms.graph.chain {
     if has_made(progress, ledger) { ledger.clock <= ledger.deadline() }
-  } by {
-    unfold has_made(progress, ledger)
-    grahams_bound(
-      graph.work,
-      graph.chain,
-      cores,
-      progress,
-      ledger.clock - ledger.arrival - progress,
-    )
   }
 
   buffer_begins(ledger.delivered())
-}
-
-proof fn grahams_bound(work: Int, chain: Int, cores: Int, progress: Int, busy: Int) {
-  require cores >= 1, progress <= chain <= work, busy * cores + progress <= work
-  claim progress + busy <= latest_finish(work, chain, cores)
-
-  prove (progress + busy - chain) * cores <= work - chain
 }

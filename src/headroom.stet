@@ -51,13 +51,11 @@ pub fn Headroom.ticks_per(self, period: Period) -> Ticks {
   }
 
   division = @free.mul_int(period).div_rem_floor(@cycle) else never
-  prove 0 <= division.quotient.value() <= period
   ticks = division.quotient.to_int() else never
   prove every work: Ticks {
     (work <= ticks) == fit_one_core(@shares + [Share { work, period }])
   } by {
     fits_what_is_free(self, Share { work, period })
-    prove (work <= ticks) == (work * @cycle.value() <= @free.value() * period)
   }
 
   ticks
@@ -73,7 +71,6 @@ internal fn Headroom.reserve(edit self, work: Ticks, period: Period) {
   spec shares = @shares + [Share { work, period }]
   spec whole = denominator(shares)
   spec part = whole - numerator(shares)
-  prove free.value() * whole == cycle.value() * part
 
   // Keeping the least common multiple stops the numbers growing when periods repeat.
   common = @cycle.magnitude.gcd(Integer.from_int(period).magnitude).to_integer()
@@ -98,10 +95,6 @@ proof fn fits_what_is_free(headroom: Headroom, share: Share) {
   claim left * denominator(shares)
     == headroom.cycle.value() * share.period * (denominator(shares) - numerator(shares))
   claim fit_one_core(shares) == (left >= 0)
-
-  prove denominator(shares) == denominator(headroom.shares) * share.period
-  prove numerator(shares)
-    == numerator(headroom.shares) * share.period + share.work * denominator(headroom.shares)
 }
 
 proof fn cancel(a: Int, b: Int, factor: Int) {

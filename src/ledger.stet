@@ -103,29 +103,12 @@ spec fn cost_of_waiting(graph: Graph, stages: [Stage]) -> Int {
   cost_of_waiting(graph, stages[..last]) + if stage is :waiting { graph.cost_of(last) } else { 0 }
 }
 
-pub proof fn Ledger.all_work_is_waiting(self) {
-  graph = @terms.graph
-
-  require @stages.size == graph.effects.size, every stage in @stages { stage is :waiting }
-
-  claim @waiting_work() == graph.work
-
-  prove every size in 0..=@stages.size {
-    cost_of_waiting(graph, @stages[..size]) == graph.effects[..size].sum(effect => effect.cost)
-  }
-}
-
 pub proof fn Ledger.only_starting_takes_work(self, after: Ledger, effect: Int) {
   require 0 <= effect < @stages.size, after.terms == @terms, after.stage(effect) is not :waiting
   require after.stages == @stages.with_item_at(effect, after.stage(effect))
 
   taken = if @stage(effect) is :waiting { @terms.graph.cost_of(effect) } else { 0 }
   claim after.waiting_work() == @waiting_work() - taken
-
-  prove every size in 0..=@stages.size {
-    cost_of_waiting(@terms.graph, after.stages[..size])
-      == cost_of_waiting(@terms.graph, @stages[..size]) - if effect < size { taken } else { 0 }
-  }
 }
 
 // Whether it's on the same buffer, and no less far through it.
@@ -148,6 +131,4 @@ pub proof fn Ledger.can_go_on(self) {
   require @stages.size == @terms.graph.effects.size, not @is_complete()
   require every stage in @stages { stage is :waiting | :finished }
   claim any effect in 0..@stages.size { @is_ready(effect) }
-
-  if @stages.find_where(stage => stage is :waiting) is some(first) { prove @is_ready(first) }
 }

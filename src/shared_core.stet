@@ -74,7 +74,6 @@ spec fn SharedCore.is_most_urgent(self, slot: Int) -> Bool {
 pub fn SharedCore.new(core: Size, now: Ticks) -> SharedCore {
   claim result.core == core, result.terms().size == 0, result.has_reached(now)
 
-  proof edf.nothing_is_owed(budgets_of([], now))
   SharedCore {
     core,
     now,

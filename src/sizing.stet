@@ -62,7 +62,6 @@ fn count_paths(graph: Graph) -> Int {
 
   var ends_a_path = List.filled(graph.effects.size, true), paths = 0
   for id, effect in graph.effects {
-    invariant ends_a_path.size == graph.effects.size
     invariant every done: List<Bool> {
       if graph.allows(done) { count_fronts(graph, id, ends_a_path, done) <= paths }
     }
@@ -81,6 +80,7 @@ fn count_paths(graph: Graph) -> Int {
     }
   }
 
+  // Each active effect is the front of its path.
   prove every done: List<Bool> {
     graph.count_active(done) <= count_fronts(graph, graph.effects.size, ends_a_path, done)
   }

@@ -76,7 +76,6 @@ pub proof fn Tally.step_is_added(self, word: u64, step: u64, effect: Int, done: 
   claim @shows((word +% step) ^ raised, after)
 
   unfold @shows(word, done)
-  unfold @is_step(step, effect)
   prove every id in 0..@graph.effects.size {
     @graph.count_waiting(id, after)
       == @graph.count_waiting(id, done) - @graph.count_edges(effect, id)
@@ -86,7 +85,6 @@ pub proof fn Tally.step_is_added(self, word: u64, step: u64, effect: Int, done: 
 
   values_add(word, step, @offsets)
   flags_are_taken(word +% step, @flags, @offsets)
-  unfold @shows((word +% step) ^ raised, after)
 }
 
 pub spec fn Tally.has_units(self, units: [u64]) -> Bool {
@@ -113,9 +111,7 @@ fn share_out_bits(graph: Graph) -> [Size; 64] {
   claim bits_taken(result, 0) <= 63
 
   var places: [Size; 64] = [0; 64], room = 63
-  for id, effect in graph.effects {
-    invariant every count in places { count <= id }
-
+  for effect in graph.effects {
     if effect.inputs.size > 1 { places[bits_for(effect)] += 1 }
   }
 
@@ -140,9 +136,7 @@ pub fn Tally.new(graph: Graph) -> (Tally, List<u64>) {
   for id, effect in graph.effects {
     invariant offsets.size == id + 1, offsets[id] == low, low + bits_taken(places, 0) <= 64
     invariant are_offsets(offsets, graph)
-    invariant are_flags(flags, offsets), is_start(start, offsets, graph)
     invariant are_joins(joins, flags, offsets, graph), joins.size <= (low + 1) / 2
-    invariant are_units(units[..id], offsets), every unit in units[id..] { unit == 0 }
 
     if effect.inputs.size > 1 and places[bits_for(effect)] > 0 {
       bits = bits_for(effect)
@@ -206,9 +200,7 @@ internal inline fn Tally.release_joins(self, raised: u64, edit queue: [Task], en
   }
 
   var left = raised & ~visit_flag, released = end
-  prove every bit in 1..65 { has_bit(left, bit) == has_bit(raised, bit) }
   while left != 0 {
-    invariant left & raised == left, left & visit_flag == 0
     invariant released >= end, is_queue(queue, released, @graph), queue[..end] == (old queue)[..end]
     invariant every id in 0..@graph.effects.size {
       count_in(queue[..released], id) + Int(@has_flag(left, id))

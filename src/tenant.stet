@@ -77,7 +77,6 @@ internal fn Tenant.new(mix: Mix, graph: Graph) -> Tenant {
   proved require mix.is_new(graph, mix.ledger.terms.cores), graph.effects.size > 0
   claim result.mix == mix, result.period_end == mix.arrival, result.effect is none
 
-  prove mix.ledger.stages[0] is :waiting
   Tenant { mix, work: graph.work, countdown: Countdown.new(graph), period_end: mix.arrival }
 }
 
@@ -107,12 +106,7 @@ internal fn Tenant.renew(edit self) {
   proved require @period_end <= max_ticks, @is_within_budget(), @owed() == 0
   claim @is_within_budget(), @owed() == @mix.ledger.terms.graph.work
 
-  prove @mix.ledger.has_overrun or not @has_buffer()
-  proof if not @has_buffer() {
-    @mix.ledger.all_work_is_waiting()
-    prove @mix.ledger.stage(@effect else 0) is :waiting
-    prove @effect is none
-  }
+  proof if not @has_buffer() { prove @mix.ledger.stage(@effect else 0) is :waiting }
 
   @period_end += @mix.period
   @budget = @work
@@ -123,9 +117,6 @@ internal fn Tenant.give_way(edit self, now: Ticks, core: Size, observe: fn(Event
   claim @is_at(now, core, false), @is_level_with(old self)
 
   @mix.pause(@running_effect(), @remaining, now, core, observe)
-  proof {
-    (old @mix.ledger).only_starting_takes_work(@mix.ledger, @effect else never)
-  }
 }
 
 internal fn Tenant.take_core(
@@ -260,6 +251,5 @@ fn Tenant.finish_effect(edit self, now: Ticks, core: Size, observe: fn(Event)) {
   if not @countdown.has_untaken() {
     @mix.deliver(now, core, observe)
     @countdown.restart()
-    prove @mix.ledger.stages[effect] is :waiting
   }
 }

@@ -37,17 +37,12 @@ pub fn Tournament.new(slots: Size) -> Tournament {
   claim result.slots == slots, every key in result.keys { key == vacant }
 
   var leaves = 1
-  while leaves < slots {
-    invariant is_power_of_two(leaves)
-
-    leaves *= 2
-  }
+  while leaves < slots { leaves *= 2 }
 
   var tree = List.filled(2 * leaves, Entry { key: vacant, slot: 0 })
   for slot in 0..leaves { tree[leaves + slot].slot = slot }
   for parent in reverse 1..leaves {
     invariant every entry in tree { entry.key == vacant }
-    invariant every slot in 0..leaves { tree[leaves + slot].slot == slot }
     invariant every below in parent..leaves { has_winner(tree, below) }
 
     tree[parent] = tree[2 * parent]
@@ -92,14 +87,8 @@ internal fn Tournament.set(edit self, slot: Size, key: Int) {
   @tree[at] = winner
   while at > 1 {
     invariant 1 <= at < @tree.size, @tree[at] == winner
-    invariant every entry in @tree { entry.key >= 0 }
-    invariant every leaf in 0..@tree.size / 2 {
-      @tree[@tree.size / 2 + leaf] == Entry { key: @keys.get(leaf) else vacant, slot: leaf }
-    }
 
     invariant every parent in 1..@tree.size / 2 { parent == at / 2 or has_winner(@tree, parent) }
-
-    prove at ^ 1 == if at % 2 == 0 { at + 1 } else { at - 1 }
 
     // The winner is carried up, so that no level has to wait for the store below it.
     rival = @tree[at ^ 1]
@@ -123,7 +112,6 @@ pub fn Tournament.push(edit self, key: Int) {
   if @slots == @leaves() {
     var larger = Tournament.new(2 * @slots)
     for slot in 0..@slots {
-      invariant larger.slots == 2 * @slots
       invariant every at, copied in larger.keys {
         copied == if at < slot { @keys[at] } else { vacant }
       }
@@ -150,7 +138,6 @@ proof fn is_a_leaf(tournament: Tournament, at: Int) {
   claim tree[at].slot < tree.size / 2, tree[at] == tree[tree.size / 2 + tree[at].slot]
 
   if at < tree.size / 2 {
-    prove has_winner(tree, at)
     is_a_leaf(tournament, 2 * at)
     is_a_leaf(tournament, 2 * at + 1)
   }
@@ -169,7 +156,6 @@ proof fn loses_to_the_root(tournament: Tournament, row: Int, at: Int) {
   claim tree[1].beats(tree[at])
 
   if at > 1 {
-    prove has_winner(tree, at / 2)
     slots_rise_along_a_row(tournament, row, at / 2 * 2, at / 2 * 2 + 1)
     loses_to_the_root(tournament, row / 2, at / 2)
   }
@@ -185,12 +171,9 @@ proof fn slots_rise_along_a_row(tournament: Tournament, row: Int, left: Int, rig
 
   if row < tree.size / 2 {
     next_power_is_double(row, tree.size / 2)
-    prove has_winner(tree, left), has_winner(tree, right)
     from_left = 2 * left + Int(tree[left] != tree[2 * left])
     from_right = 2 * right + Int(tree[right] != tree[2 * right])
     slots_rise_along_a_row(tournament, 2 * row, from_left, from_right)
-  } else {
-    prove tree[tree.size / 2 + (left - row)].slot < tree[tree.size / 2 + (right - row)].slot
   }
 }
 

@@ -79,13 +79,7 @@ internal fn Visits.new(graph: Graph, edges: Fanout, tally: Tally, units: [u64]) 
           == if tally.counts(other) { 0 } else { all_outputs[..at].count_of(other) }
       }
 
-      prove graph.count_edges(id, output) > 0
-      prove (units[output] != 0) == tally.counts(output)
-      spec kept = outputs[outputs_start..]
-      if units[output] == 0 {
-        outputs.push(output)
-        prove outputs[outputs_start..] == kept + [output]
-      }
+      if units[output] == 0 { outputs.push(output) }
     }
 
     counters.push(Counter {
@@ -157,23 +151,4 @@ internal inline fn Visits.release_outputs(
   }
 
   released
-}
-
-// A counter with one input always has 1, so that input needn't visit it.
-pub proof fn Visits.can_be_skipped(self, effect: Int, done: [Bool]) {
-  graph = @tally.graph
-
-  require 0 <= effect < done.size, not done[effect], @shows(done)
-  require every id in 0..graph.effects.size {
-    graph.count_edges(effect, id) == 0 or @tally.counts(id) or graph.count_inputs(id) == 1
-  }
-
-  claim @shows(done.with_item_at(effect, true))
-
-  prove every id in 0..graph.effects.size {
-    graph.count_waiting(id, done.with_item_at(effect, true))
-      == graph.count_waiting(id, done) - graph.count_edges(effect, id)
-  } by {
-    graph.finishing_counts_down(effect, done, id)
-  }
 }

@@ -118,9 +118,7 @@ proof fn waiting_keeps_pace(ledger: Ledger, slots: Slots, idle: [Int], time: Int
   later = Ledger { ..ledger, clock: max(time, ledger.clock) }
   claim keeps_pace(later), ledger.has_time_after(time - 1)
 
-  unfold are_slots(ledger, slots, idle)
   graham.time_passes(ledger, later.clock)
-  graham.deadline_is_met(later)
 }
 
 proof fn slots_begin_idle(ledger: Ledger, slots: Slots, idle: [Int]) {
@@ -132,15 +130,11 @@ proof fn slots_begin_idle(ledger: Ledger, slots: Slots, idle: [Int]) {
   claim are_slots(ledger, slots, idle)
 
   prove every slot in 0..count { idle.has(slot) } by { prove idle[count - 1 - slot] == slot }
-  unfold are_slots(ledger, slots, idle)
 }
 
 proof fn slots_stay_idle(ledger: Ledger, slots: Slots, idle: [Int]) {
   require are_slots(ledger, slots, idle), ledger.is_complete()
   claim are_slots(ledger.delivered(), slots, idle)
-
-  unfold are_slots(ledger, slots, idle)
-  unfold are_slots(ledger.delivered(), slots, idle)
 }
 
 proof fn slot_is_filled(ledger: Ledger, slots: Slots, idle: [Int], effect: Int, duration: Int) {
@@ -158,8 +152,6 @@ proof fn slot_is_filled(ledger: Ledger, slots: Slots, idle: [Int], effect: Int, 
   claim are_slots(after, filled, idle[..idle.size - 1]), keeps_pace(after)
 
   graham.effect_starts(ledger, effect, ledger.terms.cores.first + slot, duration)
-  unfold are_slots(ledger, slots, idle)
-  unfold are_slots(after, filled, idle[..idle.size - 1])
 }
 
 proof fn slot_is_freed(ledger: Ledger, slots: Slots, idle: [Int], slot: Int) {
@@ -173,11 +165,9 @@ proof fn slot_is_freed(ledger: Ledger, slots: Slots, idle: [Int], slot: Int) {
   after = ledger.moved(effect, now, :finished)
   claim are_slots(after, slots.freed(slot), idle + [slot]), keeps_pace(after)
 
-  unfold are_slots(ledger, slots, idle)
   prove not idle.has(slot), ledger.stage(effect) is :running(_, _)
   waiting_keeps_pace(ledger, slots, idle, now)
   graham.effect_finishes(Ledger { ..ledger, clock: now }, effect)
-  unfold are_slots(after, slots.freed(slot), idle + [slot])
 }
 
 proof fn is_complete_when_idle(player: Player, slots: Slots) {
@@ -187,7 +177,6 @@ proof fn is_complete_when_idle(player: Player, slots: Slots) {
   claim ledger.is_complete()
     == (player.idle_count == player.idle.size and not player.countdown.has_ready())
 
-  unfold are_slots(ledger, slots, player.idle_slots())
   if ledger.count_running() == 0 and not ledger.is_complete() { ledger.can_go_on() }
 }
 
@@ -225,8 +214,6 @@ spec fn is_handed_over(before: Ledger, after: Ledger, effect: Int, next: Int) ->
 proof fn batch_begins(countdown: Countdown, ledger: Ledger, finished: [Int]) {
   require countdown.follows(ledger)
   claim is_batch(countdown, ledger, finished, 0)
-
-  unfold is_batch(countdown, ledger, finished, 0)
 }
 
 proof fn batch_has_next(countdown: Countdown, ledger: Ledger, finished: [Int], count: Int) {
@@ -235,9 +222,7 @@ proof fn batch_has_next(countdown: Countdown, ledger: Ledger, finished: [Int], c
   next = countdown.ready()[count]
   claim next.is_of(ledger.terms.graph), ledger.is_ready(next.effect)
 
-  unfold is_batch(countdown, ledger, finished, count)
   prove count_in(countdown.ready()[..count], next.effect) < count_in(countdown.ready(), next.effect)
-  prove countdown.is_ready(next.effect)
 }
 
 proof fn batch_grows(
@@ -258,6 +243,4 @@ proof fn batch_grows(
 
   batch_has_next(countdown, before, finished, count)
   unfold is_batch(countdown, before, finished, count)
-  prove longer[..count + 1] == finished[..count] + [effect]
-  unfold is_batch(countdown, after, longer, count + 1)
 }

@@ -12,7 +12,6 @@ proof fn last_key_is_spare(keys: [u64], times: [Int], slot: Int) {
   claim not is_due(keys[keys.size - 1])
 
   if is_due(keys[keys.size - 1]) {
-    prove every key in keys { is_due(key) }
     pigeonhole_in_range(keys, key => Int(key % max_short), 0, times.size)
   }
 }
@@ -36,7 +35,4 @@ proof fn key_is_merged(keys: [u64], times: [Int], added: u64, merged: [u64]) {
   prove every at, key in merged {
     key == if at < place { keys[at] } else if at == place { added } else { keys[at - 1] }
   }
-
-  prove if is_due(added) { merged[place] == added and not keys.has(added) }
-  prove every at, key in keys { not is_due(key) or merged[at + Int(at >= place)] == key }
 }

@@ -86,22 +86,11 @@ proof fn places_change(places: [Int], bits: Int, count: Int, narrowest: Int) {
   if narrowest < places.size { places_change(places, bits, count, narrowest + 1) }
 }
 
-proof fn no_bits_are_negative(places: [Int], narrowest: Int) {
-  require every count in places { count >= 0 }
-  decreases places.size - narrowest
-  claim bits_taken(places, narrowest) >= 0
-
-  if 0 <= narrowest < places.size { no_bits_are_negative(places, narrowest + 1) }
-}
-
 proof fn one_place_is_taken(places: [Int], bits: Int) {
   require 0 <= bits < places.size, places[bits] > 0, every count in places { count >= 0 }
 
   left = bits_taken(places.with_item_at(bits, places[bits] - 1), 0)
   claim left >= 0, left + bits == bits_taken(places, 0)
-
-  places_change(places, bits, places[bits] - 1, 0)
-  no_bits_are_negative(places.with_item_at(bits, places[bits] - 1), 0)
 }
 
 proof fn value_is_appended(word: u64, number: u64, offsets: [Int], high: Int) {
@@ -142,29 +131,15 @@ proof fn join_is_appended(graph: Graph, offsets: [Int], flags: u64, start: u64, 
     has_bit(flags | (top <<% low), bit) == (has_bit(flags, bit) or bit == high - 1)
   }
 
-  prove top == top_value(low, high) by { unfold top_value(low, high) }
   value_is_appended(flags, top, offsets, high)
   value_is_appended(start, u64(top - u64(inputs)), offsets, high)
-  prove top <<% low == u64(1) <<% (high - 1) by bits
-  set_bit_if(flags, high - 1, true)
-}
-
-proof fn empty_fields_are_zero(word: u64, offsets: [Int], id: Int) {
-  about value(word, offsets, id)
-  claim full(offsets, id) > 0 or value(word, offsets, id) == 0
-
-  if 0 <= id < offsets.size - 1 { unfold field(word, offsets[id], offsets[id + 1]) }
 }
 
 proof fn no_field_has_the_lowest_bit(word: u64, offsets: [Int]) {
   require word <= 1, are_rising(offsets)
-  claim is_inside(word, offsets) by {
-    bit_fields.lowest_bit_is_outside(word, 1, offsets[offsets.size - 1])
-  }
+  claim is_inside(word, offsets)
 
-  claim every id in 0..offsets.size - 1 { value(word, offsets, id) == 0 } by {
-    bit_fields.lowest_bit_is_outside(word, offsets[id], offsets[id + 1])
-  }
+  claim every id in 0..offsets.size - 1 { value(word, offsets, id) == 0 }
 }
 
 proof fn unit_is_in_one_field(units: [u64], offsets: [Int], join: Int) {
@@ -179,9 +154,6 @@ proof fn unit_is_in_one_field(units: [u64], offsets: [Int], join: Int) {
   } else {
     bit_fields.one_bit_is_inside(offsets[join], offsets[units.size])
     prove every id in 0..units.size { value(units[join], offsets, id) == Int(id == join) } by {
-      prove offsets[id] <= offsets[id + 1]
-      prove id <= join or offsets[join + 1] <= offsets[id]
-      prove id >= join or offsets[id + 1] <= offsets[join]
       bit_fields.one_bit_is_in_one_field(offsets[join], offsets[id], offsets[id + 1])
     }
   }
@@ -197,11 +169,8 @@ proof fn nothing_carries_into(id: Int, a: u64, b: u64, offsets: [Int]) {
   require can_add(a, b, offsets), 0 <= id < offsets.size
   claim bit_fields.has_no_carry(a, b, offsets[id])
 
-  if id == 0 {
-    bit_fields.first_bits_add(a, b)
-  } else {
+  if id == 0 {} else {
     nothing_carries_into(id - 1, a, b, offsets)
-    prove value(a, offsets, id - 1) + value(b, offsets, id - 1) <= full(offsets, id - 1)
     if offsets[id - 1] < offsets[id] { bit_fields.fields_add(a, b, offsets[id - 1], offsets[id]) }
   }
 }
@@ -217,8 +186,6 @@ proof fn values_add(a: u64, b: u64, offsets: [Int]) {
     if offsets[id] < offsets[id + 1] { bit_fields.fields_add(a, b, offsets[id], offsets[id + 1]) }
   }
 
-  bit_fields.first_bits_add(a, b)
-  nothing_carries_into(offsets.size - 1, a, b, offsets)
   bit_fields.words_add(a, b, offsets[offsets.size - 1])
 }
 
@@ -237,8 +204,6 @@ proof fn flags_are_taken(word: u64, flags: u64, offsets: [Int]) {
       bit_fields.flag_is_taken(word, flags, offsets[id], offsets[id + 1])
     }
   }
-
-  bit_fields.masking_adds_no_bits(word, flags, offsets[offsets.size - 1])
 }
 
 proof fn lowest_flag_is_taken(tally: Tally, left: u64, raised: u64) {
@@ -259,17 +224,12 @@ proof fn lowest_flag_is_taken(tally: Tally, left: u64, raised: u64) {
   prove flag_bit(tally.offsets, join.effect) == bit
   prove every id in 0..tally.graph.effects.size {
     id == join.effect or flag_bit(tally.offsets, id) != bit
-  } by {
-    prove id <= join.effect or tally.offsets[join.effect + 1] <= tally.offsets[id]
-    prove id >= join.effect or tally.offsets[id + 1] <= tally.offsets[join.effect]
   }
 }
 
 pub proof fn Tally.start_shows_nothing_done(self, done: [Bool]) {
   require not done.has(true)
   claim @shows(@start, done)
-
-  unfold @shows(@start, done)
 }
 
 pub proof fn Tally.zero_steps_no_join(self, effect: Int) {
@@ -278,7 +238,4 @@ pub proof fn Tally.zero_steps_no_join(self, effect: Int) {
   }
 
   claim @is_step(0, effect)
-
-  no_field_has_the_lowest_bit(0, @offsets)
-  unfold @is_step(0, effect)
 }

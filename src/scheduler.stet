@@ -1,11 +1,13 @@
 // Admits mixes, and plays each one on the cores that it was given.
 import ./dedicated_cores { DedicatedCores }
 import ./effect_graph { Graph }
+import ./headroom { Share }
 import ./ledger { Terms }
 import ./mix { Event, Job, Mix, Stats }
 import ./plan { MixId, Placement, Plan }
 import ./refusal { Refusal }
 import ./shared_core { SharedCore }
+import ./sizing
 import ./ticks { Period, Ticks }
 
 // Where a mix is kept: its position in `heavy`, or its core in `light` and its slot there.
@@ -61,6 +63,12 @@ pub fn Scheduler.add(edit self, graph: Graph, period: Period) -> MixId fails Ref
   claim if fails { identical(self, old self) }
   claim if succeeds { @placements()[..result] == (old self).placements() }
   claim (fails :chain(_)) == (graph.chain > period)
+  claim (fails :no_effects) == (graph.effects.size == 0)
+  claim if fails :capacity(_) {
+    @free_cores() < sizing.cores_needed(graph, period)
+      and (graph.work > period or not @plan.has_room(Share { work: graph.work, period }))
+  }
+
   claim if succeeds {
     cores = @placements()[result].cores()
     @terms == old @terms + [Terms { id: result, graph, period, cores, added_at: @now }]

@@ -1,6 +1,6 @@
 // Has `stet prove` show that no guard in the package can fail, and that every loop ends.
 //
-// These lines can't go in mixcores.stet. An importer's release would then reject the guards of
+// These lines can't go in other modules. An importer's release would then reject the guards of
 // inline functions that need claims, and would have to prove the whole package again.
 
 must only panic explicitly

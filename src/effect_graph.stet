@@ -1,7 +1,5 @@
 // A mix's graph of effects, which is measured as it's built.
 
-must only panic explicitly
-
 import ./ticks { Cost, Ticks, max_ticks }
 
 // An effect's position in its graph. The first one that's added is 0.

@@ -1,7 +1,5 @@
 // A graph's edges turned around: for each effect, the effects that it feeds.
 
-must only panic explicitly
-
 part proofs/fanout
 
 import ./effect_graph { Effect, EffectId, Graph }

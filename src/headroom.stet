@@ -3,8 +3,6 @@
 // Earliest-deadline-first meets every deadline exactly when the mixes' shares, work / period, add
 // up to at most 1. Rounding would either overfill a core or refuse three thirds, so this is exact.
 
-must only panic explicitly
-
 import big { Integer }
 import ./ticks { Period, Ticks }
 

@@ -3,8 +3,6 @@
 // Both bounds here hold for any order of effects, so long as no core idles while an effect is
 // ready. So they still hold when effects finish early, and the order changes.
 
-must only panic explicitly
-
 import ./effect_graph { Graph, is_done }
 import ./ticks { Period, Ticks }
 

@@ -1,8 +1,6 @@
 // Finds the smallest of a set of keys that keep changing. Unlike a heap's, each key stays in its
 // own slot, so any of them can be changed in log time, with no search and no allocation.
 
-must only panic explicitly
-
 // The key of a slot that has nothing to wait for.
 pub const vacant = Int.max_value()
 

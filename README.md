@@ -76,24 +76,51 @@ about 11 ns an effect, 5,000 mixes of one effect 50 ns, and a graph of a million
 (test/load.stet).
 
 ## What's proved
+These are proved of the code that runs, for any graphs, any times that effects really take, and any
+order of `add` and `run_until`.
+
+**Playing.** src/ledger.stet has the rules, and src/mix.stet holds every event to them.
+- An effect starts only after its buffer has arrived and all its inputs have finished.
+- It starts at most once for a buffer, and gets exactly the time that it takes. A buffer is
+  delivered only when every effect has finished, and none is skipped.
+- A mix whose own effects have never overrun has delivered every buffer that's due, in time. That
+  holds even if effects finish early, others overrun or new mixes join. The arguments are in
+  src/graham.stet for dedicated cores, and src/edf.stet for shared ones.
+- A mix runs only on the cores of its placement.
+- A shared core skips only time in which nothing was due.
+- `run_until` returns, and never panics, allocates or frees, apart from what your closures do. It
+  needs an `end` that isn't in the past.
+
+**Admission.**
 - A graph's work is the sum of its costs. Each effect's chain is its cost plus the longest of its
-  inputs' chains, and the graph's chain is the longest of all.
+  inputs' chains, and the graph's chain is the longest of all. `longest_chain` is a real path of
+  that cost.
 - Adding a mix never changes the cores that another was given, and a refusal changes nothing.
 - A dedicated core is given to only one mix, and no mix is given a core that doesn't exist.
-- Only light mixes share. A heavy mix is given the fewest cores that satisfy Graham's bound, or its
-  count of paths if that's smaller.
+- Only light mixes share, and a shared core's shares add up to at most 1.
+- A heavy mix is given no more cores than Graham's bound asks for. If it's given fewer, they're
+  enough that no effect ever waits for one.
 - The chain is blamed exactly when it's longer than the period. Capacity is blamed only when too
-  few cores are free to give the mix its own.
-- `run_until` never allocates or frees, apart from what your closures do.
+  few cores are free and, for a light mix, no shared core has room. A refusal's numbers are true.
+
+**Everywhere** (proved.stet). Every loop ends, and no index, sum or conversion can fail, apart from
+two overflow checks on 64-bit counters. `stet add` doesn't use that file, so it still counts 75
+guards and 6 loops as unproved.
 
 ## What's only tested
-- An effect starts only after its inputs finish, runs exactly once per buffer, and stays on the
-  cores that its mix was given.
-- A mix that keeps to its declared costs meets every deadline, even if effects finish early, others
-  overrun or new mixes join. Graham's bound and the rule for shared cores are known results, which
-  aren't proved here.
-- The count of paths, the sum of a shared core's shares, and the details in a refusal.
+- That the `Job` and `Event` which your closures get say what the ledger records. The proofs stop at
+  the few lines of src/mix.stet that make both, and don't rule out an event made elsewhere.
+- What a mix gets once it has overrun: its spare time, its catching up and its count of misses.
+- The order in which ready effects start, and which of its cores each one takes.
+- That a light mix takes the first core with room, and that the count of paths isn't needlessly high.
+- The names and wording in a refusal, and that a program which imports this can be released.
 
-An independent audit checks the first two against every event of random, crowded sessions. Tests also
-compare every job, event and statistic, in order, with a plain scheduler's (tests/plain.tests).
-Indexes and arithmetic that the compiler can't prove safe are checked at run time.
+An independent audit checks every event of crowded sessions, of exactly full shared cores, and of
+mixes of hundreds of effects with no time to spare. Tests also compare every job, event and
+statistic, in order, with a plain scheduler's (tests/plain.tests). That releasing an effect never
+searches the graph is only timed, by test/load.stet.
+
+## What's checked at run time
+A call panics if a number is outside its range, `end` is in the past, or a mix's id is unknown.
+`add` also checks that a greatest common divisor from the `big` library really divides its numbers,
+and that counts of edges and cores fit in memory.

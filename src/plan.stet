@@ -42,6 +42,9 @@ pub type Plan {
   claim @used <= @cores
   claim every placement in @placements { end_of(placement) <= @used }
 
+  // No core is lost. Each one that isn't free belongs to some mix.
+  claim every core in 0..@used { is_placed(core, @placements) }
+
   // The shares of the mixes on a shared core add up to at most 1.
   claim @shares.size == @placements.size
   claim every placement in @placements {
@@ -83,6 +86,10 @@ spec fn Plan.is_most_room(self, ticks: Int, period: Period) -> Bool {
 }
 
 spec fn end_of(placement: Placement) -> Int { placement.cores().first + placement.cores().count }
+
+pub spec fn is_placed(core: Int, placements: [Placement]) -> Bool {
+  any placement in placements { placement.cores().first <= core < end_of(placement) }
+}
 
 spec fn are_apart(one: Placement, other: Placement) -> Bool {
   end_of(one) <= other.cores().first or end_of(other) <= one.cores().first

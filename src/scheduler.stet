@@ -55,13 +55,18 @@ pub type Scheduler {
   // No buffer on dedicated cores is overdue, unless its own mix has overrun.
   claim every cores in @heavy { cores.mix().ledger.has_time_after(@now) }
 
-pub fn Scheduler.new(cores: Size) -> Scheduler { Scheduler { plan: Plan.new(cores) } }
+pub fn Scheduler.new(cores: Size) -> Scheduler {
+  claim result.plan.cores == cores, result.placements().size == 0, result.now == 0
+
+  Scheduler { plan: Plan.new(cores) }
+}
 
 // Accepts a mix if its deadlines can be guaranteed. Its first buffer arrives now, and each is due
 // when the next one arrives, `period` ticks later.
 pub fn Scheduler.add(edit self, graph: Graph, period: Period) -> MixId fails Refusal {
   claim if fails { identical(self, old self) }
   claim if succeeds { @placements()[..result] == (old self).placements() }
+  claim @plan.cores == old @plan.cores
   claim (fails :chain(_)) == (graph.chain > period)
   claim (fails :no_effects) == (graph.effects.size == 0)
   claim if fails :capacity(_) {
@@ -95,7 +100,15 @@ pub fn Scheduler.add(edit self, graph: Graph, period: Period) -> MixId fails Ref
 pub fn Scheduler.placements(self) -> [Placement] { @plan.placements }
 
 // Counts the cores that no mix uses.
-pub fn Scheduler.free_cores(self) -> Size { @plan.free_cores() }
+pub fn Scheduler.free_cores(self) -> Size {
+  // Those are exactly the last `result` of the scheduler's cores.
+  claim result <= @plan.cores
+  claim every core: Int {
+    plan.is_placed(core, @placements()) == (0 <= core < @plan.cores - result)
+  }
+
+  @plan.free_cores()
+}
 
 // Simulates everything up to and including the time `end`.
 //
@@ -104,7 +117,7 @@ pub fn Scheduler.free_cores(self) -> Size { @plan.free_cores() }
 // one after another, so their events aren't interleaved.
 pub fn Scheduler.run_until(edit self, end: Ticks, play: fn(Job) -> Ticks, observe: fn(Event)) {
   require end >= @now
-  claim @placements() == (old self).placements()
+  claim @placements() == (old self).placements(), @plan.cores == old @plan.cores
   claim @terms == old @terms, @now == end
   claim never allocates
   claim never frees

@@ -22,6 +22,19 @@ test "a graph with no slack gets only the cores that it can use" {
   expect cores_needed(samples.side_by_side([1000, 1000, 1000]), 1000) == 3
 }
 
+test "equal strips into a bus, with no slack, get one core each, however long they are" {
+  (strips, length) = (each(2, 3, 9), each(1, 2, 5))
+  var graph = Graph.new()
+  outputs = List.filled_by(strips, _ => {
+    var last = graph.add("trim", 100)
+    for _ in 1..length { last = graph.add("insert", 100, [last]) }
+    last
+  })
+
+  graph.add("bus", 100, outputs)
+  expect cores_needed(graph, graph.chain) == strips
+}
+
 // The most effects that are ever ready at once, over every set of effects that could have finished.
 fn width(graph: Graph) -> Int {
   var widest = 0

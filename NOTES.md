@@ -1,6 +1,17 @@
 # Notes
 
 ## Open questions
+- Should a mix that has fallen behind drop a buffer to recover? It doesn't, since SPEC.md runs each
+  effect once per buffer. So with no time to spare, one overrun of one tick makes every later buffer
+  late, even though the effects then take just their declared costs.
+- Should overrunning mixes split a shared core's spare time? It all goes to the one that's least
+  behind. So if two mixes each declare 400 ticks in 1,000, and one always takes 600, that one stays
+  on time, and the other never recovers from a single stall of 2,000.
+- Should a heavy mix get only as many cores as it can keep busy? The count is always enough, but can
+  be too high when the chain nearly fills the period. A strip that splits in two and rejoins eight
+  times (work 1,690, chain 890, period 1,000) asks for 8 cores and uses 2. The order of an effect's
+  inputs can change the count too. SPEC.md only asks for a count from the work and the chain, which
+  is 8 here. Finding the graph's exact width would give 2, but make `add` slower on large graphs.
 - Should a mix be able to leave? SPEC.md only speaks of adding, so a mix stays for the life of its
   scheduler.
 - Should light mixes be repacked to make room? They aren't, since moving one in the middle of a

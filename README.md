@@ -56,11 +56,15 @@ demo/main.stet plays a session, with refusals, a timeline of the cores and an ef
 - **A heavy mix** has more work than its period. On `n` cores that never idle while an effect is
   ready, a buffer takes at most `chain + (work - chain) / n` ticks, rounded down (Graham's bound).
   The mix gets the smallest `n` for which that fits the period. If its graph splits greedily into
-  fewer paths than that, it gets one core for each path, since it could never use more.
+  fewer paths than that, it gets one core for each path, since it could never use more. Both
+  counts are cautious, so a mix whose chain nearly fills its period may ask for cores that it won't
+  use, above all if it splits and rejoins many times.
 - **A light mix** runs one effect at a time, on the first shared core where the shares
   `work / period` add up to at most exactly 1. The earliest deadline runs first. A mix that has
   spent its declared work for the period only gets spare time, so it can't make another one late.
   Mixes are never moved, so add the largest first if you can.
+- **A mix that overruns** drops no buffer, and catches up only in spare time. If it gets none, it
+  stays late for good, so leave some slack in your costs.
 - **Predecessor counters** put each effect on a preallocated queue as its last input finishes. The
   counters of a graph's buses share one word, so that one addition steps them all, and the next
   effect in a strip, which has only one input, is queued directly.

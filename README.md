@@ -100,12 +100,15 @@ order of `add` and `run_until`.
   inputs' chains, and the graph's chain is the longest of all. `longest_chain` is a real path of
   that cost.
 - Adding a mix never changes the cores that another was given, and a refusal changes nothing.
-- A dedicated core is given to only one mix, and no mix is given a core that doesn't exist.
+- A dedicated core is given to only one mix, and no mix is given a core that doesn't exist. The
+  free cores are exactly those that no mix was given.
 - Only light mixes share, and a shared core's shares add up to at most 1.
 - A heavy mix is given no more cores than Graham's bound asks for. If it's given fewer, they're
   enough that no effect ever waits for one.
-- The chain is blamed exactly when it's longer than the period. Capacity is blamed only when too
-  few cores are free and, for a light mix, no shared core has room. A refusal's numbers are true.
+- The chain is blamed exactly when it's longer than the period. Capacity is blamed only when fewer
+  cores are free than the mix would be given and, for a light mix, no shared core has room.
+- A refusal's numbers are true. The cores that it calls needed are those that the mix would be
+  given, which may be more than it could use.
 
 **Everywhere** (proved.stet). Every loop ends, and no index, sum or conversion can fail, apart from
 two overflow checks on 64-bit counters. `stet add` doesn't use that file, so it still counts 75
@@ -114,9 +117,12 @@ guards and 6 loops as unproved.
 ## What's only tested
 - That the `Job` and `Event` which your closures get say what the ledger records. The proofs stop at
   the few lines of src/mix.stet that make both, and don't rule out an event made elsewhere.
+- That `run_until` reports no event after `end`.
+- That `stats` gives the slowest buffer's real time. It's only proved to be within the period, for a
+  mix that has never overrun.
 - What a mix gets once it has overrun: its spare time, its catching up and its count of misses.
 - The order in which ready effects start, and which of its cores each one takes.
-- That a light mix takes the first core with room, and that the count of paths isn't needlessly high.
+- That a light mix takes the first core with room, and that a plain strip counts as one path.
 - The names and wording in a refusal, and that a program which imports this can be released.
 
 An independent audit checks every event of crowded sessions, of exactly full shared cores, and of

@@ -20,6 +20,26 @@ pub fn side_by_side(costs: [Cost]) -> Graph {
   graph
 }
 
+// A strip that splits into a wet and a dry path, and rejoins, at each stage.
+pub fn wet_and_dry(stages: Int) -> Graph {
+  var graph = Graph.new()
+  var last = graph.add("trim", 10)
+  for _ in 0..stages {
+    wet = graph.add("wet", 100, [last])
+    dry = graph.add("dry", 100, [last])
+    last = graph.add("blend", 10, [wet, dry])
+  }
+
+  graph
+}
+
+// Effects of 100 ticks, each with its list of inputs.
+pub fn wired(inputs: [List<Int>]) -> Graph {
+  var graph = Graph.new()
+  for id, its_inputs in inputs { graph.add("effect {id}", 100, its_inputs) }
+  graph
+}
+
 // Anything from loose effects to a thick tangle. An effect may name the same input twice.
 pub fn random_graph(edit rng: random.Rng, max_effects: Int, max_cost: Int) -> Graph {
   var graph = Graph.new()

@@ -74,6 +74,15 @@ pub fn Scheduler.add(edit self, graph: Graph, period: Period) -> MixId fails Ref
       and (graph.work > period or not @plan.has_room(Share { work: graph.work, period }))
   }
 
+  // A mix is never given, or refused for lack of, more cores than it could use at once.
+  claim if succeeds and @placements()[result] is :dedicated(cores) {
+    sizing.can_use(graph, cores.count)
+  }
+
+  claim if fails :capacity(:cores(short)) {
+    @free_cores() < short.needed and sizing.can_use(graph, short.needed)
+  }
+
   claim if succeeds {
     cores = @placements()[result].cores()
     @terms == old @terms + [Terms { id: result, graph, period, cores, added_at: @now }]

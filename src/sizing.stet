@@ -13,6 +13,7 @@ pub fn cores_needed(graph: Graph, period: Period) -> Size {
   claim latest_finish(graph.work, graph.chain, result) <= period or result == count_paths(graph)
   claim are_enough(result, graph, period)
   claim every fewer in 1..result { latest_finish(graph.work, graph.chain, fewer) > period }
+  claim can_use(graph, result)
 
   min(cores_for_work(graph.work, graph.chain, period), count_paths(graph))
 }
@@ -28,6 +29,11 @@ pub spec fn never_waits(graph: Graph, cores: Int) -> Bool {
   every done: List<Bool> {
     if graph.allows(done) { graph.count_active(done) <= cores }
   }
+}
+
+// Whether a buffer could get to a point where there's an effect for each core to run.
+pub spec fn can_use(graph: Graph, cores: Int) -> Bool {
+  any done: List<Bool> { graph.allows(done) and graph.count_active(done) >= cores }
 }
 
 // Graham's bound. On every tick, either one particular chain advances or every core is busy with

@@ -19,7 +19,7 @@ pub fn side_of(balance: Int) -> Side {
 
 // A search from the inside follows arcs, and one from the outside goes against them. Either can go
 // the other way only by taking back what an arc has carried.
-pub fn is_unlimited(arc: Arc, from: Int, side: Side) -> Bool {
+fn is_unlimited(arc: Arc, from: Int, side: Side) -> Bool {
   (arc.tail == from) == (side is :inside)
 }
 

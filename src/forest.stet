@@ -19,9 +19,7 @@ pub fn side_of(balance: Int) -> Side {
 
 // A search from the inside follows arcs, and one from the outside goes against them. Either can go
 // the other way only by taking back what an arc has carried.
-fn is_unlimited(arc: Arc, from: Int, side: Side) -> Bool {
-  (arc.tail == from) == (side is :inside)
-}
+fn is_unlimited(arc: Arc, from: Int, side: Side) -> Bool { (arc.tail == from) == (side is :inside) }
 
 pub spec fn can_cross(flow: Flow, at: Int, from: Int, side: Side) -> Bool {
   0 <= at < flow.amounts.size

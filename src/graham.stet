@@ -4,7 +4,8 @@
 // On each tick, either an effect waits for a core, so that they're all busy, or else every chain
 // advances. `progress` counts the ticks of the second kind.
 import ./ledger { Ledger, Stage }
-import ./sizing { are_enough, latest_finish, never_waits }
+import ./sizing { are_enough, latest_finish }
+import ./width { never_waits }
 
 // Whether a buffer on dedicated cores is sure to be in time, unless its mix overruns.
 pub spec fn keeps_pace(ledger: Ledger) -> Bool {

@@ -9,6 +9,7 @@ import ./refusal { Refusal }
 import ./shared_core { SharedCore }
 import ./sizing
 import ./ticks { Period, Ticks }
+import ./width
 
 // Where a mix is kept: its position in `heavy`, or its core in `light` and its slot there.
 type Home = heavy(Size) | light(Size, Size)
@@ -76,11 +77,11 @@ pub fn Scheduler.add(edit self, graph: Graph, period: Period) -> MixId fails Ref
 
   // A mix is never given, or refused for lack of, more cores than it could use at once.
   claim if succeeds and @placements()[result] is :dedicated(cores) {
-    sizing.can_use(graph, cores.count)
+    width.can_use(graph, cores.count)
   }
 
   claim if fails :capacity(:cores(short)) {
-    @free_cores() < short.needed and sizing.can_use(graph, short.needed)
+    @free_cores() < short.needed and width.can_use(graph, short.needed)
   }
 
   claim if succeeds {

@@ -1,4 +1,3 @@
-import random
 import ./samples
 import ./ticks { max_ticks }
 
@@ -33,28 +32,4 @@ test "equal strips into a bus, with no slack, get one core each, however long th
 
   graph.add("bus", 100, outputs)
   expect cores_needed(graph, graph.chain) == strips
-}
-
-// The most effects that are ever ready at once, over every set of effects that could have finished.
-fn width(graph: Graph) -> Int {
-  var widest = 0
-  for set in 0..1 << graph.effects.size {
-    is_finished = List.filled_by(graph.effects.size, id => ((set >> id) & 1) == 1)
-    var is_possible = true, ready = 0
-    for id, effect in graph.effects {
-      has_inputs = effect.inputs.all(input => is_finished[input])
-      if is_finished[id] and not has_inputs { is_possible = false }
-      if has_inputs and not is_finished[id] { ready += 1 }
-    }
-
-    if is_possible { widest = max(widest, ready) }
-  }
-
-  widest
-}
-
-test "there's a path for each effect that can be ready at once" (seed: u32) {
-  var rng = random.new(seed)
-  graph = samples.random_graph(edit rng, 8, 1)
-  expect width(graph) <= count_paths(graph)
 }

@@ -27,6 +27,10 @@ pub fn audit(
     }
   }
 
+  for placement in Set.of(promises.map(promise => promise.placement)) {
+    if placement is :shared(core) { check_spare_time(core, promises, events, end) }
+  }
+
   List.filled_by(promises.size, mix => {
     promise = promises[mix]
     stats = check_deliveries(mix, promise, jobs, events, end)
@@ -126,6 +130,72 @@ fn check_no_idling(
     buffer += 1
     begins = max(delivered, promise.added_at + buffer * promise.period)
   }
+}
+
+data Sharer {
+  mix: MixId,
+  delivered: Int = 0,
+  ticks_run: Int = 0,  // In this period.
+
+  // For each mix, the most spare time that it's had over this one, in any stretch up to now in
+  // which this one has always had an unfinished buffer.
+  leads: List<Int>,
+}
+
+// A shared core never idles while a buffer waits, runs declared work before any spare time, and
+// lets no mix's spare time lead a waiting neighbor's by more than twice its longest period.
+fn check_spare_time(core: Size, promises: [Promise], events: [Event], end: Int) {
+  events_at = events.filter(event => event.core == core).group_by(event => Int(event.time))
+  var sharers = List<Sharer>(), running: MixId? = none, longest_period = 0
+  for tick in 0..end {
+    for mix, promise in promises {
+      if promise.added_at == tick and promise.placement == :shared(core) {
+        sharers.push(Sharer { mix, leads: List.filled(promises.size, 0) })
+        longest_period = max(longest_period, promise.period)
+      }
+    }
+
+    for event in events_at.get(tick) else [] {
+      edit sharer = sharers.first_where(each => each.mix == event.mix) else panic("not added yet")
+      match event.step {
+        :started(_) | :resumed(_) => running = event.mix
+        :paused(_) | :finished(_) => running = none
+        :delivered | :delivered_late => sharer.delivered += 1
+      }
+    }
+
+    var taker: MixId? = none, is_any_owed = false
+    for edit sharer in sharers {
+      promise = promises[sharer.mix]
+      if (tick - promise.added_at) % promise.period == 0 { sharer.ticks_run = 0 }
+      if not sharer.is_waiting(promise, tick) { continue }
+
+      expect running is not none
+      if sharer.ticks_run < promise.graph.work {
+        is_any_owed = true
+      } else if running == sharer.mix {
+        taker = running
+      }
+
+      sharer.ticks_run += Int(running == sharer.mix)
+    }
+
+    expect taker is none or not is_any_owed
+    for edit sharer in sharers {
+      if not sharer.is_waiting(promises[sharer.mix], tick) {
+        sharer.leads.fill(0)
+      } else if taker == sharer.mix {
+        for edit lead in sharer.leads { lead = max(lead - 1, 0) }
+      } else if taker is some(other) {
+        sharer.leads[other] += 1
+        expect sharer.leads[other] <= 2 * longest_period
+      }
+    }
+  }
+}
+
+fn Sharer.is_waiting(self, promise: Promise, tick: Int) -> Bool {
+  promise.added_at + @delivered * promise.period <= tick
 }
 
 // Buffers are delivered in order, just as their last effects finish. Returns the true stats.

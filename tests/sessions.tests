@@ -46,6 +46,11 @@ fn Session.offer(edit self, graph: Graph, period: Int) {
 }
 
 fn Session.run_until(edit self, end: Int) {
+  (seed, behavior) = (@seed, @behavior)
+  @play_until(end, job => duration(job, seed, behavior))
+}
+
+fn Session.play_until(edit self, end: Int, play: fn(Job) -> Int) {
   loop {
     (from, to) = (@scheduler.now, min(end, @scheduler.now + @stride))
     earlier_events = @events.size
@@ -55,7 +60,7 @@ fn Session.run_until(edit self, end: Int) {
         key = JobKey { mix: job.mix, buffer: job.buffer, effect: job.effect }
         expect not @durations.has(key)
         expect job.declared_cost == @promises[job.mix].graph.effects[job.effect].cost
-        @durations[key] = duration(job, @seed, @behavior)
+        @durations[key] = play(job)
         @durations[key]
       },
       event => @events.push(event),
@@ -151,4 +156,64 @@ test "every rule holds on a shared core that's exactly full" (seed: u32, behavio
   expect session.scheduler.add(samples.series([1]), 1_000_000) fails :capacity(_)
   session.run_until(session.scheduler.now + 300)
   session.audit()
+}
+
+// A few mixes with short periods join one core, and their shares add up to less than 1.
+fn roomy_core(edit rng: random.Rng) -> Session {
+  stride = rng.between(1, 200)
+  var session = Session { seed: 0, behavior: :exact, stride, scheduler: Scheduler.new(1) }
+  (count, has_one_period) = (rng.between(2, 4), rng.chance(0.5))
+  for _ in 0..count {
+    graph = samples.random_graph(edit rng, 2, 2)
+    session.offer(graph, count * if has_one_period { 5 } else { graph.work + rng.between(1, 3) })
+    if rng.chance(0.5) { session.run_until(session.scheduler.now + rng.below(10)) }
+  }
+
+  expect session.promises.size == count
+  session
+}
+
+// Each mix keeps to its costs, finishes early or overruns by the same amount for a long while.
+fn any_excesses(edit rng: random.Rng, count: Int) -> List<Int> {
+  List.filled_by(count, _ => if rng.chance(0.3) { 0 } else { rng.between(-2, 1 << rng.below(6)) })
+}
+
+test "spare time is shared evenly, however mixes change their habits" (seed: u32) {
+  var rng = random.new(seed)
+  var session = roomy_core(edit rng)
+  for _ in 0..5 {
+    if rng.chance(0.2) { session.offer(samples.series([1]), rng.between(10, 40)) }
+    excesses = any_excesses(edit rng, session.promises.size)
+    session.play_until(
+      session.scheduler.now + rng.below(400),
+      job => max(job.declared_cost + excesses[job.mix], 0),
+    )
+  }
+
+  session.audit()
+}
+
+test "a mix that stalls and then keeps to its costs catches up, whatever the others do" (
+  seed: u32,
+) {
+  var rng = random.new(seed)
+  var session = roomy_core(edit rng)
+  (mine, stall) = (rng.below(session.promises.size), rng.between(3, 30))
+
+  // Small excesses often take just the time that's spare, so that those mixes never fall behind.
+  excesses = session.promises.map(_ => if rng.chance(0.1) { 1000 } else { rng.below(8) })
+  missed = List.filled_by(2, half => {
+    session.scheduler.run_until(
+      (half + 1) * 3000,
+      job => {
+        if job.effect > 0 { return job.declared_cost }
+        if job.mix != mine { return job.declared_cost + excesses[job.mix] }
+        if job.buffer == 20 { stall } else { job.declared_cost }
+      },
+      _ => {},
+    )
+    session.scheduler.stats(mine).missed
+  })
+
+  expect missed[1] == missed[0]
 }

@@ -1,7 +1,11 @@
 // Plays light mixes on one core, by preemptive earliest-deadline-first.
 //
 // Plain EDF lets one mix's overrun make all the others late. So each mix has a budget of its
-// declared work in every period, and once that's spent it only gets time that nobody else wants.
+// declared work in every period, and once that's spent it only gets spare time.
+//
+// Spare time is shared in rounds, in which each mix has an allowance of the core's longest period.
+// A round lasts while any mix that's waiting has some left, so a neighbor can lead it by at most
+// two allowances: the last of one round, and the first of another.
 
 import ./edf { Budgets }
 import ./effect_graph { Graph }
@@ -9,11 +13,11 @@ import ./headroom { Share, fit_one_core }
 import ./ledger { Terms }
 import ./mix { Event, Job, Mix }
 import ./plan { CoreRange }
-import ./tenant { Tenant }
+import ./tenant { Tenant, next_round }
 import ./ticks { Ticks, Time, max_ticks }
 import ./tournament { Tournament, vacant }
 
-// A slot is a mix's position in `tenants`, and in both tournaments.
+// A slot is a mix's position in `tenants`, and in each tournament.
 pub type SharedCore {
   pub readonly core: Size,
   now: Ticks,        // This lags behind the scheduler's while nothing happens here.
@@ -21,14 +25,19 @@ pub type SharedCore {
   tenants: List<Tenant> = [],
   period_ends: Tournament,
   priorities: Tournament,
-  running: Size? = none,  // The slot whose effect is on the core.
+  allowances: Tournament,
+  longest_period: Ticks = 0,  // Of the mixes that have begun to play.
+  running: Size? = none,      // The slot whose effect is on the core.
 }
   claim @period_ends.keys.size == @tenants.size, @priorities.keys.size == @tenants.size
+  claim @allowances.keys.size == @tenants.size
   claim if @running is some(slot) { slot < @tenants.size }
   claim every slot, tenant in @tenants {
     tenant.is_at(@now, @core, @running == slot)
       and @period_ends.keys[slot] == tenant.period_end
       and @priorities.keys[slot] == tenant.priority()
+      and @allowances.keys[slot] == tenant.allowance
+      and (@longest_period > 0 or not tenant.has_buffer())
   }
 
   // Each mix can have the rest of its budget before its period ends, whatever the others do.
@@ -57,7 +66,7 @@ pub spec fn SharedCore.has_reached(self, time: Int) -> Bool {
     and every tenant in @tenants { tenant.mix.ledger.has_time_after(time) }
 }
 
-// Whether no period ends, no mix is owed the core, and no effect or budget runs out.
+// Whether no period ends, no mix is owed the core, and no effect or credit runs out.
 spec fn SharedCore.is_quiet_before(self, time: Int) -> Bool {
   if time <= @now { return true }
   (every tenant in @tenants { tenant.period_end >= time }) and match @running {
@@ -80,6 +89,7 @@ pub fn SharedCore.new(core: Size, now: Ticks) -> SharedCore {
     next_change: now,
     period_ends: Tournament.new(0),
     priorities: Tournament.new(0),
+    allowances: Tournament.new(0),
   }
 }
 
@@ -94,6 +104,7 @@ internal fn SharedCore.add(edit self, mix: Mix, graph: Graph) -> Size {
   @next_change = mix.arrival
   @period_ends.push(mix.arrival)
   @priorities.push(vacant)
+  @allowances.push(mix.period)
   @tenants.push(Tenant.new(mix, graph))
   spec (before, after) = (budgets_of(old @tenants, @now), budgets_of(@tenants, @now))
   prove after.shares == (old self).shares() + [share_of(mix.ledger.terms)]
@@ -123,7 +134,9 @@ internal fn SharedCore.run_until(
     decreases (end - @now, @time_to_last_arrivals(), @count_unfinished())
 
     @renew_budgets()
+    @renew_allowances()
     renewal = @next_renewal()
+    prove renewal > @now
     limit = min(renewal, end)
     urgent = @priorities.first()
     if urgent.key == vacant {
@@ -166,10 +179,37 @@ fn SharedCore.renew_budgets(edit self) {
     proof edf.budget_was_given(before, slot)
     edit tenant = @tenants[slot]
     tenant.renew()
+    @longest_period = max(@longest_period, tenant.mix.period)
     @period_ends.set(slot, tenant.period_end)
     @priorities.set(slot, tenant.priority())
     proof edf.period_begins(before, budgets_of(@tenants, @now), slot)
   }
+}
+
+// Begins a new round, if no mix that's waiting has any credit.
+fn SharedCore.renew_allowances(edit self) {
+  claim @has_same_buffers(old self), @now == old @now, @period_ends.keys == old @period_ends.keys
+  claim @priorities.keys.min() != next_round
+
+  if @priorities.first().key < next_round { return }
+  while @allowances.first().key < @longest_period {
+    invariant @has_same_buffers(old self)
+    decreases @allowances.keys.count(key => key < @longest_period)
+
+    @refill_allowance(@allowances.first().slot)
+  }
+}
+
+fn SharedCore.refill_allowance(edit self, slot: Size) {
+  proved require slot < @tenants.size
+  claim @has_same_buffers(old self)
+  claim @allowances.keys == (old @allowances.keys).with_item_at(slot, @longest_period)
+
+  edit tenant = @tenants[slot]
+  tenant.allow(@longest_period)
+  @allowances.set(slot, tenant.allowance)
+  @priorities.set(slot, tenant.priority())
+  prove budgets_of(@tenants, @now) == budgets_of(old @tenants, @now)
 }
 
 fn SharedCore.idle_until(edit self, limit: Ticks) {
@@ -195,7 +235,7 @@ fn SharedCore.switch_to(edit self, slot: Size, play: fn(Job) -> Ticks, observe: 
   prove budgets_of(@tenants, @now) == budgets_of(old @tenants, @now)
 }
 
-// Runs a mix until its buffer is delivered or its budget is spent, since its priority can't change
+// Runs a mix until its buffer is delivered or its credit is spent, since its priority can't change
 // before then. Returns false if `limit` came first, and found it partway through an effect.
 fn SharedCore.run_slice(
   edit self,
@@ -205,6 +245,7 @@ fn SharedCore.run_slice(
   observe: fn(Event),
 ) -> Bool {
   proved require @running == slot, @is_most_urgent(slot), limit >= @now
+  proved require @priorities.keys[slot] < next_round
   proved require every tenant in @tenants { tenant.period_end >= limit }
   claim @terms() == (old self).terms(), @period_ends.keys == old @period_ends.keys
   claim old @now <= @now <= limit
@@ -215,7 +256,9 @@ fn SharedCore.run_slice(
   }
 
   edit tenant = tenant_at(edit @tenants, slot)
+  is_spare = tenant.budget == 0
   @now = tenant.run_slice(@now, limit, @core, play, observe)
+  if is_spare { @allowances.set(slot, tenant.allowance) }
   has_finished = tenant.effect is none
   if has_finished { @running = none }
 
@@ -232,6 +275,9 @@ fn SharedCore.run_slice(
 
   if priority == @priorities.key(slot) { return has_finished }
   @priorities.set(slot, priority)
+
+  // A mix that kept nobody waiting owes nothing, even if the next buffers leave no time to idle.
+  if is_spare and @priorities.first().key == vacant { @refill_allowance(slot) }
   true
 }
 

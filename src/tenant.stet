@@ -12,12 +12,16 @@ import ./tournament { vacant }
 // Even less a buffer's arrival, this is later than any period's end.
 const over_budget = 4 * max_ticks
 
+// The priority of a mix that has spent its allowance too. Only `vacant` is later.
+pub const next_round = over_budget + 1
+
 pub type Tenant {
   pub readonly mix: Mix,
   work: Ticks,
   countdown: Countdown,
   pub readonly period_end: Int,
   pub readonly budget: Ticks = 0,         // What's left of `work` in this period.
+  pub readonly allowance: Ticks,          // The spare time that it may still have in this round.
   pub readonly effect: EffectId? = none,  // The one that has started and not finished.
   remaining: Ticks = 0,                   // The time that it still needs.
 }
@@ -71,29 +75,36 @@ pub spec fn Tenant.is_level_with(self, before: Tenant) -> Bool {
   @mix.ledger.is_level_with(before.mix.ledger)
     and @period_end == before.period_end
     and @budget == before.budget
+    and @allowance == before.allowance
 }
 
 internal fn Tenant.new(mix: Mix, graph: Graph) -> Tenant {
   proved require mix.is_new(graph, mix.ledger.terms.cores), graph.effects.size > 0
   claim result.mix == mix, result.period_end == mix.arrival, result.effect is none
+  claim result.allowance == mix.period
 
-  Tenant { mix, work: graph.work, countdown: Countdown.new(graph), period_end: mix.arrival }
+  countdown = Countdown.new(graph)
+  Tenant { mix, work: graph.work, countdown, period_end: mix.arrival, allowance: mix.period }
 }
 
 // Whether a buffer has arrived that hasn't been delivered.
 pub fn Tenant.has_buffer(self) -> Bool { @mix.arrival < @period_end }
 
 // The smallest runs first. Among mixes that are over budget, that's the one that's least behind, so
-// that a runaway can't keep the others from catching up.
+// that a brief overrun is absorbed even beside a runaway.
 pub fn Tenant.priority(self) -> Int {
   if not @has_buffer() { return vacant }
-  if @budget > 0 { @period_end } else { over_budget - @mix.arrival }
+  if @budget > 0 { return @period_end }
+  if @allowance > 0 { over_budget - @mix.arrival } else { next_round }
 }
 
-// How long it can run before its effect finishes or its budget is spent.
-pub fn Tenant.slice(self) -> Ticks {
-  if @budget > 0 { min(@remaining, @budget) } else { @remaining }
+// How long it can run before it loses its priority.
+pub fn Tenant.credit(self) -> Ticks {
+  if @budget > 0 { @budget } else { @allowance }
 }
+
+// How long it can run before its effect finishes or its credit is spent.
+pub fn Tenant.slice(self) -> Ticks { min(@remaining, @credit()) }
 
 fn Tenant.running_effect(self) -> EffectId {
   proved require @effect is not none
@@ -111,6 +122,8 @@ internal fn Tenant.renew(edit self) {
   @period_end += @mix.period
   @budget = @work
 }
+
+pub fn Tenant.allow(edit self, spare_time: Ticks) { @allowance = spare_time }
 
 internal fn Tenant.give_way(edit self, now: Ticks, core: Size, observe: fn(Event)) {
   proved require @is_at(now, core, true)
@@ -144,7 +157,7 @@ internal fn Tenant.take_core(
   }
 }
 
-// Runs until the buffer is delivered, the budget is spent or `limit` comes, and returns that time.
+// Runs until the buffer is delivered, the credit is spent or `limit` comes, and returns that time.
 internal fn Tenant.run_slice(
   edit self,
   start: Ticks,
@@ -153,19 +166,20 @@ internal fn Tenant.run_slice(
   play: fn(Job) -> Ticks,
   observe: fn(Event),
 ) -> Ticks {
-  proved require @is_at(start, core, true), start <= limit <= @period_end
+  proved require @is_at(start, core, true), start <= limit <= @period_end, @credit() > 0
   claim start <= result <= limit, @is_at(result, core, @effect is not none)
   claim @period_end == old @period_end, @mix.ledger.terms == old @mix.ledger.terms
   claim @budget == if old @budget > 0 { old @budget - (result - start) } else { 0 }
+  claim @allowance == old @allowance - if old @budget > 0 { 0 } else { result - start }
   claim if @effect is none {
     @mix.arrival > old @mix.arrival or @mix.ledger.has_advanced(old @mix.ledger)
   } else {
     @mix.arrival == old @mix.arrival
-      and @slice() > 0
-      and (result == limit or (old @budget > 0 and @budget == 0))
+      and @remaining > 0
+      and (result == limit or result == start + (old self).credit())
   }
 
-  stop = if @budget > 0 { min(limit, start + @budget) } else { limit }
+  stop = min(limit, start + @credit())
   finish = @run_effects(start, stop, core, play, observe)
   now = @charge(start, stop, finish)
   if finish == now { @finish_effect(now, core, observe) }
@@ -175,10 +189,10 @@ internal fn Tenant.run_slice(
 // Accounts for the time from `start` to the earlier of the other two, which it returns.
 inline fn Tenant.charge(edit self, start: Ticks, stop: Ticks, finish: Int) -> Ticks {
   proved require start <= min(finish, stop), finish <= stop + max_ticks
-  proved require @budget == 0 or stop <= start + @budget
+  proved require stop <= start + @credit()
 
   now = min(finish, stop)
-  if @budget > 0 { @budget -= now - start }
+  if @budget > 0 { @budget -= now - start } else { @allowance -= now - start }
   @remaining = finish - now
   now
 }

@@ -79,17 +79,24 @@ type Tenant {
   mix: Mix,
   period_end: Int,
   budget: Int = 0,
+  allowance: Int,
   effect: EffectId = 0,
   remaining: Int? = none,  // The time that `effect` still needs, if it's unfinished.
 }
 
-// Earliest deadline first among those with a budget, and then the newest waiting buffer.
+// Earliest deadline first among those with a budget, and then the newest waiting buffer among those
+// with an allowance.
 fn Tenant.rank(self) -> (Int, Int) {
-  if @mix.arrival >= @period_end { return (2, 0) }
-  if @budget > 0 { (0, @period_end) } else { (1, -@mix.arrival) }
+  if not @is_waiting() { return (3, 0) }
+  if @budget > 0 { return (0, @period_end) }
+  if @allowance > 0 { (1, -@mix.arrival) } else { (2, 0) }
 }
 
+fn Tenant.is_waiting(self) -> Bool { @mix.arrival < @period_end }
+
 type Shared { core: Int, now: Int, tenants: List<Tenant> = [], running: Int? = none }
+
+fn Shared.longest_period(self) -> Int { @tenants.map(tenant => tenant.mix.period).max() else 0 }
 
 fn Shared.run_until(edit self, end: Int, play: fn(Job) -> Ticks, observe: fn(Event)) {
   loop {
@@ -101,6 +108,11 @@ fn Shared.run_until(edit self, end: Int, play: fn(Job) -> Ticks, observe: fn(Eve
       }
 
       renewal = min(renewal, tenant.period_end)
+    }
+
+    if not @tenants.any(tenant => tenant.is_waiting() and tenant.budget + tenant.allowance > 0) {
+      allowance = @longest_period()
+      for edit tenant in @tenants { tenant.allowance = allowance }
     }
 
     slot = @tenants.find_min_by(tenant => tenant.rank()) else panic("a shared core has a mix")
@@ -131,19 +143,25 @@ fn Shared.switch_to(edit self, slot: Int, play: fn(Job) -> Ticks, observe: fn(Ev
   }
 }
 
-// Runs a mix until its effect finishes or its budget is spent. Returns false if `limit` came first.
+// Runs a mix until its effect finishes or its budget or allowance is spent. Returns false if
+// `limit` came first.
 fn Shared.run_slice(edit self, slot: Int, limit: Int, observe: fn(Event)) -> Bool {
   edit tenant = @tenants[slot]
   remaining = tenant.remaining else panic("the running mix is partway through an effect")
-  wanted = if tenant.budget > 0 { min(remaining, tenant.budget) } else { remaining }
+  is_spare = tenant.budget == 0
+  wanted = min(remaining, if is_spare { tenant.allowance } else { tenant.budget })
   ticks = min(wanted, limit - @now)
   @now += ticks
   tenant.remaining = remaining - ticks
-  if tenant.budget > 0 { tenant.budget -= ticks }
+  if is_spare { tenant.allowance -= ticks } else { tenant.budget -= ticks }
   if ticks == remaining {
     _ = tenant.mix.finish(tenant.effect, @now, @core, observe)
     tenant.remaining = none
     @running = none
+  }
+
+  if is_spare and not @tenants.any(other => other.is_waiting()) {
+    @tenants[slot].allowance = @longest_period()
   }
 
   ticks == wanted
@@ -160,7 +178,7 @@ pub fn PlainScheduler.add(edit self, id: MixId, graph: Graph, period: Int, place
       @heavy.push(Heavy { mix, idle: List.filled_by(count, at => first + count - 1 - at) })
     :shared(core) => {
       edit shared = @light.get_or_insert(core, Shared { core, now: @now })
-      shared.tenants.push(Tenant { mix, period_end: @now })
+      shared.tenants.push(Tenant { mix, period_end: @now, allowance: period })
     }
   }
 }

@@ -1,6 +1,7 @@
 // Admits mixes, and plays each one on the cores that it was given.
 import ./dedicated_cores { DedicatedCores }
 import ./effect_graph { Graph }
+import ./fairness
 import ./headroom { Share }
 import ./ledger { Terms }
 import ./mix { Event, Job, Mix, Stats }
@@ -52,6 +53,13 @@ pub type Scheduler {
 
   // Nothing was due in the time that a shared core has skipped.
   claim every core, shared in @light { shared.core == core and shared.has_reached(@now) }
+
+  // While a mix waits, no neighbor's spare time leads its own by over twice the longest period.
+  claim every _, shared in @light {
+    round = shared.round()
+    round.is_fair()
+      and fairness.is_even(round.history, shared.terms().size, 2 * round.longest_period)
+  }
 
   // No buffer on dedicated cores is overdue, unless its own mix has overrun.
   claim every cores in @heavy { cores.mix().ledger.has_time_after(@now) }

@@ -9,6 +9,7 @@
 
 import ./edf { Budgets }
 import ./effect_graph { Graph }
+import ./fairness { Round, Span, extended }
 import ./headroom { Share, fit_one_core }
 import ./ledger { Terms }
 import ./mix { Event, Job, Mix }
@@ -28,6 +29,7 @@ pub type SharedCore {
   allowances: Tournament,
   longest_period: Ticks = 0,  // Of the mixes that have begun to play.
   running: Size? = none,      // The slot whose effect is on the core.
+  history: ProofOnly<List<Span>>,
 }
   claim @period_ends.keys.size == @tenants.size, @priorities.keys.size == @tenants.size
   claim @allowances.keys.size == @tenants.size
@@ -37,11 +39,20 @@ pub type SharedCore {
       and @period_ends.keys[slot] == tenant.period_end
       and @priorities.keys[slot] == tenant.priority()
       and @allowances.keys[slot] == tenant.allowance
-      and (@longest_period > 0 or not tenant.has_buffer())
   }
 
   // Each mix can have the rest of its budget before its period ends, whatever the others do.
   claim budgets_of(@tenants, @now).can_be_met()
+
+  // The history accounts for every tick.
+  claim @history.sum(span => span.ticks) == @now
+
+  // No allowance is longer than the longest period, and a new round's isn't empty.
+  claim @longest_period <= longest_period_of(@tenants)
+  claim every tenant in @tenants {
+    tenant.allowance <= max(@longest_period, tenant.mix.period)
+      and (@longest_period >= tenant.mix.period or not tenant.has_buffer())
+  }
 
 spec fn budgets_of(tenants: [Tenant], now: Int) -> Budgets {
   Budgets {
@@ -50,6 +61,29 @@ spec fn budgets_of(tenants: [Tenant], now: Int) -> Budgets {
     owed: tenants.map(tenant => tenant.owed()),
     now,
   }
+}
+
+spec fn longest_period_of(tenants: [Tenant]) -> Int {
+  tenants.map(tenant => Int(tenant.mix.ledger.terms.period)).max() else 0
+}
+
+spec fn span_of(ticks: Int, running: Int?, tenants: [Tenant]) -> Span {
+  is_spare = running is some(slot) and tenants.get(slot)?.budget == 0
+  is_waiting = tenants.map(tenant => tenant.has_buffer())
+  Span { ticks, taker: if is_spare { running } else { none }, is_waiting }
+}
+
+pub spec fn SharedCore.round(self) -> Round {
+  Round {
+    history: @history,
+    longest_period: longest_period_of(@tenants),
+    allowances: @tenants.map(tenant => Int(tenant.allowance)),
+    is_waiting: @tenants.map(tenant => tenant.has_buffer() or tenant.period_end == @now),
+  }
+}
+
+spec fn SharedCore.stays_fair(self, before: SharedCore) -> Bool {
+  @round().is_fair() or not before.round().is_fair()
 }
 
 spec fn share_of(terms: Terms) -> Share { Share { work: terms.graph.work, period: terms.period } }
@@ -75,6 +109,11 @@ spec fn SharedCore.is_quiet_before(self, time: Int) -> Bool {
   }
 }
 
+// Whether nothing more is due on this tick, unless a period ends.
+spec fn SharedCore.is_quiet_until_renewal(self) -> Bool {
+  @is_quiet_before(@now + 1) or any end in @period_ends.keys { end <= @now }
+}
+
 spec fn SharedCore.is_most_urgent(self, slot: Int) -> Bool {
   keys = @priorities.keys
   0 <= slot < keys.size and every other, key in keys { keys[slot] + Int(other < slot) <= key }
@@ -82,6 +121,7 @@ spec fn SharedCore.is_most_urgent(self, slot: Int) -> Bool {
 
 pub fn SharedCore.new(core: Size, now: Ticks) -> SharedCore {
   claim result.core == core, result.terms().size == 0, result.has_reached(now)
+  claim result.round().is_fair()
 
   SharedCore {
     core,
@@ -90,6 +130,7 @@ pub fn SharedCore.new(core: Size, now: Ticks) -> SharedCore {
     period_ends: Tournament.new(0),
     priorities: Tournament.new(0),
     allowances: Tournament.new(0),
+    history: proof_only([span_of(now, none, [])]),
   }
 }
 
@@ -98,7 +139,7 @@ internal fn SharedCore.add(edit self, mix: Mix, graph: Graph) -> Size {
   proved require @has_reached(mix.arrival)
   proved require mix.is_new(graph, CoreRange { first: @core, count: 1 }), graph.effects.size > 0
   proved require fit_one_core(@shares() + [share_of(mix.ledger.terms)])
-  claim @has_reached(mix.arrival), @core == old @core
+  claim @has_reached(mix.arrival), @core == old @core, @stays_fair(old self)
   claim @terms() == (old self).terms() + [mix.ledger.terms], result == (old self).terms().size
 
   @next_change = mix.arrival
@@ -109,6 +150,7 @@ internal fn SharedCore.add(edit self, mix: Mix, graph: Graph) -> Size {
   spec (before, after) = (budgets_of(old @tenants, @now), budgets_of(@tenants, @now))
   prove after.shares == (old self).shares() + [share_of(mix.ledger.terms)]
   proof edf.mix_joins(before, after, share_of(mix.ledger.terms), mix.arrival)
+  proof fairness.mix_joins((old self).round(), @round(), mix.period)
   @tenants.size - 1
 }
 
@@ -125,27 +167,30 @@ internal fn SharedCore.run_until(
   observe: fn(Event),
 ) {
   proved require end >= @now
-  claim @terms() == (old self).terms(), @core == old @core
+  claim @terms() == (old self).terms(), @core == old @core, @stays_fair(old self)
   claim if (old self).is_quiet_before(old @next_change) { @has_reached(end) }
 
   if @next_change > end { return }
   loop {
-    invariant @now <= end, @terms() == (old self).terms()
+    invariant @now <= end, @terms() == (old self).terms(), @stays_fair(old self)
     decreases (end - @now, @time_to_last_arrivals(), @count_unfinished())
 
+    spec before = self
     @renew_budgets()
     @renew_allowances()
     renewal = @next_renewal()
-    prove renewal > @now
+    prove renewal > @now, @now == before.now
     limit = min(renewal, end)
     urgent = @priorities.first()
     if urgent.key == vacant {
       @idle_until(limit)
     } else {
       @switch_to(urgent.slot, play, observe)
+      prove @has_same_buffers(before)
       if @run_slice(urgent.slot, limit, play, observe) { continue }
     }
 
+    prove @now == limit, @is_quiet_until_renewal()
     if renewal > end { break }
   }
 
@@ -169,9 +214,10 @@ fn SharedCore.note_next_change(edit self) {
 fn SharedCore.renew_budgets(edit self) {
   claim @has_same_buffers(old self), @now == old @now
   claim every tenant in @tenants { tenant.period_end > @now }
+  claim @round() == (old self).round()
 
   while @next_renewal() <= @now {
-    invariant @has_same_buffers(old self)
+    invariant @has_same_buffers(old self), @round() == (old self).round()
     decreases @period_ends.keys.count(key => key <= @now)
 
     slot = @period_ends.first().slot
@@ -188,22 +234,31 @@ fn SharedCore.renew_budgets(edit self) {
 
 // Begins a new round, if no mix that's waiting has any credit.
 fn SharedCore.renew_allowances(edit self) {
+  proved require every tenant in @tenants { tenant.period_end > @now }
   claim @has_same_buffers(old self), @now == old @now, @period_ends.keys == old @period_ends.keys
-  claim @priorities.keys.min() != next_round
+  claim @priorities.keys.min() != next_round, @stays_fair(old self)
 
   if @priorities.first().key < next_round { return }
   while @allowances.first().key < @longest_period {
     invariant @has_same_buffers(old self)
+    invariant @round() == Round { ..(old self).round(), allowances: @allowances.keys }
+    invariant every slot, left in old @allowances.keys {
+      @allowances.keys[slot] == left or @allowances.keys[slot] == max(left, @longest_period)
+    }
+
     decreases @allowances.keys.count(key => key < @longest_period)
 
     @refill_allowance(@allowances.first().slot)
   }
+
+  proof fairness.round_begins((old self).round(), @round(), @longest_period)
 }
 
 fn SharedCore.refill_allowance(edit self, slot: Size) {
   proved require slot < @tenants.size
   claim @has_same_buffers(old self)
   claim @allowances.keys == (old @allowances.keys).with_item_at(slot, @longest_period)
+  claim @round() == Round { ..(old self).round(), allowances: @allowances.keys }
 
   edit tenant = @tenants[slot]
   tenant.allow(@longest_period)
@@ -215,15 +270,20 @@ fn SharedCore.refill_allowance(edit self, slot: Size) {
 fn SharedCore.idle_until(edit self, limit: Ticks) {
   proved require limit >= @now
   proved require every tenant in @tenants { tenant.period_end >= limit and not tenant.has_buffer() }
+  claim @stays_fair(old self), @is_quiet_until_renewal()
 
+  spec span = span_of(limit - @now, none, @tenants)
   @now = limit
+  @history = proof_only(extended(@history, span))
   proof edf.nothing_is_owed(budgets_of(@tenants, @now))
+  proof fairness.time_passes((old self).round(), @round(), span)
 }
 
 fn SharedCore.switch_to(edit self, slot: Size, play: fn(Job) -> Ticks, observe: fn(Event)) {
   proved require slot < @tenants.size and @tenants[slot].has_buffer()
   claim @running == slot, @has_same_buffers(old self), @now == old @now
   claim @period_ends.keys == old @period_ends.keys, @priorities.keys == old @priorities.keys
+  claim @round() == (old self).round()
 
   if @running == slot { return }
   if @running is some(other) {
@@ -246,18 +306,22 @@ fn SharedCore.run_slice(
 ) -> Bool {
   proved require @running == slot, @is_most_urgent(slot), limit >= @now
   proved require @priorities.keys[slot] < next_round
-  proved require every tenant in @tenants { tenant.period_end >= limit }
+  proved require every tenant in @tenants { tenant.period_end >= max(limit, @now + 1) }
   claim @terms() == (old self).terms(), @period_ends.keys == old @period_ends.keys
-  claim old @now <= @now <= limit
+  claim old @now <= @now <= limit, @stays_fair(old self)
   claim if result {
     @now > old @now or @has_finished_more(old self)
   } else {
     @now == limit and @running == slot and @is_most_urgent(slot) and @tenants[slot].slice() > 0
   }
 
+  claim result or @is_quiet_until_renewal()
+
   edit tenant = tenant_at(edit @tenants, slot)
   is_spare = tenant.budget == 0
   @now = tenant.run_slice(@now, limit, @core, play, observe)
+  spec span = span_of(@now - old @now, slot, old @tenants)
+  @history = proof_only(extended(@history, span))
   if is_spare { @allowances.set(slot, tenant.allowance) }
   has_finished = tenant.effect is none
   if has_finished { @running = none }
@@ -273,12 +337,18 @@ fn SharedCore.run_slice(
     }
   }
 
-  if priority == @priorities.key(slot) { return has_finished }
-  @priorities.set(slot, priority)
+  has_new_priority = priority != @priorities.key(slot)
+  if has_new_priority { @priorities.set(slot, priority) }
+  spec round = @round()
+  proof fairness.time_passes((old self).round(), round, span)
 
   // A mix that kept nobody waiting owes nothing, even if the next buffers leave no time to idle.
-  if is_spare and @priorities.first().key == vacant { @refill_allowance(slot) }
-  true
+  if is_spare and @priorities.first().key == vacant {
+    @refill_allowance(slot)
+    proof fairness.mix_is_refunded(round, @round(), slot, @longest_period)
+  }
+
+  has_finished or has_new_priority
 }
 
 // This is for the functions that take a caller's closures, where claims can't prove an index.

@@ -6,7 +6,7 @@ test "the demo shows each refusal, and Guitar's stall spares the mix that shares
   printed = stdout.out.utf8_lossy()
 
   expect code == 0
-  expect printed.contains("equalizer > compressor > sum > reverb > limiter takes 1150 ticks")
+  expect printed.contains("equalizer > compressor > sum > reverb > limiter takes 1,150 ticks")
   expect printed.contains("needs 3 dedicated cores, with 1 free")
   expect printed.contains("the most that any can spare is 300")
   expect printed.contains("Guitar: 500 buffers, 49 missed")

@@ -18,7 +18,7 @@ pub GraphError is Shown {
   fn text(self) -> Text {
     match self {
       :unknown_input(id) => "input {id} isn't an effect of this graph"
-      :too_much_work => "the graph's costs add up to more than {max_ticks} ticks"
+      :too_much_work => "the graph's costs add up to more than {max_ticks.with_commas()} ticks"
     }
   }
 }

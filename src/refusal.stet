@@ -19,13 +19,14 @@ pub Refusal is Shown {
   fn text(self) -> Text {
     match self {
       :chain(LongChain { effects, length, period }) =>
-        "the chain is too long: {effects.join(" > ")} takes {length} ticks, "
-          + "but a buffer is due every {period}, so more cores won't help"
+        "the chain is too long: {effects.join(" > ")} takes {length.with_commas()} ticks, "
+          + "but a buffer is due every {period.with_commas()}, so more cores won't help"
       :capacity(:cores(Shortfall { needed, free })) =>
-        "not enough capacity: the mix needs {needed} dedicated cores, with {free} free"
+        "not enough capacity: the mix needs {needed.with_commas()} dedicated cores, "
+          + "with {free.with_commas()} free"
       :capacity(:ticks(Shortfall { needed, free })) =>
         "not enough capacity: the mix needs {needed.with_noun("tick", "ticks")} per buffer "
-          + "on one core, and the most that any can spare is {free}"
+          + "on one core, and the most that any can spare is {free.with_commas()}"
       :no_effects => "the mix has no effects"
     }
   }

@@ -55,16 +55,16 @@ demo/main.stet plays a session, with refusals, a timeline of the cores and an ef
 ## How it schedules
 - **A heavy mix** has more work than its period. On `n` cores that never idle while an effect is
   ready, a buffer takes at most `chain + (work - chain) / n` ticks, rounded down (Graham's bound).
-  The mix gets the smallest `n` for which that fits the period. If its graph splits greedily into
-  fewer paths than that, it gets one core for each path, since it could never use more. Both
-  counts are cautious, so a mix whose chain nearly fills its period may ask for cores that it won't
-  use, above all if it splits and rejoins many times.
+  The mix gets the smallest `n` for which that fits the period. If its width is smaller, it gets
+  that many, since it could never use more. A graph's width is the size of its largest set of
+  effects of which none feeds another, directly or through others.
 - **A light mix** runs one effect at a time, on the first shared core where the shares
   `work / period` add up to at most exactly 1. The earliest deadline runs first. A mix that has
   spent its declared work for the period only gets spare time, so it can't make another one late.
   Mixes are never moved, so add the largest first if you can.
 - **A mix that overruns** drops no buffer, and catches up only in spare time. If it gets none, it
-  stays late for good, so leave some slack in your costs.
+  stays late for good, so leave some slack in your costs. A shared core's spare time is shared
+  evenly among the mixes that want it, in rounds (NOTES.md has the order).
 - **Predecessor counters** put each effect on a preallocated queue as its last input finishes. The
   counters of a graph's buses share one word, so that one addition steps them all, and the next
   effect in a strip, which has only one input, is queued directly.
@@ -79,6 +79,18 @@ A mix is fastest if it's made of strips and buses, and has at most eight cores. 
 about 11 ns an effect, 5,000 mixes of one effect 50 ns, and a graph of a million effects 60 ns
 (test/load.stet).
 
+`add` has to find a heavy mix's width if Graham's bound asks for more cores than the mix has effects
+with no inputs. For a million effects, that takes these times, and under 500 MB in all:
+
+| Graph | `add` |
+|-|-|
+| Strips, splits, taps and buses, or a console with sends | 0.3 to 1.5 s |
+| 1,000 layers, where each effect has two random inputs | 2 s |
+| The same with five inputs | 25 s |
+| 300 consoles, each patched at random to the buses of the one before | 15 s |
+
+    stet build test/widths.stet -o tmp/widths && tmp/widths tangled
+
 ## What's proved
 These are proved of the code that runs, for any graphs, any times that effects really take, and any
 order of `add` and `run_until`.
@@ -92,6 +104,9 @@ order of `add` and `run_until`.
   src/graham.stet for dedicated cores, and src/edf.stet for shared ones.
 - A mix runs only on the cores of its placement.
 - A shared core skips only time in which nothing was due.
+- While a mix on a shared core has an unfinished buffer throughout, no neighbor gets more spare time
+  than it by over twice the core's longest period. That's proved of a history that the core keeps
+  as its clock moves (src/fairness.stet).
 - `run_until` returns, and never panics, allocates or frees, apart from what your closures do. It
   needs an `end` that isn't in the past.
 
@@ -105,10 +120,12 @@ order of `add` and `run_until`.
 - Only light mixes share, and a shared core's shares add up to at most 1.
 - A heavy mix is given no more cores than Graham's bound asks for. If it's given fewer, they're
   enough that no effect ever waits for one.
+- A heavy mix is never given, or refused for lack of, more cores than it could use at once: a buffer
+  could get to a point where that many of its effects are ready or running.
 - The chain is blamed exactly when it's longer than the period. Capacity is blamed only when fewer
   cores are free than the mix would be given and, for a light mix, no shared core has room.
 - A refusal's numbers are true. The cores that it calls needed are those that the mix would be
-  given, which may be more than it could use.
+  given.
 
 **Everywhere** (proved.stet). Every loop ends, and no index, sum or conversion can fail, apart from
 two overflow checks on 64-bit counters. `stet add` doesn't use that file, so it still counts 75
@@ -120,9 +137,11 @@ guards and 6 loops as unproved.
 - That `run_until` reports no event after `end`.
 - That `stats` gives the slowest buffer's real time. It's only proved to be within the period, for a
   mix that has never overrun.
-- What a mix gets once it has overrun: its spare time, its catching up and its count of misses.
+- That a shared core's events agree with its history of spare time, and the order in which mixes
+  get that time.
+- That a mix which has overrun catches up, and its count of misses.
 - The order in which ready effects start, and which of its cores each one takes.
-- That a light mix takes the first core with room, and that a plain strip counts as one path.
+- That a light mix takes the first core with room.
 - The names and wording in a refusal, and that a program which imports this can be released.
 
 An independent audit checks every event of crowded sessions, of exactly full shared cores, and of
@@ -133,4 +152,4 @@ searches the graph is only timed, by test/load.stet.
 ## What's checked at run time
 A call panics if a number is outside its range, `end` is in the past, or a mix's id is unknown.
 `add` also checks that a greatest common divisor from the `big` library really divides its numbers,
-and that counts of edges and cores fit in memory.
+and that counts of edges and cores fit in memory, as does the flow by which it finds a width.

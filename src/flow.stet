@@ -127,7 +127,7 @@ pub proof fn Flow.split_is_heaviest(self, split: List<Bool>, set: List<Bool>) {
   require @is_split_by(split), @network.is_closed(set)
   claim @network.weigh(set) <= @network.weigh(split)
 
-  prove gain_of(set, @network, @amounts) >= 0
-  prove gain_of(split, @network, @amounts) == 0
+  // A closed set can only have gained weight, and the split has gained none.
+  prove gain_of(set, @network, @amounts) >= 0, gain_of(split, @network, @amounts) == 0
   prove balance_of(set, @balances) <= balance_of(split, @balances)
 }

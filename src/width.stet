@@ -58,11 +58,7 @@ fn milestones(graph: Graph) -> Network {
   weights = List.filled_by(2 * graph.effects.size, at => Weight(if at % 2 == 0 { 1 } else { -1 }))
   var net = Network.new(weights)
   for id, effect in graph.effects {
-    invariant are_weights(net.weights, graph)
-    invariant every set: List<Bool> { net.is_closed(set) == is_in_order(set, graph, id) }
-
     for at, input in effect.inputs {
-      invariant are_weights(net.weights, graph)
       invariant every set: List<Bool> {
         net.is_closed(set)
           == (is_in_order(set, graph, id) and waits_for(effect.inputs[..at], id, set))

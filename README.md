@@ -128,8 +128,8 @@ order of `add` and `run_until`.
   given.
 
 **Everywhere** (proved.stet). Every loop ends, and no index, sum or conversion can fail, apart from
-two overflow checks on 64-bit counters. `stet add` doesn't use that file, so it still counts 75
-guards and 6 loops as unproved.
+two overflow checks on 64-bit counters. `stet add` doesn't use that file, so it still counts 100
+guards and 10 loops as unproved.
 
 ## What's only tested
 - That the `Job` and `Event` which your closures get say what the ledger records. The proofs stop at
@@ -142,6 +142,8 @@ guards and 6 loops as unproved.
 - That a mix which has overrun catches up, and its count of misses.
 - The order in which ready effects start, and which of its cores each one takes.
 - That a light mix takes the first core with room.
+- That the most effects that can be ready or running at once, which is what the proofs call a
+  graph's width, is also the size of its largest set of which none feeds another.
 - The names and wording in a refusal, and that a program which imports this can be released.
 
 An independent audit checks every event of crowded sessions, of exactly full shared cores, and of

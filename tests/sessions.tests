@@ -93,10 +93,18 @@ test "every rule holds throughout a crowded session" (seed: u32, behavior: Behav
   random_session(seed, behavior).audit()
 }
 
-test "going a tick at a time gives the same events" (seed: u32, behavior: Behavior) {
+fn compare_strides(seed: u32, behavior: Behavior) {
   in_leaps = random_session(seed, behavior).events
   in_ticks = random_session(seed, behavior, stride: 1).events
   expect in_leaps.sorted_by(event => event.mix) == in_ticks.sorted_by(event => event.mix)
+}
+
+test "going a tick at a time gives the same events" (seed: u32, behavior: Behavior) {
+  compare_strides(seed, behavior)
+}
+
+test "a mix that joins an idle core gets the same spare time, however far its clock lags" {
+  compare_strides(4_063_232, :odd_mixes_overrun)
 }
 
 // Plays a graph with the shortest period that Graham's bound allows on this many cores.

@@ -26,8 +26,8 @@ None.
   they may be late too until the mix has caught up, or for good if it has no spare time.
 - A buffer counts as missed as soon as it's due and unfinished.
 - Spare time on a shared core is given out in rounds:
-  - In a round, each mix has an allowance of the core's longest period. A mix that joins has its own
-    period until the next round.
+  - In a round, each mix has an allowance of the core's longest period. A mix that joins gets one at
+    once: the longest of its own period and those of the mixes that are already playing.
   - Of the mixes with some allowance left, the one whose waiting buffer is newest runs first. A tie
     goes to the one that was added first.
   - A new round begins once no waiting mix has any budget or allowance left, as when the core idles.

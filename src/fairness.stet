@@ -131,10 +131,10 @@ pub proof fn mix_is_refunded(before: Round, after: Round, slot: Int, allowance: 
   claim if before.is_fair() { after.is_fair() }
 }
 
-pub proof fn mix_joins(before: Round, after: Round, period: Int) {
-  require after.history == before.history, period >= 0
-  require after.longest_period == max(before.longest_period, period)
-  require after.allowances == before.allowances + [period]
+pub proof fn mix_joins(before: Round, after: Round, allowance: Int) {
+  require after.history == before.history, 0 <= allowance <= after.longest_period
+  require after.longest_period >= before.longest_period
+  require after.allowances == before.allowances + [allowance]
   require after.is_waiting.size == after.allowances.size
   require before.is_waiting.is_prefix_of(after.is_waiting)
   claim if before.is_fair() { after.is_fair() }

@@ -142,15 +142,17 @@ internal fn SharedCore.add(edit self, mix: Mix, graph: Graph) -> Size {
   claim @has_reached(mix.arrival), @core == old @core, @stays_fair(old self)
   claim @terms() == (old self).terms() + [mix.ledger.terms], result == (old self).terms().size
 
+  // It's a whole allowance, or a round that began while the clock caught up would change it.
+  allowance = max(@longest_period, mix.period)
   @next_change = mix.arrival
   @period_ends.push(mix.arrival)
   @priorities.push(vacant)
-  @allowances.push(mix.period)
-  @tenants.push(Tenant.new(mix, graph))
+  @allowances.push(allowance)
+  @tenants.push(Tenant.new(mix, graph, allowance))
   spec (before, after) = (budgets_of(old @tenants, @now), budgets_of(@tenants, @now))
   prove after.shares == (old self).shares() + [share_of(mix.ledger.terms)]
   proof edf.mix_joins(before, after, share_of(mix.ledger.terms), mix.arrival)
-  proof fairness.mix_joins((old self).round(), @round(), mix.period)
+  proof fairness.mix_joins((old self).round(), @round(), allowance)
   @tenants.size - 1
 }
 

@@ -78,13 +78,13 @@ pub spec fn Tenant.is_level_with(self, before: Tenant) -> Bool {
     and @allowance == before.allowance
 }
 
-internal fn Tenant.new(mix: Mix, graph: Graph) -> Tenant {
+internal fn Tenant.new(mix: Mix, graph: Graph, allowance: Ticks) -> Tenant {
   proved require mix.is_new(graph, mix.ledger.terms.cores), graph.effects.size > 0
   claim result.mix == mix, result.period_end == mix.arrival, result.effect is none
-  claim result.allowance == mix.period
+  claim result.allowance == allowance
 
   countdown = Countdown.new(graph)
-  Tenant { mix, work: graph.work, countdown, period_end: mix.arrival, allowance: mix.period }
+  Tenant { mix, work: graph.work, countdown, period_end: mix.arrival, allowance }
 }
 
 // Whether a buffer has arrived that hasn't been delivered.

@@ -94,11 +94,16 @@ fn Tenant.rank(self) -> (Int, Int) {
 
 fn Tenant.is_waiting(self) -> Bool { @mix.arrival < @period_end }
 
-type Shared { core: Int, now: Int, tenants: List<Tenant> = [], running: Int? = none }
-
-fn Shared.longest_period(self) -> Int { @tenants.map(tenant => tenant.mix.period).max() else 0 }
+type Shared {
+  core: Int,
+  now: Int,
+  tenants: List<Tenant> = [],
+  running: Int? = none,
+  longest_period: Int = 0,
+}
 
 fn Shared.run_until(edit self, end: Int, play: fn(Job) -> Ticks, observe: fn(Event)) {
+  for tenant in @tenants { @longest_period = max(@longest_period, tenant.mix.period) }
   loop {
     var renewal = Int.max_value()
     for edit tenant in @tenants {
@@ -111,8 +116,7 @@ fn Shared.run_until(edit self, end: Int, play: fn(Job) -> Ticks, observe: fn(Eve
     }
 
     if not @tenants.any(tenant => tenant.is_waiting() and tenant.budget + tenant.allowance > 0) {
-      allowance = @longest_period()
-      for edit tenant in @tenants { tenant.allowance = allowance }
+      for edit tenant in @tenants { tenant.allowance = @longest_period }
     }
 
     slot = @tenants.find_min_by(tenant => tenant.rank()) else panic("a shared core has a mix")
@@ -161,7 +165,7 @@ fn Shared.run_slice(edit self, slot: Int, limit: Int, observe: fn(Event)) -> Boo
   }
 
   if is_spare and not @tenants.any(other => other.is_waiting()) {
-    @tenants[slot].allowance = @longest_period()
+    @tenants[slot].allowance = @longest_period
   }
 
   ticks == wanted
@@ -178,7 +182,8 @@ pub fn PlainScheduler.add(edit self, id: MixId, graph: Graph, period: Int, place
       @heavy.push(Heavy { mix, idle: List.filled_by(count, at => first + count - 1 - at) })
     :shared(core) => {
       edit shared = @light.get_or_insert(core, Shared { core, now: @now })
-      shared.tenants.push(Tenant { mix, period_end: @now, allowance: period })
+      allowance = max(shared.longest_period, period)
+      shared.tenants.push(Tenant { mix, period_end: @now, allowance })
     }
   }
 }

@@ -5,19 +5,25 @@ None.
 
 ## Rules that must always hold
 1. No effect starts before all its inputs for that buffer have finished.
-2. Every effect runs exactly once for each buffer.
-3. If my mix was accepted, and its effects stay within their declared costs, none of my buffers is
-   late, whatever the other mixes do.
-4. Nobody who joins later takes my dedicated cores, or runs on them.
+2. Every buffer of mine that arrives is played exactly once, in order, wholly by the graph that it
+   arrived for. Each of that graph's effects runs exactly once for it.
+3. If my effects have kept to their declared costs since I joined, or since my last handover, no
+   buffer since then is late, whoever overruns, joins, changes or leaves.
+4. Nobody else's call moves me or takes my cores, and nobody else runs on my dedicated ones. A core
+   is free exactly when no mix holds it.
 5. A refusal tells me truly whether to shorten my chain or find more cores, and changes nothing.
-6. Releasing an effect never searches the graph or allocates.
+6. Releasing an effect never searches the graph. Playing never allocates or frees, even at a
+   handover.
 7. My mix is never given, or refused for lack of, more cores than it could use at once, however I
    order its effects and their inputs.
 8. If my mix stalls and then keeps to its costs, on a shared core whose shares add up to less than
    1, it catches up, however its neighbors overrun.
 9. Over any stretch of time in which my mix always has an unfinished buffer, no neighbor's spare
-   time exceeds mine by more than twice the longest period on our core.
+   time exceeds mine by more than twice the longest period that our core has had since it was last
+   free. That holds across a change of either mix.
 10. A shared core never idles while a buffer waits, and declared work comes before any spare time.
+11. Gone mixes and replaced graphs don't slow later calls, or pile up in memory beyond a small
+    record of each mix's stats.
 
 ## Other rules
 - A mix's first buffer arrives at the moment it's added. A buffer that finishes just as the next one
@@ -28,13 +34,23 @@ None.
 - Spare time on a shared core is given out in rounds:
   - In a round, each mix has an allowance of the core's longest period. A mix that joins gets one at
     once: the longest of its own period and those of the mixes that are already playing.
+  - So does one that a handover brings from elsewhere. One whose change stays on the core keeps the
+    allowance that it had.
+  - But a mix that joins or is brought in gets no more than was left to any mix that quit the core
+    in this round. Otherwise mixes that came and went could keep a round going for good (rule 8).
   - Of the mixes with some allowance left, the one whose waiting buffer is newest runs first. A tie
     goes to the one that was added first.
   - A new round begins once no waiting mix has any budget or allowance left, as when the core idles.
   - A mix that catches up in spare time, with no other waiting, gets its whole allowance back.
 - Light mixes are released by predecessor counters, as heavy ones are.
 - Light mixes aren't repacked, so one can be refused that a fresh packing would fit.
-- A mix stays for the life of its scheduler. Leaving is for a later ticket.
+- A second call doesn't move a handover, since the old graph's buffers stopped at the first.
+- A free core that a waiting change takes for a light graph is a shared core at once, so other light
+  mixes can join it before the handover.
+- Handovers on one tick are made in order of id. A mix that one brings to a shared core may pause an
+  effect on the tick that it started, as a new mix may.
+- A placement lists its dedicated cores from the lowest up.
+- What a handover leaves in memory is freed by the next `add`, `change` or `leave`.
 - Every count of ticks or cores in the text of a `Refusal` or a `GraphError` has commas between its
   thousands.
 - An effect may really take no time, though its declared cost is at least a tick.

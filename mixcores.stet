@@ -25,7 +25,6 @@ pub type EffectId = effect_graph.EffectId
 
 pub type MixId = plan.MixId
 pub type Placement = plan.Placement
-pub type CoreRange = plan.CoreRange
 
 pub type Refusal = refusal.Refusal
 pub type LongChain = refusal.LongChain

@@ -10,8 +10,7 @@ test "mixes join while others are partway through a buffer" {
   expect scheduler.add(side_by_side([8, 8]), 10) fails :capacity(:cores(_))
   scheduler.run_until(200, job => job.declared_cost, _ => {})
 
-  expect scheduler.placements()
-    == [:dedicated(CoreRange { first: 0, count: 2 }), :shared(2), :shared(2)]
+  expect scheduler.placements() == [:dedicated([0, 1]), :shared(2), :shared(2)]
   expect scheduler.stats(drums) == Stats { delivered: 20, missed: 0, slowest: 8 }
   expect scheduler.stats(bass) is Stats { delivered: 10, missed: 0, .. }
   expect scheduler.stats(click) is Stats { delivered: 99, missed: 0, .. }

@@ -32,7 +32,7 @@ fn Studio.join(edit self, name: Str, graph: Graph, period: Period) {
 
   @musicians.push(name)
   Console.print(match @scheduler.placements()[mix] {
-    :dedicated(cores) => "  gets cores {cores.first} to {cores.first + cores.count - 1}"
+    :dedicated(cores) => "  gets cores {cores}"
     :shared(core) => "  shares core {core}"
   })
 }

@@ -9,7 +9,6 @@ import ./finish_line { FinishLine, LongLine, Run, ShortLine, never_comes }
 import ./graham { keeps_pace }
 import ./ledger { Ledger }
 import ./mix { Event, Job, Mix }
-import ./plan { CoreRange }
 import ./sizing
 import ./task { Task, count_in }
 import ./ticks { Ticks, Time, max_ticks }
@@ -40,10 +39,6 @@ fn Line.new(slots: Size) -> Line {
   }
 }
 
-// Any slot of a short line can be added to this with no check. It's no real limit, since a session
-// never uses more cores than it has effects in memory.
-type FirstCore = Int where 0 <= it <= (1 << 56) - finish_line.max_short
-
 pub type DedicatedCores { player: Player, line: Line }
   claim @player.is_playing(@line.slots()), @player.can_resume_at(@player.next_event)
   claim @player.can_rest_until(@player.next_event)
@@ -52,30 +47,29 @@ pub type DedicatedCores { player: Player, line: Line }
 type Player {
   mix: Mix,
   countdown: Countdown,
-  first_core: FirstCore,
+  cores: List<Size>,
   idle: List<Size>,  // The first `idle_count` of these are a stack of the idle slots.
   idle_count: Size,
   next_event: Time,  // When an effect next finishes, or else when the next buffer starts.
 }
 
-internal fn DedicatedCores.new(mix: Mix, graph: Graph, cores: CoreRange) -> DedicatedCores {
-  require cores.count >= 1
+internal fn DedicatedCores.new(mix: Mix, graph: Graph, cores: [Size]) -> DedicatedCores {
+  require cores.size >= 1
   proved require mix.is_new(graph, cores), graph.effects.size > 0
-  proved require cores.first + cores.count <= 1 << 56
-  proved require sizing.are_enough(cores.count, graph, mix.period)
+  proved require cores.all_distinct(core => core)
+  proved require sizing.are_enough(cores.size, graph, mix.period)
   claim result.mix() == mix
 
   player = Player {
     mix,
     countdown: Countdown.new(graph),
-    first_core: FirstCore.of(cores.first)
-      else panic("each core that's in use has an effect in memory"),
-    idle: List.filled_by(cores.count, at => cores.count - 1 - at),
-    idle_count: cores.count,
+    cores,
+    idle: List.filled_by(cores.size, at => cores.size - 1 - at),
+    idle_count: cores.size,
     next_event: mix.arrival,
   }
 
-  line = Line.new(cores.count)
+  line = Line.new(cores.size)
   proof graham.buffer_begins(mix.ledger)
   proof slots_begin_idle(mix.ledger, line.slots(), player.idle)
   DedicatedCores { player, line }
@@ -261,7 +255,7 @@ inline fn hand_over<L: FinishLine>(
   observe: fn(Event),
 ) {
   proved require are_slots(mix.ledger, slots_of(line), []), line.first().finish < max_ticks
-  proved require core == mix.ledger.terms.cores.first + line.first().slot
+  proved require mix.ledger.terms.cores.get(line.first().slot) == core
   proved require next.is_of(mix.ledger.terms.graph), mix.ledger.is_ready(next.effect)
   proved require keeps_pace(mix.ledger)
   claim keeps_pace(mix.ledger)
@@ -280,9 +274,9 @@ inline fn hand_over<L: FinishLine>(
 }
 
 inline fn Player.core_of(self, slot: Size) -> Size {
-  proved require @first_core + slot <= 1 << 56
+  proved require slot < @cores.size
 
-  @first_core + slot
+  @cores[slot]
 }
 
 inline fn Player.pop_idle(edit self) -> Size {

@@ -4,7 +4,7 @@ import ./samples
 import ./sizing
 
 fn playing(graph: Graph, period: Int, count: Size) -> DedicatedCores {
-  cores = CoreRange { first: 4, count }
+  cores = List.filled_by(count, at => Size(4 + 3 * at))
   DedicatedCores.new(Mix.new(0, graph, period, cores, 0), graph, cores)
 }
 
@@ -25,7 +25,7 @@ test "branches run side by side, and their sum waits for the slower" {
   expect starts == [
     "effect 0 at 0 on 4",
     "reverb at 1 on 4",
-    "delay at 1 on 5",
+    "delay at 1 on 7",
     "sum at 9 on 4",
     "effect 0 at 10 on 4",
   ]

@@ -12,14 +12,14 @@ pub spec fn keeps_pace(ledger: Ledger) -> Bool {
   opaque
 
   terms = ledger.terms
-  are_enough(terms.cores.count, terms.graph, terms.period)
+  are_enough(terms.cores.size, terms.graph, terms.period)
     and (ledger.has_overrun or any progress in 0..=terms.graph.chain { has_made(progress, ledger) })
 }
 
 spec fn has_made(progress: Int, ledger: Ledger) -> Bool {
   opaque
 
-  (graph, cores) = (ledger.terms.graph, ledger.terms.cores.count)
+  (graph, cores) = (ledger.terms.graph, ledger.terms.cores.size)
   busy = ledger.clock - ledger.arrival - progress
   busy >= 0
     and (busy == 0 or not never_waits(graph, cores))
@@ -52,7 +52,7 @@ spec fn none_finish_before(time: Int, stages: [Stage]) -> Bool {
 }
 
 pub spec fn wastes_no_core(ledger: Ledger) -> Bool {
-  ledger.count_running() == ledger.terms.cores.count or none_is_ready(ledger)
+  ledger.count_running() == ledger.terms.cores.size or none_is_ready(ledger)
 }
 
 spec fn none_is_ready(ledger: Ledger) -> Bool {
@@ -62,7 +62,7 @@ spec fn none_is_ready(ledger: Ledger) -> Bool {
 pub proof fn buffer_begins(ledger: Ledger) {
   terms = ledger.terms
 
-  require are_enough(terms.cores.count, terms.graph, terms.period)
+  require are_enough(terms.cores.size, terms.graph, terms.period)
   require ledger.has_overrun or ledger == Ledger.new(terms, ledger.arrival)
 
   claim keeps_pace(ledger)
@@ -133,7 +133,7 @@ proof fn cores_are_busy(ledger: Ledger, time: Int, progress: Int) {
   prove ledger.count_running() == ids.count(id => ledger.stage(id) is :running(_, _))
   prove graph.count_active(ledger.done())
     == ledger.count_running() + ids.count(id => ledger.is_ready(id))
-  prove graph.allows(ledger.done()), not never_waits(graph, ledger.terms.cores.count)
+  prove graph.allows(ledger.done()), not never_waits(graph, ledger.terms.cores.size)
   prove after.waiting_work() == ledger.waiting_work()
   unfold has_made(progress, after)
 }

@@ -1,7 +1,6 @@
 // The rules that a mix's events have to keep. A ledger records what's happened to the buffer that a
 // mix is on, and mix.stet has each event prove that its ledger allows it. None of this runs.
 import ./effect_graph { Graph }
-import ./plan { CoreRange }
 import ./ticks { Period }
 
 // An effect only moves on from waiting to finished, though it may pause on the way.
@@ -12,7 +11,7 @@ pub spec type Stage =
   | finished
 
 // What a mix was promised when it was accepted.
-pub spec data Terms { id: Int, graph: Graph, period: Period, cores: CoreRange, added_at: Int }
+pub spec data Terms { id: Int, graph: Graph, period: Period, cores: List<Size>, added_at: Int }
 
 pub spec data Ledger {
   terms: Terms,
@@ -29,7 +28,7 @@ pub spec fn Ledger.new(terms: Terms, arrival: Int) -> Ledger {
 
 // Events come in time order, and only on the mix's cores.
 pub spec fn Ledger.may_use(self, now: Int, core: Int) -> Bool {
-  now >= @clock and @terms.cores.first <= core < @terms.cores.first + @terms.cores.count
+  now >= @clock and @terms.cores.has(core)
 }
 
 // An effect starts only once for a buffer, and only after all its inputs have finished.

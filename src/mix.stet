@@ -4,7 +4,7 @@
 
 import ./effect_graph { EffectId, Graph }
 import ./ledger { Ledger, Terms }
-import ./plan { CoreRange, MixId }
+import ./plan { MixId }
 import ./ticks { Cost, Period, Ticks, max_ticks }
 
 // One effect's run on one buffer. A mix's buffers are numbered from 0.
@@ -43,14 +43,14 @@ pub type Mix {
   claim @arrival == @ledger.terms.added_at + @buffer * @period
   claim @ledger.has_overrun or (@late == 0 and @slowest <= @period)
 
-pub fn Mix.new(id: MixId, graph: Graph, period: Period, cores: CoreRange, now: Ticks) -> Mix {
+pub fn Mix.new(id: MixId, graph: Graph, period: Period, cores: [Size], now: Ticks) -> Mix {
   spec ledger = Ledger.new(Terms { id, graph, period, cores, added_at: now }, now)
   claim result.ledger == ledger
 
   Mix { id, period, arrival: now, ledger: proof_only(ledger) }
 }
 
-pub spec fn Mix.is_new(self, graph: Graph, cores: CoreRange) -> Bool {
+pub spec fn Mix.is_new(self, graph: Graph, cores: [Size]) -> Bool {
   @ledger
     == Ledger.new(Terms { id: @id, graph, period: @period, cores, added_at: @arrival }, @arrival)
 }

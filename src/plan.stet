@@ -9,15 +9,13 @@ import ./ticks { Cost, Period, Ticks }
 // Accepted mixes are numbered from 0, in the order that they were added.
 pub type MixId = Int
 
-// The cores from `first` up to, but not including, `first + count`.
-pub data CoreRange { first: Size, count: Size }
+// Dedicated cores are listed from the lowest up.
+pub type Placement = dedicated(List<Size>) | shared(Size)
 
-pub type Placement = dedicated(CoreRange) | shared(Size)
-
-pub fn Placement.cores(self) -> CoreRange {
+pub fn Placement.cores(self) -> List<Size> {
   match self {
     :dedicated(cores) => cores
-    :shared(core) => CoreRange { first: core, count: 1 }
+    :shared(core) => [core]
   }
 }
 
@@ -40,7 +38,9 @@ pub type Plan {
 
   // No mix is given a core that doesn't exist.
   claim @used <= @cores
-  claim every placement in @placements { end_of(placement) <= @used }
+  claim every placement in @placements {
+    every core in placement.cores() { core < @used }
+  }
 
   // No core is lost. Each one that isn't free belongs to some mix.
   claim every core in 0..@used { is_placed(core, @placements) }
@@ -85,14 +85,12 @@ spec fn Plan.is_most_room(self, ticks: Int, period: Period) -> Bool {
   every work: Cost { @has_room(Share { work, period }) == (work <= ticks) }
 }
 
-spec fn end_of(placement: Placement) -> Int { placement.cores().first + placement.cores().count }
-
 pub spec fn is_placed(core: Int, placements: [Placement]) -> Bool {
-  any placement in placements { placement.cores().first <= core < end_of(placement) }
+  any placement in placements { placement.cores().has(core) }
 }
 
 spec fn are_apart(one: Placement, other: Placement) -> Bool {
-  end_of(one) <= other.cores().first or end_of(other) <= one.cores().first
+  every core in one.cores() { not other.cores().has(core) }
 }
 
 pub fn Plan.new(cores: Size) -> Plan {
@@ -118,13 +116,13 @@ pub fn Plan.admit(edit self, graph: Graph, period: Period) -> MixId fails Refusa
   // A heavy mix gets all the cores that it needs, and only a light one shares.
   claim if succeeds {
     match @placements[result] {
-      :dedicated(range) => graph.work > period and range.count == sizing.cores_needed(graph, period)
+      :dedicated(cores) => graph.work > period and cores.size == sizing.cores_needed(graph, period)
       :shared(_) => graph.work <= period
     }
   }
 
-  claim if succeeds and @placements[result] is :dedicated(range) {
-    sizing.are_enough(range.count, graph, period)
+  claim if succeeds and @placements[result] is :dedicated(cores) {
+    sizing.are_enough(cores.size, graph, period)
   }
 
   // The chain is blamed exactly when it's too long, and capacity only when the cores ran out.
@@ -178,14 +176,14 @@ fn Plan.dedicate(edit self, needed: Size, share: Share) fails Refusal {
   }
 
   claim if succeeds {
-    @placements == old @placements + [:dedicated(CoreRange { first: old @used, count: needed })]
+    @placements == old @placements + [:dedicated(range_list(old @used, @used))]
       and @shares == old @shares + [share]
   }
 
   free = @free_cores()
   if needed > free { fail :capacity(:cores(Shortfall { needed, free })) }
 
-  @placements.push(:dedicated(CoreRange { first: @used, count: needed }))
+  @placements.push(:dedicated(List.filled_by(needed, at => Size(@used + at))))
   @shares = proof_only(@shares + [share])
   @used += needed
 }

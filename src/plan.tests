@@ -5,7 +5,7 @@ import ./samples { series, side_by_side }
 fn Plan.try_admit(edit self, graph: Graph, period: Period) -> Text {
   mix = @admit(graph, period) catch refusal { return "{refusal}" }
   match @placements[mix] {
-    :dedicated(range) => "{range.count} from {range.first}"
+    :dedicated(cores) => "owns {cores}"
     :shared(core) => "shares {core}"
   }
 }
@@ -13,10 +13,10 @@ fn Plan.try_admit(edit self, graph: Graph, period: Period) -> Text {
 test "heavy mixes get their own cores, and light ones fill the first core with room" {
   var plan = Plan.new(8)
   expect plan.try_admit(series([60]), 100) == "shares 0"
-  expect plan.try_admit(side_by_side([50, 50, 50]), 100) == "2 from 1"
+  expect plan.try_admit(side_by_side([50, 50, 50]), 100) == "owns [1, 2]"
   expect plan.try_admit(series([50, 50]), 100) == "shares 3"
   expect plan.try_admit(series([80]), 200) == "shares 0"
-  expect plan.try_admit(side_by_side([50, 51]), 100) == "2 from 4"
+  expect plan.try_admit(side_by_side([50, 51]), 100) == "owns [4, 5]"
   expect plan.free_cores() == 2
 }
 
@@ -67,7 +67,7 @@ test "a shared core is never overfilled, and a light mix is refused only if none
 
     match plan.placements[mix] {
       :shared(core) => busy[core] += demand
-      :dedicated(range) => for offset in 0..range.count { busy[range.first + offset] += cycle }
+      :dedicated(cores) => for core in cores { busy[core] += cycle }
     }
 
     expect busy.all(ticks => ticks <= cycle)

@@ -85,7 +85,7 @@ pub fn Scheduler.add(edit self, graph: Graph, period: Period) -> MixId fails Ref
 
   // A mix is never given, or refused for lack of, more cores than it could use at once.
   claim if succeeds and @placements()[result] is :dedicated(cores) {
-    width.can_use(graph, cores.count)
+    width.can_use(graph, cores.size)
   }
 
   claim if fails :capacity(:cores(short)) {

@@ -13,7 +13,6 @@ import ./fairness { Round, Span, extended }
 import ./headroom { Share, fit_one_core }
 import ./ledger { Terms }
 import ./mix { Event, Job, Mix }
-import ./plan { CoreRange }
 import ./tenant { Tenant, next_round }
 import ./ticks { Ticks, Time, max_ticks }
 import ./tournament { Tournament, vacant }
@@ -137,7 +136,7 @@ pub fn SharedCore.new(core: Size, now: Ticks) -> SharedCore {
 // Returns the mix's slot.
 internal fn SharedCore.add(edit self, mix: Mix, graph: Graph) -> Size {
   proved require @has_reached(mix.arrival)
-  proved require mix.is_new(graph, CoreRange { first: @core, count: 1 }), graph.effects.size > 0
+  proved require mix.is_new(graph, [@core]), graph.effects.size > 0
   proved require fit_one_core(@shares() + [share_of(mix.ledger.terms)])
   claim @has_reached(mix.arrival), @core == old @core, @stays_fair(old self)
   claim @terms() == (old self).terms() + [mix.ledger.terms], result == (old self).terms().size

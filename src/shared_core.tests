@@ -1,5 +1,4 @@
 import ./mix { Stats }
-import ./plan { CoreRange }
 import ./samples
 import ./ticks { Cost, Period }
 
@@ -8,7 +7,7 @@ fn core_with(mixes: [(Cost, Period)]) -> SharedCore {
   var core = SharedCore.new(0, 0)
   for id, (cost, period) in mixes {
     graph = samples.series([cost])
-    _ = core.add(Mix.new(id, graph, period, CoreRange { first: 0, count: 1 }, 0), graph)
+    _ = core.add(Mix.new(id, graph, period, [0], 0), graph)
   }
 
   core

@@ -4,7 +4,6 @@ import ./countdown { Countdown }
 import ./effect_graph { EffectId, Graph }
 import ./ledger { Ledger }
 import ./mix { Event, Job, Mix }
-import ./plan { CoreRange }
 import ./task { Task }
 import ./ticks { Ticks, max_ticks }
 import ./tournament { vacant }
@@ -44,7 +43,7 @@ spec fn is_whole_periods(time: Int, period: Int) -> Bool {
 // Whether the tenant is in step with its core.
 pub spec fn Tenant.is_at(self, now: Int, core: Size, is_running: Bool) -> Bool {
   ledger = @mix.ledger
-  ledger.terms.cores == CoreRange { first: core, count: 1 }
+  ledger.terms.cores == [core]
     and now <= @period_end
     and @is_within_budget()
     and (not @has_buffer() or @period_end - @mix.period <= now)

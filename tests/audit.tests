@@ -35,7 +35,7 @@ pub fn audit(
     promise = promises[mix]
     stats = check_deliveries(mix, promise, jobs, events, end)
     if promise.placement is :dedicated(cores) {
-      check_no_idling(mix, promise, cores.count, jobs, end)
+      check_no_idling(mix, promise, cores.size, jobs, end)
     }
 
     has_overrun = durations.any(
@@ -51,8 +51,7 @@ fn check_placements(promises: [Promise], events: [Event]) {
   for owner, promise in promises {
     for event in events {
       expect match promise.placement {
-        :dedicated(cores) =>
-          (event.mix == owner) == (cores.first <= event.core < cores.first + cores.count)
+        :dedicated(cores) => (event.mix == owner) == cores.has(event.core)
         :shared(core) => event.mix != owner or event.core == core
       }
     }

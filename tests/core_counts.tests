@@ -1,5 +1,5 @@
 // How many cores a heavy mix is given, or is refused for lacking.
-import mixcores { CoreRange, Graph, Scheduler, Shortfall, Stats }
+import mixcores { Graph, Scheduler, Shortfall, Stats }
 import random
 import ../src/samples
 
@@ -11,7 +11,7 @@ fn admit_on(cores: Size, graph: Graph, period: Int) -> ignorable Scheduler {
   expect small.add(graph, period) fails :capacity(:cores(given)) and given == shortfall
 
   _ = large.add(graph, period)
-  expect large.placements() == [:dedicated(CoreRange { first: 0, count: cores })]
+  expect large.placements() == [:dedicated(List.filled_by(cores, core => Size(core)))]
 
   _ = exact.add(graph, period)
   exact

@@ -1,6 +1,6 @@
 // The plainest way to play a session, which searches for everything. The package has to give
 // exactly the same jobs and events, in the same order.
-import mixcores { CoreRange, EffectId, Event, Graph, Job, MixId, Placement, Stats, Step, Ticks }
+import mixcores { EffectId, Event, Graph, Job, MixId, Placement, Stats, Step, Ticks }
 
 type Mix {
   id: MixId,
@@ -53,7 +53,7 @@ fn Mix.finish(edit self, effect: EffectId, now: Int, core: Int, observe: fn(Even
 
 data Running { finish: Int, core: Int, effect: EffectId }
 
-type Heavy { mix: Mix, idle: List<Int>, running: List<Running> = [], now: Int = 0 }
+type Heavy { mix: Mix, idle: List<Size>, running: List<Running> = [], now: Int = 0 }
 
 fn Heavy.run_until(edit self, end: Int, play: fn(Job) -> Ticks, observe: fn(Event)) {
   loop {
@@ -178,8 +178,7 @@ pub fn PlainScheduler.add(edit self, id: MixId, graph: Graph, period: Int, place
   var mix = Mix { id, graph, period, arrival: @now }
   mix.begin_buffer()
   match placement {
-    :dedicated(CoreRange { first, count }) =>
-      @heavy.push(Heavy { mix, idle: List.filled_by(count, at => first + count - 1 - at) })
+    :dedicated(cores) => @heavy.push(Heavy { mix, idle: cores.reversed() })
     :shared(core) => {
       edit shared = @light.get_or_insert(core, Shared { core, now: @now })
       allowance = max(shared.longest_period, period)

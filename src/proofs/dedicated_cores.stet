@@ -42,11 +42,24 @@ spec fn Slots.freed(self, slot: Int) -> Slots {
 }
 
 spec fn add_up(ledger: Ledger, slots: Slots, idle: [Int]) -> Bool {
-  count = ledger.terms.cores.count
+  count = ledger.terms.cores.size
   slots.finishes.size == count
     and slots.effects.size == count
     and ledger.count_running() + idle.size == count
     and every slot in idle { 0 <= slot < count and slots.finishes[slot] == never_comes }
+}
+
+spec fn slot_of(core: Int, cores: [Size]) -> Int {
+  opaque
+
+  claim -1 <= result < cores.size
+  claim if result >= 0 {
+    cores[result] == core
+  } else {
+    every other in cores { other != core }
+  }
+
+  cores.find_where(other => other == core) else -1
 }
 
 // Whether the slots that aren't idle have exactly the effects that are running.
@@ -55,20 +68,21 @@ spec fn are_slots(ledger: Ledger, slots: Slots, idle: [Int]) -> Bool {
 
   claim if result { add_up(ledger, slots, idle) }
 
-  CoreRange { first, count } = ledger.terms.cores
+  cores = ledger.terms.cores
   add_up(ledger, slots, idle)
     and idle.all_distinct(slot => slot)
-    and (every slot in 0..count {
+    and (every slot, core in cores { slot_of(core, cores) == slot })
+    and (every slot in 0..cores.size {
       idle.has(slot)
-        or (ledger.stage(slots.effects[slot]) is :running(core, _) and core == first + slot)
+        or (ledger.stage(slots.effects[slot]) is :running(core, _) and core == cores[slot])
     })
     and every effect, stage in ledger.stages {
       match stage {
-        :running(core, finish) => first <= core < first + count
+        :running(core, finish) => slot_of(core, cores) >= 0
           and finish >= ledger.clock
-          and not idle.has(core - first)
-          and slots.effects[core - first] == effect
-          and slots.finishes[core - first] == min(finish, never_comes)
+          and not idle.has(slot_of(core, cores))
+          and slots.effects[slot_of(core, cores)] == effect
+          and slots.finishes[slot_of(core, cores)] == min(finish, never_comes)
         :paused(_) => false
         :waiting | :finished => true
       }
@@ -79,11 +93,10 @@ spec fn Player.idle_slots(self) -> [Int] { @idle[..min(@idle_count, @idle.size)]
 
 spec fn Player.is_playing(self, slots: Slots) -> Bool {
   cores = @mix.ledger.terms.cores
-  cores.first == @first_core
-    and cores.count == @idle.size
+  cores == @cores
+    and cores.size == @idle.size
     and @idle_count <= @idle.size
     and @idle.size > 0
-    and cores.first + cores.count <= 1 << 56
     and @mix.ledger.stages.size > 0
     and @countdown.follows(@mix.ledger)
     and keeps_pace(@mix.ledger)
@@ -122,10 +135,11 @@ proof fn waiting_keeps_pace(ledger: Ledger, slots: Slots, idle: [Int], time: Int
 }
 
 proof fn slots_begin_idle(ledger: Ledger, slots: Slots, idle: [Int]) {
-  count = ledger.terms.cores.count
+  count = ledger.terms.cores.size
 
   require slots.are_empty(count), every stage in ledger.stages { stage is :waiting }
   require idle.size == count, every at, slot in idle { slot == count - 1 - at }
+  require ledger.terms.cores.all_distinct(core => core)
 
   claim are_slots(ledger, slots, idle)
 
@@ -144,14 +158,14 @@ proof fn slot_is_filled(ledger: Ledger, slots: Slots, idle: [Int], effect: Int, 
     duration >= 0
 
   slot = idle[idle.size - 1]
-  after = ledger.started(effect, ledger.clock, ledger.terms.cores.first + slot, duration)
+  after = ledger.started(effect, ledger.clock, ledger.terms.cores[slot], duration)
   filled = slots.filled(slot, effect, ledger.clock + duration)
 
   require keeps_pace(ledger)
 
   claim are_slots(after, filled, idle[..idle.size - 1]), keeps_pace(after)
 
-  graham.effect_starts(ledger, effect, ledger.terms.cores.first + slot, duration)
+  graham.effect_starts(ledger, effect, ledger.terms.cores[slot], duration)
 }
 
 proof fn slot_is_freed(ledger: Ledger, slots: Slots, idle: [Int], slot: Int) {
@@ -161,7 +175,7 @@ proof fn slot_is_freed(ledger: Ledger, slots: Slots, idle: [Int], slot: Int) {
 
   require now <= max_ticks, every finish in slots.finishes { now <= finish }
 
-  claim ledger.stage(effect) == :running(ledger.terms.cores.first + slot, now), now >= ledger.clock
+  claim ledger.stage(effect) == :running(ledger.terms.cores[slot], now), now >= ledger.clock
   after = ledger.moved(effect, now, :finished)
   claim are_slots(after, slots.freed(slot), idle + [slot]), keeps_pace(after)
 

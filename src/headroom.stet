@@ -9,6 +9,21 @@ import ./ticks { Period, Ticks }
 // A mix's share of a core is `work / period`.
 pub data Share { work: Ticks, period: Period }
 
+pub const no_share = Share { work: 0, period: 1 }
+pub const whole_share = Share { work: 1, period: 1 }
+
+pub spec fn Share.is_at_most(self, other: Share) -> Bool {
+  @work * other.period <= other.work * @period
+}
+
+// Of two equal shares it returns the one with the longer period, so their order doesn't matter.
+pub fn larger(a: Share, b: Share) -> Share {
+  claim a.is_at_most(result), b.is_at_most(result)
+
+  excess = i128(a.work) * b.period - i128(b.work) * a.period
+  if excess > 0 or (excess == 0 and a.period > b.period) { a } else { b }
+}
+
 // The shares add up to `numerator / denominator`.
 pub spec fn numerator(shares: [Share]) -> Int {
   claim result >= 0
@@ -27,7 +42,8 @@ pub spec fn denominator(shares: [Share]) -> Int {
 
 pub spec fn fit_one_core(shares: [Share]) -> Bool { numerator(shares) <= denominator(shares) }
 
-// The core is free for `free` ticks in every `cycle`, which is a multiple of each mix's period.
+// The core is free for `free` ticks in every `cycle`, which divides the periods' least
+// common multiple.
 pub type Headroom { free: Integer, cycle: Integer, pub readonly shares: ProofOnly<List<Share>> }
   claim 0 <= @free.value() <= @cycle.value(), @cycle.value() >= 1
   claim fit_one_core(@shares)
@@ -71,11 +87,41 @@ internal fn Headroom.reserve(edit self, work: Ticks, period: Period) {
   spec part = whole - numerator(shares)
 
   // Keeping the least common multiple stops the numbers growing when periods repeat.
-  common = @cycle.magnitude.gcd(Integer.from_int(period).magnitude).to_integer()
+  common = common_factor(@cycle, period)
   @free = divide_exactly(free, common)
   @cycle = divide_exactly(cycle, common)
   @shares = proof_only(shares)
   proof cancel(@free.value() * whole, @cycle.value() * part, common.value())
+}
+
+// Gives back a share, which is at this position among those that were reserved.
+internal fn Headroom.release(edit self, share: Share, at: ProofOnly<Int>) {
+  proved require @shares.get(at) == share
+  claim @shares == (old @shares).without(at), fit_one_core(@shares + [share])
+
+  Share { work, period } = share
+  free = @free.mul_int(period).add(@cycle.mul_int(work))
+  cycle = @cycle.mul_int(period)
+  spec shares = @shares.without(at)
+  spec whole = denominator(shares)
+  spec part = whole - numerator(shares)
+  proof any_share_can_go_last(@shares, at)
+  prove free.value() * whole == cycle.value() * part
+
+  // The second factor is what only this period needed. Without it, the numbers would grow with
+  // every period that the core has ever had.
+  first = common_factor(@cycle, period)
+  common = first.mul(common_factor(divide_exactly(free, first), period))
+  @free = divide_exactly(free, common)
+  @cycle = divide_exactly(cycle, common)
+  @shares = proof_only(shares)
+  proof cancel(@free.value() * whole, @cycle.value() * part, common.value())
+}
+
+fn common_factor(number: Integer, period: Period) -> Integer {
+  claim result.value() >= 0
+
+  number.magnitude.gcd(Integer.from_int(period).magnitude).to_integer()
 }
 
 // big's gcd is only tested, so this checks that its answer is a factor.
@@ -93,6 +139,22 @@ proof fn fits_what_is_free(headroom: Headroom, share: Share) {
   claim left * denominator(shares)
     == headroom.cycle.value() * share.period * (denominator(shares) - numerator(shares))
   claim fit_one_core(shares) == (left >= 0)
+}
+
+proof fn any_share_can_go_last(shares: [Share], at: Int) {
+  require 0 <= at < shares.size
+
+  (share, others) = (shares[at], shares.without(at))
+  claim denominator(shares) == denominator(others) * share.period
+  claim numerator(shares) == numerator(others) * share.period + share.work * denominator(others)
+
+  earlier = shares[..shares.size - 1]
+  if at < earlier.size {
+    any_share_can_go_last(earlier, at)
+    prove others[..others.size - 1] == earlier.without(at), others.last() == shares.last()
+  } else {
+    prove others == earlier
+  }
 }
 
 proof fn cancel(a: Int, b: Int, factor: Int) {

@@ -32,3 +32,21 @@ test "it agrees with counting ticks over a multiple of every period" (mixes: Lis
     }
   }
 }
+
+test "a share that's given back leaves no trace" (mixes: List<(Small, Small)>) {
+  var headroom = Headroom.whole_core(), held = List<Share>()
+  for (work, period) in mixes {
+    if work <= headroom.ticks_per(16 * period) {
+      headroom.reserve(work, 16 * period)
+      held.push(Share { work, period: 16 * period })
+    }
+  }
+
+  while not held.is_empty() {
+    headroom.release(held.remove(0), proof_only(0))
+    var fresh = Headroom.whole_core()
+    for share in held { fresh.reserve(share.work, share.period) }
+    expect headroom.ticks_per(16 * 720_720) == fresh.ticks_per(16 * 720_720)
+    expect headroom.cycle.compare(fresh.cycle) <= 0
+  }
+}

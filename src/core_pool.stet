@@ -121,3 +121,29 @@ proof fn free_and_held_add_up(pool: CorePool, end: Int) {
 
   if end > 0 { free_and_held_add_up(pool, end - 1) }
 }
+
+pub proof fn CorePool.holding_takes_no_more(self, after: CorePool, cores: [Size]) {
+  require after.cores == @cores
+  require every core: Int {
+    after.holds_on(core) == @holds_on(core) + cores.count(each => each == core)
+  }
+
+  claim after.count_free() >= @count_free() - cores.size
+
+  few_are_taken(self, after, cores, @cores)
+}
+
+proof fn few_are_taken(before: CorePool, after: CorePool, cores: [Size], end: Size) {
+  require every core: Int {
+    after.holds_on(core) == before.holds_on(core) + cores.count(each => each == core)
+  }
+
+  claim after.count_free_below(end)
+    >= before.count_free_below(end) - cores.count(core => core < end)
+
+  if end > 0 {
+    few_are_taken(before, after, cores, end - 1)
+    prove cores.count(core => core < end)
+      == cores.count(core => core < end - 1) + cores.count(core => core == end - 1)
+  }
+}

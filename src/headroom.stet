@@ -157,6 +157,25 @@ proof fn any_share_can_go_last(shares: [Share], at: Int) {
   }
 }
 
+pub proof fn no_share_is_whole(shares: [Share], at: Int, another: Share) {
+  require 0 <= at < shares.size, fit_one_core(shares + [another]), another.work > 0
+  claim shares[at].work < shares[at].period
+
+  prove numerator(shares) < denominator(shares)
+
+  any_share_can_go_last(shares, at)
+}
+
+pub proof fn smaller_share_fits(shares: [Share], smaller: Share, share: Share) {
+  require fit_one_core(shares + [share]), smaller.is_at_most(share)
+  claim fit_one_core(shares + [smaller])
+
+  (whole, part) = (denominator(shares), denominator(shares) - numerator(shares))
+  prove share.work * whole <= part * share.period
+  prove smaller.work * whole * share.period <= part * smaller.period * share.period
+  prove smaller.work * whole <= part * smaller.period
+}
+
 proof fn cancel(a: Int, b: Int, factor: Int) {
   require factor != 0, a * factor == b * factor
   claim a == b

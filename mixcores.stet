@@ -7,6 +7,7 @@ pub module
 
 import ./src/effect_graph
 import ./src/mix as mixes
+import ./src/placement
 import ./src/plan
 import ./src/refusal
 import ./src/scheduler
@@ -24,7 +25,7 @@ pub type Effect = effect_graph.Effect
 pub type EffectId = effect_graph.EffectId
 
 pub type MixId = plan.MixId
-pub type Placement = plan.Placement
+pub type Placement = placement.Placement
 
 pub type Refusal = refusal.Refusal
 pub type LongChain = refusal.LongChain

@@ -34,6 +34,7 @@ fn Studio.join(edit self, name: Str, graph: Graph, period: Period) {
   Console.print(match @scheduler.placements()[mix] {
     :dedicated(cores) => "  gets cores {cores}"
     :shared(core) => "  shares core {core}"
+    :nowhere => "  has no cores"
   })
 }
 

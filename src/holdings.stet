@@ -97,6 +97,7 @@ pub spec fn Holdings.justify(
 ) -> Bool {
   match refusal {
     :no_effects => graph.effects.size == 0
+    :departed => false
     :chain(long) => long.length == graph.chain and long.period == period and graph.chain > period
     :capacity(:cores(short)) =>
       graph.work > period and short.free == @free_for(mix) and short.free < short.needed

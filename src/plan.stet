@@ -1,251 +1,189 @@
-// Admission: which mixes are accepted, and which cores each one runs on.
+// Admission: which mixes and changes are accepted, and which cores each mix runs on.
 
 import ./effect_graph { Graph }
-import ./headroom { Headroom, Share, fit_one_core }
-import ./refusal { LongChain, Refusal, Shortfall }
+import ./headroom { Share }
+import ./holdings { Holdings }
+import ./placement { Holding, Place, Placement }
+import ./refusal { Refusal }
 import ./sizing
-import ./ticks { Cost, Period, Ticks }
+import ./ticks { Period }
 
 // Accepted mixes are numbered from 0, in the order that they were added.
 pub type MixId = Int
 
-// Dedicated cores are listed from the lowest up.
-pub type Placement = dedicated(List<Size>) | shared(Size)
+// A mix is changing or leaving from that call until its handover.
+pub type Status = playing | changing | leaving | gone
 
-pub fn Placement.cores(self) -> List<Size> {
-  match self {
-    :dedicated(cores) => cores
-    :shared(core) => [core]
-  }
-}
+// A handover can't free memory, so a mix that has moved is settled by a later call.
+pub type Phase = settled | moving | moved
 
-type SharedCore { core: Size, headroom: Headroom }
+type Booking { share: Share, there: Place = Place {}, phase: Phase = :settled }
 
-// Cores are handed out in order, so those from `used` on are free.
 pub type Plan {
-  pub readonly cores: Size,
   pub readonly placements: List<Placement>,
-  pub readonly shares: ProofOnly<List<Share>>,  // Each mix's work and period.
-  used: Size,
-  shared_cores: List<SharedCore>,
+  pub readonly holdings: Holdings,
+  bookings: Map<MixId, Booking>,  // A mix that's gone has none, once it's settled.
 }
-  // A dedicated core runs only one mix.
-  claim every i, one in @placements {
-    every j, other in @placements {
-      if i != j and one is :dedicated(_) { are_apart(one, other) }
+  claim @holdings.of.size == @placements.size
+  claim every mix, _ in @bookings { 0 <= mix < @placements.size }
+  claim every mix, holding in @holdings.of {
+    holding.here.placement == @placements[mix] and match @bookings.get(mix) {
+      some(booking) => booking.describes(holding)
+      none => holding == Holding {}
     }
   }
 
-  // No mix is given a core that doesn't exist.
-  claim @used <= @cores
-  claim every placement in @placements {
-    every core in placement.cores() { core < @used }
-  }
-
-  // No core is lost. Each one that isn't free belongs to some mix.
-  claim every core in 0..@used { is_placed(core, @placements) }
-
-  // The shares of the mixes on a shared core add up to at most 1.
-  claim @shares.size == @placements.size
-  claim every placement in @placements {
-    if placement is :shared(core) { fit_one_core(shares_on(core, @placements, @shares)) }
-  }
-
-  // Each shared core is listed once, with the headroom that its mixes leave.
-  claim every open in @shared_cores { @placements.has(:shared(open.core)) }
-  claim every placement in @placements {
-    if placement is :shared(core) {
-      any open in @shared_cores { open.core == core }
-    }
-  }
-  claim @shared_cores.all_distinct(open => open.core)
-  claim every open in @shared_cores {
-    open.headroom.shares == shares_on(open.core, @placements, @shares)
-  }
-
-// The shares of the mixes that were placed on a shared core, in the order that they were added.
-pub spec fn shares_on(core: Size, placements: [Placement], shares: [Share]) -> [Share] {
-  require shares.size == placements.size
-  claim placements.has(:shared(core)) or result.size == 0
-
-  if placements.size == 0 { return [] }
-  last = placements.size - 1
-  earlier = shares_on(core, placements[..last], shares[..last])
-  if placements[last] == :shared(core) { earlier + [shares[last]] } else { earlier }
-}
-
-// Whether some core that's already shared could take this share too.
-pub spec fn Plan.has_room(self, share: Share) -> Bool {
-  any placement in @placements {
-    placement is :shared(core) and fit_one_core(shares_on(core, @placements, @shares) + [share])
-  }
-}
-
-spec fn Plan.is_most_room(self, ticks: Int, period: Period) -> Bool {
-  every work: Cost { @has_room(Share { work, period }) == (work <= ticks) }
-}
-
-pub spec fn is_placed(core: Int, placements: [Placement]) -> Bool {
-  any placement in placements { placement.cores().has(core) }
-}
-
-spec fn are_apart(one: Placement, other: Placement) -> Bool {
-  every core in one.cores() { not other.cores().has(core) }
+spec fn Booking.describes(self, holding: Holding) -> Bool {
+  holding.here.share == @share
+    and holding.there == @there
+    and holding.has_moved == (@phase is :moved)
+    and (@phase is not :settled or @there == Place {})
+    and (@phase is :moved or holding.here.placement is not :nowhere)
 }
 
 pub fn Plan.new(cores: Size) -> Plan {
-  Plan { cores, placements: [], shares: proof_only([]), used: 0, shared_cores: [] }
+  claim result.cores() == cores, result.placements.size == 0
+
+  Plan { placements: [], holdings: Holdings.new(cores), bookings: Map() }
 }
 
-// Counts the cores that no mix uses.
-pub fn Plan.free_cores(self) -> Size { @cores - @used }
+pub fn Plan.cores(self) -> Size { @holdings.pool.cores }
 
-pub fn Plan.admit(edit self, graph: Graph, period: Period) -> MixId fails Refusal {
-  // No mix that was already here is moved.
-  claim if fails { identical(self, old self) }
-  claim if succeeds {
-    @placements.size == result + 1 and @placements[..result] == old @placements
-  }
+// Counts the cores that no mix holds.
+pub fn Plan.free_cores(self) -> Size { @holdings.free_cores() }
 
-  claim if succeeds {
-    @shares == old @shares + [Share { work: graph.work, period }]
-  }
+pub fn Plan.phase(self, mix: MixId) -> Phase { @bookings.get(mix)?.phase else :settled }
 
-  claim @cores == old @cores
+pub fn Plan.status(self, mix: MixId) -> Status {
+  require 0 <= mix < @placements.size
 
-  // A heavy mix gets all the cores that it needs, and only a light one shares.
-  claim if succeeds {
-    match @placements[result] {
-      :dedicated(cores) => graph.work > period and cores.size == sizing.cores_needed(graph, period)
-      :shared(_) => graph.work <= period
+  if @placements[mix] is :nowhere { return :gone }
+  if @phase(mix) is not :moving { return :playing }
+  if @bookings[mix].there.placement is :nowhere { :leaving } else { :changing }
+}
+
+// Whether every other mix holds just what it did.
+pub spec fn Plan.spares_all_but(self, mix: Int, before: Plan) -> Bool {
+  @cores() == before.cores()
+    and (every other: Int { other == mix or @phase(other) == before.phase(other) })
+    and @placements.size >= before.placements.size
+    and every other, holding in before.holdings.of {
+      other == mix or @holdings.of[other] == holding
     }
-  }
+}
 
-  claim if succeeds and @placements[result] is :dedicated(cores) {
-    sizing.are_enough(cores.size, graph, period)
+internal fn Plan.admit(edit self, graph: Graph, period: Period) -> MixId fails Refusal {
+  proved require @holdings.are_settled()
+  spec id = old @placements.size
+
+  // No mix that was already here is moved.
+  claim @spares_all_but(id, old self), @phase(id) is :settled
+  claim @placements.size == id + Int(succeeds)
+  claim if fails { @holdings.are_alike_for(id, old @holdings) }
+
+  claim if succeeds { result == id and @holdings.of[id].here.suits(graph, period) }
+  claim if succeeds and @placements[id] is :dedicated(cores) {
+    cores.size == sizing.cores_needed(graph, period)
   }
 
   // The chain is blamed exactly when it's too long, and capacity only when the cores ran out.
   claim (fails :chain(_)) == (graph.chain > period)
   claim (fails :no_effects) == (graph.effects.size == 0)
-  claim if fails :capacity(_) { (old self).free_cores() < sizing.cores_needed(graph, period) }
+  claim if fails refusal { @holdings.justify(refusal, id, graph, period) }
+  claim if fails :capacity(:cores(short)) { short.needed == sizing.cores_needed(graph, period) }
 
-  // A light mix is refused exactly when no core is free, and no shared one has room.
-  claim if graph.effects.size > 0 and graph.work <= period {
-    fails
-      == ((old self).free_cores() == 0
-        and not (old self).has_room(Share { work: graph.work, period }))
+  mix = @placements.size
+  here = @holdings.choose(proof_only(mix), Place {}, graph, period)
+  @holdings.enroll()
+  @holdings.hold(proof_only(mix), Holding { here })
+  @bookings[mix] = Booking { share: here.share }
+  @placements.push(here.placement)
+  mix
+}
+
+// Returns where the mix will play after its handover. That replaces any change that was waiting.
+internal fn Plan.change(edit self, mix: MixId, graph: Graph, period: Period) -> Placement
+    fails Refusal {
+  proved require @holdings.are_settled(), 0 <= mix < @placements.size
+  proved require @placements[mix] is not :nowhere
+  claim @spares_all_but(mix, old self), @placements == old @placements
+  claim @holdings.of[mix].here == (old @holdings.of)[mix].here
+  claim if fails {
+    @holdings.of == old @holdings.of and @phase(mix) == (old self).phase(mix)
   }
 
-  // A refusal's numbers are true.
-  claim if fails :chain(long) { long.length == graph.chain and long.period == period }
-  claim if fails :capacity(:cores(short)) {
-    graph.work > period
-      and short.needed == sizing.cores_needed(graph, period)
-      and short.free == (old self).free_cores()
+  claim if succeeds {
+    there = @holdings.of[mix].there
+    @phase(mix) is :moving and there.placement == result and there.suits(graph, period)
   }
 
-  claim if fails :capacity(:ticks(short)) {
-    short.free < short.needed
-      and short.needed == graph.work
-      and graph.work <= period
-      and (old self).is_most_room(short.free, period)
+  claim if succeeds and result is :dedicated(cores) {
+    cores.size == sizing.cores_needed(graph, period)
   }
 
-  if graph.effects.is_empty() { fail :no_effects }
-  if graph.chain > period {
-    effects = graph.longest_chain().map(id => graph.effects[id].name)
-    fail :chain(LongChain { effects, length: graph.chain, period })
+  claim (fails :chain(_)) == (graph.chain > period)
+  claim (fails :no_effects) == (graph.effects.size == 0)
+  claim if fails refusal { @holdings.justify(refusal, mix, graph, period) }
+  claim if fails :capacity(:cores(short)) { short.needed == sizing.cores_needed(graph, period) }
+
+  // What the mix holds counts as free, so it lets go while its place is chosen.
+  before = @holding(mix)
+  @holdings.release(proof_only(mix), before)
+  there = @holdings.choose(proof_only(mix), before.here, graph, period) catch refusal {
+    @holdings.hold(proof_only(mix), before)
+    fail refusal
   }
 
-  share = Share { work: graph.work, period }
-  if graph.work > period {
-    @dedicate(sizing.cores_needed(graph, period), share)
+  @holdings.hold(proof_only(mix), Holding { here: before.here, there })
+  @bookings[mix] = Booking { share: before.here.share, there, phase: :moving }
+  there.placement
+}
+
+// Cancels any change that was waiting.
+internal fn Plan.leave(edit self, mix: MixId) {
+  proved require 0 <= mix < @placements.size, @placements[mix] is not :nowhere
+  claim @spares_all_but(mix, old self), @placements == old @placements, @phase(mix) is :moving
+  claim @holdings.of[mix] == Holding { here: (old @holdings.of)[mix].here }
+
+  before = @holding(mix)
+  @holdings.release(proof_only(mix), before)
+  @holdings.hold(proof_only(mix), Holding { here: before.here })
+  @bookings[mix] = Booking { share: before.here.share, phase: :moving }
+}
+
+internal fn Plan.hand_over(edit self, mix: MixId) {
+  proved require @phase(mix) is :moving
+  spec before = (old @holdings.of)[mix]
+  claim @spares_all_but(mix, old self), @placements.size == old @placements.size
+  claim @holdings.of[mix] == Holding { here: before.there, there: before.here, has_moved: true }
+
+  @holdings.move(proof_only(mix), @placements[mix])
+  edit booking = @bookings[mix]
+  swap(edit @placements[mix], edit booking.there.placement)
+  swap(edit booking.share, edit booking.there.share)
+  booking.phase = :moved
+}
+
+// Forgets the place that a mix has moved from.
+internal fn Plan.settle(edit self, mix: MixId) {
+  proved require @phase(mix) is :moved
+  claim @spares_all_but(mix, old self), @placements == old @placements, @phase(mix) is :settled
+  claim @placements[mix] is :nowhere or @holdings.of[mix].here == (old @holdings.of)[mix].here
+
+  before = @holding(mix)
+  @holdings.release(proof_only(mix), before)
+  if before.here.placement is :nowhere {
+    @bookings.swap_remove(mix)
   } else {
-    @share(share)
-  }
-
-  @placements.size - 1
-}
-
-fn Plan.dedicate(edit self, needed: Size, share: Share) fails Refusal {
-  claim fails == (needed > (old self).free_cores())
-  claim if fails refusal {
-    identical(self, old self)
-      and refusal == :capacity(:cores(Shortfall { needed, free: @free_cores() }))
-  }
-
-  claim if succeeds {
-    @placements == old @placements + [:dedicated(range_list(old @used, @used))]
-      and @shares == old @shares + [share]
-  }
-
-  free = @free_cores()
-  if needed > free { fail :capacity(:cores(Shortfall { needed, free })) }
-
-  @placements.push(:dedicated(List.filled_by(needed, at => Size(@used + at))))
-  @shares = proof_only(@shares + [share])
-  @used += needed
-}
-
-// Takes the first shared core with room. A free core is the last resort, since a heavy mix could
-// use it.
-fn Plan.share(edit self, share: Share) fails Refusal {
-  proved require 1 <= share.work <= share.period
-  claim fails == ((old self).free_cores() == 0 and not (old self).has_room(share))
-  claim if fails refusal {
-    identical(self, old self)
-      and refusal is :capacity(:ticks(short))
-      and short.free < short.needed
-      and short.needed == share.work
-      and @is_most_room(short.free, share.period)
-  }
-
-  claim if succeeds {
-    @placements.size == old @placements.size + 1
-      and @placements[..old @placements.size] == old @placements
-      and @placements[old @placements.size] is :shared(_)
-      and @shares == old @shares + [share]
-  }
-
-  Share { work, period } = share
-  at = @shared_cores.find_where(open => work <= open.headroom.ticks_per(period)) else {
-    if @free_cores() == 0 {
-      fail :capacity(:ticks(Shortfall { needed: work, free: @most_room(period) }))
-    }
-
-    @shared_cores.push(SharedCore { core: @used, headroom: Headroom.whole_core() })
-    @used += 1
-    @shared_cores.size - 1
-  }
-
-  @shared_cores[at].headroom.reserve(work, period)
-  core = @shared_cores[at].core
-  prove @shared_cores[at].headroom.shares == shares_on(core, @placements, @shares) + [share]
-  @placements.push(:shared(core))
-  @shares = proof_only(@shares + [share])
-  prove @shared_cores[at].headroom.shares == shares_on(core, @placements, @shares)
-  prove fit_one_core(shares_on(core, @placements, @shares))
-  prove every other: Size {
-    other == core
-      or shares_on(other, @placements, @shares) == shares_on(other, old @placements, old @shares)
+    @holdings.hold(proof_only(mix), Holding { here: before.here })
+    @bookings[mix] = Booking { share: before.here.share }
   }
 }
 
-// Returns the ticks that the emptiest shared core can spare in each period.
-fn Plan.most_room(self, period: Period) -> Int {
-  claim @is_most_room(result, period)
+fn Plan.holding(self, mix: MixId) -> Holding {
+  proved require @bookings.has(mix)
+  claim result == @holdings.of[mix]
 
-  var most = 0
-  for at, open in @shared_cores {
-    invariant every work: Cost {
-      (work <= most) == any seen in @shared_cores[..at] {
-        fit_one_core(seen.headroom.shares + [Share { work, period }])
-      }
-    }
-
-    most = max(most, open.headroom.ticks_per(period))
-  }
-
-  most
+  Booking { share, there, phase } = @bookings[mix]
+  Holding { here: Place { placement: @placements[mix], share }, there, has_moved: phase is :moved }
 }

@@ -1,4 +1,5 @@
 import random
+import ./refusal { Shortfall }
 import ./samples { series, side_by_side }
 
 // Returns where the mix was placed, or the reason that it wasn't.
@@ -7,6 +8,7 @@ fn Plan.try_admit(edit self, graph: Graph, period: Period) -> Text {
   match @placements[mix] {
     :dedicated(cores) => "owns {cores}"
     :shared(core) => "shares {core}"
+    :nowhere => "nowhere"
   }
 }
 
@@ -68,8 +70,42 @@ test "a shared core is never overfilled, and a light mix is refused only if none
     match plan.placements[mix] {
       :shared(core) => busy[core] += demand
       :dedicated(cores) => for core in cores { busy[core] += cycle }
+      :nowhere => {}
     }
 
     expect busy.all(ticks => ticks <= cycle)
   }
+}
+
+test "a change holds both places until its handover, which frees the old one" {
+  var plan = Plan.new(3)
+  _ = plan.admit(series([50]), 100)
+  mix = plan.admit(series([50]), 100)
+  expect plan.change(mix, side_by_side([60, 60]), 100) == :dedicated([1, 2])
+  expect plan.status(mix) == :changing and plan.placements[mix] == :shared(0)
+  expect plan.admit(series([1]), 100) fails :capacity(_)
+
+  plan.hand_over(mix)
+  expect plan.status(mix) == :playing and plan.placements[mix] == :dedicated([1, 2])
+  plan.settle(mix)
+  expect plan.try_admit(series([50]), 100) == "shares 0"
+}
+
+test "a refused change leaves the waiting one, whose cores it counts as free" {
+  var plan = Plan.new(3)
+  mix = plan.admit(series([50]), 100)
+  _ = plan.change(mix, side_by_side([60, 60]), 100)
+  expect plan.change(mix, side_by_side([60, 60, 60, 60]), 100) fails :capacity(:cores(Shortfall {
+    needed: 4,
+    free: 3,
+  }))
+
+  expect plan.free_cores() == 1
+
+  plan.leave(mix)
+  expect plan.status(mix) == :leaving and plan.free_cores() == 2
+  plan.hand_over(mix)
+  expect plan.status(mix) == :gone and plan.free_cores() == 3
+  plan.settle(mix)
+  expect plan.bookings.is_empty()
 }

@@ -1,10 +1,11 @@
-// Why a mix wasn't accepted.
+// Why a mix, or a change to one, wasn't accepted.
 import ./ticks { Period, Ticks }
 
 pub type Refusal =
   | chain(LongChain)    // No number of cores would help.
   | capacity(Shortage)  // More cores would.
   | no_effects
+  | departed  // The mix is leaving or gone.
 
 // These effects have to run one after another, and that takes longer than the period.
 pub data LongChain { effects: List<Text>, length: Ticks, period: Period }
@@ -28,6 +29,7 @@ pub Refusal is Shown {
         "not enough capacity: the mix needs {needed.with_noun("tick", "ticks")} per buffer "
           + "on one core, and the most that any can spare is {free.with_commas()}"
       :no_effects => "the mix has no effects"
+      :departed => "the mix is leaving or gone, so it can't be changed"
     }
   }
 }

@@ -5,7 +5,9 @@ import ./fairness
 import ./headroom { Share }
 import ./ledger { Terms }
 import ./mix { Event, Job, Mix, Stats }
-import ./plan { MixId, Placement, Plan }
+import ./placement { Placement }
+import ./plan { MixId, Plan }
+import ./rooms
 import ./refusal { Refusal }
 import ./shared_core { SharedCore }
 import ./sizing
@@ -33,6 +35,8 @@ pub type Scheduler {
     every terms in shared.terms() { @terms.has(terms) }
   }
 
+  claim @plan.holdings.are_settled()
+
   // Every mix that was accepted plays.
   claim @homes.size == @terms.size
   claim every id, home in @homes {
@@ -48,7 +52,7 @@ pub type Scheduler {
     if placement is :shared(core) { @light.has(core) }
   }
   claim every core, shared in @light {
-    shared.shares() == plan.shares_on(core, @plan.placements, @plan.shares)
+    shared.shares() == rooms.shares_of(@plan.holdings.rooms.stakes_in(core))
   }
 
   // Nothing was due in the time that a shared core has skipped.
@@ -65,7 +69,7 @@ pub type Scheduler {
   claim every cores in @heavy { cores.mix().ledger.has_time_after(@now) }
 
 pub fn Scheduler.new(cores: Size) -> Scheduler {
-  claim result.plan.cores == cores, result.placements().size == 0, result.now == 0
+  claim result.plan.cores() == cores, result.placements().size == 0, result.now == 0
 
   Scheduler { plan: Plan.new(cores) }
 }
@@ -75,12 +79,13 @@ pub fn Scheduler.new(cores: Size) -> Scheduler {
 pub fn Scheduler.add(edit self, graph: Graph, period: Period) -> MixId fails Refusal {
   claim if fails { identical(self, old self) }
   claim if succeeds { @placements()[..result] == (old self).placements() }
-  claim @plan.cores == old @plan.cores
+  claim @plan.cores() == (old @plan).cores()
   claim (fails :chain(_)) == (graph.chain > period)
   claim (fails :no_effects) == (graph.effects.size == 0)
   claim if fails :capacity(_) {
     @free_cores() < sizing.cores_needed(graph, period)
-      and (graph.work > period or not @plan.has_room(Share { work: graph.work, period }))
+      and (graph.work > period
+        or not @plan.holdings.have_room_for(@terms.size, Share { work: graph.work, period }))
   }
 
   // A mix is never given, or refused for lack of, more cores than it could use at once.
@@ -108,6 +113,7 @@ pub fn Scheduler.add(edit self, graph: Graph, period: Period) -> MixId fails Ref
       slot = @light.get_or_insert(core, SharedCore.new(core, @now)).add(mix, graph)
       @homes.push(:light(core, slot))
     }
+    :nowhere => never
   }
 
   @terms = proof_only(@terms + [mix.ledger.terms])
@@ -117,13 +123,9 @@ pub fn Scheduler.add(edit self, graph: Graph, period: Period) -> MixId fails Ref
 // Returns each mix's cores, indexed by its id.
 pub fn Scheduler.placements(self) -> [Placement] { @plan.placements }
 
-// Counts the cores that no mix uses.
+// Counts the cores that no mix holds.
 pub fn Scheduler.free_cores(self) -> Size {
-  // Those are exactly the last `result` of the scheduler's cores.
-  claim result <= @plan.cores
-  claim every core: Int {
-    plan.is_placed(core, @placements()) == (0 <= core < @plan.cores - result)
-  }
+  claim result == @plan.holdings.free_for(@placements().size)
 
   @plan.free_cores()
 }
@@ -135,7 +137,7 @@ pub fn Scheduler.free_cores(self) -> Size {
 // one after another, so their events aren't interleaved.
 pub fn Scheduler.run_until(edit self, end: Ticks, play: fn(Job) -> Ticks, observe: fn(Event)) {
   require end >= @now
-  claim @placements() == (old self).placements(), @plan.cores == old @plan.cores
+  claim @placements() == (old self).placements(), @plan.cores() == (old @plan).cores()
   claim @terms == old @terms, @now == end
   claim never allocates
   claim never frees

@@ -53,6 +53,7 @@ fn check_placements(promises: [Promise], events: [Event]) {
       expect match promise.placement {
         :dedicated(cores) => (event.mix == owner) == cores.has(event.core)
         :shared(core) => event.mix != owner or event.core == core
+        :nowhere => event.mix != owner
       }
     }
   }

@@ -184,6 +184,7 @@ pub fn PlainScheduler.add(edit self, id: MixId, graph: Graph, period: Int, place
       allowance = max(shared.longest_period, period)
       shared.tenants.push(Tenant { mix, period_end: @now, allowance })
     }
+    :nowhere => {}
   }
 }
 

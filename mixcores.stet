@@ -11,6 +11,7 @@ import ./src/placement
 import ./src/plan
 import ./src/refusal
 import ./src/scheduler
+import ./src/stats
 import ./src/ticks
 
 pub type Scheduler = scheduler.Scheduler
@@ -35,4 +36,4 @@ pub type Shortfall = refusal.Shortfall
 pub type Job = mixes.Job
 pub type Event = mixes.Event
 pub type Step = mixes.Step
-pub type Stats = mixes.Stats
+pub type Stats = stats.Stats

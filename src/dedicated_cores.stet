@@ -55,7 +55,8 @@ type Player {
 
 internal fn DedicatedCores.new(mix: Mix, graph: Graph, cores: [Size]) -> DedicatedCores {
   require cores.size >= 1
-  proved require mix.is_new(graph, cores), graph.effects.size > 0
+  proved require mix.is_new(), mix.ledger.terms.cores == cores
+  proved require mix.ledger.terms.graph == graph, graph.effects.size > 0
   proved require cores.all_distinct(core => core)
   proved require sizing.are_enough(cores.size, graph, mix.period)
   claim result.mix() == mix
@@ -76,6 +77,36 @@ internal fn DedicatedCores.new(mix: Mix, graph: Graph, cores: [Size]) -> Dedicat
 }
 
 pub fn DedicatedCores.mix(self) -> Mix { @player.mix }
+
+// Lets no more buffers arrive.
+pub fn DedicatedCores.close(edit self, now: Ticks) {
+  claim @mix().ledger == (old self).mix().ledger.closed(now)
+
+  proof closing_changes_no_slot(@player.mix.ledger, @line.slots(), @player.idle_slots(), now)
+  @player.mix.close(now)
+  if @player.mix.is_drained() { @player.next_event = never_comes }
+}
+
+// Begins to play now, where the mix's previous graph left off.
+internal fn DedicatedCores.carry_on(edit self, previous: Mix, now: Ticks) {
+  proved require @mix().is_new(), previous.has_ended_by(now)
+  claim @mix().is_new(), @mix().ledger.terms == (old self).mix().terms_after(previous, now)
+  claim @mix().arrival == now
+
+  @player.mix.carry_on(previous, now)
+  @player.next_event = now
+  proof graham.buffer_begins(@player.mix.ledger)
+  proof unfold are_slots(old @player.mix.ledger, @line.slots(), @player.idle_slots())
+}
+
+// Returns the next end of a period by which the mix could be drained. It skips those that a long
+// overrun is sure to outlast.
+pub fn DedicatedCores.next_chance(self, now: Ticks) -> Int {
+  claim now < result <= 2 * max_ticks
+
+  Player { mix, next_event, .. } = @player
+  mix.period_end_after(if mix.is_drained() { now } else { (next_event - 1).clamp(now, max_ticks) })
+}
 
 pub fn DedicatedCores.run_until(edit self, end: Ticks, play: fn(Job) -> Ticks, observe: fn(Event)) {
   claim @mix().ledger.terms == (old self).mix().ledger.terms, @mix().ledger.has_time_after(end)
@@ -127,6 +158,7 @@ fn Player.run_until<L: FinishLine>(
     proof is_complete_when_idle(self, slots_of(line))
     if @idle_count == @idle.size and not @countdown.has_ready() {
       @deliver(proof_only(slots_of(line)), now, slot, observe)
+      if @mix.is_drained() { return never_comes }
       if @mix.arrival > end { return @mix.arrival }
       now = max(now, @mix.arrival)
     }
@@ -144,6 +176,7 @@ inline fn Player.deliver(
   proved require @is_playing(slots),
     @mix.ledger.is_complete(),
     now == @mix.ledger.clock,
+    not @mix.is_drained(),
     slot < @idle.size
   claim @is_playing(slots),
     not @mix.ledger.is_complete(),
@@ -257,7 +290,7 @@ inline fn hand_over<L: FinishLine>(
   proved require are_slots(mix.ledger, slots_of(line), []), line.first().finish < max_ticks
   proved require mix.ledger.terms.cores.get(line.first().slot) == core
   proved require next.is_of(mix.ledger.terms.graph), mix.ledger.is_ready(next.effect)
-  proved require keeps_pace(mix.ledger)
+  proved require keeps_pace(mix.ledger), not mix.is_drained()
   claim keeps_pace(mix.ledger)
   claim are_slots(mix.ledger, slots_of(line), []), mix.ledger.has_advanced(old mix.ledger)
   claim is_handed_over(old mix.ledger, mix.ledger, (old line).first().effect, next.effect)

@@ -1,7 +1,7 @@
 import random
-import ./mix { Stats }
 import ./samples
 import ./sizing
+import ./stats { Stats }
 
 fn playing(graph: Graph, period: Int, count: Size) -> DedicatedCores {
   cores = List.filled_by(count, at => Size(4 + 3 * at))
@@ -64,4 +64,20 @@ test "the calculated cores meet every period that the chain allows, even if effe
     )
     expect cores.mix().stats(8 * period).missed == 0
   }
+}
+
+test "a closed mix plays the buffers that have arrived, and a new graph carries on from them" {
+  var cores = playing(samples.side_by_side([6, 6]), 10, 2)
+  cores.run_until(10, _ => 45, _ => {})
+  cores.close(10)
+  expect cores.mix().first_unplayed() == 2 and cores.next_chance(10) == 50
+
+  // The buffers are delivered at 45 and 51.
+  cores.run_until(60, job => job.declared_cost, _ => {})
+  expect cores.mix().stats(60) == Stats { delivered: 2, missed: 2, slowest: 45 }
+
+  var next = playing(samples.side_by_side([4, 4, 4]), 5, 3)
+  next.carry_on(cores.mix(), 60)
+  next.run_until(70, job => job.declared_cost, _ => {})
+  expect next.mix().stats(70) == Stats { delivered: 4, missed: 2, slowest: 45 }
 }

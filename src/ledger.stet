@@ -1,6 +1,7 @@
 // The rules that a mix's events have to keep. A ledger records what's happened to the buffer that a
 // mix is on, and mix.stet has each event prove that its ledger allows it. None of this runs.
 import ./effect_graph { Graph }
+import ./stats { Stats }
 import ./ticks { Period }
 
 // An effect only moves on from waiting to finished, though it may pause on the way.
@@ -10,15 +11,23 @@ pub spec type Stage =
   | paused(Int)        // The time that it still needs.
   | finished
 
-// What a mix was promised when it was accepted.
-pub spec data Terms { id: Int, graph: Graph, period: Period, cores: List<Size>, added_at: Int }
+// What a mix was promised for one of its graphs.
+pub spec data Terms {
+  id: Int,
+  graph: Graph,
+  period: Period,
+  cores: List<Size>,
+  began_at: Int,   // When it joined, or had its last handover.
+  before: Stats,   // Its stats at that time.
+  closed_at: Int,  // No buffer arrives after this.
+}
 
 pub spec data Ledger {
   terms: Terms,
   arrival: Int,
   clock: Int,           // The time of the buffer's latest event, or else when it can begin.
   stages: List<Stage>,  // Each effect's.
-  has_overrun: Bool,    // Whether any effect, on any buffer, has taken more than its cost.
+  has_overrun: Bool,    // Whether any effect, on this graph, has taken more than its cost.
 }
 
 pub spec fn Ledger.new(terms: Terms, arrival: Int) -> Ledger {
@@ -26,9 +35,9 @@ pub spec fn Ledger.new(terms: Terms, arrival: Int) -> Ledger {
   Ledger { terms, arrival, clock: arrival, stages, has_overrun: false }
 }
 
-// Events come in time order, and only on the mix's cores.
+// Events come in time order, only on the mix's cores, and only for a buffer of this graph's.
 pub spec fn Ledger.may_use(self, now: Int, core: Int) -> Bool {
-  now >= @clock and @terms.cores.has(core)
+  now >= @clock and @terms.cores.has(core) and not @is_drained()
 }
 
 // An effect starts only once for a buffer, and only after all its inputs have finished.
@@ -70,8 +79,28 @@ pub spec fn Ledger.delivered(self) -> Ledger {
 
 pub spec fn Ledger.deadline(self) -> Int { @arrival + @terms.period }
 
-// Whether the buffer isn't yet due, or else its mix has lost its guarantee.
-pub spec fn Ledger.has_time_after(self, now: Int) -> Bool { @has_overrun or now < @deadline() }
+// Whether every buffer that arrives for this graph has been delivered.
+pub spec fn Ledger.is_drained(self) -> Bool { @arrival > @terms.closed_at }
+
+pub spec fn Ledger.closed(self, now: Int) -> Ledger {
+  Ledger { ..self, terms: Terms { ..@terms, closed_at: min(@terms.closed_at, now) } }
+}
+
+// Whether these stats show that, unless the mix has overrun, it has delivered every buffer of this
+// graph's that's due, in time.
+pub spec fn Ledger.is_honored_by(self, stats: Stats, now: Int) -> Bool {
+  Terms { period, began_at, before, closed_at, .. } = @terms
+  next_arrival = began_at + (stats.delivered - before.delivered) * period
+  @has_overrun
+    or (stats.missed == before.missed
+      and stats.slowest <= max(period, before.slowest)
+      and (now < next_arrival + period or next_arrival > closed_at))
+}
+
+// Whether no buffer is due yet, or else the mix has lost its guarantee.
+pub spec fn Ledger.has_time_after(self, now: Int) -> Bool {
+  @has_overrun or now < @deadline() or @is_drained()
+}
 
 // An effect that doesn't exist can't start or run.
 pub inline spec fn Ledger.stage(self, effect: Int) -> Stage {

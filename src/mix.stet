@@ -1,10 +1,11 @@
-// An accepted mix as it plays: which buffer it's on, and how its buffers have fared.
+// A mix as it plays one graph: which buffer it's on, and how its buffers have fared.
 //
 // Every job and event is made here, and each caller has to prove that the mix's ledger allows it.
 
 import ./effect_graph { EffectId, Graph }
 import ./ledger { Ledger, Terms }
 import ./plan { MixId }
+import ./stats { Stats }
 import ./ticks { Cost, Period, Ticks, max_ticks }
 
 // One effect's run on one buffer. A mix's buffers are numbered from 0.
@@ -20,39 +21,84 @@ pub type Step =
   | delivered  // The buffer's last effect has finished, in time.
   | delivered_late
 
-pub data Stats {
-  delivered: Int,
-  missed: Int,     // The buffers that were delivered late, or are due and still unfinished.
-  slowest: Ticks,  // The longest time from a buffer's arrival to its delivery.
-}
-
 // Buffers arrive once a period, and are played in order. A late one holds up the next, and none is
 // dropped.
 pub type Mix {
-  id: MixId,
+  pub readonly id: MixId,
   pub readonly period: Period,
-  buffer: Int = 0,            // The first that hasn't been delivered.
-  pub readonly arrival: Int,  // When that buffer arrived, or will.
+  buffer: Int = 0,                            // The first that hasn't been delivered.
+  pub readonly arrival: Int,                  // When that buffer arrived, or will.
+  pub readonly closed_at: Ticks = max_ticks,  // No buffer arrives after this.
   late: Int = 0,
   slowest: Ticks = 0,
   pub readonly ledger: ProofOnly<Ledger>,
 }
   claim @ledger.terms.id == @id, @ledger.terms.period == @period, @ledger.arrival == @arrival
-  claim @ledger.is_orderly(), @ledger.clock >= @arrival
+  claim @ledger.terms.closed_at == @closed_at, @ledger.is_orderly(), @ledger.clock >= @arrival
   claim 0 <= @late <= @buffer <= @arrival <= 2 * max_ticks
-  claim @arrival == @ledger.terms.added_at + @buffer * @period
-  claim @ledger.has_overrun or (@late == 0 and @slowest <= @period)
+  claim @arrival == @ledger.terms.began_at + (@buffer - @ledger.terms.before.delivered) * @period
+  claim if not @ledger.has_overrun {
+    before = @ledger.terms.before
+    @late == before.missed and @slowest <= max(@period, before.slowest)
+  }
 
 pub fn Mix.new(id: MixId, graph: Graph, period: Period, cores: [Size], now: Ticks) -> Mix {
-  spec ledger = Ledger.new(Terms { id, graph, period, cores, added_at: now }, now)
-  claim result.ledger == ledger
+  spec before = Stats { delivered: 0, missed: 0, slowest: 0 }
+  spec terms = Terms { id, graph, period, cores, began_at: now, before, closed_at: max_ticks }
+  claim result.ledger == Ledger.new(terms, now)
 
-  Mix { id, period, arrival: now, ledger: proof_only(ledger) }
+  Mix { id, period, arrival: now, ledger: proof_only(Ledger.new(terms, now)) }
 }
 
-pub spec fn Mix.is_new(self, graph: Graph, cores: [Size]) -> Bool {
-  @ledger
-    == Ledger.new(Terms { id: @id, graph, period: @period, cores, added_at: @arrival }, @arrival)
+pub spec fn Mix.is_new(self) -> Bool {
+  @ledger == Ledger.new(@ledger.terms, @arrival) and @closed_at == max_ticks
+}
+
+// No buffer arrives after this tick, or after an earlier one on which it was closed.
+pub fn Mix.close(edit self, now: Ticks) {
+  claim @ledger == (old @ledger).closed(now)
+
+  @closed_at = min(@closed_at, now)
+  @ledger = proof_only(@ledger.closed(now))
+}
+
+// Whether every buffer that arrives for this graph has been delivered.
+pub fn Mix.is_drained(self) -> Bool { @arrival > @closed_at }
+
+// Whether the last of those buffers' periods is over too.
+pub fn Mix.has_ended_by(self, time: Ticks) -> Bool { @is_drained() and @arrival <= time }
+
+pub spec fn Mix.terms_after(self, previous: Mix, now: Ticks) -> Terms {
+  Terms { ..@ledger.terms, began_at: now, before: previous.stats(now) }
+}
+
+// Has a new graph's first buffer arrive now, with the buffer numbers and stats that the last left.
+internal fn Mix.carry_on(edit self, previous: Mix, now: Ticks) {
+  proved require previous.has_ended_by(now)
+  spec terms = (old self).terms_after(previous, now)
+  claim @ledger == Ledger.new(terms, now)
+
+  @arrival = now
+  @buffer = previous.buffer
+  @late = previous.late
+  @slowest = previous.slowest
+  @ledger = proof_only(Ledger.new(terms, now))
+}
+
+// Counts the buffers that are still to be delivered, of those that would arrive by this time.
+fn Mix.backlog(self, time: Ticks) -> Int {
+  claim 0 <= result <= max_ticks + 1, time < @arrival + result * @period <= 2 * max_ticks
+
+  if time < @arrival { 0 } else { (time - @arrival) / @period + 1 }
+}
+
+// Returns the number of the first buffer that doesn't arrive for this graph.
+pub fn Mix.first_unplayed(self) -> Int { @buffer + @backlog(@closed_at) }
+
+pub fn Mix.period_end_after(self, time: Ticks) -> Int {
+  claim time < result <= 2 * max_ticks
+
+  @arrival + @backlog(time) * @period
 }
 
 fn Mix.event(self, time: Ticks, core: Size, step: Step) -> Event {
@@ -149,11 +195,9 @@ fn Mix.close_buffer(edit self, now: Ticks, core: Size) -> Event {
 }
 
 pub fn Mix.stats(self, now: Ticks) -> Stats {
-  claim @ledger.terms.added_at + (result.delivered + 1) * @period == @ledger.deadline()
-  claim if not @ledger.has_overrun and now < @ledger.deadline() {
-    result.missed == 0 and result.slowest <= @period
-  }
+  claim @ledger.is_honored_by(result, now) or not @ledger.has_time_after(now)
 
-  overdue = if now < @arrival { 0 } else { (now - @arrival) / @period }
+  last_due = min(now - @period, @closed_at)
+  overdue = if last_due < @arrival { 0 } else { @backlog(last_due) }
   Stats { delivered: @buffer, missed: @late + overdue, slowest: @slowest }
 }

@@ -4,13 +4,14 @@ import ./effect_graph { Graph }
 import ./fairness
 import ./headroom { Share }
 import ./ledger { Terms }
-import ./mix { Event, Job, Mix, Stats }
+import ./mix { Event, Job, Mix }
 import ./placement { Placement }
 import ./plan { MixId, Plan }
 import ./rooms
 import ./refusal { Refusal }
 import ./shared_core { SharedCore }
 import ./sizing
+import ./stats { Stats }
 import ./ticks { Period, Ticks }
 import ./width
 
@@ -99,7 +100,7 @@ pub fn Scheduler.add(edit self, graph: Graph, period: Period) -> MixId fails Ref
 
   claim if succeeds {
     cores = @placements()[result].cores()
-    @terms == old @terms + [Terms { id: result, graph, period, cores, added_at: @now }]
+    @terms == old @terms + [Mix.new(result, graph, period, cores, @now).ledger.terms]
   }
 
   id = @plan.admit(graph, period)
@@ -151,12 +152,7 @@ pub fn Scheduler.stats(self, mix: MixId) -> Stats {
   require 0 <= mix < @placements().size
 
   // A mix that has kept to its declared costs has delivered every buffer that's due, in time.
-  claim if not @mix(mix).ledger.has_overrun {
-    Terms { period, added_at, .. } = @terms[mix]
-    result.missed == 0
-      and result.slowest <= period
-      and @now < added_at + (result.delivered + 1) * period
-  }
+  claim @mix(mix).ledger.is_honored_by(result, @now)
 
   @mix(mix).stats(@now)
 }

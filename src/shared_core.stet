@@ -136,7 +136,8 @@ pub fn SharedCore.new(core: Size, now: Ticks) -> SharedCore {
 // Returns the mix's slot.
 internal fn SharedCore.add(edit self, mix: Mix, graph: Graph) -> Size {
   proved require @has_reached(mix.arrival)
-  proved require mix.is_new(graph, [@core]), graph.effects.size > 0
+  proved require mix.is_new(), mix.ledger.terms.cores == [@core]
+  proved require mix.ledger.terms.graph == graph, graph.effects.size > 0
   proved require fit_one_core(@shares() + [share_of(mix.ledger.terms)])
   claim @has_reached(mix.arrival), @core == old @core, @stays_fair(old self)
   claim @terms() == (old self).terms() + [mix.ledger.terms], result == (old self).terms().size

@@ -1,5 +1,5 @@
-import ./mix { Stats }
 import ./samples
+import ./stats { Stats }
 import ./ticks { Cost, Period }
 
 // Each mix is one effect, with a cost and a period.

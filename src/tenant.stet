@@ -78,7 +78,7 @@ pub spec fn Tenant.is_level_with(self, before: Tenant) -> Bool {
 }
 
 internal fn Tenant.new(mix: Mix, graph: Graph, allowance: Ticks) -> Tenant {
-  proved require mix.is_new(graph, mix.ledger.terms.cores), graph.effects.size > 0
+  proved require mix.is_new(), mix.ledger.terms.graph == graph, graph.effects.size > 0
   claim result.mix == mix, result.period_end == mix.arrival, result.effect is none
   claim result.allowance == allowance
 

@@ -105,11 +105,14 @@ spec fn Player.is_playing(self, slots: Slots) -> Bool {
 
 // Whether a buffer is under way, and nothing more can start until an effect finishes.
 spec fn Player.is_busy(self) -> Bool {
-  not @mix.ledger.is_complete() and (@idle_count == 0 or not @countdown.has_ready())
+  not @mix.ledger.is_complete()
+    and not @mix.is_drained()
+    and (@idle_count == 0 or not @countdown.has_ready())
 }
 
 // Whether no effect would have been kept waiting, if the player went on from this time.
 spec fn Player.can_resume_at(self, now: Int) -> Bool {
+  if @mix.is_drained() { return now > max_ticks }
   now >= 0 and not @mix.ledger.is_complete() and (@is_busy() or now == @mix.ledger.clock)
 }
 
@@ -144,6 +147,13 @@ proof fn slots_begin_idle(ledger: Ledger, slots: Slots, idle: [Int]) {
   claim are_slots(ledger, slots, idle)
 
   prove every slot in 0..count { idle.has(slot) } by { prove idle[count - 1 - slot] == slot }
+}
+
+proof fn closing_changes_no_slot(ledger: Ledger, slots: Slots, idle: [Int], now: Int) {
+  require are_slots(ledger, slots, idle), keeps_pace(ledger)
+  claim are_slots(ledger.closed(now), slots, idle), keeps_pace(ledger.closed(now))
+
+  graham.mix_closes(ledger, now)
 }
 
 proof fn slots_stay_idle(ledger: Ledger, slots: Slots, idle: [Int]) {

@@ -1,103 +1,161 @@
 // Why rounds share a core's spare time evenly. None of this runs.
 
 // Some ticks, with the mix that had them as spare time, and those that had an unfinished buffer.
-pub spec data Span { ticks: Int, taker: Int?, is_waiting: List<Bool> }
+pub spec data Span { ticks: Int, taker: Int?, waiting: List<Int> }
 
 // Whether, in every stretch up to now in which a mix has always had an unfinished buffer, no
 // other's spare time exceeds its own by more than `most`.
-pub spec fn is_even(history: [Span], slots: Int, most: Int) -> Bool {
+pub spec fn is_even(history: [Span], most: Int) -> Bool {
   every from in 0..history.size {
-    every mine in 0..slots {
-      every other in 0..slots {
+    every mine: Int {
+      every other: Int {
         if has_waited(mine, history[from..]) { lead(other, mine, history[from..]) <= most }
       }
     }
   }
 }
 
-spec fn has_waited(slot: Int, stretch: [Span]) -> Bool {
-  every span in stretch { span.is_waiting.get(slot) == true }
+spec fn has_waited(mix: Int, stretch: [Span]) -> Bool {
+  every span in stretch { span.waiting.has(mix) }
 }
 
-spec fn lead(slot: Int, over: Int, stretch: [Span]) -> Int {
-  spare_time(slot, stretch) - spare_time(over, stretch)
+spec fn lead(mix: Int, over: Int, stretch: [Span]) -> Int {
+  spare_time(mix, stretch) - spare_time(over, stretch)
 }
 
-spec fn spare_time(slot: Int, stretch: [Span]) -> Int {
-  stretch.sum(span => if span.taker == slot { span.ticks } else { 0 })
+spec fn spare_time(mix: Int, stretch: [Span]) -> Int {
+  stretch.sum(span => if span.taker == mix { span.ticks } else { 0 })
+}
+
+// What's in one of a core's slots.
+pub spec data Sharer {
+  mix: Int,
+  is_present: Bool,
+  allowance: Int,
+  is_waiting: Bool,  // Whether it has a buffer, or may get one before any time passes.
 }
 
 pub spec data Round {
   history: List<Span>,
   longest_period: Int,
-  allowances: List<Int>,
-  is_waiting: List<Bool>,  // Whether each mix has a buffer, or gets one before any time passes.
+  newcomer_limit: Int,  // This serves as the allowance of every mix that's absent.
+  sharers: List<Sharer>,
 }
 
 // Whether the history would still be even if any mix had all its allowance, and then a new round's.
 pub spec fn Round.is_fair(self) -> Bool {
   opaque
 
-  claim if result {
-    @is_valid() and is_even(@history, @allowances.size, 2 * @longest_period)
-  }
+  claim if result { @is_valid() and is_even(@history, 2 * @longest_period) }
 
   @is_valid() and every from in 0..@history.size {
-    every mine in 0..@allowances.size {
-      every other in 0..@allowances.size { @is_fair_to(mine, other, @history[from..]) }
+    every mine: Int {
+      every other: Int { @is_fair_to(mine, other, @history[from..]) }
     }
   }
 }
 
 spec fn Round.is_valid(self) -> Bool {
-  slots = @allowances.size
-  @is_waiting.size == slots
-    and (every allowance in @allowances { 0 <= allowance <= @longest_period })
-    and every span in @history {
-      span.ticks >= 0 and span.is_waiting.size <= slots and (span.taker else -1) < slots
+  @longest_period >= 0
+    and @newcomer_limit >= 0
+    and @sharers.all_distinct(sharer => sharer.mix)
+    and every sharer in @sharers {
+      sharer.allowance >= 0 and (sharer.is_present or not sharer.is_waiting)
     }
+}
+
+spec fn slot_of(mix: Int, sharers: [Sharer]) -> Int? {
+  opaque
+
+  claim match result {
+    some(slot) => 0 <= slot < sharers.size and sharers[slot].mix == mix and sharers[slot].is_present
+    none => every sharer in sharers { sharer.mix != mix or not sharer.is_present }
+  }
+
+  sharers.find_where(sharer => sharer.mix == mix and sharer.is_present)
+}
+
+// A mix can't use more than the longest period until it begins, which makes that longer.
+spec fn Round.allowance_of(self, mix: Int) -> Int {
+  allowance = if slot_of(mix, @sharers) is some(slot) {
+    @sharers[slot].allowance
+  } else {
+    @newcomer_limit
+  }
+
+  min(allowance, @longest_period)
+}
+
+spec fn Round.is_waiting(self, mix: Int) -> Bool {
+  slot_of(mix, @sharers) is some(slot) and @sharers[slot].is_waiting
 }
 
 spec fn Round.is_fair_to(self, mine: Int, other: Int, stretch: [Span]) -> Bool {
   if not has_waited(mine, stretch) { return true }
   ahead = lead(other, mine, stretch)
-  to_come = (@allowances.get(other) else 0) - (@allowances.get(mine) else 0)
-  ahead <= 2 * @longest_period
-    and (@is_waiting.get(mine) != true or ahead + to_come <= @longest_period)
+  to_come = @allowance_of(other) - @allowance_of(mine)
+  ahead <= 2 * @longest_period and (not @is_waiting(mine) or ahead + to_come <= @longest_period)
 }
 
 pub spec fn extended(history: [Span], span: Span) -> [Span] {
   if span.ticks > 0 { history + [span] } else { history }
 }
 
+// A span of no time, which records that a mix wasn't yet waiting when it came.
+pub spec fn Round.this_instant(self) -> Span {
+  waiting = @sharers.filter(sharer => sharer.is_waiting).map(sharer => sharer.mix)
+  Span { ticks: 0, taker: none, waiting }
+}
+
+spec fn Round.has_same_mixes(self, before: Round) -> Bool {
+  @longest_period == before.longest_period
+    and @sharers.size == before.sharers.size
+    and every slot, was in before.sharers {
+      @sharers[slot].mix == was.mix and @sharers[slot].is_present == was.is_present
+    }
+}
+
+proof fn slots_stay(before: Round, after: Round) {
+  require before.is_valid(), after.has_same_mixes(before)
+  claim every mix: Int { slot_of(mix, after.sharers) == slot_of(mix, before.sharers) }
+}
+
 pub proof fn time_passes(before: Round, after: Round, span: Span) {
-  require after.longest_period == before.longest_period
+  require after.is_valid(),
+    after.has_same_mixes(before),
+    after.newcomer_limit == before.newcomer_limit
   require after.history == extended(before.history, span), span.ticks >= 0
+  require span.taker is none or any was in before.sharers {
+    span.taker == was.mix and was.is_present and was.allowance <= before.longest_period
+  }
 
-  slots = before.allowances.size
-
-  require after.allowances.size == slots, after.is_waiting.size == slots
-  require span.is_waiting.size == slots, (span.taker else -1) < slots
-  require every allowance in after.allowances { allowance >= 0 }
-  require every slot, allowance in before.allowances {
-    after.allowances[slot] == allowance - if span.taker == slot { span.ticks } else { 0 }
+  require every slot, was in before.sharers {
+    after.sharers[slot].allowance
+      == was.allowance - if span.taker == was.mix { span.ticks } else { 0 }
   }
 
   // A mix only starts waiting once time has passed.
-  require every slot, was_waiting in before.is_waiting {
-    was_waiting
-      or (span.is_waiting.get(slot) != true
-        and (span.ticks > 0 or after.is_waiting.get(slot) != true))
+  require every mix in span.waiting {
+    any was in before.sharers { was.mix == mix and was.is_waiting }
+  }
+
+  require every slot, was in before.sharers {
+    was.is_waiting or span.ticks > 0 or not after.sharers[slot].is_waiting
   }
 
   claim if before.is_fair() { after.is_fair() }
 
   if not before.is_fair() { return }
+  slots_stay(before, after)
+  prove every mix: Int {
+    after.allowance_of(mix)
+      == before.allowance_of(mix) - if span.taker == mix { span.ticks } else { 0 }
+  }
+
+  prove every mix: Int { before.is_waiting(mix) or not span.waiting.has(mix) }
   prove every from in 0..after.history.size {
-    every mine in 0..after.allowances.size {
-      every other in 0..after.allowances.size {
-        after.is_fair_to(mine, other, after.history[from..])
-      }
+    every mine: Int {
+      every other: Int { after.is_fair_to(mine, other, after.history[from..]) }
     }
   } by {
     earlier = before.history[from..]
@@ -106,36 +164,99 @@ pub proof fn time_passes(before: Round, after: Round, span: Span) {
   }
 }
 
-pub proof fn round_begins(before: Round, after: Round, allowance: Int) {
-  require after == Round { ..before, allowances: after.allowances }
-  require after.allowances.size == before.allowances.size, 0 <= allowance <= before.longest_period
-  require every slot, left in before.allowances {
-    after.allowances[slot] == max(left, allowance)
-      and (left == 0 or before.is_waiting.get(slot) != true)
+pub proof fn round_begins(before: Round, after: Round) {
+  require after.is_valid(), after.has_same_mixes(before), after.history == before.history
+  require every slot, was in before.sharers {
+    sharer = after.sharers[slot]
+    sharer.is_waiting == was.is_waiting
+      and (not was.is_waiting or (was.allowance == 0 and sharer.allowance >= after.longest_period))
   }
 
   claim if before.is_fair() { after.is_fair() }
+
+  if before.is_fair() { slots_stay(before, after) }
 }
 
 // One mix's allowance can be refilled early, if no other has been waiting through the last span.
-pub proof fn mix_is_refunded(before: Round, after: Round, slot: Int, allowance: Int) {
-  require 0 <= slot < before.allowances.size
-  require before.allowances[slot] <= allowance <= before.longest_period
-  require after == Round { ..before, allowances: before.allowances.with_item_at(slot, allowance) }
-  require every other, is_waiting in before.is_waiting {
-    if is_waiting and other != slot {
-      before.history.last() is some(span) and span.is_waiting.get(other) != true
+pub proof fn mix_is_refunded(before: Round, after: Round, slot: Int) {
+  require 0 <= slot < before.sharers.size
+
+  refunded = Sharer { ..before.sharers[slot], allowance: before.longest_period }
+
+  require after == Round { ..before, sharers: before.sharers.with_item_at(slot, refunded) }
+  require every other, sharer in before.sharers {
+    if sharer.is_waiting and other != slot {
+      before.history.last() is some(span) and not span.waiting.has(sharer.mix)
     }
   }
 
   claim if before.is_fair() { after.is_fair() }
+
+  if before.is_fair() { slots_stay(before, after) }
 }
 
-pub proof fn mix_joins(before: Round, after: Round, allowance: Int) {
-  require after.history == before.history, 0 <= allowance <= after.longest_period
-  require after.longest_period >= before.longest_period
-  require after.allowances == before.allowances + [allowance]
-  require after.is_waiting.size == after.allowances.size
-  require before.is_waiting.is_prefix_of(after.is_waiting)
+pub proof fn longest_period_grows(before: Round, longest_period: Int) {
+  require longest_period >= before.longest_period
+  claim if before.is_fair() { Round { ..before, longest_period }.is_fair() }
+}
+
+pub proof fn mix_joins(before: Round, after: Round, slot: Int) {
+  require after.is_valid(), 0 <= slot < min(before.sharers.size, after.sharers.size)
+
+  (was, joiner) = (before.sharers[slot], after.sharers[slot])
+  history = before.history + [before.this_instant()]
+
+  require after == Round { ..before, history, sharers: before.sharers.with_item_at(slot, joiner) }
+  require not was.is_present, joiner.mix == was.mix, joiner.allowance <= before.newcomer_limit
+
   claim if before.is_fair() { after.is_fair() }
+
+  if not before.is_fair() { return }
+  prove not before.this_instant().waiting.has(was.mix)
+  prove every mix: Int {
+    mix == was.mix or slot_of(mix, after.sharers) == slot_of(mix, before.sharers)
+  }
+
+  prove after.allowance_of(was.mix) <= before.allowance_of(was.mix)
+  prove every from in 0..history.size {
+    every mine: Int {
+      every other: Int { after.is_fair_to(mine, other, history[from..]) }
+    }
+  } by {
+    earlier = before.history[from..]
+    prove history[from..] == earlier + [before.this_instant()]
+    prove before.is_fair_to(mine, other, earlier)
+  }
+}
+
+// Since it lowers the limit for newcomers, it would gain nothing by coming back.
+pub proof fn mix_quits(before: Round, after: Round, slot: Int) {
+  require 0 <= slot < before.sharers.size
+
+  was = before.sharers[slot]
+  sharers =
+    before.sharers.with_item_at(slot, Sharer { ..was, is_present: false, is_waiting: false })
+
+  require after
+    == Round { ..before, sharers, newcomer_limit: min(before.newcomer_limit, was.allowance) }
+
+  claim if before.is_fair() { after.is_fair() }
+
+  if not before.is_fair() { return }
+  prove every mix: Int {
+    slot_of(mix, sharers) == if mix == was.mix { none } else { slot_of(mix, before.sharers) }
+  }
+}
+
+pub proof fn only_present_mixes_matter(before: Round, after: Round) {
+  require after.is_valid(), after == Round { ..before, sharers: after.sharers }
+  require every sharer in before.sharers { not sharer.is_present or after.sharers.has(sharer) }
+  require every sharer in after.sharers { not sharer.is_present or before.sharers.has(sharer) }
+  claim if before.is_fair() { after.is_fair() }
+
+  if not before.is_fair() { return }
+  prove every mix: Int {
+    after.allowance_of(mix) == before.allowance_of(mix)
+      and after.is_waiting(mix) == before.is_waiting(mix)
+  }
 }

@@ -141,7 +141,7 @@ proof fn fits_what_is_free(headroom: Headroom, share: Share) {
   claim fit_one_core(shares) == (left >= 0)
 }
 
-proof fn any_share_can_go_last(shares: [Share], at: Int) {
+pub proof fn any_share_can_go_last(shares: [Share], at: Int) {
   require 0 <= at < shares.size
 
   (share, others) = (shares[at], shares.without(at))

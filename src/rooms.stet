@@ -1,5 +1,5 @@
 // The cores in which some mix holds a share, and the room that's left on each.
-import ./headroom { Headroom, Share, fit_one_core }
+import ./headroom { Headroom, Share, denominator, fit_one_core, numerator }
 import ./ticks { Cost, Period, Ticks }
 
 pub spec data Stake { mix: Int, share: Share }
@@ -8,6 +8,11 @@ pub spec fn shares_of(stakes: [Stake]) -> [Share] { stakes.map(stake => stake.sh
 
 pub spec fn leave_room(stakes: [Stake], share: Share) -> Bool {
   fit_one_core(shares_of(stakes) + [share])
+}
+
+// Whether a mix uses no more of a core than it holds.
+pub spec fn Stake.is_within(self, held: [Stake]) -> Bool {
+  @share.work == 0 or any stake in held { stake.mix == @mix and @share.is_at_most(stake.share) }
 }
 
 type Room { core: Size, headroom: Headroom, mixes: Int, stakes: ProofOnly<List<Stake>> }
@@ -136,4 +141,67 @@ proof fn only_stake_goes(stakes: [Stake], at: Int, mix: Int) {
   filter_all(stakes[..at], stake => stake.mix != mix)
   filter_all(stakes[at + 1..], stake => stake.mix != mix)
   prove stakes == stakes[..at] + [stakes[at]] + stakes[at + 1..]
+}
+
+pub proof fn what_is_used_fits(used: [Stake], held: [Stake]) {
+  require used.all_distinct(stake => stake.mix), every stake in used { stake.is_within(held) }
+  require fit_one_core(shares_of(held))
+  claim fit_one_core(shares_of(used))
+
+  less_is_used_than_held(used, held)
+  (part, whole) = (total_of(used), total_of(held))
+  prove part.over * whole.under <= part.under * whole.under
+}
+
+spec data Fraction { over: Int, under: Int }
+
+spec fn total_of(stakes: [Stake]) -> Fraction {
+  Fraction { over: numerator(shares_of(stakes)), under: denominator(shares_of(stakes)) }
+}
+
+spec fn Fraction.plus(self, share: Share) -> Fraction {
+  Fraction { over: @over * share.period + share.work * @under, under: @under * share.period }
+}
+
+spec fn Fraction.is_at_most(self, other: Fraction) -> Bool {
+  opaque
+
+  @over * other.under <= other.over * @under
+}
+
+proof fn less_is_used_than_held(used: [Stake], held: [Stake]) {
+  require used.all_distinct(stake => stake.mix), every stake in used { stake.is_within(held) }
+  decreases used.size
+
+  claim total_of(used).is_at_most(total_of(held))
+
+  first = used.first() else return
+  others = used.without(0)
+  stake_is_set_apart(used, 0)
+  if held.find_where(stake => stake.mix == first.mix and first.share.is_at_most(stake.share))
+      is some(at) {
+    less_is_used_than_held(others, held.without(at))
+    stake_is_set_apart(held, at)
+    sums_keep_their_order(total_of(others), total_of(held.without(at)), first.share, held[at].share)
+  } else {
+    less_is_used_than_held(others, held)
+    sums_keep_their_order(total_of(others), total_of(held), first.share, headroom.no_share)
+  }
+}
+
+proof fn stake_is_set_apart(stakes: [Stake], at: Int) {
+  require 0 <= at < stakes.size
+  claim total_of(stakes) == total_of(stakes.without(at)).plus(stakes[at].share)
+
+  prove shares_of(stakes.without(at)) == shares_of(stakes).without(at)
+
+  headroom.any_share_can_go_last(shares_of(stakes), at)
+}
+
+proof fn sums_keep_their_order(low: Fraction, high: Fraction, small: Share, large: Share) {
+  require low.is_at_most(high), small.is_at_most(large), low.under >= 1, high.under >= 1
+  claim low.plus(small).is_at_most(high.plus(large))
+
+  prove (high.over * low.under - low.over * high.under) * (small.period * large.period) >= 0
+  prove (large.work * small.period - small.work * large.period) * (low.under * high.under) >= 0
 }

@@ -62,8 +62,7 @@ pub type Scheduler {
   // While a mix waits, no neighbor's spare time leads its own by over twice the longest period.
   claim every _, shared in @light {
     round = shared.round()
-    round.is_fair()
-      and fairness.is_even(round.history, shared.terms().size, 2 * round.longest_period)
+    round.is_fair() and fairness.is_even(round.history, 2 * round.longest_period)
   }
 
   // No buffer on dedicated cores is overdue, unless its own mix has overrun.

@@ -9,7 +9,7 @@
 
 import ./edf { Budgets }
 import ./effect_graph { Graph }
-import ./fairness { Round, Span, extended }
+import ./fairness { Round, Sharer, Span, extended }
 import ./headroom { Share, fit_one_core }
 import ./ledger { Terms }
 import ./mix { Event, Job, Mix }
@@ -29,6 +29,7 @@ pub type SharedCore {
   longest_period: Ticks = 0,  // Of the mixes that have begun to play.
   running: Size? = none,      // The slot whose effect is on the core.
   history: ProofOnly<List<Span>>,
+  periods: ProofOnly<List<Ticks>> = proof_only([]),  // Of every graph that has been seated here.
 }
   claim @period_ends.keys.size == @tenants.size, @priorities.keys.size == @tenants.size
   claim @allowances.keys.size == @tenants.size
@@ -47,37 +48,32 @@ pub type SharedCore {
   claim @history.sum(span => span.ticks) == @now
 
   // No allowance is longer than the longest period, and a new round's isn't empty.
-  claim @longest_period <= longest_period_of(@tenants)
+  claim @longest_period == 0 or @periods.has(@longest_period)
+  claim every tenant in @tenants { @periods.has(tenant.mix.period) }
   claim every tenant in @tenants {
     tenant.allowance <= max(@longest_period, tenant.mix.period)
       and (@longest_period >= tenant.mix.period or not tenant.has_buffer())
   }
 
 spec fn budgets_of(tenants: [Tenant], now: Int) -> Budgets {
-  Budgets {
-    shares: tenants.map(tenant => share_of(tenant.mix.ledger.terms)),
-    period_ends: tenants.map(tenant => tenant.period_end),
-    owed: tenants.map(tenant => tenant.owed()),
-    now,
-  }
-}
-
-spec fn longest_period_of(tenants: [Tenant]) -> Int {
-  tenants.map(tenant => Int(tenant.mix.ledger.terms.period)).max() else 0
+  Budgets { slots: tenants.map(tenant => tenant.as_budget()), now }
 }
 
 spec fn span_of(ticks: Int, running: Int?, tenants: [Tenant]) -> Span {
-  is_spare = running is some(slot) and tenants.get(slot)?.budget == 0
-  is_waiting = tenants.map(tenant => tenant.has_buffer())
-  Span { ticks, taker: if is_spare { running } else { none }, is_waiting }
+  waiting = tenants.filter(tenant => tenant.has_buffer()).map(tenant => tenant.mix.id)
+  if running is some(slot) and tenants.get(slot) is some(runner) and runner.budget == 0 {
+    Span { ticks, taker: runner.mix.id, waiting }
+  } else {
+    Span { ticks, taker: none, waiting }
+  }
 }
 
 pub spec fn SharedCore.round(self) -> Round {
   Round {
     history: @history,
-    longest_period: longest_period_of(@tenants),
-    allowances: @tenants.map(tenant => Int(tenant.allowance)),
-    is_waiting: @tenants.map(tenant => tenant.has_buffer() or tenant.period_end == @now),
+    longest_period: @longest_period,
+    newcomer_limit: max_ticks,
+    sharers: @tenants.map(tenant => tenant.as_sharer(@now)),
   }
 }
 
@@ -150,9 +146,9 @@ internal fn SharedCore.add(edit self, mix: Mix, graph: Graph) -> Size {
   @allowances.push(allowance)
   @tenants.push(Tenant.new(mix, graph, allowance))
   spec (before, after) = (budgets_of(old @tenants, @now), budgets_of(@tenants, @now))
-  prove after.shares == (old self).shares() + [share_of(mix.ledger.terms)]
-  proof edf.mix_joins(before, after, share_of(mix.ledger.terms), mix.arrival)
-  proof fairness.mix_joins((old self).round(), @round(), allowance)
+  prove after.shares() == (old self).shares() + [share_of(mix.ledger.terms)]
+  proof edf.budget_is_inserted(before, after, @tenants.size - 1)
+  @periods = proof_only(@periods + [mix.period])
   @tenants.size - 1
 }
 
@@ -230,7 +226,7 @@ fn SharedCore.renew_budgets(edit self) {
     @longest_period = max(@longest_period, tenant.mix.period)
     @period_ends.set(slot, tenant.period_end)
     @priorities.set(slot, tenant.priority())
-    proof edf.period_begins(before, budgets_of(@tenants, @now), slot)
+    proof edf.budget_is_replaced(before, budgets_of(@tenants, @now), slot)
   }
 }
 
@@ -243,7 +239,7 @@ fn SharedCore.renew_allowances(edit self) {
   if @priorities.first().key < next_round { return }
   while @allowances.first().key < @longest_period {
     invariant @has_same_buffers(old self)
-    invariant @round() == Round { ..(old self).round(), allowances: @allowances.keys }
+    invariant @has_same_waiters(old self)
     invariant every slot, left in old @allowances.keys {
       @allowances.keys[slot] == left or @allowances.keys[slot] == max(left, @longest_period)
     }
@@ -253,14 +249,14 @@ fn SharedCore.renew_allowances(edit self) {
     @refill_allowance(@allowances.first().slot)
   }
 
-  proof fairness.round_begins((old self).round(), @round(), @longest_period)
+  proof fairness.round_begins((old self).round(), @round())
 }
 
 fn SharedCore.refill_allowance(edit self, slot: Size) {
   proved require slot < @tenants.size
   claim @has_same_buffers(old self)
   claim @allowances.keys == (old @allowances.keys).with_item_at(slot, @longest_period)
-  claim @round() == Round { ..(old self).round(), allowances: @allowances.keys }
+  claim @has_same_waiters(old self)
 
   edit tenant = @tenants[slot]
   tenant.allow(@longest_period)
@@ -331,8 +327,8 @@ fn SharedCore.run_slice(
   priority = tenant.priority()
   proof {
     (before, after) = (budgets_of(old @tenants, old @now), budgets_of(@tenants, @now))
-    prove after.shares == before.shares
-    if before.owed[slot] > 0 {
+    prove after.shares() == before.shares()
+    if before.slots[slot].owed > 0 {
       edf.earliest_deadline_runs(before, after, slot)
     } else {
       edf.nothing_is_owed(after)
@@ -347,7 +343,7 @@ fn SharedCore.run_slice(
   // A mix that kept nobody waiting owes nothing, even if the next buffers leave no time to idle.
   if is_spare and @priorities.first().key == vacant {
     @refill_allowance(slot)
-    proof fairness.mix_is_refunded(round, @round(), slot, @longest_period)
+    proof fairness.mix_is_refunded(round, @round(), slot)
   }
 
   has_finished or has_new_priority
@@ -381,4 +377,11 @@ spec fn SharedCore.has_finished_more(self, before: SharedCore) -> Bool {
   @time_to_last_arrivals() < before.time_to_last_arrivals()
     or (@time_to_last_arrivals() == before.time_to_last_arrivals()
       and @count_unfinished() < before.count_unfinished())
+}
+
+spec fn SharedCore.has_same_waiters(self, before: SharedCore) -> Bool {
+  @tenants.size == before.tenants.size and every slot, was in before.tenants {
+    @tenants[slot].as_sharer(@now)
+      == Sharer { ..was.as_sharer(@now), allowance: @tenants[slot].allowance }
+  }
 }

@@ -1,7 +1,10 @@
 // A light mix on a shared core, with its budget and the effect that it's partway through.
 
 import ./countdown { Countdown }
+import ./edf { Budget }
 import ./effect_graph { EffectId, Graph }
+import ./fairness { Sharer }
+import ./headroom { Share }
 import ./ledger { Ledger }
 import ./mix { Event, Job, Mix }
 import ./task { Task }
@@ -58,6 +61,17 @@ pub spec fn Tenant.is_at(self, now: Int, core: Size, is_running: Bool) -> Bool {
 // The ticks that it can still claim in this period.
 pub spec fn Tenant.owed(self) -> Int {
   if @has_buffer() { @budget } else { 0 }
+}
+
+pub spec fn Tenant.share(self) -> Share { Share { work: @work, period: @mix.period } }
+
+pub spec fn Tenant.as_budget(self) -> Budget {
+  Budget { share: @share(), period_end: @period_end, owed: @owed() }
+}
+
+pub spec fn Tenant.as_sharer(self, now: Int) -> Sharer {
+  is_waiting = @has_buffer() or @period_end == now
+  Sharer { mix: @mix.id, is_present: true, allowance: @allowance, is_waiting }
 }
 
 // Whether its budget covers all that it has left to do, unless it has overrun.

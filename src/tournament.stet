@@ -49,6 +49,20 @@ pub fn Tournament.new(slots: Size) -> Tournament {
   Tournament { tree, slots, keys: proof_only(range_list(0, slots).map(_ => vacant)) }
 }
 
+internal fn Tournament.of(keys: [Int]) -> Tournament {
+  proved require every key in keys { key >= 0 }
+  claim result.keys == keys
+
+  var tournament = Tournament.new(keys.size)
+  for slot, key in keys {
+    invariant tournament.slots == keys.size, every at in 0..slot { tournament.keys[at] == keys[at] }
+
+    tournament.set(slot, key)
+  }
+
+  tournament
+}
+
 // Returns the smallest key. The lowest slot wins a tie.
 pub fn Tournament.first(self) -> Entry {
   claim every key in @keys { result.key <= key }
@@ -123,6 +137,25 @@ pub fn Tournament.push(edit self, key: Int) {
   @keys = proof_only(@keys + [vacant])
   @slots += 1
   @set(@slots - 1, key)
+}
+
+// Adds a slot here, and moves the later keys up by one.
+internal fn Tournament.insert(edit self, slot: Size, key: Int) {
+  proved require slot <= @slots, key >= 0
+  claim @keys.size == old @keys.size + 1
+  claim every at, moved in @keys {
+    moved == if at == slot { key } else { (old @keys)[at - Int(at > slot)] }
+  }
+
+  @push(vacant)
+  for from in reverse slot..@slots - 1 {
+    invariant @keys.size == old @keys.size + 1
+    invariant every at, moved in @keys { at == from or moved == (old @keys)[at - Int(at > from)] }
+
+    @set(from + 1, @key(from))
+  }
+
+  @set(slot, key)
 }
 
 fn Tournament.leaves(self) -> Size { @tree.size / 2 }

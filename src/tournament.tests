@@ -1,5 +1,5 @@
 type SmallKey = Int where 0 <= it <= 5  // With so few, ties are common.
-type Step = push(SmallKey?) | set(u8, SmallKey?)
+type Step = push(SmallKey?) | set(u8, SmallKey?) | insert(u8, SmallKey) | rebuild
 
 test "the first entry is the leftmost smallest of a plain list" (
   slots: SmallKey,
@@ -12,6 +12,12 @@ test "the first entry is the leftmost smallest of a plain list" (
         tournament.push(key else vacant)
         keys.push(key else vacant)
       }
+      :insert(pick, key) => {
+        slot = Int(pick) % (keys.size + 1)
+        tournament.insert(slot, key)
+        keys.insert(slot, key)
+      }
+      :rebuild => tournament = Tournament.of(keys)
       :set(pick, key) => if not keys.is_empty() {
         slot = Int(pick) % keys.size
         tournament.set(slot, key else vacant)

@@ -226,22 +226,23 @@ proof fn leads_scale(slots: [Budget], now: Int, due: Int, scale: Int, factor: In
   prove last.lead(now, due, scale * factor) == last.lead(now, due, scale) * factor
 }
 
+// The new budget's period either begins now, or is one in which it waits for its first buffer.
 pub proof fn budget_is_replaced(before: Budgets, after: Budgets, slot: Int) {
   require before.can_be_met(), after.are_valid(), after.now == before.now
   require 0 <= slot < min(before.slots.size, after.slots.size)
-  require after.slots == before.slots.with_item_at(slot, after.slots[slot])
-  require not before.slots[slot].is_underway(before.now),
-    not after.slots[slot].is_underway(after.now)
+
+  (now, budget) = (after.now, after.slots[slot])
+
+  require after.slots == before.slots.with_item_at(slot, budget)
+  require not before.slots[slot].is_underway(now), budget.owed == 0 or not budget.is_underway(now)
+
   claim after.can_be_met()
 
-  only_periods_underway_matter(before, after)
-}
-
-pub proof fn budget_is_inserted(before: Budgets, after: Budgets, slot: Int) {
-  require before.can_be_met(), after.are_valid(), after.now == before.now
-  require 0 <= slot < after.slots.size, after.slots.without(slot) == before.slots
-  require not after.slots[slot].is_underway(after.now)
-  claim after.can_be_met()
-
-  only_periods_underway_matter(before, after)
+  slots = before.slots.with_item_at(slot, Budget { ..budget, period_end: now, owed: 0 })
+  between = Budgets { slots, now }
+  prove between.shares() == after.shares()
+  only_periods_underway_matter(before, between)
+  prove every due: Int {
+    due < now or after.total_lead(due, after.scale()) >= between.total_lead(due, after.scale())
+  }
 }

@@ -56,12 +56,13 @@ pub spec fn Round.is_fair(self) -> Bool {
 }
 
 spec fn Round.is_valid(self) -> Bool {
-  @longest_period >= 0
-    and @newcomer_limit >= 0
-    and @sharers.all_distinct(sharer => sharer.mix)
-    and every sharer in @sharers {
-      sharer.allowance >= 0 and (sharer.is_present or not sharer.is_waiting)
-    }
+  @sharers.all_distinct(sharer => sharer.mix) and @has_sound_sharers()
+}
+
+spec fn Round.has_sound_sharers(self) -> Bool {
+  @longest_period >= 0 and @newcomer_limit >= 0 and every sharer in @sharers {
+    sharer.allowance >= 0 and (sharer.is_present or not sharer.is_waiting)
+  }
 }
 
 spec fn slot_of(mix: Int, sharers: [Sharer]) -> Int? {
@@ -121,7 +122,7 @@ proof fn slots_stay(before: Round, after: Round) {
 }
 
 pub proof fn time_passes(before: Round, after: Round, span: Span) {
-  require after.is_valid(),
+  require after.has_sound_sharers(),
     after.has_same_mixes(before),
     after.newcomer_limit == before.newcomer_limit
   require after.history == extended(before.history, span), span.ticks >= 0
@@ -165,7 +166,7 @@ pub proof fn time_passes(before: Round, after: Round, span: Span) {
 }
 
 pub proof fn round_begins(before: Round, after: Round) {
-  require after.is_valid(), after.has_same_mixes(before), after.history == before.history
+  require after.has_sound_sharers(), after.has_same_mixes(before), after.history == before.history
   require every slot, was in before.sharers {
     sharer = after.sharers[slot]
     sharer.is_waiting == was.is_waiting
@@ -201,7 +202,7 @@ pub proof fn longest_period_grows(before: Round, longest_period: Int) {
 }
 
 pub proof fn mix_joins(before: Round, after: Round, slot: Int) {
-  require after.is_valid(), 0 <= slot < min(before.sharers.size, after.sharers.size)
+  require after.has_sound_sharers(), 0 <= slot < min(before.sharers.size, after.sharers.size)
 
   (was, joiner) = (before.sharers[slot], after.sharers[slot])
   history = before.history + [before.this_instant()]

@@ -22,6 +22,15 @@ pub spec data Terms {
   closed_at: Int,  // No buffer arrives after this.
 }
 
+pub spec fn Terms.closed(self, now: Int) -> Terms {
+  Terms { ..self, closed_at: min(@closed_at, now) }
+}
+
+// Whether they differ only in where the mix's previous graph left off.
+pub spec fn Terms.is_like(self, other: Terms) -> Bool {
+  self == Terms { ..other, began_at: @began_at, before: @before }
+}
+
 pub spec data Ledger {
   terms: Terms,
   arrival: Int,
@@ -82,9 +91,7 @@ pub spec fn Ledger.deadline(self) -> Int { @arrival + @terms.period }
 // Whether every buffer that arrives for this graph has been delivered.
 pub spec fn Ledger.is_drained(self) -> Bool { @arrival > @terms.closed_at }
 
-pub spec fn Ledger.closed(self, now: Int) -> Ledger {
-  Ledger { ..self, terms: Terms { ..@terms, closed_at: min(@terms.closed_at, now) } }
-}
+pub spec fn Ledger.closed(self, now: Int) -> Ledger { Ledger { ..self, terms: @terms.closed(now) } }
 
 // Whether these stats show that, unless the mix has overrun, it has delivered every buffer of this
 // graph's that's due, in time.

@@ -51,7 +51,9 @@ pub fn Mix.new(id: MixId, graph: Graph, period: Period, cores: [Size], now: Tick
 }
 
 pub spec fn Mix.is_new(self) -> Bool {
-  @ledger == Ledger.new(@ledger.terms, @arrival) and @closed_at == max_ticks
+  @ledger == Ledger.new(@ledger.terms, @arrival)
+    and @ledger.terms.began_at == @arrival
+    and @closed_at == max_ticks
 }
 
 // No buffer arrives after this tick, or after an earlier one on which it was closed.

@@ -7,7 +7,6 @@ import ./ledger { Terms }
 import ./mix { Event, Job, Mix }
 import ./placement { Placement }
 import ./plan { MixId, Plan }
-import ./rooms
 import ./refusal { Refusal }
 import ./shared_core { SharedCore }
 import ./sizing
@@ -15,8 +14,8 @@ import ./stats { Stats }
 import ./ticks { Period, Ticks }
 import ./width
 
-// Where a mix is kept: its position in `heavy`, or its core in `light` and its slot there.
-type Home = heavy(Size) | light(Size, Size)
+// Where a mix is kept: its position in `heavy`, or its core in `light`.
+type Home = heavy(Size) | light(Size)
 
 pub type Scheduler {
   pub readonly now: Ticks = 0,
@@ -32,10 +31,6 @@ pub type Scheduler {
     terms.id == id and terms.cores == @plan.placements[id].cores()
   }
   claim every cores in @heavy { @terms.has(cores.mix().ledger.terms) }
-  claim every _, shared in @light {
-    every terms in shared.terms() { @terms.has(terms) }
-  }
-
   claim @plan.holdings.are_settled()
 
   // Every mix that was accepted plays.
@@ -43,17 +38,8 @@ pub type Scheduler {
   claim every id, home in @homes {
     match home {
       :heavy(at) => at < @heavy.size and @heavy[at].mix().ledger.terms == @terms[id]
-      :light(core, slot) =>
-        @light.get(core) is some(shared) and shared.terms().get(slot) == @terms[id]
+      :light(core) => @light.get(core) is some(shared) and shared.seat_of(id)?.terms == @terms[id]
     }
-  }
-
-  // A shared core has just the shares that admission counted.
-  claim every placement in @plan.placements {
-    if placement is :shared(core) { @light.has(core) }
-  }
-  claim every core, shared in @light {
-    shared.shares() == rooms.shares_of(@plan.holdings.rooms.stakes_in(core))
   }
 
   // Nothing was due in the time that a shared core has skipped.
@@ -110,8 +96,9 @@ pub fn Scheduler.add(edit self, graph: Graph, period: Period) -> MixId fails Ref
       @heavy.push(DedicatedCores.new(mix, graph, cores))
     }
     :shared(core) => {
-      slot = @light.get_or_insert(core, SharedCore.new(core, @now)).add(mix, graph)
-      @homes.push(:light(core, slot))
+      edit shared = @light.get_or_insert(core, SharedCore.new(core, @now))
+      shared.add(mix, graph, proof_only(@plan.holdings.rooms.stakes_in(core)))
+      @homes.push(:light(core))
     }
     :nowhere => never
   }
@@ -162,6 +149,6 @@ fn Scheduler.mix(self, mix: MixId) -> Mix {
 
   match @homes[mix] {
     :heavy(at) => @heavy[at].mix()
-    :light(core, slot) => @light[core].mix(slot)
+    :light(core) => @light[core].tenant(mix).mix
   }
 }

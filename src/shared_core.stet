@@ -7,27 +7,39 @@
 // A round lasts while any mix that's waiting has some left, so a neighbor can lead it by at most
 // two allowances: the last of one round, and the first of another.
 
+part seats, proofs/shared_core
+
 import ./edf { Budgets }
 import ./effect_graph { Graph }
 import ./fairness { Round, Sharer, Span, extended }
 import ./headroom { Share, fit_one_core }
 import ./ledger { Terms }
 import ./mix { Event, Job, Mix }
+import ./plan { MixId }
+import ./rooms { Stake, shares_of }
 import ./tenant { Tenant, next_round }
 import ./ticks { Ticks, Time, max_ticks }
 import ./tournament { Tournament, vacant }
 
-// A slot is a mix's position in `tenants`, and in each tournament.
+// A slot is a mix's position in `tenants`, and in each tournament. They're in order of id.
 pub type SharedCore {
   pub readonly core: Size,
-  now: Ticks,        // This lags behind the scheduler's while nothing happens here.
-  next_change: Int,  // Nothing happens before this.
+  pub readonly now: Ticks,        // This lags behind the scheduler's while nothing happens here.
+  pub readonly next_change: Int,  // Nothing happens before this.
   tenants: List<Tenant> = [],
   period_ends: Tournament,
   priorities: Tournament,
   allowances: Tournament,
   longest_period: Ticks = 0,  // Of the mixes that have begun to play.
   running: Size? = none,      // The slot whose effect is on the core.
+
+  newcomer_limit: Ticks = max_ticks,  // The least allowance left to a mix that quit in this round.
+  vacated: Int = 0,                   // The slots vacated since vacant ones were last removed.
+
+  // A mix's next graph waits here. At the handover it trades places with what was in the slot.
+  standby: Map<MixId, Tenant> = Map(),
+
+  stakes: ProofOnly<List<Stake>> = proof_only([]),  // What admission last said that each mix holds.
   history: ProofOnly<List<Span>>,
   periods: ProofOnly<List<Ticks>> = proof_only([]),  // Of every graph that has been seated here.
 }
@@ -38,8 +50,17 @@ pub type SharedCore {
     tenant.is_at(@now, @core, @running == slot)
       and @period_ends.keys[slot] == tenant.period_end
       and @priorities.keys[slot] == tenant.priority()
-      and @allowances.keys[slot] == tenant.allowance
+      and @allowances.keys[slot] == tenant.allowance_key()
   }
+
+  claim are_in_order(seats_of(@tenants)), @vacated >= 0
+  claim every mix, tenant in @standby {
+    tenant.is_retired() or can_stand_by(tenant, mix, @core, @stakes)
+  }
+  claim every mix, _ in @standby { has_slot(mix, seats_of(@tenants)) }
+
+  // No mix uses more of the core than admission gave it.
+  claim fit_one_core(shares_of(@stakes)), are_within(seats_of(@tenants), @stakes)
 
   // Each mix can have the rest of its budget before its period ends, whatever the others do.
   claim budgets_of(@tenants, @now).can_be_met()
@@ -49,7 +70,7 @@ pub type SharedCore {
 
   // No allowance is longer than the longest period, and a new round's isn't empty.
   claim @longest_period == 0 or @periods.has(@longest_period)
-  claim every tenant in @tenants { @periods.has(tenant.mix.period) }
+  claim every tenant in @tenants { tenant.is_retired() or @periods.has(tenant.mix.period) }
   claim every tenant in @tenants {
     tenant.allowance <= max(@longest_period, tenant.mix.period)
       and (@longest_period >= tenant.mix.period or not tenant.has_buffer())
@@ -72,28 +93,23 @@ pub spec fn SharedCore.round(self) -> Round {
   Round {
     history: @history,
     longest_period: @longest_period,
-    newcomer_limit: max_ticks,
+    newcomer_limit: @newcomer_limit,
     sharers: @tenants.map(tenant => tenant.as_sharer(@now)),
   }
 }
 
-spec fn SharedCore.stays_fair(self, before: SharedCore) -> Bool {
+pub spec fn SharedCore.stays_fair(self, before: SharedCore) -> Bool {
   @round().is_fair() or not before.round().is_fair()
 }
-
-spec fn share_of(terms: Terms) -> Share { Share { work: terms.graph.work, period: terms.period } }
-
-pub spec fn SharedCore.shares(self) -> [Share] { @terms().map(terms => share_of(terms)) }
-
-// Each slot's.
-pub spec fn SharedCore.terms(self) -> [Terms] { @tenants.map(tenant => tenant.mix.ledger.terms) }
 
 // Whether the core has done all that was due before this time, though its own clock may lag.
 pub spec fn SharedCore.has_reached(self, time: Int) -> Bool {
   @now <= time <= @next_change
-    and @is_quiet_before(@next_change)
+    and @skips_nothing()
     and every tenant in @tenants { tenant.mix.ledger.has_time_after(time) }
 }
+
+pub spec fn SharedCore.skips_nothing(self) -> Bool { @is_quiet_before(@next_change) }
 
 // Whether no period ends, no mix is owed the core, and no effect or credit runs out.
 spec fn SharedCore.is_quiet_before(self, time: Int) -> Bool {
@@ -115,7 +131,8 @@ spec fn SharedCore.is_most_urgent(self, slot: Int) -> Bool {
 }
 
 pub fn SharedCore.new(core: Size, now: Ticks) -> SharedCore {
-  claim result.core == core, result.terms().size == 0, result.has_reached(now)
+  claim result.core == core, result.has_reached(now)
+  claim every mix: Int { result.seat_of(mix) is none and result.next_of(mix) is none }
   claim result.round().is_fair()
 
   SharedCore {
@@ -129,35 +146,6 @@ pub fn SharedCore.new(core: Size, now: Ticks) -> SharedCore {
   }
 }
 
-// Returns the mix's slot.
-internal fn SharedCore.add(edit self, mix: Mix, graph: Graph) -> Size {
-  proved require @has_reached(mix.arrival)
-  proved require mix.is_new(), mix.ledger.terms.cores == [@core]
-  proved require mix.ledger.terms.graph == graph, graph.effects.size > 0
-  proved require fit_one_core(@shares() + [share_of(mix.ledger.terms)])
-  claim @has_reached(mix.arrival), @core == old @core, @stays_fair(old self)
-  claim @terms() == (old self).terms() + [mix.ledger.terms], result == (old self).terms().size
-
-  // It's a whole allowance, or a round that began while the clock caught up would change it.
-  allowance = max(@longest_period, mix.period)
-  @next_change = mix.arrival
-  @period_ends.push(mix.arrival)
-  @priorities.push(vacant)
-  @allowances.push(allowance)
-  @tenants.push(Tenant.new(mix, graph, allowance))
-  spec (before, after) = (budgets_of(old @tenants, @now), budgets_of(@tenants, @now))
-  prove after.shares() == (old self).shares() + [share_of(mix.ledger.terms)]
-  proof edf.budget_is_inserted(before, after, @tenants.size - 1)
-  @periods = proof_only(@periods + [mix.period])
-  @tenants.size - 1
-}
-
-pub fn SharedCore.mix(self, slot: Size) -> read Mix {
-  require slot < @tenants.size
-
-  @tenants[slot].mix
-}
-
 internal fn SharedCore.run_until(
   edit self,
   end: Ticks,
@@ -165,16 +153,18 @@ internal fn SharedCore.run_until(
   observe: fn(Event),
 ) {
   proved require end >= @now
-  claim @terms() == (old self).terms(), @core == old @core, @stays_fair(old self)
-  claim if (old self).is_quiet_before(old @next_change) { @has_reached(end) }
+  claim @follows(old self), @now <= end, @core == old @core, @stays_fair(old self)
+  claim if (old self).skips_nothing() { @has_reached(end) }
 
   if @next_change > end { return }
   loop {
-    invariant @now <= end, @terms() == (old self).terms(), @stays_fair(old self)
+    invariant @now <= end, @follows(old self), @stays_fair(old self)
     decreases (end - @now, @time_to_last_arrivals(), @count_unfinished())
 
-    spec before = self
+    spec start = self
     @renew_budgets()
+    spec before = self
+    proof following_is_transitive(old self, start, self)
     @renew_allowances()
     renewal = @next_renewal()
     prove renewal > @now, @now == before.now
@@ -208,26 +198,44 @@ fn SharedCore.note_next_change(edit self) {
   }
 }
 
-// Begins a new period for each mix whose last one has just ended.
+// Begins a new period for each mix whose last one has just ended, after any handover that's due.
 fn SharedCore.renew_budgets(edit self) {
-  claim @has_same_buffers(old self), @now == old @now
+  claim @follows(old self), @now == old @now, @stays_fair(old self)
+  claim @has_same_buffers(old self) or @time_to_last_arrivals() < (old self).time_to_last_arrivals()
   claim every tenant in @tenants { tenant.period_end > @now }
-  claim @round() == (old self).round()
 
   while @next_renewal() <= @now {
-    invariant @has_same_buffers(old self), @round() == (old self).round()
-    decreases @period_ends.keys.count(key => key <= @now)
+    invariant @follows(old self), @stays_fair(old self)
+    invariant @has_same_buffers(old self)
+      or @time_to_last_arrivals() < (old self).time_to_last_arrivals()
+    decreases (@time_to_last_arrivals(), @period_ends.keys.count(key => key <= @now))
 
     slot = @period_ends.first().slot
-    spec before = budgets_of(@tenants, @now)
-    proof edf.budget_was_given(before, slot)
-    edit tenant = @tenants[slot]
-    tenant.renew()
-    @longest_period = max(@longest_period, tenant.mix.period)
-    @period_ends.set(slot, tenant.period_end)
-    @priorities.set(slot, tenant.priority())
-    proof edf.budget_is_replaced(before, budgets_of(@tenants, @now), slot)
+    mix = @tenants[slot].mix
+    proof fairness.longest_period_grows(@round(), max(@longest_period, mix.period))
+    @longest_period = max(@longest_period, mix.period)
+    spec before = self
+    if mix.is_drained() { @hand_over(slot) } else { @renew(slot) }
+    proof following_is_transitive(old self, before, self)
   }
+}
+
+fn SharedCore.renew(edit self, slot: Size) {
+  proved require slot < @tenants.size, @tenants[slot].period_end == @now
+  proved require @tenants[slot].mix.period <= @longest_period, not @tenants[slot].mix.is_drained()
+  claim @has_same_buffers(old self), @round() == (old self).round()
+  claim @period_ends.keys
+    == (old @period_ends.keys).with_item_at(slot, @now + @tenants[slot].mix.period)
+
+  spec before = budgets_of(@tenants, @now)
+  proof edf.budget_was_given(before, slot)
+  edit tenant = @tenants[slot]
+  tenant.renew()
+  @period_ends.set(slot, tenant.period_end)
+  @priorities.set(slot, tenant.priority())
+  prove seats_of(@tenants) == seats_of(old @tenants)
+  prove budgets_of(@tenants, @now).shares() == before.shares()
+  proof edf.budget_is_replaced(before, budgets_of(@tenants, @now), slot)
 }
 
 // Begins a new round, if no mix that's waiting has any credit.
@@ -249,11 +257,12 @@ fn SharedCore.renew_allowances(edit self) {
     @refill_allowance(@allowances.first().slot)
   }
 
+  @newcomer_limit = max_ticks
   proof fairness.round_begins((old self).round(), @round())
 }
 
 fn SharedCore.refill_allowance(edit self, slot: Size) {
-  proved require slot < @tenants.size
+  proved require slot < @tenants.size, not @tenants[slot].is_retired()
   claim @has_same_buffers(old self)
   claim @allowances.keys == (old @allowances.keys).with_item_at(slot, @longest_period)
   claim @has_same_waiters(old self)
@@ -263,6 +272,7 @@ fn SharedCore.refill_allowance(edit self, slot: Size) {
   @allowances.set(slot, tenant.allowance)
   @priorities.set(slot, tenant.priority())
   prove budgets_of(@tenants, @now) == budgets_of(old @tenants, @now)
+  prove seats_of(@tenants) == seats_of(old @tenants)
 }
 
 fn SharedCore.idle_until(edit self, limit: Ticks) {
@@ -291,6 +301,7 @@ fn SharedCore.switch_to(edit self, slot: Size, play: fn(Job) -> Ticks, observe: 
   @running = slot
   tenant_at(edit @tenants, slot).take_core(@now, @core, play, observe)
   prove budgets_of(@tenants, @now) == budgets_of(old @tenants, @now)
+  prove seats_of(@tenants) == seats_of(old @tenants)
 }
 
 // Runs a mix until its buffer is delivered or its credit is spent, since its priority can't change
@@ -305,7 +316,7 @@ fn SharedCore.run_slice(
   proved require @running == slot, @is_most_urgent(slot), limit >= @now
   proved require @priorities.keys[slot] < next_round
   proved require every tenant in @tenants { tenant.period_end >= max(limit, @now + 1) }
-  claim @terms() == (old self).terms(), @period_ends.keys == old @period_ends.keys
+  claim @seats() == (old self).seats(), result or @period_ends.keys == old @period_ends.keys
   claim old @now <= @now <= limit, @stays_fair(old self)
   claim if result {
     @now > old @now or @has_finished_more(old self)
@@ -335,6 +346,14 @@ fn SharedCore.run_slice(
     }
   }
 
+  spec after_slice = budgets_of(@tenants, @now)
+  if tenant.drop_needless_period(@now) {
+    @period_ends.set(slot, @now)
+    prove budgets_of(@tenants, @now).shares() == after_slice.shares()
+    proof edf.budget_is_replaced(after_slice, budgets_of(@tenants, @now), slot)
+  }
+
+  prove seats_of(@tenants) == seats_of(old @tenants)
   has_new_priority = priority != @priorities.key(slot)
   if has_new_priority { @priorities.set(slot, priority) }
   spec round = @round()
@@ -354,11 +373,16 @@ inline fn tenant_at(tenants: [Tenant], slot: Size) -> edit Tenant {
   tenants.get(slot) else panic("each slot has a tenant")
 }
 
-// Effects can take no time, so these two measure the progress that's made within a tick.
+// Effects can take no time, so these two measure the progress that's made within a tick. A handover
+// lowers the first as well.
 spec fn SharedCore.time_to_last_arrivals(self) -> Int {
   claim result >= 0
 
-  @tenants.sum(tenant => 2 * max_ticks - tenant.mix.arrival)
+  @tenants.sum(tenant => if tenant.is_retired() {
+    0
+  } else {
+    4 * max_ticks - tenant.mix.arrival - tenant.mix.closed_at
+  })
 }
 
 spec fn SharedCore.count_unfinished(self) -> Int {
@@ -368,7 +392,7 @@ spec fn SharedCore.count_unfinished(self) -> Int {
 }
 
 spec fn SharedCore.has_same_buffers(self, before: SharedCore) -> Bool {
-  @terms() == before.terms()
+  @seats() == before.seats()
     and @time_to_last_arrivals() == before.time_to_last_arrivals()
     and @count_unfinished() == before.count_unfinished()
 }

@@ -4,9 +4,11 @@ import ./countdown { Countdown }
 import ./edf { Budget }
 import ./effect_graph { EffectId, Graph }
 import ./fairness { Sharer }
-import ./headroom { Share }
+import ./headroom { Share, no_share }
 import ./ledger { Ledger }
 import ./mix { Event, Job, Mix }
+import ./plan { MixId }
+import ./rooms { Stake }
 import ./task { Task }
 import ./ticks { Ticks, max_ticks }
 import ./tournament { vacant }
@@ -21,17 +23,23 @@ pub type Tenant {
   pub readonly mix: Mix,
   work: Ticks,
   countdown: Countdown,
-  pub readonly period_end: Int,
+  pub readonly period_end: Int,           // This is `vacant` once it has retired.
   pub readonly budget: Ticks = 0,         // What's left of `work` in this period.
-  pub readonly allowance: Ticks,          // The spare time that it may still have in this round.
+  pub readonly allowance: Ticks = 0,      // The spare time that it may still have in this round.
   pub readonly effect: EffectId? = none,  // The one that has started and not finished.
   remaining: Ticks = 0,                   // The time that it still needs.
 }
   claim @work == @mix.ledger.terms.graph.work, @countdown.follows(@mix.ledger)
-  claim is_only_underway(@effect, @mix.ledger), not @mix.ledger.is_complete()
-  claim @mix.arrival <= @period_end <= 2 * max_ticks
-  claim is_whole_periods(@period_end - @mix.arrival, @mix.period)
-  claim @mix.arrival < @period_end or every stage in @mix.ledger.stages { stage is :waiting }
+  claim is_only_underway(@effect, @mix.ledger), @budget <= @work
+  claim @period_end == vacant or not @mix.ledger.is_complete()
+  claim @mix.arrival <= @period_end
+  claim if @period_end == vacant {
+    @mix.is_drained()
+  } else {
+    @period_end <= 2 * max_ticks and is_whole_periods(@period_end - @mix.arrival, @mix.period)
+  }
+  claim (@mix.arrival < @period_end and not @mix.is_drained())
+    or every stage in @mix.ledger.stages { stage is :waiting }
 
 spec fn is_only_underway(effect: EffectId?, ledger: Ledger) -> Bool {
   (if effect is some(id) { 0 <= id < ledger.stages.size }) and every id, stage in ledger.stages {
@@ -49,7 +57,11 @@ pub spec fn Tenant.is_at(self, now: Int, core: Size, is_running: Bool) -> Bool {
   ledger.terms.cores == [core]
     and now <= @period_end
     and @is_within_budget()
-    and (not @has_buffer() or @period_end - @mix.period <= now)
+    and (if @is_retired() {
+      @mix.arrival <= now or @is_vacant()
+    } else {
+      @mix.arrival == @period_end or @period_end - @mix.period <= now
+    })
     and ledger.clock <= max(now, ledger.arrival)
     and match @effect {
       some(id) => ledger.stage(id)
@@ -63,7 +75,11 @@ pub spec fn Tenant.owed(self) -> Int {
   if @has_buffer() { @budget } else { 0 }
 }
 
-pub spec fn Tenant.share(self) -> Share { Share { work: @work, period: @mix.period } }
+pub spec fn Tenant.share(self) -> Share {
+  if @is_retired() { no_share } else { Share { work: @work, period: @mix.period } }
+}
+
+pub spec fn Tenant.as_stake(self) -> Stake { Stake { mix: @mix.id, share: @share() } }
 
 pub spec fn Tenant.as_budget(self) -> Budget {
   Budget { share: @share(), period_end: @period_end, owed: @owed() }
@@ -71,7 +87,7 @@ pub spec fn Tenant.as_budget(self) -> Budget {
 
 pub spec fn Tenant.as_sharer(self, now: Int) -> Sharer {
   is_waiting = @has_buffer() or @period_end == now
-  Sharer { mix: @mix.id, is_present: true, allowance: @allowance, is_waiting }
+  Sharer { mix: @mix.id, is_present: not @is_retired(), allowance: @allowance, is_waiting }
 }
 
 // Whether its budget covers all that it has left to do, unless it has overrun.
@@ -91,17 +107,44 @@ pub spec fn Tenant.is_level_with(self, before: Tenant) -> Bool {
     and @allowance == before.allowance
 }
 
-internal fn Tenant.new(mix: Mix, graph: Graph, allowance: Ticks) -> Tenant {
-  proved require mix.is_new(), mix.ledger.terms.graph == graph, graph.effects.size > 0
-  claim result.mix == mix, result.period_end == mix.arrival, result.effect is none
-  claim result.allowance == allowance
+pub spec fn Tenant.is_new(self) -> Bool {
+  @mix.is_new() and @period_end == @mix.arrival and @effect is none
+}
 
-  countdown = Countdown.new(graph)
-  Tenant { mix, work: graph.work, countdown, period_end: mix.arrival, allowance }
+internal fn Tenant.new(mix: Mix, graph: Graph) -> Tenant {
+  proved require mix.is_new(), mix.ledger.terms.graph == graph, graph.effects.size > 0
+  claim result.mix == mix, result.is_new()
+
+  Tenant { mix, work: graph.work, countdown: Countdown.new(graph), period_end: mix.arrival }
+}
+
+// Stands in a slot for a mix that has gone, or is yet to come. It has no graph.
+pub fn Tenant.placeholder(id: MixId, core: Size) -> Tenant {
+  claim result.mix.id == id, result.is_vacant(), result.allowance == 0
+  claim every now: Ticks { result.is_at(now, core, false) }
+
+  graph = Graph.new()
+  var mix = Mix.new(id, graph, period: 1, cores: [core], now: 1)
+  mix.close(0)
+  Tenant { mix, work: 0, countdown: Countdown.new(graph), period_end: vacant }
 }
 
 // Whether a buffer has arrived that hasn't been delivered.
-pub fn Tenant.has_buffer(self) -> Bool { @mix.arrival < @period_end }
+pub fn Tenant.has_buffer(self) -> Bool { @mix.arrival < @period_end and not @mix.is_drained() }
+
+// Whether its graph has had its handover, and so never plays again.
+pub fn Tenant.is_retired(self) -> Bool { @period_end == vacant }
+
+pub fn Tenant.is_vacant(self) -> Bool {
+  claim if result { @is_retired() }
+
+  @work == 0
+}
+
+// One that has retired is left out of new rounds.
+pub fn Tenant.allowance_key(self) -> Int {
+  if @is_retired() { vacant } else { @allowance }
+}
 
 // The smallest runs first. Among mixes that are over budget, that's the one that's least behind, so
 // that a brief overrun is absorbed even beside a runaway.
@@ -128,12 +171,48 @@ fn Tenant.running_effect(self) -> EffectId {
 // Begins the next period.
 internal fn Tenant.renew(edit self) {
   proved require @period_end <= max_ticks, @is_within_budget(), @owed() == 0
+  proved require not @mix.is_drained()
   claim @is_within_budget(), @owed() == @mix.ledger.terms.graph.work
 
   proof if not @has_buffer() { prove @mix.ledger.stage(@effect else 0) is :waiting }
 
   @period_end += @mix.period
   @budget = @work
+}
+
+// Lets no more buffers arrive.
+internal fn Tenant.close(edit self, now: Ticks) {
+  proved require not @has_buffer() or @period_end - @mix.period <= now
+  claim @mix.ledger == (old @mix.ledger).closed(now), @has_buffer() == (old self).has_buffer()
+
+  @mix.close(now)
+}
+
+// If effects that took no time delivered the last buffer just as a period began, that period is
+// taken back, so that the handover is still made on this tick. Returns true if it was.
+internal fn Tenant.drop_needless_period(edit self, now: Ticks) -> Bool {
+  proved require not @is_retired()
+  claim result == (@mix.has_ended_by(now) and old @period_end == now + @mix.period)
+  claim @period_end == if result { now } else { old @period_end }
+
+  is_needless = @mix.has_ended_by(now) and @period_end == now + @mix.period
+  if is_needless { @period_end = now }
+  is_needless
+}
+
+internal fn Tenant.retire(edit self) {
+  proved require @mix.is_drained()
+
+  @period_end = vacant
+}
+
+// Has its first buffer arrive now, where the mix's previous graph left off.
+internal fn Tenant.carry_on(edit self, previous: Mix, now: Ticks) {
+  proved require @is_new(), previous.has_ended_by(now)
+  claim @is_new(), @period_end == now, @mix.ledger.terms == (old @mix).terms_after(previous, now)
+
+  @mix.carry_on(previous, now)
+  @period_end = now
 }
 
 pub fn Tenant.allow(edit self, spare_time: Ticks) { @allowance = spare_time }

@@ -1,0 +1,217 @@
+// Why a shared core's promises survive the mixes that come and go.
+
+part of shared_core
+
+spec fn seats_of(tenants: [Tenant]) -> [Seat] { tenants.map(tenant => seat_for(tenant)) }
+
+spec fn seat_for(tenant: Tenant) -> Seat {
+  Seat { terms: tenant.mix.ledger.terms, is_retired: tenant.is_retired() }
+}
+
+spec fn SharedCore.seats(self) -> [Seat] { seats_of(@tenants) }
+
+spec fn are_in_order(seats: [Seat]) -> Bool {
+  opaque
+
+  every later, seat in seats {
+    every slot in 0..later { seats[slot].terms.id < seat.terms.id }
+  }
+}
+
+spec fn are_within(seats: [Seat], stakes: [Stake]) -> Bool {
+  opaque
+
+  every seat in seats { seat.is_retired or stake_of(seat.terms).is_within(stakes) }
+}
+
+spec fn has_slot(mix: Int, seats: [Seat]) -> Bool {
+  opaque
+
+  any seat in seats { seat.terms.id == mix }
+}
+
+spec fn Seat.is_of(self, mix: Int) -> Bool { @terms.id == mix and @terms.graph.work > 0 }
+
+spec fn find_seat(mix: Int, seats: [Seat]) -> Seat? {
+  opaque
+
+  claim match result {
+    some(found) => found.is_of(mix) and seats.has(found)
+    none => every seat in seats { not seat.is_of(mix) }
+  }
+
+  seats.first_where(seat => seat.is_of(mix))
+}
+
+spec fn find_next(mix: Int, standby: Map<MixId, Tenant>) -> Terms? {
+  if not Int.min_value() <= mix <= Int.max_value() { return none }
+  if standby.get(mix) is some(tenant) and not tenant.is_retired() {
+    tenant.mix.ledger.terms
+  } else {
+    none
+  }
+}
+
+spec fn can_stand_by(tenant: Tenant, mix: Int, core: Size, stakes: [Stake]) -> Bool {
+  terms = tenant.mix.ledger.terms
+  tenant.is_new()
+    and terms.id == mix
+    and terms.cores == [core]
+    and stake_of(terms).is_within(stakes)
+}
+
+pub proof fn SharedCore.silence_is_on_time(self, time: Int) {
+  require @skips_nothing(), @now <= time < @next_change
+  claim @has_reached(time)
+}
+
+proof fn following_is_transitive(first: SharedCore, second: SharedCore, third: SharedCore) {
+  require second.follows(first), third.follows(second)
+  claim third.follows(first)
+}
+
+proof fn ids_rise(tenants: [Tenant]) {
+  require are_in_order(seats_of(tenants))
+  claim every later, tenant in tenants {
+    every slot in 0..later { tenants[slot].mix.id < tenant.mix.id }
+  }
+
+  claim every tenant in tenants {
+    find_seat(tenant.mix.id, seats_of(tenants))
+      == if tenant.is_vacant() { none } else { seat_for(tenant) }
+  }
+}
+
+proof fn stakes_cover_all(core: SharedCore, stakes: [Stake]) {
+  require core.keeps_within(stakes)
+  claim are_within(core.seats(), stakes)
+  claim every mix, tenant in core.standby {
+    tenant.is_retired() or can_stand_by(tenant, mix, core.core, stakes)
+  }
+
+  ids_rise(core.tenants)
+  prove every mix, tenant in core.standby {
+    tenant.is_retired() or core.next_of(mix) == tenant.mix.ledger.terms
+  }
+}
+
+proof fn shares_fit(tenants: [Tenant], stakes: [Stake], now: Int) {
+  require are_in_order(seats_of(tenants)), are_within(seats_of(tenants), stakes)
+  require fit_one_core(shares_of(stakes))
+  claim fit_one_core(budgets_of(tenants, now).shares())
+
+  used = tenants.map(tenant => tenant.as_stake())
+  ids_rise(tenants)
+  rooms.what_is_used_fits(used, stakes)
+  prove shares_of(used) == budgets_of(tenants, now).shares()
+}
+
+spec fn is_replacement(core: SharedCore, tenants: [Tenant], slot: Int) -> Bool {
+  0 <= slot < min(tenants.size, core.tenants.size)
+    and tenants == core.tenants.with_item_at(slot, tenants[slot])
+    and tenants[slot].mix.id == core.tenants[slot].mix.id
+    and tenants[slot].as_stake().is_within(core.stakes)
+}
+
+spec fn has_other_seats(core: SharedCore, tenants: [Tenant], tenant: Tenant) -> Bool {
+  seats = seats_of(tenants)
+  are_in_order(seats)
+    and are_within(seats, core.stakes)
+    and tenants.all_distinct(each => each.mix.id)
+    and find_seat(tenant.mix.id, seats)
+      == (if tenant.is_vacant() { none } else { seat_for(tenant) })
+    and every mix: Int {
+      has_slot(mix, seats) == has_slot(mix, core.seats())
+        and (mix == tenant.mix.id or find_seat(mix, seats) == core.seat_of(mix))
+    }
+}
+
+proof fn seat_is_replaced(core: SharedCore, tenants: [Tenant], slot: Int) {
+  require is_replacement(core, tenants, slot)
+
+  was = core.tenants[slot]
+  claim has_other_seats(core, tenants, tenants[slot])
+  claim core.seat_of(was.mix.id) == if was.is_vacant() { none } else { seat_for(was) }
+
+  ids_rise(core.tenants)
+  prove are_in_order(seats_of(tenants))
+  ids_rise(tenants)
+}
+
+proof fn tenant_is_replaced(core: SharedCore, tenants: [Tenant], slot: Int) {
+  require is_replacement(core, tenants, slot)
+
+  (was, tenant, now) = (core.tenants[slot], tenants[slot], core.now)
+
+  require not was.has_buffer(), was.is_retired() or was.period_end == now
+  require not tenant.has_buffer(), tenant.period_end >= now
+
+  claim has_other_seats(core, tenants, tenant), budgets_of(tenants, now).can_be_met()
+  claim core.seat_of(was.mix.id) == if was.is_vacant() { none } else { seat_for(was) }
+
+  seat_is_replaced(core, tenants, slot)
+  shares_fit(tenants, core.stakes, now)
+  edf.budget_is_replaced(budgets_of(core.tenants, now), budgets_of(tenants, now), slot)
+}
+
+spec fn occupied(tenants: [Tenant]) -> [Tenant] { tenants.filter(tenant => not tenant.is_vacant()) }
+
+proof fn slot_is_added(before: [Tenant], after: [Tenant], slot: Int) {
+  require 0 <= slot < after.size, after.without(slot) == before, after[slot].is_vacant()
+  require are_in_order(seats_of(before))
+  require every other, tenant in before {
+    if other < slot {
+      tenant.mix.id < after[slot].mix.id
+    } else {
+      tenant.mix.id > after[slot].mix.id
+    }
+  }
+
+  claim are_in_order(seats_of(after)), occupied(after) == occupied(before)
+  claim every mix: Int {
+    has_slot(mix, seats_of(after)) == (has_slot(mix, seats_of(before)) or mix == after[slot].mix.id)
+  }
+
+  ids_rise(before)
+}
+
+proof fn slots_are_removed(before: [Tenant], standby: Map<MixId, Tenant>) {
+  require are_in_order(seats_of(before))
+
+  after = before.filter(tenant => is_needed(tenant, standby))
+  claim are_in_order(seats_of(after)), occupied(after) == occupied(before)
+  claim every mix, _ in standby {
+    has_slot(mix, seats_of(after)) == has_slot(mix, seats_of(before))
+  }
+
+  ids_rise(before)
+}
+
+proof fn vacant_slots_do_not_matter(core: SharedCore, tenants: [Tenant]) {
+  require are_in_order(seats_of(tenants)), occupied(tenants) == occupied(core.tenants)
+
+  now = core.now
+  round = Round { ..core.round(), sharers: tenants.map(tenant => tenant.as_sharer(now)) }
+  claim are_within(seats_of(tenants), core.stakes), budgets_of(tenants, now).can_be_met()
+  claim every mix: Int { find_seat(mix, seats_of(tenants)) == core.seat_of(mix) }
+  claim if core.round().is_fair() { round.is_fair() }
+
+  ids_rise(core.tenants)
+  ids_rise(tenants)
+  prove every tenant in tenants { tenant.is_vacant() or occupied(tenants).has(tenant) }
+  prove every tenant in core.tenants { tenant.is_vacant() or occupied(core.tenants).has(tenant) }
+  prove every tenant in tenants { tenant.is_vacant() or core.tenants.has(tenant) }
+  prove every tenant in core.tenants { tenant.is_vacant() or tenants.has(tenant) }
+  shares_fit(tenants, core.stakes, now)
+  no_vacant_slot_is_underway(core.tenants, now)
+  no_vacant_slot_is_underway(tenants, now)
+  edf.only_periods_underway_matter(budgets_of(core.tenants, now), budgets_of(tenants, now))
+  fairness.only_present_mixes_matter(core.round(), round)
+}
+
+proof fn no_vacant_slot_is_underway(tenants: [Tenant], now: Ticks) {
+  claim budgets_of(tenants, now).slots.filter(budget => budget.is_underway(now))
+    == budgets_of(occupied(tenants), now).slots.filter(budget => budget.is_underway(now))
+
+  if tenants.size > 0 { no_vacant_slot_is_underway(tenants[..tenants.size - 1], now) }
+}

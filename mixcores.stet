@@ -26,6 +26,7 @@ pub type Effect = effect_graph.Effect
 pub type EffectId = effect_graph.EffectId
 
 pub type MixId = plan.MixId
+pub type Status = plan.Status
 pub type Placement = placement.Placement
 
 pub type Refusal = refusal.Refusal

@@ -315,6 +315,16 @@ proof fn free_cores_are_unheld(holdings: Holdings, mix: Int) {
   }
 }
 
+// Whether a mix has a stake that covers each of its places on a shared core.
+pub spec fn Holdings.back(self, mix: Int) -> Bool {
+  holding = @of.get(mix) else Holding {}
+  @rooms.back(mix, holding.here) and @rooms.back(mix, holding.there)
+}
+
+pub proof fn Holdings.every_place_is_backed(self) {
+  claim every mix in 0..@of.size { @back(mix) }
+}
+
 proof fn unheld_cores_are_clear(holdings: Holdings) {
   require holdings.are_settled()
   claim every core: Size { holdings.pool.is_free(core) == holdings.are_clear_of(core) }

@@ -1,5 +1,6 @@
 // The cores in which some mix holds a share, and the room that's left on each.
 import ./headroom { Headroom, Share, denominator, fit_one_core, numerator }
+import ./placement { Place }
 import ./ticks { Cost, Period, Ticks }
 
 pub spec data Stake { mix: Int, share: Share }
@@ -37,6 +38,13 @@ pub spec fn Rooms.stakes_in(self, core: Int) -> [Stake] {
 // Whether a core is already shared, and could take this share too.
 pub spec fn Rooms.has_room_on(self, core: Int, share: Share) -> Bool {
   @stakes_in(core).size > 0 and leave_room(@stakes_in(core), share)
+}
+
+// Whether a mix has a stake that covers this place, if that's on a shared core.
+pub spec fn Rooms.back(self, mix: Int, place: Place) -> Bool {
+  if place.placement is :shared(core) {
+    Stake { mix, share: place.share }.is_within(@stakes_in(core))
+  }
 }
 
 pub fn Rooms.new() -> Rooms {

@@ -1,78 +1,84 @@
-// Admits mixes, and plays each one on the cores that it was given.
-import ./dedicated_cores { DedicatedCores }
+// Admits mixes and their changes, and plays each one on the cores that it was given.
+import ./agenda { Agenda, Handover }
 import ./effect_graph { Graph }
-import ./fairness
-import ./headroom { Share }
-import ./ledger { Terms }
-import ./mix { Event, Job, Mix }
-import ./placement { Placement }
-import ./plan { MixId, Plan }
+import ./hosts { Hosts, Promise, Role }
+import ./mix { Event, Job }
+import ./placement { Holding, Place, Placement }
+import ./plan { MixId, Plan, Status }
 import ./refusal { Refusal }
-import ./shared_core { SharedCore }
 import ./sizing
 import ./stats { Stats }
 import ./ticks { Period, Ticks }
 import ./width
 
-// Where a mix is kept: its position in `heavy`, or its core in `light`.
-type Home = heavy(Size) | light(Size)
+pub type Scheduler { pub readonly now: Ticks = 0, plan: Plan, hosts: Hosts, agenda: Agenda }
+  // Every mix plays where the plan put it, and is ready to where the plan will.
+  claim follow_the_plan(@hosts.promises, @plan)
 
-pub type Scheduler {
-  pub readonly now: Ticks = 0,
-  plan: Plan,
-  homes: List<Home> = [],
-  heavy: List<DedicatedCores> = [],
-  light: Map<Size, SharedCore> = Map(),
-  terms: ProofOnly<List<Terms>> = proof_only([]),  // What each mix was promised.
+  // No handover is forgotten.
+  claim is_agenda_for(@plan, @agenda), @agenda.has_none_before(@now)
+
+  // Nothing was due in the time that a shared core has skipped. No buffer is overdue, unless its
+  // own mix has overrun.
+  claim @hosts.have_reached(@now)
+
+spec fn follow_the_plan(promises: [Promise], plan: Plan) -> Bool {
+  promises.size == plan.placements.size and every mix, promise in promises {
+    holding = plan.holdings.of[mix]
+    promise.phase == plan.phase(mix)
+      and is_place_of(promise.here, holding.here)
+      and if promise.phase is :moving {
+        is_place_of(promise.next, holding.there)
+      } else {
+        promise.next is none
+      }
+  }
 }
-  // Every mix that plays is held to the cores of its placement.
-  claim @terms.size == @plan.placements.size
-  claim every id, terms in @terms {
-    terms.id == id and terms.cores == @plan.placements[id].cores()
-  }
-  claim every cores in @heavy { @terms.has(cores.mix().ledger.terms) }
-  claim @plan.holdings.are_settled()
 
-  // Every mix that was accepted plays.
-  claim @homes.size == @terms.size
-  claim every id, home in @homes {
-    match home {
-      :heavy(at) => at < @heavy.size and @heavy[at].mix().ledger.terms == @terms[id]
-      :light(core) => @light.get(core) is some(shared) and shared.seat_of(id)?.terms == @terms[id]
+spec fn is_place_of(role: Role?, place: Place) -> Bool {
+  match role {
+    some(played) => played.place() == place and place.placement is not :nowhere
+    none => place.placement is :nowhere
+  }
+}
+
+spec fn is_agenda_for(plan: Plan, agenda: Agenda) -> Bool {
+  every mix: Int {
+    agenda.count_waiting(mix) == Int(plan.phase(mix) is :moving)
+      and agenda.count_made(mix) == Int(plan.phase(mix) is :moved)
+  }
+}
+
+// Whether every other mix keeps its graph and its cores, and any change that it's waiting for.
+spec fn Scheduler.spares_all_but(self, mix: Int?, before: Scheduler) -> Bool {
+  promises = @hosts.promises
+  @now == before.now
+    and @plan.cores() == before.plan.cores()
+    and promises.size == before.hosts.promises.size + Int(mix == before.hosts.promises.size)
+    and every other, was in before.hosts.promises {
+      mix == other
+        or (promises[other].here == was.here
+          and promises[other].next == was.next
+          and (promises[other].phase is :moving) == (was.phase is :moving))
     }
-  }
-
-  // Nothing was due in the time that a shared core has skipped.
-  claim every core, shared in @light { shared.core == core and shared.has_reached(@now) }
-
-  // While a mix waits, no neighbor's spare time leads its own by over twice the longest period.
-  claim every _, shared in @light {
-    round = shared.round()
-    round.is_fair() and fairness.is_even(round.history, 2 * round.longest_period)
-  }
-
-  // No buffer on dedicated cores is overdue, unless its own mix has overrun.
-  claim every cores in @heavy { cores.mix().ledger.has_time_after(@now) }
+}
 
 pub fn Scheduler.new(cores: Size) -> Scheduler {
   claim result.plan.cores() == cores, result.placements().size == 0, result.now == 0
 
-  Scheduler { plan: Plan.new(cores) }
+  Scheduler { plan: Plan.new(cores), hosts: Hosts.new(), agenda: Agenda.new() }
 }
 
 // Accepts a mix if its deadlines can be guaranteed. Its first buffer arrives now, and each is due
 // when the next one arrives, `period` ticks later.
 pub fn Scheduler.add(edit self, graph: Graph, period: Period) -> MixId fails Refusal {
-  claim if fails { identical(self, old self) }
-  claim if succeeds { @placements()[..result] == (old self).placements() }
-  claim @plan.cores() == (old @plan).cores()
+  spec id = old @hosts.promises.size
+  claim if fails { @spares_all_but(none, old self) }
+  claim if succeeds { result == id and @spares_all_but(id, old self) }
   claim (fails :chain(_)) == (graph.chain > period)
   claim (fails :no_effects) == (graph.effects.size == 0)
-  claim if fails :capacity(_) {
-    @free_cores() < sizing.cores_needed(graph, period)
-      and (graph.work > period
-        or not @plan.holdings.have_room_for(@terms.size, Share { work: graph.work, period }))
-  }
+  claim if fails refusal { @plan.holdings.justify(refusal, id, graph, period) }
+  claim if fails :capacity(:cores(short)) { short.needed == sizing.cores_needed(graph, period) }
 
   // A mix is never given, or refused for lack of, more cores than it could use at once.
   claim if succeeds and @placements()[result] is :dedicated(cores) {
@@ -84,71 +90,174 @@ pub fn Scheduler.add(edit self, graph: Graph, period: Period) -> MixId fails Ref
   }
 
   claim if succeeds {
-    cores = @placements()[result].cores()
-    @terms == old @terms + [Mix.new(result, graph, period, cores, @now).ledger.terms]
+    here = Role { graph, period, placement: @placements()[id] }
+    @hosts.promises[id] == Promise { here, next: none, phase: :settled }
   }
 
-  id = @plan.admit(graph, period)
-  mix = Mix.new(id, graph, period, @plan.placements[id].cores(), @now)
-  match @plan.placements[id] {
-    :dedicated(cores) => {
-      @homes.push(:heavy(@heavy.size))
-      @heavy.push(DedicatedCores.new(mix, graph, cores))
-    }
-    :shared(core) => {
-      edit shared = @light.get_or_insert(core, SharedCore.new(core, @now))
-      shared.add(mix, graph, proof_only(@plan.holdings.rooms.stakes_in(core)))
-      @homes.push(:light(core))
-    }
-    :nowhere => never
-  }
-
-  @terms = proof_only(@terms + [mix.ledger.terms])
-  id
+  @settle()
+  mix = @plan.admit(graph, period)
+  proof promises_are_backed(@hosts.promises, @plan, mix)
+  @hosts.add(graph, period, @plan.placements[mix], @now, proof_only(@plan.holdings.rooms))
+  mix
 }
 
-// Returns each mix's cores, indexed by its id.
+// Gives a mix a new graph and period, if their deadlines can be guaranteed. The buffers that have
+// arrived are still played by the old graph. The handover is the first end of a period by which
+// they're all delivered, and this returns the number of the buffer that arrives then.
+pub fn Scheduler.change(edit self, mix: MixId, graph: Graph, period: Period) -> Int fails Refusal {
+  require 0 <= mix < @placements().size
+  spec has_departed = (old self).status(mix) is :leaving | :gone
+  claim if fails { @spares_all_but(none, old self) } else { @spares_all_but(mix, old self) }
+  claim @placements() == (old self).placements()
+  claim (fails :departed) == has_departed
+  claim (fails :chain(_)) == (not has_departed and graph.chain > period)
+  claim (fails :no_effects) == (not has_departed and graph.effects.size == 0)
+  claim if fails refusal {
+    has_departed or @plan.holdings.justify(refusal, mix, graph, period)
+  }
+
+  claim if fails :capacity(:cores(short)) { short.needed == sizing.cores_needed(graph, period) }
+  claim if succeeds {
+    Promise { here, next, .. } = @hosts.promises[mix]
+    here == (old @hosts.promises)[mix].here
+      and next is some(role)
+      and role.graph == graph
+      and role.period == period
+      and if role.placement is :dedicated(cores) {
+        cores.size == sizing.cores_needed(graph, period)
+      }
+  }
+
+  @settle()
+  status = @status(mix)
+  if status is :leaving | :gone { fail :departed }
+
+  placement = @plan.change(mix, graph, period)
+  @hosts.close(mix, @now)
+  proof promises_are_backed(@hosts.promises, @plan, mix)
+  @hosts.prepare(mix, graph, period, placement, @now, proof_only(@plan.holdings.rooms))
+  closed = @hosts.mix(mix)
+  if status is :playing {
+    @agenda.add(Handover { time: closed.period_end_after(@now), mix })
+  }
+
+  closed.first_unplayed()
+}
+
+// Has a mix leave. The buffers that have arrived are still played, and it's gone at the first end
+// of a period by which they're all delivered. That frees its cores or its share.
+pub fn Scheduler.leave(edit self, mix: MixId) {
+  require 0 <= mix < @placements().size
+  claim @spares_all_but(mix, old self), @placements() == (old self).placements()
+  claim @status(mix) == if (old self).status(mix) is :gone { :gone } else { :leaving }
+
+  @settle()
+  status = @status(mix)
+  if status is :leaving | :gone { return }
+
+  @plan.leave(mix)
+  @hosts.close(mix, @now)
+  closed = @hosts.mix(mix)
+  if status is :playing {
+    @agenda.add(Handover { time: closed.period_end_after(@now), mix })
+  }
+}
+
+// Frees what the handovers since the last call have left, which playing couldn't.
+fn Scheduler.settle(edit self) {
+  claim @plan.holdings.are_settled(), @spares_all_but(none, old self)
+  claim @plan.placements == old @plan.placements
+
+  loop {
+    invariant follow_the_plan(@hosts.promises, @plan), is_agenda_for(@plan, @agenda)
+    invariant @agenda.has_none_before(@now), @hosts.have_reached(@now)
+    invariant @spares_all_but(none, old self), @plan.placements == old @plan.placements
+    decreases @agenda.count_all_made()
+
+    mix = @agenda.pop_made() else return
+    @plan.settle(mix)
+    @hosts.settle(mix)
+  }
+}
+
+pub fn Scheduler.status(self, mix: MixId) -> Status {
+  require 0 <= mix < @placements().size
+
+  @plan.status(mix)
+}
+
+// Returns the cores that each mix plays on now, indexed by its id.
 pub fn Scheduler.placements(self) -> [Placement] { @plan.placements }
 
-// Counts the cores that no mix holds.
+// Counts the cores that no mix holds, whether to play on or for a change that's waiting.
 pub fn Scheduler.free_cores(self) -> Size {
   claim result == @plan.holdings.free_for(@placements().size)
 
   @plan.free_cores()
 }
 
-// Simulates everything up to and including the time `end`.
+// Simulates everything up to and including the time `end`, with any handovers on the way.
 //
 // `play` is called once as each job starts, and returns how long it really takes. `observe` gets
 // the events of each mix, and of each core, in time order. Mixes that share no core are simulated
-// one after another, so their events aren't interleaved.
+// one after another, so their events aren't in time order with each other.
 pub fn Scheduler.run_until(edit self, end: Ticks, play: fn(Job) -> Ticks, observe: fn(Event)) {
   require end >= @now
-  claim @placements() == (old self).placements(), @plan.cores() == (old @plan).cores()
-  claim @terms == old @terms, @now == end
+  claim keep_or_await(@hosts.promises, old @hosts.promises)
+  claim @plan.cores() == (old @plan).cores(), @now == end
   claim never allocates
   claim never frees
 
-  for edit cores in @heavy { cores.run_until(end, play, observe) }
-  for _, edit core in @light { core.run_until(end, play, observe) }
+  // They're made in time order, so that no mix is taken to a core that has already played on.
+  spec var reached: Int = @now
+  while @agenda.first_by(end) is some(first) {
+    invariant follow_the_plan(@hosts.promises, @plan), is_agenda_for(@plan, @agenda)
+    invariant 0 <= reached <= end, @agenda.has_none_before(reached), @hosts.are_not_past(reached)
+    invariant keep_or_await(@hosts.promises, old @hosts.promises),
+      @plan.cores() == (old @plan).cores()
+    decreases @agenda.time_left()
+
+    spec reached = first.time
+    if @hosts.try_handover(first.mix, first.time, play, observe) is some(later) {
+      @agenda.put_off(first, later)
+    } else {
+      @agenda.mark_made(first)
+      @plan.hand_over(first.mix)
+    }
+  }
+
+  @hosts.run_until(end, play, observe)
   @now = end
 }
 
+// Whether no mix has moved, but for one that was changing or leaving, to where it was promised.
+spec fn keep_or_await(promises: [Promise], before: [Promise]) -> Bool {
+  promises.size == before.size and every mix, was in before {
+    promises[mix] == was or (was.phase is :moving and promises[mix] == was.kept())
+  }
+}
+
+// A mix's stats carry on across its changes, and can still be read once it's gone.
 pub fn Scheduler.stats(self, mix: MixId) -> Stats {
   require 0 <= mix < @placements().size
 
-  // A mix that has kept to its declared costs has delivered every buffer that's due, in time.
-  claim @mix(mix).ledger.is_honored_by(result, @now)
+  // A mix that has kept to its declared costs since it joined, or since its last handover, has
+  // delivered every buffer that's due since then, in time.
+  claim @hosts.ledger(mix).is_honored_by(result, @now)
 
-  @mix(mix).stats(@now)
+  @hosts.stats(mix, @now)
 }
 
-fn Scheduler.mix(self, mix: MixId) -> Mix {
-  require 0 <= mix < @placements().size
-  claim result.ledger.terms == @terms[mix], result.ledger.has_time_after(@now)
-
-  match @homes[mix] {
-    :heavy(at) => @heavy[at].mix()
-    :light(core) => @light[core].tenant(mix).mix
+proof fn promises_are_backed(promises: [Promise], plan: Plan, mix: Int) {
+  require 0 <= mix < plan.placements.size, promises.size <= plan.placements.size
+  require every id, promise in promises {
+    holding = plan.holdings.of[id]
+    is_place_of(promise.here, holding.here)
+      and (promise.next is none or is_place_of(promise.next, holding.there))
   }
+
+  claim every id, promise in promises { promise.is_backed_by(plan.holdings.rooms, id) }
+  claim plan.holdings.back(mix)
+
+  plan.holdings.every_place_is_backed()
 }

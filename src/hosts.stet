@@ -1,0 +1,311 @@
+// Plays each mix where the plan put it, and takes it to its next place at a handover.
+
+part proofs/hosts
+
+import ./dedicated_cores { DedicatedCores }
+import ./effect_graph { Graph }
+import ./headroom { Share }
+import ./ledger { Ledger, Terms }
+import ./mix { Event, Job, Mix }
+import ./placement { Place, Placement }
+import ./plan { MixId, Phase }
+import ./rooms { Rooms, Stake }
+import ./roster { Roster }
+import ./shared_cores { Lease, SharedCores }
+import ./stats { Stats }
+import ./ticks { Period, Ticks, max_ticks }
+
+// All that's kept of a mix that's gone.
+type Record { stats: Stats, ledger: ProofOnly<Ledger> }
+
+type Home = heavy(Box<DedicatedCores>) | light(Size) | gone(Record)
+
+pub type Hosts {
+  homes: List<Home>,  // Indexed by id.
+  heavy: Roster,      // The mixes whose homes are heavy.
+  light: SharedCores,
+
+  // The home on the other side of a mix's handover, with which its own then trades places.
+  other_homes: Map<MixId, Home>,
+
+  pub readonly promises: ProofOnly<List<Promise>>,
+}
+  claim @promises.size == @homes.size, @heavy.room() == @homes.size
+  claim every mix, home in @homes { @heavy.has(mix) == (home is :heavy(_)) }
+
+  // Every mix that was accepted plays the graph that it was promised, on the cores of its
+  // placement.
+  claim every mix, promise in @promises {
+    promise.is_housed(mix, @homes[mix], @other_homes.get(mix))
+  }
+  claim every mix, _ in @other_homes { 0 <= mix < @homes.size }
+
+  // A shared core has just the graphs that were placed on it.
+  claim every core: Size {
+    every mix: Int {
+      promise_to(mix, @promises).allows(@light.lease(core, mix), mix, core, @other_homes.get(mix))
+    }
+  }
+
+// A graph that was accepted, and where it's to be played.
+pub spec data Role { graph: Graph, period: Period, placement: Placement }
+
+// What a mix plays now, and will after its handover.
+pub spec data Promise { here: Role?, next: Role?, phase: Phase }
+
+pub spec fn Role.place(self) -> Place {
+  Place { placement: @placement, share: Share { work: @graph.work, period: @period } }
+}
+
+// Whether each graph that's promised a shared core has a stake in it.
+pub spec fn Promise.is_backed_by(self, rooms: Rooms, mix: Int) -> Bool {
+  (if @here is some(role) { rooms.back(mix, role.place()) })
+    and if @next is some(role) { rooms.back(mix, role.place()) }
+}
+
+pub spec fn Hosts.can_take(self, mix: Int, role: Role, rooms: Rooms) -> Bool {
+  role.place().suits(role.graph, role.period)
+    and rooms.back(mix, role.place())
+    and every other, promise in @promises { promise.is_backed_by(rooms, other) }
+}
+
+// Whether no buffer is overdue, unless its own mix has overrun.
+pub spec fn Hosts.have_reached(self, time: Int) -> Bool {
+  claim if result { @are_not_past(time) }
+
+  @light.have_reached(time) and every home in @homes {
+    if home is :heavy(cores) { cores.mix().ledger.has_time_after(time) }
+  }
+}
+
+pub spec fn Hosts.are_not_past(self, time: Int) -> Bool { @light.are_not_past(time) }
+
+pub fn Hosts.new() -> Hosts {
+  claim result.promises.size == 0, result.have_reached(0)
+
+  Hosts {
+    homes: [],
+    heavy: Roster.new(),
+    light: SharedCores.new(),
+    other_homes: Map(),
+    promises: proof_only([]),
+  }
+}
+
+// Starts to play a mix that has the next id.
+internal fn Hosts.add(
+  edit self,
+  graph: Graph,
+  period: Period,
+  placement: Placement,
+  now: Ticks,
+  rooms: ProofOnly<Rooms>,
+) {
+  spec role = Role { graph, period, placement }
+  proved require @have_reached(now), @can_take(@promises.size, role, rooms)
+  claim @promises == old @promises + [Promise { here: role, next: none, phase: :settled }]
+  claim @have_reached(now)
+
+  id = @homes.size
+  mix = Mix.new(id, graph, period, placement.cores(), now)
+  proof if placement is :shared(core) { leases_keep_within(self, rooms, core) }
+  @heavy.make_room_for(id)
+  if placement is :shared(core) {
+    @light.add(core, mix, graph, proof_only(rooms.stakes_in(core)))
+    @homes.push(:light(core))
+  } else {
+    @homes.push(:heavy(Box.of(DedicatedCores.new(mix, graph, placement.cores()))))
+    @heavy.add(id)
+  }
+
+  @promises = proof_only(@promises + [Promise { here: role, next: none, phase: :settled }])
+}
+
+// Lets no more of a mix's buffers arrive, and drops any graph that was to follow. Unless another is
+// prepared, the mix will be gone at its handover.
+internal fn Hosts.close(edit self, id: MixId, now: Ticks) {
+  proved require @have_reached(now), @is_playing(id), @promises[id].phase is not :moved
+  spec promise = Promise { ..(old @promises)[id], next: none, phase: :moving }
+  claim @promises == (old @promises).with_item_at(id, promise), @have_reached(now)
+
+  if @homes[id] is :light(core) and @has_handed_over(core, id) {
+    panic("run_until makes every handover that's due")
+  }
+
+  record = record_of(@mix(id), now)
+  if @other_homes.put(id, :gone(record)) is some(:light(core)) { @light.clear_away(core, id) }
+  match edit @homes[id] {
+    :heavy(cores) => cores.close(now)
+    :light(core) => @light.close(core, id, now)
+    :gone(_) => never
+  }
+
+  @promises = proof_only(@promises.with_item_at(id, promise))
+}
+
+// Readies the graph that a closed mix will play after its handover.
+internal fn Hosts.prepare(
+  edit self,
+  id: MixId,
+  graph: Graph,
+  period: Period,
+  placement: Placement,
+  now: Ticks,
+  rooms: ProofOnly<Rooms>,
+) {
+  spec role = Role { graph, period, placement }
+  proved require @have_reached(now), @can_take(id, role, rooms)
+  proved require @promises.get(id) is some(Promise { next: none, phase: :moving, .. })
+  spec promise = Promise { ..(old @promises)[id], next: role }
+  claim @promises == (old @promises).with_item_at(id, promise), @have_reached(now)
+
+  mix = Mix.new(id, graph, period, placement.cores(), now)
+  if placement is :shared(core) {
+    proof leases_keep_within(self, rooms, core)
+    @light.prepare(core, mix, graph, proof_only(rooms.stakes_in(core)))
+    @other_homes[id] = :light(core)
+  } else {
+    @other_homes[id] = :heavy(Box.of(DedicatedCores.new(mix, graph, placement.cores())))
+  }
+
+  @promises = proof_only(@promises.with_item_at(id, promise))
+}
+
+// Frees the graph that a mix played before its handover.
+internal fn Hosts.settle(edit self, id: MixId) {
+  proved require @promises.get(id)?.phase == :moved
+  spec promise = Promise { ..(old @promises)[id], phase: :settled }
+  claim @promises == (old @promises).with_item_at(id, promise)
+  claim every time: Int { @have_reached(time) or not (old self).have_reached(time) }
+
+  if @other_homes.swap_remove(id) is some(:light(core)) { @light.clear_away(core, id) }
+  @promises = proof_only(@promises.with_item_at(id, promise))
+}
+
+// Plays a closed mix up to the end of one of its periods, and makes its handover then if it has
+// delivered everything. Otherwise returns the next time to try.
+internal fn Hosts.try_handover(
+  edit self,
+  id: MixId,
+  time: Ticks,
+  play: fn(Job) -> Ticks,
+  observe: fn(Event),
+) -> Int? {
+  proved require @are_not_past(time), @promises.get(id)?.phase == :moving
+  claim @are_not_past(time)
+  claim match result {
+    some(later) => later > time and @promises == old @promises
+    none => @promises == (old @promises).with_item_at(id, (old @promises)[id].kept())
+  }
+
+  match edit home_at(edit @homes, id) {
+    :heavy(cores) => cores.run_until(time, play, observe)
+    :light(core) => @light.run_one(core, time, play, observe)
+    :gone(_) => {}
+  }
+
+  if @next_chance(id, time) is some(later) { return later }
+
+  // The allowance that it gets on another core depends on what has happened there so far.
+  if @other_homes.get(id) is some(:light(core)) and not @is_staying(id) {
+    @light.run_one(core, time - 1, play, observe)
+  }
+
+  @hand_over(id, time)
+  none
+}
+
+// Returns none if a closed mix has finished with its graph by this time.
+fn Hosts.next_chance(self, id: MixId, time: Ticks) -> Int? {
+  proved require @promises.get(id)?.phase == :moving
+  claim if result is some(later) { later > time } else { @is_ready_to_move(id, time) }
+
+  match @homes[id] {
+    :heavy(cores) if not cores.mix().has_ended_by(time) => cores.next_chance(time)
+    :light(core) if not @has_handed_over(core, id) => @mix(id).period_end_after(time)
+    else => none
+  }
+}
+
+fn Hosts.hand_over(edit self, id: MixId, now: Ticks) {
+  proved require @are_not_past(now), @promises.get(id)?.phase == :moving, @is_ready_to_move(id, now)
+  claim @promises == (old @promises).with_item_at(id, (old @promises)[id].kept()),
+    @are_not_past(now)
+
+  (previous, is_staying) = (@mix(id), @is_staying(id))
+  edit next = @other_homes[id]
+  match edit next {
+    :heavy(cores) => cores.carry_on(previous, now)
+    :light(core) => if not is_staying { @light.move_in(core, previous, now) }
+    :gone(record) => record = record_of(previous, now)
+  }
+
+  if next is :heavy(_) { @heavy.add(id) } else { @heavy.remove(id) }
+  swap(edit @homes[id], edit next)
+  @promises = proof_only(@promises.with_item_at(id, @promises[id].kept()))
+}
+
+internal fn Hosts.run_until(edit self, end: Ticks, play: fn(Job) -> Ticks, observe: fn(Event)) {
+  proved require @are_not_past(end)
+  claim @promises == old @promises, @have_reached(end)
+
+  heavy = @heavy.members()
+  for at, id in heavy {
+    invariant every done in heavy[..at] {
+      @homes[done] is :heavy(cores) and cores.mix().ledger.has_time_after(end)
+    }
+
+    if edit home_at(edit @homes, id) is :heavy(cores) { cores.run_until(end, play, observe) }
+  }
+
+  @light.run_until(end, play, observe)
+}
+
+internal fn Hosts.stats(self, id: MixId, now: Ticks) -> Stats {
+  proved require 0 <= id < @promises.size, @have_reached(now)
+  claim @ledger(id).is_honored_by(result, now)
+
+  if @homes[id] is :gone(record) { record.stats } else { @mix(id).stats(now) }
+}
+
+// The ledger of the graph that a mix is playing, or played last.
+pub spec fn Hosts.ledger(self, id: MixId) -> Ledger {
+  require 0 <= id < @promises.size
+
+  if @homes[id] is :gone(record) { record.ledger } else { @mix(id).ledger }
+}
+
+internal fn Hosts.mix(self, id: MixId) -> Mix {
+  proved require @is_playing(id)
+
+  match @homes[id] {
+    :heavy(cores) => cores.mix()
+    :light(core) => @light.tenant(core, id).mix
+    :gone(_) => never
+  }
+}
+
+pub spec fn Hosts.is_playing(self, id: Int) -> Bool { promise_to(id, @promises).here is not none }
+
+// Whether a mix is on the same shared core on both sides of its handover.
+fn Hosts.is_staying(self, id: MixId) -> Bool {
+  @homes.get(id) is some(:light(core))
+    and @other_homes.get(id) is some(:light(other))
+    and other == core
+}
+
+// Whether a shared core has retired the graph that a mix was playing.
+fn Hosts.has_handed_over(self, core: Size, id: MixId) -> Bool {
+  proved require @light.lease(core, id).seat is not none
+
+  if @is_staying(id) { not @light.has_next(core, id) } else { @light.tenant(core, id).is_retired() }
+}
+
+fn record_of(mix: Mix, now: Ticks) -> Record {
+  Record { stats: mix.stats(now), ledger: mix.ledger }
+}
+
+// This is for the functions that take a caller's closures, where claims can't prove an index.
+inline fn home_at(homes: [Home], id: MixId) -> edit Home {
+  homes.get(id) else panic("each mix has a home")
+}

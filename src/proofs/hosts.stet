@@ -1,0 +1,91 @@
+// How the homes and the shared cores keep in step with what each mix was promised.
+
+part of hosts
+
+spec fn promise_to(mix: Int, promises: [Promise]) -> Promise {
+  promises.get(mix) else Promise { here: none, next: none, phase: :settled }
+}
+
+pub spec fn Promise.kept(self) -> Promise { Promise { here: @next, next: none, phase: :moved } }
+
+spec fn Role.is_met_by(self, terms: Terms, mix: Int) -> Bool {
+  terms.id == mix
+    and terms.graph == @graph
+    and terms.period == @period
+    and terms.cores == @placement.cores()
+}
+
+// Whether its buffers also keep arriving.
+spec fn Role.is_open_in(self, terms: Terms, mix: Int) -> Bool {
+  @is_met_by(terms, mix) and terms.closed_at == max_ticks
+}
+
+spec fn is_home_of(role: Role?, mix: Int, home: Home) -> Bool {
+  played = role else return home is :gone(_)
+  match home {
+    :heavy(cores) =>
+      played.placement is :dedicated(_) and played.is_met_by(cores.mix().ledger.terms, mix)
+    :light(core) => played.placement == :shared(core)
+    :gone(_) => false
+  }
+}
+
+spec fn Promise.is_housed(self, mix: Int, home: Home, other: Home?) -> Bool {
+  is_home_of(@here, mix, home)
+    and (if home is :gone(record) { record.ledger.is_honored_by(record.stats, max_ticks) })
+    and (other is none) == (@phase is :settled)
+    and if @phase is :moving {
+      @here is not none
+        and other is some(next)
+        and is_home_of(@next, mix, next)
+        and if next is :heavy(cores) { cores.mix().is_new() }
+    } else {
+      @next is none and if home is :heavy(cores) { cores.mix().closed_at == max_ticks }
+    }
+}
+
+spec fn role_on(core: Size, role: Role?) -> Role? {
+  if role is some(played) and played.placement == :shared(core) { role } else { none }
+}
+
+spec fn Promise.allows(self, lease: Lease, mix: Int, core: Size, other: Home?) -> Bool {
+  next = role_on(core, @next)
+  is_next_waiting = match next {
+    some(role) => lease.next is some(terms) and role.is_open_in(terms, mix)
+    none => lease.next is none
+  }
+
+  here = role_on(core, @here) else {
+    has_just_left = @phase is :moved and other is some(:light(last)) and last == core
+    return is_next_waiting and if lease.seat is some(left) { left.is_retired and has_just_left }
+  }
+
+  seat = lease.seat else return false
+  if is_next_waiting and not seat.is_retired and here.is_met_by(seat.terms, mix) {
+    return @phase is :moving or seat.terms.closed_at == max_ticks
+  }
+
+  // The core does its part of a handover first.
+  @phase is :moving and lease.next is none and match next {
+    some(role) => not seat.is_retired and role.is_open_in(seat.terms, mix)
+    none => seat.is_retired and here.is_met_by(seat.terms, mix)
+  }
+}
+
+spec fn Hosts.is_ready_to_move(self, id: MixId, time: Ticks) -> Bool {
+  match @homes.get(id) {
+    some(:heavy(cores)) => cores.mix().has_ended_by(time)
+    some(:light(core)) => {
+      lease = @light.lease(core, id)
+      if @is_staying(id) { lease.next is none } else { lease.seat?.is_retired == true }
+    }
+    else => false
+  }
+}
+
+proof fn leases_keep_within(hosts: Hosts, rooms: Rooms, core: Size) {
+  require every mix, promise in hosts.promises { promise.is_backed_by(rooms, mix) }
+  claim every mix: Int {
+    hosts.light.lease(core, mix).keeps_within(rooms.stakes_in(core))
+  }
+}

@@ -1,0 +1,269 @@
+// All of a scheduler's shared cores. Each is made for its first mix, and dropped after its last.
+import ./effect_graph { Graph }
+import ./fairness
+import ./ledger { Terms }
+import ./mix { Event, Job, Mix }
+import ./plan { MixId }
+import ./rooms { Stake }
+import ./roster { Roster }
+import ./shared_core { Seat, SharedCore }
+import ./tenant { Tenant }
+import ./ticks { Ticks, max_ticks }
+import ./headroom
+
+pub type SharedCores {
+  cores: List<Box<SharedCore>?>,  // Indexed by core.
+  busy: Roster,                   // Nothing is due on the others.
+}
+  claim @busy.room() == @cores.size
+  claim every core, entry in @cores {
+    match entry {
+      some(shared) => shared.core == core
+        and shared.skips_nothing()
+        and (@busy.has(core) or shared.next_change > max_ticks)
+      none => not @busy.has(core)
+    }
+  }
+
+  // While a mix waits, no neighbor's spare time leads its own by over twice the longest period.
+  claim every entry in @cores {
+    if entry is some(shared) {
+      round = shared.round()
+      round.is_fair() and fairness.is_even(round.history, 2 * round.longest_period)
+    }
+  }
+
+// What a mix has on one core: the graph in its slot, and the one that's waiting for that.
+pub spec data Lease { seat: Seat?, next: Terms? }
+
+pub spec fn SharedCores.lease(self, core: Int, mix: Int) -> Lease {
+  if @cores.get(core) is some(some(shared)) {
+    Lease { seat: shared.seat_of(mix), next: shared.next_of(mix) }
+  } else {
+    Lease { seat: none, next: none }
+  }
+}
+
+pub spec fn Lease.follows(self, before: Lease) -> Bool {
+  self == before or (@next is none and shared_core.is_handover(before.seat, before.next, @seat))
+}
+
+pub spec fn Lease.keeps_within(self, stakes: [Stake]) -> Bool {
+  (if @seat is some(seat) {
+    seat.is_retired or shared_core.stake_of(seat.terms).is_within(stakes)
+  }) and if @next is some(terms) { shared_core.stake_of(terms).is_within(stakes) }
+}
+
+pub spec fn SharedCores.follow(self, before: SharedCores) -> Bool {
+  every core: Size {
+    every mix: Int { @lease(core, mix).follows(before.lease(core, mix)) }
+  }
+}
+
+pub spec fn SharedCores.spare_all_but(self, core: Int, mix: Int, before: SharedCores) -> Bool {
+  every each: Size {
+    every other: Int {
+      (each == core and other == mix) or @lease(each, other) == before.lease(each, other)
+    }
+  }
+}
+
+// Whether nothing was due in the time that any of them has skipped.
+pub spec fn SharedCores.have_reached(self, time: Int) -> Bool {
+  claim if result { @are_not_past(time) }
+
+  every entry in @cores {
+    if entry is some(shared) { shared.has_reached(time) }
+  }
+}
+
+pub spec fn SharedCores.are_not_past(self, time: Int) -> Bool {
+  every entry in @cores {
+    if entry is some(shared) { shared.now <= time }
+  }
+}
+
+// Whether admission's stakes leave room on a core for this new mix, beside all that's there.
+pub spec fn SharedCores.can_take(
+  self,
+  core: Size,
+  mix: Mix,
+  graph: Graph,
+  stakes: [Stake],
+) -> Bool {
+  terms = mix.ledger.terms
+  mix.is_new()
+    and mix.arrival <= max_ticks
+    and @have_reached(mix.arrival)
+    and terms.cores == [core]
+    and terms.graph == graph
+    and graph.effects.size > 0
+    and headroom.fit_one_core(rooms.shares_of(stakes))
+    and shared_core.stake_of(terms).is_within(stakes)
+    and every other: Int { @lease(core, other).keeps_within(stakes) }
+}
+
+pub fn SharedCores.new() -> SharedCores {
+  claim result.have_reached(0)
+  claim every core: Size {
+    every mix: Int { result.lease(core, mix) == Lease { seat: none, next: none } }
+  }
+
+  SharedCores { cores: [], busy: Roster.new() }
+}
+
+internal fn SharedCores.tenant(self, core: Size, mix: MixId) -> read Tenant {
+  proved require @lease(core, mix).seat is not none
+  claim @lease(core, mix).seat
+    == Seat { terms: result.mix.ledger.terms, is_retired: result.is_retired() }
+  claim every time: Ticks {
+    (not @have_reached(time) or result.mix.ledger.has_time_after(time))
+      and if result.is_retired() and @are_not_past(time) { result.mix.has_ended_by(time) }
+  }
+
+  shared_at(@cores, core).tenant(mix)
+}
+
+internal fn SharedCores.has_next(self, core: Size, mix: MixId) -> Bool {
+  proved require @lease(core, mix).seat is not none
+  claim result == (@lease(core, mix).next is not none)
+
+  shared_at(@cores, core).has_next(mix)
+}
+
+internal fn SharedCores.add(
+  edit self,
+  core: Size,
+  mix: Mix,
+  graph: Graph,
+  stakes: ProofOnly<List<Stake>>,
+) {
+  proved require @can_take(core, mix, graph, stakes), @lease(core, mix.id).seat is none
+  claim @spare_all_but(core, mix.id, old self), @have_reached(mix.arrival)
+  claim @lease(core, mix.id)
+    == Lease { seat: Seat { terms: mix.ledger.terms, is_retired: false }, next: none }
+
+  @open(core, mix.arrival)
+  prove every other: Int { @lease(core, other).keeps_within(stakes) }
+  shared_at(edit @cores, core).add(mix, graph, stakes)
+}
+
+internal fn SharedCores.prepare(
+  edit self,
+  core: Size,
+  mix: Mix,
+  graph: Graph,
+  stakes: ProofOnly<List<Stake>>,
+) {
+  proved require @can_take(core, mix, graph, stakes)
+  claim @spare_all_but(core, mix.id, old self), @have_reached(mix.arrival)
+  claim @lease(core, mix.id) == Lease { ..(old self).lease(core, mix.id), next: mix.ledger.terms }
+
+  @open(core, mix.arrival)
+  prove every other: Int { @lease(core, other).keeps_within(stakes) }
+  shared_at(edit @cores, core).prepare(mix, graph, stakes)
+}
+
+fn SharedCores.open(edit self, core: Size, now: Ticks) {
+  proved require @have_reached(now)
+  claim @have_reached(now), @busy.has(core)
+  claim every each: Size {
+    every mix: Int { @lease(each, mix) == (old self).lease(each, mix) }
+  }
+
+  @cores.grow_to(core + 1, none)
+  if @cores[core] is none { @cores[core] = Box.of(SharedCore.new(core, now)) }
+  @busy.make_room_for(core)
+  @busy.add(core)
+}
+
+internal fn SharedCores.close(edit self, core: Size, mix: MixId, now: Ticks) {
+  proved require @have_reached(now), @lease(core, mix).seat is not none
+  spec before = (old self).lease(core, mix)
+  claim @spare_all_but(core, mix, old self), @have_reached(now)
+  claim before.seat is some(was)
+    and @lease(core, mix) == Lease { ..before, seat: Seat { ..was, terms: was.terms.closed(now) } }
+
+  shared_at(edit @cores, core).close(mix, now)
+}
+
+// Seats a mix that played elsewhere until now.
+internal fn SharedCores.move_in(edit self, core: Size, previous: Mix, now: Ticks) {
+  proved require @are_not_past(now), previous.has_ended_by(now)
+  proved require @lease(core, previous.id) is Lease { seat: none, next: some(_) }
+  claim @spare_all_but(core, previous.id, old self), @are_not_past(now)
+  claim (old self).lease(core, previous.id).next is some(terms)
+    and @lease(core, previous.id) is Lease { seat: some(seat), next: none }
+    and not seat.is_retired
+    and seat.terms.is_like(terms)
+
+  shared_at(edit @cores, core).move_in(previous.id, previous, now)
+  @busy.add(core)
+}
+
+// Frees each of a mix's graphs that isn't playing on a core, and the core if nothing else is on it.
+pub fn SharedCores.clear_away(edit self, core: Size, mix: MixId) {
+  spec was = (old self).lease(core, mix).seat
+  claim @spare_all_but(core, mix, old self)
+  claim every time: Int { @have_reached(time) or not (old self).have_reached(time) }
+  claim @lease(core, mix)
+    == Lease { seat: if was?.is_retired == true { none } else { was }, next: none }
+
+  if edit @cores.get(core) is some(some(shared)) {
+    shared.clear_away(mix)
+    if shared.is_empty() {
+      @cores[core] = none
+      @busy.remove(core)
+    }
+  }
+}
+
+// Plays one core up to and including `end`, unless it's further on already.
+internal fn SharedCores.run_one(
+  edit self,
+  core: Size,
+  end: Int,
+  play: fn(Job) -> Ticks,
+  observe: fn(Event),
+) {
+  require end <= max_ticks
+  proved require any mix: Int { @lease(core, mix) != Lease { seat: none, next: none } }
+  claim @follow(old self)
+  claim every time: Int {
+    @are_not_past(time) or time < end or not (old self).are_not_past(time)
+  }
+
+  edit shared = shared_at(edit @cores, core)
+  if shared.now > end { return }
+  shared.run_until(end, play, observe)
+  if shared.next_change > max_ticks { @busy.remove(core) }
+}
+
+internal fn SharedCores.run_until(
+  edit self,
+  end: Ticks,
+  play: fn(Job) -> Ticks,
+  observe: fn(Event),
+) {
+  proved require @are_not_past(end)
+  claim @follow(old self), @have_reached(end)
+
+  busy = @busy.members()
+  for at, core in busy {
+    invariant @follow(old self), @are_not_past(end)
+    invariant every done in busy[..at] { @cores[done] is some(shared) and shared.has_reached(end) }
+
+    shared_at(edit @cores, core).run_until(end, play, observe)
+  }
+
+  prove every core, entry in @cores {
+    if entry is some(shared) and not @busy.has(core) { shared.has_reached(end) }
+  } by {
+    if entry is some(silent) { silent.silence_is_on_time(end) }
+  }
+}
+
+inline fn shared_at(cores: [Box<SharedCore>?], core: Size) -> edit SharedCore {
+  if edit cores.get(core) is some(some(shared)) { return shared.value }
+  panic("a core is kept while any mix is on it")
+}

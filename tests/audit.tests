@@ -2,8 +2,17 @@
 // rules, and searches plain maps where the scheduler counts.
 import mixcores { EffectId, Event, Graph, MixId, Placement, Stats }
 
-// What was promised to a mix when it was accepted.
-pub data Promise { graph: Graph, period: Int, added_at: Int, placement: Placement }
+// What was promised to a mix for one of its graphs. Here the `mix` of an event or a job is the
+// position of its promise, and buffers count from the graph's first.
+pub data Promise {
+  owner: MixId,
+  graph: Graph,
+  period: Int,
+  placement: Placement,
+  added_at: Int,
+  closed_at: Int = Int.max_value(),  // When the mix was told to leave or change.
+  ended_at: Int = Int.max_value(),   // Its handover.
+}
 
 pub data JobKey { mix: MixId, buffer: Int, effect: EffectId }
 
@@ -15,6 +24,7 @@ pub fn audit(
   durations: Map<JobKey, Int>,
   events: [Event],
   end: Int,
+  freed: Set<(Size, Int)> = Set(),  // Each core that became free, and when.
 ) -> List<Stats> {
   check_placements(promises, events)
   jobs = replay(promises, events)
@@ -28,7 +38,7 @@ pub fn audit(
   }
 
   for placement in Set.of(promises.map(promise => promise.placement)) {
-    if placement is :shared(core) { check_spare_time(core, promises, events, end) }
+    if placement is :shared(core) { check_spare_time(core, promises, events, end, freed) }
   }
 
   List.filled_by(promises.size, mix => {
@@ -50,13 +60,20 @@ pub fn audit(
 fn check_placements(promises: [Promise], events: [Event]) {
   for owner, promise in promises {
     for event in events {
+      is_held = promise.added_at <= event.time <= promise.ended_at
       expect match promise.placement {
-        :dedicated(cores) => (event.mix == owner) == cores.has(event.core)
-        :shared(core) => event.mix != owner or event.core == core
+        :dedicated(cores) if event.mix == owner => is_held and cores.has(event.core)
+        :dedicated(cores) =>
+          not is_held or not cores.has(event.core) or are_consecutive(promise, promises[event.mix])
+        :shared(core) => event.mix != owner or (is_held and event.core == core)
         :nowhere => event.mix != owner
       }
     }
   }
+}
+
+fn are_consecutive(one: Promise, other: Promise) -> Bool {
+  one.ended_at == other.added_at or other.ended_at == one.added_at
 }
 
 // A job starts once, after its buffer has arrived and its inputs have finished. A core runs one job
@@ -73,7 +90,7 @@ fn replay(promises: [Promise], events: [Event]) -> Map<JobKey, Progress> {
     if event.step is :started(_) {
       promise = promises[event.mix]
       expect not jobs.has(key)
-      expect event.time >= promise.added_at + event.buffer * promise.period
+      expect min(event.time, promise.closed_at) >= promise.added_at + event.buffer * promise.period
       for input in promise.graph.effects[effect].inputs {
         expect jobs[JobKey { ..key, effect: input }].finished_at is some(time)
           and time <= event.time
@@ -114,7 +131,7 @@ fn check_no_idling(
   }
 
   var begins = promise.added_at, buffer = 0
-  while begins <= end {
+  while begins <= end and promise.added_at + buffer * promise.period <= promise.closed_at {
     for id, effect in promise.graph.effects {
       key = JobKey { mix, buffer, effect: id }
       var ready = begins
@@ -137,20 +154,31 @@ data Sharer {
   delivered: Int = 0,
   ticks_run: Int = 0,  // In this period.
 
-  // For each mix, the most spare time that it's had over this one, in any stretch up to now in
+  // For each owner, the most spare time that it's had over this one, in any stretch up to now in
   // which this one has always had an unfinished buffer.
   leads: List<Int>,
 }
 
 // A shared core never idles while a buffer waits, runs declared work before any spare time, and
-// lets no mix's spare time lead a waiting neighbor's by more than twice its longest period.
-fn check_spare_time(core: Size, promises: [Promise], events: [Event], end: Int) {
-  events_at = events.filter(event => event.core == core).group_by(event => Int(event.time))
+// lets no mix's spare time lead a waiting neighbor's by more than twice the longest period that
+// it has had since it was last free.
+fn check_spare_time(
+  core: Size,
+  promises: [Promise],
+  events: [Event],
+  end: Int,
+  freed: Set<(Size, Int)>,
+) {
+  events_at = events
+    .filter(event => promises[event.mix].placement == :shared(core))
+    .group_by(event => Int(event.time))
   var sharers = List<Sharer>(), running: MixId? = none, longest_period = 0
   for tick in 0..end {
+    if freed.has((core, tick)) { longest_period = 0 }
     for mix, promise in promises {
       if promise.added_at == tick and promise.placement == :shared(core) {
-        sharers.push(Sharer { mix, leads: List.filled(promises.size, 0) })
+        earlier = sharers.last_where(each => promises[each.mix].owner == promise.owner)
+        sharers.push(Sharer { mix, leads: earlier?.leads else List.filled(promises.size, 0) })
         longest_period = max(longest_period, promise.period)
       }
     }
@@ -164,6 +192,7 @@ fn check_spare_time(core: Size, promises: [Promise], events: [Event], end: Int) 
       }
     }
 
+    sharers.retain(sharer => promises[sharer.mix].ended_at > tick)
     var taker: MixId? = none, is_any_owed = false
     for edit sharer in sharers {
       promise = promises[sharer.mix]
@@ -187,15 +216,15 @@ fn check_spare_time(core: Size, promises: [Promise], events: [Event], end: Int) 
       } else if taker == sharer.mix {
         for edit lead in sharer.leads { lead = max(lead - 1, 0) }
       } else if taker is some(other) {
-        sharer.leads[other] += 1
-        expect sharer.leads[other] <= 2 * longest_period
+        sharer.leads[promises[other].owner] += 1
+        expect sharer.leads[promises[other].owner] <= 2 * longest_period
       }
     }
   }
 }
 
 fn Sharer.is_waiting(self, promise: Promise, tick: Int) -> Bool {
-  promise.added_at + @delivered * promise.period <= tick
+  promise.added_at + @delivered * promise.period <= min(tick, promise.closed_at)
 }
 
 // Buffers are delivered in order, just as their last effects finish. Returns the true stats.
@@ -209,7 +238,7 @@ fn check_deliveries(
   deliveries =
     events.filter(event => event.mix == mix and event.step is :delivered | :delivered_late)
   var stats = Stats { delivered: 0, missed: 0, slowest: 0 }
-  for buffer in 0..=(end - promise.added_at) / promise.period {
+  for buffer in 0..=(min(end, promise.closed_at) - promise.added_at) / promise.period {
     arrival = promise.added_at + buffer * promise.period
     due = arrival + promise.period
     if completion(mix, buffer, promise.graph, jobs) is some(time) {

@@ -38,6 +38,7 @@ fn Session.offer_mix(edit self, edit rng: random.Rng) {
 fn Session.offer(edit self, graph: Graph, period: Int) {
   mix = @scheduler.add(graph, period) catch :capacity(_) { return }
   @promises.push(Promise {
+    owner: mix,
     graph,
     period,
     added_at: @scheduler.now,

@@ -1,0 +1,212 @@
+// Random sessions in which mixes keep joining, changing and leaving. Each answer is compared with a
+// plain plan's, whose handovers are worked out from the deliveries, and every event is audited.
+import mixcores { Event, Graph, Job, MixId, Placement, Refusal, Scheduler, Stats }
+import random
+import ../src/samples
+import ./audit { JobKey, Promise }
+import ./plain_plan { Member, PlainPlan, Spot }
+
+type Behavior = exact | sometimes_early | odd_mixes_overrun | all_overrun
+
+// A job's duration depends only on the seed and the job, and not on when it's asked for.
+fn duration(job: Job, seed: u32, behavior: Behavior) -> Int {
+  var rng = random.stream(seed, (job.mix * 1000 + job.buffer) * 1000 + job.effect)
+  if behavior is :exact or rng.chance(0.5) { return job.declared_cost }
+  if rng.chance(0.4) { return 0 }
+  may_overrun = behavior is :all_overrun or (behavior is :odd_mixes_overrun and job.mix % 2 == 1)
+  rng.between(0, job.declared_cost * if may_overrun { 6 } else { 1 })
+}
+
+type Session {
+  seed: u32,
+  behavior: Behavior,
+  scheduler: Scheduler,
+  plan: PlainPlan,
+  promises: List<Promise> = [],
+  first_buffers: List<Int> = [],  // Of each promise.
+  freed: Set<(Size, Int)> = Set(),
+  jobs: List<Job> = [],
+  events: List<Event> = [],
+}
+
+fn Session.add(edit self, graph: Graph, period: Int) {
+  mix = @plan.members.size
+  placement = @plan.place(mix, graph, period) catch expected {
+    expect @scheduler.add(graph, period) fails refusal and refusal == expected
+    return
+  }
+
+  expect @scheduler.add(graph, period) == mix
+  spot = Spot { graph, period, placement }
+  @plan.members.push(Member { status: :playing, here: spot })
+  @begin(mix, spot, first_buffer: 0, now: @scheduler.now)
+}
+
+fn Session.change(edit self, mix: MixId, graph: Graph, period: Int) {
+  placement = @plan.place(mix, graph, period) catch expected {
+    expect @scheduler.change(mix, graph, period) fails refusal and refusal == expected
+    return
+  }
+
+  @close(mix)
+  expect @scheduler.change(mix, graph, period) == @count_arrivals(mix)
+  @plan.members[mix].next = Spot { graph, period, placement }
+  @plan.members[mix].status = :changing
+}
+
+fn Session.leave(edit self, mix: MixId) {
+  @scheduler.leave(mix)
+  if @plan.members[mix].status is :gone { return }
+
+  @close(mix)
+  @plan.members[mix].status = :leaving
+}
+
+fn Session.begin(edit self, mix: MixId, spot: Spot, first_buffer: Int, now: Int) {
+  Spot { graph, period, placement } = spot
+  @promises.push(Promise { owner: mix, graph, period, placement, added_at: now })
+  @first_buffers.push(first_buffer)
+}
+
+fn Session.close(edit self, mix: MixId) {
+  edit promise = @promises[@latest(mix)]
+  promise.closed_at = min(promise.closed_at, @scheduler.now)
+  @plan.members[mix].next = none
+  for core in @plan.free_cores() { @freed.add((core, @scheduler.now)) }
+}
+
+fn Session.latest(self, mix: MixId) -> Int { @promise_for(mix, Int.max_value()) }
+
+// Returns the position of the promise that a buffer arrived under.
+fn Session.promise_for(self, mix: MixId, buffer: Int) -> Int {
+  for at, promise in reverse @promises {
+    if promise.owner == mix and @first_buffers[at] <= buffer { return at }
+  }
+
+  panic("no such mix")
+}
+
+// Counts a closed mix's buffers.
+fn Session.count_arrivals(self, mix: MixId) -> Int {
+  Promise { period, added_at, closed_at, .. } = @promises[@latest(mix)]
+  @first_buffers[@latest(mix)] + (closed_at - added_at) / period + 1
+}
+
+// The handover is the first end of a period, after the call, by which every buffer is delivered.
+fn Session.hand_over_if_due(edit self, mix: MixId, tick: Int) {
+  if @plan.members[mix].status is :playing | :gone { return }
+  Promise { period, added_at, .. } = @promises[@latest(mix)]
+  if (tick - added_at) % period != 0 { return }
+  delivered = @events.count(
+    event => event.mix == mix and event.time <= tick and event.step is :delivered | :delivered_late
+  )
+  if delivered < @count_arrivals(mix) { return }
+
+  @promises[@latest(mix)].ended_at = tick
+  next = @plan.members[mix].next
+  if next is some(spot) { @begin(mix, spot, @count_arrivals(mix), tick) }
+  @plan.members[mix] = Member { status: if next is none { :gone } else { :playing }, here: next }
+  for core in @plan.free_cores() { @freed.add((core, tick)) }
+}
+
+fn Session.advance(edit self, ticks: Int) {
+  (seed, behavior, start) = (@seed, @behavior, @scheduler.now)
+  var events = List<Event>()
+  @scheduler.run_until(
+    start + ticks,
+    job => {
+      @jobs.push(job)
+      duration(job, seed, behavior)
+    },
+    event => events.push(event),
+  )
+
+  expect events.all(event => start <= event.time <= start + ticks)
+  @events += events
+  for tick in start + 1..=start + ticks {
+    for mix in 0..@plan.members.size { @hand_over_if_due(mix, tick) }
+  }
+}
+
+fn Session.compare_plans(self) {
+  expect @scheduler.free_cores() == @plan.free_cores().size
+  expect @scheduler.placements()
+    == @plan.members.map(member => member.here?.placement else Placement.nowhere)
+  for mix, member in @plan.members { expect @scheduler.status(mix) == member.status }
+}
+
+fn Session.audit(self) {
+  var durations = Map<JobKey, Int>()
+  for job in @jobs {
+    at = @promise_for(job.mix, job.buffer)
+    expect job.declared_cost == @promises[at].graph.effects[job.effect].cost
+    key = JobKey { mix: at, buffer: job.buffer - @first_buffers[at], effect: job.effect }
+    expect durations.put(key, duration(job, @seed, @behavior)) is none
+  }
+
+  events = @events.map(event => {
+    at = @promise_for(event.mix, event.buffer)
+    Event { ..event, mix: at, buffer: event.buffer - @first_buffers[at] }
+  })
+
+  var totals = @plan.members.map(_ => Stats { delivered: 0, missed: 0, slowest: 0 })
+  for at, stats in audit.audit(@promises, durations, events, @scheduler.now, @freed) {
+    edit total = totals[@promises[at].owner]
+    total.delivered += stats.delivered
+    total.missed += stats.missed
+    total.slowest = max(total.slowest, stats.slowest)
+  }
+
+  for mix, total in totals {
+    expect @scheduler.stats(mix) == total
+    expect @events.filter(event => event.mix == mix).map(event => event.time).is_sorted()
+  }
+}
+
+// Short periods make handovers coincide, and a tight one makes a mix heavy.
+fn any_period(edit rng: random.Rng, graph: Graph) -> Int {
+  var period = if rng.chance(0.3) {
+    rng.between(graph.chain, graph.work)
+  } else {
+    graph.work * rng.between(2, 5)
+  }
+
+  while plain_plan.cycle % period != 0 { period += 1 }
+  period
+}
+
+fn play_at_random(seed: u32, behavior: Behavior) {
+  var rng = random.new(seed)
+  cores = rng.between(1, 6)
+  var session = Session {
+    seed,
+    behavior,
+    scheduler: Scheduler.new(cores),
+    plan: PlainPlan { cores },
+  }
+
+  for _ in 0..50 {
+    graph = samples.random_graph(edit rng, 4, 2)
+    period = any_period(edit rng, graph)
+    mixes = session.plan.members.size
+    if mixes == 0 or rng.chance(0.3) {
+      session.add(graph, period)
+    } else if rng.chance(0.25) {
+      session.leave(rng.below(mixes))
+    } else {
+      session.change(rng.below(mixes), graph, period)
+    }
+
+    session.compare_plans()
+    if rng.chance(0.5) { session.advance(rng.below(1 << rng.between(1, 5))) }
+    session.compare_plans()
+  }
+
+  session.advance(60)
+  session.compare_plans()
+  session.audit()
+}
+
+test "every rule holds while mixes join, change and leave" (seed: u32, behavior: Behavior) {
+  play_at_random(seed, behavior)
+}

@@ -18,7 +18,8 @@ import ./ticks { Period, Ticks, max_ticks }
 // All that's kept of a mix that's gone.
 type Record { stats: Stats, ledger: ProofOnly<Ledger> }
 
-type Home = heavy(Box<DedicatedCores>) | light(Size) | gone(Record)
+// Swapping two homes briefly leaves one as the first case, so that one mustn't own memory.
+type Home = light(Size) | heavy(Box<DedicatedCores>) | gone(Record)
 
 pub type Hosts {
   homes: List<Home>,  // Indexed by id.

@@ -1,10 +1,12 @@
 // Random sessions in which mixes keep joining, changing and leaving. Each answer is compared with a
-// plain plan's, whose handovers are worked out from the deliveries, and every event is audited.
+// plain plan's, whose handovers are worked out from the deliveries, and every event is audited
+// and compared with the plain scheduler's.
 import mixcores { Event, Graph, Job, MixId, Placement, Refusal, Scheduler, Stats }
 import random
 import ../src/samples
 import ./audit { JobKey, Promise }
-import ./plain_plan { Member, PlainPlan, Spot }
+import ./plain { PlainScheduler, Spot }
+import ./plain_plan { Member, PlainPlan }
 
 type Behavior = exact | sometimes_early | odd_mixes_overrun | all_overrun
 
@@ -22,6 +24,7 @@ type Session {
   behavior: Behavior,
   scheduler: Scheduler,
   plan: PlainPlan,
+  plain: PlainScheduler = PlainScheduler {},
   promises: List<Promise> = [],
   first_buffers: List<Int> = [],  // Of each promise.
   freed: Set<(Size, Int)> = Set(),
@@ -39,6 +42,7 @@ fn Session.add(edit self, graph: Graph, period: Int) {
   expect @scheduler.add(graph, period) == mix
   spot = Spot { graph, period, placement }
   @plan.members.push(Member { status: :playing, here: spot })
+  @plain.add(mix, graph, period, placement)
   @begin(mix, spot, first_buffer: 0, now: @scheduler.now)
 }
 
@@ -52,6 +56,7 @@ fn Session.change(edit self, mix: MixId, graph: Graph, period: Int) {
   expect @scheduler.change(mix, graph, period) == @count_arrivals(mix)
   @plan.members[mix].next = Spot { graph, period, placement }
   @plan.members[mix].status = :changing
+  @plain.close(mix, @plan.members[mix].next)
 }
 
 fn Session.leave(edit self, mix: MixId) {
@@ -60,6 +65,7 @@ fn Session.leave(edit self, mix: MixId) {
 
   @close(mix)
   @plan.members[mix].status = :leaving
+  @plain.close(mix, none)
 }
 
 fn Session.begin(edit self, mix: MixId, spot: Spot, first_buffer: Int, now: Int) {
@@ -122,6 +128,15 @@ fn Session.advance(edit self, ticks: Int) {
   )
 
   expect events.all(event => start <= event.time <= start + ticks)
+  var expected = List<Event>()
+  @plain.run_until(
+    start + ticks,
+    job => duration(job, seed, behavior),
+    event => expected.push(event),
+  )
+  expect events.sorted_by(event => event.core) == expected.sorted_by(event => event.core)
+  for mix, stats in @plain.stats() { expect @scheduler.stats(mix) == stats }
+
   @events += events
   for tick in start + 1..=start + ticks {
     for mix in 0..@plan.members.size { @hand_over_if_due(mix, tick) }
@@ -209,4 +224,21 @@ fn play_at_random(seed: u32, behavior: Behavior) {
 
 test "every rule holds while mixes join, change and leave" (seed: u32, behavior: Behavior) {
   play_at_random(seed, behavior)
+}
+
+// With one period, a lead of two allowances is just the bound, and the mixes are nearly always
+// late.
+test "spare time stays even on a core whose mixes keep changing" (seed: u32) {
+  var rng = random.new(seed)
+  plan = PlainPlan { cores: 1 }
+  var session = Session { seed, behavior: :all_overrun, scheduler: Scheduler.new(1), plan }
+  (count, graph) = (rng.between(2, 3), samples.series([1, 1]))
+  period = 2 * count + 1
+  for _ in 0..count { session.add(graph, period) }
+  for _ in 0..40 {
+    session.advance(rng.below(4 * period))
+    session.change(rng.below(count - 1), graph, period)
+  }
+
+  session.audit()
 }

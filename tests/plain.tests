@@ -1,5 +1,5 @@
 // The plainest way to play a session, which searches for everything. The package has to give
-// exactly the same jobs and events, in the same order.
+// exactly the same jobs and events, and in the same order until a mix leaves or changes.
 import mixcores { EffectId, Event, Graph, Job, MixId, Placement, Stats, Step, Ticks }
 
 type Mix {
@@ -7,6 +7,7 @@ type Mix {
   graph: Graph,
   period: Int,
   arrival: Int,
+  closed_at: Int = Int.max_value(),  // No buffer arrives after this.
   stats: Stats = Stats { delivered: 0, missed: 0, slowest: 0 },
   has_finished: List<Bool> = [],
   ready: List<EffectId> = [],  // In the order that they became ready, and then by id.
@@ -17,6 +18,22 @@ fn Mix.begin_buffer(edit self) {
   for id, effect in @graph.effects {
     if effect.inputs.is_empty() { @ready.push(id) }
   }
+}
+
+fn Mix.is_drained(self) -> Bool { @arrival > @closed_at }
+
+// Whether one of its periods ends at this time, after it was closed.
+fn Mix.has_period_end_at(self, time: Int) -> Bool {
+  time > @closed_at and (time - @arrival) % @period == 0
+}
+
+// What a mix plays, and where.
+pub data Spot { graph: Graph, period: Int, placement: Placement }
+
+fn Mix.followed_by(self, next: Spot, now: Int) -> Mix {
+  var mix = Mix { id: @id, graph: next.graph, period: next.period, arrival: now, stats: @stats }
+  mix.begin_buffer()
+  mix
 }
 
 fn Mix.event(self, time: Int, core: Int, step: Step) -> Event {
@@ -59,7 +76,7 @@ fn Heavy.run_until(edit self, end: Int, play: fn(Job) -> Ticks, observe: fn(Even
   loop {
     first = @running.find_min_by(job => (job.finish, job.core))
     time = if first is some(at) { @running[at].finish } else { max(@now, @mix.arrival) }
-    if time > end { return }
+    if time > end or @mix.is_drained() { return }
     @now = time
 
     if first is some(at) {
@@ -92,35 +109,67 @@ fn Tenant.rank(self) -> (Int, Int) {
   if @allowance > 0 { (1, -@mix.arrival) } else { (2, 0) }
 }
 
-fn Tenant.is_waiting(self) -> Bool { @mix.arrival < @period_end }
+fn Tenant.is_waiting(self) -> Bool { @mix.arrival < @period_end and not @mix.is_drained() }
 
 type Shared {
   core: Int,
   now: Int,
   tenants: List<Tenant> = [],
-  running: Int? = none,
+  running: MixId? = none,
   longest_period: Int = 0,
+  left_in_round: List<Int> = [],  // The allowances of the mixes that have quit in this round.
+  quitters: List<Mix> = [],       // Until the scheduler takes them elsewhere.
 }
 
-fn Shared.run_until(edit self, end: Int, play: fn(Job) -> Ticks, observe: fn(Event)) {
-  for tenant in @tenants { @longest_period = max(@longest_period, tenant.mix.period) }
+fn Shared.seat(edit self, mix: Mix) {
+  allowance = min(max(@longest_period, mix.period), @left_in_round.min() else Int.max_value())
+  @tenants.push(Tenant { mix, period_end: mix.arrival, allowance })
+  @tenants.sort_by(tenant => tenant.mix.id)
+}
+
+fn Shared.hand_over(edit self, changes: Map<MixId, Spot>) {
+  while @tenants.find_where(each => each.mix.is_drained() and each.mix.has_period_end_at(@now))
+      is some(slot) {
+    Tenant { mix, allowance, .. } = @tenants.remove(slot)
+    if changes.get(mix.id) is some(next) and next.placement == :shared(@core) {
+      @tenants.insert(slot, Tenant {
+        mix: mix.followed_by(next, @now),
+        period_end: @now,
+        allowance,
+      })
+    } else {
+      @left_in_round.push(allowance)
+      @quitters.push(mix)
+    }
+  }
+}
+
+fn Shared.run_until(
+  edit self,
+  end: Int,
+  changes: Map<MixId, Spot>,
+  play: fn(Job) -> Ticks,
+  observe: fn(Event),
+) {
   loop {
+    @hand_over(changes)
     var renewal = Int.max_value()
     for edit tenant in @tenants {
       if tenant.period_end == @now {
         tenant.period_end += tenant.mix.period
         tenant.budget = tenant.mix.graph.work
+        @longest_period = max(@longest_period, tenant.mix.period)
       }
 
       renewal = min(renewal, tenant.period_end)
     }
 
     if not @tenants.any(tenant => tenant.is_waiting() and tenant.budget + tenant.allowance > 0) {
-      for edit tenant in @tenants { tenant.allowance = @longest_period }
+      for edit tenant in @tenants { tenant.allowance = max(tenant.allowance, @longest_period) }
+      @left_in_round.clear()
     }
 
-    slot = @tenants.find_min_by(tenant => tenant.rank()) else panic("a shared core has a mix")
-    if @tenants[slot].mix.arrival <= @now {
+    if @tenants.find_min_by(tenant => tenant.rank()) is some(slot) and @tenants[slot].is_waiting() {
       @switch_to(slot, play, observe)
       if @run_slice(slot, min(renewal, end), observe) { continue }
     }
@@ -131,12 +180,12 @@ fn Shared.run_until(edit self, end: Int, play: fn(Job) -> Ticks, observe: fn(Eve
 }
 
 fn Shared.switch_to(edit self, slot: Int, play: fn(Job) -> Ticks, observe: fn(Event)) {
-  if @running == slot { return }
-  if @running is some(other) {
-    observe(@tenants[other].mix.event(@now, @core, :paused(@tenants[other].effect)))
+  if @running == @tenants[slot].mix.id { return }
+  if @tenants.first_where(tenant => @running == tenant.mix.id) is some(other) {
+    observe(other.mix.event(@now, @core, :paused(other.effect)))
   }
 
-  @running = slot
+  @running = @tenants[slot].mix.id
   edit tenant = @tenants[slot]
   if tenant.remaining is none {
     job = tenant.mix.start(@now, @core, observe)
@@ -171,34 +220,111 @@ fn Shared.run_slice(edit self, slot: Int, limit: Int, observe: fn(Event)) -> Boo
   ticks == wanted
 }
 
-pub data PlainScheduler { now: Int = 0, heavy: List<Heavy> = [], light: Map<Int, Shared> = Map() }
+pub data PlainScheduler {
+  now: Int = 0,
+  heavy: List<Heavy> = [],
+  light: Map<Int, Shared> = Map(),
+  gone: List<Mix> = [],
+  changes: Map<MixId, Spot> = Map(),
+}
 
-// Admission isn't modeled, so the caller says where the mix was placed.
+// Admission is modeled by plain_plan.tests, so the caller says where the mix was placed.
 pub fn PlainScheduler.add(edit self, id: MixId, graph: Graph, period: Int, placement: Placement) {
   var mix = Mix { id, graph, period, arrival: @now }
   mix.begin_buffer()
+  @seat(mix, placement)
+}
+
+// The mix leaves if nothing is next.
+pub fn PlainScheduler.close(edit self, id: MixId, next: Spot?) {
+  for edit cores in @heavy { cores.mix.close_if_it_is(id, @now) }
+  for _, edit core in @light {
+    for edit tenant in core.tenants { tenant.mix.close_if_it_is(id, @now) }
+  }
+
+  @changes.swap_remove(id)
+  @forget_free_cores()
+  if next is some(change) { @changes[id] = change }
+}
+
+fn Mix.close_if_it_is(edit self, id: MixId, now: Int) {
+  if @id == id { @closed_at = min(@closed_at, now) }
+}
+
+fn PlainScheduler.seat(edit self, mix: Mix, placement: Placement) {
   match placement {
     :dedicated(cores) => @heavy.push(Heavy { mix, idle: cores.reversed() })
-    :shared(core) => {
-      edit shared = @light.get_or_insert(core, Shared { core, now: @now })
-      allowance = max(shared.longest_period, period)
-      shared.tenants.push(Tenant { mix, period_end: @now, allowance })
-    }
-    :nowhere => {}
+    :shared(core) => @light.get_or_insert(core, Shared { core, now: mix.arrival }).seat(mix)
+    :nowhere => @gone.push(mix)
   }
 }
 
+fn PlainScheduler.forget_free_cores(edit self) {
+  awaited = @changes.values().map(next => next.placement)
+  @light.retain((core, shared) => not shared.tenants.is_empty() or awaited.has(:shared(core)))
+}
+
+// While any mix is closed, this goes a tick at a time.
 pub fn PlainScheduler.run_until(edit self, end: Int, play: fn(Job) -> Ticks, observe: fn(Event)) {
-  for edit cores in @heavy { cores.run_until(end, play, observe) }
-  for _, edit core in @light { core.run_until(end, play, observe) }
+  while @now < end and @playing().any(mix => mix.closed_at <= @now) {
+    @run_all(@now, play, observe)
+    @now += 1
+    for mix in @playing() {
+      if mix.has_period_end_at(@now) { @try_handover(mix.id, play, observe) }
+    }
+
+    @forget_free_cores()
+  }
+
+  @run_all(end, play, observe)
   @now = end
+}
+
+fn PlainScheduler.run_all(edit self, end: Int, play: fn(Job) -> Ticks, observe: fn(Event)) {
+  for edit cores in @heavy { cores.run_until(end, play, observe) }
+  for _, edit core in @light { core.run_until(end, @changes, play, observe) }
+}
+
+fn PlainScheduler.try_handover(edit self, id: MixId, play: fn(Job) -> Ticks, observe: fn(Event)) {
+  var finished: Mix? = none
+  if @heavy.find_where(cores => cores.mix.id == id) is some(at) {
+    @heavy[at].run_until(@now, play, observe)
+    if @heavy[at].mix.is_drained() { finished = @heavy.remove(at).mix }
+  }
+
+  for _, edit core in @light {
+    if core.tenants.any(tenant => tenant.mix.id == id) {
+      core.run_until(@now, @changes, play, observe)
+    }
+
+    if core.quitters.find_where(mix => mix.id == id) is some(at) {
+      finished = core.quitters.remove(at)
+    }
+  }
+
+  mix = finished else return
+  match @changes.swap_remove(id) {
+    some(next) => @seat(mix.followed_by(next, @now), next.placement)
+    none => @seat(mix, :nowhere)
+  }
+}
+
+fn PlainScheduler.playing(self) -> List<Mix> {
+  mixes = @heavy.map(cores => cores.mix)
+    + @light.values().flat_map(core => core.tenants.map(tenant => tenant.mix))
+  mixes.sorted_by(mix => mix.id)
 }
 
 // Returns each mix's stats, indexed by its id.
 pub fn PlainScheduler.stats(self) -> List<Stats> {
-  mixes = @heavy.map(cores => cores.mix)
-    + @light.values().flat_map(core => core.tenants.map(tenant => tenant.mix))
-  mixes.sorted_by(mix => mix.id).map(mix => {
-    Stats { ..mix.stats, missed: mix.stats.missed + max(0, @now - mix.arrival) / mix.period }
+  (@playing() + @gone).sorted_by(mix => mix.id).map(mix => {
+    due = max(0, @now - mix.arrival) / mix.period
+    unplayed = if mix.is_drained() {
+      0
+    } else {
+      (min(mix.closed_at, @now) - mix.arrival) / mix.period + 1
+    }
+
+    Stats { ..mix.stats, missed: mix.stats.missed + if due > 0 { min(due, unplayed) } else { 0 } }
   })
 }

@@ -1,11 +1,10 @@
 // The plainest way to admit mixes and changes, which works everything out afresh for each call.
 import mixcores { Graph, MixId, Placement, Refusal, Shortfall, Status }
 import ../src/sizing
+import ./plain { Spot }
 
 // Every period in these sessions divides this.
 pub const cycle = 720_720
-
-pub data Spot { graph: Graph, period: Int, placement: Placement }
 
 pub data Member { status: Status, here: Spot?, next: Spot? = none }
 

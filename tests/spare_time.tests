@@ -53,3 +53,29 @@ test "a brief overrun is absorbed, even if the mix has just had the spare time t
 
   expect b == Outcome { delivered: 1000 }
 }
+
+// Mix 0 stalls once. Its neighbors take all the time that's spare, and always have newer buffers.
+test "a mix that stalled catches up, though its neighbors keep changing or being replaced" {
+  var scheduler = Scheduler.new(1), missed = List<Int>()
+  graph = samples.series([400])
+  _ = scheduler.add(graph, 1000)
+  var neighbor = scheduler.add(graph, 1000)
+  is_replaced = each(false, true)
+  for period in 1..=200 {
+    if not is_replaced {
+      _ = scheduler.change(neighbor, graph, 1000)
+    } else {
+      if scheduler.status(neighbor) is :gone { neighbor = scheduler.add(graph, 1000) }
+      scheduler.leave(neighbor)
+    }
+
+    scheduler.run_until(
+      1000 * period,
+      job => if job.mix > 0 { 600 } else if job.buffer == 5 { 4000 } else { 400 },
+      _ => {},
+    )
+    missed.push(scheduler.stats(0).missed)
+  }
+
+  expect missed[99] > 0 and missed[199] == missed[99]
+}

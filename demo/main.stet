@@ -1,6 +1,6 @@
 // A recording session on six cores. A tick is a microsecond, so at 48 kHz a period of 1000 is a
 // buffer of 48 samples.
-import mixcores { Cost, Graph, Job, Period, Scheduler, Ticks }
+import mixcores { Cost, Graph, Job, MixId, Period, Placement, Scheduler, Ticks }
 
 const second = 1_000_000
 const core_count = 6
@@ -31,11 +31,42 @@ fn Studio.join(edit self, name: Str, graph: Graph, period: Period) {
   }
 
   @musicians.push(name)
-  Console.print(match @scheduler.placements()[mix] {
-    :dedicated(cores) => "  gets cores {cores}"
-    :shared(core) => "  shares core {core}"
-    :nowhere => "  has no cores"
-  })
+  Console.print("  {describe(@scheduler.placements()[mix])}")
+}
+
+fn describe(placement: Placement) -> Text {
+  match placement {
+    :dedicated(cores) => "has cores {cores}"
+    :shared(core) => "shares core {core}"
+    :nowhere => "has no cores"
+  }
+}
+
+fn Studio.mix_of(self, name: Str) -> MixId {
+  @musicians.find_where(musician => musician == name) else panic("that musician has joined")
+}
+
+fn Studio.leave(edit self, name: Str) {
+  Console.print("{name} goes home")
+  @scheduler.leave(@mix_of(name))
+}
+
+fn Studio.change(edit self, name: Str, graph: Graph, period: Period) {
+  Console.print("{name} wants work {graph.work}, chain {graph.chain}, period {period}")
+  buffer = @scheduler.change(@mix_of(name), graph, period) catch refusal {
+    Console.print("  refused, {refusal}")
+    return
+  }
+
+  Console.print("  gets that from buffer {buffer}")
+}
+
+fn Studio.call_the_roll(self) {
+  for mix, name in @musicians {
+    Console.print(
+      "  {name} is {@scheduler.status(mix)}, and {describe(@scheduler.placements()[mix])}"
+    )
+  }
 }
 
 // Plays the start of the session, and draws each core with the initial of the mix that it runs.
@@ -87,4 +118,19 @@ fn main() {
       "{name}: {stats.delivered} buffers, {stats.missed} missed, slowest {stats.slowest} us"
     )
   }
+
+  Console.print("")
+  studio.leave("Drums")
+  studio.change("Bass", headphone_mix(channels: 4, reverb_cost: 100), period: 1000)
+  choir = headphone_mix(channels: 8, reverb_cost: 200)
+  studio.change("Vocals", choir, period: 1000)
+  studio.call_the_roll()
+
+  Console.print("\nA millisecond later:")
+  studio.scheduler.run_until(second + 1000, job => job.declared_cost, _ => {})
+  studio.change("Vocals", choir, period: 1000)
+
+  Console.print("\nAnd after another:")
+  studio.scheduler.run_until(second + 2000, job => job.declared_cost, _ => {})
+  studio.call_the_roll()
 }

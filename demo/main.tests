@@ -12,3 +12,13 @@ test "the demo shows each refusal, and Guitar's stall spares the mix that shares
   expect printed.contains("Guitar: 500 buffers, 49 missed")
   expect printed.contains("Vocals: 1333 buffers, 0 missed")
 }
+
+test "the demo shows a mix leaving, and another changing to take its cores" {
+  var stdout = FakeStdout.new()
+  _ = with Console = edit stdout, Log = FakeLog.new() { main() }
+  printed = stdout.out.utf8_lossy()
+
+  expect printed.contains("Drums is leaving") and printed.contains("Bass is changing")
+  expect printed.contains("Drums is gone, and has no cores")
+  expect printed.contains("Vocals is playing, and has cores [0, 1, 2]")
+}

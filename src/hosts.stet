@@ -18,8 +18,10 @@ import ./ticks { Period, Ticks, max_ticks }
 // All that's kept of a mix that's gone.
 type Record { stats: Stats, ledger: ProofOnly<Ledger> }
 
-// Swapping two homes briefly leaves one as the first case, so that one mustn't own memory.
-type Home = light(Size) | heavy(Box<DedicatedCores>) | gone(Record)
+// This keeps a home small. It isn't a Box, since swapping two of those may allocate.
+type Boxed = List<DedicatedCores> where it.size == 1
+
+type Home = heavy(Boxed) | light(Size) | gone(Record)
 
 pub type Hosts {
   homes: List<Home>,  // Indexed by id.
@@ -75,7 +77,7 @@ pub spec fn Hosts.have_reached(self, time: Int) -> Bool {
   claim if result { @are_not_past(time) }
 
   @light.have_reached(time) and every home in @homes {
-    if home is :heavy(cores) { cores.mix().ledger.has_time_after(time) }
+    if home is :heavy(boxed) { boxed[0].mix().ledger.has_time_after(time) }
   }
 }
 
@@ -115,7 +117,7 @@ internal fn Hosts.add(
     @light.add(core, mix, graph, proof_only(rooms.stakes_in(core)))
     @homes.push(:light(core))
   } else {
-    @homes.push(:heavy(Box.of(DedicatedCores.new(mix, graph, placement.cores()))))
+    @homes.push(:heavy([DedicatedCores.new(mix, graph, placement.cores())]))
     @heavy.add(id)
   }
 
@@ -136,7 +138,7 @@ internal fn Hosts.close(edit self, id: MixId, now: Ticks) {
   record = record_of(@mix(id), now)
   if @other_homes.put(id, :gone(record)) is some(:light(core)) { @light.clear_away(core, id) }
   match edit @homes[id] {
-    :heavy(cores) => cores.close(now)
+    :heavy(boxed) => boxed[0].close(now)
     :light(core) => @light.close(core, id, now)
     :gone(_) => never
   }
@@ -166,7 +168,7 @@ internal fn Hosts.prepare(
     @light.prepare(core, mix, graph, proof_only(rooms.stakes_in(core)))
     @other_homes[id] = :light(core)
   } else {
-    @other_homes[id] = :heavy(Box.of(DedicatedCores.new(mix, graph, placement.cores())))
+    @other_homes[id] = :heavy([DedicatedCores.new(mix, graph, placement.cores())])
   }
 
   @promises = proof_only(@promises.with_item_at(id, promise))
@@ -200,7 +202,7 @@ internal fn Hosts.try_handover(
   }
 
   match edit home_at(edit @homes, id) {
-    :heavy(cores) => cores.run_until(time, play, observe)
+    :heavy(boxed) => boxed[0].run_until(time, play, observe)
     :light(core) => @light.run_one(core, time, play, observe)
     :gone(_) => {}
   }
@@ -222,7 +224,7 @@ fn Hosts.next_chance(self, id: MixId, time: Ticks) -> Int? {
   claim if result is some(later) { later > time } else { @is_ready_to_move(id, time) }
 
   match @homes[id] {
-    :heavy(cores) if not cores.mix().has_ended_by(time) => cores.next_chance(time)
+    :heavy(boxed) if not boxed[0].mix().has_ended_by(time) => boxed[0].next_chance(time)
     :light(core) if not @has_handed_over(core, id) => @mix(id).period_end_after(time)
     else => none
   }
@@ -236,7 +238,7 @@ fn Hosts.hand_over(edit self, id: MixId, now: Ticks) {
   (previous, is_staying) = (@mix(id), @is_staying(id))
   edit next = @other_homes[id]
   match edit next {
-    :heavy(cores) => cores.carry_on(previous, now)
+    :heavy(boxed) => boxed[0].carry_on(previous, now)
     :light(core) => if not is_staying { @light.move_in(core, previous, now) }
     :gone(record) => record = record_of(previous, now)
   }
@@ -253,10 +255,10 @@ internal fn Hosts.run_until(edit self, end: Ticks, play: fn(Job) -> Ticks, obser
   heavy = @heavy.members()
   for at, id in heavy {
     invariant every done in heavy[..at] {
-      @homes[done] is :heavy(cores) and cores.mix().ledger.has_time_after(end)
+      @homes[done] is :heavy(boxed) and boxed[0].mix().ledger.has_time_after(end)
     }
 
-    if edit home_at(edit @homes, id) is :heavy(cores) { cores.run_until(end, play, observe) }
+    if edit home_at(edit @homes, id) is :heavy(boxed) { boxed[0].run_until(end, play, observe) }
   }
 
   @light.run_until(end, play, observe)
@@ -280,7 +282,7 @@ internal fn Hosts.mix(self, id: MixId) -> Mix {
   proved require @is_playing(id)
 
   match @homes[id] {
-    :heavy(cores) => cores.mix()
+    :heavy(boxed) => boxed[0].mix()
     :light(core) => @light.tenant(core, id).mix
     :gone(_) => never
   }

@@ -23,8 +23,8 @@ spec fn Role.is_open_in(self, terms: Terms, mix: Int) -> Bool {
 spec fn is_home_of(role: Role?, mix: Int, home: Home) -> Bool {
   played = role else return home is :gone(_)
   match home {
-    :heavy(cores) =>
-      played.placement is :dedicated(_) and played.is_met_by(cores.mix().ledger.terms, mix)
+    :heavy(boxed) =>
+      played.placement is :dedicated(_) and played.is_met_by(boxed[0].mix().ledger.terms, mix)
     :light(core) => played.placement == :shared(core)
     :gone(_) => false
   }
@@ -38,9 +38,9 @@ spec fn Promise.is_housed(self, mix: Int, home: Home, other: Home?) -> Bool {
       @here is not none
         and other is some(next)
         and is_home_of(@next, mix, next)
-        and if next is :heavy(cores) { cores.mix().is_new() }
+        and if next is :heavy(boxed) { boxed[0].mix().is_new() }
     } else {
-      @next is none and if home is :heavy(cores) { cores.mix().closed_at == max_ticks }
+      @next is none and if home is :heavy(boxed) { boxed[0].mix().closed_at == max_ticks }
     }
 }
 
@@ -74,7 +74,7 @@ spec fn Promise.allows(self, lease: Lease, mix: Int, core: Size, other: Home?) -
 
 spec fn Hosts.is_ready_to_move(self, id: MixId, time: Ticks) -> Bool {
   match @homes.get(id) {
-    some(:heavy(cores)) => cores.mix().has_ended_by(time)
+    some(:heavy(boxed)) => boxed[0].mix().has_ended_by(time)
     some(:light(core)) => {
       lease = @light.lease(core, id)
       if @is_staying(id) { lease.next is none } else { lease.seat?.is_retired == true }

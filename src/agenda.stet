@@ -1,9 +1,9 @@
 // The handovers that are waiting, each with the next time that it could be made, and those that
 // have been made and not yet cleared away. Only `add` allocates.
 import ./plan { MixId }
-import ./ticks { Ticks, max_ticks }
+import ./ticks { Time, max_ticks }
 
-pub data Handover { time: Int, mix: MixId }
+pub data Handover { time: Time, mix: MixId }
 
 // The first `count` of `made` are a stack. The rest is room for those that are waiting.
 pub type Agenda { waiting: Heap<Handover>, made: List<MixId>, count: Size }
@@ -54,24 +54,19 @@ pub fn Agenda.add(edit self, added: Handover) {
   @made.push(added.mix)
 }
 
-// Returns the first that's waiting, unless it's after this time.
-pub fn Agenda.first_by(self, end: Ticks) -> Handover? {
-  claim match result {
-    some(first) => @is_led_by(first)
-      and first.time <= end
-      and @count_waiting(first.mix) > 0
-      and every time: Int { @has_none_before(time) == (time <= first.time) }
-    none => @has_none_before(end)
+pub fn Agenda.first(self) -> Handover? {
+  claim if result is some(first) { @is_led_by(first) and @count_waiting(first.mix) > 0 }
+  claim every time: Int {
+    @has_none_before(time) == (if result is some(first) { time <= first.time } else { true })
   }
 
   proof first_is_earliest(@waiting.items())
-  first = try @waiting.peek()
-  if first.time <= end { first } else { none }
+  @waiting.peek()
 }
 
 pub spec fn Agenda.is_led_by(self, first: Handover) -> Bool { @waiting.items().first() == first }
 
-internal fn Agenda.put_off(edit self, first: Handover, time: Int) {
+internal fn Agenda.put_off(edit self, first: Handover, time: Time) {
   proved require @is_led_by(first), @has_none_before(first.time), first.time < time
   claim @has_none_before(first.time),
     first.time > max_ticks or @time_left() < (old self).time_left()

@@ -101,7 +101,7 @@ internal fn DedicatedCores.carry_on(edit self, previous: Mix, now: Ticks) {
 
 // Returns the next end of a period by which the mix could be drained. It skips those that a long
 // overrun is sure to outlast.
-pub fn DedicatedCores.next_chance(self, now: Ticks) -> Int {
+pub fn DedicatedCores.next_chance(self, now: Ticks) -> Time {
   claim now < result <= 2 * max_ticks
 
   Player { mix, next_event, .. } = @player

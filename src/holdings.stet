@@ -233,7 +233,7 @@ internal fn Holdings.choose(
 }
 
 fn Holdings.cores_to_dedicate(edit self, needed: Size, own: Place) -> List<Size> {
-  proved require @are_settled(), @offer(own), needed <= @pool.count_free()
+  proved require @are_settled(), @offer(own), 1 <= needed <= @pool.count_free()
   claim @of == old @of, @pool.cores == old @pool.cores
   claim result.size == needed, result.all_distinct(core => core)
   claim every core in result { @are_clear_of(core) }

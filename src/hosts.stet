@@ -13,7 +13,7 @@ import ./rooms { Rooms, Stake }
 import ./roster { Roster }
 import ./shared_cores { Lease, SharedCores }
 import ./stats { Stats }
-import ./ticks { Period, Ticks, max_ticks }
+import ./ticks { Period, Ticks, Time, max_ticks }
 
 // All that's kept of a mix that's gone.
 type Record { stats: Stats, ledger: ProofOnly<Ledger> }
@@ -130,6 +130,7 @@ internal fn Hosts.close(edit self, id: MixId, now: Ticks) {
   proved require @have_reached(now), @is_playing(id), @promises[id].phase is not :moved
   spec promise = Promise { ..(old @promises)[id], next: none, phase: :moving }
   claim @promises == (old @promises).with_item_at(id, promise), @have_reached(now)
+  claim @is_still_seated(id)
 
   if @homes[id] is :light(core) and @has_handed_over(core, id) {
     panic("run_until makes every handover that's due")
@@ -157,7 +158,7 @@ internal fn Hosts.prepare(
   rooms: ProofOnly<Rooms>,
 ) {
   spec role = Role { graph, period, placement }
-  proved require @have_reached(now), @can_take(id, role, rooms)
+  proved require @have_reached(now), @can_take(id, role, rooms), @is_still_seated(id)
   proved require @promises.get(id) is some(Promise { next: none, phase: :moving, .. })
   spec promise = Promise { ..(old @promises)[id], next: role }
   claim @promises == (old @promises).with_item_at(id, promise), @have_reached(now)
@@ -193,7 +194,7 @@ internal fn Hosts.try_handover(
   time: Ticks,
   play: fn(Job) -> Ticks,
   observe: fn(Event),
-) -> Int? {
+) -> Time? {
   proved require @are_not_past(time), @promises.get(id)?.phase == :moving
   claim @are_not_past(time)
   claim match result {
@@ -219,7 +220,7 @@ internal fn Hosts.try_handover(
 }
 
 // Returns none if a closed mix has finished with its graph by this time.
-fn Hosts.next_chance(self, id: MixId, time: Ticks) -> Int? {
+fn Hosts.next_chance(self, id: MixId, time: Ticks) -> Time? {
   proved require @promises.get(id)?.phase == :moving
   claim if result is some(later) { later > time } else { @is_ready_to_move(id, time) }
 

@@ -6,7 +6,7 @@ import ./effect_graph { EffectId, Graph }
 import ./ledger { Ledger, Terms }
 import ./plan { MixId }
 import ./stats { Stats }
-import ./ticks { Cost, Period, Ticks, max_ticks }
+import ./ticks { Cost, Period, Ticks, Time, max_ticks }
 
 // One effect's run on one buffer. A mix's buffers are numbered from 0.
 pub data Job { mix: MixId, buffer: Int, effect: EffectId, declared_cost: Cost }
@@ -97,7 +97,7 @@ fn Mix.backlog(self, time: Ticks) -> Int {
 // Returns the number of the first buffer that doesn't arrive for this graph.
 pub fn Mix.first_unplayed(self) -> Int { @buffer + @backlog(@closed_at) }
 
-pub fn Mix.period_end_after(self, time: Ticks) -> Int {
+pub fn Mix.period_end_after(self, time: Ticks) -> Time {
   claim time < result <= 2 * max_ticks
 
   @arrival + @backlog(time) * @period

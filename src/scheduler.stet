@@ -210,7 +210,7 @@ pub fn Scheduler.run_until(edit self, end: Ticks, play: fn(Job) -> Ticks, observ
 
   // They're made in time order, so that no mix is taken to a core that has already played on.
   spec var reached: Int = @now
-  while @agenda.first_by(end) is some(first) {
+  while @agenda.first() is some(first) and first.time <= end {
     invariant follow_the_plan(@hosts.promises, @plan), is_agenda_for(@plan, @agenda)
     invariant 0 <= reached <= end, @agenda.has_none_before(reached), @hosts.are_not_past(reached)
     invariant keep_or_await(@hosts.promises, old @hosts.promises),

@@ -61,6 +61,13 @@ fn SharedCore.slot_of(self, mix: MixId) -> Size {
   claim result <= @tenants.size
   claim every slot, tenant in @tenants { (slot < result) == (tenant.mix.id < mix) }
   claim every slot, tenant in @tenants { tenant.mix.id != mix or slot == result }
+  claim if has_slot(mix, @seats()) or @seat_of(mix) is not none {
+    result < @tenants.size and @tenants[result].mix.id == mix
+  }
+
+  claim if @tenants.get(result) is some(tenant) and tenant.mix.id == mix {
+    @seat_of(mix) == if tenant.is_vacant() { none } else { seat_for(tenant) }
+  }
 
   proof ids_rise(@tenants)
   @tenants.partition_point(tenant => tenant.mix.id < mix)
@@ -150,6 +157,7 @@ internal fn SharedCore.move_in(edit self, mix: MixId, previous: Mix?, now: Ticks
     and seat.terms.is_like(terms)
     and (previous is not none or seat.terms == terms)
 
+  prove @standby.has(mix), has_slot(mix, @seats())
   slot = @slot_of(mix)
   edit next = @standby[mix]
   if previous is some(last) { next.carry_on(last, now) }
@@ -162,7 +170,10 @@ internal fn SharedCore.move_in(edit self, mix: MixId, previous: Mix?, now: Ticks
   @allowances.set(slot, next.allowance)
   @periods = proof_only(@periods + [next.mix.period])
   @history = proof_only(@history + [(old self).round().this_instant()])
+  prove next.allowance <= max(@longest_period, next.mix.period), not next.has_buffer()
+  spec joiner = next
   swap(edit @tenants[slot], edit next)
+  prove @tenants == (old @tenants).with_item_at(slot, joiner)
   proof tenant_is_replaced(old self, @tenants, slot)
   proof fairness.mix_joins((old self).round(), @round(), slot)
 }
@@ -250,6 +261,7 @@ fn SharedCore.remove_vacant_slots(edit self) {
   @allowances = Tournament.of(@tenants.map(tenant => tenant.allowance_key()))
   @running = @tenants.find_where(tenant => runner == tenant.mix.id)
   @vacated = 0
+  proof same_tenants_are_as_quiet(old self, self)
 }
 
 fn is_needed(tenant: Tenant, standby: Map<MixId, Tenant>) -> Bool {

@@ -34,7 +34,7 @@ pub type SharedCore {
   running: Size? = none,      // The slot whose effect is on the core.
 
   newcomer_limit: Ticks = max_ticks,  // The least allowance left to a mix that quit in this round.
-  vacated: Int = 0,                   // The slots vacated since vacant ones were last removed.
+  vacated: Size = 0,                  // The slots vacated since vacant ones were last removed.
 
   // A mix's next graph waits here. At the handover it trades places with what was in the slot.
   standby: Map<MixId, Tenant> = Map(),
@@ -53,7 +53,7 @@ pub type SharedCore {
       and @allowances.keys[slot] == tenant.allowance_key()
   }
 
-  claim are_in_order(seats_of(@tenants)), @vacated >= 0
+  claim are_in_order(seats_of(@tenants))
   claim every mix, tenant in @standby {
     tenant.is_retired() or can_stand_by(tenant, mix, @core, @stakes)
   }
@@ -154,6 +154,7 @@ internal fn SharedCore.run_until(
 ) {
   proved require end >= @now
   claim @follows(old self), @now <= end, @core == old @core, @stays_fair(old self)
+  claim if old @next_change > end { @next_change == old @next_change }
   claim if (old self).skips_nothing() { @has_reached(end) }
 
   if @next_change > end { return }
@@ -356,11 +357,15 @@ fn SharedCore.run_slice(
   prove seats_of(@tenants) == seats_of(old @tenants)
   has_new_priority = priority != @priorities.key(slot)
   if has_new_priority { @priorities.set(slot, priority) }
+  proof ids_rise(old @tenants)
+  prove every other, was in old @tenants { (was.mix.id == tenant.mix.id) == (other == slot) }
   spec round = @round()
   proof fairness.time_passes((old self).round(), round, span)
 
   // A mix that kept nobody waiting owes nothing, even if the next buffers leave no time to idle.
   if is_spare and @priorities.first().key == vacant {
+    prove every other, was in old @tenants { other == slot or not was.has_buffer() }
+    prove every mix in span.waiting { mix == (old @tenants)[slot].mix.id }
     @refill_allowance(slot)
     proof fairness.mix_is_refunded(round, @round(), slot)
   }

@@ -183,6 +183,7 @@ internal fn Tenant.renew(edit self) {
 // Lets no more buffers arrive.
 internal fn Tenant.close(edit self, now: Ticks) {
   proved require not @has_buffer() or @period_end - @mix.period <= now
+  claim @mix.id == old @mix.id, @mix.period == old @mix.period, @mix.arrival == old @mix.arrival
   claim @mix.ledger == (old @mix.ledger).closed(now), @has_buffer() == (old self).has_buffer()
 
   @mix.close(now)
@@ -209,6 +210,7 @@ internal fn Tenant.retire(edit self) {
 // Has its first buffer arrive now, where the mix's previous graph left off.
 internal fn Tenant.carry_on(edit self, previous: Mix, now: Ticks) {
   proved require @is_new(), previous.has_ended_by(now)
+  claim @mix.id == old @mix.id, @mix.period == old @mix.period, not @has_buffer()
   claim @is_new(), @period_end == now, @mix.ledger.terms == (old @mix).terms_after(previous, now)
 
   @mix.carry_on(previous, now)

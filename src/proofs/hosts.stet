@@ -89,3 +89,8 @@ proof fn leases_keep_within(hosts: Hosts, rooms: Rooms, core: Size) {
     hosts.light.lease(core, mix).keeps_within(rooms.stakes_in(core))
   }
 }
+
+// Whether any shared core that a mix plays on has yet to retire it.
+pub spec fn Hosts.is_still_seated(self, id: MixId) -> Bool {
+  if @homes.get(id) is some(:light(core)) { @light.lease(core, id).seat?.is_retired == false }
+}

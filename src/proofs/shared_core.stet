@@ -185,6 +185,52 @@ proof fn slots_are_removed(before: [Tenant], standby: Map<MixId, Tenant>) {
   }
 
   ids_rise(before)
+  occupied_slots_are_needed(before, standby)
+}
+
+proof fn occupied_slots_are_needed(tenants: [Tenant], standby: Map<MixId, Tenant>) {
+  claim occupied(tenants.filter(tenant => is_needed(tenant, standby))) == occupied(tenants)
+
+  if tenants.size > 0 {
+    occupied_slots_are_needed(tenants[..tenants.size - 1], standby)
+  }
+}
+
+proof fn same_tenants_are_as_quiet(before: SharedCore, after: SharedCore) {
+  require occupied(after.tenants) == occupied(before.tenants)
+  require after.now == before.now,
+    after.next_change == before.next_change,
+    after.core == before.core
+  claim after.stays_on_time(before)
+
+  ids_rise(before.tenants)
+  ids_rise(after.tenants)
+  occupants_stay(before.tenants, after.tenants)
+  occupants_stay(after.tenants, before.tenants)
+  if before.running is some(was) {
+    runner = before.tenants[was]
+    prove runner.has_buffer(), after.tenants.has(runner)
+    slot = after.tenants.find(runner) else never
+    prove after.running == slot
+    if before.is_most_urgent(was) {
+      prove every tenant in before.tenants { is_ahead(runner, tenant) }
+      prove every tenant in after.tenants { is_ahead(runner, tenant) }
+      prove after.is_most_urgent(slot)
+    }
+  } else if after.running is some(slot) {
+    prove after.tenants[slot].has_buffer(), before.tenants.has(after.tenants[slot])
+  }
+}
+
+spec fn is_ahead(one: Tenant, other: Tenant) -> Bool {
+  one.priority() + Int(other.mix.id < one.mix.id) <= other.priority()
+}
+
+proof fn occupants_stay(before: [Tenant], after: [Tenant]) {
+  require occupied(after) == occupied(before)
+  claim every tenant in before { tenant.is_vacant() or after.has(tenant) }
+
+  prove every tenant in before { tenant.is_vacant() or occupied(before).has(tenant) }
 }
 
 proof fn vacant_slots_do_not_matter(core: SharedCore, tenants: [Tenant]) {
@@ -198,10 +244,8 @@ proof fn vacant_slots_do_not_matter(core: SharedCore, tenants: [Tenant]) {
 
   ids_rise(core.tenants)
   ids_rise(tenants)
-  prove every tenant in tenants { tenant.is_vacant() or occupied(tenants).has(tenant) }
-  prove every tenant in core.tenants { tenant.is_vacant() or occupied(core.tenants).has(tenant) }
-  prove every tenant in tenants { tenant.is_vacant() or core.tenants.has(tenant) }
-  prove every tenant in core.tenants { tenant.is_vacant() or tenants.has(tenant) }
+  occupants_stay(core.tenants, tenants)
+  occupants_stay(tenants, core.tenants)
   shares_fit(tenants, core.stakes, now)
   no_vacant_slot_is_underway(core.tenants, now)
   no_vacant_slot_is_underway(tenants, now)

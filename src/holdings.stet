@@ -200,6 +200,7 @@ internal fn Holdings.choose(
 ) -> Place fails Refusal {
   proved require @are_settled(), (@of.get(mix) else Holding {}) == Holding {}, @offer(own)
   claim @of == old @of, @pool.cores == old @pool.cores, identical(@rooms, old @rooms)
+  claim if fails { identical(self, old self) }
   claim if succeeds { @offer(result) and result.suits(graph, period) }
   claim if succeeds and result.placement is :dedicated(cores) {
     cores.size == sizing.cores_needed(graph, period)

@@ -50,14 +50,24 @@ pub type Hosts {
     }
   }
 
-// A graph that was accepted, and where it's to be played.
-pub spec data Role { graph: Graph, period: Period, placement: Placement }
+// A graph that was accepted, and where it's to be played. Only a mix's first has `added_at`.
+pub spec data Role { graph: Graph, period: Period, placement: Placement, added_at: Int? }
 
 // What a mix plays now, and will after its handover.
 pub spec data Promise { here: Role?, next: Role?, phase: Phase }
 
 pub spec fn Role.place(self) -> Place {
   Place { placement: @placement, share: Share { work: @graph.work, period: @period } }
+}
+
+// Whether a mix plays a graph that it was promised, whose buffers keep arriving until it's closed.
+pub spec fn Promise.is_met_by(self, terms: Terms, mix: Int) -> Bool {
+  here = @here else return true
+  if @phase is not :moving {
+    return here.is_met_by(terms, mix) and terms.closed_at == max_ticks
+  }
+
+  here.is_met_by(terms, mix) or (@next is some(next) and next.is_met_by(terms, mix))
 }
 
 // Whether each graph that's promised a shared core has a stake in it.
@@ -104,7 +114,7 @@ internal fn Hosts.add(
   now: Ticks,
   rooms: ProofOnly<Rooms>,
 ) {
-  spec role = Role { graph, period, placement }
+  spec role = Role { graph, period, placement, added_at: now }
   proved require @have_reached(now), @can_take(@promises.size, role, rooms)
   claim @promises == old @promises + [Promise { here: role, next: none, phase: :settled }]
   claim @have_reached(now)
@@ -157,7 +167,7 @@ internal fn Hosts.prepare(
   now: Ticks,
   rooms: ProofOnly<Rooms>,
 ) {
-  spec role = Role { graph, period, placement }
+  spec role = Role { graph, period, placement, added_at: none }
   proved require @have_reached(now), @can_take(id, role, rooms), @is_still_seated(id)
   proved require @promises.get(id) is some(Promise { next: none, phase: :moving, .. })
   spec promise = Promise { ..(old @promises)[id], next: role }
@@ -267,7 +277,7 @@ internal fn Hosts.run_until(edit self, end: Ticks, play: fn(Job) -> Ticks, obser
 
 internal fn Hosts.stats(self, id: MixId, now: Ticks) -> Stats {
   proved require 0 <= id < @promises.size, @have_reached(now)
-  claim @ledger(id).is_honored_by(result, now)
+  claim @ledger(id).is_honored_by(result, now), @promises[id].is_met_by(@ledger(id).terms, id)
 
   if @homes[id] is :gone(record) { record.stats } else { @mix(id).stats(now) }
 }

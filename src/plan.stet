@@ -79,7 +79,7 @@ internal fn Plan.admit(edit self, graph: Graph, period: Period) -> MixId fails R
   // No mix that was already here is moved.
   claim @spares_all_but(id, old self), @phase(id) is :settled
   claim @placements.size == id + Int(succeeds)
-  claim if fails { @holdings.are_alike_for(id, old @holdings) }
+  claim if fails { identical(self, old self) }
 
   claim if succeeds { result == id and @holdings.of[id].here.suits(graph, period) }
   claim if succeeds and @placements[id] is :dedicated(cores) {

@@ -73,7 +73,11 @@ pub fn Scheduler.new(cores: Size) -> Scheduler {
 // when the next one arrives, `period` ticks later.
 pub fn Scheduler.add(edit self, graph: Graph, period: Period) -> MixId fails Refusal {
   spec id = old @hosts.promises.size
-  claim if fails { @spares_all_but(none, old self) }
+  claim @placements()[..id] == (old self).placements()
+  claim if fails {
+    @spares_all_but(none, old self) and (identical(self, old self) or (old self).has_leftovers())
+  }
+
   claim if succeeds { result == id and @spares_all_but(id, old self) }
   claim (fails :chain(_)) == (graph.chain > period)
   claim (fails :no_effects) == (graph.effects.size == 0)
@@ -90,7 +94,7 @@ pub fn Scheduler.add(edit self, graph: Graph, period: Period) -> MixId fails Ref
   }
 
   claim if succeeds {
-    here = Role { graph, period, placement: @placements()[id] }
+    here = Role { graph, period, placement: @placements()[id], added_at: @now }
     @hosts.promises[id] == Promise { here, next: none, phase: :settled }
   }
 
@@ -167,11 +171,13 @@ pub fn Scheduler.leave(edit self, mix: MixId) {
 fn Scheduler.settle(edit self) {
   claim @plan.holdings.are_settled(), @spares_all_but(none, old self)
   claim @plan.placements == old @plan.placements
+  claim identical(self, old self) or (old self).has_leftovers()
 
   loop {
     invariant follow_the_plan(@hosts.promises, @plan), is_agenda_for(@plan, @agenda)
     invariant @agenda.has_none_before(@now), @hosts.have_reached(@now)
     invariant @spares_all_but(none, old self), @plan.placements == old @plan.placements
+    invariant identical(self, old self) or (old self).has_leftovers()
     decreases @agenda.count_all_made()
 
     mix = @agenda.pop_made() else return
@@ -179,6 +185,8 @@ fn Scheduler.settle(edit self) {
     @hosts.settle(mix)
   }
 }
+
+spec fn Scheduler.has_leftovers(self) -> Bool { @agenda.count_all_made() > 0 }
 
 pub fn Scheduler.status(self, mix: MixId) -> Status {
   require 0 <= mix < @placements().size
@@ -243,7 +251,18 @@ pub fn Scheduler.stats(self, mix: MixId) -> Stats {
 
   // A mix that has kept to its declared costs since it joined, or since its last handover, has
   // delivered every buffer that's due since then, in time.
-  claim @hosts.ledger(mix).is_honored_by(result, @now)
+  spec promise = @hosts.promises[mix]
+  spec ledger = @hosts.ledger(mix)
+  claim promise.is_met_by(ledger.terms, mix), ledger.is_honored_by(result, @now)
+
+  // This is what that comes to for a mix that has never been changed.
+  claim if promise.here is some(Role { period, added_at: some(added_at), .. })
+      and @status(mix) is :playing {
+    ledger.has_overrun
+      or (result.missed == 0
+        and result.slowest <= period
+        and @now < added_at + (result.delivered + 1) * period)
+  }
 
   @hosts.stats(mix, @now)
 }

@@ -13,11 +13,14 @@ spec fn Role.is_met_by(self, terms: Terms, mix: Int) -> Bool {
     and terms.graph == @graph
     and terms.period == @period
     and terms.cores == @placement.cores()
+    and if @added_at is some(time) {
+      terms.began_at == time and terms.before == Stats { delivered: 0, missed: 0, slowest: 0 }
+    }
 }
 
-// Whether its buffers also keep arriving.
+// Whether a change's graph is met by terms under which its buffers keep arriving.
 spec fn Role.is_open_in(self, terms: Terms, mix: Int) -> Bool {
-  @is_met_by(terms, mix) and terms.closed_at == max_ticks
+  @added_at is none and @is_met_by(terms, mix) and terms.closed_at == max_ticks
 }
 
 spec fn is_home_of(role: Role?, mix: Int, home: Home) -> Bool {
@@ -36,6 +39,7 @@ spec fn Promise.is_housed(self, mix: Int, home: Home, other: Home?) -> Bool {
     and (other is none) == (@phase is :settled)
     and if @phase is :moving {
       @here is not none
+        and @next?.added_at is none
         and other is some(next)
         and is_home_of(@next, mix, next)
         and if next is :heavy(boxed) { boxed[0].mix().is_new() }

@@ -70,6 +70,10 @@ fn SharedCore.slot_of(self, mix: MixId) -> Size {
   }
 
   proof ids_rise(@tenants)
+
+  // A mix that's being added goes last, and needs no search.
+  last = @tenants.last() else return 0
+  if last.mix.id <= mix { return @tenants.size - Int(last.mix.id == mix) }
   @tenants.partition_point(tenant => tenant.mix.id < mix)
 }
 

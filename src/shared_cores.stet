@@ -253,7 +253,10 @@ internal fn SharedCores.run_until(
     invariant @follow(old self), @are_not_past(end)
     invariant every done in busy[..at] { @cores[done] is some(shared) and shared.has_reached(end) }
 
-    shared_at(edit @cores, core).run_until(end, play, observe)
+    // Testing here saves a call for each core that has nothing to do.
+    edit shared = shared_at(edit @cores, core)
+    proof if shared.next_change > end { shared.silence_is_on_time(end) }
+    if shared.next_change <= end { shared.run_until(end, play, observe) }
   }
 
   prove every core, entry in @cores {

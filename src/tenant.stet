@@ -130,7 +130,7 @@ pub fn Tenant.placeholder(id: MixId, core: Size) -> Tenant {
 }
 
 // Whether a buffer has arrived that hasn't been delivered.
-pub fn Tenant.has_buffer(self) -> Bool { @mix.arrival < @period_end and not @mix.is_drained() }
+pub fn Tenant.has_buffer(self) -> Bool { @mix.arrival < min(@period_end, @mix.closed_at + 1) }
 
 // Whether its graph has had its handover, and so never plays again.
 pub fn Tenant.is_retired(self) -> Bool { @period_end == vacant }

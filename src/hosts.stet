@@ -9,7 +9,7 @@ import ./ledger { Ledger, Terms }
 import ./mix { Event, Job, Mix }
 import ./placement { Place, Placement }
 import ./plan { MixId, Phase }
-import ./rooms { Rooms, Stake }
+import ./rooms { Rooms }
 import ./roster { Roster }
 import ./shared_cores { Lease, SharedCores }
 import ./stats { Stats }

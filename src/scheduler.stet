@@ -3,7 +3,7 @@ import ./agenda { Agenda, Handover }
 import ./effect_graph { Graph }
 import ./hosts { Hosts, Promise, Role }
 import ./mix { Event, Job }
-import ./placement { Holding, Place, Placement }
+import ./placement { Place, Placement }
 import ./plan { MixId, Plan, Status }
 import ./refusal { Refusal }
 import ./sizing
@@ -12,7 +12,7 @@ import ./ticks { Period, Ticks }
 import ./width
 
 pub type Scheduler { pub readonly now: Ticks = 0, plan: Plan, hosts: Hosts, agenda: Agenda }
-  // Every mix plays where the plan put it, and is ready to where the plan will.
+  // Every mix plays where the plan put it, and any next graph waits where the plan put that.
   claim follow_the_plan(@hosts.promises, @plan)
 
   // No handover is forgotten.
@@ -211,7 +211,7 @@ pub fn Scheduler.free_cores(self) -> Size {
 // one after another, so their events aren't in time order with each other.
 pub fn Scheduler.run_until(edit self, end: Ticks, play: fn(Job) -> Ticks, observe: fn(Event)) {
   require end >= @now
-  claim keep_or_await(@hosts.promises, old @hosts.promises)
+  claim are_kept(@hosts.promises, old @hosts.promises)
   claim @plan.cores() == (old @plan).cores(), @now == end
   claim never allocates
   claim never frees
@@ -221,8 +221,7 @@ pub fn Scheduler.run_until(edit self, end: Ticks, play: fn(Job) -> Ticks, observ
   while @agenda.first() is some(first) and first.time <= end {
     invariant follow_the_plan(@hosts.promises, @plan), is_agenda_for(@plan, @agenda)
     invariant 0 <= reached <= end, @agenda.has_none_before(reached), @hosts.are_not_past(reached)
-    invariant keep_or_await(@hosts.promises, old @hosts.promises),
-      @plan.cores() == (old @plan).cores()
+    invariant are_kept(@hosts.promises, old @hosts.promises), @plan.cores() == (old @plan).cores()
     decreases @agenda.time_left()
 
     spec reached = first.time
@@ -239,7 +238,7 @@ pub fn Scheduler.run_until(edit self, end: Ticks, play: fn(Job) -> Ticks, observ
 }
 
 // Whether no mix has moved, but for one that was changing or leaving, to where it was promised.
-spec fn keep_or_await(promises: [Promise], before: [Promise]) -> Bool {
+spec fn are_kept(promises: [Promise], before: [Promise]) -> Bool {
   promises.size == before.size and every mix, was in before {
     promises[mix] == was or (was.phase is :moving and promises[mix] == was.kept())
   }

@@ -1,7 +1,7 @@
 // Random sessions in which mixes keep joining, changing and leaving. Each answer is compared with a
 // plain plan's, whose handovers are worked out from the deliveries, and every event is audited
 // and compared with the plain scheduler's.
-import mixcores { Event, Graph, Job, MixId, Placement, Refusal, Scheduler, Stats }
+import mixcores { Event, Graph, Job, MixId, Placement, Scheduler, Stats }
 import random
 import ../src/samples
 import ./audit { JobKey, Promise }

@@ -1,7 +1,8 @@
 # mixcores
 A federated real-time scheduler for audio graphs, on simulated cores. Each mix is a graph of effects
 that has to finish before its next buffer is due. Heavy mixes get cores of their own, light mixes
-share the rest, and a mix that can't be guaranteed is refused, with the reason.
+share the rest, and a mix that can't be guaranteed is refused, with the reason. A mix can leave, or
+be changed, while it plays.
 
 Add it to a program with `stet add PATH/TO/THIS/FOLDER studio/mixcores`.
 
@@ -37,18 +38,23 @@ fn main() {
 | `graph.work`, `graph.chain` | The total cost, and the cost of the longest chain. |
 | `graph.longest_chain()` | That chain's effects. |
 | `scheduler.add(graph, period)` | Admits a mix, even while others play, or fails with a `Refusal`. |
-| `scheduler.placements()` | Each mix's cores: `:dedicated(range)` or `:shared(core)`. |
+| `scheduler.change(mix, graph, period)` | Returns the number of the new graph's first buffer, or fails with a `Refusal`. |
+| `scheduler.leave(mix)` | Has a mix leave, once the buffers that have arrived are played. |
+| `scheduler.status(mix)` | `:playing`, `:changing`, `:leaving` or `:gone`. |
+| `scheduler.placements()` | Where each mix plays now: `:dedicated(cores)`, `:shared(core)` or, once it's gone, `:nowhere`. |
+| `scheduler.free_cores()` | How many cores no mix holds. |
 | `scheduler.run_until(end, play, observe)` | Simulates up to and including `end`. |
 | `scheduler.stats(mix)` | Buffers delivered and missed, and the slowest one's time. |
 
 A `:chain` refusal names the effects that take too long in a row, and no number of cores would help.
 A `:capacity` refusal says how many cores or ticks were needed, and how many were free. An empty
-graph gets `:no_effects`.
+graph gets `:no_effects`, and a change to a mix that's leaving or gone gets `:departed`.
 
 Times run from 0 to 2^60 ticks, and costs and periods from 1. A number outside its range panics, so
 check one from outside with `Cost.of(n)`, `Period.of(n)` or `Ticks.of(n)`.
 
-demo/main.stet plays a session, with refusals, a timeline of the cores and an effect that stalls:
+demo/main.stet plays a session, with refusals, a timeline of the cores, an effect that stalls, and
+mixes that leave and change:
 
     stet build demo/main.stet -o tmp/demo && tmp/demo
 
@@ -57,14 +63,24 @@ demo/main.stet plays a session, with refusals, a timeline of the cores and an ef
   ready, a buffer takes at most `chain + (work - chain) / n` ticks, rounded down (Graham's bound).
   The mix gets the smallest `n` for which that fits the period. If its width is smaller, it gets
   that many, since it could never use more. A graph's width is the size of its largest set of
-  effects of which none feeds another, directly or through others.
-- **A light mix** runs one effect at a time, on the first shared core where the shares
+  effects of which none feeds another, directly or through others. It takes the lowest free cores,
+  adjacent or not.
+- **A light mix** runs one effect at a time, on the lowest shared core where the shares
   `work / period` add up to at most exactly 1. The earliest deadline runs first. A mix that has
   spent its declared work for the period only gets spare time, so it can't make another one late.
-  Mixes are never moved, so add the largest first if you can.
+  Only its own change moves a mix, so add the largest first if you can.
 - **A mix that overruns** drops no buffer, and catches up only in spare time. If it gets none, it
   stays late for good, so leave some slack in your costs. A shared core's spare time is shared
   evenly among the mixes that want it, in rounds (NOTES.md has the order).
+- **A mix that leaves or changes** gets no more buffers for its old graph, and plays those that
+  have arrived. Its *handover* is the first end of one of its periods by which they're all
+  delivered, and `run_until` makes it. Then it's gone, or its new graph's first buffer arrives, and
+  its id, buffer numbers and stats carry on. Until then it holds both places, or the larger share if
+  they're on one core. An accepted change replaces one that's waiting, and leaving cancels it.
+- **A change** is sized and refused as a new mix is, with what the mix holds counted as free. A
+  light graph stays on its shared core if it fits, or else takes the lowest shared core with room,
+  its own lowest dedicated core, or the lowest free one. A heavy graph keeps the cores that the mix
+  has to itself, lowest first, and takes the lowest free ones for the rest.
 - **Predecessor counters** put each effect on a preallocated queue as its last input finishes. The
   counters of a graph's buses share one word, so that one addition steps them all, and the next
   effect in a strip, which has only one input, is queued directly.
@@ -91,22 +107,33 @@ with no inputs. For a million effects, that takes these times, and under 500 MB 
 
     stet build test/widths.stet -o tmp/widths && tmp/widths tangled
 
+100,000 mixes that join and leave one after another take about 0.5 s in all, and 100,000 changes
+0.2 s. A gone mix keeps about 80 bytes, and its graph is freed by the next `add`, `change` or
+`leave`. A change that moves a mix to another shared core takes time in proportion to the mixes
+there that were added after it.
+
+    stet build test/churn.stet -o tmp/churn && tmp/churn
+
 ## What's proved
 These are proved of the code that runs, for any graphs, any times that effects really take, and any
-order of `add` and `run_until`.
+order of `add`, `change`, `leave` and `run_until`.
 
 **Playing.** src/ledger.stet has the rules, and src/mix.stet holds every event to them.
 - An effect starts only after its buffer has arrived and all its inputs have finished.
 - It starts at most once for a buffer, and gets exactly the time that it takes. A buffer is
   delivered only when every effect has finished, and none is skipped.
-- A mix whose own effects have never overrun has delivered every buffer that's due, in time. That
-  holds even if effects finish early, others overrun or new mixes join. The arguments are in
-  src/graham.stet for dedicated cores, and src/edf.stet for shared ones.
+- A graph plays no buffer that would arrive after its mix was told to leave or change. The mix isn't
+  gone, and its next graph doesn't begin, until all those that did arrive are delivered. The next
+  graph carries on from their numbers.
+- A mix whose own effects haven't overrun since it joined, or since its last handover, has delivered
+  every buffer that's due since then, in time. That holds even if effects finish early, or others
+  overrun, join, change or leave. The arguments are in src/graham.stet for dedicated cores, and
+  src/edf.stet for shared ones.
 - A mix runs only on the cores of its placement.
 - A shared core skips only time in which nothing was due.
 - While a mix on a shared core has an unfinished buffer throughout, no neighbor gets more spare time
-  than it by over twice the core's longest period. That's proved of a history that the core keeps
-  as its clock moves (src/fairness.stet).
+  than it by over twice the longest period that the core has had, even if either of them changes.
+  That's proved of a history that the core keeps as its clock moves (src/fairness.stet).
 - `run_until` returns, and never panics, allocates or frees, apart from what your closures do. It
   needs an `end` that isn't in the past.
 
@@ -114,22 +141,25 @@ order of `add` and `run_until`.
 - A graph's work is the sum of its costs. Each effect's chain is its cost plus the longest of its
   inputs' chains, and the graph's chain is the longest of all. `longest_chain` is a real path of
   that cost.
-- Adding a mix never changes the cores that another was given, and a refusal changes nothing.
+- No call changes the graph, the cores or the waiting change of any mix but the one that it's for,
+  and a refusal changes nobody's. `run_until` only moves a mix that's changing or leaving, and only
+  to the place that it was given.
 - A dedicated core is given to only one mix, and no mix is given a core that doesn't exist. The
-  free cores are exactly those that no mix was given.
+  free cores are exactly those that no mix plays on, or holds for a change that's waiting.
 - Only light mixes share, and a shared core's shares add up to at most 1.
 - A heavy mix is given no more cores than Graham's bound asks for. If it's given fewer, they're
   enough that no effect ever waits for one.
 - A heavy mix is never given, or refused for lack of, more cores than it could use at once: a buffer
   could get to a point where that many of its effects are ready or running.
-- The chain is blamed exactly when it's longer than the period. Capacity is blamed only when fewer
-  cores are free than the mix would be given and, for a light mix, no shared core has room.
+- A change gets `:departed` exactly when its mix is leaving or gone. Otherwise the chain is blamed
+  exactly when it's longer than the period. Capacity is blamed only when fewer cores are free than
+  the mix would be given and, for a light mix, no shared core has room.
 - A refusal's numbers are true. The cores that it calls needed are those that the mix would be
-  given.
+  given, and what the mix itself holds counts as free.
 
 **Everywhere** (proved.stet). Every loop ends, and no index, sum or conversion can fail, apart from
-two overflow checks on 64-bit counters. `stet add` doesn't use that file, so it still counts 100
-guards and 10 loops as unproved.
+overflow checks on 64-bit counters. `stet add` doesn't use that file, so it still counts 143 guards
+and 13 loops as unproved.
 
 ## What's only tested
 - That the `Job` and `Event` which your closures get say what the ledger records. The proofs stop at
@@ -141,17 +171,26 @@ guards and 10 loops as unproved.
   get that time.
 - That a mix which has overrun catches up, and its count of misses.
 - The order in which ready effects start, and which of its cores each one takes.
-- That a light mix takes the first core with room.
+- Which cores a mix or a change is given, of those that would do.
+- That a handover comes at just the first end of a period that it could, and that `change` returns
+  the number of the buffer that arrives then.
+- That a core forgets its longest period once it's free, and that a refused change leaves later
+  events and stats as they'd have been.
 - That the most effects that can be ready or running at once, which is what the proofs call a
   graph's width, is also the size of its largest set of which none feeds another.
 - The names and wording in a refusal, and that a program which imports this can be released.
 
 An independent audit checks every event of crowded sessions, of exactly full shared cores, and of
 mixes of hundreds of effects with no time to spare. Tests also compare every job, event and
-statistic, in order, with a plain scheduler's (tests/plain.tests). That releasing an effect never
-searches the graph is only timed, by test/load.stet.
+statistic, in order, with a plain scheduler's (tests/plain.tests). Sessions in which mixes keep
+changing and leaving get both, core by core, and each call's answer is compared with a plain plan's
+(tests/churn.tests). That releasing an effect never searches the graph is only timed, by
+test/load.stet, and so is that gone mixes don't slow later calls, by test/churn.stet. Their memory
+was measured by hand.
 
 ## What's checked at run time
 A call panics if a number is outside its range, `end` is in the past, or a mix's id is unknown.
-`add` also checks that a greatest common divisor from the `big` library really divides its numbers,
-and that counts of edges and cores fit in memory, as does the flow by which it finds a width.
+`add`, `change` and `leave` also check that a greatest common divisor from the `big` library really
+divides its numbers, and that counts of edges and of holds on a core fit in memory, as does the flow
+by which a width is found. `change` and `leave` check that `run_until` didn't overlook a handover
+that the mix's shared core had made.

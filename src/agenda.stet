@@ -60,7 +60,6 @@ pub fn Agenda.first(self) -> Handover? {
     @has_none_before(time) == (if result is some(first) { time <= first.time } else { true })
   }
 
-  proof first_is_earliest(@waiting.items())
   @waiting.peek()
 }
 
@@ -102,11 +101,4 @@ pub fn Agenda.pop_made(edit self) -> MixId? {
   if @count == 0 { return none }
   @count -= 1
   @made.swap_remove(@count)
-}
-
-proof fn first_is_earliest(waiting: [Handover]) {
-  require is_heap(waiting, is_before)
-  claim every handover in waiting { waiting[0].time <= handover.time }
-
-  if waiting.size > 1 { first_is_earliest(waiting[..waiting.size - 1]) }
 }

@@ -48,7 +48,6 @@ internal fn CorePool.lowest_free(self, count: Size) -> List<Size> {
 
   least_held = @holds.first()
   first = if least_held.key == 0 { least_held.slot } else { @holds.slots }
-  prove every core in 0..first { @holds_on(core) > 0 }
   var found = List<Size>()
   for core in first..@cores {
     invariant found.size == @count_free_below(core), found.size <= count
@@ -70,10 +69,6 @@ internal fn CorePool.hold(edit self, cores: [Size]) {
   }
 
   for at, core in cores {
-    invariant every other: Int {
-      @holds_on(other) == (old self).holds_on(other) + cores[..at].count(each => each == other)
-    }
-
     while @holds.slots <= core {
       invariant every other: Int {
         @holds_on(other) == (old self).holds_on(other) + cores[..at].count(each => each == other)
@@ -100,7 +95,6 @@ internal fn CorePool.release(edit self, cores: [Size]) {
       @holds_on(other) == (old self).holds_on(other) - cores[..at].count(each => each == other)
     }
 
-    prove @holds_on(core) > 0
     @set(core, @holds.key(core) - 1)
   }
 }

@@ -65,8 +65,6 @@ proof fn speed_scales(share: Share, scale: Int, factor: Int) {
   require is_whole(share, scale), scale >= 1, factor >= 1
   claim speed(share, scale * factor) == speed(share, scale) * factor,
     is_whole(share, scale * factor)
-
-  prove share.work * (scale * factor) == speed(share, scale) * factor * share.period
 }
 
 proof fn speeds_add_up(shares: [Share]) {
@@ -78,14 +76,8 @@ proof fn speeds_add_up(shares: [Share]) {
   others = shares[..shares.size - 1]
   smaller = denominator(others)
   speeds_add_up(others)
-  prove every share in others {
-    speed(share, scale) == speed(share, smaller) * last.period and is_whole(share, scale)
-  } by {
-    speed_scales(share, smaller, last.period)
-  }
 
   sum_scaled(others, last.period, share => speed(share, smaller), share => speed(share, scale))
-  prove speed(last, last.period) == last.work
   speed_scales(last, last.period, smaller)
 }
 
@@ -122,7 +114,6 @@ pub proof fn earliest_deadline_runs(before: Budgets, after: Budgets, slot: Int) 
 
   claim after.can_be_met()
 
-  unfold before.can_be_met()
   prove after.shares() == before.shares()
   scale = before.scale()
   speeds_add_up(before.shares())
@@ -135,9 +126,10 @@ pub proof fn earliest_deadline_runs(before: Budgets, after: Budgets, slot: Int) 
       lead_is_kept(before, after, slot, due, before.slots.size)
 
       prove before.shares().sum(share => speed(share, scale)) == numerator(before.shares())
+
+      // Together the mixes fall behind by their shares of the time, and gain all of it.
       prove after.total_lead(due, scale) + ticks * numerator(before.shares())
         >= before.total_lead(due, scale) + ticks * scale
-      prove before.total_lead(due, scale) >= 0
 
       // This is where it matters that the shares add up to at most 1.
       prove ticks * numerator(before.shares()) <= ticks * scale
@@ -209,7 +201,6 @@ pub proof fn only_periods_underway_matter(before: Budgets, after: Budgets) {
   } by {
     leads_scale(before.slots, now, due, before.scale(), after.scale())
     leads_scale(after.slots, now, due, after.scale(), before.scale())
-    prove before.total_lead(due, before.scale()) >= 0
   }
 }
 

@@ -148,10 +148,6 @@ pub proof fn time_passes(before: Round, after: Round, span: Span) {
 
   if not before.is_fair() { return }
   slots_stay(before, after)
-  prove every mix: Int {
-    after.allowance_of(mix)
-      == before.allowance_of(mix) - if span.taker == mix { span.ticks } else { 0 }
-  }
 
   prove every mix: Int { before.is_waiting(mix) or not span.waiting.has(mix) }
   prove every from in 0..after.history.size {
@@ -174,8 +170,6 @@ pub proof fn round_begins(before: Round, after: Round) {
   }
 
   claim if before.is_fair() { after.is_fair() }
-
-  if before.is_fair() { slots_stay(before, after) }
 }
 
 // One mix's allowance can be refilled early, if no other has been waiting through the last span.
@@ -192,8 +186,6 @@ pub proof fn mix_is_refunded(before: Round, after: Round, slot: Int) {
   }
 
   claim if before.is_fair() { after.is_fair() }
-
-  if before.is_fair() { slots_stay(before, after) }
 }
 
 pub proof fn longest_period_grows(before: Round, longest_period: Int) {
@@ -214,18 +206,13 @@ pub proof fn mix_joins(before: Round, after: Round, slot: Int) {
 
   if not before.is_fair() { return }
   prove not before.this_instant().waiting.has(was.mix)
-  prove every mix: Int {
-    mix == was.mix or slot_of(mix, after.sharers) == slot_of(mix, before.sharers)
-  }
 
-  prove after.allowance_of(was.mix) <= before.allowance_of(was.mix)
   prove every from in 0..history.size {
     every mine: Int {
       every other: Int { after.is_fair_to(mine, other, history[from..]) }
     }
   } by {
     earlier = before.history[from..]
-    prove history[from..] == earlier + [before.this_instant()]
     prove before.is_fair_to(mine, other, earlier)
   }
 }
@@ -242,11 +229,6 @@ pub proof fn mix_quits(before: Round, after: Round, slot: Int) {
     == Round { ..before, sharers, newcomer_limit: min(before.newcomer_limit, was.allowance) }
 
   claim if before.is_fair() { after.is_fair() }
-
-  if not before.is_fair() { return }
-  prove every mix: Int {
-    slot_of(mix, sharers) == if mix == was.mix { none } else { slot_of(mix, before.sharers) }
-  }
 }
 
 pub proof fn only_present_mixes_matter(before: Round, after: Round) {
@@ -254,10 +236,4 @@ pub proof fn only_present_mixes_matter(before: Round, after: Round) {
   require every sharer in before.sharers { not sharer.is_present or after.sharers.has(sharer) }
   require every sharer in after.sharers { not sharer.is_present or before.sharers.has(sharer) }
   claim if before.is_fair() { after.is_fair() }
-
-  if not before.is_fair() { return }
-  prove every mix: Int {
-    after.allowance_of(mix) == before.allowance_of(mix)
-      and after.is_waiting(mix) == before.is_waiting(mix)
-  }
 }

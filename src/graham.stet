@@ -92,15 +92,6 @@ pub proof fn effect_finishes(ledger: Ledger, effect: Int) {
   }
 }
 
-pub proof fn mix_closes(ledger: Ledger, now: Int) {
-  require keeps_pace(ledger)
-  claim keeps_pace(ledger.closed(now))
-
-  prove every progress in 0..=ledger.terms.graph.chain {
-    if has_made(progress, ledger) { has_made(progress, ledger.closed(now)) }
-  }
-}
-
 spec fn can_wait_until(time: Int, ledger: Ledger) -> Bool {
   ledger.is_orderly()
     and not ledger.is_complete()

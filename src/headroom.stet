@@ -152,8 +152,6 @@ pub proof fn any_share_can_go_last(shares: [Share], at: Int) {
   if at < earlier.size {
     any_share_can_go_last(earlier, at)
     prove others[..others.size - 1] == earlier.without(at), others.last() == shares.last()
-  } else {
-    prove others == earlier
   }
 }
 
@@ -172,8 +170,6 @@ pub proof fn smaller_share_fits(shares: [Share], smaller: Share, share: Share) {
 
   (whole, part) = (denominator(shares), denominator(shares) - numerator(shares))
   prove share.work * whole <= part * share.period
-  prove smaller.work * whole * share.period <= part * smaller.period * share.period
-  prove smaller.work * whole <= part * smaller.period
 }
 
 proof fn cancel(a: Int, b: Int, factor: Int) {

@@ -184,7 +184,6 @@ internal fn Holdings.move(edit self, mix: ProofOnly<Int>, from: Placement) {
   spec after = Holding { here: before.there, there: before.here, has_moved: true }
   claim @of == (old @of).with_item_at(mix, after), @pool.cores == old @pool.cores
 
-  prove every core: Size { @pool.holds_on(core) >= before.holds_on(core) }
   prove every core: Size { after.share_of(core) == before.share_of(core) }
   release_cores(edit @pool, from)
   @of = proof_only(@of.with_item_at(mix, after))
@@ -250,7 +249,6 @@ fn Holdings.cores_to_dedicate(edit self, needed: Size, own: Place) -> List<Size>
   @pool.hold(kept)
   proof { (old @pool).holding_takes_no_more(@pool, kept) }
   var cores = kept + @pool.lowest_free(needed - kept.size)
-  prove cores.all_distinct(core => core), every core in cores { (old @pool).is_free(core) }
   @pool.release(kept)
   cores.sort()
   cores

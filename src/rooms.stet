@@ -145,10 +145,6 @@ internal fn Rooms.release(edit self, core: Size, mix: ProofOnly<Int>, share: Sha
 proof fn only_stake_goes(stakes: [Stake], at: Int, mix: Int) {
   require stakes.all_distinct(stake => stake.mix), stakes.get(at)?.mix == mix
   claim stakes.without(at) == stakes.filter(stake => stake.mix != mix)
-
-  filter_all(stakes[..at], stake => stake.mix != mix)
-  filter_all(stakes[at + 1..], stake => stake.mix != mix)
-  prove stakes == stakes[..at] + [stakes[at]] + stakes[at + 1..]
 }
 
 pub proof fn what_is_used_fits(used: [Stake], held: [Stake]) {
@@ -189,11 +185,9 @@ proof fn less_is_used_than_held(used: [Stake], held: [Stake]) {
   if held.find_where(stake => stake.mix == first.mix and first.share.is_at_most(stake.share))
       is some(at) {
     less_is_used_than_held(others, held.without(at))
-    stake_is_set_apart(held, at)
     sums_keep_their_order(total_of(others), total_of(held.without(at)), first.share, held[at].share)
   } else {
     less_is_used_than_held(others, held)
-    sums_keep_their_order(total_of(others), total_of(held), first.share, headroom.no_share)
   }
 }
 
@@ -209,7 +203,4 @@ proof fn stake_is_set_apart(stakes: [Stake], at: Int) {
 proof fn sums_keep_their_order(low: Fraction, high: Fraction, small: Share, large: Share) {
   require low.is_at_most(high), small.is_at_most(large), low.under >= 1, high.under >= 1
   claim low.plus(small).is_at_most(high.plus(large))
-
-  prove (high.over * low.under - low.over * high.under) * (small.period * large.period) >= 0
-  prove (large.work * small.period - small.work * large.period) * (low.under * high.under) >= 0
 }

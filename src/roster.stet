@@ -32,9 +32,6 @@ pub fn Roster.make_room_for(edit self, number: Size) {
   claim every other: Int { @has(other) == (old self).has(other) }
 
   while @numbers.size <= number {
-    invariant (old self).room() <= @room() <= max((old self).room(), number + 1)
-    invariant every other: Int { @has(other) == (old self).has(other) }
-
     @positions.push(@numbers.size)
     @numbers.push(@numbers.size)
   }

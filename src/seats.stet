@@ -142,7 +142,6 @@ fn SharedCore.make_slot(edit self, mix: MixId) {
   @priorities.insert(slot, vacant)
   @allowances.insert(slot, vacant)
   if @running is some(runner) and runner >= slot { @running = runner + 1 }
-  prove @tenants.without(slot) == old @tenants
   proof slot_is_added(old @tenants, @tenants, slot)
   proof vacant_slots_do_not_matter(old self, @tenants)
 }
@@ -194,7 +193,6 @@ internal fn SharedCore.close(edit self, mix: MixId, now: Ticks) {
   @tenants[slot].close(now)
   prove budgets_of(@tenants, @now) == budgets_of(old @tenants, @now)
   proof seat_is_replaced(old self, @tenants, slot)
-  prove @round() == (old self).round()
 }
 
 // Retires a graph whose last period has just ended. Any next one takes its slot and its allowance.

@@ -160,7 +160,6 @@ internal fn SharedCores.prepare(
   claim @lease(core, mix.id) == Lease { ..(old self).lease(core, mix.id), next: mix.ledger.terms }
 
   @open(core, mix.arrival)
-  prove every other: Int { @lease(core, other).keeps_within(stakes) }
   shared_at(edit @cores, core).prepare(mix, graph, stakes)
 }
 

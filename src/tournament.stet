@@ -148,12 +148,7 @@ internal fn Tournament.insert(edit self, slot: Size, key: Int) {
   }
 
   @push(vacant)
-  for from in reverse slot..@slots - 1 {
-    invariant @keys.size == old @keys.size + 1
-    invariant every at, moved in @keys { at == from or moved == (old @keys)[at - Int(at > from)] }
-
-    @set(from + 1, @key(from))
-  }
+  for from in reverse slot..@slots - 1 { @set(from + 1, @key(from)) }
 
   @set(slot, key)
 }

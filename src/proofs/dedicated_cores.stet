@@ -152,8 +152,6 @@ proof fn slots_begin_idle(ledger: Ledger, slots: Slots, idle: [Int]) {
 proof fn closing_changes_no_slot(ledger: Ledger, slots: Slots, idle: [Int], now: Int) {
   require are_slots(ledger, slots, idle), keeps_pace(ledger)
   claim are_slots(ledger.closed(now), slots, idle), keeps_pace(ledger.closed(now))
-
-  graham.mix_closes(ledger, now)
 }
 
 proof fn slots_stay_idle(ledger: Ledger, slots: Slots, idle: [Int]) {

@@ -101,7 +101,6 @@ proof fn shares_fit(tenants: [Tenant], stakes: [Stake], now: Int) {
   claim fit_one_core(budgets_of(tenants, now).shares())
 
   used = tenants.map(tenant => tenant.as_stake())
-  ids_rise(tenants)
   rooms.what_is_used_fits(used, stakes)
   prove shares_of(used) == budgets_of(tenants, now).shares()
 }
@@ -229,8 +228,6 @@ spec fn is_ahead(one: Tenant, other: Tenant) -> Bool {
 proof fn occupants_stay(before: [Tenant], after: [Tenant]) {
   require occupied(after) == occupied(before)
   claim every tenant in before { tenant.is_vacant() or after.has(tenant) }
-
-  prove every tenant in before { tenant.is_vacant() or occupied(before).has(tenant) }
 }
 
 proof fn vacant_slots_do_not_matter(core: SharedCore, tenants: [Tenant]) {

@@ -123,8 +123,7 @@ order of `add`, `change`, `leave` and `run_until`.
 - It starts at most once for a buffer, and gets exactly the time that it takes. A buffer is
   delivered only when every effect has finished, and none is skipped.
 - A graph plays no buffer that would arrive after its mix was told to leave or change. The mix isn't
-  gone, and its next graph doesn't begin, until all those that did arrive are delivered. The next
-  graph carries on from their numbers.
+  gone, and its next graph doesn't begin, until all those that did arrive are delivered.
 - A mix whose own effects haven't overrun since it joined, or since its last handover, has delivered
   every buffer that's due since then, in time. That holds even if effects finish early, or others
   overrun, join, change or leave. The arguments are in src/graham.stet for dedicated cores, and
@@ -172,8 +171,8 @@ and 13 loops as unproved.
 - That a mix which has overrun catches up, and its count of misses.
 - The order in which ready effects start, and which of its cores each one takes.
 - Which cores a mix or a change is given, of those that would do.
-- That a handover comes at just the first end of a period that it could, and that `change` returns
-  the number of the buffer that arrives then.
+- That a handover comes at just the first end of a period that it could, and that the new graph
+  begins then, with the mix's stats and the buffer number that `change` returned.
 - That a core forgets its longest period once it's free, and that a refused change leaves later
   events and stats as they'd have been.
 - That the most effects that can be ready or running at once, which is what the proofs call a

@@ -1,7 +1,9 @@
 # Notes
 
 ## Open questions
-None.
+- Lowering the number of cores gives them back "highest-numbered first". What if a mix holds the
+  highest? Rule 4 forbids taking it, and a refusal only counts free cores, so the highest *free*
+  cores go. That can leave gaps: a scheduler with two cores may have cores 2 and 3.
 
 ## Rules that must always hold
 1. No effect starts before all its inputs for that buffer have finished.
@@ -10,8 +12,9 @@ None.
 3. If my effects have kept to their declared costs since I joined, or since my last handover, no
    buffer since then is late, whoever overruns, joins, changes or leaves.
 4. Nobody else's call moves me or takes my cores, and nobody else runs on my dedicated ones. A core
-   is free exactly when no mix holds it.
-5. A refusal tells me truly whether to shorten my chain or find more cores, and changes nothing.
+   is free exactly when the scheduler has it and no mix holds it.
+5. A refusal tells me truly whether to shorten my chain, find more cores or give fewer back, and
+   changes nothing.
 6. Releasing an effect never searches the graph. Playing never allocates or frees, even at a
    handover.
 7. My mix is never given, or refused for lack of, more cores than it could use at once, however I
@@ -24,6 +27,8 @@ None.
 10. A shared core never idles while a buffer waits, and declared work comes before any spare time.
 11. Gone mixes and replaced graphs don't slow later calls, or pile up in memory beyond a small
     record of each mix's stats.
+12. No effect ever runs on a core that the scheduler doesn't have at that time.
+13. After an accepted `set_cores`, the scheduler has exactly the number of cores that I asked for.
 
 ## Other rules
 - A mix's first buffer arrives at the moment it's added. A buffer that finishes just as the next one
@@ -49,6 +54,10 @@ None.
   mixes can join it before the handover.
 - Handovers on one tick are made in order of id. A mix that one brings to a shared core may pause an
   effect on the tick that it started, as a new mix may.
+- A core that a mix holds until its handover, or for a change that's waiting, can't be given back.
+  A refused `set_cores` isn't tried again when it comes free.
+- A core that's given back and later returns is like one that was never used.
+- `has_core` takes any number, and is false for a negative one.
 - A placement lists its dedicated cores from the lowest up.
 - What a handover leaves in memory is freed by the next `add`, `change` or `leave`.
 - Every count of ticks or cores in the text of a `Refusal` or a `GraphError` has commas between its

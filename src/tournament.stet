@@ -83,6 +83,33 @@ pub fn Tournament.first(self) -> Entry {
   @tree[1]
 }
 
+// Returns the smallest key in this slot or a later one. The lowest slot wins a tie.
+internal fn Tournament.first_from(self, start: Size) -> Entry {
+  proved require start < @slots
+  claim start <= result.slot < @slots, @keys[result.slot] == result.key
+  claim every slot in start..@slots { result.beats(Entry { key: @keys[slot], slot }) }
+
+  var at = @leaves() + start, winner = @tree[at]
+  while at > 1 {
+    if at % 2 == 0 and @tree[at + 1].key < winner.key { winner = @tree[at + 1] }
+    at /= 2
+  }
+
+  winner
+}
+
+// Returns the highest slot that has the smallest key.
+internal fn Tournament.last_of_smallest(self) -> Size {
+  proved require any key in @keys { key < vacant }
+  claim result < @slots, every key in @keys { @keys[result] <= key }
+  claim every slot in result + 1..@slots { @keys[result] < @keys[slot] }
+
+  var at = 1
+  while at < @leaves() { at = 2 * at + Int(@tree[2 * at + 1].key == @tree[at].key) }
+
+  at - @leaves()
+}
+
 internal fn Tournament.key(self, slot: Size) -> Int {
   proved require slot < @slots
   claim result == @keys[slot]
@@ -137,6 +164,16 @@ pub fn Tournament.push(edit self, key: Int) {
   @keys = proof_only(@keys + [vacant])
   @slots += 1
   @set(@slots - 1, key)
+}
+
+// Removes the last slot.
+internal fn Tournament.pop(edit self) {
+  proved require @slots > 0
+  claim @slots == old @slots - 1, @keys == (old @keys)[..@slots]
+
+  @set(@slots - 1, vacant)
+  @slots -= 1
+  @keys = proof_only(@keys[..@slots])
 }
 
 // Adds a slot here, and moves the later keys up by one.

@@ -1,7 +1,7 @@
 type SmallKey = Int where 0 <= it <= 5  // With so few, ties are common.
-type Step = push(SmallKey?) | set(u8, SmallKey?) | insert(u8, SmallKey) | rebuild
+type Step = push(SmallKey?) | set(u8, SmallKey?) | insert(u8, SmallKey) | pop | rebuild
 
-test "the first entry is the leftmost smallest of a plain list" (
+test "each search finds the same smallest key as in a plain list" (
   slots: SmallKey,
   steps: List<Step>,
 ) {
@@ -17,6 +17,7 @@ test "the first entry is the leftmost smallest of a plain list" (
         tournament.insert(slot, key)
         keys.insert(slot, key)
       }
+      :pop => if keys.pop() is not none { tournament.pop() }
       :rebuild => tournament = Tournament.of(keys)
       :set(pick, key) => if not keys.is_empty() {
         slot = Int(pick) % keys.size
@@ -27,5 +28,13 @@ test "the first entry is the leftmost smallest of a plain list" (
 
     smallest = keys.min() else vacant
     expect tournament.first() == Entry { key: smallest, slot: keys.find(smallest) else 0 }
+    if smallest < vacant {
+      expect tournament.last_of_smallest() == keys.find_last_where(key => key == smallest)
+    }
+
+    for start in 0..keys.size {
+      Entry { key, slot } = tournament.first_from(start)
+      expect keys[start..].min() == key and keys[start..].find(key) == slot - start
+    }
   }
 }

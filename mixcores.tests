@@ -46,3 +46,12 @@ test "an effect that waited for a core can start the longest overrun on the last
   )
   expect started == 9
 }
+
+test "a new scheduler's cores are numbered from 0" {
+  count = each(0, 3, 1 << 56)
+  scheduler = Scheduler.new(count)
+  expect scheduler.cores() == count
+  for core in [Int.min_value(), -1, 0, count - 1, count, Int.max_value()] {
+    expect scheduler.has_core(core) == (0 <= core < count)
+  }
+}

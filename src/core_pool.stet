@@ -1,44 +1,50 @@
 // Which cores are free. A core can be held several times, and is free once each hold is released.
-import ./tournament { Tournament }
+import ./core_set { CoreSet }
+import ./tournament { Tournament, vacant }
 
 pub type CorePool {
-  pub readonly cores: Size,
-  holds: Tournament,  // The cores past its last slot have never been held.
+  pub readonly cores: CoreSet,
+  holds: Tournament,  // A gap's slot is vacant, and the cores past the last slot are all free.
   held: Size,
 }
-  claim @holds.slots <= @cores, @held == @holds.keys.count(key => key > 0)
+  claim @holds.slots <= @cores.end, @held == @holds.keys.count(key => 0 < key < vacant)
+  claim every core in 0..@cores.end { @cores.has(core) == (@holds.keys.get(core) != vacant) }
 
 pub spec fn CorePool.holds_on(self, core: Int) -> Int {
-  claim result >= 0, result == 0 or 0 <= core < @cores
+  claim result >= 0, result == 0 or @cores.has(core)
 
-  @holds.keys.get(core) else 0
+  if @holds.keys.get(core) is some(key) and key < vacant { key } else { 0 }
 }
 
-pub spec fn CorePool.is_free(self, core: Int) -> Bool {
-  0 <= core < @cores and @holds_on(core) == 0
-}
+pub spec fn CorePool.is_free(self, core: Int) -> Bool { @cores.has(core) and @holds_on(core) == 0 }
 
 spec fn CorePool.count_free_below(self, end: Int) -> Int {
-  range_list(0, end).count(core => @holds_on(core) == 0)
+  range_list(0, end).count(core => @is_free(core))
 }
 
 pub fn CorePool.new(cores: Size) -> CorePool {
-  claim result.cores == cores, every core: Int { result.holds_on(core) == 0 }
+  claim result.cores == CoreSet.new(cores), every core: Int { result.holds_on(core) == 0 }
 
-  CorePool { cores, holds: Tournament.new(0), held: 0 }
+  CorePool { cores: CoreSet.new(cores), holds: Tournament.new(0), held: 0 }
 }
 
 pub fn CorePool.count_free(self) -> Size {
-  claim result == range_list(0, @cores).count(core => @holds_on(core) == 0)
+  claim result == range_list(0, @cores.end).count(core => @is_free(core))
 
-  proof free_and_held_add_up(self, @cores)
-  @cores - @held
+  proof free_and_held_add_up(self, @cores.end)
+  @cores.count() - @held
+}
+
+pub fn CorePool.has(self, core: Int) -> Bool {
+  claim result == @cores.has(core)
+
+  0 <= core < @cores.end and (core >= @holds.slots or @holds.key(core) < vacant)
 }
 
 pub fn CorePool.is_held(self, core: Size) -> Bool {
   claim result == (@holds_on(core) > 0)
 
-  core < @holds.slots and @holds.key(core) > 0
+  core < @holds.slots and 0 < @holds.key(core) < vacant
 }
 
 internal fn CorePool.lowest_free(self, count: Size) -> List<Size> {
@@ -46,23 +52,34 @@ internal fn CorePool.lowest_free(self, count: Size) -> List<Size> {
   claim result.size == count, result.all_distinct(core => core)
   claim every core in result { @is_free(core) }
 
-  least_held = @holds.first()
-  first = if least_held.key == 0 { least_held.slot } else { @holds.slots }
-  var found = List<Size>()
-  for core in first..@cores {
-    invariant found.size == @count_free_below(core), found.size <= count
+  var found = List<Size>(), start: Size = 0
+  for done in 0..count {
+    invariant found.size == done, done == @count_free_below(start), start <= @cores.end
     invariant found.all_distinct(each => each),
-      every each in found { each < core and @is_free(each) }
+      every each in found { each < start and @is_free(each) }
 
-    if found.size == count { break }
-    if not @is_held(core) { found.push(core) }
+    core = @next_free(start)
+    found.push(core)
+    start = core + 1
   }
 
   found
 }
 
+// Returns the end if no core from `start` on is free. A scan would be slow even with few cores,
+// since mixes that are long gone may have left any number of gaps between them.
+fn CorePool.next_free(self, start: Size) -> Size {
+  proved require start <= @cores.end
+  claim start <= result, result == @cores.end or @is_free(result)
+  claim every core in start..result { not @is_free(core) }
+
+  if start >= @holds.slots or @holds.key(start) == 0 { return start }
+  least_held = @holds.first_from(start)
+  if least_held.key == 0 { least_held.slot } else { @holds.slots }
+}
+
 internal fn CorePool.hold(edit self, cores: [Size]) {
-  proved require every core in cores { core < @cores }
+  proved require every core in cores { @cores.has(core) }
   claim @cores == old @cores
   claim every core: Int {
     @holds_on(core) == (old self).holds_on(core) + cores.count(each => each == core)
@@ -79,7 +96,9 @@ internal fn CorePool.hold(edit self, cores: [Size]) {
       @holds.push(0)
     }
 
-    @set(core, @holds.key(core).checked_add(1) else panic("each hold is in memory"))
+    holds = @holds.key(core) + 1
+    if holds == vacant { panic("each hold is in memory") }
+    @set(core, holds)
   }
 }
 
@@ -100,7 +119,7 @@ internal fn CorePool.release(edit self, cores: [Size]) {
 }
 
 fn CorePool.set(edit self, core: Size, holds: Int) {
-  proved require core < @holds.slots, holds >= 0
+  proved require core < @holds.slots, @cores.has(core), 0 <= holds < vacant
   claim @holds.keys == (old @holds.keys).with_item_at(core, holds)
 
   @held = @held + Int(holds > 0) - Int(@is_held(core))
@@ -108,10 +127,11 @@ fn CorePool.set(edit self, core: Size, holds: Int) {
 }
 
 proof fn free_and_held_add_up(pool: CorePool, end: Int) {
-  require end >= 0
+  require 0 <= end <= pool.cores.end
 
   keys = pool.holds.keys
-  claim pool.count_free_below(end) + keys[..min(end, keys.size)].count(key => key > 0) == end
+  claim pool.count_free_below(end) + keys[..min(end, keys.size)].count(key => 0 < key < vacant)
+    == pool.cores.count_below(end)
 
   if end > 0 { free_and_held_add_up(pool, end - 1) }
 }
@@ -124,7 +144,7 @@ pub proof fn CorePool.holding_takes_no_more(self, after: CorePool, cores: [Size]
 
   claim after.count_free() >= @count_free() - cores.size
 
-  few_are_taken(self, after, cores, @cores)
+  few_are_taken(self, after, cores, @cores.end)
 }
 
 proof fn few_are_taken(before: CorePool, after: CorePool, cores: [Size], end: Size) {

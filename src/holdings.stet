@@ -1,5 +1,6 @@
 // What each mix holds, and where another could go.
 import ./core_pool { CorePool }
+import ./core_set { CoreSet }
 import ./effect_graph { Graph }
 import ./headroom { Share }
 import ./placement { Holding, Place, Placement }
@@ -60,16 +61,17 @@ pub spec fn Holdings.offer(self, place: Place) -> Bool {
 }
 
 spec fn Holdings.are_clear_of(self, core: Size) -> Bool {
-  core < @pool.cores and every holding in @of { not holding.has(core) }
+  @pool.cores.has(core) and every holding in @of { not holding.has(core) }
 }
 
 spec fn Holdings.may_share(self, core: Size) -> Bool {
-  core < @pool.cores and every holding in @of { not holding.dedicates(core) }
+  @pool.cores.has(core) and every holding in @of { not holding.dedicates(core) }
 }
 
 // Counts the cores that no other mix holds.
 pub spec fn Holdings.free_for(self, mix: Int) -> Int {
-  range_list(0, @pool.cores).count(core => not @others_hold(core, mix))
+  range_list(0, @pool.cores.end)
+    .count(core => @pool.cores.has(core) and not @others_hold(core, mix))
 }
 
 spec fn Holdings.others_hold(self, core: Int, mix: Int) -> Bool {
@@ -119,7 +121,7 @@ pub spec fn Holdings.are_alike_for(self, mix: Int, before: Holdings) -> Bool {
 }
 
 pub fn Holdings.new(cores: Size) -> Holdings {
-  claim result.pool.cores == cores, result.of.size == 0
+  claim result.pool.cores == CoreSet.new(cores), result.of.size == 0
 
   Holdings { of: proof_only([]), pool: CorePool.new(cores), rooms: Rooms.new() }
 }
@@ -276,7 +278,7 @@ fn Holdings.core_to_share(self, share: Share, own: Place) -> Size? {
 }
 
 fn hold_cores(edit pool: CorePool, placement: Placement) {
-  proved require every core: Size { not placement.has(core) or core < pool.cores }
+  proved require every core: Size { not placement.has(core) or pool.cores.has(core) }
   proved require is_sound(Place { placement })
   claim pool.cores == old pool.cores
   claim every core: Size {
@@ -309,7 +311,7 @@ proof fn free_cores_are_unheld(holdings: Holdings, mix: Int) {
   require (holdings.of.get(mix) else Holding {}) == Holding {}
   claim holdings.pool.count_free() == holdings.free_for(mix)
 
-  prove every core in 0..holdings.pool.cores {
+  prove every core in 0..holdings.pool.cores.end {
     holdings.others_hold(core, mix) == (holdings.pool.holds_on(core) > 0)
   }
 }

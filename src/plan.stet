@@ -1,5 +1,6 @@
 // Admission: which mixes and changes are accepted, and which cores each mix runs on.
 
+import ./core_set { CoreSet }
 import ./effect_graph { Graph }
 import ./headroom { Share }
 import ./holdings { Holdings }
@@ -42,12 +43,12 @@ spec fn Booking.describes(self, holding: Holding) -> Bool {
 }
 
 pub fn Plan.new(cores: Size) -> Plan {
-  claim result.cores() == cores, result.placements.size == 0
+  claim result.cores() == CoreSet.new(cores), result.placements.size == 0
 
   Plan { placements: [], holdings: Holdings.new(cores), bookings: Map() }
 }
 
-pub fn Plan.cores(self) -> Size { @holdings.pool.cores }
+pub fn Plan.cores(self) -> read CoreSet { @holdings.pool.cores }
 
 // Counts the cores that no mix holds.
 pub fn Plan.free_cores(self) -> Size { @holdings.free_cores() }

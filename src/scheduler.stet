@@ -64,7 +64,8 @@ spec fn Scheduler.spares_all_but(self, mix: Int?, before: Scheduler) -> Bool {
 }
 
 pub fn Scheduler.new(cores: Size) -> Scheduler {
-  claim result.plan.cores() == cores, result.placements().size == 0, result.now == 0
+  claim result.cores() == cores, result.placements().size == 0, result.now == 0
+  claim every core: Int { result.has_core(core) == (0 <= core < cores) }
 
   Scheduler { plan: Plan.new(cores), hosts: Hosts.new(), agenda: Agenda.new() }
 }
@@ -195,6 +196,11 @@ pub fn Scheduler.status(self, mix: MixId) -> Status {
 
 // Returns the cores that each mix plays on now, indexed by its id.
 pub fn Scheduler.placements(self) -> [Placement] { @plan.placements }
+
+// Counts the cores that the scheduler has, free or not.
+pub fn Scheduler.cores(self) -> Size { @plan.cores().count() }
+
+pub fn Scheduler.has_core(self, core: Int) -> Bool { @plan.holdings.pool.has(core) }
 
 // Counts the cores that no mix holds, whether to play on or for a change that's waiting.
 pub fn Scheduler.free_cores(self) -> Size {

@@ -33,6 +33,7 @@ pub type Refusal = refusal.Refusal
 pub type LongChain = refusal.LongChain
 pub type Shortage = refusal.Shortage
 pub type Shortfall = refusal.Shortfall
+pub type Cutback = refusal.Cutback
 
 pub type Job = mixes.Job
 pub type Event = mixes.Event

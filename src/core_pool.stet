@@ -118,6 +118,80 @@ internal fn CorePool.release(edit self, cores: [Size]) {
   }
 }
 
+// Adds the lowest cores that it doesn't have.
+internal fn CorePool.grow_to(edit self, count: Size) {
+  proved require count >= @cores.count()
+  claim @cores.count() == count, @has_grown_from(old self)
+
+  while @cores.count() < count {
+    invariant @cores.count() <= count, @has_grown_from(old self)
+    decreases count - @cores.count()
+
+    if @cores.fill_lowest_gap() is some(core) {
+      @holds.set(core, 0)
+    } else {
+      @cores.move_end(count)
+    }
+  }
+}
+
+// Removes the highest free cores.
+internal fn CorePool.shrink_to(edit self, count: Size) {
+  proved require 0 <= @cores.count() - count <= @count_free()
+  claim @cores.count() == count, @has_shrunk_from(old self)
+
+  while @cores.count() > count {
+    invariant @held <= count <= @cores.count(), @has_shrunk_from(old self)
+    decreases @cores.count()
+
+    if @holds.slots < @cores.end {
+      @cores.move_end(max(@holds.slots, @cores.end - (@cores.count() - count)))
+    } else {
+      @remove(@holds.last_of_smallest())
+    }
+  }
+}
+
+// The last core leaves no gap, so that it costs nothing to add it again.
+fn CorePool.remove(edit self, core: Size) {
+  proved require @is_free(core), @holds.slots == @cores.end
+  claim @cores.count() == (old @cores).count() - 1, @has_holds_of(old self)
+  claim every other: Int {
+    @cores.has(other) == ((old @cores).has(other) and other != core)
+  }
+
+  if core == @cores.end - 1 {
+    @holds.pop()
+    @cores.move_end(core)
+  } else {
+    @holds.set(core, vacant)
+    @cores.make_gap(core)
+  }
+}
+
+// Whether it has lost no core, and lacks none below a new one.
+pub spec fn CorePool.has_grown_from(self, before: CorePool) -> Bool {
+  @has_holds_of(before) and every core: Int {
+    if before.cores.has(core) {
+      @cores.has(core)
+    } else {
+      not @cores.has(core) or every lower in 0..core { @cores.has(lower) }
+    }
+  }
+}
+
+// Whether it has gained no core, and each that it lost was free, and above all that still are.
+pub spec fn CorePool.has_shrunk_from(self, before: CorePool) -> Bool {
+  @has_holds_of(before) and every core: Int {
+    @cores.has(core) == before.cores.has(core)
+      or (before.is_free(core) and every other: Int { other < core or not @is_free(other) })
+  }
+}
+
+spec fn CorePool.has_holds_of(self, before: CorePool) -> Bool {
+  every core: Int { @holds_on(core) == before.holds_on(core) }
+}
+
 fn CorePool.set(edit self, core: Size, holds: Int) {
   proved require core < @holds.slots, @cores.has(core), 0 <= holds < vacant
   claim @holds.keys == (old @holds.keys).with_item_at(core, holds)

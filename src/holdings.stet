@@ -4,7 +4,7 @@ import ./core_set { CoreSet }
 import ./effect_graph { Graph }
 import ./headroom { Share }
 import ./placement { Holding, Place, Placement }
-import ./refusal { LongChain, Refusal, Shortfall }
+import ./refusal { Cutback, LongChain, Refusal, Shortfall }
 import ./rooms { Rooms, Stake, leave_room }
 import ./sizing
 import ./ticks { Cost, Period }
@@ -99,7 +99,7 @@ pub spec fn Holdings.justify(
 ) -> Bool {
   match refusal {
     :no_effects => graph.effects.size == 0
-    :departed => false
+    :departed | :cores_held(_) => false
     :chain(long) => long.length == graph.chain and long.period == period and graph.chain > period
     :capacity(:cores(short)) =>
       graph.work > period and short.free == @free_for(mix) and short.free < short.needed
@@ -131,6 +131,15 @@ pub fn Holdings.free_cores(self) -> Size {
 
   proof free_cores_are_unheld(self, @of.size)
   @pool.count_free()
+}
+
+pub fn Holdings.set_cores(edit self, count: Size) fails Refusal {
+  claim @of == old @of, identical(@rooms, old @rooms)
+
+  (to_go, free) = (@pool.cores.count() - count, @free_cores())
+  if to_go > free { fail :cores_held(Cutback { to_go, free }) }
+  if to_go > 0 { @pool.shrink_to(count) }
+  if to_go < 0 { @pool.grow_to(count) }
 }
 
 // Adds a mix that holds nothing.

@@ -168,6 +168,31 @@ pub fn Scheduler.leave(edit self, mix: MixId) {
   }
 }
 
+// Sets how many cores the scheduler has, from now on. New cores take the lowest numbers that it
+// doesn't have. Only free cores are given back, from the highest down, so that can leave gaps.
+pub fn Scheduler.set_cores(edit self, count: Size) fails Refusal {
+  spec to_go = (old self).cores() - count
+  spec pool = old @plan.holdings.pool
+  claim fails == (to_go > (old self).free_cores())
+  claim if fails refusal {
+    refusal is :cores_held(cutback) and cutback.to_go == to_go and cutback.free == @free_cores()
+  }
+
+  claim if fails or to_go == 0 { identical(self, old self) }
+  claim if succeeds {
+    @cores() == count and @free_cores() == (old self).free_cores() - to_go
+  }
+
+  claim if to_go < 0 { @plan.holdings.pool.has_grown_from(pool) }
+  claim if succeeds and to_go > 0 { @plan.holdings.pool.has_shrunk_from(pool) }
+
+  // No mix is moved or disturbed.
+  claim identical(self, Scheduler { ..old self, plan: @plan })
+  claim @placements() == (old self).placements()
+
+  @plan.set_cores(count)
+}
+
 // Frees what the handovers since the last call have left, which playing couldn't.
 fn Scheduler.settle(edit self) {
   claim @plan.holdings.are_settled(), @spares_all_but(none, old self)
@@ -198,9 +223,24 @@ pub fn Scheduler.status(self, mix: MixId) -> Status {
 pub fn Scheduler.placements(self) -> [Placement] { @plan.placements }
 
 // Counts the cores that the scheduler has, free or not.
-pub fn Scheduler.cores(self) -> Size { @plan.cores().count() }
+pub fn Scheduler.cores(self) -> Size {
+  spec end = @plan.cores().end
+  claim result == range_list(0, end).count(core => @has_core(core))
+  claim every core: Int { 0 <= core < end or not @has_core(core) }
 
-pub fn Scheduler.has_core(self, core: Int) -> Bool { @plan.holdings.pool.has(core) }
+  @plan.cores().count()
+}
+
+// Whether the scheduler has the core with this number, free or not.
+pub fn Scheduler.has_core(self, core: Int) -> Bool {
+  // No mix plays on a core that the scheduler doesn't have, or is waiting to.
+  claim result or every promise in @hosts.promises {
+    (if promise.here is some(role) { not role.placement.has(core) })
+      and if promise.next is some(role) { not role.placement.has(core) }
+  }
+
+  @plan.holdings.pool.has(core)
+}
 
 // Counts the cores that no mix holds, whether to play on or for a change that's waiting.
 pub fn Scheduler.free_cores(self) -> Size {

@@ -10,17 +10,17 @@ const a = 0
 const b = 1
 const c = 2
 
-fn light(cost: Int) -> Graph { samples.series([cost]) }
+pub fn light(cost: Int) -> Graph { samples.series([cost]) }
 
-fn heavy(cores: Int) -> Graph { samples.side_by_side(List.filled(cores, 600)) }
+pub fn heavy(cores: Int) -> Graph { samples.side_by_side(List.filled(cores, 600)) }
 
-fn session(cores: Size, graphs: [Graph]) -> Scheduler {
+pub fn session(cores: Size, graphs: [Graph]) -> Scheduler {
   var scheduler = Scheduler.new(cores)
   for graph in graphs { _ = scheduler.add(graph, 1000) }
   scheduler
 }
 
-fn play(
+pub fn play(
   edit scheduler: Scheduler,
   end: Ticks,
   duration: fn(Job) -> Ticks,
@@ -30,17 +30,17 @@ fn play(
   events
 }
 
-fn run(edit scheduler: Scheduler, end: Ticks) -> ignorable List<Event> {
+pub fn run(edit scheduler: Scheduler, end: Ticks) -> ignorable List<Event> {
   play(edit scheduler, end, job => job.declared_cost)
 }
 
-fn story(events: [Event], mix: MixId, buffer: Int) -> List<Text> {
+pub fn story(events: [Event], mix: MixId, buffer: Int) -> List<Text> {
   events
     .filter(event => event.mix == mix and event.buffer == buffer and event.step is not :finished(_))
     .map(event => "{event.step} at {event.time} on {event.core}")
 }
 
-fn expect_on_time(scheduler: Scheduler, delivered: [Int]) {
+pub fn expect_on_time(scheduler: Scheduler, delivered: [Int]) {
   for mix, count in delivered {
     expect scheduler.stats(mix).delivered == count and scheduler.stats(mix).missed == 0
   }

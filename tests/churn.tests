@@ -1,12 +1,14 @@
-// Random sessions in which mixes keep joining, changing and leaving. Each answer is compared with a
-// plain plan's, whose handovers are worked out from the deliveries, and every event is audited
-// and compared with the plain scheduler's.
+// Random sessions in which mixes keep joining, changing and leaving, and cores come and go. Each
+// answer is compared with a plain plan's, whose handovers are worked out from the deliveries, and
+// every event is audited and compared with the plain scheduler's.
 import mixcores { Event, Graph, Job, MixId, Placement, Scheduler, Stats }
 import random
 import ../src/samples
 import ./audit { JobKey, Promise }
 import ./plain { PlainScheduler, Spot }
 import ./plain_plan { Member, PlainPlan }
+
+const most_cores = 9
 
 type Behavior = exact | sometimes_early | odd_mixes_overrun | all_overrun
 
@@ -66,6 +68,16 @@ fn Session.leave(edit self, mix: MixId) {
   @close(mix)
   @plan.members[mix].status = :leaving
   @plain.close(mix, none)
+}
+
+fn Session.set_cores(edit self, count: Size) {
+  @plan.set_cores(count) catch expected {
+    expect @scheduler.set_cores(count) fails refusal and refusal == expected
+    return
+  }
+
+  @scheduler.set_cores(count)
+  expect @scheduler.cores() == count
 }
 
 fn Session.begin(edit self, mix: MixId, spot: Spot, first_buffer: Int, now: Int) {
@@ -128,6 +140,7 @@ fn Session.advance(edit self, ticks: Int) {
   )
 
   expect events.all(event => start <= event.time <= start + ticks)
+  expect events.all(event => @plan.cores.has(event.core))
   var expected = List<Event>()
   @plain.run_until(
     start + ticks,
@@ -144,6 +157,8 @@ fn Session.advance(edit self, ticks: Int) {
 }
 
 fn Session.compare_plans(self) {
+  expect @scheduler.cores() == @plan.cores.size
+  for core in 0..=most_cores { expect @scheduler.has_core(core) == @plan.cores.has(core) }
   expect @scheduler.free_cores() == @plan.free_cores().size
   expect @scheduler.placements()
     == @plan.members.map(member => member.here?.placement else Placement.nowhere)
@@ -190,17 +205,25 @@ fn any_period(edit rng: random.Rng, graph: Graph) -> Int {
   period
 }
 
-fn play_at_random(seed: u32, behavior: Behavior) {
+fn play_at_random(seed: u32, behavior: Behavior, sets_cores: Bool) {
   var rng = random.new(seed)
   cores = rng.between(1, 6)
   var session = Session {
     seed,
     behavior,
     scheduler: Scheduler.new(cores),
-    plan: PlainPlan { cores },
+    plan: PlainPlan.new(cores),
   }
 
   for _ in 0..50 {
+    while sets_cores and rng.chance(0.4) {
+      // Gaps are left when nearly all the free cores go.
+      held = session.scheduler.cores() - session.scheduler.free_cores()
+      session.set_cores(if rng.chance(0.3) { held } else { rng.between(0, most_cores) })
+      session.compare_plans()
+      if rng.chance(0.3) { session.advance(rng.below(16)) }
+    }
+
     graph = samples.random_graph(edit rng, 4, 2)
     period = any_period(edit rng, graph)
     mixes = session.plan.members.size
@@ -223,14 +246,18 @@ fn play_at_random(seed: u32, behavior: Behavior) {
 }
 
 test "every rule holds while mixes join, change and leave" (seed: u32, behavior: Behavior) {
-  play_at_random(seed, behavior)
+  play_at_random(seed, behavior, sets_cores: false)
+}
+
+test "every rule holds while cores come and go too" (seed: u32, behavior: Behavior) {
+  play_at_random(seed, behavior, sets_cores: true)
 }
 
 // With one period, a lead of two allowances is just the bound, and the mixes are nearly always
 // late.
 test "spare time stays even on a core whose mixes keep changing" (seed: u32) {
   var rng = random.new(seed)
-  plan = PlainPlan { cores: 1 }
+  plan = PlainPlan.new(1)
   var session = Session { seed, behavior: :all_overrun, scheduler: Scheduler.new(1), plan }
   (count, graph) = (rng.between(2, 3), samples.series([1, 1]))
   period = 2 * count + 1

@@ -1,5 +1,5 @@
 // The plainest way to admit mixes and changes, which works everything out afresh for each call.
-import mixcores { Graph, MixId, Placement, Refusal, Shortfall, Status }
+import mixcores { Cutback, Graph, MixId, Placement, Refusal, Shortfall, Status }
 import ../src/sizing
 import ./plain { Spot }
 
@@ -8,7 +8,27 @@ pub const cycle = 720_720
 
 pub data Member { status: Status, here: Spot?, next: Spot? = none }
 
-pub data PlainPlan { cores: Size, members: List<Member> = [] }
+// The cores are listed from the lowest up.
+pub data PlainPlan { cores: List<Size>, members: List<Member> = [] }
+
+pub fn PlainPlan.new(count: Size) -> PlainPlan {
+  PlainPlan { cores: List.filled_by(count, core => Size(core)) }
+}
+
+pub fn PlainPlan.set_cores(edit self, count: Size) fails Refusal {
+  (to_go, free) = (@cores.size - count, @free_cores())
+  if free.size < to_go { fail :cores_held(Cutback { to_go, free: free.size }) }
+
+  for core in reverse free {
+    if @cores.size > count { @cores.retain(each => each != core) }
+  }
+
+  for core in 0..count {
+    if @cores.size < count { @cores.push_unique(core) }
+  }
+
+  @cores.sort()
+}
 
 fn Member.spots(self) -> List<Spot> { [@here, @next].filter_map(spot => spot) }
 
@@ -22,11 +42,9 @@ fn PlainPlan.others(self, mix: MixId) -> List<Placement> {
   placements
 }
 
-fn PlainPlan.all_cores(self) -> List<Size> { List.filled_by(@cores, core => Size(core)) }
-
 pub fn PlainPlan.free_cores(self, mix: MixId = -1) -> List<Size> {
   held = @others(mix).flat_map(placement => placement.cores())
-  @all_cores().filter(core => not held.has(core))
+  @cores.filter(core => not held.has(core))
 }
 
 // Returns the ticks in each period that the other mixes leave on a core.
@@ -62,7 +80,7 @@ pub fn PlainPlan.place(self, mix: MixId, graph: Graph, period: Int) -> Placement
 
   if own is :shared(core) and @room(mix, core, period) >= graph.work { return own }
   others = @others(mix)
-  shared = @all_cores().filter(core => others.has(:shared(core)))
+  shared = @cores.filter(core => others.has(:shared(core)))
   if shared.first_where(core => @room(mix, core, period) >= graph.work) is some(core) {
     return :shared(core)
   }

@@ -1,5 +1,5 @@
-// A recording session on six cores. A tick is a microsecond, so at 48 kHz a period of 1000 is a
-// buffer of 48 samples.
+// A recording session that starts on six cores. A tick is a microsecond, so at 48 kHz a period of
+// 1000 is a buffer of 48 samples.
 import mixcores { Cost, Graph, Job, MixId, Period, Placement, Scheduler, Ticks }
 
 const second = 1_000_000
@@ -59,6 +59,22 @@ fn Studio.change(edit self, name: Str, graph: Graph, period: Period) {
   }
 
   Console.print("  gets that from buffer {buffer}")
+}
+
+fn Studio.set_cores(edit self, count: Size) {
+  Console.print("The engineer asks to go from {@scheduler.cores()} cores to {count}")
+  @scheduler.set_cores(count) catch refusal {
+    Console.print("  refused, {refusal}")
+    return
+  }
+
+  var cores = List<Int>(), core = 0
+  while cores.size < @scheduler.cores() {
+    if @scheduler.has_core(core) { cores.push(core) }
+    core += 1
+  }
+
+  Console.print("  the scheduler has cores {cores}, with {@scheduler.free_cores()} free")
 }
 
 fn Studio.call_the_roll(self) {
@@ -133,4 +149,14 @@ fn main() {
   Console.print("\nAnd after another:")
   studio.scheduler.run_until(second + 2000, job => job.declared_cost, _ => {})
   studio.call_the_roll()
+
+  Console.print("")
+  studio.set_cores(8)
+  studio.join("Strings", headphone_mix(channels: 8, reverb_cost: 200), period: 1000)
+  studio.leave("Vocals")
+  studio.set_cores(5)
+
+  Console.print("\nOnce Vocals is gone:")
+  studio.scheduler.run_until(second + 3000, job => job.declared_cost, _ => {})
+  studio.set_cores(5)
 }

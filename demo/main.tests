@@ -22,3 +22,14 @@ test "the demo shows a mix leaving, and another changing to take its cores" {
   expect printed.contains("Drums is gone, and has no cores")
   expect printed.contains("Vocals is playing, and has cores [0, 1, 2]")
 }
+
+test "the demo shows the number of cores going up and coming down" {
+  var stdout = FakeStdout.new()
+  _ = with Console = edit stdout, Log = FakeLog.new() { main() }
+  printed = stdout.out.utf8_lossy()
+
+  expect printed.contains("the scheduler has cores [0, 1, 2, 3, 4, 5, 6, 7], with 3 free")
+  expect printed.contains("has cores [3, 6, 7]")
+  expect printed.contains("refused, can't give cores back: 3 would have to go, with 0 free")
+  expect printed.contains("the scheduler has cores [3, 4, 5, 6, 7], with 0 free")
+}

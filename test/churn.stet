@@ -1,5 +1,5 @@
-// Times sessions in which mixes keep leaving and changing, and fails if one goes wrong, or is so
-// slow that what's gone must still be costing time.
+// Times sessions in which mixes keep leaving and changing, or cores come and go. It fails if one
+// goes wrong, or is so slow that what's gone must still be costing time.
 import mixcores { Graph, Scheduler, Stats, Ticks }
 
 const count = 100_000
@@ -80,6 +80,33 @@ fn a_crowd_changes_and_leaves() {
   }
 }
 
+// Every core between the lowest and the highest is given back, before any of them returns.
+fn cores_come_and_go() {
+  (gaps, most) = (1_000_000, 1 << 56)
+  var scheduler = Scheduler.new(gaps + 2)
+  for effects in [1, gaps, 1] { scheduler.leave(scheduler.add(side_by_side(effects, 1), 1)) }
+  scheduler.run_until(1, job => if job.mix == 2 { 2 } else { 1 }, _ => {})
+  scheduler.set_cores(2)
+  advance(edit scheduler, 1)
+
+  pair = side_by_side(2, 1)
+  for _ in 0..count {
+    mix = scheduler.add(pair, 1)
+    check(scheduler.placements()[mix] == :dedicated([0, gaps + 1]), "the cores around the gaps")
+    scheduler.set_cores(3)
+    check(scheduler.has_core(1), "the core that returns")
+    scheduler.set_cores(2)
+    scheduler.leave(mix)
+    advance(edit scheduler, 1)
+  }
+
+  for _ in 0..count {
+    scheduler.set_cores(most)
+    check(scheduler.free_cores() == most, "the most cores")
+    scheduler.set_cores(0)
+  }
+}
+
 fn report(session: Str, start: MonotonicTime) -> ignorable MonotonicTime {
   elapsed = Clock.monotonic() - start
   Console.print("{session}: {elapsed}")
@@ -94,5 +121,7 @@ fn main() {
   one_mix_keeps_changing()
   start = report("{count.with_commas()} changes to one mix", start)
   a_crowd_changes_and_leaves()
-  report("{count.with_commas()} mixes at once", start)
+  start = report("{count.with_commas()} mixes at once", start)
+  cores_come_and_go()
+  report("{(4 * count).with_commas()} changes to the number of cores", start)
 }

@@ -59,6 +59,8 @@ internal fn CorePool.lowest_free(self, count: Size) -> List<Size> {
       every each in found { each < start and @is_free(each) }
 
     core = @next_free(start)
+    proof none_are_free(self, start, core)
+    prove @is_free(core), @count_free_below(core + 1) == done + 1
     found.push(core)
     start = core + 1
   }
@@ -147,6 +149,8 @@ internal fn CorePool.shrink_to(edit self, count: Size) {
     if @holds.slots < @cores.end {
       @cores.move_end(max(@holds.slots, @cores.end - (@cores.count() - count)))
     } else {
+      prove @count_free() > 0
+      prove any core in 0..@cores.end { @is_free(core) }
       @remove(@holds.last_of_smallest())
     }
   }
@@ -210,6 +214,13 @@ proof fn free_and_held_add_up(pool: CorePool, end: Int) {
   if end > 0 { free_and_held_add_up(pool, end - 1) }
 }
 
+proof fn none_are_free(pool: CorePool, start: Int, end: Int) {
+  require 0 <= start <= end, every core in start..end { not pool.is_free(core) }
+  claim pool.count_free_below(end) == pool.count_free_below(start)
+
+  if end > start { none_are_free(pool, start, end - 1) }
+}
+
 pub proof fn CorePool.holding_takes_no_more(self, after: CorePool, cores: [Size]) {
   require after.cores == @cores
   require every core: Int {
@@ -222,6 +233,7 @@ pub proof fn CorePool.holding_takes_no_more(self, after: CorePool, cores: [Size]
 }
 
 proof fn few_are_taken(before: CorePool, after: CorePool, cores: [Size], end: Size) {
+  require after.cores == before.cores
   require every core: Int {
     after.holds_on(core) == before.holds_on(core) + cores.count(each => each == core)
   }

@@ -4,7 +4,6 @@
 pub type CoreSet { pub readonly end: Size, gaps: Heap<Size> }
   claim is_heap(@gaps.items(), is_lower), every gap in @gaps.items() { gap < @end }
   claim every core: Int { @gaps.items().count(gap => gap == core) <= 1 }
-  claim @count_below(@end) + @gaps.size == @end
 
 fn is_lower(a: Size, b: Size) -> Bool { a < b }
 
@@ -25,6 +24,7 @@ pub fn CoreSet.new(count: Size) -> CoreSet {
 pub fn CoreSet.count(self) -> Size {
   claim result == @count_below(@end)
 
+  proof cores_and_gaps_add_up(self, @end)
   @end - @gaps.size
 }
 
@@ -36,6 +36,7 @@ internal fn CoreSet.move_end(edit self, end: Size) {
     @has(core) == (core < end and (core >= old @end or (old self).has(core)))
   }
 
+  prove every gap in @gaps.items() { not @has(gap) and gap < end }
   @end = end
 }
 
@@ -50,9 +51,22 @@ internal fn CoreSet.make_gap(edit self, gap: Size) {
 // Returns the core that it added, or none if there's no gap.
 pub fn CoreSet.fill_lowest_gap(edit self) -> Size? {
   claim @end == old @end, @count() == (old self).count() + Int(result is not none)
-  claim if result is some(gap) { not (old self).has(gap) }
+  claim if result is some(added) { not (old self).has(added) }
   claim every core: Int { @has(core) == ((old self).has(core) or result == core) }
   claim every core in 0..(result else @end) { @has(core) }
 
   @gaps.pop(is_lower)
+}
+
+proof fn cores_and_gaps_add_up(cores: CoreSet, end: Int) {
+  require 0 <= end <= cores.end
+
+  gaps = cores.gaps.items()
+  claim cores.count_below(end) + gaps.count(gap => gap < end) == end
+
+  if end > 0 {
+    cores_and_gaps_add_up(cores, end - 1)
+    prove gaps.count(gap => gap < end)
+      == gaps.count(gap => gap < end - 1) + gaps.count(gap => gap == end - 1)
+  }
 }

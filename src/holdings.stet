@@ -133,6 +133,17 @@ pub fn Holdings.free_cores(self) -> Size {
   @pool.count_free()
 }
 
+pub fn Holdings.has_core(self, core: Int) -> Bool {
+  claim result == @pool.cores.has(core)
+  claim result or every holding in @of { holding.holds_on(core) == 0 }
+
+  prove if Size.of(core) is some(number) {
+    @pool.holds_on(number) == @of.sum(holding => holding.holds_on(number))
+  }
+
+  @pool.has(core)
+}
+
 pub fn Holdings.set_cores(edit self, count: Size) fails Refusal {
   claim @of == old @of, identical(@rooms, old @rooms)
 

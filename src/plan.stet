@@ -50,6 +50,8 @@ pub fn Plan.new(cores: Size) -> Plan {
 
 pub fn Plan.cores(self) -> read CoreSet { @holdings.pool.cores }
 
+pub fn Plan.has_core(self, core: Int) -> Bool { @holdings.has_core(core) }
+
 pub fn Plan.set_cores(edit self, count: Size) fails Refusal { @holdings.set_cores(count) }
 
 // Counts the cores that no mix holds.

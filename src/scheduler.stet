@@ -226,7 +226,7 @@ pub fn Scheduler.placements(self) -> [Placement] { @plan.placements }
 pub fn Scheduler.cores(self) -> Size {
   spec end = @plan.cores().end
   claim result == range_list(0, end).count(core => @has_core(core))
-  claim every core: Int { 0 <= core < end or not @has_core(core) }
+    and every core: Int { 0 <= core < end or not @has_core(core) }
 
   @plan.cores().count()
 }
@@ -239,7 +239,7 @@ pub fn Scheduler.has_core(self, core: Int) -> Bool {
       and if promise.next is some(role) { not role.placement.has(core) }
   }
 
-  @plan.holdings.pool.has(core)
+  @plan.has_core(core)
 }
 
 // Counts the cores that no mix holds, whether to play on or for a change that's waiting.

@@ -90,9 +90,27 @@ internal fn Tournament.first_from(self, start: Size) -> Entry {
   claim every slot in start..@slots { result.beats(Entry { key: @keys[slot], slot }) }
 
   var at = @leaves() + start, winner = @tree[at]
+  spec var row: Int = @leaves()
   while at > 1 {
+    invariant is_power_of_two(row), 1 <= row <= at < 2 * row <= @tree.size
+    invariant start <= winner.slot < @slots, @keys[winner.slot] == winner.key
+    invariant every later in at + 1..2 * row { winner.slot < @tree[later].slot }
+    invariant every slot in start..@slots {
+      entry = @tree[@leaves() + slot]
+      winner.beats(entry) or any later in at + 1..2 * row { @tree[later].beats(entry) }
+    }
+
+    prove every left in row..2 * row {
+      every right in left + 1..2 * row { @tree[left].slot < @tree[right].slot }
+    } by {
+      slots_rise_along_a_row(self, row, left, right)
+    }
+
+    prove every later in row..2 * row { @tree[later / 2].beats(@tree[later]) }
+    proof if at % 2 == 0 { is_a_leaf(self, at + 1) }
     if at % 2 == 0 and @tree[at + 1].key < winner.key { winner = @tree[at + 1] }
     at /= 2
+    spec row /= 2
   }
 
   winner
@@ -105,7 +123,18 @@ internal fn Tournament.last_of_smallest(self) -> Size {
   claim every slot in result + 1..@slots { @keys[result] < @keys[slot] }
 
   var at = 1
-  while at < @leaves() { at = 2 * at + Int(@tree[2 * at + 1].key == @tree[at].key) }
+  spec var row = 1
+  spec smallest = @first().key
+  while at < @leaves() {
+    invariant is_power_of_two(row), 1 <= row <= at < 2 * row <= @tree.size
+    invariant row == @leaves() or 2 * row <= @leaves()
+    invariant @tree[at].key == smallest
+    invariant every later in at + 1..2 * row { smallest < @tree[later].key }
+
+    proof if 2 * row < @leaves() { next_power_is_double(2 * row, @leaves()) }
+    at = 2 * at + Int(@tree[2 * at + 1].key == @tree[at].key)
+    spec row *= 2
+  }
 
   at - @leaves()
 }

@@ -60,7 +60,6 @@ internal fn CorePool.lowest_free(self, count: Size) -> List<Size> {
 
     core = @next_free(start)
     proof none_are_free(self, start, core)
-    prove @is_free(core), @count_free_below(core + 1) == done + 1
     found.push(core)
     start = core + 1
   }
@@ -111,13 +110,7 @@ internal fn CorePool.release(edit self, cores: [Size]) {
     @holds_on(core) == (old self).holds_on(core) - cores.count(each => each == core)
   }
 
-  for at, core in cores {
-    invariant every other: Int {
-      @holds_on(other) == (old self).holds_on(other) - cores[..at].count(each => each == other)
-    }
-
-    @set(core, @holds.key(core) - 1)
-  }
+  for core in cores { @set(core, @holds.key(core) - 1) }
 }
 
 // Adds the lowest cores that it doesn't have.

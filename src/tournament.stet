@@ -93,6 +93,8 @@ internal fn Tournament.first_from(self, start: Size) -> Entry {
   spec var row: Int = @leaves()
   while at > 1 {
     invariant is_power_of_two(row), 1 <= row <= at < 2 * row <= @tree.size
+
+    // The winner is the best so far. The slots that it hasn't met are under the rest of this row.
     invariant start <= winner.slot < @slots, @keys[winner.slot] == winner.key
     invariant every later in at + 1..2 * row { winner.slot < @tree[later].slot }
     invariant every slot in start..@slots {
@@ -103,6 +105,7 @@ internal fn Tournament.first_from(self, start: Size) -> Entry {
     prove every left in row..2 * row {
       every right in left + 1..2 * row { @tree[left].slot < @tree[right].slot }
     } by {
+      // This is why the winner keeps a tie.
       slots_rise_along_a_row(self, row, left, right)
     }
 

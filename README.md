@@ -2,7 +2,7 @@
 A federated real-time scheduler for audio graphs, on simulated cores. Each mix is a graph of effects
 that has to finish before its next buffer is due. Heavy mixes get cores of their own, light mixes
 share the rest, and a mix that can't be guaranteed is refused, with the reason. A mix can leave, or
-be changed, while it plays.
+be changed, while it plays, and the number of cores can go up or down.
 
 Add it to a program with `stet add PATH/TO/THIS/FOLDER studio/mixcores`.
 
@@ -42,19 +42,23 @@ fn main() {
 | `scheduler.leave(mix)` | Has a mix leave, once the buffers that have arrived are played. |
 | `scheduler.status(mix)` | `:playing`, `:changing`, `:leaving` or `:gone`. |
 | `scheduler.placements()` | Where each mix plays now: `:dedicated(cores)`, `:shared(core)` or, once it's gone, `:nowhere`. |
-| `scheduler.free_cores()` | How many cores no mix holds. |
+| `scheduler.set_cores(count)` | Sets the number of cores at once, or fails with a `Refusal`. |
+| `scheduler.cores()`, `scheduler.has_core(core)` | That number, and whether a core is one of them. |
+| `scheduler.free_cores()` | How many of them no mix holds. |
 | `scheduler.run_until(end, play, observe)` | Simulates up to and including `end`. |
 | `scheduler.stats(mix)` | Buffers delivered and missed, and the slowest one's time. |
 
 A `:chain` refusal names the effects that take too long in a row, and no number of cores would help.
 A `:capacity` refusal says how many cores or ticks were needed, and how many were free. An empty
-graph gets `:no_effects`, and a change to a mix that's leaving or gone gets `:departed`.
+graph gets `:no_effects`, and a change to a mix that's leaving or gone gets `:departed`. Only
+`set_cores` gets `:cores_held`, which says how many cores would have to go, and how many are free.
 
-Times run from 0 to 2^60 ticks, and costs and periods from 1. A number outside its range panics, so
-check one from outside with `Cost.of(n)`, `Period.of(n)` or `Ticks.of(n)`.
+Times run from 0 to 2^60 ticks, and costs and periods from 1. A scheduler has from 0 to 2^56 cores.
+A number outside its range panics, so check one from outside with `Cost.of(n)`, `Period.of(n)`,
+`Ticks.of(n)` or `Size.of(n)`.
 
-demo/main.stet plays a session, with refusals, a timeline of the cores, an effect that stalls, and
-mixes that leave and change:
+demo/main.stet plays a session, with refusals, a timeline of the cores, an effect that stalls,
+mixes that leave and change, and cores that come and go:
 
     stet build demo/main.stet -o tmp/demo && tmp/demo
 
@@ -81,6 +85,10 @@ mixes that leave and change:
   light graph stays on its shared core if it fits, or else takes the lowest shared core with room,
   its own lowest dedicated core, or the lowest free one. A heavy graph keeps the cores that the mix
   has to itself, lowest first, and takes the lowest free ones for the rest.
+- **New cores** take the lowest numbers that the scheduler doesn't have, and are free at once.
+  Nothing that was refused earlier is tried again.
+- **Only free cores are given back,** from the highest down, and no mix is moved to free one. That
+  can leave gaps, so a core's number may be `cores()` or more. Ask `has_core` which ones are left.
 - **Predecessor counters** put each effect on a preallocated queue as its last input finishes. The
   counters of a graph's buses share one word, so that one addition steps them all, and the next
   effect in a strip, which has only one input, is queued directly.
@@ -112,11 +120,14 @@ with no inputs. For a million effects, that takes these times, and under 500 MB 
 `leave`. A change that moves a mix to another shared core takes time in proportion to the mixes
 there that were added after it.
 
+`set_cores` takes no time or memory for the cores above any that a mix has held, however many there
+are. It takes a search of a tree for each other core that goes or returns.
+
     stet build test/churn.stet -o tmp/churn && tmp/churn
 
 ## What's proved
 These are proved of the code that runs, for any graphs, any times that effects really take, and any
-order of `add`, `change`, `leave` and `run_until`.
+order of `add`, `change`, `leave`, `set_cores` and `run_until`.
 
 **Playing.** src/ledger.stet has the rules, and src/mix.stet holds every event to them.
 - An effect starts only after its buffer has arrived and all its inputs have finished.
@@ -143,8 +154,8 @@ order of `add`, `change`, `leave` and `run_until`.
 - No call changes the graph, the cores or the waiting change of any mix but the one that it's for,
   and a refusal changes nobody's. `run_until` only moves a mix that's changing or leaving, and only
   to the place that it was given.
-- A dedicated core is given to only one mix, and no mix is given a core that doesn't exist. The
-  free cores are exactly those that no mix plays on, or holds for a change that's waiting.
+- A dedicated core is given to only one mix. The free cores are exactly those of the scheduler's
+  that no mix plays on, or holds for a change that's waiting.
 - Only light mixes share, and a shared core's shares add up to at most 1.
 - A heavy mix is given no more cores than Graham's bound asks for. If it's given fewer, they're
   enough that no effect ever waits for one.
@@ -156,9 +167,17 @@ order of `add`, `change`, `leave` and `run_until`.
 - A refusal's numbers are true. The cores that it calls needed are those that the mix would be
   given, and what the mix itself holds counts as free.
 
+**The number of cores.**
+- No mix plays on a core that the scheduler doesn't have, or is waiting to.
+- `cores()` counts exactly the cores for which `has_core` is true, and only `set_cores` changes them.
+- `set_cores` is refused exactly when fewer cores are free than would have to go, and gives both
+  numbers truly. A refusal changes nothing, and nor does setting the same number.
+- Once it's accepted, the scheduler has just the number that was asked for. Any new cores are the
+  lowest that it lacked, and are free. Any that went are the highest that were free.
+
 **Everywhere** (proved.stet). Every loop ends, and no index, sum or conversion can fail, apart from
-overflow checks on 64-bit counters. `stet add` doesn't use that file, so it still counts 143 guards
-and 13 loops as unproved.
+overflow checks on 64-bit counters. `stet add` doesn't use that file, so it still counts 148 guards
+and 15 loops as unproved.
 
 ## What's only tested
 - That the `Job` and `Event` which your closures get say what the ledger records. The proofs stop at
@@ -173,8 +192,8 @@ and 13 loops as unproved.
 - Which cores a mix or a change is given, of those that would do.
 - That a handover comes at just the first end of a period that it could, and that the new graph
   begins then, with the mix's stats and the buffer number that `change` returned.
-- That a core forgets its longest period once it's free, and that a refused change leaves later
-  events and stats as they'd have been.
+- That a core forgets its longest period once it's free, so that one which is given back and returns
+  is like new, and that a refused change leaves later events and stats as they'd have been.
 - That the most effects that can be ready or running at once, which is what the proofs call a
   graph's width, is also the size of its largest set of which none feeds another.
 - The names and wording in a refusal, and that a program which imports this can be released.
@@ -182,10 +201,10 @@ and 13 loops as unproved.
 An independent audit checks every event of crowded sessions, of exactly full shared cores, and of
 mixes of hundreds of effects with no time to spare. Tests also compare every job, event and
 statistic, in order, with a plain scheduler's (tests/plain.tests). Sessions in which mixes keep
-changing and leaving get both, core by core, and each call's answer is compared with a plain plan's
-(tests/churn.tests). That releasing an effect never searches the graph is only timed, by
-test/load.stet, and so is that gone mixes don't slow later calls, by test/churn.stet. Their memory
-was measured by hand.
+changing and leaving, and cores come and go, get both, core by core, and each call's answer is
+compared with a plain plan's (tests/churn.tests). That releasing an effect never searches the graph
+is only timed, by test/load.stet, and so is that gone mixes don't slow later calls, by
+test/churn.stet. Their memory was measured by hand.
 
 ## What's checked at run time
 A call panics if a number is outside its range, `end` is in the past, or a mix's id is unknown.

@@ -169,7 +169,7 @@ order of `add`, `change`, `leave`, `set_cores` and `run_until`.
 
 **The number of cores.**
 - No mix plays on a core that the scheduler doesn't have, or is waiting to.
-- `cores()` counts exactly the cores for which `has_core` is true, and only `set_cores` changes them.
+- `cores()` counts just the cores for which `has_core` is true, and only `set_cores` changes them.
 - `set_cores` is refused exactly when fewer cores are free than would have to go, and gives both
   numbers truly. A refusal changes nothing, and nor does setting the same number.
 - Once it's accepted, the scheduler has just the number that was asked for. Any new cores are the

@@ -129,21 +129,24 @@ are. It takes a search of a tree for each other core that goes or returns.
 These are proved of the code that runs, for any graphs, any times that effects really take, and any
 order of `add`, `change`, `leave`, `set_cores` and `run_until`.
 
-**Playing.** src/ledger.stet has the rules, and src/mix.stet holds every event to them.
+**Playing.** Each mix has a *ledger*, which records what it has played. src/ledger.stet has the
+rules, and src/mix.stet holds every event to them.
 - An effect starts only after its buffer has arrived and all its inputs have finished.
 - It starts at most once for a buffer, and gets exactly the time that it takes. A buffer is
   delivered only when every effect has finished, and none is skipped.
-- A graph plays no buffer that would arrive after its mix was told to leave or change. The mix isn't
-  gone, and its next graph doesn't begin, until all those that did arrive are delivered.
+- A mix that leaves or changes plays just the buffers that had arrived for its old graph, before
+  it's gone or its next graph begins. That's proved of the cutoff time that the mix records. That
+  the cutoff is the time of your call is only tested.
 - A mix whose own effects haven't overrun since it joined, or since its last handover, has delivered
   every buffer that's due since then, in time. That holds even if effects finish early, or others
   overrun, join, change or leave. The arguments are in src/graham.stet for dedicated cores, and
   src/edf.stet for shared ones.
 - A mix runs only on the cores of its placement.
-- A shared core skips only time in which nothing was due.
-- While a mix on a shared core has an unfinished buffer throughout, no neighbor gets more spare time
-  than it by over twice the longest period that the core has had, even if either of them changes.
-  That's proved of a history that the core keeps as its clock moves (src/fairness.stet).
+- When the simulation jumps ahead on a shared core, it skips nothing that was due.
+- For as long as a mix on a shared core has an unfinished buffer, no neighbor gets ahead of it in
+  spare time by more than twice the core's longest period, even if either of them changes. That
+  period may be from a graph that no longer plays there. This is proved of the core's own history of
+  who had its spare time (src/fairness.stet).
 - `run_until` returns, and never panics, allocates or frees, apart from what your closures do. It
   needs an `end` that isn't in the past.
 
@@ -192,6 +195,7 @@ and 15 loops as unproved.
 - Which cores a mix or a change is given, of those that would do.
 - That a handover comes at just the first end of a period that it could, and that the new graph
   begins then, with the mix's stats and the buffer number that `change` returned.
+- That a gone mix's stats are those that it ended with.
 - That a core forgets its longest period once it's free, so that one which is given back and returns
   is like new, and that a refused change leaves later events and stats as they'd have been.
 - That the most effects that can be ready or running at once, which is what the proofs call a

@@ -10,10 +10,10 @@ import ./plain_plan { Member, PlainPlan }
 
 const most_cores = 9
 
-type Behavior = exact | sometimes_early | odd_mixes_overrun | all_overrun
+pub type Behavior = exact | sometimes_early | odd_mixes_overrun | all_overrun
 
 // A job's duration depends only on the seed and the job, and not on when it's asked for.
-fn duration(job: Job, seed: u32, behavior: Behavior) -> Int {
+pub fn duration(job: Job, seed: u32, behavior: Behavior) -> Int {
   var rng = random.stream(seed, (job.mix * 1000 + job.buffer) * 1000 + job.effect)
   if behavior is :exact or rng.chance(0.5) { return job.declared_cost }
   if rng.chance(0.4) { return 0 }
@@ -265,6 +265,38 @@ test "spare time stays even on a core whose mixes keep changing" (seed: u32) {
   for _ in 0..40 {
     session.advance(rng.below(4 * period))
     session.change(rng.below(count - 1), graph, period)
+  }
+
+  session.audit()
+}
+
+// Every period divides the longer ones, so if calls come on a beat, most handovers share a tick.
+pub const beat = 8
+
+// A light mix takes up to half of a core, so a change often has to move.
+pub fn on_the_beat(edit rng: random.Rng) -> (Graph, Int) {
+  period = beat << max(rng.between(-2, 2), 0)
+  if rng.chance(0.25) { return (samples.side_by_side([period - 1, 2]), period) }
+  (samples.series(List.filled_by(rng.between(1, 2), _ => rng.between(1, period / 4))), period)
+}
+
+test "every rule holds when many handovers come on one tick" (seed: u32, behavior: Behavior) {
+  var rng = random.new(seed)
+  var session = Session { seed, behavior, scheduler: Scheduler.new(6), plan: PlainPlan.new(6) }
+  for _ in 0..30 {
+    for mix in 0..=session.plan.members.size {
+      (graph, period) = on_the_beat(edit rng)
+      if mix == session.plan.members.size {
+        session.add(graph, period)
+      } else if rng.chance(0.15) {
+        session.leave(mix)
+      } else if rng.chance(0.5) {
+        session.change(mix, graph, period)
+      }
+    }
+
+    session.advance(beat * rng.between(1, 2))
+    session.compare_plans()
   }
 
   session.audit()

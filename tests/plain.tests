@@ -27,6 +27,8 @@ fn Mix.has_period_end_at(self, time: Int) -> Bool {
   time > @closed_at and (time - @arrival) % @period == 0
 }
 
+fn Mix.can_hand_over_at(self, time: Int) -> Bool { @is_drained() and @has_period_end_at(time) }
+
 // What a mix plays, and where.
 pub data Spot { graph: Graph, period: Int, placement: Placement }
 
@@ -118,7 +120,6 @@ type Shared {
   running: MixId? = none,
   longest_period: Int = 0,
   left_in_round: List<Int> = [],  // The allowances of the mixes that have quit in this round.
-  quitters: List<Mix> = [],       // Until the scheduler takes them elsewhere.
 }
 
 fn Shared.seat(edit self, mix: Mix) {
@@ -127,21 +128,17 @@ fn Shared.seat(edit self, mix: Mix) {
   @tenants.sort_by(tenant => tenant.mix.id)
 }
 
-fn Shared.hand_over(edit self, changes: Map<MixId, Spot>) {
-  while @tenants.find_where(each => each.mix.is_drained() and each.mix.has_period_end_at(@now))
-      is some(slot) {
-    Tenant { mix, allowance, .. } = @tenants.remove(slot)
-    if changes.get(mix.id) is some(next) and next.placement == :shared(@core) {
-      @tenants.insert(slot, Tenant {
-        mix: mix.followed_by(next, @now),
-        period_end: @now,
-        allowance,
-      })
-    } else {
-      @left_in_round.push(allowance)
-      @quitters.push(mix)
-    }
-  }
+fn Shared.change_in_place(edit self, slot: Int, changes: Map<MixId, Spot>) {
+  Tenant { mix, allowance, .. } = @tenants[slot]
+  next = changes.get(mix.id) else return
+  if not mix.can_hand_over_at(@now) or next.placement != :shared(@core) { return }
+  @tenants[slot] = Tenant { mix: mix.followed_by(next, @now), period_end: @now, allowance }
+}
+
+fn Shared.quit(edit self, slot: Int) -> Mix {
+  Tenant { mix, allowance, .. } = @tenants.remove(slot)
+  @left_in_round.push(allowance)
+  mix
 }
 
 fn Shared.run_until(
@@ -152,7 +149,7 @@ fn Shared.run_until(
   observe: fn(Event),
 ) {
   loop {
-    @hand_over(changes)
+    for slot in 0..@tenants.size { @change_in_place(slot, changes) }
     var renewal = Int.max_value()
     for edit tenant in @tenants {
       if tenant.period_end == @now {
@@ -177,6 +174,16 @@ fn Shared.run_until(
     @now = min(renewal, end)
     if renewal > end { return }
   }
+}
+
+// Plays out a tick that has begun, and doesn't begin the next.
+fn Shared.end_tick(edit self, observe: fn(Event)) {
+  end = @now + 1
+  if @tenants.find_where(tenant => @running == tenant.mix.id) is some(slot) {
+    _ = @run_slice(slot, end, observe)
+  }
+
+  @now = end
 }
 
 fn Shared.switch_to(edit self, slot: Int, play: fn(Job) -> Ticks, observe: fn(Event)) {
@@ -264,11 +271,13 @@ fn PlainScheduler.forget_free_cores(edit self) {
   @light.retain((core, shared) => not shared.tenants.is_empty() or awaited.has(:shared(core)))
 }
 
-// While any mix is closed, this goes a tick at a time.
+// While any mix is closed, this goes a tick at a time. Each begins with its handovers, in order of
+// id.
 pub fn PlainScheduler.run_until(edit self, end: Int, play: fn(Job) -> Ticks, observe: fn(Event)) {
   while @now < end and @playing().any(mix => mix.closed_at <= @now) {
     @run_all(@now, play, observe)
     @now += 1
+    for _, edit core in @light { core.end_tick(observe) }
     for mix in @playing() {
       if mix.has_period_end_at(@now) { @try_handover(mix.id, play, observe) }
     }
@@ -293,13 +302,16 @@ fn PlainScheduler.try_handover(edit self, id: MixId, play: fn(Job) -> Ticks, obs
   }
 
   for _, edit core in @light {
-    if core.tenants.any(tenant => tenant.mix.id == id) {
+    slot = core.tenants.find_where(tenant => tenant.mix.id == id) else continue
+
+    // A late mix may yet finish on this tick, if its last effects take no time.
+    closed = core.tenants[slot].mix
+    if closed.has_period_end_at(@now) and not closed.is_drained() {
       core.run_until(@now, @changes, play, observe)
     }
 
-    if core.quitters.find_where(mix => mix.id == id) is some(at) {
-      finished = core.quitters.remove(at)
-    }
+    core.change_in_place(slot, @changes)
+    if core.tenants[slot].mix.can_hand_over_at(@now) { finished = core.quit(slot) }
   }
 
   mix = finished else return

@@ -1,6 +1,8 @@
 // Handovers that come on one tick. Unless a test says otherwise, periods are 1,000 and effects take
 // their declared costs.
-import mixcores { Event, MixId, Scheduler }
+import mixcores { Event, Graph, MixId, Scheduler, Stats }
+import random
+import ./churn
 import ./handovers { heavy, light, play, session }
 
 pub fn delivery(events: [Event], mix: MixId, buffer: Int) -> Int? {
@@ -72,4 +74,43 @@ test "a mix that quits limits one that's added in the same round" {
 
   expect (delivery(events, c, 0), studio.stats(c).missed)
     == if a_takes == 100 { (2900, 0) } else { (3500, 5) }
+}
+
+data Heard { stats: Stats, deliveries: List<Int> }
+
+// Plays a random session in which the odd mixes overrun. With `repeats`, the even ones also keep
+// changing to the graphs and periods that they have.
+fn play_at_random(seed: u32, repeats: Bool) -> List<Heard> {
+  var rng = random.new(seed), studio = Scheduler.new(8)
+  var requests = List<(Graph, Int)>(), events = List<Event>()
+  for _ in 0..40 {
+    for mix in 0..=requests.size {
+      (graph, period) = churn.on_the_beat(edit rng)
+      if mix == requests.size {
+        _ = studio.add(graph, period) catch :capacity(_) { continue }
+        requests.push((graph, period))
+      } else if rng.chance(0.1) {
+        studio.leave(mix)
+      } else if rng.chance(0.3) {
+        _ = studio.change(mix, graph, period) catch :capacity(_) | :departed { continue }
+        requests[mix] = (graph, period)
+      } else if rng.chance(0.7) and repeats and mix % 2 == 0 and studio.status(mix) is :playing {
+        _ = studio.change(mix, requests[mix].0, requests[mix].1)
+      }
+    }
+
+    end = studio.now + churn.beat / 2 * rng.between(0, 4)
+    events += play(edit studio, end, job => churn.duration(job, seed, :odd_mixes_overrun))
+  }
+
+  events.retain(event => event.step is :delivered | :delivered_late)
+  List.filled_by(requests.size, mix => Heard {
+    stats: studio.stats(mix),
+    deliveries: events.filter(event => event.mix == mix).map(event => Int(event.time)),
+  })
+}
+
+test "a change to the graph and period that a mix has alters nobody's deliveries" (seed: u32) {
+  repeated = play_at_random(seed, repeats: true)
+  for mix, heard in play_at_random(seed, repeats: false) { expect repeated.get(mix) == heard }
 }

@@ -29,6 +29,8 @@
     record of each mix's stats.
 12. No effect ever runs on a core that the scheduler doesn't have at that time.
 13. After an accepted `set_cores`, the scheduler has exactly the number of cores that I asked for.
+14. If my mix keeps to its costs and has no change waiting, changing it to the graph and period that
+    it already has alters nobody's delivery times or stats.
 
 ## Other rules
 - A mix's first buffer arrives at the moment it's added. A buffer that finishes just as the next one
@@ -52,8 +54,12 @@
 - A second call doesn't move a handover, since the old graph's buffers stopped at the first.
 - A free core that a waiting change takes for a light graph is a shared core at once, so other light
   mixes can join it before the handover.
-- Handovers on one tick are made in order of id. A mix that one brings to a shared core may pause an
-  effect on the tick that it started, as a new mix may.
+- Handovers on one tick are made in order of id, so a mix that quits a core doesn't limit the
+  allowance of one with a lower id that comes on that tick.
+- They come before a shared core begins any period, round or effect on that tick, unless a mix there
+  is late for its own. The core then begins the tick at that mix's turn, since its last effects may
+  take no time. Other mixes still quit in their turns, and one that comes later may pause an effect
+  on the tick that it started, as a new mix may.
 - A core that a mix holds until its handover, or for a change that's waiting, can't be given back.
   A refused `set_cores` isn't tried again when it comes free.
 - A core that's given back and later returns is like one that was never used.

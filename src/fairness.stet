@@ -188,6 +188,19 @@ pub proof fn mix_is_refunded(before: Round, after: Round, slot: Int) {
   claim if before.is_fair() { after.is_fair() }
 }
 
+// A mix may stop waiting at any time.
+pub proof fn nobody_gains(before: Round, after: Round) {
+  require after.has_same_mixes(before), after == Round { ..before, sharers: after.sharers }
+  require every slot, was in before.sharers {
+    sharer = after.sharers[slot]
+    sharer.allowance == was.allowance and (was.is_waiting or not sharer.is_waiting)
+  }
+
+  claim if before.is_fair() { after.is_fair() }
+
+  if before.is_fair() { slots_stay(before, after) }
+}
+
 pub proof fn longest_period_grows(before: Round, longest_period: Int) {
   require longest_period >= before.longest_period
   claim if before.is_fair() { Round { ..before, longest_period }.is_fair() }

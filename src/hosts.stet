@@ -214,7 +214,7 @@ internal fn Hosts.try_handover(
 
   match edit home_at(edit @homes, id) {
     :heavy(boxed) => boxed[0].run_until(time, play, observe)
-    :light(core) => @light.run_one(core, time, play, observe)
+    :light(core) => @light.try_handover(core, id, time, play, observe)
     :gone(_) => {}
   }
 
@@ -222,7 +222,7 @@ internal fn Hosts.try_handover(
 
   // The allowance that it gets on another core depends on what has happened there so far.
   if @other_homes.get(id) is some(:light(core)) and not @is_staying(id) {
-    @light.run_one(core, time - 1, play, observe)
+    @light.catch_up(core, time, play, observe)
   }
 
   @hand_over(id, time)

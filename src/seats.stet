@@ -115,7 +115,7 @@ internal fn SharedCore.add(edit self, mix: Mix, graph: Graph, stakes: ProofOnly<
   @clear_away(mix.id)
 }
 
-// Readies a graph to play here. If its mix is here already, the core makes the handover by itself.
+// Readies a graph to play here. If its mix is here already, it takes over at the handover.
 // Otherwise it waits for `move_in`.
 internal fn SharedCore.prepare(edit self, mix: Mix, graph: Graph, stakes: ProofOnly<List<Stake>>) {
   spec terms = mix.ledger.terms
@@ -195,30 +195,90 @@ internal fn SharedCore.close(edit self, mix: MixId, now: Ticks) {
   proof seat_is_replaced(old self, @tenants, slot)
 }
 
-// Retires a graph whose last period has just ended. Any next one takes its slot and its allowance.
-fn SharedCore.hand_over(edit self, slot: Size) {
-  proved require slot < @tenants.size, @tenants[slot].period_end == @now
-  proved require @tenants[slot].mix.period <= @longest_period, @tenants[slot].mix.is_drained()
+// Plays up to the end of one of a closed mix's periods, and makes its handover then if it has
+// delivered everything.
+internal fn SharedCore.try_handover(
+  edit self,
+  mix: MixId,
+  time: Ticks,
+  play: fn(Job) -> Ticks,
+  observe: fn(Event),
+) {
+  proved require time >= @now, @seat_of(mix) is not none
+  claim @follows(old self), @now <= time, @core == old @core, @stays_fair(old self)
+  claim @skips_nothing()
+
+  @run_until(time, play, observe, :for_handovers)
+
+  // Only playing the tick shows whether a late mix's last effects take no time.
+  spec start = self
+  closed = @tenant(mix).mix
+  if closed.closed_at < time and not closed.is_drained() { @run_until(time, play, observe) }
+  proof following_is_transitive(old self, start, self)
+  spec before = self
+  @hand_over_if_due(mix)
+  proof following_is_transitive(old self, before, self)
+}
+
+fn SharedCore.hand_over_if_due(edit self, mix: MixId) {
+  proved require @seat_of(mix) is not none, @skips_nothing()
+  claim @follows(old self), @now == old @now, @stays_fair(old self), @skips_nothing()
+
+  slot = @slot_of(mix)
+  if @is_due_to_change(slot) {
+    @change_in_place(slot)
+  } else if @tenants[slot].can_retire(@now) and not @has_next(mix) {
+    @quit(slot)
+  }
+
+  @next_change = @now
+
+  // A core that's left empty isn't played on, so its round ends here.
+  if @next_renewal() == vacant {
+    @renew_allowances()
+    @next_change = vacant
+  }
+}
+
+fn SharedCore.is_due_to_change(self, slot: Size) -> Bool {
+  proved require slot < @tenants.size
+
+  tenant = @tenants[slot]
+  tenant.mix.is_drained() and tenant.period_end == @now and @has_next(tenant.mix.id)
+}
+
+// Retires a graph whose last period has just ended. The next one takes its slot and its allowance.
+fn SharedCore.change_in_place(edit self, slot: Size) {
+  proved require slot < @tenants.size, @is_due_to_change(slot)
   claim @follows(old self), @stays_fair(old self)
   claim @time_to_last_arrivals() < (old self).time_to_last_arrivals()
 
   edit tenant = @tenants[slot]
   prove tenant.mix.ledger.stage(tenant.effect else 0) is :waiting
   tenant.retire()
-  if edit @standby.get(tenant.mix.id) is some(next) and not next.is_retired() {
-    next.carry_on(tenant.mix, @now)
-    next.allow(tenant.allowance)
-    @periods = proof_only(@periods + [next.mix.period])
-    swap(edit tenant, edit next)
-    proof tenant_is_replaced(old self, @tenants, slot)
-    prove @round() == (old self).round()
-  } else {
-    @newcomer_limit = min(@newcomer_limit, tenant.allowance)
-    @period_ends.set(slot, vacant)
-    @allowances.set(slot, vacant)
-    proof tenant_is_replaced(old self, @tenants, slot)
-    proof fairness.mix_quits((old self).round(), @round(), slot)
-  }
+  edit next = @standby[tenant.mix.id]
+  next.carry_on(tenant.mix, @now)
+  next.allow(tenant.allowance)
+  @periods = proof_only(@periods + [next.mix.period])
+  swap(edit tenant, edit next)
+  proof tenant_is_replaced(old self, @tenants, slot)
+  prove @round() == (old self).round()
+}
+
+// Retires a graph whose mix leaves, or goes on elsewhere.
+fn SharedCore.quit(edit self, slot: Size) {
+  proved require slot < @tenants.size, @tenants[slot].can_retire(@now)
+  proved require not @has_next(@tenants[slot].mix.id)
+  claim @follows(old self), @stays_fair(old self)
+
+  edit tenant = @tenants[slot]
+  prove tenant.mix.ledger.stage(tenant.effect else 0) is :waiting
+  tenant.retire()
+  @newcomer_limit = min(@newcomer_limit, tenant.allowance)
+  @period_ends.set(slot, vacant)
+  @allowances.set(slot, vacant)
+  proof tenant_is_replaced(old self, @tenants, slot)
+  proof fairness.mix_quits((old self).round(), @round(), slot)
 }
 
 // Frees each of a mix's graphs that isn't playing, whether it's waiting or has retired.

@@ -146,21 +146,29 @@ pub fn SharedCore.new(core: Size, now: Ticks) -> SharedCore {
   }
 }
 
+// Where a run stops on its last tick. Handovers come after an effect that ends on a tick has
+// finished, but before any period begins or effect starts.
+pub type Stop = for_handovers | when_all_is_done
+
 internal fn SharedCore.run_until(
   edit self,
   end: Ticks,
   play: fn(Job) -> Ticks,
   observe: fn(Event),
+  stop: Stop = :when_all_is_done,
 ) {
   proved require end >= @now
   claim @follows(old self), @now <= end, @core == old @core, @stays_fair(old self)
-  claim if old @next_change > end { @next_change == old @next_change }
-  claim if (old self).skips_nothing() { @has_reached(end) }
+  claim @skips_nothing(), stop is :for_handovers or @has_reached(end)
 
-  if @next_change > end { return }
   loop {
     invariant @now <= end, @follows(old self), @stays_fair(old self)
     decreases (end - @now, @time_to_last_arrivals(), @count_unfinished())
+
+    if stop is :for_handovers and @now == end {
+      @next_change = end
+      return
+    }
 
     spec start = self
     @renew_budgets()
@@ -199,7 +207,8 @@ fn SharedCore.note_next_change(edit self) {
   }
 }
 
-// Begins a new period for each mix whose last one has just ended, after any handover that's due.
+// Begins a new period for each mix whose last one has just ended, with its next graph if that's
+// due. One that's due to quit stays until its turn, since that limits the mixes that come after it.
 fn SharedCore.renew_budgets(edit self) {
   claim @follows(old self), @now == old @now, @stays_fair(old self)
   claim @has_same_buffers(old self) or @time_to_last_arrivals() < (old self).time_to_last_arrivals()
@@ -216,15 +225,15 @@ fn SharedCore.renew_budgets(edit self) {
     proof fairness.longest_period_grows(@round(), max(@longest_period, mix.period))
     @longest_period = max(@longest_period, mix.period)
     spec before = self
-    if mix.is_drained() { @hand_over(slot) } else { @renew(slot) }
+    if @is_due_to_change(slot) { @change_in_place(slot) } else { @renew(slot) }
     proof following_is_transitive(old self, before, self)
   }
 }
 
 fn SharedCore.renew(edit self, slot: Size) {
   proved require slot < @tenants.size, @tenants[slot].period_end == @now
-  proved require @tenants[slot].mix.period <= @longest_period, not @tenants[slot].mix.is_drained()
-  claim @has_same_buffers(old self), @round() == (old self).round()
+  proved require @tenants[slot].mix.period <= @longest_period
+  claim @has_same_buffers(old self), @stays_fair(old self)
   claim @period_ends.keys
     == (old @period_ends.keys).with_item_at(slot, @now + @tenants[slot].mix.period)
 
@@ -237,6 +246,7 @@ fn SharedCore.renew(edit self, slot: Size) {
   prove seats_of(@tenants) == seats_of(old @tenants)
   prove budgets_of(@tenants, @now).shares() == before.shares()
   proof edf.budget_is_replaced(before, budgets_of(@tenants, @now), slot)
+  proof fairness.nobody_gains((old self).round(), @round())
 }
 
 // Begins a new round, if no mix that's waiting has any credit.

@@ -77,7 +77,12 @@ test "a mix's next graph takes its slot when the last period of the old one ends
 test "the slots of mixes that have gone are removed, even while another's effect is running" {
   var core = core_with([(1, 10), (1, 10), (20, 40)])
   for mix in 0..2 { core.close(mix, 0) }
-  expect core.starts_until(15) == ["0.0 at 0", "1.0 at 1", "2.0 at 2"]
+  expect core.starts_until(9) == ["0.0 at 0", "1.0 at 1", "2.0 at 2"]
+  for mix in 0..2 {
+    core.try_handover(mix, 10, job => job.declared_cost, _ => {})
+  }
+
+  expect core.starts_until(15) == []
 
   for mix in 0..2 { core.clear_away(mix) }
   expect core.tenants.size == 1

@@ -217,25 +217,38 @@ pub fn SharedCores.clear_away(edit self, core: Size, mix: MixId) {
   }
 }
 
-// Plays one core up to and including `end`, unless it's further on already.
-internal fn SharedCores.run_one(
+// Plays a closed mix's core up to this time, and makes that core's part of the handover if it's
+// due.
+internal fn SharedCores.try_handover(
   edit self,
   core: Size,
-  end: Int,
+  mix: MixId,
+  time: Ticks,
   play: fn(Job) -> Ticks,
   observe: fn(Event),
 ) {
-  require end <= max_ticks
-  proved require any mix: Int { @lease(core, mix) != Lease { seat: none, next: none } }
-  claim @follow(old self)
-  claim every time: Int {
-    @are_not_past(time) or time < end or not (old self).are_not_past(time)
-  }
+  proved require @are_not_past(time), @lease(core, mix).seat is not none
+  claim @follow(old self), @are_not_past(time)
 
   edit shared = shared_at(edit @cores, core)
-  if shared.now > end { return }
-  shared.run_until(end, play, observe)
-  if shared.next_change > max_ticks { @busy.remove(core) }
+  shared.try_handover(mix, time, play, observe)
+  if shared.next_change > max_ticks { @busy.remove(core) } else { @busy.add(core) }
+}
+
+// Plays one core up to the handovers at this time.
+internal fn SharedCores.catch_up(
+  edit self,
+  core: Size,
+  time: Ticks,
+  play: fn(Job) -> Ticks,
+  observe: fn(Event),
+) {
+  proved require @are_not_past(time)
+  proved require any mix: Int { @lease(core, mix) != Lease { seat: none, next: none } }
+  claim @follow(old self), @are_not_past(time)
+
+  shared_at(edit @cores, core).run_until(time, play, observe, :for_handovers)
+  @busy.add(core)
 }
 
 internal fn SharedCores.run_until(

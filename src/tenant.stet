@@ -171,8 +171,7 @@ fn Tenant.running_effect(self) -> EffectId {
 // Begins the next period.
 internal fn Tenant.renew(edit self) {
   proved require @period_end <= max_ticks, @is_within_budget(), @owed() == 0
-  proved require not @mix.is_drained()
-  claim @is_within_budget(), @owed() == @mix.ledger.terms.graph.work
+  claim @is_within_budget(), @mix.is_drained() or @owed() == @mix.ledger.terms.graph.work
 
   proof if not @has_buffer() { prove @mix.ledger.stage(@effect else 0) is :waiting }
 
@@ -199,6 +198,11 @@ internal fn Tenant.drop_needless_period(edit self, now: Ticks) -> Bool {
   is_needless = @mix.has_ended_by(now) and @period_end == now + @mix.period
   if is_needless { @period_end = now }
   is_needless
+}
+
+// Whether it has delivered its last buffer, and one of its periods ends on this tick.
+pub fn Tenant.can_retire(self, now: Ticks) -> Bool {
+  @mix.has_ended_by(now) and (@period_end == now or @period_end == now + @mix.period)
 }
 
 internal fn Tenant.retire(edit self) {

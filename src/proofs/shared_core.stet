@@ -142,7 +142,7 @@ proof fn tenant_is_replaced(core: SharedCore, tenants: [Tenant], slot: Int) {
 
   (was, tenant, now) = (core.tenants[slot], tenants[slot], core.now)
 
-  require not was.has_buffer(), was.is_retired() or was.period_end == now
+  require not was.has_buffer(), was.is_retired() or was.can_retire(now)
   require not tenant.has_buffer(), tenant.period_end >= now
 
   claim has_other_seats(core, tenants, tenant), budgets_of(tenants, now).can_be_met()

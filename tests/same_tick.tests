@@ -1,9 +1,9 @@
-// Handovers that come on one tick. Unless a test says otherwise, periods are 1,000 and effects take
-// their declared costs.
+// Handovers that come on one tick, and those that should alter nothing. Unless a test says
+// otherwise, periods are 1,000 and effects take their declared costs.
 import mixcores { Event, Graph, MixId, Scheduler, Stats }
 import random
 import ./churn
-import ./handovers { heavy, light, play, session }
+import ./handovers { heavy, light, play, run, session }
 
 pub fn delivery(events: [Event], mix: MixId, buffer: Int) -> Int? {
   events
@@ -74,6 +74,18 @@ test "a mix that quits limits one that's added in the same round" {
 
   expect (delivery(events, c, 0), studio.stats(c).missed)
     == if a_takes == 100 { (2900, 0) } else { (3500, 5) }
+}
+
+// The two trims finish together, so the cores that they took decide whose effect is released first.
+test "a heavy mix's change to the graph that it has doesn't delay its next buffer" {
+  var graph = Graph.new(), studio = Scheduler.new(2)
+  graph.add("gate", 100, [graph.add("trim", 100)])
+  trim = graph.add("trim", 100)
+  graph.add("click", 200)
+  graph.add("reverb", 300, [trim])
+  _ = studio.add(graph, 600)
+  if each(false, true) { _ = studio.change(a, graph, 600) }
+  expect delivery(run(edit studio, 1200), a, 1) == 1000
 }
 
 data Heard { stats: Stats, deliveries: List<Int> }

@@ -2,6 +2,7 @@
 // otherwise, periods are 1,000 and effects take their declared costs.
 import mixcores { Event, Graph, MixId, Scheduler, Stats }
 import random
+import ../src/samples
 import ./churn
 import ./handovers { heavy, light, play, run, session }
 
@@ -125,4 +126,19 @@ fn play_at_random(seed: u32, repeats: Bool) -> List<Heard> {
 test "a change to the graph and period that a mix has alters nobody's deliveries" (seed: u32) {
   repeated = play_at_random(seed, repeats: true)
   for mix, heard in play_at_random(seed, repeats: false) { expect repeated.get(mix) == heard }
+}
+
+// Small costs make effects finish together.
+test "a mix that keeps changing to the graph and period that it has keeps its events" (seed: u32) {
+  var rng = random.new(seed), studio = Scheduler.new(40)
+  graph = samples.random_graph(edit rng, 40, 3)
+  period = rng.between(graph.chain, rng.between(graph.chain, graph.work))
+  _ = studio.add(graph, period)
+  var undisturbed = copy studio
+  for _ in 0..10 {
+    _ = studio.change(a, graph, period)
+    end = studio.now + rng.below(3 * period)
+    expect run(edit studio, end) == run(edit undisturbed, end)
+    expect studio.stats(a) == undisturbed.stats(a)
+  }
 }

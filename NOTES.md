@@ -64,6 +64,8 @@
   A refused `set_cores` isn't tried again when it comes free.
 - A core that's given back and later returns is like one that was never used.
 - `has_core` takes any number, and is false for a negative one.
+- A heavy mix takes its idle cores from the last that came free. A new graph starts from the lowest,
+  unless it has the same costs, inputs and period as the old one (rule 14).
 - A placement lists its dedicated cores from the lowest up.
 - What a handover leaves in memory is freed by the next `add`, `change` or `leave`.
 - Every count of ticks or cores in the text of a `Refusal` or a `GraphError` has commas between its

@@ -162,6 +162,14 @@ pub spec fn Countdown.follows(self, ledger: Ledger) -> Bool {
     and every id, stage in ledger.stages { @is_taken(id) == (stage is not :waiting) }
 }
 
+// Whether two that are between buffers release the same effects, with the same costs and inputs.
+pub fn Countdown.is_like(self, other: Countdown) -> Bool {
+  @nodes == other.nodes
+    and @ready() == other.ready()
+    and @tally.is_like(other.tally)
+    and @visits.is_like(other.visits)
+}
+
 pub fn Countdown.has_ready(self) -> Bool {
   claim result == any id in 0..@graph.effects.size { @is_ready(id) }
   claim result == (@ready().size > 0)

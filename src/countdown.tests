@@ -52,3 +52,23 @@ test "joins that nearly fill the tally, fill it exactly, or spill out of it" {
   expect countdown.visits.has_counters() == (pairs > 30)
   check_against_a_search(graph, edit rng)
 }
+
+test "countdowns are alike unless a cost or an input differs" (seed: u32) {
+  var rng = random.new(seed), other = Graph.new()
+  graph = samples.random_graph(edit rng, 60, 2)
+  edited = rng.below(graph.effects.size)
+  for id, effect in graph.effects {
+    var cost: Int = effect.cost, inputs = effect.inputs.reversed()
+    if id == edited and rng.chance(0.5) { cost = rng.between(1, 2) }
+    if id == edited and rng.chance(0.5) and id > 0 {
+      _ = inputs.pop()
+      inputs.push(rng.below(id))
+    }
+
+    other.add("renamed", cost, inputs)
+  }
+
+  (before, after) = (graph.effects[edited], other.effects[edited])
+  expect Countdown.new(graph).is_like(Countdown.new(other))
+    == (before.cost == after.cost and before.inputs.sorted() == after.inputs.sorted())
+}

@@ -99,6 +99,19 @@ internal fn DedicatedCores.carry_on(edit self, previous: Mix, now: Ticks) {
   proof unfold are_slots(old @player.mix.ledger, @line.slots(), @player.idle_slots())
 }
 
+// Which cores effects take decides the order of those that finish together. So if a change alters
+// nothing, the cores go on being taken in the order that the last buffer left them.
+pub fn DedicatedCores.keep_order_if_unchanged(edit self, previous: DedicatedCores) {
+  claim @mix() == (old self).mix()
+
+  last = previous.player
+  if @player.cores != last.cores or @player.mix.period != last.mix.period { return }
+  if not @player.is_idle() or not last.is_idle() { return }
+  if @player.countdown.is_like(last.countdown) { @player.idle.copy_from(last.idle) }
+}
+
+fn Player.is_idle(self) -> Bool { @idle_count == @idle.size }
+
 // Returns the next end of a period by which the mix could be drained. It skips those that a long
 // overrun is sure to outlast.
 pub fn DedicatedCores.next_chance(self, now: Ticks) -> Time {

@@ -249,7 +249,10 @@ fn Hosts.hand_over(edit self, id: MixId, now: Ticks) {
   (previous, is_staying) = (@mix(id), @is_staying(id))
   edit next = @other_homes[id]
   match edit next {
-    :heavy(boxed) => boxed[0].carry_on(previous, now)
+    :heavy(boxed) => {
+      boxed[0].carry_on(previous, now)
+      if @homes[id] is :heavy(last) { boxed[0].keep_order_if_unchanged(last[0]) }
+    }
     :light(core) => if not is_staying { @light.move_in(core, previous, now) }
     :gone(record) => record = record_of(previous, now)
   }

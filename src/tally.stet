@@ -157,6 +157,10 @@ pub fn Tally.new(graph: Graph) -> (Tally, List<u64>) {
   (Tally { flags, start, joins, graph: proof_only(graph), offsets: proof_only(offsets) }, units)
 }
 
+pub fn Tally.is_like(self, other: Tally) -> Bool {
+  @flags == other.flags and @start == other.start and @joins == other.joins
+}
+
 // Returns what finishing an effect with these outputs adds to the word.
 internal fn Tally.step_for(
   self,

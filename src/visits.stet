@@ -94,6 +94,10 @@ internal fn Visits.new(graph: Graph, edges: Fanout, tally: Tally, units: [u64]) 
   Visits { counters, outputs, tally: proof_only(tally) }
 }
 
+pub fn Visits.is_like(self, other: Visits) -> Bool {
+  @counters == other.counters and @outputs == other.outputs
+}
+
 // Queues the outputs that waited only for this effect, and returns where the queue now ends.
 internal inline fn Visits.release_outputs(
   edit self,

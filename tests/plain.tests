@@ -94,6 +94,16 @@ fn Heavy.run_until(edit self, end: Int, play: fn(Job) -> Ticks, observe: fn(Even
   }
 }
 
+fn Heavy.is_unchanged_by(self, next: Spot) -> Bool {
+  next.placement == :dedicated(@idle.sorted())
+    and next.period == @mix.period
+    and wiring(next.graph) == wiring(@mix.graph)
+}
+
+fn wiring(graph: Graph) -> List<(Int, List<EffectId>)> {
+  graph.effects.map(effect => (Int(effect.cost), effect.inputs.sorted()))
+}
+
 type Tenant {
   mix: Mix,
   period_end: Int,
@@ -298,7 +308,17 @@ fn PlainScheduler.try_handover(edit self, id: MixId, play: fn(Job) -> Ticks, obs
   var finished: Mix? = none
   if @heavy.find_where(cores => cores.mix.id == id) is some(at) {
     @heavy[at].run_until(@now, play, observe)
-    if @heavy[at].mix.is_drained() { finished = @heavy.remove(at).mix }
+    edit cores = @heavy[at]
+    if not cores.mix.is_drained() { return }
+
+    // A change that alters nothing leaves the idle cores in their order.
+    if @changes.get(id) is some(next) and cores.is_unchanged_by(next) {
+      cores.mix = cores.mix.followed_by(next, @now)
+      @changes.swap_remove(id)
+      return
+    }
+
+    finished = @heavy.remove(at).mix
   }
 
   for _, edit core in @light {

@@ -1,0 +1,59 @@
+// When a graph's period stops counting toward its shared core's longest. Unless a test says
+// otherwise, periods are 1,000 and effects take their declared costs.
+import mixcores { Scheduler }
+import ./handovers { light, play, run, session }
+import ./same_tick { delivery }
+
+const a = 0
+const b = 1
+const c = 2
+
+fn pair_and_guest(period: Int) -> Scheduler {
+  var studio = session(1, [light(400), light(400)])
+  _ = studio.add(light(1), period)
+  studio
+}
+
+// B stalls in one buffer, and the closure says whether A overruns in each of its own.
+fn misses_of_b(take studio: Scheduler, end: Int, stall: Int, overruns: fn(Int) -> Bool) -> Int {
+  studio.run_until(
+    end,
+    job => {
+      if job.mix == a and overruns(job.buffer) { return 600 }
+      if job.mix == b and job.buffer == stall { 2000 } else { job.declared_cost }
+    },
+    _ => {},
+  )
+
+  studio.stats(b).missed
+}
+
+test "a mix with a long period doesn't prolong a stall, once it has left" {
+  var studio = pair_and_guest(1_000_000)
+  studio.leave(c)
+  expect misses_of_b(studio, 10_000_000, 1005, buffer => buffer >= 1000) == 17
+}
+
+test "a graph with a long period doesn't prolong a stall, once it has been replaced" {
+  var studio = pair_and_guest(16_000)
+  expect misses_of_b(studio, 1_000_000, 25, buffer => buffer >= 20) == 88
+  _ = studio.change(c, light(1), 1000)
+  expect misses_of_b(studio, 1_000_000, 25, buffer => buffer >= 20) == 9
+}
+
+test "a gone mix's period doesn't count toward a newcomer's allowance" {
+  var studio = session(1, [light(1)])
+  studio.leave(studio.add(light(1), 1_000_000))
+  run(edit studio, 1_000_000)
+  _ = studio.add(light(400), 1000)
+  d = studio.add(light(400), 1000)
+  events = play(edit studio, 1_020_000, job => if job.mix == a { 1 } else { 5000 })
+  expect delivery(events, d, 0) == 1_010_411
+}
+
+test "a core remembers a gone mix's period until it's next idle" {
+  var studio = pair_and_guest(1_000_000)
+  studio.leave(c)
+  expect misses_of_b(studio, 10_000_000, 1005, buffer => buffer >= 990) == 5007
+  expect misses_of_b(studio, 10_000_000, 1005, buffer => buffer >= 990 and buffer != 1002) == 17
+}

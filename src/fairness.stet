@@ -1,7 +1,8 @@
 // Why rounds share a core's spare time evenly. None of this runs.
+import ./ticks { Time }
 
 // Some ticks, with the mix that had them as spare time, and those that had an unfinished buffer.
-pub spec data Span { ticks: Int, taker: Int?, waiting: List<Int> }
+pub spec data Span { ticks: Time, taker: Int?, waiting: List<Int> }
 
 // Whether, in every stretch up to now in which a mix has always had an unfinished buffer, no
 // other's spare time exceeds its own by more than `most`.
@@ -25,6 +26,15 @@ spec fn lead(mix: Int, over: Int, stretch: [Span]) -> Int {
 
 spec fn spare_time(mix: Int, stretch: [Span]) -> Int {
   stretch.sum(span => if span.taker == mix { span.ticks } else { 0 })
+}
+
+// The time since the last tick in which no buffer waited.
+pub spec fn busy_time(history: [Span]) -> Int {
+  claim result >= 0
+
+  last = history.last() else return 0
+  if last.ticks > 0 and last.waiting.size == 0 { return 0 }
+  busy_time(history[..history.size - 1]) + last.ticks
 }
 
 // What's in one of a core's slots.

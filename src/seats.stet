@@ -171,7 +171,6 @@ internal fn SharedCore.move_in(edit self, mix: MixId, previous: Mix?, now: Ticks
   @next_change = min(@next_change, now)
   @period_ends.set(slot, now)
   @allowances.set(slot, next.allowance)
-  @periods = proof_only(@periods + [next.mix.period])
   @history = proof_only(@history + [(old self).round().this_instant()])
   prove next.allowance <= max(@longest_period, next.mix.period), not next.has_buffer()
   spec joiner = next
@@ -259,7 +258,7 @@ fn SharedCore.change_in_place(edit self, slot: Size) {
   edit next = @standby[tenant.mix.id]
   next.carry_on(tenant.mix, @now)
   next.allow(tenant.allowance)
-  @periods = proof_only(@periods + [next.mix.period])
+  @departures = proof_only(@departures + [Departure { period: tenant.mix.period, time: @now }])
   swap(edit tenant, edit next)
   proof tenant_is_replaced(old self, @tenants, slot)
   prove @round() == (old self).round()
@@ -277,6 +276,7 @@ fn SharedCore.quit(edit self, slot: Size) {
   @newcomer_limit = min(@newcomer_limit, tenant.allowance)
   @period_ends.set(slot, vacant)
   @allowances.set(slot, vacant)
+  @departures = proof_only(@departures + [Departure { period: tenant.mix.period, time: @now }])
   proof tenant_is_replaced(old self, @tenants, slot)
   proof fairness.mix_quits((old self).round(), @round(), slot)
 }

@@ -11,7 +11,7 @@ part seats, proofs/shared_core
 
 import ./edf { Budgets }
 import ./effect_graph { Graph }
-import ./fairness { Round, Sharer, Span, extended }
+import ./fairness { Round, Sharer, Span, busy_time, extended }
 import ./headroom { Share, fit_one_core }
 import ./ledger { Terms }
 import ./mix { Event, Job, Mix }
@@ -41,7 +41,7 @@ pub type SharedCore {
 
   stakes: ProofOnly<List<Stake>> = proof_only([]),  // What admission last said that each mix holds.
   history: ProofOnly<List<Span>>,
-  periods: ProofOnly<List<Ticks>> = proof_only([]),  // Of every graph that has been seated here.
+  departures: ProofOnly<List<Departure>> = proof_only([]),
 }
   claim @period_ends.keys.size == @tenants.size, @priorities.keys.size == @tenants.size
   claim @allowances.keys.size == @tenants.size
@@ -69,18 +69,19 @@ pub type SharedCore {
   claim @history.sum(span => span.ticks) == @now
 
   // No allowance is longer than the longest period, and a new round's isn't empty.
-  claim @longest_period == 0 or @periods.has(@longest_period)
-  claim every tenant in @tenants { tenant.is_retired() or @periods.has(tenant.mix.period) }
   claim every tenant in @tenants {
     tenant.allowance <= max(@longest_period, tenant.mix.period)
       and (@longest_period >= tenant.mix.period or not tenant.has_buffer())
   }
 
+// A graph's period, and when it had its handover.
+spec data Departure { period: Int, time: Int }
+
 spec fn budgets_of(tenants: [Tenant], now: Int) -> Budgets {
   Budgets { slots: tenants.map(tenant => tenant.as_budget()), now }
 }
 
-spec fn span_of(ticks: Int, running: Int?, tenants: [Tenant]) -> Span {
+spec fn span_of(ticks: Time, running: Int?, tenants: [Tenant]) -> Span {
   waiting = tenants.filter(tenant => tenant.has_buffer()).map(tenant => tenant.mix.id)
   if running is some(slot) and tenants.get(slot) is some(runner) and runner.budget == 0 {
     Span { ticks, taker: runner.mix.id, waiting }
@@ -98,8 +99,29 @@ pub spec fn SharedCore.round(self) -> Round {
   }
 }
 
+// Whether a graph with this period is here, or has been since the core was last idle.
+pub spec fn SharedCore.has_had_since_idle(self, period: Int) -> Bool {
+  is_seated(period, @seats()) or has_departed_after(@now - busy_time(@history), period, @departures)
+}
+
+spec fn is_seated(period: Int, seats: [Seat]) -> Bool {
+  opaque
+
+  any seat in seats { not seat.is_retired and seat.terms.period == period }
+}
+
+spec fn has_departed_after(time: Int, period: Int, departures: [Departure]) -> Bool {
+  opaque
+
+  any departure in departures { departure.period == period and departure.time > time }
+}
+
+pub spec fn SharedCore.is_fair(self) -> Bool {
+  @round().is_fair() and (@longest_period == 0 or @has_had_since_idle(@longest_period))
+}
+
 pub spec fn SharedCore.stays_fair(self, before: SharedCore) -> Bool {
-  @round().is_fair() or not before.round().is_fair()
+  @is_fair() or not before.is_fair()
 }
 
 // Whether the core has done all that was due before this time, though its own clock may lag.

@@ -25,11 +25,14 @@ pub type SharedCores {
     }
   }
 
-  // While a mix waits, no neighbor's spare time leads its own by over twice the longest period.
+  // While a mix waits, no neighbor's spare time leads its own by over twice the longest period
+  // that the core has had since it was last idle.
   claim every entry in @cores {
     if entry is some(shared) {
       round = shared.round()
-      round.is_fair() and fairness.is_even(round.history, 2 * round.longest_period)
+      shared.is_fair()
+        and fairness.is_even(round.history, 2 * round.longest_period)
+        and (round.longest_period == 0 or shared.has_had_since_idle(round.longest_period))
     }
   }
 

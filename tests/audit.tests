@@ -24,7 +24,6 @@ pub fn audit(
   durations: Map<JobKey, Int>,
   events: [Event],
   end: Int,
-  freed: Set<(Size, Int)> = Set(),  // Each core that became free, and when.
 ) -> List<Stats> {
   check_placements(promises, events)
   jobs = replay(promises, events)
@@ -38,7 +37,7 @@ pub fn audit(
   }
 
   for placement in Set.of(promises.map(promise => promise.placement)) {
-    if placement is :shared(core) { check_spare_time(core, promises, events, end, freed) }
+    if placement is :shared(core) { check_spare_time(core, promises, events, end) }
   }
 
   List.filled_by(promises.size, mix => {
@@ -161,25 +160,17 @@ data Sharer {
 
 // A shared core never idles while a buffer waits, runs declared work before any spare time, and
 // lets no mix's spare time lead a waiting neighbor's by more than twice the longest period that
-// it has had since it was last free.
-fn check_spare_time(
-  core: Size,
-  promises: [Promise],
-  events: [Event],
-  end: Int,
-  freed: Set<(Size, Int)>,
-) {
+// it has had since it was last idle.
+fn check_spare_time(core: Size, promises: [Promise], events: [Event], end: Int) {
   events_at = events
     .filter(event => promises[event.mix].placement == :shared(core))
     .group_by(event => Int(event.time))
   var sharers = List<Sharer>(), running: MixId? = none, longest_period = 0
   for tick in 0..end {
-    if freed.has((core, tick)) { longest_period = 0 }
     for mix, promise in promises {
       if promise.added_at == tick and promise.placement == :shared(core) {
         earlier = sharers.last_where(each => promises[each.mix].owner == promise.owner)
         sharers.push(Sharer { mix, leads: earlier?.leads else List.filled(promises.size, 0) })
-        longest_period = max(longest_period, promise.period)
       }
     }
 
@@ -196,6 +187,7 @@ fn check_spare_time(
     var taker: MixId? = none, is_any_owed = false
     for edit sharer in sharers {
       promise = promises[sharer.mix]
+      longest_period = max(longest_period, promise.period)
       if (tick - promise.added_at) % promise.period == 0 { sharer.ticks_run = 0 }
       if not sharer.is_waiting(promise, tick) { continue }
 
@@ -209,6 +201,7 @@ fn check_spare_time(
       sharer.ticks_run += Int(running == sharer.mix)
     }
 
+    if running is none { longest_period = 0 }
     expect taker is none or not is_any_owed
     for edit sharer in sharers {
       if not sharer.is_waiting(promises[sharer.mix], tick) {

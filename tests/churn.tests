@@ -10,10 +10,14 @@ import ./plain_plan { Member, PlainPlan }
 
 const most_cores = 9
 
-pub type Behavior = exact | sometimes_early | odd_mixes_overrun | all_overrun
+pub type Behavior = exact | sometimes_early | odd_mixes_overrun | all_overrun | spells_of_overruns
 
 // A job's duration depends only on the seed and the job, and not on when it's asked for.
 pub fn duration(job: Job, seed: u32, behavior: Behavior) -> Int {
+  if behavior is :spells_of_overruns {
+    return job.declared_cost * if job.buffer % 30 == 29 { 24 } else { 1 }
+  }
+
   var rng = random.stream(seed, (job.mix * 1000 + job.buffer) * 1000 + job.effect)
   if behavior is :exact or rng.chance(0.5) { return job.declared_cost }
   if rng.chance(0.4) { return 0 }
@@ -29,7 +33,6 @@ type Session {
   plain: PlainScheduler = PlainScheduler {},
   promises: List<Promise> = [],
   first_buffers: List<Int> = [],  // Of each promise.
-  freed: Set<(Size, Int)> = Set(),
   jobs: List<Job> = [],
   events: List<Event> = [],
 }
@@ -90,7 +93,6 @@ fn Session.close(edit self, mix: MixId) {
   edit promise = @promises[@latest(mix)]
   promise.closed_at = min(promise.closed_at, @scheduler.now)
   @plan.members[mix].next = none
-  for core in @plan.free_cores() { @freed.add((core, @scheduler.now)) }
 }
 
 fn Session.latest(self, mix: MixId) -> Int { @promise_for(mix, Int.max_value()) }
@@ -124,7 +126,6 @@ fn Session.hand_over_if_due(edit self, mix: MixId, tick: Int) {
   next = @plan.members[mix].next
   if next is some(spot) { @begin(mix, spot, @count_arrivals(mix), tick) }
   @plan.members[mix] = Member { status: if next is none { :gone } else { :playing }, here: next }
-  for core in @plan.free_cores() { @freed.add((core, tick)) }
 }
 
 fn Session.advance(edit self, ticks: Int) {
@@ -180,7 +181,7 @@ fn Session.audit(self) {
   })
 
   var totals = @plan.members.map(_ => Stats { delivered: 0, missed: 0, slowest: 0 })
-  for at, stats in audit.audit(@promises, durations, events, @scheduler.now, @freed) {
+  for at, stats in audit.audit(@promises, durations, events, @scheduler.now) {
     edit total = totals[@promises[at].owner]
     total.delivered += stats.delivered
     total.missed += stats.missed
@@ -297,6 +298,28 @@ test "every rule holds when many handovers come on one tick" (seed: u32, behavio
 
     session.advance(beat * rng.between(1, 2))
     session.compare_plans()
+  }
+
+  session.audit()
+}
+
+// Guests with longer periods leave, change in place or move, while the core is idle or busy.
+test "every rule holds while graphs with longer periods come and go" (seed: u32) {
+  var rng = random.new(seed)
+  plan = PlainPlan.new(2)
+  var session = Session { seed, behavior: :spells_of_overruns, scheduler: Scheduler.new(2), plan }
+  for _ in 0..2 { session.add(samples.series([1]), 4) }
+  for _ in 0..20 {
+    session.add(samples.series([1]), 4 * rng.between(1, 10))
+    guest = rng.between(max(2, session.plan.members.size - 3), session.plan.members.size - 1)
+    match rng.below(3) {
+      0 => session.leave(guest)
+      1 => session.change(guest, samples.series([1]), 4 * rng.between(1, 10))
+      else => session.change(guest, samples.series([3]), 4)
+    }
+
+    session.advance(rng.below(40))
+    for old_guest in 2..session.plan.members.size - 2 { session.leave(old_guest) }
   }
 
   session.audit()

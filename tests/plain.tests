@@ -129,6 +129,7 @@ type Shared {
   tenants: List<Tenant> = [],
   running: MixId? = none,
   longest_period: Int = 0,
+  was_idle: Bool = true,          // During the tick that has just ended.
   left_in_round: List<Int> = [],  // The allowances of the mixes that have quit in this round.
 }
 
@@ -142,13 +143,29 @@ fn Shared.change_in_place(edit self, slot: Int, changes: Map<MixId, Spot>) {
   Tenant { mix, allowance, .. } = @tenants[slot]
   next = changes.get(mix.id) else return
   if not mix.can_hand_over_at(@now) or next.placement != :shared(@core) { return }
+  has_new_period = next.period != mix.period
   @tenants[slot] = Tenant { mix: mix.followed_by(next, @now), period_end: @now, allowance }
+  @longest_period = max(@longest_period, next.period)
+  if @was_idle and has_new_period { @recount_periods() }
 }
 
 fn Shared.quit(edit self, slot: Int) -> Mix {
   Tenant { mix, allowance, .. } = @tenants.remove(slot)
   @left_in_round.push(allowance)
+  if @was_idle { @recount_periods() }
   mix
+}
+
+fn Shared.recount_periods(edit self) {
+  @longest_period = @tenants.map(tenant => tenant.mix.period).max() else 0
+  for edit tenant in @tenants { tenant.allowance = min(tenant.allowance, @longest_period) }
+}
+
+fn Shared.idle_until(edit self, time: Int) {
+  if time == @now { return }
+  @now = time
+  @was_idle = true
+  @recount_periods()
 }
 
 fn Shared.run_until(
@@ -181,7 +198,7 @@ fn Shared.run_until(
       if @run_slice(slot, min(renewal, end), observe) { continue }
     }
 
-    @now = min(renewal, end)
+    @idle_until(min(renewal, end))
     if renewal > end { return }
   }
 }
@@ -193,7 +210,7 @@ fn Shared.end_tick(edit self, observe: fn(Event)) {
     _ = @run_slice(slot, end, observe)
   }
 
-  @now = end
+  @idle_until(end)
 }
 
 fn Shared.switch_to(edit self, slot: Int, play: fn(Job) -> Ticks, observe: fn(Event)) {
@@ -222,6 +239,7 @@ fn Shared.run_slice(edit self, slot: Int, limit: Int, observe: fn(Event)) -> Boo
   wanted = min(remaining, if is_spare { tenant.allowance } else { tenant.budget })
   ticks = min(wanted, limit - @now)
   @now += ticks
+  if ticks > 0 { @was_idle = false }
   tenant.remaining = remaining - ticks
   if is_spare { tenant.allowance -= ticks } else { tenant.budget -= ticks }
   if ticks == remaining {

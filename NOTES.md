@@ -23,7 +23,7 @@
    1, it catches up, however its neighbors overrun.
 9. Over any stretch of time in which my mix always has an unfinished buffer, no neighbor's spare
    time exceeds mine by more than twice the longest period that our core has had since it was last
-   free. That holds across a change of either mix.
+   idle. That holds across a change of either mix.
 10. A shared core never idles while a buffer waits, and declared work comes before any spare time.
 11. Gone mixes and replaced graphs don't slow later calls, or pile up in memory beyond a small
     record of each mix's stats.
@@ -40,7 +40,7 @@
 - A buffer counts as missed as soon as it's due and unfinished.
 - Spare time on a shared core is given out in rounds:
   - In a round, each mix has an allowance of the core's longest period. A mix that joins gets one at
-    once: the longest of its own period and those of the mixes that are already playing.
+    once: the longer of that and its own period. Its own counts for others once it begins to play.
   - So does one that a handover brings from elsewhere. One whose change stays on the core keeps the
     allowance that it had.
   - But a mix that joins or is brought in gets no more than was left to any mix that quit the core
@@ -49,6 +49,11 @@
     goes to the one that was added first.
   - A new round begins once no waiting mix has any budget or allowance left, as when the core idles.
   - A mix that catches up in spare time, with no other waiting, gets its whole allowance back.
+- A shared core is idle during a tick in which no buffer waits on it, so a mix that's added on a
+  tick keeps that tick from being idle. README.md says when a gone graph's period stops counting.
+  - The new longest period counts every mix that's there, even one that came earlier on that tick.
+  - A cut doesn't lower what was left to a mix that has already quit.
+  - A core that's freed forgets every period, even if it was never idle.
 - Light mixes are released by predecessor counters, as heavy ones are.
 - Light mixes aren't repacked, so one can be refused that a fresh packing would fit.
 - A second call doesn't move a handover, since the old graph's buffers stopped at the first.

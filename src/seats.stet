@@ -110,6 +110,8 @@ internal fn SharedCore.add(edit self, mix: Mix, graph: Graph, stakes: ProofOnly<
   claim @spares_all_but(mix.id, old self), @has_reached(mix.arrival)
   claim @seat_of(mix.id) == Seat { terms, is_retired: false }, @next_of(mix.id) is none
 
+  // An idle core's clock may lag, and it may have a period to forget first.
+  if @now < mix.arrival and @running is none { @idle_until(mix.arrival) }
   @prepare(mix, graph, stakes)
   @move_in(mix.id, none, mix.arrival)
   @clear_away(mix.id)
@@ -141,6 +143,7 @@ fn SharedCore.make_slot(edit self, mix: MixId) {
   @period_ends.insert(slot, vacant)
   @priorities.insert(slot, vacant)
   @allowances.insert(slot, vacant)
+  @periods.insert(slot, vacant)
   if @running is some(runner) and runner >= slot { @running = runner + 1 }
   proof slot_is_added(old @tenants, @tenants, slot)
   proof vacant_slots_do_not_matter(old self, @tenants)
@@ -164,13 +167,11 @@ internal fn SharedCore.move_in(edit self, mix: MixId, previous: Mix?, now: Ticks
   slot = @slot_of(mix)
   edit next = @standby[mix]
   if previous is some(last) { next.carry_on(last, now) }
-
-  // It's a whole allowance, or a round that began while the clock caught up would change it. That
-  // only happens on an idle core, which has no limit.
-  next.allow(min(max(@longest_period, next.mix.period), @newcomer_limit))
+  next.allow(min(most_allowed(next, @longest_period), @newcomer_limit))
   @next_change = min(@next_change, now)
   @period_ends.set(slot, now)
   @allowances.set(slot, next.allowance)
+  @periods.set(slot, next.period_key())
   @history = proof_only(@history + [(old self).round().this_instant()])
   prove next.allowance <= max(@longest_period, next.mix.period), not next.has_buffer()
   spec joiner = next
@@ -257,11 +258,16 @@ fn SharedCore.change_in_place(edit self, slot: Size) {
   tenant.retire()
   edit next = @standby[tenant.mix.id]
   next.carry_on(tenant.mix, @now)
-  next.allow(tenant.allowance)
+  next.allow(min(tenant.allowance, @longest_period))
+  @allowances.set(slot, next.allowance)
+  @periods.set(slot, next.period_key())
+  if next.mix.period != tenant.mix.period { @counts_gone_graphs = true }
   @departures = proof_only(@departures + [Departure { period: tenant.mix.period, time: @now }])
   swap(edit tenant, edit next)
   proof tenant_is_replaced(old self, @tenants, slot)
-  prove @round() == (old self).round()
+  proof fairness.nobody_gains((old self).round(), @round())
+  @count_period(slot)
+  @forget_if_just_idle()
 }
 
 // Retires a graph whose mix leaves, or goes on elsewhere.
@@ -273,12 +279,15 @@ fn SharedCore.quit(edit self, slot: Size) {
   edit tenant = @tenants[slot]
   prove tenant.mix.ledger.stage(tenant.effect else 0) is :waiting
   tenant.retire()
-  @newcomer_limit = min(@newcomer_limit, tenant.allowance)
+  @newcomer_limit = min(@newcomer_limit, min(tenant.allowance, @longest_period))
   @period_ends.set(slot, vacant)
   @allowances.set(slot, vacant)
+  @periods.set(slot, vacant)
+  @counts_gone_graphs = true
   @departures = proof_only(@departures + [Departure { period: tenant.mix.period, time: @now }])
   proof tenant_is_replaced(old self, @tenants, slot)
   proof fairness.mix_quits((old self).round(), @round(), slot)
+  @forget_if_just_idle()
 }
 
 // Frees each of a mix's graphs that isn't playing, whether it's waiting or has retired.
@@ -321,6 +330,7 @@ fn SharedCore.remove_vacant_slots(edit self) {
   @period_ends = Tournament.of(@tenants.map(tenant => tenant.period_end))
   @priorities = Tournament.of(@tenants.map(tenant => tenant.priority()))
   @allowances = Tournament.of(@tenants.map(tenant => tenant.allowance_key()))
+  @periods = Tournament.of(@tenants.map(tenant => tenant.period_key()))
   @running = @tenants.find_where(tenant => runner == tenant.mix.id)
   @vacated = 0
   proof same_tenants_are_as_quiet(old self, self)

@@ -7,7 +7,7 @@
 // A round lasts while any mix that's waiting has some left, so a neighbor can lead it by at most
 // two allowances: the last of one round, and the first of another.
 
-part seats, proofs/shared_core
+part seats, longest_period, proofs/shared_core
 
 import ./edf { Budgets }
 import ./effect_graph { Graph }
@@ -30,8 +30,13 @@ pub type SharedCore {
   period_ends: Tournament,
   priorities: Tournament,
   allowances: Tournament,
-  longest_period: Ticks = 0,  // Of the mixes that have begun to play.
-  running: Size? = none,      // The slot whose effect is on the core.
+  periods: Tournament,
+  running: Size? = none,  // The slot whose effect is on the core.
+  idled_until: Ticks,     // The end of the last tick in which no buffer waited.
+
+  longest_period: Ticks = 0,
+  counts_gone_graphs: Bool = false,    // Whether that may be the period of a graph that has gone.
+  has_uncut_allowances: Bool = false,  // Whether any may be left from when it was longer.
 
   newcomer_limit: Ticks = max_ticks,  // The least allowance left to a mix that quit in this round.
   vacated: Size = 0,                  // The slots vacated since vacant ones were last removed.
@@ -44,13 +49,14 @@ pub type SharedCore {
   departures: ProofOnly<List<Departure>> = proof_only([]),
 }
   claim @period_ends.keys.size == @tenants.size, @priorities.keys.size == @tenants.size
-  claim @allowances.keys.size == @tenants.size
+  claim @allowances.keys.size == @tenants.size, @periods.keys.size == @tenants.size
   claim if @running is some(slot) { slot < @tenants.size }
   claim every slot, tenant in @tenants {
     tenant.is_at(@now, @core, @running == slot)
       and @period_ends.keys[slot] == tenant.period_end
       and @priorities.keys[slot] == tenant.priority()
       and @allowances.keys[slot] == tenant.allowance_key()
+      and @periods.keys[slot] == tenant.period_key()
   }
 
   claim are_in_order(seats_of(@tenants))
@@ -66,16 +72,13 @@ pub type SharedCore {
   claim budgets_of(@tenants, @now).can_be_met()
 
   // The history accounts for every tick.
-  claim @history.sum(span => span.ticks) == @now
+  claim @history.sum(span => span.ticks) == @now, @idled_until + busy_time(@history) == @now
 
-  // No allowance is longer than the longest period, and a new round's isn't empty.
+  // Once they're cut, no allowance is longer than the longest period. A new round's isn't empty.
   claim every tenant in @tenants {
-    tenant.allowance <= max(@longest_period, tenant.mix.period)
+    (@has_uncut_allowances or is_cut(tenant, @longest_period))
       and (@longest_period >= tenant.mix.period or not tenant.has_buffer())
   }
-
-// A graph's period, and when it had its handover.
-spec data Departure { period: Int, time: Int }
 
 spec fn budgets_of(tenants: [Tenant], now: Int) -> Budgets {
   Budgets { slots: tenants.map(tenant => tenant.as_budget()), now }
@@ -99,25 +102,10 @@ pub spec fn SharedCore.round(self) -> Round {
   }
 }
 
-// Whether a graph with this period is here, or has been since the core was last idle.
-pub spec fn SharedCore.has_had_since_idle(self, period: Int) -> Bool {
-  is_seated(period, @seats()) or has_departed_after(@now - busy_time(@history), period, @departures)
-}
-
-spec fn is_seated(period: Int, seats: [Seat]) -> Bool {
-  opaque
-
-  any seat in seats { not seat.is_retired and seat.terms.period == period }
-}
-
-spec fn has_departed_after(time: Int, period: Int, departures: [Departure]) -> Bool {
-  opaque
-
-  any departure in departures { departure.period == period and departure.time > time }
-}
-
 pub spec fn SharedCore.is_fair(self) -> Bool {
-  @round().is_fair() and (@longest_period == 0 or @has_had_since_idle(@longest_period))
+  claim if result { @longest_period == 0 or @has_had_since_idle(@longest_period) }
+
+  @round().is_fair() and @counts_recent_graphs()
 }
 
 pub spec fn SharedCore.stays_fair(self, before: SharedCore) -> Bool {
@@ -155,7 +143,7 @@ spec fn SharedCore.is_most_urgent(self, slot: Int) -> Bool {
 pub fn SharedCore.new(core: Size, now: Ticks) -> SharedCore {
   claim result.core == core, result.has_reached(now)
   claim every mix: Int { result.seat_of(mix) is none and result.next_of(mix) is none }
-  claim result.round().is_fair()
+  claim result.is_fair()
 
   SharedCore {
     core,
@@ -164,6 +152,8 @@ pub fn SharedCore.new(core: Size, now: Ticks) -> SharedCore {
     period_ends: Tournament.new(0),
     priorities: Tournament.new(0),
     allowances: Tournament.new(0),
+    periods: Tournament.new(0),
+    idled_until: now,
     history: proof_only([span_of(now, none, [])]),
   }
 }
@@ -204,6 +194,7 @@ internal fn SharedCore.run_until(
     if urgent.key == vacant {
       @idle_until(limit)
     } else {
+      @cut_allowance(urgent.slot)
       @switch_to(urgent.slot, play, observe)
       prove @has_same_buffers(before)
       if @run_slice(urgent.slot, limit, play, observe) { continue }
@@ -243,9 +234,7 @@ fn SharedCore.renew_budgets(edit self) {
     decreases (@time_to_last_arrivals(), @period_ends.keys.count(key => key <= @now))
 
     slot = @period_ends.first().slot
-    mix = @tenants[slot].mix
-    proof fairness.longest_period_grows(@round(), max(@longest_period, mix.period))
-    @longest_period = max(@longest_period, mix.period)
+    @count_period(slot)
     spec before = self
     if @is_due_to_change(slot) { @change_in_place(slot) } else { @renew(slot) }
     proof following_is_transitive(old self, before, self)
@@ -287,21 +276,21 @@ fn SharedCore.renew_allowances(edit self) {
 
     decreases @allowances.keys.count(key => key < @longest_period)
 
-    @refill_allowance(@allowances.first().slot)
+    @allow(@allowances.first().slot, @longest_period)
   }
 
   @newcomer_limit = max_ticks
   proof fairness.round_begins((old self).round(), @round())
 }
 
-fn SharedCore.refill_allowance(edit self, slot: Size) {
+fn SharedCore.allow(edit self, slot: Size, allowance: Ticks) {
   proved require slot < @tenants.size, not @tenants[slot].is_retired()
   claim @has_same_buffers(old self)
-  claim @allowances.keys == (old @allowances.keys).with_item_at(slot, @longest_period)
+  claim @allowances.keys == (old @allowances.keys).with_item_at(slot, allowance)
   claim @has_same_waiters(old self)
 
   edit tenant = @tenants[slot]
-  tenant.allow(@longest_period)
+  tenant.allow(allowance)
   @allowances.set(slot, tenant.allowance)
   @priorities.set(slot, tenant.priority())
   prove budgets_of(@tenants, @now) == budgets_of(old @tenants, @now)
@@ -313,11 +302,14 @@ fn SharedCore.idle_until(edit self, limit: Ticks) {
   proved require every tenant in @tenants { tenant.period_end >= limit and not tenant.has_buffer() }
   claim @stays_fair(old self), @is_quiet_until_renewal()
 
+  if limit == @now { return }
   spec span = span_of(limit - @now, none, @tenants)
   @now = limit
+  @idled_until = limit
   @history = proof_only(extended(@history, span))
   proof edf.nothing_is_owed(budgets_of(@tenants, @now))
   proof fairness.time_passes((old self).round(), @round(), span)
+  @forget_if_just_idle()
 }
 
 fn SharedCore.switch_to(edit self, slot: Size, play: fn(Job) -> Ticks, observe: fn(Event)) {
@@ -347,7 +339,7 @@ fn SharedCore.run_slice(
   observe: fn(Event),
 ) -> Bool {
   proved require @running == slot, @is_most_urgent(slot), limit >= @now
-  proved require @priorities.keys[slot] < next_round
+  proved require @priorities.keys[slot] < next_round, @tenants[slot].allowance <= @longest_period
   proved require every tenant in @tenants { tenant.period_end >= max(limit, @now + 1) }
   claim @seats() == (old self).seats(), result or @period_ends.keys == old @period_ends.keys
   claim old @now <= @now <= limit, @stays_fair(old self)
@@ -398,7 +390,7 @@ fn SharedCore.run_slice(
   if is_spare and @priorities.first().key == vacant {
     prove every other, was in old @tenants { other == slot or not was.has_buffer() }
     prove every mix in span.waiting { mix == (old @tenants)[slot].mix.id }
-    @refill_allowance(slot)
+    @allow(slot, @longest_period)
     proof fairness.mix_is_refunded(round, @round(), slot)
   }
 

@@ -146,6 +146,11 @@ pub fn Tenant.allowance_key(self) -> Int {
   if @is_retired() { vacant } else { @allowance }
 }
 
+// The smallest is that of the longest period. One that has retired counts as having none.
+pub fn Tenant.period_key(self) -> Int {
+  if @is_retired() { vacant } else { vacant - @mix.period }
+}
+
 // The smallest runs first. Among mixes that are over budget, that's the one that's least behind, so
 // that a brief overrun is absorbed even beside a runaway.
 pub fn Tenant.priority(self) -> Int {

@@ -107,7 +107,11 @@ pub fn DedicatedCores.keep_order_if_unchanged(edit self, previous: DedicatedCore
   last = previous.player
   if @player.cores != last.cores or @player.mix.period != last.mix.period { return }
   if not @player.is_idle() or not last.is_idle() { return }
-  if @player.countdown.is_like(last.countdown) { @player.idle.copy_from(last.idle) }
+  if not @player.countdown.is_like(last.countdown) { return }
+  proof every_slot_is_idle(last.mix.ledger, previous.line.slots(), last.idle)
+  proof slots_are_reordered(@player.mix.ledger, @line.slots(), @player.idle, last.idle)
+  @player.idle.copy_from(last.idle)
+  prove @player.idle == last.idle
 }
 
 fn Player.is_idle(self) -> Bool { @idle_count == @idle.size }

@@ -198,12 +198,13 @@ pub proof fn mix_is_refunded(before: Round, after: Round, slot: Int) {
   claim if before.is_fair() { after.is_fair() }
 }
 
-// A mix may stop waiting at any time.
+// A mix may stop waiting at any time, or lose any allowance beyond the longest period.
 pub proof fn nobody_gains(before: Round, after: Round) {
   require after.has_same_mixes(before), after == Round { ..before, sharers: after.sharers }
   require every slot, was in before.sharers {
     sharer = after.sharers[slot]
-    sharer.allowance == was.allowance and (was.is_waiting or not sharer.is_waiting)
+    min(sharer.allowance, before.longest_period) == min(was.allowance, before.longest_period)
+      and (was.is_waiting or not sharer.is_waiting)
   }
 
   claim if before.is_fair() { after.is_fair() }
@@ -211,9 +212,32 @@ pub proof fn nobody_gains(before: Round, after: Round) {
   if before.is_fair() { slots_stay(before, after) }
 }
 
-pub proof fn longest_period_grows(before: Round, longest_period: Int) {
-  require longest_period >= before.longest_period
-  claim if before.is_fair() { Round { ..before, longest_period }.is_fair() }
+// It can grow at any time, but only shrink just after the core has been idle.
+pub proof fn longest_period_changes(before: Round, longest_period: Int) {
+  require longest_period >= before.longest_period or busy_time(before.history) == 0
+  require longest_period >= 0
+
+  after = Round { ..before, longest_period }
+  claim if before.is_fair() { after.is_fair() }
+
+  if not before.is_fair() or longest_period >= before.longest_period { return }
+  prove every from in 0..after.history.size {
+    every mine: Int {
+      every other: Int { after.is_fair_to(mine, other, after.history[from..]) }
+    }
+  } by {
+    nobody_has_waited(after.history, from, mine, other)
+  }
+}
+
+proof fn nobody_has_waited(history: [Span], from: Int, mine: Int, other: Int) {
+  require busy_time(history) == 0, 0 <= from <= history.size
+  claim if has_waited(mine, history[from..]) { lead(other, mine, history[from..]) == 0 }
+
+  if from == history.size { return }
+  (earlier, last) = (history[..history.size - 1], history[history.size - 1])
+  prove history[from..] == earlier[from..] + [last]
+  if last.ticks == 0 { nobody_has_waited(earlier, from, mine, other) }
 }
 
 pub proof fn mix_joins(before: Round, after: Round, slot: Int) {
@@ -248,8 +272,9 @@ pub proof fn mix_quits(before: Round, after: Round, slot: Int) {
   sharers =
     before.sharers.with_item_at(slot, Sharer { ..was, is_present: false, is_waiting: false })
 
-  require after
-    == Round { ..before, sharers, newcomer_limit: min(before.newcomer_limit, was.allowance) }
+  newcomer_limit = min(before.newcomer_limit, min(was.allowance, before.longest_period))
+
+  require after == Round { ..before, sharers, newcomer_limit }
 
   claim if before.is_fair() { after.is_fair() }
 }

@@ -43,34 +43,70 @@ fn is_cut(tenant: Tenant, longest_period: Ticks) -> Bool {
   tenant.allowance <= most_allowed(tenant, longest_period) or tenant.is_retired()
 }
 
+// Whether every mix is as it was, but for a cut in its allowance.
+spec fn SharedCore.is_cut_from(self, before: SharedCore) -> Bool {
+  @has_same_buffers(before)
+    and @period_ends.keys == before.period_ends.keys
+    and @priorities.keys == before.priorities.keys
+    and (@round().is_fair() or not before.round().is_fair())
+}
+
 fn SharedCore.count_period(edit self, slot: Size) {
   proved require slot < @tenants.size, not @tenants[slot].is_retired()
+  claim @is_cut_from(old self), @longest_period >= @tenants[slot].mix.period
+  claim @counts_recent_graphs() or not (old self).counts_recent_graphs()
 
   period = @tenants[slot].mix.period
+  proof periods_are_seated(@tenants)
   if period > @longest_period { @set_longest_period(period) }
 }
 
 // Stops counting the graphs that have gone, if the core was idle during the tick before this one.
 fn SharedCore.forget_if_just_idle(edit self) {
+  claim @is_cut_from(old self)
+  claim if (old self).counts_recent_graphs() or (old @counts_gone_graphs and @idled_until == @now) {
+    @counts_recent_graphs()
+  }
+
   if not @counts_gone_graphs or @idled_until < @now { return }
+  proof periods_are_seated(@tenants)
   @set_longest_period(vacant - @periods.first().key)
   @counts_gone_graphs = false
 }
 
 fn SharedCore.set_longest_period(edit self, period: Ticks) {
+  proved require period >= @longest_period or @idled_until == @now
+  proved require every tenant in @tenants { period >= tenant.mix.period or not tenant.has_buffer() }
+  claim @is_cut_from(old self), @longest_period == period
+
   if period < @longest_period { @has_uncut_allowances = true }
   if period > @longest_period and @has_uncut_allowances { @cut_allowances() }
+  proof fairness.longest_period_changes(@round(), period)
   @longest_period = period
 }
 
 fn SharedCore.cut_allowances(edit self) {
-  for slot in 0..@tenants.size { @cut_allowance(slot) }
+  claim @is_cut_from(old self), not @has_uncut_allowances
+
+  for slot in 0..@tenants.size {
+    invariant @is_cut_from(old self)
+    invariant every done in 0..slot { is_cut(@tenants[done], @longest_period) }
+
+    @cut_allowance(slot)
+  }
+
   @has_uncut_allowances = false
 }
 
 fn SharedCore.cut_allowance(edit self, slot: Size) {
   proved require slot < @tenants.size
+  claim @is_cut_from(old self)
+  claim every other, was in old @tenants {
+    if other == slot or is_cut(was, @longest_period) { is_cut(@tenants[other], @longest_period) }
+  }
 
   tenant = @tenants[slot]
-  if not is_cut(tenant, @longest_period) { @allow(slot, most_allowed(tenant, @longest_period)) }
+  if is_cut(tenant, @longest_period) { return }
+  @allow(slot, most_allowed(tenant, @longest_period))
+  proof fairness.nobody_gains((old self).round(), @round())
 }

@@ -32,7 +32,7 @@ pub spec fn is_handover(before: Seat?, next: Terms?, after: Seat?) -> Bool {
 }
 
 pub spec fn SharedCore.spares_all_but(self, mix: Int, before: SharedCore) -> Bool {
-  @core == before.core and @now == before.now and @stays_fair(before) and every other: Int {
+  @core == before.core and @stays_fair(before) and every other: Int {
     other == mix
       or (@seat_of(other) == before.seat_of(other) and @next_of(other) == before.next_of(other))
   }
@@ -236,6 +236,7 @@ fn SharedCore.hand_over_if_due(edit self, mix: MixId) {
   // A core that's left empty isn't played on, so its round ends here.
   if @next_renewal() == vacant {
     @renew_allowances()
+    proof nothing_runs_unless_it_waits(self)
     @next_change = vacant
   }
 }
@@ -266,6 +267,7 @@ fn SharedCore.change_in_place(edit self, slot: Size) {
   swap(edit tenant, edit next)
   proof tenant_is_replaced(old self, @tenants, slot)
   proof fairness.nobody_gains((old self).round(), @round())
+  prove @follows(old self)
   @count_period(slot)
   @forget_if_just_idle()
 }

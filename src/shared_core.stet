@@ -285,9 +285,12 @@ fn SharedCore.renew_allowances(edit self) {
 
 fn SharedCore.allow(edit self, slot: Size, allowance: Ticks) {
   proved require slot < @tenants.size, not @tenants[slot].is_retired()
+  proved require allowance <= most_allowed(@tenants[slot], @longest_period)
   claim @has_same_buffers(old self)
   claim @allowances.keys == (old @allowances.keys).with_item_at(slot, allowance)
   claim @has_same_waiters(old self)
+  claim @priorities.keys == old @priorities.keys
+    or min(allowance, (old @tenants)[slot].allowance) == 0
 
   edit tenant = @tenants[slot]
   tenant.allow(allowance)
@@ -300,7 +303,9 @@ fn SharedCore.allow(edit self, slot: Size, allowance: Ticks) {
 fn SharedCore.idle_until(edit self, limit: Ticks) {
   proved require limit >= @now
   proved require every tenant in @tenants { tenant.period_end >= limit and not tenant.has_buffer() }
+  claim @has_same_buffers(old self), @now == limit, @period_ends.keys == old @period_ends.keys
   claim @stays_fair(old self), @is_quiet_until_renewal()
+  claim @has_reached(limit) or not (old self).has_reached(limit)
 
   if limit == @now { return }
   spec span = span_of(limit - @now, none, @tenants)
@@ -310,6 +315,7 @@ fn SharedCore.idle_until(edit self, limit: Ticks) {
   proof edf.nothing_is_owed(budgets_of(@tenants, @now))
   proof fairness.time_passes((old self).round(), @round(), span)
   @forget_if_just_idle()
+  proof nothing_runs_unless_it_waits(self)
 }
 
 fn SharedCore.switch_to(edit self, slot: Size, play: fn(Job) -> Ticks, observe: fn(Event)) {

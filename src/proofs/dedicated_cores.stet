@@ -127,6 +127,26 @@ spec fn can_wait(ledger: Ledger, idle: [Int]) -> Bool {
     and (idle.size == 0 or every id in 0..ledger.stages.size { not ledger.is_ready(id) })
 }
 
+spec fn is_every_slot(idle: [Int]) -> Bool {
+  idle.all_distinct(slot => slot)
+    and (every slot in idle { 0 <= slot < idle.size })
+    and every slot in 0..idle.size { idle.has(slot) }
+}
+
+proof fn every_slot_is_idle(ledger: Ledger, slots: Slots, idle: [Int]) {
+  require are_slots(ledger, slots, idle), idle.size == ledger.terms.cores.size
+  claim is_every_slot(idle), every stage in ledger.stages { stage is not :running(_, _) }
+}
+
+proof fn slots_are_reordered(ledger: Ledger, slots: Slots, idle: [Int], reordered: [Int]) {
+  require are_slots(ledger, slots, idle), idle.size == ledger.terms.cores.size
+  require is_every_slot(reordered), reordered.size == idle.size
+  claim are_slots(ledger, slots, reordered)
+
+  every_slot_is_idle(ledger, slots, idle)
+  prove every slot in reordered { idle.has(slot) }
+}
+
 proof fn waiting_keeps_pace(ledger: Ledger, slots: Slots, idle: [Int], time: Int) {
   require are_slots(ledger, slots, idle), can_wait(ledger, idle), not ledger.is_complete()
   require every finish in slots.finishes { time <= finish }

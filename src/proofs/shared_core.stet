@@ -65,6 +65,16 @@ pub proof fn SharedCore.silence_is_on_time(self, time: Int) {
   claim @has_reached(time)
 }
 
+proof fn nothing_runs_unless_it_waits(core: SharedCore) {
+  require every key in core.priorities.keys { key == vacant }
+  claim core.running is none, every tenant in core.tenants { not tenant.has_buffer() }
+
+  if core.running is some(slot) {
+    runner = core.tenants[slot]
+    prove runner.mix.ledger.stage(runner.effect else 0) is :waiting
+  }
+}
+
 proof fn following_is_transitive(first: SharedCore, second: SharedCore, third: SharedCore) {
   require second.follows(first), third.follows(second)
   claim third.follows(first)
@@ -79,6 +89,13 @@ proof fn ids_rise(tenants: [Tenant]) {
   claim every tenant in tenants {
     find_seat(tenant.mix.id, seats_of(tenants))
       == if tenant.is_vacant() { none } else { seat_for(tenant) }
+  }
+}
+
+proof fn periods_are_seated(tenants: [Tenant]) {
+  claim every period: Int {
+    is_seated(period, seats_of(tenants))
+      == any tenant in tenants { not tenant.is_retired() and tenant.mix.period == period }
   }
 }
 
@@ -125,16 +142,34 @@ spec fn has_other_seats(core: SharedCore, tenants: [Tenant], tenant: Tenant) -> 
     }
 }
 
+// Whether the longest period is still seated, unless it went with the graph that was replaced.
+spec fn keeps_other_periods(
+  core: SharedCore,
+  tenants: [Tenant],
+  was: Tenant,
+  tenant: Tenant,
+) -> Bool {
+  period = core.longest_period
+  is_seated(period, seats_of(tenants))
+    or not is_seated(period, core.seats())
+    or (not was.is_retired()
+      and was.mix.period == period
+      and tenant.period_key() != was.period_key())
+}
+
 proof fn seat_is_replaced(core: SharedCore, tenants: [Tenant], slot: Int) {
   require is_replacement(core, tenants, slot)
 
   was = core.tenants[slot]
-  claim has_other_seats(core, tenants, tenants[slot])
+  claim has_other_seats(core, tenants, tenants[slot]),
+    keeps_other_periods(core, tenants, was, tenants[slot])
   claim core.seat_of(was.mix.id) == if was.is_vacant() { none } else { seat_for(was) }
 
   ids_rise(core.tenants)
   prove are_in_order(seats_of(tenants))
   ids_rise(tenants)
+  periods_are_seated(core.tenants)
+  periods_are_seated(tenants)
 }
 
 proof fn tenant_is_replaced(core: SharedCore, tenants: [Tenant], slot: Int) {
@@ -146,6 +181,7 @@ proof fn tenant_is_replaced(core: SharedCore, tenants: [Tenant], slot: Int) {
   require not tenant.has_buffer(), tenant.period_end >= now
 
   claim has_other_seats(core, tenants, tenant), budgets_of(tenants, now).can_be_met()
+  claim keeps_other_periods(core, tenants, was, tenant)
   claim core.seat_of(was.mix.id) == if was.is_vacant() { none } else { seat_for(was) }
 
   seat_is_replaced(core, tenants, slot)
@@ -238,7 +274,11 @@ proof fn vacant_slots_do_not_matter(core: SharedCore, tenants: [Tenant]) {
   claim are_within(seats_of(tenants), core.stakes), budgets_of(tenants, now).can_be_met()
   claim every mix: Int { find_seat(mix, seats_of(tenants)) == core.seat_of(mix) }
   claim if core.round().is_fair() { round.is_fair() }
+  claim is_seated(core.longest_period, seats_of(tenants))
+    or not is_seated(core.longest_period, core.seats())
 
+  periods_are_seated(core.tenants)
+  periods_are_seated(tenants)
   ids_rise(core.tenants)
   ids_rise(tenants)
   occupants_stay(core.tenants, tenants)

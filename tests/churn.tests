@@ -10,7 +10,17 @@ import ./plain_plan { Member, PlainPlan }
 
 const most_cores = 9
 
-pub type Behavior = exact | sometimes_early | odd_mixes_overrun | all_overrun | spells_of_overruns
+pub type Behavior =
+  | exact
+  | sometimes_early
+  | odd_mixes_overrun
+  | all_overrun
+  | spells_of_overruns
+  | by_cost
+
+// With `:by_cost`, only effects with these costs overrun.
+const runaway_cost = 2
+const stalling_cost = 3
 
 // A job's duration depends only on the seed and the job, and not on when it's asked for.
 pub fn duration(job: Job, seed: u32, behavior: Behavior) -> Int {
@@ -19,6 +29,11 @@ pub fn duration(job: Job, seed: u32, behavior: Behavior) -> Int {
   }
 
   var rng = random.stream(seed, (job.mix * 1000 + job.buffer) * 1000 + job.effect)
+  if behavior is :by_cost {
+    if job.declared_cost == runaway_cost { return 500 }
+    return if job.declared_cost == stalling_cost { rng.below(25) } else { job.declared_cost }
+  }
+
   if behavior is :exact or rng.chance(0.5) { return job.declared_cost }
   if rng.chance(0.4) { return 0 }
   may_overrun = behavior is :all_overrun or (behavior is :odd_mixes_overrun and job.mix % 2 == 1)
@@ -322,5 +337,71 @@ test "every rule holds while graphs with longer periods come and go" (seed: u32)
     for old_guest in 2..session.plan.members.size - 2 { session.leave(old_guest) }
   }
 
+  session.audit()
+}
+
+fn session_by_cost(seed: u32) -> Session {
+  plan = PlainPlan.new(most_cores)
+  Session { seed, behavior: :by_cost, scheduler: Scheduler.new(most_cores), plan }
+}
+
+// Most mixes have a handover at 64, and most that come then or soon after run away, so that their
+// pauses show just what allowances they had.
+fn play_one_crowded_tick(seed: u32) {
+  var rng = random.new(seed), session = session_by_cost(seed)
+  for _ in 0..rng.between(2, 6) {
+    period = 16 << rng.below(3)
+    cost = if rng.chance(0.3) { stalling_cost } else { 1 }
+    graph = if rng.chance(0.4) { samples.side_by_side([period, 1]) } else { samples.series([cost]) }
+    session.add(graph, period)
+  }
+
+  session.advance(63)
+  runaway = samples.series([runaway_cost])
+  for mix in 0..session.plan.members.size {
+    Promise { graph, period, .. } = copy session.promises[mix]
+    match rng.below(6) {
+      0 | 1 => session.leave(mix)
+      2 | 3 => session.change(mix, runaway, 16 << rng.below(4))
+      4 => session.change(mix, graph, period)
+      else => {}
+    }
+  }
+
+  session.advance(1 + max(rng.between(-4, 16), 0))
+  for _ in 0..rng.below(3) { session.add(runaway, 16 << rng.below(4)) }
+  session.advance(200)
+  session.audit()
+}
+
+test "each mix has the right allowance after the handovers on one tick" (seed: u32) {
+  for offset in 0..30 { play_one_crowded_tick(seed *% 30 +% u32(offset)) }
+}
+
+// A neighbor with a period of 21 keeps the core busy during the tick before 64.
+test "a newcomer's allowance counts a gone graph until a whole tick has been idle" {
+  var session = session_by_cost(0)
+  for period in [64, each(16, 21)] { session.add(samples.series([1]), period) }
+  session.leave(0)
+  session.advance(64)
+  session.advance(each(0, 1))
+  for period in [each(16, 128), 16] { session.add(samples.series([runaway_cost]), period) }
+  session.advance(200)
+  session.audit()
+}
+
+test "a mix has the right allowance if it comes just after a graph with a longer period" {
+  var session = session_by_cost(0)
+  (light, heavy) = (samples.series([1]), samples.side_by_side([16, 1]))
+  for graph in [if each(false, true) { heavy } else { light }, light, heavy] {
+    session.add(graph, 16)
+  }
+
+  session.add(light, each(16, 21))
+  session.advance(63)
+  session.change(0, samples.series([runaway_cost]), 128)
+  if each(false, true) { session.change(1, light, 16) }
+  session.change(2, samples.series([runaway_cost]), 16)
+  session.advance(400)
   session.audit()
 }

@@ -152,6 +152,7 @@ fn Shared.change_in_place(edit self, slot: Int, changes: Map<MixId, Spot>) {
 fn Shared.quit(edit self, slot: Int) -> Mix {
   Tenant { mix, allowance, .. } = @tenants.remove(slot)
   @left_in_round.push(allowance)
+  if @tenants.is_empty() { @left_in_round.clear() }
   if @was_idle { @recount_periods() }
   mix
 }

@@ -1,9 +1,7 @@
 # Notes
 
 ## Open questions
-- Lowering the number of cores gives them back "highest-numbered first". What if a mix holds the
-  highest? Rule 4 forbids taking it, and a refusal only counts free cores, so the highest *free*
-  cores go. That can leave gaps: a scheduler with two cores may have cores 2 and 3.
+None.
 
 ## Rules that must always hold
 1. No effect starts before all its inputs for that buffer have finished.
@@ -47,7 +45,8 @@
     in this round. Otherwise mixes that came and went could keep a round going for good (rule 8).
   - Of the mixes with some allowance left, the one whose waiting buffer is newest runs first. A tie
     goes to the one that was added first.
-  - A new round begins once no waiting mix has any budget or allowance left, as when the core idles.
+  - A new round begins once no waiting mix has any budget or allowance left, as when the core idles,
+    or its last mix quits.
   - A mix that catches up in spare time, with no other waiting, gets its whole allowance back.
 - A shared core is idle during a tick in which no buffer waits on it, so a mix that's added on a
   tick keeps that tick from being idle. README.md says when a gone graph's period stops counting.
@@ -63,8 +62,8 @@
   allowance of one with a lower id that comes on that tick.
 - They come before a shared core begins any period, round or effect on that tick, unless a mix there
   is late for its own. The core then begins the tick at that mix's turn, since its last effects may
-  take no time. Other mixes still quit in their turns, and one that comes later may pause an effect
-  on the tick that it started, as a new mix may.
+  take no time. Changes that stay on the core are made then, but other mixes still quit in their
+  turns. One that comes later may pause an effect on the tick that it started, as a new mix may.
 - A core that a mix holds until its handover, or for a change that's waiting, can't be given back.
   A refused `set_cores` isn't tried again when it comes free.
 - A core that's given back and later returns is like one that was never used.

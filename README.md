@@ -72,23 +72,34 @@ mixes that leave and change, and cores that come and go:
 - **A light mix** runs one effect at a time, on the lowest shared core where the shares
   `work / period` add up to at most exactly 1. The earliest deadline runs first. A mix that has
   spent its declared work for the period only gets spare time, so it can't make another one late.
-  Only its own change moves a mix, so add the largest first if you can.
+  Only its own change moves a mix, so add the largest first if you can. A core may be filled
+  exactly, and so have no spare time, while others are free.
 - **A mix that overruns** drops no buffer, and catches up only in spare time. If it gets none, it
   stays late for good, so leave some slack in your costs. A shared core's spare time is shared
-  evenly among the mixes that want it, in rounds (NOTES.md has the order).
+  evenly among the mixes that want it, in rounds (NOTES.md has the order). A newcomer gets no more
+  allowance than was left to a mix that quit in that round, so even a brief overrun can then make it
+  late.
+- **A round's allowance** is the core's longest period, so a long period makes a neighbor's stall
+  last longer. A graph's period stops counting at its handover, if no buffer waited on the core
+  during the tick before, or else when the core is next idle for a tick. Longer allowances are then
+  cut to the new longest period. A core that never idles still remembers the old one, for newcomers
+  too.
 - **A mix that leaves or changes** gets no more buffers for its old graph, and plays those that
   have arrived. Its *handover* is the first end of one of its periods by which they're all
   delivered, and `run_until` makes it. Then it's gone, or its new graph's first buffer arrives, and
   its id, buffer numbers and stats carry on. Until then it holds both places, or the larger share if
-  they're on one core. An accepted change replaces one that's waiting, and leaving cancels it.
+  they're on one core. An accepted change replaces one that's waiting, and leaving cancels it. An
+  effect that hangs holds its mix's cores or share until it finishes, even if the mix is leaving.
 - **A change** is sized and refused as a new mix is, with what the mix holds counted as free. A
   light graph stays on its shared core if it fits, or else takes the lowest shared core with room,
   its own lowest dedicated core, or the lowest free one. A heavy graph keeps the cores that the mix
   has to itself, lowest first, and takes the lowest free ones for the rest.
 - **New cores** take the lowest numbers that the scheduler doesn't have, and are free at once.
   Nothing that was refused earlier is tried again.
-- **Only free cores are given back,** from the highest down, and no mix is moved to free one. That
-  can leave gaps, so a core's number may be `cores()` or more. Ask `has_core` which ones are left.
+- **Only free cores are given back,** from the highest down, and held ones are passed over. That can
+  leave gaps, so a core's number may be `cores()` or more. Ask `has_core` which ones are left. No
+  mix is moved to free a core, and a light change that fits stays where it is, so nearly empty cores
+  can't always be given back.
 - **Predecessor counters** put each effect on a preallocated queue as its last input finishes. The
   counters of a graph's buses share one word, so that one addition steps them all, and the next
   effect in a strip, which has only one input, is queued directly.
@@ -112,8 +123,12 @@ with no inputs. For a million effects, that takes these times, and under 500 MB 
 | 1,000 layers, where each effect has two random inputs | 2 s |
 | The same with five inputs | 25 s |
 | 300 consoles, each patched at random to the buses of the one before | 15 s |
+| A strip of 500,000 buses, whose sends return at random far ahead | 25 to 33 s |
 
     stet build test/widths.stet -o tmp/widths && tmp/widths tangled
+
+Adding a light mix takes time in proportion to the shared cores: 40,000 mixes, one to a core, take
+17 to 27 s in all.
 
 100,000 mixes that join and leave one after another take about 0.5 s in all, and 100,000 changes
 0.2 s. A gone mix keeps about 80 bytes, and its graph is freed by the next `add`, `change` or
@@ -144,9 +159,9 @@ rules, and src/mix.stet holds every event to them.
 - A mix runs only on the cores of its placement.
 - When the simulation jumps ahead on a shared core, it skips nothing that was due.
 - For as long as a mix on a shared core has an unfinished buffer, no neighbor gets ahead of it in
-  spare time by more than twice the core's longest period, even if either of them changes. That
-  period may be from a graph that no longer plays there. This is proved of the core's own history of
-  who had its spare time (src/fairness.stet).
+  spare time by more than twice the longest period that the core has had since it was last idle,
+  even if either of them changes. This is proved of the core's own history of who waited, who had
+  its spare time and when graphs went (src/fairness.stet and src/longest_period.stet).
 - `run_until` returns, and never panics, allocates or frees, apart from what your closures do. It
   needs an `end` that isn't in the past.
 
@@ -179,7 +194,7 @@ rules, and src/mix.stet holds every event to them.
   lowest that it lacked, and are free. Any that went are the highest that were free.
 
 **Everywhere** (proved.stet). Every loop ends, and no index, sum or conversion can fail, apart from
-overflow checks on 64-bit counters. `stet add` doesn't use that file, so it still counts 148 guards
+overflow checks on 64-bit counters. `stet add` doesn't use that file, so it still counts 155 guards
 and 15 loops as unproved.
 
 ## What's only tested
@@ -190,6 +205,10 @@ and 15 loops as unproved.
   mix that has never overrun.
 - That a shared core's events agree with its history of spare time, and the order in which mixes
   get that time.
+- That a gone graph's period counts for just as long as it should, and the allowances after a cut.
+- That handovers on one tick are made in order of id.
+- That if a mix keeps to its costs and has no change waiting, changing it to the graph and period
+  that it has alters nobody's delivery times or stats (tests/same_tick.tests).
 - That a mix which has overrun catches up, and its count of misses.
 - The order in which ready effects start, and which of its cores each one takes.
 - Which cores a mix or a change is given, of those that would do.

@@ -111,7 +111,6 @@ pub fn DedicatedCores.keep_order_if_unchanged(edit self, previous: DedicatedCore
   proof every_slot_is_idle(last.mix.ledger, previous.line.slots(), last.idle)
   proof slots_are_reordered(@player.mix.ledger, @line.slots(), @player.idle, last.idle)
   @player.idle.copy_from(last.idle)
-  prove @player.idle == last.idle
 }
 
 fn Player.is_idle(self) -> Bool { @idle_count == @idle.size }

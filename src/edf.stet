@@ -125,8 +125,6 @@ pub proof fn earliest_deadline_runs(before: Budgets, after: Budgets, slot: Int) 
     } else {
       lead_is_kept(before, after, slot, due, before.slots.size)
 
-      prove before.shares().sum(share => speed(share, scale)) == numerator(before.shares())
-
       // Together the mixes fall behind by their shares of the time, and gain all of it.
       prove after.total_lead(due, scale) + ticks * numerator(before.shares())
         >= before.total_lead(due, scale) + ticks * scale

@@ -126,11 +126,6 @@ spec fn Round.has_same_mixes(self, before: Round) -> Bool {
     }
 }
 
-proof fn slots_stay(before: Round, after: Round) {
-  require before.is_valid(), after.has_same_mixes(before)
-  claim every mix: Int { slot_of(mix, after.sharers) == slot_of(mix, before.sharers) }
-}
-
 pub proof fn time_passes(before: Round, after: Round, span: Span) {
   require after.has_sound_sharers(),
     after.has_same_mixes(before),
@@ -157,7 +152,6 @@ pub proof fn time_passes(before: Round, after: Round, span: Span) {
   claim if before.is_fair() { after.is_fair() }
 
   if not before.is_fair() { return }
-  slots_stay(before, after)
 
   prove every mix: Int { before.is_waiting(mix) or not span.waiting.has(mix) }
   prove every from in 0..after.history.size {
@@ -208,8 +202,6 @@ pub proof fn nobody_gains(before: Round, after: Round) {
   }
 
   claim if before.is_fair() { after.is_fair() }
-
-  if before.is_fair() { slots_stay(before, after) }
 }
 
 // It can grow at any time, but only shrink just after the core has been idle.
@@ -236,7 +228,6 @@ proof fn nobody_has_waited(history: [Span], from: Int, mine: Int, other: Int) {
 
   if from == history.size { return }
   (earlier, last) = (history[..history.size - 1], history[history.size - 1])
-  prove history[from..] == earlier[from..] + [last]
   if last.ticks == 0 { nobody_has_waited(earlier, from, mine, other) }
 }
 

@@ -69,7 +69,6 @@ fn SharedCore.forget_if_just_idle(edit self) {
   }
 
   if not @counts_gone_graphs or @idled_until < @now { return }
-  proof periods_are_seated(@tenants)
   @set_longest_period(vacant - @periods.first().key)
   @counts_gone_graphs = false
 }
@@ -90,7 +89,6 @@ fn SharedCore.cut_allowances(edit self) {
 
   for slot in 0..@tenants.size {
     invariant @is_cut_from(old self)
-    invariant every done in 0..slot { is_cut(@tenants[done], @longest_period) }
 
     @cut_allowance(slot)
   }

@@ -191,7 +191,6 @@ internal fn SharedCore.close(edit self, mix: MixId, now: Ticks) {
 
   slot = @slot_of(mix)
   @tenants[slot].close(now)
-  prove budgets_of(@tenants, @now) == budgets_of(old @tenants, @now)
   proof seat_is_replaced(old self, @tenants, slot)
 }
 
@@ -215,9 +214,7 @@ internal fn SharedCore.try_handover(
   closed = @tenant(mix).mix
   if closed.closed_at < time and not closed.is_drained() { @run_until(time, play, observe) }
   proof following_is_transitive(old self, start, self)
-  spec before = self
   @hand_over_if_due(mix)
-  proof following_is_transitive(old self, before, self)
 }
 
 fn SharedCore.hand_over_if_due(edit self, mix: MixId) {
@@ -279,7 +276,6 @@ fn SharedCore.quit(edit self, slot: Size) {
   claim @follows(old self), @stays_fair(old self)
 
   edit tenant = @tenants[slot]
-  prove tenant.mix.ledger.stage(tenant.effect else 0) is :waiting
   tenant.retire()
   @newcomer_limit = min(@newcomer_limit, min(tenant.allowance, @longest_period))
   @period_ends.set(slot, vacant)

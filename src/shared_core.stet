@@ -229,8 +229,6 @@ fn SharedCore.renew_budgets(edit self) {
 
   while @next_renewal() <= @now {
     invariant @follows(old self), @stays_fair(old self)
-    invariant @has_same_buffers(old self)
-      or @time_to_last_arrivals() < (old self).time_to_last_arrivals()
     decreases (@time_to_last_arrivals(), @period_ends.keys.count(key => key <= @now))
 
     slot = @period_ends.first().slot

@@ -147,7 +147,6 @@ internal fn SharedCores.add(
     == Lease { seat: Seat { terms: mix.ledger.terms, is_retired: false }, next: none }
 
   @open(core, mix.arrival)
-  prove every other: Int { @lease(core, other).keeps_within(stakes) }
   shared_at(edit @cores, core).add(mix, graph, stakes)
 }
 

@@ -135,7 +135,6 @@ pub fn Tally.new(graph: Graph) -> (Tally, List<u64>) {
   spec var offsets: List<Int> = [1]
   for id, effect in graph.effects {
     invariant offsets.size == id + 1, offsets[id] == low, low + bits_taken(places, 0) <= 64
-    invariant are_offsets(offsets, graph)
     invariant are_joins(joins, flags, offsets, graph), joins.size <= (low + 1) / 2
 
     if effect.inputs.size > 1 and places[bits_for(effect)] > 0 {

@@ -143,7 +143,6 @@ proof fn slots_are_reordered(ledger: Ledger, slots: Slots, idle: [Int], reordere
   require is_every_slot(reordered), reordered.size == idle.size
   claim are_slots(ledger, slots, reordered)
 
-  every_slot_is_idle(ledger, slots, idle)
   prove every slot in reordered { idle.has(slot) }
 }
 

@@ -30,9 +30,4 @@ proof fn key_is_merged(keys: [u64], times: [Int], added: u64, merged: [u64]) {
   require every at, key in merged { key == merged_key(keys, added, at) }
 
   claim are_keys(merged, times.with_item_at(slot, min(Int(added / max_short), never_comes)))
-
-  place = keys.find_where(key => key >= added) else keys.size
-  prove every at, key in merged {
-    key == if at < place { keys[at] } else if at == place { added } else { keys[at - 1] }
-  }
 }

@@ -119,7 +119,6 @@ proof fn shares_fit(tenants: [Tenant], stakes: [Stake], now: Int) {
 
   used = tenants.map(tenant => tenant.as_stake())
   rooms.what_is_used_fits(used, stakes)
-  prove shares_of(used) == budgets_of(tenants, now).shares()
 }
 
 spec fn is_replacement(core: SharedCore, tenants: [Tenant], slot: Int) -> Bool {

@@ -259,6 +259,9 @@ fn SharedCore.change_in_place(edit self, slot: Size) {
   next.allow(min(tenant.allowance, @longest_period))
   @allowances.set(slot, next.allowance)
   @periods.set(slot, next.period_key())
+
+  // Counting afresh would take in a mix that came on this tick, and so alter a later one's
+  // allowance. A change to the same period mustn't do that.
   if next.mix.period != tenant.mix.period { @counts_gone_graphs = true }
   @departures = proof_only(@departures + [Departure { period: tenant.mix.period, time: @now }])
   swap(edit tenant, edit next)

@@ -30,7 +30,7 @@ pub type SharedCore {
   period_ends: Tournament,
   priorities: Tournament,
   allowances: Tournament,
-  periods: Tournament,
+  periods: Tournament,    // The longest comes first.
   running: Size? = none,  // The slot whose effect is on the core.
   idled_until: Ticks,     // The end of the last tick in which no buffer waited.
 

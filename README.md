@@ -223,7 +223,7 @@ and 15 loops as unproved.
 
 An independent audit checks every event of crowded sessions, of exactly full shared cores, and of
 mixes of hundreds of effects with no time to spare. Tests also compare every job, event and
-statistic, in order, with a plain scheduler's (tests/plain.tests). Sessions in which mixes keep
+statistic, in order, with a plain scheduler's (tests/support/plain.tests). Sessions in which mixes keep
 changing and leaving, and cores come and go, get both, core by core, and each call's answer is
 compared with a plain plan's (tests/churn.tests). That releasing an effect never searches the graph
 is only timed, by test/load.stet, and so is that gone mixes don't slow later calls, by

@@ -4,9 +4,9 @@
 import mixcores { Event, Graph, Job, MixId, Placement, Scheduler, Stats }
 import random
 import ../src/samples
-import ./audit { JobKey, Promise }
-import ./plain { PlainScheduler, Spot }
-import ./plain_plan { Member, PlainPlan }
+import ./support/audit { JobKey, Promise }
+import ./support/plain { PlainScheduler, Spot }
+import ./support/plain_plan { Member, PlainPlan }
 
 const most_cores = 9
 

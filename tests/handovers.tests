@@ -5,49 +5,10 @@ import sim
 import tasks
 import ../src/samples
 import ../src/ticks { max_ticks }
-
-const a = 0
-const b = 1
-const c = 2
-
-pub fn light(cost: Int) -> Graph { samples.series([cost]) }
-
-pub fn heavy(cores: Int) -> Graph { samples.side_by_side(List.filled(cores, 600)) }
-
-pub fn session(cores: Size, graphs: [Graph]) -> Scheduler {
-  var scheduler = Scheduler.new(cores)
-  for graph in graphs { _ = scheduler.add(graph, 1000) }
-  scheduler
-}
-
-pub fn play(
-  edit scheduler: Scheduler,
-  end: Ticks,
-  duration: fn(Job) -> Ticks,
-) -> ignorable List<Event> {
-  var events = List<Event>()
-  scheduler.run_until(end, duration, event => events.push(event))
-  events
-}
-
-pub fn run(edit scheduler: Scheduler, end: Ticks) -> ignorable List<Event> {
-  play(edit scheduler, end, job => job.declared_cost)
-}
-
-pub fn story(events: [Event], mix: MixId, buffer: Int) -> List<Text> {
-  events
-    .filter(event => event.mix == mix and event.buffer == buffer and event.step is not :finished(_))
-    .map(event => "{event.step} at {event.time} on {event.core}")
-}
-
-pub fn expect_on_time(scheduler: Scheduler, delivered: [Int]) {
-  for mix, count in delivered {
-    expect scheduler.stats(mix).delivered == count and scheduler.stats(mix).missed == 0
-  }
-}
+import ./support/cases { a, b, c, expect_on_time, heavy, light, play, run, story, studio_with }
 
 test "heavy mixes leave at the end of their periods, and a new one takes their scattered cores" {
-  var studio = session(6, [heavy(2), heavy(2), heavy(2)])
+  var studio = studio_with(6, [heavy(2), heavy(2), heavy(2)])
   run(edit studio, 2500)
   var undisturbed = copy studio
   studio.leave(a)
@@ -68,7 +29,7 @@ test "heavy mixes leave at the end of their periods, and a new one takes their s
 }
 
 test "a buffer that arrives on the tick of the call is still played" {
-  var studio = session(6, [heavy(2), heavy(2), heavy(2)])
+  var studio = studio_with(6, [heavy(2), heavy(2), heavy(2)])
   run(edit studio, 3000)
   studio.leave(a)
   run(edit studio, 3999)
@@ -78,7 +39,7 @@ test "a buffer that arrives on the tick of the call is still played" {
 }
 
 test "a share isn't free until the handover, even if the last buffer has been delivered" {
-  var studio = session(1, [light(500), light(500)])
+  var studio = studio_with(1, [light(500), light(500)])
   run(edit studio, 500)
   studio.leave(a)
   for time in [500, 999] {
@@ -93,7 +54,7 @@ test "a share isn't free until the handover, even if the last buffer has been de
 }
 
 test "a change on one core holds the larger share until its handover" {
-  var studio = session(1, [light(500), light(500)])
+  var studio = studio_with(1, [light(500), light(500)])
   run(edit studio, 2300)
   expect studio.change(a, light(501), 1000) fails :capacity(:ticks(Shortfall {
     needed: 501,
@@ -114,7 +75,7 @@ test "a change on one core holds the larger share until its handover" {
 }
 
 test "a heavy mix grows and shrinks around the cores that it has" {
-  var studio = session(5, [heavy(2), heavy(2)])
+  var studio = studio_with(5, [heavy(2), heavy(2)])
   run(edit studio, 500)
   expect studio.change(a, heavy(4), 1000) fails :capacity(:cores(Shortfall { needed: 4, free: 3 }))
   expect studio.change(a, heavy(3), 1000) == 1 and studio.free_cores() == 0
@@ -134,7 +95,7 @@ test "a heavy mix grows and shrinks around the cores that it has" {
 }
 
 test "a core that's dedicated on either side of a handover takes no other mix" {
-  var studio = session(2, [light(600)])
+  var studio = studio_with(2, [light(600)])
   run(edit studio, 100)
   _ = studio.change(a, heavy(2), 1000)
   expect studio.add(light(100), 1000) fails :capacity(:ticks(Shortfall { needed: 100, free: 0 }))
@@ -153,7 +114,7 @@ test "a core that's dedicated on either side of a handover takes no other mix" {
 
 // A and B share core 0, and A is waiting to move to core 1.
 fn session_with_a_move() -> (Scheduler, List<Event>) {
-  var studio = session(2, [light(400), light(400)])
+  var studio = studio_with(2, [light(400), light(400)])
   events = run(edit studio, 100)
   expect studio.change(a, light(700), 1000) == 1 and studio.free_cores() == 0
   (studio, events)
@@ -198,7 +159,7 @@ fn with_a_stall(job: Job) -> Ticks {
 }
 
 test "a late mix pauses, and starts afresh with its new graph" {
-  var studio = session(1, [light(500), light(500)])
+  var studio = studio_with(1, [light(500), light(500)])
   play(edit studio, 1100, with_a_stall)
   expect studio.change(a, light(400), 1000) == 2
 
@@ -211,7 +172,7 @@ test "a late mix pauses, and starts afresh with its new graph" {
 }
 
 test "a late mix isn't gone until it has delivered everything" {
-  var studio = session(1, [light(500), light(500)])
+  var studio = studio_with(1, [light(500), light(500)])
   play(edit studio, 1100, with_a_stall)
   studio.leave(a)
   for time in [3999, 4000, 10_000] {
@@ -223,7 +184,7 @@ test "a late mix isn't gone until it has delivered everything" {
 
 // test/churn.stet does this 100,000 times.
 test "mixes with ever longer periods come and go" {
-  var studio = session(1, [light(500)])
+  var studio = studio_with(1, [light(500)])
   for period in 1000..1300 {
     studio.leave(studio.add(light(100), period))
     run(edit studio, studio.now + period)
@@ -237,7 +198,7 @@ test "mixes with ever longer periods come and go" {
 }
 
 test "a buffer that's finished in no time just as a period begins doesn't delay the handover" {
-  var studio = session(1, [samples.series([499, 1]), light(500)])
+  var studio = studio_with(1, [samples.series([499, 1]), light(500)])
   _ = studio.change(a, light(400), 1000)
   events = play(edit studio, 1999, job => {
     if job.mix != a or job.buffer > 0 {
@@ -254,7 +215,7 @@ test "a buffer that's finished in no time just as a period begins doesn't delay 
 }
 
 test "waiting for a heavy mix's endless overrun doesn't take a step for each period" {
-  var studio = session(2, [heavy(2)])
+  var studio = studio_with(2, [heavy(2)])
   studio.leave(a)
   stall = each(max_ticks / 2, max_ticks)
   play(edit studio, max_ticks, _ => stall)
@@ -277,7 +238,7 @@ test "an unknown id panics" {
   (mix, call) = (each(-1, 1), each(0..3))
   sim.allow_panics(1)
   expect tasks.isolated(() => {
-    var studio = session(1, [light(500)])
+    var studio = studio_with(1, [light(500)])
     match call {
       0 => studio.leave(mix)
       1 => _ = studio.change(mix, light(500), 1000)

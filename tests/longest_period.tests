@@ -1,15 +1,10 @@
 // When a graph's period stops counting toward its shared core's longest. Unless a test says
 // otherwise, periods are 1,000 and effects take their declared costs.
 import mixcores { Scheduler }
-import ./handovers { light, play, run, session }
-import ./same_tick { delivery }
-
-const a = 0
-const b = 1
-const c = 2
+import ./support/cases { a, b, c, delivery, light, play, run, studio_with }
 
 fn pair_and_guest(period: Int) -> Scheduler {
-  var studio = session(1, [light(400), light(400)])
+  var studio = studio_with(1, [light(400), light(400)])
   _ = studio.add(light(1), period)
   studio
 }
@@ -42,7 +37,7 @@ test "a graph with a long period doesn't prolong a stall, once it has been repla
 }
 
 test "a gone mix's period doesn't count toward a newcomer's allowance" {
-  var studio = session(1, [light(1)])
+  var studio = studio_with(1, [light(1)])
   studio.leave(studio.add(light(1), 1_000_000))
   run(edit studio, 1_000_000)
   _ = studio.add(light(400), 1000)

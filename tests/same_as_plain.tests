@@ -4,7 +4,7 @@ import mixcores { Event, Graph, Job, MixId, Scheduler }
 import random
 import ../src/samples
 import ../src/ticks { max_ticks }
-import ./plain { PlainScheduler }
+import ./support/plain { PlainScheduler }
 
 type Call = played(Job) | observed(Event)
 

@@ -4,20 +4,7 @@ import mixcores { Event, Graph, MixId, Scheduler, Stats }
 import random
 import ../src/samples
 import ./churn
-import ./handovers { heavy, light, play, run, session }
-
-pub fn delivery(events: [Event], mix: MixId, buffer: Int) -> Int? {
-  events
-    .first_where(
-      event => event.mix == mix
-        and event.buffer == buffer
-        and event.step is :delivered | :delivered_late
-    )
-    .map(event => Int(event.time))
-}
-
-const a = 0
-const d = 3
+import ./support/cases { a, d, delivery, heavy, light, play, run, studio_with }
 
 // What A does, and when. Its change is to the graph and period that it has.
 type Call = nothing | change(Int) | leave(Int)
@@ -29,7 +16,7 @@ data Outcome { delivered_at: Int?, missed: Int }
 fn cross_over(b: MixId, c: MixId, call: Call) -> Outcome {
   var graphs = [light(100), light(100), light(100), light(400)]
   graphs[b] = heavy(2)
-  var studio = session(3, graphs), events = List<Event>()
+  var studio = studio_with(3, graphs), events = List<Event>()
   studio.leave(c)
   for end in [1500, 2500, 10_000] {
     events += play(edit studio, end, job => {
@@ -61,7 +48,7 @@ test "a mix that quits limits one with a higher id that comes" {
 }
 
 test "a mix that quits limits one that's added in the same round" {
-  var studio = session(1, [light(100), light(400)]), events = List<Event>()
+  var studio = studio_with(1, [light(100), light(400)]), events = List<Event>()
   studio.leave(a)
   (b, c, a_takes) = (1, 2, each(100, 1200))
   for end in [2000, 20_000] {

@@ -2,7 +2,7 @@
 import mixcores { Event, Graph, Job, Scheduler }
 import random
 import ../src/samples
-import ./audit { JobKey, Promise }
+import ./support/audit { JobKey, Promise }
 
 type Behavior = exact | sometimes_early | odd_mixes_overrun
 

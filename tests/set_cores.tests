@@ -1,10 +1,7 @@
 // Setting the number of cores while mixes play. Periods are 1,000, and unless a test says
 // otherwise, effects take their declared costs.
 import mixcores { Cutback, Scheduler, Shortfall }
-import ./handovers { expect_on_time, heavy, light, play, run, session, story }
-
-const a = 0
-const b = 1
+import ./support/cases { a, b, expect_on_time, heavy, light, play, run, story, studio_with }
 
 fn expect_cores(scheduler: Scheduler, cores: [Int], free: Int) {
   expect scheduler.cores() == cores.size and scheduler.free_cores() == free
@@ -12,7 +9,7 @@ fn expect_cores(scheduler: Scheduler, cores: [Int], free: Int) {
 }
 
 test "a mix that was refused takes the new cores when it's offered again" {
-  var studio = session(2, [heavy(2)])
+  var studio = studio_with(2, [heavy(2)])
   expect studio.add(heavy(2), 1000) fails :capacity(:cores(Shortfall { needed: 2, free: 0 }))
   run(edit studio, 500)
   studio.set_cores(4)
@@ -25,7 +22,7 @@ test "a mix that was refused takes the new cores when it's offered again" {
 }
 
 test "cores that were given back aren't free, in a refusal's numbers either" {
-  var studio = session(8, [heavy(2), light(500)])
+  var studio = studio_with(8, [heavy(2), light(500)])
   run(edit studio, 500)
   for _ in 0..2 {
     studio.set_cores(4)
@@ -40,7 +37,7 @@ test "cores that were given back aren't free, in a refusal's numbers either" {
 }
 
 test "a refusal gives back none of the cores that are free" {
-  var studio = session(4, [heavy(2), light(500)])
+  var studio = studio_with(4, [heavy(2), light(500)])
   expect studio.set_cores(2) fails :cores_held(Cutback { to_go: 2, free: 1 })
   expect_cores(studio, [0, 1, 2, 3], free: 1)
   mix = studio.add(light(600), 1000)
@@ -48,7 +45,7 @@ test "a refusal gives back none of the cores that are free" {
 }
 
 test "a mix's cores can be given back on the tick that it's gone" {
-  var studio = session(4, [heavy(2), heavy(2)])
+  var studio = studio_with(4, [heavy(2), heavy(2)])
   run(edit studio, 500)
   studio.leave(b)
   run(edit studio, 999)
@@ -64,7 +61,7 @@ test "a mix's cores can be given back on the tick that it's gone" {
 }
 
 test "a change that was refused takes a new core when it's asked for again" {
-  var studio = session(2, [heavy(2)])
+  var studio = studio_with(2, [heavy(2)])
   run(edit studio, 500)
   expect studio.change(a, heavy(3), 1000) fails :capacity(:cores(Shortfall { needed: 3, free: 2 }))
   studio.set_cores(3)
@@ -77,7 +74,7 @@ test "a change that was refused takes a new core when it's asked for again" {
 }
 
 test "a shared core that returns is like one that was never used" {
-  var studio = session(2, [light(600), light(600)])
+  var studio = studio_with(2, [light(600), light(600)])
   run(edit studio, 100)
   studio.leave(b)
   run(edit studio, 1000)
@@ -107,7 +104,7 @@ test "the number can rise from 0, and return to it" {
 }
 
 test "the highest free cores go from around a mix, and the lowest return first" {
-  var studio = session(7, [heavy(3), heavy(2)])
+  var studio = studio_with(7, [heavy(3), heavy(2)])
   studio.leave(a)
   run(edit studio, 1300)
   var undisturbed = copy studio
@@ -124,7 +121,7 @@ test "the highest free cores go from around a mix, and the lowest return first" 
 }
 
 test "gaps outlast the mix above them, and later mixes pass over them" {
-  var studio = session(5, [heavy(3), heavy(2)])
+  var studio = studio_with(5, [heavy(3), heavy(2)])
   studio.leave(a)
   run(edit studio, 1000)
   studio.set_cores(3)
@@ -139,7 +136,7 @@ test "gaps outlast the mix above them, and later mixes pass over them" {
 }
 
 test "a core that's held for a waiting change stays, until the change is canceled" {
-  var studio = session(3, [light(500)])
+  var studio = studio_with(3, [light(500)])
   _ = studio.change(a, heavy(2), 1000)
   expect studio.set_cores(1) fails :cores_held(Cutback { to_go: 2, free: 1 })
   studio.leave(a)
@@ -148,7 +145,7 @@ test "a core that's held for a waiting change stays, until the change is cancele
 }
 
 test "a leaving mix that overruns keeps its cores until it's gone" {
-  var studio = session(2, [heavy(2)])
+  var studio = studio_with(2, [heavy(2)])
   studio.leave(a)
   play(edit studio, 1999, _ => 1500)
   expect studio.set_cores(1) fails :cores_held(Cutback { to_go: 1, free: 0 })
@@ -160,7 +157,7 @@ test "a leaving mix that overruns keeps its cores until it's gone" {
 
 test "the number can be the largest that a new scheduler could have" {
   most = 1 << 56
-  var studio = session(3, [heavy(2), light(500)])
+  var studio = studio_with(3, [heavy(2), light(500)])
   studio.leave(a)
   run(edit studio, 1000)
   for _ in 0..2 {

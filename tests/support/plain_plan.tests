@@ -1,6 +1,6 @@
 // The plainest way to admit mixes and changes, which works everything out afresh for each call.
 import mixcores { Cutback, Graph, MixId, Placement, Refusal, Shortfall, Status }
-import ../src/sizing
+import ../../src/sizing
 import ./plain { Spot }
 
 // Every period in these sessions divides this.

@@ -171,6 +171,19 @@ test "a late mix pauses, and starts afresh with its new graph" {
   expect studio.stats(b) is Stats { delivered: 10, missed: 0, .. }
 }
 
+test "a second change while a mix is late has the same first buffer" {
+  var studio = studio_with(1, [light(500)])
+  play(edit studio, 100, _ => 2500)
+  expect studio.change(a, light(400), 1000) == 1
+  run(edit studio, 1500)
+  expect studio.change(a, light(300), 1000) == 1
+
+  events = run(edit studio, 10_000)
+  expect story(events, a, 0).last() == "delivered_late at 2500 on 0"
+  expect story(events, a, 1) == ["started(0) at 3000 on 0", "delivered at 3300 on 0"]
+  expect studio.stats(a) == Stats { delivered: 8, missed: 1, slowest: 2500 }
+}
+
 test "a late mix isn't gone until it has delivered everything" {
   var studio = studio_with(1, [light(500), light(500)])
   play(edit studio, 1100, with_a_stall)

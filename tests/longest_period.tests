@@ -52,3 +52,25 @@ test "a core remembers a gone mix's period until it's next idle" {
   expect misses_of_b(studio, 10_000_000, 1005, buffer => buffer >= 990) == 5007
   expect misses_of_b(studio, 10_000_000, 1005, buffer => buffer >= 990 and buffer != 1002) == 17
 }
+
+// Adds B and C, which always take 5,000, and returns when they deliver their first buffers.
+fn first_deliveries_of_runaways(take studio: Scheduler) -> (Int?, Int?) {
+  for _ in 0..2 { _ = studio.add(light(400), 1000) }
+  events = play(edit studio, 30_000, job => if job.mix == a { job.declared_cost } else { 5000 })
+  (delivery(events, b, 0), delivery(events, c, 0))
+}
+
+test "a mix's period counts toward a newcomer's allowance only once it has begun to play" {
+  var studio = Scheduler.new(1)
+  _ = studio.add(light(1), 16_000)
+  expect first_deliveries_of_runaways(studio) == (9400, 10_401)
+  run(edit studio, 0)
+  expect first_deliveries_of_runaways(studio) == (8201, 12_600)
+}
+
+test "a core that's freed forgets every period, even if it was never idle" {
+  var studio = Scheduler.new(1)
+  studio.leave(studio.add(light(16_000), 16_000))
+  run(edit studio, 16_000)
+  expect first_deliveries_of_runaways(studio) == (25_400, 26_000)
+}

@@ -4,7 +4,7 @@ import mixcores { Event, Graph, MixId, Scheduler, Stats }
 import random
 import ../src/samples
 import ./churn
-import ./support/cases { a, d, delivery, heavy, light, play, run, studio_with }
+import ./support/cases { a, d, delivery, heavy, light, play, run, story, studio_with }
 
 // What A does, and when. Its change is to the graph and period that it has.
 type Call = nothing | change(Int) | leave(Int)
@@ -74,6 +74,19 @@ test "a heavy mix's change to the graph that it has doesn't delay its next buffe
   _ = studio.add(graph, 600)
   if each(false, true) { _ = studio.change(a, graph, 600) }
   expect delivery(run(edit studio, 1200), a, 1) == 1000
+}
+
+test "a heavy mix's cores keep their order across a change, unless it alters the graph" {
+  var studio = studio_with(2, [samples.side_by_side([600, 700])])
+  expect story(run(edit studio, 500), a, 0).first() == "started(0) at 0 on 0"
+
+  new_cost: Int? = each(none, 700, 701)
+  if new_cost is some(cost) {
+    _ = studio.change(a, samples.side_by_side([600, cost]), 1000)
+  }
+
+  core = if new_cost == 701 { 0 } else { 1 }
+  expect story(run(edit studio, 1000), a, 1).first() == "started(0) at 1000 on {core}"
 }
 
 data Heard { stats: Stats, deliveries: List<Int> }

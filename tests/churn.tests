@@ -5,44 +5,15 @@ import mixcores { Event, Graph, Job, MixId, Placement, Scheduler, Stats }
 import random
 import ../src/samples
 import ./support/audit { JobKey, Promise }
+import ./support/cases { light }
 import ./support/plain { PlainScheduler, Spot }
 import ./support/plain_plan { Member, PlainPlan }
+import ./support/timing { Behavior, Fault, FaultyMix, Timing, erratic }
 
 const most_cores = 9
 
-pub type Behavior =
-  | exact
-  | sometimes_early
-  | odd_mixes_overrun
-  | all_overrun
-  | spells_of_overruns
-  | by_cost
-
-// With `:by_cost`, only effects with these costs overrun.
-const runaway_cost = 2
-const stalling_cost = 3
-
-// A job's duration depends only on the seed and the job, and not on when it's asked for.
-pub fn duration(job: Job, seed: u32, behavior: Behavior) -> Int {
-  if behavior is :spells_of_overruns {
-    return job.declared_cost * if job.buffer % 30 == 29 { 24 } else { 1 }
-  }
-
-  var rng = random.stream(seed, (job.mix * 1000 + job.buffer) * 1000 + job.effect)
-  if behavior is :by_cost {
-    if job.declared_cost == runaway_cost { return 500 }
-    return if job.declared_cost == stalling_cost { rng.below(25) } else { job.declared_cost }
-  }
-
-  if behavior is :exact or rng.chance(0.5) { return job.declared_cost }
-  if rng.chance(0.4) { return 0 }
-  may_overrun = behavior is :all_overrun or (behavior is :odd_mixes_overrun and job.mix % 2 == 1)
-  rng.between(0, job.declared_cost * if may_overrun { 6 } else { 1 })
-}
-
 type Session {
-  seed: u32,
-  behavior: Behavior,
+  timing: Timing,
   scheduler: Scheduler,
   plan: PlainPlan,
   plain: PlainScheduler = PlainScheduler {},
@@ -52,7 +23,12 @@ type Session {
   events: List<Event> = [],
 }
 
-fn Session.add(edit self, graph: Graph, period: Int) {
+fn Session.new(cores: Size, seed: u32, behavior: Behavior) -> Session {
+  timing = Timing { seed, behavior, odds: erratic }
+  Session { timing, scheduler: Scheduler.new(cores), plan: PlainPlan.new(cores) }
+}
+
+fn Session.add(edit self, graph: Graph, period: Int, fault: Fault? = none) {
   mix = @plan.members.size
   placement = @plan.place(mix, graph, period) catch expected {
     expect @scheduler.add(graph, period) fails refusal and refusal == expected
@@ -60,13 +36,14 @@ fn Session.add(edit self, graph: Graph, period: Int) {
   }
 
   expect @scheduler.add(graph, period) == mix
+  @give_fault(mix, 0, fault)
   spot = Spot { graph, period, placement }
   @plan.members.push(Member { status: :playing, here: spot })
   @plain.add(mix, graph, period, placement)
   @begin(mix, spot, first_buffer: 0, now: @scheduler.now)
 }
 
-fn Session.change(edit self, mix: MixId, graph: Graph, period: Int) {
+fn Session.change(edit self, mix: MixId, graph: Graph, period: Int, fault: Fault? = none) {
   placement = @plan.place(mix, graph, period) catch expected {
     expect @scheduler.change(mix, graph, period) fails refusal and refusal == expected
     return
@@ -74,9 +51,14 @@ fn Session.change(edit self, mix: MixId, graph: Graph, period: Int) {
 
   @close(mix)
   expect @scheduler.change(mix, graph, period) == @count_arrivals(mix)
+  @give_fault(mix, @count_arrivals(mix), fault)
   @plan.members[mix].next = Spot { graph, period, placement }
   @plan.members[mix].status = :changing
   @plain.close(mix, @plan.members[mix].next)
+}
+
+fn Session.give_fault(edit self, mix: MixId, first_buffer: Int, given: Fault?) {
+  if given is some(fault) { @timing.faulty.push(FaultyMix { mix, first_buffer, fault }) }
 }
 
 fn Session.leave(edit self, mix: MixId) {
@@ -144,13 +126,13 @@ fn Session.hand_over_if_due(edit self, mix: MixId, tick: Int) {
 }
 
 fn Session.advance(edit self, ticks: Int) {
-  (seed, behavior, start) = (@seed, @behavior, @scheduler.now)
+  (timing, start) = (@timing, @scheduler.now)
   var events = List<Event>()
   @scheduler.run_until(
     start + ticks,
     job => {
       @jobs.push(job)
-      duration(job, seed, behavior)
+      timing.duration(job)
     },
     event => events.push(event),
   )
@@ -158,11 +140,7 @@ fn Session.advance(edit self, ticks: Int) {
   expect events.all(event => start <= event.time <= start + ticks)
   expect events.all(event => @plan.cores.has(event.core))
   var expected = List<Event>()
-  @plain.run_until(
-    start + ticks,
-    job => duration(job, seed, behavior),
-    event => expected.push(event),
-  )
+  @plain.run_until(start + ticks, job => timing.duration(job), event => expected.push(event))
   expect events.sorted_by(event => event.core) == expected.sorted_by(event => event.core)
   for mix, stats in @plain.stats() { expect @scheduler.stats(mix) == stats }
 
@@ -187,7 +165,7 @@ fn Session.audit(self) {
     at = @promise_for(job.mix, job.buffer)
     expect job.declared_cost == @promises[at].graph.effects[job.effect].cost
     key = JobKey { mix: at, buffer: job.buffer - @first_buffers[at], effect: job.effect }
-    expect durations.put(key, duration(job, @seed, @behavior)) is none
+    expect durations.put(key, @timing.duration(job)) is none
   }
 
   events = @events.map(event => {
@@ -223,14 +201,7 @@ fn any_period(edit rng: random.Rng, graph: Graph) -> Int {
 
 fn play_at_random(seed: u32, behavior: Behavior, sets_cores: Bool) {
   var rng = random.new(seed)
-  cores = rng.between(1, 6)
-  var session = Session {
-    seed,
-    behavior,
-    scheduler: Scheduler.new(cores),
-    plan: PlainPlan.new(cores),
-  }
-
+  var session = Session.new(rng.between(1, 6), seed, behavior)
   for _ in 0..50 {
     while sets_cores and rng.chance(0.4) {
       // Gaps are left when nearly all the free cores go.
@@ -273,8 +244,7 @@ test "every rule holds while cores come and go too" (seed: u32, behavior: Behavi
 // late.
 test "spare time stays even on a core whose mixes keep changing" (seed: u32) {
   var rng = random.new(seed)
-  plan = PlainPlan.new(1)
-  var session = Session { seed, behavior: :all_overrun, scheduler: Scheduler.new(1), plan }
+  var session = Session.new(1, seed, :all_overrun)
   (count, graph) = (rng.between(2, 3), samples.series([1, 1]))
   period = 2 * count + 1
   for _ in 0..count { session.add(graph, period) }
@@ -298,7 +268,7 @@ pub fn on_the_beat(edit rng: random.Rng) -> (Graph, Int) {
 
 test "every rule holds when many handovers come on one tick" (seed: u32, behavior: Behavior) {
   var rng = random.new(seed)
-  var session = Session { seed, behavior, scheduler: Scheduler.new(6), plan: PlainPlan.new(6) }
+  var session = Session.new(6, seed, behavior)
   for _ in 0..30 {
     for mix in 0..=session.plan.members.size {
       (graph, period) = on_the_beat(edit rng)
@@ -321,16 +291,15 @@ test "every rule holds when many handovers come on one tick" (seed: u32, behavio
 // Guests with longer periods leave, change in place or move, while the core is idle or busy.
 test "every rule holds while graphs with longer periods come and go" (seed: u32) {
   var rng = random.new(seed)
-  plan = PlainPlan.new(2)
-  var session = Session { seed, behavior: :spells_of_overruns, scheduler: Scheduler.new(2), plan }
-  for _ in 0..2 { session.add(samples.series([1]), 4) }
+  var session = Session.new(2, seed, :spells_of_overruns)
+  for _ in 0..2 { session.add(light(1), 4) }
   for _ in 0..20 {
-    session.add(samples.series([1]), 4 * rng.between(1, 10))
+    session.add(light(1), 4 * rng.between(1, 10))
     guest = rng.between(max(2, session.plan.members.size - 3), session.plan.members.size - 1)
     match rng.below(3) {
       0 => session.leave(guest)
-      1 => session.change(guest, samples.series([1]), 4 * rng.between(1, 10))
-      else => session.change(guest, samples.series([3]), 4)
+      1 => session.change(guest, light(1), 4 * rng.between(1, 10))
+      else => session.change(guest, light(3), 4)
     }
 
     session.advance(rng.below(40))
@@ -340,36 +309,35 @@ test "every rule holds while graphs with longer periods come and go" (seed: u32)
   session.audit()
 }
 
-fn session_by_cost(seed: u32) -> Session {
-  plan = PlainPlan.new(most_cores)
-  Session { seed, behavior: :by_cost, scheduler: Scheduler.new(most_cores), plan }
-}
-
 // Most mixes have a handover at 64, and most that come then or soon after run away, so that their
 // pauses show just what allowances they had.
 fn play_one_crowded_tick(seed: u32) {
-  var rng = random.new(seed), session = session_by_cost(seed)
+  var rng = random.new(seed), session = Session.new(most_cores, seed, :exact)
   for _ in 0..rng.between(2, 6) {
     period = 16 << rng.below(3)
-    cost = if rng.chance(0.3) { stalling_cost } else { 1 }
-    graph = if rng.chance(0.4) { samples.side_by_side([period, 1]) } else { samples.series([cost]) }
-    session.add(graph, period)
+    (stalls, is_heavy) = (rng.chance(0.3), rng.chance(0.4))
+    if is_heavy {
+      session.add(samples.side_by_side([period, 1]), period)
+    } else if stalls {
+      session.add(light(3), period, :stalls)
+    } else {
+      session.add(light(1), period)
+    }
   }
 
   session.advance(63)
-  runaway = samples.series([runaway_cost])
   for mix in 0..session.plan.members.size {
     Promise { graph, period, .. } = copy session.promises[mix]
     match rng.below(6) {
       0 | 1 => session.leave(mix)
-      2 | 3 => session.change(mix, runaway, 16 << rng.below(4))
+      2 | 3 => session.change(mix, light(2), 16 << rng.below(4), :runs_away)
       4 => session.change(mix, graph, period)
       else => {}
     }
   }
 
   session.advance(1 + max(rng.between(-4, 16), 0))
-  for _ in 0..rng.below(3) { session.add(runaway, 16 << rng.below(4)) }
+  for _ in 0..rng.below(3) { session.add(light(2), 16 << rng.below(4), :runs_away) }
   session.advance(200)
   session.audit()
 }
@@ -380,28 +348,28 @@ test "each mix has the right allowance after the handovers on one tick" (seed: u
 
 // A neighbor with a period of 21 keeps the core busy during the tick before 64.
 test "a newcomer's allowance counts a gone graph until a whole tick has been idle" {
-  var session = session_by_cost(0)
-  for period in [64, each(16, 21)] { session.add(samples.series([1]), period) }
+  var session = Session.new(most_cores, 0, :exact)
+  for period in [64, each(16, 21)] { session.add(light(1), period) }
   session.leave(0)
   session.advance(64)
   session.advance(each(0, 1))
-  for period in [each(16, 128), 16] { session.add(samples.series([runaway_cost]), period) }
+  for period in [each(16, 128), 16] { session.add(light(2), period, :runs_away) }
   session.advance(200)
   session.audit()
 }
 
 test "a mix has the right allowance if it comes just after a graph with a longer period" {
-  var session = session_by_cost(0)
-  (light, heavy) = (samples.series([1]), samples.side_by_side([16, 1]))
-  for graph in [if each(false, true) { heavy } else { light }, light, heavy] {
+  var session = Session.new(most_cores, 0, :exact)
+  heavy = samples.side_by_side([16, 1])
+  for graph in [if each(false, true) { heavy } else { light(1) }, light(1), heavy] {
     session.add(graph, 16)
   }
 
-  session.add(light, each(16, 21))
+  session.add(light(1), each(16, 21))
   session.advance(63)
-  session.change(0, samples.series([runaway_cost]), 128)
-  if each(false, true) { session.change(1, light, 16) }
-  session.change(2, samples.series([runaway_cost]), 16)
+  session.change(0, light(2), 128, :runs_away)
+  if each(false, true) { session.change(1, light(1), 16) }
+  session.change(2, light(2), 16, :runs_away)
   session.advance(400)
   session.audit()
 }

@@ -5,6 +5,7 @@ import random
 import ../src/samples
 import ./churn
 import ./support/cases { a, d, delivery, heavy, light, play, run, story, studio_with }
+import ./support/timing { Timing, erratic }
 
 // What A does, and when. Its change is to the graph and period that it has.
 type Call = nothing | change(Int) | leave(Int)
@@ -96,6 +97,7 @@ data Heard { stats: Stats, deliveries: List<Int> }
 fn play_at_random(seed: u32, repeats: Bool) -> List<Heard> {
   var rng = random.new(seed), studio = Scheduler.new(8)
   var requests = List<(Graph, Int)>(), events = List<Event>()
+  timing = Timing { seed, behavior: :odd_mixes_overrun, odds: erratic }
   for _ in 0..40 {
     for mix in 0..=requests.size {
       (graph, period) = churn.on_the_beat(edit rng)
@@ -113,7 +115,7 @@ fn play_at_random(seed: u32, repeats: Bool) -> List<Heard> {
     }
 
     end = studio.now + churn.beat / 2 * rng.between(0, 4)
-    events += play(edit studio, end, job => churn.duration(job, seed, :odd_mixes_overrun))
+    events += play(edit studio, end, job => timing.duration(job))
   }
 
   events.retain(event => event.step is :delivered | :delivered_late)

@@ -3,25 +3,20 @@ import mixcores { Event, Graph, Job, Scheduler }
 import random
 import ../src/samples
 import ./support/audit { JobKey, Promise }
-
-type Behavior = exact | sometimes_early | odd_mixes_overrun
-
-// A job's duration depends only on the seed and the job, and not on when it's asked for.
-fn duration(job: Job, seed: u32, behavior: Behavior) -> Int {
-  var rng = random.stream(seed, (job.mix * 1000 + job.buffer) * 1000 + job.effect)
-  if behavior is :exact or rng.chance(0.7) { return job.declared_cost }
-  may_overrun = behavior is :odd_mixes_overrun and job.mix % 2 == 1
-  rng.between(0, job.declared_cost * if may_overrun { 8 } else { 1 })
-}
+import ./support/timing { Behavior, TameBehavior, Timing, steady }
 
 type Session {
-  seed: u32,
-  behavior: Behavior,
+  timing: Timing,
   stride: Int,  // The most ticks to simulate in one call.
   scheduler: Scheduler,
   promises: List<Promise> = [],
   durations: Map<JobKey, Int> = Map(),
   events: List<Event> = [],
+}
+
+fn Session.new(cores: Size, seed: u32, behavior: Behavior, stride: Int) -> Session {
+  timing = Timing { seed, behavior, odds: steady }
+  Session { timing, stride, scheduler: Scheduler.new(cores) }
 }
 
 fn Session.offer_mix(edit self, edit rng: random.Rng) {
@@ -47,8 +42,8 @@ fn Session.offer(edit self, graph: Graph, period: Int) {
 }
 
 fn Session.run_until(edit self, end: Int) {
-  (seed, behavior) = (@seed, @behavior)
-  @play_until(end, job => duration(job, seed, behavior))
+  timing = @timing
+  @play_until(end, job => timing.duration(job))
 }
 
 fn Session.play_until(edit self, end: Int, play: fn(Job) -> Int) {
@@ -80,7 +75,7 @@ fn Session.audit(self) {
 
 fn random_session(seed: u32, behavior: Behavior, stride: Int = 1000) -> Session {
   var rng = random.new(seed)
-  var session = Session { seed, behavior, stride, scheduler: Scheduler.new(rng.between(1, 9)) }
+  var session = Session.new(rng.between(1, 9), seed, behavior, stride)
   for _ in 0..14 {
     session.offer_mix(edit rng)
     if rng.chance(0.5) { session.run_until(session.scheduler.now + rng.below(15)) }
@@ -90,7 +85,7 @@ fn random_session(seed: u32, behavior: Behavior, stride: Int = 1000) -> Session 
   session
 }
 
-test "every rule holds throughout a crowded session" (seed: u32, behavior: Behavior) {
+test "every rule holds throughout a crowded session" (seed: u32, behavior: TameBehavior) {
   random_session(seed, behavior).audit()
 }
 
@@ -100,7 +95,7 @@ fn compare_strides(seed: u32, behavior: Behavior) {
   expect in_leaps.sorted_by(event => event.mix) == in_ticks.sorted_by(event => event.mix)
 }
 
-test "going a tick at a time gives the same events" (seed: u32, behavior: Behavior) {
+test "going a tick at a time gives the same events" (seed: u32, behavior: TameBehavior) {
   compare_strides(seed, behavior)
 }
 
@@ -111,7 +106,7 @@ test "a mix that joins an idle core gets the same spare time, however far its cl
 // Plays a graph with the shortest period that Graham's bound allows on this many cores.
 fn tight_session(graph: Graph, cores: Size, seed: u32, behavior: Behavior) -> Session {
   period = graph.chain + (graph.work - graph.chain) / cores
-  var session = Session { seed, behavior, stride: period, scheduler: Scheduler.new(2 * cores) }
+  var session = Session.new(2 * cores, seed, behavior, stride: period)
 
   // It's added twice, so that one copy may overrun.
   for _ in 0..2 {
@@ -123,7 +118,7 @@ fn tight_session(graph: Graph, cores: Size, seed: u32, behavior: Behavior) -> Se
   session
 }
 
-test "every rule holds for a large mix with no time to spare" (seed: u32, behavior: Behavior) {
+test "every rule holds for a large mix with no time to spare" (seed: u32, behavior: TameBehavior) {
   var rng = random.new(seed)
   graph = if rng.chance(0.5) {
     samples.console(edit rng, rng.between(1, 60), 9)
@@ -137,7 +132,8 @@ test "every rule holds for a large mix with no time to spare" (seed: u32, behavi
 test "every rule holds for wide buses and full batches, on few cores or many" {
   cores = each(1, 2, 3, 4, 5, 6, 7, 8, 9, 16, 33)
   var rng = random.new(cores)
-  session = tight_session(samples.console(edit rng, 140, 6), cores, 1, each(Behavior.all))
+  behavior = each(Behavior.exact, :sometimes_early, :odd_mixes_overrun)
+  session = tight_session(samples.console(edit rng, 140, 6), cores, 1, behavior)
   session.audit()
 }
 
@@ -151,9 +147,9 @@ test "the worst order of effects takes the whole period, and no more" {
   expect session.scheduler.stats(0).slowest == session.promises[0].period
 }
 
-test "every rule holds on a shared core that's exactly full" (seed: u32, behavior: Behavior) {
+test "every rule holds on a shared core that's exactly full" (seed: u32, behavior: TameBehavior) {
   var rng = random.new(seed), twelfths = 12
-  var session = Session { seed, behavior, stride: rng.between(1, 9), scheduler: Scheduler.new(1) }
+  var session = Session.new(1, seed, behavior, stride: rng.between(1, 9))
   while twelfths > 0 {
     share = rng.between(1, min(twelfths, 4))
     effects = rng.between(1, 5)
@@ -170,7 +166,7 @@ test "every rule holds on a shared core that's exactly full" (seed: u32, behavio
 // A few mixes with short periods join one core, and their shares add up to less than 1.
 fn roomy_core(edit rng: random.Rng) -> Session {
   stride = rng.between(1, 200)
-  var session = Session { seed: 0, behavior: :exact, stride, scheduler: Scheduler.new(1) }
+  var session = Session.new(1, 0, :exact, stride)
   (count, has_one_period) = (rng.between(2, 4), rng.chance(0.5))
   for _ in 0..count {
     graph = samples.random_graph(edit rng, 2, 2)

@@ -4,7 +4,7 @@
 import mixcores { Event, Graph, Job, MixId, Placement, Scheduler, Stats }
 import random
 import ../src/samples
-import ./support/audit { JobKey, Promise }
+import ./support/audit { Stint }
 import ./support/cases { light }
 import ./support/plain { PlainScheduler, Spot }
 import ./support/plain_plan { Member, PlainPlan }
@@ -17,9 +17,8 @@ type Session {
   scheduler: Scheduler,
   plan: PlainPlan,
   plain: PlainScheduler = PlainScheduler {},
-  promises: List<Promise> = [],
-  first_buffers: List<Int> = [],  // Of each promise.
-  jobs: List<Job> = [],
+  stints: List<Stint> = [],
+  durations: List<(Job, Int)> = [],
   events: List<Event> = [],
 }
 
@@ -82,44 +81,36 @@ fn Session.set_cores(edit self, count: Size) {
 
 fn Session.begin(edit self, mix: MixId, spot: Spot, first_buffer: Int, now: Int) {
   Spot { graph, period, placement } = spot
-  @promises.push(Promise { owner: mix, graph, period, placement, added_at: now })
-  @first_buffers.push(first_buffer)
+  @stints.push(Stint { mix, graph, period, placement, first_buffer, began_at: now })
 }
 
 fn Session.close(edit self, mix: MixId) {
-  edit promise = @promises[@latest(mix)]
-  promise.closed_at = min(promise.closed_at, @scheduler.now)
+  edit stint = @latest_stint(mix)
+  stint.closed_at = min(stint.closed_at, @scheduler.now)
   @plan.members[mix].next = none
 }
 
-fn Session.latest(self, mix: MixId) -> Int { @promise_for(mix, Int.max_value()) }
-
-// Returns the position of the promise that a buffer arrived under.
-fn Session.promise_for(self, mix: MixId, buffer: Int) -> Int {
-  for at, promise in reverse @promises {
-    if promise.owner == mix and @first_buffers[at] <= buffer { return at }
-  }
-
-  panic("no such mix")
+fn Session.latest_stint(self, mix: MixId) -> edit Stint {
+  @stints.last_where(stint => stint.mix == mix) else panic("no such mix")
 }
 
 // Counts a closed mix's buffers.
 fn Session.count_arrivals(self, mix: MixId) -> Int {
-  Promise { period, added_at, closed_at, .. } = @promises[@latest(mix)]
-  @first_buffers[@latest(mix)] + (closed_at - added_at) / period + 1
+  Stint { period, first_buffer, began_at, closed_at, .. } = @latest_stint(mix)
+  first_buffer + (closed_at - began_at) / period + 1
 }
 
 // The handover is the first end of a period, after the call, by which every buffer is delivered.
 fn Session.hand_over_if_due(edit self, mix: MixId, tick: Int) {
   if @plan.members[mix].status is :playing | :gone { return }
-  Promise { period, added_at, .. } = @promises[@latest(mix)]
-  if (tick - added_at) % period != 0 { return }
+  Stint { period, began_at, .. } = @latest_stint(mix)
+  if (tick - began_at) % period != 0 { return }
   delivered = @events.count(
     event => event.mix == mix and event.time <= tick and event.step is :delivered | :delivered_late
   )
   if delivered < @count_arrivals(mix) { return }
 
-  @promises[@latest(mix)].ended_at = tick
+  @latest_stint(mix).ended_at = tick
   next = @plan.members[mix].next
   if next is some(spot) { @begin(mix, spot, @count_arrivals(mix), tick) }
   @plan.members[mix] = Member { status: if next is none { :gone } else { :playing }, here: next }
@@ -131,8 +122,9 @@ fn Session.advance(edit self, ticks: Int) {
   @scheduler.run_until(
     start + ticks,
     job => {
-      @jobs.push(job)
-      timing.duration(job)
+      duration = timing.duration(job)
+      @durations.push((job, duration))
+      duration
     },
     event => events.push(event),
   )
@@ -160,29 +152,9 @@ fn Session.compare_plans(self) {
 }
 
 fn Session.audit(self) {
-  var durations = Map<JobKey, Int>()
-  for job in @jobs {
-    at = @promise_for(job.mix, job.buffer)
-    expect job.declared_cost == @promises[at].graph.effects[job.effect].cost
-    key = JobKey { mix: at, buffer: job.buffer - @first_buffers[at], effect: job.effect }
-    expect durations.put(key, @timing.duration(job)) is none
-  }
-
-  events = @events.map(event => {
-    at = @promise_for(event.mix, event.buffer)
-    Event { ..event, mix: at, buffer: event.buffer - @first_buffers[at] }
-  })
-
-  var totals = @plan.members.map(_ => Stats { delivered: 0, missed: 0, slowest: 0 })
-  for at, stats in audit.audit(@promises, durations, events, @scheduler.now) {
-    edit total = totals[@promises[at].owner]
-    total.delivered += stats.delivered
-    total.missed += stats.missed
-    total.slowest = max(total.slowest, stats.slowest)
-  }
-
-  for mix, total in totals {
-    expect @scheduler.stats(mix) == total
+  true_stats = audit.audit(@stints, @durations, @events, @scheduler.now)
+  for mix, stats in true_stats {
+    expect @scheduler.stats(mix) == stats
     expect @events.filter(event => event.mix == mix).map(event => event.time).is_sorted()
   }
 }
@@ -327,7 +299,7 @@ fn play_one_crowded_tick(seed: u32) {
 
   session.advance(63)
   for mix in 0..session.plan.members.size {
-    Promise { graph, period, .. } = copy session.promises[mix]
+    Stint { graph, period, .. } = copy session.stints[mix]
     match rng.below(6) {
       0 | 1 => session.leave(mix)
       2 | 3 => session.change(mix, light(2), 16 << rng.below(4), :runs_away)

@@ -2,15 +2,15 @@
 import mixcores { Event, Graph, Job, Scheduler }
 import random
 import ../src/samples
-import ./support/audit { JobKey, Promise }
+import ./support/audit { Stint }
 import ./support/timing { Behavior, TameBehavior, Timing, steady }
 
 type Session {
   timing: Timing,
   stride: Int,  // The most ticks to simulate in one call.
   scheduler: Scheduler,
-  promises: List<Promise> = [],
-  durations: Map<JobKey, Int> = Map(),
+  stints: List<Stint> = [],
+  durations: List<(Job, Int)> = [],
   events: List<Event> = [],
 }
 
@@ -32,11 +32,12 @@ fn Session.offer_mix(edit self, edit rng: random.Rng) {
 
 fn Session.offer(edit self, graph: Graph, period: Int) {
   mix = @scheduler.add(graph, period) catch :capacity(_) { return }
-  @promises.push(Promise {
-    owner: mix,
+  @stints.push(Stint {
+    mix,
+    first_buffer: 0,
     graph,
     period,
-    added_at: @scheduler.now,
+    began_at: @scheduler.now,
     placement: @scheduler.placements()[mix],
   })
 }
@@ -53,11 +54,9 @@ fn Session.play_until(edit self, end: Int, play: fn(Job) -> Int) {
     @scheduler.run_until(
       to,
       job => {
-        key = JobKey { mix: job.mix, buffer: job.buffer, effect: job.effect }
-        expect not @durations.has(key)
-        expect job.declared_cost == @promises[job.mix].graph.effects[job.effect].cost
-        @durations[key] = play(job)
-        @durations[key]
+        duration = play(job)
+        @durations.push((job, duration))
+        duration
       },
       event => @events.push(event),
     )
@@ -69,8 +68,11 @@ fn Session.play_until(edit self, end: Int, play: fn(Job) -> Int) {
 }
 
 fn Session.audit(self) {
-  true_stats = audit.audit(@promises, @durations, @events, @scheduler.now)
-  for mix, stats in true_stats { expect @scheduler.stats(mix) == stats }
+  true_stats = audit.audit(@stints, @durations, @events, @scheduler.now)
+  for mix, stats in true_stats {
+    expect @scheduler.stats(mix) == stats
+    expect @events.filter(event => event.mix == mix).map(event => event.time).is_sorted()
+  }
 }
 
 fn random_session(seed: u32, behavior: Behavior, stride: Int = 1000) -> Session {
@@ -114,7 +116,7 @@ fn tight_session(graph: Graph, cores: Size, seed: u32, behavior: Behavior) -> Se
     session.run_until(session.scheduler.now + period * 3 / 2)
   }
 
-  expect session.promises.size == 2
+  expect session.stints.size == 2
   session
 }
 
@@ -144,7 +146,7 @@ test "the worst order of effects takes the whole period, and no more" {
   session = tight_session(graph, cores, 1, :exact)
   session.audit()
   expect session.scheduler.free_cores() == 0
-  expect session.scheduler.stats(0).slowest == session.promises[0].period
+  expect session.scheduler.stats(0).slowest == session.stints[0].period
 }
 
 test "every rule holds on a shared core that's exactly full" (seed: u32, behavior: TameBehavior) {
@@ -174,7 +176,7 @@ fn roomy_core(edit rng: random.Rng) -> Session {
     if rng.chance(0.5) { session.run_until(session.scheduler.now + rng.below(10)) }
   }
 
-  expect session.promises.size == count
+  expect session.stints.size == count
   session
 }
 
@@ -188,7 +190,7 @@ test "spare time is shared evenly, however mixes change their habits" (seed: u32
   var session = roomy_core(edit rng)
   for _ in 0..5 {
     if rng.chance(0.2) { session.offer(samples.series([1]), rng.between(10, 40)) }
-    excesses = any_excesses(edit rng, session.promises.size)
+    excesses = any_excesses(edit rng, session.stints.size)
     session.play_until(
       session.scheduler.now + rng.below(400),
       job => max(job.declared_cost + excesses[job.mix], 0),
@@ -203,10 +205,10 @@ test "a mix that stalls and then keeps to its costs catches up, whatever the oth
 ) {
   var rng = random.new(seed)
   var session = roomy_core(edit rng)
-  (mine, stall) = (rng.below(session.promises.size), rng.between(3, 30))
+  (mine, stall) = (rng.below(session.stints.size), rng.between(3, 30))
 
   // Small excesses often take just the time that's spare, so that those mixes never fall behind.
-  excesses = session.promises.map(_ => if rng.chance(0.1) { 1000 } else { rng.below(8) })
+  excesses = session.stints.map(_ => if rng.chance(0.1) { 1000 } else { rng.below(8) })
   missed = List.filled_by(2, half => {
     session.scheduler.run_until(
       (half + 1) * 3000,

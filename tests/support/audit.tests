@@ -1,32 +1,81 @@
 // Judges a scheduler by its events alone, against the rules in NOTES.md. It's written from those
 // rules, and searches plain maps where the scheduler counts.
-import mixcores { EffectId, Event, Graph, MixId, Placement, Stats }
+import mixcores { EffectId, Event, Graph, Job, MixId, Placement, Stats, Step }
 
-// What was promised to a mix for one of its graphs. Here the `mix` of an event or a job is the
-// position of its promise, and buffers count from the graph's first.
-pub data Promise {
-  owner: MixId,
+// The time that a mix spends playing one graph.
+pub data Stint {
+  mix: MixId,
   graph: Graph,
   period: Int,
   placement: Placement,
-  added_at: Int,
-  closed_at: Int = Int.max_value(),  // When the mix was told to leave or change.
-  ended_at: Int = Int.max_value(),   // Its handover.
+  first_buffer: Int,
+  began_at: Int,                     // When the mix joined, or had its last handover.
+  closed_at: Int = Int.max_value(),  // When it was told to leave or change.
+  ended_at: Int = Int.max_value(),   // Its next handover.
 }
 
-pub data JobKey { mix: MixId, buffer: Int, effect: EffectId }
+// A position in the list of stints.
+type StintId = Int
+
+// In these two, buffers count from the stint's first.
+data JobKey { stint_id: StintId, buffer: Int, effect: EffectId }
+data StintEvent { time: Int, core: Size, stint_id: StintId, buffer: Int, step: Step }
 
 data Progress { started_at: Int, ticks_run: Int = 0, finished_at: Int? = none }
 data Core { job: JobKey? = none, since: Int = 0 }
 
+// `durations` has the time that each job really took. Returns each mix's true stats.
 pub fn audit(
-  promises: [Promise],
-  durations: Map<JobKey, Int>,
+  stints: [Stint],
+  durations: [(Job, Int)],
   events: [Event],
   end: Int,
+) -> Map<MixId, Stats> {
+  stint_events = events.map(event => in_its_stint(event, stints))
+  var totals = Map<MixId, Stats>()
+  for id, stats in check_stints(stints, index_jobs(durations, stints), stint_events, end) {
+    edit total = totals.get_or_insert(stints[id].mix, Stats { delivered: 0, missed: 0, slowest: 0 })
+    total.delivered += stats.delivered
+    total.missed += stats.missed
+    total.slowest = max(total.slowest, stats.slowest)
+  }
+
+  totals
+}
+
+// Returns the stint that a buffer arrived in, and its number there.
+fn locate(mix: MixId, buffer: Int, stints: [Stint]) -> (StintId, Int) {
+  id = stints.find_last_where(stint => stint.mix == mix and stint.first_buffer <= buffer)
+    else panic("no such mix")
+  (id, buffer - stints[id].first_buffer)
+}
+
+fn in_its_stint(event: Event, stints: [Stint]) -> StintEvent {
+  (stint_id, buffer) = locate(event.mix, event.buffer, stints)
+  StintEvent { time: event.time, core: event.core, stint_id, buffer, step: event.step }
+}
+
+// Each job is asked for once, with its effect's cost.
+fn index_jobs(durations: [(Job, Int)], stints: [Stint]) -> Map<JobKey, Int> {
+  var by_key = Map<JobKey, Int>()
+  for (job, ticks) in durations {
+    (stint_id, buffer) = locate(job.mix, job.buffer, stints)
+    expect job.declared_cost == stints[stint_id].graph.effects[job.effect].cost
+    expect by_key.put(JobKey { stint_id, buffer, effect: job.effect }, ticks) is none
+  }
+
+  by_key
+}
+
+// Returns each stint's true stats.
+fn check_stints(
+  stints: [Stint],
+  durations: Map<JobKey, Int>,
+  events: [StintEvent],
+  end: Int,
 ) -> List<Stats> {
-  check_placements(promises, events)
-  jobs = replay(promises, events)
+  check_placements(stints, events)
+  jobs = replay(stints, events)
   expect jobs.size == durations.size
   for key, job in jobs {
     expect if job.finished_at is none {
@@ -36,19 +85,19 @@ pub fn audit(
     }
   }
 
-  for placement in Set.of(promises.map(promise => promise.placement)) {
-    if placement is :shared(core) { check_spare_time(core, promises, events, end) }
+  for placement in Set.of(stints.map(stint => stint.placement)) {
+    if placement is :shared(core) { check_spare_time(core, stints, events, end) }
   }
 
-  List.filled_by(promises.size, mix => {
-    promise = promises[mix]
-    stats = check_deliveries(mix, promise, jobs, events, end)
-    if promise.placement is :dedicated(cores) {
-      check_no_idling(mix, promise, cores.size, jobs, end)
+  List.filled_by(stints.size, stint_id => {
+    stint = stints[stint_id]
+    stats = check_deliveries(stint_id, stint, jobs, events, end)
+    if stint.placement is :dedicated(cores) {
+      check_no_idling(stint_id, stint, cores.size, jobs, end)
     }
 
     has_overrun = durations.any(
-      (key, ticks) => key.mix == mix and ticks > promise.graph.effects[key.effect].cost
+      (key, ticks) => key.stint_id == stint_id and ticks > stint.graph.effects[key.effect].cost
     )
     expect has_overrun or stats.missed == 0
     stats
@@ -56,28 +105,28 @@ pub fn audit(
 }
 
 // A mix runs only on its own cores, and nobody else runs on dedicated ones.
-fn check_placements(promises: [Promise], events: [Event]) {
-  for owner, promise in promises {
+fn check_placements(stints: [Stint], events: [StintEvent]) {
+  for id, stint in stints {
     for event in events {
-      is_held = promise.added_at <= event.time <= promise.ended_at
-      expect match promise.placement {
-        :dedicated(cores) if event.mix == owner => is_held and cores.has(event.core)
+      is_held = stint.began_at <= event.time <= stint.ended_at
+      expect match stint.placement {
+        :dedicated(cores) if event.stint_id == id => is_held and cores.has(event.core)
         :dedicated(cores) =>
-          not is_held or not cores.has(event.core) or are_consecutive(promise, promises[event.mix])
-        :shared(core) => event.mix != owner or (is_held and event.core == core)
-        :nowhere => event.mix != owner
+          not is_held or not cores.has(event.core) or are_consecutive(stint, stints[event.stint_id])
+        :shared(core) => event.stint_id != id or (is_held and event.core == core)
+        :nowhere => event.stint_id != id
       }
     }
   }
 }
 
-fn are_consecutive(one: Promise, other: Promise) -> Bool {
-  one.ended_at == other.added_at or other.ended_at == one.added_at
+fn are_consecutive(one: Stint, other: Stint) -> Bool {
+  one.ended_at == other.began_at or other.ended_at == one.began_at
 }
 
 // A job starts once, after its buffer has arrived and its inputs have finished. A core runs one job
 // at a time.
-fn replay(promises: [Promise], events: [Event]) -> Map<JobKey, Progress> {
+fn replay(stints: [Stint], events: [StintEvent]) -> Map<JobKey, Progress> {
   var jobs = Map<JobKey, Progress>(), cores = Map<Int, Core>()
   for event in events {
     effect = match event.step {
@@ -85,12 +134,12 @@ fn replay(promises: [Promise], events: [Event]) -> Map<JobKey, Progress> {
       :delivered | :delivered_late => continue
     }
 
-    key = JobKey { mix: event.mix, buffer: event.buffer, effect }
+    key = JobKey { stint_id: event.stint_id, buffer: event.buffer, effect }
     if event.step is :started(_) {
-      promise = promises[event.mix]
+      stint = stints[event.stint_id]
       expect not jobs.has(key)
-      expect min(event.time, promise.closed_at) >= promise.added_at + event.buffer * promise.period
-      for input in promise.graph.effects[effect].inputs {
+      expect min(event.time, stint.closed_at) >= stint.began_at + event.buffer * stint.period
+      for input in stint.graph.effects[effect].inputs {
         expect jobs[JobKey { ..key, effect: input }].finished_at is some(time)
           and time <= event.time
       }
@@ -117,22 +166,22 @@ fn replay(promises: [Promise], events: [Event]) -> Map<JobKey, Progress> {
 
 // An effect that's ready only waits while all of its mix's dedicated cores are busy.
 fn check_no_idling(
-  mix: MixId,
-  promise: Promise,
+  stint_id: StintId,
+  stint: Stint,
   cores: Int,
   jobs: Map<JobKey, Progress>,
   end: Int,
 ) {
   var busy = List.filled(end + 1, 0)
   for key, job in jobs {
-    if key.mix != mix { continue }
+    if key.stint_id != stint_id { continue }
     for tick in job.started_at..(job.finished_at else (end + 1)) { busy[tick] += 1 }
   }
 
-  var begins = promise.added_at, buffer = 0
-  while begins <= end and promise.added_at + buffer * promise.period <= promise.closed_at {
-    for id, effect in promise.graph.effects {
-      key = JobKey { mix, buffer, effect: id }
+  var begins = stint.began_at, buffer = 0
+  while begins <= end and stint.began_at + buffer * stint.period <= stint.closed_at {
+    for id, effect in stint.graph.effects {
+      key = JobKey { stint_id, buffer, effect: id }
       var ready = begins
       for input in effect.inputs {
         ready = max(ready, jobs.get(JobKey { ..key, effect: input })?.finished_at else (end + 1))
@@ -142,18 +191,18 @@ fn check_no_idling(
       expect ready <= started and busy[ready..started].all(count => count == cores)
     }
 
-    delivered = completion(mix, buffer, promise.graph, jobs) else return
+    delivered = completion(stint_id, buffer, stint.graph, jobs) else return
     buffer += 1
-    begins = max(delivered, promise.added_at + buffer * promise.period)
+    begins = max(delivered, stint.began_at + buffer * stint.period)
   }
 }
 
 data Sharer {
-  mix: MixId,
+  stint_id: StintId,
   delivered: Int = 0,
   ticks_run: Int = 0,  // In this period.
 
-  // For each owner, the most spare time that it's had over this one, in any stretch up to now in
+  // For each mix, the most spare time that it's had over this one, in any stretch up to now in
   // which this one has always had an unfinished buffer.
   leads: List<Int>,
 }
@@ -161,80 +210,82 @@ data Sharer {
 // A shared core never idles while a buffer waits, runs declared work before any spare time, and
 // lets no mix's spare time lead a waiting neighbor's by more than twice the longest period that
 // it has had since it was last idle.
-fn check_spare_time(core: Size, promises: [Promise], events: [Event], end: Int) {
+fn check_spare_time(core: Size, stints: [Stint], events: [StintEvent], end: Int) {
   events_at = events
-    .filter(event => promises[event.mix].placement == :shared(core))
-    .group_by(event => Int(event.time))
-  var sharers = List<Sharer>(), running: MixId? = none, longest_period = 0
+    .filter(event => stints[event.stint_id].placement == :shared(core))
+    .group_by(event => event.time)
+  var sharers = List<Sharer>(), running: StintId? = none, longest_period = 0
   for tick in 0..end {
-    for mix, promise in promises {
-      if promise.added_at == tick and promise.placement == :shared(core) {
-        earlier = sharers.last_where(each => promises[each.mix].owner == promise.owner)
-        sharers.push(Sharer { mix, leads: earlier?.leads else List.filled(promises.size, 0) })
+    for stint_id, stint in stints {
+      if stint.began_at == tick and stint.placement == :shared(core) {
+        earlier = sharers.last_where(each => stints[each.stint_id].mix == stint.mix)
+        sharers.push(Sharer { stint_id, leads: earlier?.leads else List.filled(stints.size, 0) })
       }
     }
 
     for event in events_at.get(tick) else [] {
-      edit sharer = sharers.first_where(each => each.mix == event.mix) else panic("not added yet")
+      edit sharer =
+        sharers.first_where(each => each.stint_id == event.stint_id) else panic("not added yet")
       match event.step {
-        :started(_) | :resumed(_) => running = event.mix
+        :started(_) | :resumed(_) => running = event.stint_id
         :paused(_) | :finished(_) => running = none
         :delivered | :delivered_late => sharer.delivered += 1
       }
     }
 
-    sharers.retain(sharer => promises[sharer.mix].ended_at > tick)
-    var taker: MixId? = none, is_any_owed = false
+    sharers.retain(sharer => stints[sharer.stint_id].ended_at > tick)
+    var taker: StintId? = none, is_any_owed = false
     for edit sharer in sharers {
-      promise = promises[sharer.mix]
-      longest_period = max(longest_period, promise.period)
-      if (tick - promise.added_at) % promise.period == 0 { sharer.ticks_run = 0 }
-      if not sharer.is_waiting(promise, tick) { continue }
+      stint = stints[sharer.stint_id]
+      longest_period = max(longest_period, stint.period)
+      if (tick - stint.began_at) % stint.period == 0 { sharer.ticks_run = 0 }
+      if not sharer.is_waiting(stint, tick) { continue }
 
       expect running is not none
-      if sharer.ticks_run < promise.graph.work {
+      if sharer.ticks_run < stint.graph.work {
         is_any_owed = true
-      } else if running == sharer.mix {
+      } else if running == sharer.stint_id {
         taker = running
       }
 
-      sharer.ticks_run += Int(running == sharer.mix)
+      sharer.ticks_run += Int(running == sharer.stint_id)
     }
 
     if running is none { longest_period = 0 }
     expect taker is none or not is_any_owed
     for edit sharer in sharers {
-      if not sharer.is_waiting(promises[sharer.mix], tick) {
+      if not sharer.is_waiting(stints[sharer.stint_id], tick) {
         sharer.leads.fill(0)
-      } else if taker == sharer.mix {
+      } else if taker == sharer.stint_id {
         for edit lead in sharer.leads { lead = max(lead - 1, 0) }
       } else if taker is some(other) {
-        sharer.leads[promises[other].owner] += 1
-        expect sharer.leads[promises[other].owner] <= 2 * longest_period
+        sharer.leads[stints[other].mix] += 1
+        expect sharer.leads[stints[other].mix] <= 2 * longest_period
       }
     }
   }
 }
 
-fn Sharer.is_waiting(self, promise: Promise, tick: Int) -> Bool {
-  promise.added_at + @delivered * promise.period <= min(tick, promise.closed_at)
+fn Sharer.is_waiting(self, stint: Stint, tick: Int) -> Bool {
+  stint.began_at + @delivered * stint.period <= min(tick, stint.closed_at)
 }
 
 // Buffers are delivered in order, just as their last effects finish. Returns the true stats.
 fn check_deliveries(
-  mix: MixId,
-  promise: Promise,
+  stint_id: StintId,
+  stint: Stint,
   jobs: Map<JobKey, Progress>,
-  events: [Event],
+  events: [StintEvent],
   end: Int,
 ) -> Stats {
-  deliveries =
-    events.filter(event => event.mix == mix and event.step is :delivered | :delivered_late)
+  deliveries = events.filter(
+    event => event.stint_id == stint_id and event.step is :delivered | :delivered_late
+  )
   var stats = Stats { delivered: 0, missed: 0, slowest: 0 }
-  for buffer in 0..=(min(end, promise.closed_at) - promise.added_at) / promise.period {
-    arrival = promise.added_at + buffer * promise.period
-    due = arrival + promise.period
-    if completion(mix, buffer, promise.graph, jobs) is some(time) {
+  for buffer in 0..=(min(end, stint.closed_at) - stint.began_at) / stint.period {
+    arrival = stint.began_at + buffer * stint.period
+    due = arrival + stint.period
+    if completion(stint_id, buffer, stint.graph, jobs) is some(time) {
       expect deliveries[buffer].buffer == buffer and deliveries[buffer].time == time
       expect (deliveries[buffer].step is :delivered_late) == (time > due)
       stats.delivered += 1
@@ -250,10 +301,10 @@ fn check_deliveries(
 }
 
 // Returns when a buffer's last effect finished, or none if any of them hasn't.
-fn completion(mix: MixId, buffer: Int, graph: Graph, jobs: Map<JobKey, Progress>) -> Int? {
+fn completion(stint_id: StintId, buffer: Int, graph: Graph, jobs: Map<JobKey, Progress>) -> Int? {
   var latest = 0
   for effect in 0..graph.effects.size {
-    job = try jobs.get(JobKey { mix, buffer, effect })
+    job = try jobs.get(JobKey { stint_id, buffer, effect })
     latest = max(latest, try job.finished_at)
   }
 

@@ -3,7 +3,7 @@
 import mixcores { Event, Graph, MixId, Scheduler, Stats }
 import random
 import ../src/samples
-import ./churn
+import ./support/beats { beat, on_the_beat }
 import ./support/cases { a, d, delivery, heavy, light, play, run, story, studio_with }
 import ./support/timing { Timing, erratic }
 
@@ -100,7 +100,7 @@ fn play_at_random(seed: u32, repeats: Bool) -> List<Heard> {
   timing = Timing { seed, behavior: :odd_mixes_overrun, odds: erratic }
   for _ in 0..40 {
     for mix in 0..=requests.size {
-      (graph, period) = churn.on_the_beat(edit rng)
+      (graph, period) = on_the_beat(edit rng)
       if mix == requests.size {
         _ = studio.add(graph, period) catch :capacity(_) { continue }
         requests.push((graph, period))
@@ -114,7 +114,7 @@ fn play_at_random(seed: u32, repeats: Bool) -> List<Heard> {
       }
     }
 
-    end = studio.now + churn.beat / 2 * rng.between(0, 4)
+    end = studio.now + beat / 2 * rng.between(0, 4)
     events += play(edit studio, end, job => timing.duration(job))
   }
 

@@ -1,25 +1,11 @@
 // Random sessions, in which mixes keep asking to join until the cores are crowded.
-import mixcores { Event, Graph, Job, Scheduler }
+import mixcores { Graph }
 import random
 import ../src/samples
-import ./support/audit { Stint }
+import ./support/session { Session }
 import ./support/timing { Behavior, TameBehavior, Timing, steady }
 
-type Session {
-  timing: Timing,
-  stride: Int,  // The most ticks to simulate in one call.
-  scheduler: Scheduler,
-  stints: List<Stint> = [],
-  durations: List<(Job, Int)> = [],
-  events: List<Event> = [],
-}
-
-fn Session.new(cores: Size, seed: u32, behavior: Behavior, stride: Int) -> Session {
-  timing = Timing { seed, behavior, odds: steady }
-  Session { timing, stride, scheduler: Scheduler.new(cores) }
-}
-
-fn Session.offer_mix(edit self, edit rng: random.Rng) {
+fn offer_any_mix(edit session: Session, edit rng: random.Rng) {
   graph = samples.random_graph(edit rng, 7, 4)
   period = if rng.chance(0.3) {
     rng.between(graph.chain, graph.work)
@@ -27,63 +13,19 @@ fn Session.offer_mix(edit self, edit rng: random.Rng) {
     graph.work * rng.between(2, 4) + rng.below(2)
   }
 
-  @offer(graph, period)
-}
-
-fn Session.offer(edit self, graph: Graph, period: Int) {
-  mix = @scheduler.add(graph, period) catch :capacity(_) { return }
-  @stints.push(Stint {
-    mix,
-    first_buffer: 0,
-    graph,
-    period,
-    began_at: @scheduler.now,
-    placement: @scheduler.placements()[mix],
-  })
-}
-
-fn Session.run_until(edit self, end: Int) {
-  timing = @timing
-  @play_until(end, job => timing.duration(job))
-}
-
-fn Session.play_until(edit self, end: Int, play: fn(Job) -> Int) {
-  loop {
-    (from, to) = (@scheduler.now, min(end, @scheduler.now + @stride))
-    earlier_events = @events.size
-    @scheduler.run_until(
-      to,
-      job => {
-        duration = play(job)
-        @durations.push((job, duration))
-        duration
-      },
-      event => @events.push(event),
-    )
-
-    // No event is left over from time that was skipped, or comes early.
-    expect @events[earlier_events..].all(event => from <= event.time <= to)
-    if @scheduler.now == end { return }
-  }
-}
-
-fn Session.audit(self) {
-  true_stats = audit.audit(@stints, @durations, @events, @scheduler.now)
-  for mix, stats in true_stats {
-    expect @scheduler.stats(mix) == stats
-    expect @events.filter(event => event.mix == mix).map(event => event.time).is_sorted()
-  }
+  session.offer(graph, period)
 }
 
 fn random_session(seed: u32, behavior: Behavior, stride: Int = 1000) -> Session {
   var rng = random.new(seed)
-  var session = Session.new(rng.between(1, 9), seed, behavior, stride)
+  timing = Timing { seed, behavior, odds: steady }
+  var session = Session.new(rng.between(1, 9), timing, stride)
   for _ in 0..14 {
-    session.offer_mix(edit rng)
-    if rng.chance(0.5) { session.run_until(session.scheduler.now + rng.below(15)) }
+    offer_any_mix(edit session, edit rng)
+    if rng.chance(0.5) { session.advance(rng.below(15)) }
   }
 
-  session.run_until(session.scheduler.now + 100)
+  session.advance(100)
   session
 }
 
@@ -108,12 +50,13 @@ test "a mix that joins an idle core gets the same spare time, however far its cl
 // Plays a graph with the shortest period that Graham's bound allows on this many cores.
 fn tight_session(graph: Graph, cores: Size, seed: u32, behavior: Behavior) -> Session {
   period = graph.chain + (graph.work - graph.chain) / cores
-  var session = Session.new(2 * cores, seed, behavior, stride: period)
+  timing = Timing { seed, behavior, odds: steady }
+  var session = Session.new(2 * cores, timing, stride: period)
 
   // It's added twice, so that one copy may overrun.
   for _ in 0..2 {
     session.offer(graph, period)
-    session.run_until(session.scheduler.now + period * 3 / 2)
+    session.advance(period * 3 / 2)
   }
 
   expect session.stints.size == 2
@@ -151,29 +94,30 @@ test "the worst order of effects takes the whole period, and no more" {
 
 test "every rule holds on a shared core that's exactly full" (seed: u32, behavior: TameBehavior) {
   var rng = random.new(seed), twelfths = 12
-  var session = Session.new(1, seed, behavior, stride: rng.between(1, 9))
+  timing = Timing { seed, behavior, odds: steady }
+  var session = Session.new(1, timing, stride: rng.between(1, 9))
   while twelfths > 0 {
     share = rng.between(1, min(twelfths, 4))
     effects = rng.between(1, 5)
     session.offer(samples.series(List.filled(effects, share)), 12 * effects)
-    session.run_until(session.scheduler.now + rng.below(30))
+    session.advance(rng.below(30))
     twelfths -= share
   }
 
   expect session.scheduler.add(samples.series([1]), 1_000_000) fails :capacity(_)
-  session.run_until(session.scheduler.now + 300)
+  session.advance(300)
   session.audit()
 }
 
 // A few mixes with short periods join one core, and their shares add up to less than 1.
 fn roomy_core(edit rng: random.Rng) -> Session {
   stride = rng.between(1, 200)
-  var session = Session.new(1, 0, :exact, stride)
+  var session = Session.new(1, Timing { seed: 0, behavior: :exact, odds: steady }, stride)
   (count, has_one_period) = (rng.between(2, 4), rng.chance(0.5))
   for _ in 0..count {
     graph = samples.random_graph(edit rng, 2, 2)
     session.offer(graph, count * if has_one_period { 5 } else { graph.work + rng.between(1, 3) })
-    if rng.chance(0.5) { session.run_until(session.scheduler.now + rng.below(10)) }
+    if rng.chance(0.5) { session.advance(rng.below(10)) }
   }
 
   expect session.stints.size == count
@@ -191,10 +135,7 @@ test "spare time is shared evenly, however mixes change their habits" (seed: u32
   for _ in 0..5 {
     if rng.chance(0.2) { session.offer(samples.series([1]), rng.between(10, 40)) }
     excesses = any_excesses(edit rng, session.stints.size)
-    session.play_until(
-      session.scheduler.now + rng.below(400),
-      job => max(job.declared_cost + excesses[job.mix], 0),
-    )
+    session.play_for(rng.below(400), job => max(job.declared_cost + excesses[job.mix], 0))
   }
 
   session.audit()

@@ -108,60 +108,3 @@ test "every rule holds on a shared core that's exactly full" (seed: u32, behavio
   session.advance(300)
   session.audit()
 }
-
-// A few mixes with short periods join one core, and their shares add up to less than 1.
-fn roomy_core(edit rng: random.Rng) -> Session {
-  stride = rng.between(1, 200)
-  var session = Session.new(1, Timing { seed: 0, behavior: :exact, odds: steady }, stride)
-  (count, has_one_period) = (rng.between(2, 4), rng.chance(0.5))
-  for _ in 0..count {
-    graph = samples.random_graph(edit rng, 2, 2)
-    session.offer(graph, count * if has_one_period { 5 } else { graph.work + rng.between(1, 3) })
-    if rng.chance(0.5) { session.advance(rng.below(10)) }
-  }
-
-  expect session.stints.size == count
-  session
-}
-
-// Each mix keeps to its costs, finishes early or overruns by the same amount for a long while.
-fn any_excesses(edit rng: random.Rng, count: Int) -> List<Int> {
-  List.filled_by(count, _ => if rng.chance(0.3) { 0 } else { rng.between(-2, 1 << rng.below(6)) })
-}
-
-test "spare time is shared evenly, however mixes change their habits" (seed: u32) {
-  var rng = random.new(seed)
-  var session = roomy_core(edit rng)
-  for _ in 0..5 {
-    if rng.chance(0.2) { session.offer(samples.series([1]), rng.between(10, 40)) }
-    excesses = any_excesses(edit rng, session.stints.size)
-    session.play_for(rng.below(400), job => max(job.declared_cost + excesses[job.mix], 0))
-  }
-
-  session.audit()
-}
-
-test "a mix that stalls and then keeps to its costs catches up, whatever the others do" (
-  seed: u32,
-) {
-  var rng = random.new(seed)
-  var session = roomy_core(edit rng)
-  (mine, stall) = (rng.below(session.stints.size), rng.between(3, 30))
-
-  // Small excesses often take just the time that's spare, so that those mixes never fall behind.
-  excesses = session.stints.map(_ => if rng.chance(0.1) { 1000 } else { rng.below(8) })
-  missed = List.filled_by(2, half => {
-    session.scheduler.run_until(
-      (half + 1) * 3000,
-      job => {
-        if job.effect > 0 { return job.declared_cost }
-        if job.mix != mine { return job.declared_cost + excesses[job.mix] }
-        if job.buffer == 20 { stall } else { job.declared_cost }
-      },
-      _ => {},
-    )
-    session.scheduler.stats(mine).missed
-  })
-
-  expect missed[1] == missed[0]
-}

@@ -1,19 +1,22 @@
 // Which cores are free. A core can be held several times, and is free once each hold is released.
 import ./core_set { CoreSet }
-import ./tournament { Tournament, vacant }
+import ./tournament { Tournament, no_key }
+
+// This stands in place of a count of holds, for a core that has been given back.
+const gap = no_key
 
 pub type CorePool {
   pub readonly cores: CoreSet,
-  holds: Tournament,  // A gap's slot is vacant, and the cores past the last slot are all free.
+  holds: Tournament,  // Indexed by core. The cores past the last slot are all free.
   held: Size,
 }
-  claim @holds.slots <= @cores.end, @held == @holds.keys.count(key => 0 < key < vacant)
-  claim every core in 0..@cores.end { @cores.has(core) == (@holds.keys.get(core) != vacant) }
+  claim @holds.slots <= @cores.end, @held == @holds.keys.count(key => 0 < key < gap)
+  claim every core in 0..@cores.end { @cores.has(core) == (@holds.keys.get(core) != gap) }
 
 pub spec fn CorePool.holds_on(self, core: Int) -> Int {
   claim result >= 0, result == 0 or @cores.has(core)
 
-  if @holds.keys.get(core) is some(key) and key < vacant { key } else { 0 }
+  if @holds.keys.get(core) is some(key) and key < gap { key } else { 0 }
 }
 
 pub spec fn CorePool.is_free(self, core: Int) -> Bool { @cores.has(core) and @holds_on(core) == 0 }
@@ -38,13 +41,13 @@ pub fn CorePool.count_free(self) -> Size {
 pub fn CorePool.has(self, core: Int) -> Bool {
   claim result == @cores.has(core)
 
-  0 <= core < @cores.end and (core >= @holds.slots or @holds.key(core) < vacant)
+  0 <= core < @cores.end and (core >= @holds.slots or @holds.key(core) < gap)
 }
 
 pub fn CorePool.is_held(self, core: Size) -> Bool {
   claim result == (@holds_on(core) > 0)
 
-  core < @holds.slots and 0 < @holds.key(core) < vacant
+  core < @holds.slots and 0 < @holds.key(core) < gap
 }
 
 internal fn CorePool.lowest_free(self, count: Size) -> List<Size> {
@@ -98,7 +101,7 @@ internal fn CorePool.hold(edit self, cores: [Size]) {
     }
 
     holds = @holds.key(core) + 1
-    if holds == vacant { panic("each hold is in memory") }
+    if holds == gap { panic("each hold is in memory") }
     @set(core, holds)
   }
 }
@@ -161,7 +164,7 @@ fn CorePool.remove(edit self, core: Size) {
     @holds.pop()
     @cores.move_end(core)
   } else {
-    @holds.set(core, vacant)
+    @holds.set(core, gap)
     @cores.make_gap(core)
   }
 }
@@ -190,7 +193,7 @@ spec fn CorePool.has_holds_of(self, before: CorePool) -> Bool {
 }
 
 fn CorePool.set(edit self, core: Size, holds: Int) {
-  proved require core < @holds.slots, @cores.has(core), 0 <= holds < vacant
+  proved require core < @holds.slots, @cores.has(core), 0 <= holds < gap
   claim @holds.keys == (old @holds.keys).with_item_at(core, holds)
 
   @held = @held + Int(holds > 0) - Int(@is_held(core))
@@ -201,7 +204,7 @@ proof fn free_and_held_add_up(pool: CorePool, end: Int) {
   require 0 <= end <= pool.cores.end
 
   keys = pool.holds.keys
-  claim pool.count_free_below(end) + keys[..min(end, keys.size)].count(key => 0 < key < vacant)
+  claim pool.count_free_below(end) + keys[..min(end, keys.size)].count(key => 0 < key < gap)
     == pool.cores.count_below(end)
 
   if end > 0 { free_and_held_add_up(pool, end - 1) }

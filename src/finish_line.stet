@@ -6,7 +6,7 @@ part proofs/finish_line
 
 import ./effect_graph { EffectId }
 import ./ticks { Ticks, Time, max_ticks }
-import ./tournament { Tournament, vacant }
+import ./tournament { Tournament, no_key }
 
 pub data Run { finish: Time, slot: Size, effect: EffectId }
 
@@ -184,5 +184,5 @@ pub LongLine is FinishLine {
     @times.set(first.slot, first.key + duration)
   }
 
-  fn remove_first(edit self) { @times.set(@times.first().slot, vacant) }
+  fn remove_first(edit self) { @times.set(@times.first().slot, no_key) }
 }

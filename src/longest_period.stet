@@ -69,7 +69,7 @@ fn SharedCore.forget_if_just_idle(edit self) {
   }
 
   if not @counts_gone_graphs or @idled_until < @now { return }
-  @set_longest_period(vacant - @periods.first().key)
+  @set_longest_period(no_key - @periods.first().key)
   @counts_gone_graphs = false
 }
 

@@ -66,7 +66,7 @@ fn SharedCore.slot_of(self, mix: MixId) -> Size {
   }
 
   claim if @tenants.get(result) is some(tenant) and tenant.mix.id == mix {
-    @seat_of(mix) == if tenant.is_vacant() { none } else { seat_for(tenant) }
+    @seat_of(mix) == if tenant.is_placeholder() { none } else { seat_for(tenant) }
   }
 
   proof ids_rise(@tenants)
@@ -140,13 +140,13 @@ fn SharedCore.make_slot(edit self, mix: MixId) {
   slot = @slot_of(mix)
   if @tenants.get(slot)?.mix.id == mix { return }
   @tenants.insert(slot, Tenant.placeholder(mix, @core))
-  @period_ends.insert(slot, vacant)
-  @priorities.insert(slot, vacant)
-  @allowances.insert(slot, vacant)
-  @periods.insert(slot, vacant)
+  @period_ends.insert(slot, no_key)
+  @priorities.insert(slot, no_key)
+  @allowances.insert(slot, no_key)
+  @periods.insert(slot, no_key)
   if @running is some(runner) and runner >= slot { @running = runner + 1 }
   proof slot_is_added(old @tenants, @tenants, slot)
-  proof vacant_slots_do_not_matter(old self, @tenants)
+  proof placeholders_do_not_matter(old self, @tenants)
 }
 
 // Seats a mix that's new, or that played elsewhere until now. Its first buffer here arrives now.
@@ -231,10 +231,10 @@ fn SharedCore.hand_over_if_due(edit self, mix: MixId) {
   @next_change = @now
 
   // A core that's left empty isn't played on, so its round ends here.
-  if @next_renewal() == vacant {
+  if @next_renewal() == no_more_periods {
     @renew_allowances()
     proof nothing_runs_unless_it_waits(self)
-    @next_change = vacant
+    @next_change = no_more_periods
   }
 }
 
@@ -281,9 +281,9 @@ fn SharedCore.quit(edit self, slot: Size) {
   edit tenant = @tenants[slot]
   tenant.retire()
   @newcomer_limit = min(@newcomer_limit, min(tenant.allowance, @longest_period))
-  @period_ends.set(slot, vacant)
-  @allowances.set(slot, vacant)
-  @periods.set(slot, vacant)
+  @period_ends.set(slot, no_key)
+  @allowances.set(slot, no_key)
+  @periods.set(slot, no_key)
   @counts_gone_graphs = true
   @departures = proof_only(@departures + [Departure { period: tenant.mix.period, time: @now }])
   proof tenant_is_replaced(old self, @tenants, slot)
@@ -304,7 +304,7 @@ pub fn SharedCore.clear_away(edit self, mix: MixId) {
     @vacate(slot)
 
     // Removing slots moves all the others, so it waits until half of them can go.
-    if @vacated >= @tenants.size - @vacated { @remove_vacant_slots() }
+    if @vacated >= @tenants.size - @vacated { @remove_placeholders() }
   }
 }
 
@@ -319,7 +319,7 @@ fn SharedCore.vacate(edit self, slot: Size) {
   proof fairness.only_present_mixes_matter((old self).round(), @round())
 }
 
-fn SharedCore.remove_vacant_slots(edit self) {
+fn SharedCore.remove_placeholders(edit self) {
   claim @stays_fair(old self), @stays_on_time(old self)
   claim every mix: Int { @seat_of(mix) == (old self).seat_of(mix) }
 
@@ -327,7 +327,7 @@ fn SharedCore.remove_vacant_slots(edit self) {
   @tenants.retain(tenant => is_needed(tenant, @standby))
   @tenants.shrink_to_fit()
   proof slots_are_removed(old @tenants, @standby)
-  proof vacant_slots_do_not_matter(old self, @tenants)
+  proof placeholders_do_not_matter(old self, @tenants)
   @period_ends = Tournament.of(@tenants.map(tenant => tenant.period_end))
   @priorities = Tournament.of(@tenants.map(tenant => tenant.priority()))
   @allowances = Tournament.of(@tenants.map(tenant => tenant.allowance_key()))
@@ -338,5 +338,5 @@ fn SharedCore.remove_vacant_slots(edit self) {
 }
 
 fn is_needed(tenant: Tenant, standby: Map<MixId, Tenant>) -> Bool {
-  not tenant.is_vacant() or standby.has(tenant.mix.id)
+  not tenant.is_placeholder() or standby.has(tenant.mix.id)
 }

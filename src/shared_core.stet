@@ -17,9 +17,9 @@ import ./ledger { Terms }
 import ./mix { Event, Job, Mix }
 import ./plan { MixId }
 import ./rooms { Stake, shares_of }
-import ./tenant { Tenant, next_round }
+import ./tenant { Tenant, next_round, no_more_periods }
 import ./ticks { Ticks, Time, max_ticks }
-import ./tournament { Tournament, vacant }
+import ./tournament { Tournament, no_key }
 
 // A slot is a mix's position in `tenants`, and in each tournament. They're in order of id.
 pub type SharedCore {
@@ -39,7 +39,7 @@ pub type SharedCore {
   has_uncut_allowances: Bool = false,  // Whether any may be left from when it was longer.
 
   newcomer_limit: Ticks = max_ticks,  // The least allowance left to a mix that quit in this round.
-  vacated: Size = 0,                  // The slots vacated since vacant ones were last removed.
+  vacated: Size = 0,                  // The slots vacated since placeholders were last removed.
 
   // A mix's next graph waits here. At the handover it trades places with what was in the slot.
   standby: Map<MixId, Tenant> = Map(),
@@ -191,7 +191,7 @@ internal fn SharedCore.run_until(
     prove renewal > @now, @now == before.now
     limit = min(renewal, end)
     urgent = @priorities.first()
-    if urgent.key == vacant {
+    if urgent.key == no_key {
       @idle_until(limit)
     } else {
       @cut_allowance(urgent.slot)
@@ -391,7 +391,7 @@ fn SharedCore.run_slice(
   proof fairness.time_passes((old self).round(), round, span)
 
   // A mix that kept nobody waiting owes nothing, even if the next buffers leave no time to idle.
-  if is_spare and @priorities.first().key == vacant {
+  if is_spare and @priorities.first().key == no_key {
     prove every other, was in old @tenants { other == slot or not was.has_buffer() }
     prove every mix in span.waiting { mix == (old @tenants)[slot].mix.id }
     @allow(slot, @longest_period)

@@ -11,19 +11,22 @@ import ./plan { MixId }
 import ./rooms { Stake }
 import ./task { Task }
 import ./ticks { Ticks, max_ticks }
-import ./tournament { vacant }
+import ./tournament { no_key }
 
 // Even less a buffer's arrival, this is later than any period's end.
 const over_budget = 4 * max_ticks
 
-// The priority of a mix that has spent its allowance too. Only `vacant` is later.
+// The priority of a mix that has spent its allowance too. Only one with no buffer is later.
 pub const next_round = over_budget + 1
+
+// The `period_end` of a tenant that has retired. It's later than any time.
+pub const no_more_periods = no_key
 
 pub type Tenant {
   pub readonly mix: Mix,
   work: Ticks,
   countdown: Countdown,
-  pub readonly period_end: Int,           // This is `vacant` once it has retired.
+  pub readonly period_end: Int,           // This is `no_more_periods` once it has retired.
   pub readonly budget: Ticks = 0,         // What's left of `work` in this period.
   pub readonly allowance: Ticks = 0,      // The spare time that it may still have in this round.
   pub readonly effect: EffectId? = none,  // The one that has started and not finished.
@@ -31,9 +34,9 @@ pub type Tenant {
 }
   claim @work == @mix.ledger.terms.graph.work, @countdown.follows(@mix.ledger)
   claim is_only_underway(@effect, @mix.ledger), @budget <= @work
-  claim @period_end == vacant or not @mix.ledger.is_complete()
+  claim @period_end == no_more_periods or not @mix.ledger.is_complete()
   claim @mix.arrival <= @period_end
-  claim if @period_end == vacant {
+  claim if @period_end == no_more_periods {
     @mix.is_drained()
   } else {
     @period_end <= 2 * max_ticks and is_whole_periods(@period_end - @mix.arrival, @mix.period)
@@ -58,7 +61,7 @@ pub spec fn Tenant.is_at(self, now: Int, core: Size, is_running: Bool) -> Bool {
     and now <= @period_end
     and @is_within_budget()
     and (if @is_retired() {
-      @mix.arrival <= now or @is_vacant()
+      @mix.arrival <= now or @is_placeholder()
     } else {
       @mix.arrival == @period_end or @period_end - @mix.period <= now
     })
@@ -120,22 +123,24 @@ internal fn Tenant.new(mix: Mix, graph: Graph) -> Tenant {
 
 // Stands in a slot for a mix that has gone, or is yet to come. It has no graph.
 pub fn Tenant.placeholder(id: MixId, core: Size) -> Tenant {
-  claim result.mix.id == id, result.is_vacant(), result.allowance == 0
+  claim result.mix.id == id, result.is_placeholder(), result.allowance == 0
   claim every now: Ticks { result.is_at(now, core, false) }
 
+  // It counts as retired, so its mix has to be drained: closed before its first buffer arrives.
   graph = Graph.new()
   var mix = Mix.new(id, graph, period: 1, cores: [core], now: 1)
   mix.close(0)
-  Tenant { mix, work: 0, countdown: Countdown.new(graph), period_end: vacant }
+  Tenant { mix, work: 0, countdown: Countdown.new(graph), period_end: no_more_periods }
 }
 
 // Whether a buffer has arrived that hasn't been delivered.
 pub fn Tenant.has_buffer(self) -> Bool { @mix.arrival < min(@period_end, @mix.closed_at + 1) }
 
 // Whether its graph has had its handover, and so never plays again.
-pub fn Tenant.is_retired(self) -> Bool { @period_end == vacant }
+pub fn Tenant.is_retired(self) -> Bool { @period_end == no_more_periods }
 
-pub fn Tenant.is_vacant(self) -> Bool {
+// Any real graph has some work.
+pub fn Tenant.is_placeholder(self) -> Bool {
   claim if result { @is_retired() }
 
   @work == 0
@@ -143,18 +148,18 @@ pub fn Tenant.is_vacant(self) -> Bool {
 
 // One that has retired is left out of new rounds.
 pub fn Tenant.allowance_key(self) -> Int {
-  if @is_retired() { vacant } else { @allowance }
+  if @is_retired() { no_key } else { @allowance }
 }
 
 // The smallest is that of the longest period. One that has retired counts as having none.
 pub fn Tenant.period_key(self) -> Int {
-  if @is_retired() { vacant } else { vacant - @mix.period }
+  if @is_retired() { no_key } else { no_key - @mix.period }
 }
 
 // The smallest runs first. Among mixes that are over budget, that's the one that's least behind, so
 // that a brief overrun is absorbed even beside a runaway.
 pub fn Tenant.priority(self) -> Int {
-  if not @has_buffer() { return vacant }
+  if not @has_buffer() { return no_key }
   if @budget > 0 { return @period_end }
   if @allowance > 0 { over_budget - @mix.arrival } else { next_round }
 }
@@ -213,7 +218,7 @@ pub fn Tenant.can_retire(self, now: Ticks) -> Bool {
 internal fn Tenant.retire(edit self) {
   proved require @mix.is_drained()
 
-  @period_end = vacant
+  @period_end = no_more_periods
 }
 
 // Has its first buffer arrive now, where the mix's previous graph left off.

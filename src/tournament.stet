@@ -2,7 +2,7 @@
 // own slot, so any of them can be changed in log time, with no search and no allocation.
 
 // The key of a slot that has nothing to wait for.
-pub const vacant = Int.max_value()
+pub const no_key = Int.max_value()
 
 pub data Entry { key: Int, slot: Size }
 
@@ -17,7 +17,7 @@ pub type Tournament {
   claim is_power_of_two(@tree.size / 2)
   claim every entry in @tree { entry.key >= 0 }
   claim every slot in 0..@tree.size / 2 {
-    @tree[@tree.size / 2 + slot] == Entry { key: @keys.get(slot) else vacant, slot }
+    @tree[@tree.size / 2 + slot] == Entry { key: @keys.get(slot) else no_key, slot }
   }
   claim every parent in 1..@tree.size / 2 { has_winner(@tree, parent) }
 
@@ -32,21 +32,21 @@ spec fn has_winner(tree: [Entry], parent: Int) -> Bool {
 }
 
 pub fn Tournament.new(slots: Size) -> Tournament {
-  claim result.slots == slots, every key in result.keys { key == vacant }
+  claim result.slots == slots, every key in result.keys { key == no_key }
 
   var leaves = 1
   while leaves < slots { leaves *= 2 }
 
-  var tree = List.filled(2 * leaves, Entry { key: vacant, slot: 0 })
+  var tree = List.filled(2 * leaves, Entry { key: no_key, slot: 0 })
   for slot in 0..leaves { tree[leaves + slot].slot = slot }
   for parent in reverse 1..leaves {
-    invariant every entry in tree { entry.key == vacant }
+    invariant every entry in tree { entry.key == no_key }
     invariant every below in parent..leaves { has_winner(tree, below) }
 
     tree[parent] = tree[2 * parent]
   }
 
-  Tournament { tree, slots, keys: proof_only(range_list(0, slots).map(_ => vacant)) }
+  Tournament { tree, slots, keys: proof_only(range_list(0, slots).map(_ => no_key)) }
 }
 
 internal fn Tournament.of(keys: [Int]) -> Tournament {
@@ -69,7 +69,7 @@ pub fn Tournament.first(self) -> Entry {
   claim if @slots > 0 {
     result.slot < @slots and @keys[result.slot] == result.key
   } else {
-    result.key == vacant
+    result.key == no_key
   }
 
   claim every slot in 0..min(result.slot, @slots) { result.key < @keys[slot] }
@@ -121,7 +121,7 @@ internal fn Tournament.first_from(self, start: Size) -> Entry {
 
 // Returns the highest slot that has the smallest key.
 internal fn Tournament.last_of_smallest(self) -> Size {
-  proved require any key in @keys { key < vacant }
+  proved require any key in @keys { key < no_key }
   claim result < @slots, every key in @keys { @keys[result] <= key }
   claim every slot in result + 1..@slots { @keys[result] < @keys[slot] }
 
@@ -184,7 +184,7 @@ pub fn Tournament.push(edit self, key: Int) {
     var larger = Tournament.new(2 * @slots)
     for slot in 0..@slots {
       invariant every at, copied in larger.keys {
-        copied == if at < slot { @keys[at] } else { vacant }
+        copied == if at < slot { @keys[at] } else { no_key }
       }
 
       larger.set(slot, @key(slot))
@@ -193,7 +193,7 @@ pub fn Tournament.push(edit self, key: Int) {
     @tree = larger.tree
   }
 
-  @keys = proof_only(@keys + [vacant])
+  @keys = proof_only(@keys + [no_key])
   @slots += 1
   @set(@slots - 1, key)
 }
@@ -203,7 +203,7 @@ internal fn Tournament.pop(edit self) {
   proved require @slots > 0
   claim @slots == old @slots - 1, @keys == (old @keys)[..@slots]
 
-  @set(@slots - 1, vacant)
+  @set(@slots - 1, no_key)
   @slots -= 1
   @keys = proof_only(@keys[..@slots])
 }
@@ -216,7 +216,7 @@ internal fn Tournament.insert(edit self, slot: Size, key: Int) {
     moved == if at == slot { key } else { (old @keys)[at - Int(at > slot)] }
   }
 
-  @push(vacant)
+  @push(no_key)
   for from in reverse slot..@slots - 1 { @set(from + 1, @key(from)) }
 
   @set(slot, key)

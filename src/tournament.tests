@@ -5,12 +5,12 @@ test "each search finds the same smallest key as in a plain list" (
   slots: SmallKey,
   steps: List<Step>,
 ) {
-  var tournament = Tournament.new(slots), keys = List.filled(slots, vacant)
+  var tournament = Tournament.new(slots), keys = List.filled(slots, no_key)
   for step in steps {
     match step {
       :push(key) => {
-        tournament.push(key else vacant)
-        keys.push(key else vacant)
+        tournament.push(key else no_key)
+        keys.push(key else no_key)
       }
       :insert(pick, key) => {
         slot = Int(pick) % (keys.size + 1)
@@ -21,14 +21,14 @@ test "each search finds the same smallest key as in a plain list" (
       :rebuild => tournament = Tournament.of(keys)
       :set(pick, key) => if not keys.is_empty() {
         slot = Int(pick) % keys.size
-        tournament.set(slot, key else vacant)
-        keys[slot] = key else vacant
+        tournament.set(slot, key else no_key)
+        keys[slot] = key else no_key
       }
     }
 
-    smallest = keys.min() else vacant
+    smallest = keys.min() else no_key
     expect tournament.first() == Entry { key: smallest, slot: keys.find(smallest) else 0 }
-    if smallest < vacant {
+    if smallest < no_key {
       expect tournament.last_of_smallest() == keys.find_last_where(key => key == smallest)
     }
 

@@ -66,7 +66,7 @@ pub proof fn SharedCore.silence_is_on_time(self, time: Int) {
 }
 
 proof fn nothing_runs_unless_it_waits(core: SharedCore) {
-  require every key in core.priorities.keys { key == vacant }
+  require every key in core.priorities.keys { key == no_key }
   claim core.running is none, every tenant in core.tenants { not tenant.has_buffer() }
 
   if core.running is some(slot) {
@@ -88,7 +88,7 @@ proof fn ids_rise(tenants: [Tenant]) {
 
   claim every tenant in tenants {
     find_seat(tenant.mix.id, seats_of(tenants))
-      == if tenant.is_vacant() { none } else { seat_for(tenant) }
+      == if tenant.is_placeholder() { none } else { seat_for(tenant) }
   }
 }
 
@@ -134,7 +134,7 @@ spec fn has_other_seats(core: SharedCore, tenants: [Tenant], tenant: Tenant) -> 
     and are_within(seats, core.stakes)
     and tenants.all_distinct(each => each.mix.id)
     and find_seat(tenant.mix.id, seats)
-      == (if tenant.is_vacant() { none } else { seat_for(tenant) })
+      == (if tenant.is_placeholder() { none } else { seat_for(tenant) })
     and every mix: Int {
       has_slot(mix, seats) == has_slot(mix, core.seats())
         and (mix == tenant.mix.id or find_seat(mix, seats) == core.seat_of(mix))
@@ -162,7 +162,7 @@ proof fn seat_is_replaced(core: SharedCore, tenants: [Tenant], slot: Int) {
   was = core.tenants[slot]
   claim has_other_seats(core, tenants, tenants[slot]),
     keeps_other_periods(core, tenants, was, tenants[slot])
-  claim core.seat_of(was.mix.id) == if was.is_vacant() { none } else { seat_for(was) }
+  claim core.seat_of(was.mix.id) == if was.is_placeholder() { none } else { seat_for(was) }
 
   ids_rise(core.tenants)
   prove are_in_order(seats_of(tenants))
@@ -181,17 +181,19 @@ proof fn tenant_is_replaced(core: SharedCore, tenants: [Tenant], slot: Int) {
 
   claim has_other_seats(core, tenants, tenant), budgets_of(tenants, now).can_be_met()
   claim keeps_other_periods(core, tenants, was, tenant)
-  claim core.seat_of(was.mix.id) == if was.is_vacant() { none } else { seat_for(was) }
+  claim core.seat_of(was.mix.id) == if was.is_placeholder() { none } else { seat_for(was) }
 
   seat_is_replaced(core, tenants, slot)
   shares_fit(tenants, core.stakes, now)
   edf.budget_is_replaced(budgets_of(core.tenants, now), budgets_of(tenants, now), slot)
 }
 
-spec fn occupied(tenants: [Tenant]) -> [Tenant] { tenants.filter(tenant => not tenant.is_vacant()) }
+spec fn occupied(tenants: [Tenant]) -> [Tenant] {
+  tenants.filter(tenant => not tenant.is_placeholder())
+}
 
 proof fn slot_is_added(before: [Tenant], after: [Tenant], slot: Int) {
-  require 0 <= slot < after.size, after.without(slot) == before, after[slot].is_vacant()
+  require 0 <= slot < after.size, after.without(slot) == before, after[slot].is_placeholder()
   require are_in_order(seats_of(before))
   require every other, tenant in before {
     if other < slot {
@@ -262,10 +264,10 @@ spec fn is_ahead(one: Tenant, other: Tenant) -> Bool {
 
 proof fn occupants_stay(before: [Tenant], after: [Tenant]) {
   require occupied(after) == occupied(before)
-  claim every tenant in before { tenant.is_vacant() or after.has(tenant) }
+  claim every tenant in before { tenant.is_placeholder() or after.has(tenant) }
 }
 
-proof fn vacant_slots_do_not_matter(core: SharedCore, tenants: [Tenant]) {
+proof fn placeholders_do_not_matter(core: SharedCore, tenants: [Tenant]) {
   require are_in_order(seats_of(tenants)), occupied(tenants) == occupied(core.tenants)
 
   now = core.now
@@ -283,15 +285,15 @@ proof fn vacant_slots_do_not_matter(core: SharedCore, tenants: [Tenant]) {
   occupants_stay(core.tenants, tenants)
   occupants_stay(tenants, core.tenants)
   shares_fit(tenants, core.stakes, now)
-  no_vacant_slot_is_underway(core.tenants, now)
-  no_vacant_slot_is_underway(tenants, now)
+  no_placeholder_is_underway(core.tenants, now)
+  no_placeholder_is_underway(tenants, now)
   edf.only_periods_underway_matter(budgets_of(core.tenants, now), budgets_of(tenants, now))
   fairness.only_present_mixes_matter(core.round(), round)
 }
 
-proof fn no_vacant_slot_is_underway(tenants: [Tenant], now: Ticks) {
+proof fn no_placeholder_is_underway(tenants: [Tenant], now: Ticks) {
   claim budgets_of(tenants, now).slots.filter(budget => budget.is_underway(now))
     == budgets_of(occupied(tenants), now).slots.filter(budget => budget.is_underway(now))
 
-  if tenants.size > 0 { no_vacant_slot_is_underway(tenants[..tenants.size - 1], now) }
+  if tenants.size > 0 { no_placeholder_is_underway(tenants[..tenants.size - 1], now) }
 }

@@ -282,7 +282,7 @@ inline fn Player.run_batch<L: FinishLine>(
     spec ledger = @mix.ledger
     proof slot_is_freed(ledger, slots_of(line), [], slot)
     proof batch_has_next(@countdown, ledger, finished, count)
-    hand_over(edit @mix, edit line, @core_of(slot), tasks[count], play, observe)
+    finish_and_start(edit @mix, edit line, @core_of(slot), tasks[count], play, observe)
     proof batch_grows(@countdown, ledger, @mix.ledger, finished, count, effect)
     finished[count] = effect
     count += 1
@@ -295,7 +295,7 @@ inline fn Player.run_batch<L: FinishLine>(
 }
 
 // Finishes the first effect, and starts the next on the same core.
-inline fn hand_over<L: FinishLine>(
+inline fn finish_and_start<L: FinishLine>(
   edit mix: Mix,
   edit line: L,
   core: Size,
@@ -309,7 +309,7 @@ inline fn hand_over<L: FinishLine>(
   proved require keeps_pace(mix.ledger), not mix.is_drained()
   claim keeps_pace(mix.ledger)
   claim are_slots(mix.ledger, slots_of(line), []), mix.ledger.has_advanced(old mix.ledger)
-  claim is_handed_over(old mix.ledger, mix.ledger, (old line).first().effect, next.effect)
+  claim has_finished_and_started(old mix.ledger, mix.ledger, (old line).first().effect, next.effect)
 
   Run { finish, slot, effect } = line.first()
   proof slot_is_freed(mix.ledger, slots_of(line), [], slot)

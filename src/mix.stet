@@ -177,11 +177,11 @@ internal fn Mix.deliver(edit self, now: Ticks, core: Size, observe: fn(Event)) {
   proved require @ledger.is_in_time()
   claim @ledger == (old @ledger).delivered()
 
-  observe(@close_buffer(now, core))
+  observe(@record_delivery(now, core))
 }
 
-// Returns the event of its delivery.
-fn Mix.close_buffer(edit self, now: Ticks, core: Size) -> Event {
+// Counts the buffer in the stats, and returns the event of its delivery.
+fn Mix.record_delivery(edit self, now: Ticks, core: Size) -> Event {
   proved require now == @ledger.clock, @ledger.is_in_time()
   claim @ledger == (old @ledger).delivered()
 

@@ -249,7 +249,7 @@ fn SharedCore.is_due_to_change(self, slot: Size) -> Bool {
 fn SharedCore.change_in_place(edit self, slot: Size) {
   proved require slot < @tenants.size, @is_due_to_change(slot)
   claim @follows(old self), @stays_fair(old self)
-  claim @time_to_last_arrivals() < (old self).time_to_last_arrivals()
+  claim @progress_left() < (old self).progress_left()
 
   edit tenant = @tenants[slot]
   prove tenant.mix.ledger.stage(tenant.effect else 0) is :waiting

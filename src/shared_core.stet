@@ -175,7 +175,7 @@ internal fn SharedCore.run_until(
 
   loop {
     invariant @now <= end, @follows(old self), @stays_fair(old self)
-    decreases (end - @now, @time_to_last_arrivals(), @count_unfinished())
+    decreases (end - @now, @progress_left(), @count_unfinished())
 
     if stop is :for_handovers and @now == end {
       @next_change = end
@@ -224,12 +224,12 @@ fn SharedCore.note_next_change(edit self) {
 // due. One that's due to quit stays until its turn, since that limits the mixes that come after it.
 fn SharedCore.renew_budgets(edit self) {
   claim @follows(old self), @now == old @now, @stays_fair(old self)
-  claim @has_same_buffers(old self) or @time_to_last_arrivals() < (old self).time_to_last_arrivals()
+  claim @has_same_buffers(old self) or @progress_left() < (old self).progress_left()
   claim every tenant in @tenants { tenant.period_end > @now }
 
   while @next_renewal() <= @now {
     invariant @follows(old self), @stays_fair(old self)
-    decreases (@time_to_last_arrivals(), @period_ends.keys.count(key => key <= @now))
+    decreases (@progress_left(), @period_ends.keys.count(key => key <= @now))
 
     slot = @period_ends.first().slot
     @count_period(slot)
@@ -406,9 +406,9 @@ inline fn tenant_at(tenants: [Tenant], slot: Size) -> edit Tenant {
   tenants.get(slot) else panic("each slot has a tenant")
 }
 
-// Effects can take no time, so these two measure the progress that's made within a tick. A handover
-// lowers the first as well.
-spec fn SharedCore.time_to_last_arrivals(self) -> Int {
+// Effects can take no time, so it takes these two measures to show that a tick ends. The first
+// falls with each delivery or handover, and the second with each effect that finishes.
+spec fn SharedCore.progress_left(self) -> Int {
   claim result >= 0
 
   @tenants.sum(tenant => if tenant.is_retired() {
@@ -426,13 +426,13 @@ spec fn SharedCore.count_unfinished(self) -> Int {
 
 spec fn SharedCore.has_same_buffers(self, before: SharedCore) -> Bool {
   @seats() == before.seats()
-    and @time_to_last_arrivals() == before.time_to_last_arrivals()
+    and @progress_left() == before.progress_left()
     and @count_unfinished() == before.count_unfinished()
 }
 
 spec fn SharedCore.has_finished_more(self, before: SharedCore) -> Bool {
-  @time_to_last_arrivals() < before.time_to_last_arrivals()
-    or (@time_to_last_arrivals() == before.time_to_last_arrivals()
+  @progress_left() < before.progress_left()
+    or (@progress_left() == before.progress_left()
       and @count_unfinished() < before.count_unfinished())
 }
 

@@ -238,7 +238,7 @@ spec fn is_batch(countdown: Countdown, ledger: Ledger, finished: [Int], count: I
     }
 }
 
-spec fn is_handed_over(before: Ledger, after: Ledger, effect: Int, next: Int) -> Bool {
+spec fn has_finished_and_started(before: Ledger, after: Ledger, effect: Int, next: Int) -> Bool {
   after.terms == before.terms
     and after.stages.size == before.stages.size
     and every id, stage in after.stages {
@@ -277,7 +277,7 @@ proof fn batch_grows(
   require is_batch(countdown, before, finished, count)
   require 0 <= count < min(countdown.ready().size, finished.size),
     before.stage(effect) is :running(_, _)
-  require is_handed_over(before, after, effect, countdown.ready()[count].effect)
+  require has_finished_and_started(before, after, effect, countdown.ready()[count].effect)
 
   longer = finished.with_item_at(count, effect)
   claim is_batch(countdown, after, longer, count + 1)

@@ -46,8 +46,8 @@ fn is_cut(tenant: Tenant, longest_period: Ticks) -> Bool {
 // Whether every mix is as it was, but for a cut in its allowance.
 spec fn SharedCore.is_cut_from(self, before: SharedCore) -> Bool {
   @has_same_buffers(before)
-    and @period_ends.keys == before.period_ends.keys
-    and @priorities.keys == before.priorities.keys
+    and @rankings.period_ends.keys == before.rankings.period_ends.keys
+    and @rankings.priorities.keys == before.rankings.priorities.keys
     and (@round().is_fair() or not before.round().is_fair())
 }
 
@@ -69,7 +69,7 @@ fn SharedCore.forget_if_just_idle(edit self) {
   }
 
   if not @counts_gone_graphs or @idled_until < @now { return }
-  @set_longest_period(no_key - @periods.first().key)
+  @set_longest_period(@rankings.longest_period())
   @counts_gone_graphs = false
 }
 

@@ -140,10 +140,7 @@ fn SharedCore.make_slot(edit self, mix: MixId) {
   slot = @slot_of(mix)
   if @tenants.get(slot)?.mix.id == mix { return }
   @tenants.insert(slot, Tenant.placeholder(mix, @core))
-  @period_ends.insert(slot, no_key)
-  @priorities.insert(slot, no_key)
-  @allowances.insert(slot, no_key)
-  @periods.insert(slot, no_key)
+  @rankings.insert(slot)
   if @running is some(runner) and runner >= slot { @running = runner + 1 }
   proof slot_is_added(old @tenants, @tenants, slot)
   proof placeholders_do_not_matter(old self, @tenants)
@@ -169,13 +166,11 @@ internal fn SharedCore.move_in(edit self, mix: MixId, previous: Mix?, now: Ticks
   if previous is some(last) { next.carry_on(last, now) }
   next.allow(min(most_allowed(next, @longest_period), @newcomer_limit))
   @next_change = min(@next_change, now)
-  @period_ends.set(slot, now)
-  @allowances.set(slot, next.allowance)
-  @periods.set(slot, next.period_key())
   @history = proof_only(@history + [(old self).round().this_instant()])
   prove next.allowance <= max(@longest_period, next.mix.period), not next.has_buffer()
   spec joiner = next
   swap(edit @tenants[slot], edit next)
+  @rankings.update(slot, @tenants[slot])
   prove @tenants == (old @tenants).with_item_at(slot, joiner)
   proof tenant_is_replaced(old self, @tenants, slot)
   proof fairness.mix_joins((old self).round(), @round(), slot)
@@ -257,14 +252,13 @@ fn SharedCore.change_in_place(edit self, slot: Size) {
   edit next = @standby[tenant.mix.id]
   next.carry_on(tenant.mix, @now)
   next.allow(min(tenant.allowance, @longest_period))
-  @allowances.set(slot, next.allowance)
-  @periods.set(slot, next.period_key())
 
   // Counting afresh would take in a mix that came on this tick, and so alter a later one's
   // allowance. A change to the same period mustn't do that.
   if next.mix.period != tenant.mix.period { @counts_gone_graphs = true }
   @departures = proof_only(@departures + [Departure { period: tenant.mix.period, time: @now }])
   swap(edit tenant, edit next)
+  @rankings.update(slot, tenant)
   proof tenant_is_replaced(old self, @tenants, slot)
   proof fairness.nobody_gains((old self).round(), @round())
   prove @follows(old self)
@@ -280,10 +274,8 @@ fn SharedCore.quit(edit self, slot: Size) {
 
   edit tenant = @tenants[slot]
   tenant.retire()
+  @rankings.update(slot, tenant)
   @newcomer_limit = min(@newcomer_limit, min(tenant.allowance, @longest_period))
-  @period_ends.set(slot, no_key)
-  @allowances.set(slot, no_key)
-  @periods.set(slot, no_key)
   @counts_gone_graphs = true
   @departures = proof_only(@departures + [Departure { period: tenant.mix.period, time: @now }])
   proof tenant_is_replaced(old self, @tenants, slot)
@@ -328,10 +320,7 @@ fn SharedCore.remove_placeholders(edit self) {
   @tenants.shrink_to_fit()
   proof slots_are_removed(old @tenants, @standby)
   proof placeholders_do_not_matter(old self, @tenants)
-  @period_ends = Tournament.of(@tenants.map(tenant => tenant.period_end))
-  @priorities = Tournament.of(@tenants.map(tenant => tenant.priority()))
-  @allowances = Tournament.of(@tenants.map(tenant => tenant.allowance_key()))
-  @periods = Tournament.of(@tenants.map(tenant => tenant.period_key()))
+  @rankings = Rankings.of(@tenants)
   @running = @tenants.find_where(tenant => runner == tenant.mix.id)
   @vacated = 0
   proof same_tenants_are_as_quiet(old self, self)

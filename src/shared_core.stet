@@ -16,21 +16,19 @@ import ./headroom { Share, fit_one_core }
 import ./ledger { Terms }
 import ./mix { Event, Job, Mix }
 import ./plan { MixId }
+import ./rankings { Rankings }
 import ./rooms { Stake, shares_of }
 import ./tenant { Tenant, next_round, no_more_periods }
 import ./ticks { Ticks, Time, max_ticks }
-import ./tournament { Tournament, no_key }
+import ./tournament { no_key }
 
-// A slot is a mix's position in `tenants`, and in each tournament. They're in order of id.
+// A slot is a mix's position in `tenants`, and in the rankings. They're in order of id.
 pub type SharedCore {
   pub readonly core: Size,
   pub readonly now: Ticks,        // This lags behind the scheduler's while nothing happens here.
   pub readonly next_change: Int,  // Nothing happens before this.
   tenants: List<Tenant> = [],
-  period_ends: Tournament,
-  priorities: Tournament,
-  allowances: Tournament,
-  periods: Tournament,    // The longest comes first.
+  rankings: Rankings,
   running: Size? = none,  // The slot whose effect is on the core.
   idled_until: Ticks,     // The end of the last tick in which no buffer waited.
 
@@ -48,15 +46,10 @@ pub type SharedCore {
   history: ProofOnly<List<Span>>,
   departures: ProofOnly<List<Departure>> = proof_only([]),
 }
-  claim @period_ends.keys.size == @tenants.size, @priorities.keys.size == @tenants.size
-  claim @allowances.keys.size == @tenants.size, @periods.keys.size == @tenants.size
+  claim @rankings.slots() == @tenants.size
   claim if @running is some(slot) { slot < @tenants.size }
   claim every slot, tenant in @tenants {
-    tenant.is_at(@now, @core, @running == slot)
-      and @period_ends.keys[slot] == tenant.period_end
-      and @priorities.keys[slot] == tenant.priority()
-      and @allowances.keys[slot] == tenant.allowance_key()
-      and @periods.keys[slot] == tenant.period_key()
+    tenant.is_at(@now, @core, @running == slot) and @rankings.agree_with(slot, tenant)
   }
 
   claim are_in_order(seats_of(@tenants))
@@ -132,11 +125,11 @@ spec fn SharedCore.is_quiet_before(self, time: Int) -> Bool {
 
 // Whether nothing more is due on this tick, unless a period ends.
 spec fn SharedCore.is_quiet_until_renewal(self) -> Bool {
-  @is_quiet_before(@now + 1) or any end in @period_ends.keys { end <= @now }
+  @is_quiet_before(@now + 1) or any end in @rankings.period_ends.keys { end <= @now }
 }
 
 spec fn SharedCore.is_most_urgent(self, slot: Int) -> Bool {
-  keys = @priorities.keys
+  keys = @rankings.priorities.keys
   0 <= slot < keys.size and every other, key in keys { keys[slot] + Int(other < slot) <= key }
 }
 
@@ -149,10 +142,7 @@ pub fn SharedCore.new(core: Size, now: Ticks) -> SharedCore {
     core,
     now,
     next_change: now,
-    period_ends: Tournament.new(0),
-    priorities: Tournament.new(0),
-    allowances: Tournament.new(0),
-    periods: Tournament.new(0),
+    rankings: Rankings.of([]),
     idled_until: now,
     history: proof_only([span_of(now, none, [])]),
   }
@@ -190,7 +180,7 @@ internal fn SharedCore.run_until(
     renewal = @next_renewal()
     prove renewal > @now, @now == before.now
     limit = min(renewal, end)
-    urgent = @priorities.first()
+    urgent = @rankings.most_urgent()
     if urgent.key == no_key {
       @idle_until(limit)
     } else {
@@ -207,7 +197,7 @@ internal fn SharedCore.run_until(
   @note_next_change()
 }
 
-fn SharedCore.next_renewal(self) -> Time { @period_ends.first().key }
+fn SharedCore.next_renewal(self) -> Time { @rankings.first_period_end().key }
 
 fn SharedCore.note_next_change(edit self) {
   proved require @is_quiet_before(@now + 1)
@@ -222,16 +212,16 @@ fn SharedCore.note_next_change(edit self) {
 
 // Begins a new period for each mix whose last one has just ended, with its next graph if that's
 // due. One that's due to quit stays until its turn, since that limits the mixes that come after it.
-fn SharedCore.renew_budgets(edit self) {
+inline fn SharedCore.renew_budgets(edit self) {
   claim @follows(old self), @now == old @now, @stays_fair(old self)
   claim @has_same_buffers(old self) or @progress_left() < (old self).progress_left()
   claim every tenant in @tenants { tenant.period_end > @now }
 
   while @next_renewal() <= @now {
     invariant @follows(old self), @stays_fair(old self)
-    decreases (@progress_left(), @period_ends.keys.count(key => key <= @now))
+    decreases (@progress_left(), @rankings.period_ends.keys.count(key => key <= @now))
 
-    slot = @period_ends.first().slot
+    slot = @rankings.first_period_end().slot
     @count_period(slot)
     spec before = self
     if @is_due_to_change(slot) { @change_in_place(slot) } else { @renew(slot) }
@@ -243,15 +233,14 @@ fn SharedCore.renew(edit self, slot: Size) {
   proved require slot < @tenants.size, @tenants[slot].period_end == @now
   proved require @tenants[slot].mix.period <= @longest_period
   claim @has_same_buffers(old self), @stays_fair(old self)
-  claim @period_ends.keys
-    == (old @period_ends.keys).with_item_at(slot, @now + @tenants[slot].mix.period)
+  claim @rankings.period_ends.keys
+    == (old @rankings.period_ends.keys).with_item_at(slot, @now + @tenants[slot].mix.period)
 
   spec before = budgets_of(@tenants, @now)
   proof edf.budget_was_given(before, slot)
   edit tenant = @tenants[slot]
   tenant.renew()
-  @period_ends.set(slot, tenant.period_end)
-  @priorities.set(slot, tenant.priority())
+  @rankings.update_period_end(slot, tenant)
   prove seats_of(@tenants) == seats_of(old @tenants)
   prove budgets_of(@tenants, @now).shares() == before.shares()
   proof edf.budget_is_replaced(before, budgets_of(@tenants, @now), slot)
@@ -261,20 +250,23 @@ fn SharedCore.renew(edit self, slot: Size) {
 // Begins a new round, if no mix that's waiting has any credit.
 fn SharedCore.renew_allowances(edit self) {
   proved require every tenant in @tenants { tenant.period_end > @now }
-  claim @has_same_buffers(old self), @now == old @now, @period_ends.keys == old @period_ends.keys
-  claim @priorities.keys.min() != next_round, @stays_fair(old self)
+  claim @has_same_buffers(old self),
+    @now == old @now,
+    @rankings.period_ends.keys == old @rankings.period_ends.keys
+  claim @rankings.priorities.keys.min() != next_round, @stays_fair(old self)
 
-  if @priorities.first().key < next_round { return }
-  while @allowances.first().key < @longest_period {
+  if @rankings.most_urgent().key < next_round { return }
+  while @rankings.least_allowance().key < @longest_period {
     invariant @has_same_buffers(old self)
     invariant @has_same_waiters(old self)
-    invariant every slot, left in old @allowances.keys {
-      @allowances.keys[slot] == left or @allowances.keys[slot] == max(left, @longest_period)
+    invariant every slot, left in old @rankings.allowances.keys {
+      @rankings.allowances.keys[slot] == left
+        or @rankings.allowances.keys[slot] == max(left, @longest_period)
     }
 
-    decreases @allowances.keys.count(key => key < @longest_period)
+    decreases @rankings.allowances.keys.count(key => key < @longest_period)
 
-    @allow(@allowances.first().slot, @longest_period)
+    @allow(@rankings.least_allowance().slot, @longest_period)
   }
 
   @newcomer_limit = max_ticks
@@ -285,15 +277,14 @@ fn SharedCore.allow(edit self, slot: Size, allowance: Ticks) {
   proved require slot < @tenants.size, not @tenants[slot].is_retired()
   proved require allowance <= most_allowed(@tenants[slot], @longest_period)
   claim @has_same_buffers(old self)
-  claim @allowances.keys == (old @allowances.keys).with_item_at(slot, allowance)
+  claim @rankings.allowances.keys == (old @rankings.allowances.keys).with_item_at(slot, allowance)
   claim @has_same_waiters(old self)
-  claim @priorities.keys == old @priorities.keys
+  claim @rankings.priorities.keys == old @rankings.priorities.keys
     or min(allowance, (old @tenants)[slot].allowance) == 0
 
   edit tenant = @tenants[slot]
   tenant.allow(allowance)
-  @allowances.set(slot, tenant.allowance)
-  @priorities.set(slot, tenant.priority())
+  @rankings.update_credit(slot, tenant)
   prove budgets_of(@tenants, @now) == budgets_of(old @tenants, @now)
   prove seats_of(@tenants) == seats_of(old @tenants)
 }
@@ -301,7 +292,9 @@ fn SharedCore.allow(edit self, slot: Size, allowance: Ticks) {
 fn SharedCore.idle_until(edit self, limit: Ticks) {
   proved require limit >= @now
   proved require every tenant in @tenants { tenant.period_end >= limit and not tenant.has_buffer() }
-  claim @has_same_buffers(old self), @now == limit, @period_ends.keys == old @period_ends.keys
+  claim @has_same_buffers(old self),
+    @now == limit,
+    @rankings.period_ends.keys == old @rankings.period_ends.keys
   claim @stays_fair(old self), @is_quiet_until_renewal()
   claim @has_reached(limit) or not (old self).has_reached(limit)
 
@@ -319,7 +312,8 @@ fn SharedCore.idle_until(edit self, limit: Ticks) {
 fn SharedCore.switch_to(edit self, slot: Size, play: fn(Job) -> Ticks, observe: fn(Event)) {
   proved require slot < @tenants.size and @tenants[slot].has_buffer()
   claim @running == slot, @has_same_buffers(old self), @now == old @now
-  claim @period_ends.keys == old @period_ends.keys, @priorities.keys == old @priorities.keys
+  claim @rankings.period_ends.keys == old @rankings.period_ends.keys,
+    @rankings.priorities.keys == old @rankings.priorities.keys
   claim @round() == (old self).round()
 
   if @running == slot { return }
@@ -343,9 +337,11 @@ fn SharedCore.run_slice(
   observe: fn(Event),
 ) -> Bool {
   proved require @running == slot, @is_most_urgent(slot), limit >= @now
-  proved require @priorities.keys[slot] < next_round, @tenants[slot].allowance <= @longest_period
+  proved require @rankings.priorities.keys[slot] < next_round,
+    @tenants[slot].allowance <= @longest_period
   proved require every tenant in @tenants { tenant.period_end >= max(limit, @now + 1) }
-  claim @seats() == (old self).seats(), result or @period_ends.keys == old @period_ends.keys
+  claim @seats() == (old self).seats(),
+    result or @rankings.period_ends.keys == old @rankings.period_ends.keys
   claim old @now <= @now <= limit, @stays_fair(old self)
   claim if result {
     @now > old @now or @has_finished_more(old self)
@@ -360,11 +356,10 @@ fn SharedCore.run_slice(
   @now = tenant.run_slice(@now, limit, @core, play, observe)
   spec span = span_of(@now - old @now, slot, old @tenants)
   @history = proof_only(extended(@history, span))
-  if is_spare { @allowances.set(slot, tenant.allowance) }
   has_finished = tenant.effect is none
   if has_finished { @running = none }
 
-  priority = tenant.priority()
+  has_new_priority = @rankings.update_credit(slot, tenant)
   proof {
     (before, after) = (budgets_of(old @tenants, old @now), budgets_of(@tenants, @now))
     prove after.shares() == before.shares()
@@ -377,21 +372,19 @@ fn SharedCore.run_slice(
 
   spec after_slice = budgets_of(@tenants, @now)
   if tenant.drop_needless_period(@now) {
-    @period_ends.set(slot, @now)
+    @rankings.update_period_end(slot, tenant)
     prove budgets_of(@tenants, @now).shares() == after_slice.shares()
     proof edf.budget_is_replaced(after_slice, budgets_of(@tenants, @now), slot)
   }
 
   prove seats_of(@tenants) == seats_of(old @tenants)
-  has_new_priority = priority != @priorities.key(slot)
-  if has_new_priority { @priorities.set(slot, priority) }
   proof ids_rise(old @tenants)
   prove every other, was in old @tenants { (was.mix.id == tenant.mix.id) == (other == slot) }
   spec round = @round()
   proof fairness.time_passes((old self).round(), round, span)
 
   // A mix that kept nobody waiting owes nothing, even if the next buffers leave no time to idle.
-  if is_spare and @priorities.first().key == no_key {
+  if is_spare and @rankings.most_urgent().key == no_key {
     prove every other, was in old @tenants { other == slot or not was.has_buffer() }
     prove every mix in span.waiting { mix == (old @tenants)[slot].mix.id }
     @allow(slot, @longest_period)

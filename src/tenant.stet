@@ -146,16 +146,6 @@ pub fn Tenant.is_placeholder(self) -> Bool {
   @work == 0
 }
 
-// One that has retired is left out of new rounds.
-pub fn Tenant.allowance_key(self) -> Int {
-  if @is_retired() { no_key } else { @allowance }
-}
-
-// The smallest is that of the longest period. One that has retired counts as having none.
-pub fn Tenant.period_key(self) -> Int {
-  if @is_retired() { no_key } else { no_key - @mix.period }
-}
-
 // The smallest runs first. Among mixes that are over budget, that's the one that's least behind, so
 // that a brief overrun is absorbed even beside a runaway.
 pub fn Tenant.priority(self) -> Int {

@@ -175,6 +175,16 @@ internal fn Tournament.set(edit self, slot: Size, key: Int) {
   }
 }
 
+// This is `set` for a key that has often stayed the same. Returns true if it hasn't.
+internal inline fn Tournament.update(edit self, slot: Size, key: Int) -> ignorable Bool {
+  proved require slot < @slots, key >= 0
+  claim @keys == (old @keys).with_item_at(slot, key), result == (key != (old @keys)[slot])
+
+  has_changed = key != @key(slot)
+  if has_changed { @set(slot, key) }
+  has_changed
+}
+
 // Adds a slot after the others.
 pub fn Tournament.push(edit self, key: Int) {
   require key >= 0

@@ -66,7 +66,7 @@ pub proof fn SharedCore.silence_is_on_time(self, time: Int) {
 }
 
 proof fn nothing_runs_unless_it_waits(core: SharedCore) {
-  require every key in core.priorities.keys { key == no_key }
+  require every key in core.rankings.priorities.keys { key == no_key }
   claim core.running is none, every tenant in core.tenants { not tenant.has_buffer() }
 
   if core.running is some(slot) {
@@ -153,7 +153,7 @@ spec fn keeps_other_periods(
     or not is_seated(period, core.seats())
     or (not was.is_retired()
       and was.mix.period == period
-      and tenant.period_key() != was.period_key())
+      and (tenant.is_retired() or tenant.mix.period != period))
 }
 
 proof fn seat_is_replaced(core: SharedCore, tenants: [Tenant], slot: Int) {

@@ -45,7 +45,7 @@ pub spec data Sharer {
   is_waiting: Bool,  // Whether it has a buffer, or may get one before any time passes.
 }
 
-pub spec data Round {
+pub spec data Standings {
   history: List<Span>,
   longest_period: Int,
   newcomer_limit: Int,  // This serves as the allowance of every mix that's absent.
@@ -53,7 +53,7 @@ pub spec data Round {
 }
 
 // Whether the history would still be even if any mix had all its allowance, and then a new round's.
-pub spec fn Round.is_fair(self) -> Bool {
+pub spec fn Standings.is_fair(self) -> Bool {
   opaque
 
   claim if result { @is_valid() and is_even(@history, 2 * @longest_period) }
@@ -65,11 +65,11 @@ pub spec fn Round.is_fair(self) -> Bool {
   }
 }
 
-spec fn Round.is_valid(self) -> Bool {
+spec fn Standings.is_valid(self) -> Bool {
   @sharers.all_distinct(sharer => sharer.mix) and @has_sound_sharers()
 }
 
-spec fn Round.has_sound_sharers(self) -> Bool {
+spec fn Standings.has_sound_sharers(self) -> Bool {
   @longest_period >= 0 and @newcomer_limit >= 0 and every sharer in @sharers {
     sharer.allowance >= 0 and (sharer.is_present or not sharer.is_waiting)
   }
@@ -87,7 +87,7 @@ spec fn slot_of(mix: Int, sharers: [Sharer]) -> Int? {
 }
 
 // A mix can't use more than the longest period until it begins, which makes that longer.
-spec fn Round.allowance_of(self, mix: Int) -> Int {
+spec fn Standings.allowance_of(self, mix: Int) -> Int {
   allowance = if slot_of(mix, @sharers) is some(slot) {
     @sharers[slot].allowance
   } else {
@@ -97,11 +97,11 @@ spec fn Round.allowance_of(self, mix: Int) -> Int {
   min(allowance, @longest_period)
 }
 
-spec fn Round.is_waiting(self, mix: Int) -> Bool {
+spec fn Standings.is_waiting(self, mix: Int) -> Bool {
   slot_of(mix, @sharers) is some(slot) and @sharers[slot].is_waiting
 }
 
-spec fn Round.is_fair_to(self, mine: Int, other: Int, stretch: [Span]) -> Bool {
+spec fn Standings.is_fair_to(self, mine: Int, other: Int, stretch: [Span]) -> Bool {
   if not has_waited(mine, stretch) { return true }
   ahead = lead(other, mine, stretch)
   to_come = @allowance_of(other) - @allowance_of(mine)
@@ -113,12 +113,12 @@ pub spec fn extended(history: [Span], span: Span) -> [Span] {
 }
 
 // A span of no time, which records that a mix wasn't yet waiting when it came.
-pub spec fn Round.this_instant(self) -> Span {
+pub spec fn Standings.this_instant(self) -> Span {
   waiting = @sharers.filter(sharer => sharer.is_waiting).map(sharer => sharer.mix)
   Span { ticks: 0, taker: none, waiting }
 }
 
-spec fn Round.has_same_mixes(self, before: Round) -> Bool {
+spec fn Standings.has_same_mixes(self, before: Standings) -> Bool {
   @longest_period == before.longest_period
     and @sharers.size == before.sharers.size
     and every slot, was in before.sharers {
@@ -126,7 +126,7 @@ spec fn Round.has_same_mixes(self, before: Round) -> Bool {
     }
 }
 
-pub proof fn time_passes(before: Round, after: Round, span: Span) {
+pub proof fn time_passes(before: Standings, after: Standings, span: Span) {
   require after.has_sound_sharers(),
     after.has_same_mixes(before),
     after.newcomer_limit == before.newcomer_limit
@@ -165,7 +165,7 @@ pub proof fn time_passes(before: Round, after: Round, span: Span) {
   }
 }
 
-pub proof fn round_begins(before: Round, after: Round) {
+pub proof fn round_begins(before: Standings, after: Standings) {
   require after.has_sound_sharers(), after.has_same_mixes(before), after.history == before.history
   require every slot, was in before.sharers {
     sharer = after.sharers[slot]
@@ -177,12 +177,12 @@ pub proof fn round_begins(before: Round, after: Round) {
 }
 
 // One mix's allowance can be refilled early, if no other has been waiting through the last span.
-pub proof fn mix_is_refunded(before: Round, after: Round, slot: Int) {
+pub proof fn mix_is_refunded(before: Standings, after: Standings, slot: Int) {
   require 0 <= slot < before.sharers.size
 
   refunded = Sharer { ..before.sharers[slot], allowance: before.longest_period }
 
-  require after == Round { ..before, sharers: before.sharers.with_item_at(slot, refunded) }
+  require after == Standings { ..before, sharers: before.sharers.with_item_at(slot, refunded) }
   require every other, sharer in before.sharers {
     if sharer.is_waiting and other != slot {
       before.history.last() is some(span) and not span.waiting.has(sharer.mix)
@@ -193,8 +193,8 @@ pub proof fn mix_is_refunded(before: Round, after: Round, slot: Int) {
 }
 
 // A mix may stop waiting at any time, or lose any allowance beyond the longest period.
-pub proof fn nobody_gains(before: Round, after: Round) {
-  require after.has_same_mixes(before), after == Round { ..before, sharers: after.sharers }
+pub proof fn nobody_gains(before: Standings, after: Standings) {
+  require after.has_same_mixes(before), after == Standings { ..before, sharers: after.sharers }
   require every slot, was in before.sharers {
     sharer = after.sharers[slot]
     min(sharer.allowance, before.longest_period) == min(was.allowance, before.longest_period)
@@ -205,11 +205,11 @@ pub proof fn nobody_gains(before: Round, after: Round) {
 }
 
 // It can grow at any time, but only shrink just after the core has been idle.
-pub proof fn longest_period_changes(before: Round, longest_period: Int) {
+pub proof fn longest_period_changes(before: Standings, longest_period: Int) {
   require longest_period >= before.longest_period or busy_time(before.history) == 0
   require longest_period >= 0
 
-  after = Round { ..before, longest_period }
+  after = Standings { ..before, longest_period }
   claim if before.is_fair() { after.is_fair() }
 
   if not before.is_fair() or longest_period >= before.longest_period { return }
@@ -231,13 +231,14 @@ proof fn nobody_has_waited(history: [Span], from: Int, mine: Int, other: Int) {
   if last.ticks == 0 { nobody_has_waited(earlier, from, mine, other) }
 }
 
-pub proof fn mix_joins(before: Round, after: Round, slot: Int) {
+pub proof fn mix_joins(before: Standings, after: Standings, slot: Int) {
   require after.has_sound_sharers(), 0 <= slot < min(before.sharers.size, after.sharers.size)
 
   (was, joiner) = (before.sharers[slot], after.sharers[slot])
   history = before.history + [before.this_instant()]
 
-  require after == Round { ..before, history, sharers: before.sharers.with_item_at(slot, joiner) }
+  require after
+    == Standings { ..before, history, sharers: before.sharers.with_item_at(slot, joiner) }
   require not was.is_present, joiner.mix == was.mix, joiner.allowance <= before.newcomer_limit
 
   claim if before.is_fair() { after.is_fair() }
@@ -256,7 +257,7 @@ pub proof fn mix_joins(before: Round, after: Round, slot: Int) {
 }
 
 // Since it lowers the limit for newcomers, it would gain nothing by coming back.
-pub proof fn mix_quits(before: Round, after: Round, slot: Int) {
+pub proof fn mix_quits(before: Standings, after: Standings, slot: Int) {
   require 0 <= slot < before.sharers.size
 
   was = before.sharers[slot]
@@ -265,13 +266,13 @@ pub proof fn mix_quits(before: Round, after: Round, slot: Int) {
 
   newcomer_limit = min(before.newcomer_limit, min(was.allowance, before.longest_period))
 
-  require after == Round { ..before, sharers, newcomer_limit }
+  require after == Standings { ..before, sharers, newcomer_limit }
 
   claim if before.is_fair() { after.is_fair() }
 }
 
-pub proof fn only_present_mixes_matter(before: Round, after: Round) {
-  require after.is_valid(), after == Round { ..before, sharers: after.sharers }
+pub proof fn only_present_mixes_matter(before: Standings, after: Standings) {
+  require after.is_valid(), after == Standings { ..before, sharers: after.sharers }
   require every sharer in before.sharers { not sharer.is_present or after.sharers.has(sharer) }
   require every sharer in after.sharers { not sharer.is_present or before.sharers.has(sharer) }
   claim if before.is_fair() { after.is_fair() }

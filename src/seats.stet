@@ -164,16 +164,16 @@ internal fn SharedCore.move_in(edit self, mix: MixId, previous: Mix?, now: Ticks
   slot = @slot_of(mix)
   edit next = @standby[mix]
   if previous is some(last) { next.carry_on(last, now) }
-  next.allow(min(most_allowed(next, @longest_period), @newcomer_limit))
+  next.allow(@round.first_allowance(next.mix.period))
   @next_change = min(@next_change, now)
-  @history = proof_only(@history + [(old self).round().this_instant()])
-  prove next.allowance <= max(@longest_period, next.mix.period), not next.has_buffer()
+  @history = proof_only(@history + [(old self).standings().this_instant()])
+  prove next.allowance <= max(@round.longest_period, next.mix.period), not next.has_buffer()
   spec joiner = next
   swap(edit @tenants[slot], edit next)
   @rankings.update(slot, @tenants[slot])
   prove @tenants == (old @tenants).with_item_at(slot, joiner)
   proof tenant_is_replaced(old self, @tenants, slot)
-  proof fairness.mix_joins((old self).round(), @round(), slot)
+  proof fairness.mix_joins((old self).standings(), @standings(), slot)
 }
 
 // Lets no more of a mix's buffers arrive.
@@ -251,16 +251,12 @@ fn SharedCore.change_in_place(edit self, slot: Size) {
   tenant.retire()
   edit next = @standby[tenant.mix.id]
   next.carry_on(tenant.mix, @now)
-  next.allow(min(tenant.allowance, @longest_period))
-
-  // Counting afresh would take in a mix that came on this tick, and so alter a later one's
-  // allowance. A change to the same period mustn't do that.
-  if next.mix.period != tenant.mix.period { @counts_gone_graphs = true }
-  @departures = proof_only(@departures + [Departure { period: tenant.mix.period, time: @now }])
+  next.allow(@round.cut(tenant.allowance))
+  @round.note_change(tenant.mix.period, next.mix.period, @now)
   swap(edit tenant, edit next)
   @rankings.update(slot, tenant)
   proof tenant_is_replaced(old self, @tenants, slot)
-  proof fairness.nobody_gains((old self).round(), @round())
+  proof fairness.nobody_gains((old self).standings(), @standings())
   prove @follows(old self)
   @count_period(slot)
   @forget_if_just_idle()
@@ -275,11 +271,9 @@ fn SharedCore.quit(edit self, slot: Size) {
   edit tenant = @tenants[slot]
   tenant.retire()
   @rankings.update(slot, tenant)
-  @newcomer_limit = min(@newcomer_limit, min(tenant.allowance, @longest_period))
-  @counts_gone_graphs = true
-  @departures = proof_only(@departures + [Departure { period: tenant.mix.period, time: @now }])
+  @round.note_quit(tenant.mix.period, tenant.allowance, @now)
   proof tenant_is_replaced(old self, @tenants, slot)
-  proof fairness.mix_quits((old self).round(), @round(), slot)
+  proof fairness.mix_quits((old self).standings(), @standings(), slot)
   @forget_if_just_idle()
 }
 
@@ -308,7 +302,7 @@ fn SharedCore.vacate(edit self, slot: Size) {
   @tenants[slot] = Tenant.placeholder(@tenants[slot].mix.id, @core)
   @vacated += 1
   proof tenant_is_replaced(old self, @tenants, slot)
-  proof fairness.only_present_mixes_matter((old self).round(), @round())
+  proof fairness.only_present_mixes_matter((old self).standings(), @standings())
 }
 
 fn SharedCore.remove_placeholders(edit self) {

@@ -3,21 +3,21 @@
 // Plain EDF lets one mix's overrun make all the others late. So each mix has a budget of its
 // declared work in every period, and once that's spent it only gets spare time.
 //
-// Spare time is shared in rounds, in which each mix has an allowance of the core's longest period.
-// A round lasts while any mix that's waiting has some left, so a neighbor can lead it by at most
-// two allowances: the last of one round, and the first of another.
+// This file plays the core. allowances.stet shares out its spare time, and seats.stet has mixes
+// come and go.
 
-part seats, longest_period, proofs/shared_core
+part seats, allowances, proofs/shared_core
 
 import ./edf { Budgets }
 import ./effect_graph { Graph }
-import ./fairness { Round, Sharer, Span, busy_time, extended }
+import ./fairness { Standings, Sharer, Span, busy_time, extended }
 import ./headroom { Share, fit_one_core }
 import ./ledger { Terms }
 import ./mix { Event, Job, Mix }
 import ./plan { MixId }
 import ./rankings { Rankings }
 import ./rooms { Stake, shares_of }
+import ./round { Round }
 import ./tenant { Tenant, next_round, no_more_periods }
 import ./ticks { Ticks, Time, max_ticks }
 import ./tournament { no_key }
@@ -30,21 +30,14 @@ pub type SharedCore {
   tenants: List<Tenant> = [],
   rankings: Rankings,
   running: Size? = none,  // The slot whose effect is on the core.
-  idled_until: Ticks,     // The end of the last tick in which no buffer waited.
-
-  longest_period: Ticks = 0,
-  counts_gone_graphs: Bool = false,    // Whether that may be the period of a graph that has gone.
-  has_uncut_allowances: Bool = false,  // Whether any may be left from when it was longer.
-
-  newcomer_limit: Ticks = max_ticks,  // The least allowance left to a mix that quit in this round.
-  vacated: Size = 0,                  // The slots vacated since placeholders were last removed.
+  round: Round,
+  vacated: Size = 0,  // The slots vacated since placeholders were last removed.
 
   // A mix's next graph waits here. At the handover it trades places with what was in the slot.
   standby: Map<MixId, Tenant> = Map(),
 
   stakes: ProofOnly<List<Stake>> = proof_only([]),  // What admission last said that each mix holds.
   history: ProofOnly<List<Span>>,
-  departures: ProofOnly<List<Departure>> = proof_only([]),
 }
   claim @rankings.slots() == @tenants.size
   claim if @running is some(slot) { slot < @tenants.size }
@@ -65,12 +58,12 @@ pub type SharedCore {
   claim budgets_of(@tenants, @now).can_be_met()
 
   // The history accounts for every tick.
-  claim @history.sum(span => span.ticks) == @now, @idled_until + busy_time(@history) == @now
+  claim @history.sum(span => span.ticks) == @now, @round.idled_until + busy_time(@history) == @now
 
   // Once they're cut, no allowance is longer than the longest period. A new round's isn't empty.
   claim every tenant in @tenants {
-    (@has_uncut_allowances or is_cut(tenant, @longest_period))
-      and (@longest_period >= tenant.mix.period or not tenant.has_buffer())
+    (@round.has_uncut_allowances or is_cut(tenant, @round))
+      and (@round.longest_period >= tenant.mix.period or not tenant.has_buffer())
   }
 
 spec fn budgets_of(tenants: [Tenant], now: Int) -> Budgets {
@@ -86,19 +79,21 @@ spec fn span_of(ticks: Time, running: Int?, tenants: [Tenant]) -> Span {
   }
 }
 
-pub spec fn SharedCore.round(self) -> Round {
-  Round {
+pub spec fn SharedCore.standings(self) -> Standings {
+  Standings {
     history: @history,
-    longest_period: @longest_period,
-    newcomer_limit: @newcomer_limit,
+    longest_period: @round.longest_period,
+    newcomer_limit: @round.newcomer_limit,
     sharers: @tenants.map(tenant => tenant.as_sharer(@now)),
   }
 }
 
 pub spec fn SharedCore.is_fair(self) -> Bool {
-  claim if result { @longest_period == 0 or @has_had_since_idle(@longest_period) }
+  claim if result {
+    @round.longest_period == 0 or @has_had_since_idle(@round.longest_period)
+  }
 
-  @round().is_fair() and @counts_recent_graphs()
+  @standings().is_fair() and @counts_recent_graphs()
 }
 
 pub spec fn SharedCore.stays_fair(self, before: SharedCore) -> Bool {
@@ -143,7 +138,7 @@ pub fn SharedCore.new(core: Size, now: Ticks) -> SharedCore {
     now,
     next_change: now,
     rankings: Rankings.of([]),
-    idled_until: now,
+    round: Round.new(now),
     history: proof_only([span_of(now, none, [])]),
   }
 }
@@ -231,7 +226,7 @@ inline fn SharedCore.renew_budgets(edit self) {
 
 fn SharedCore.renew(edit self, slot: Size) {
   proved require slot < @tenants.size, @tenants[slot].period_end == @now
-  proved require @tenants[slot].mix.period <= @longest_period
+  proved require @tenants[slot].mix.period <= @round.longest_period
   claim @has_same_buffers(old self), @stays_fair(old self)
   claim @rankings.period_ends.keys
     == (old @rankings.period_ends.keys).with_item_at(slot, @now + @tenants[slot].mix.period)
@@ -244,49 +239,7 @@ fn SharedCore.renew(edit self, slot: Size) {
   prove seats_of(@tenants) == seats_of(old @tenants)
   prove budgets_of(@tenants, @now).shares() == before.shares()
   proof edf.budget_is_replaced(before, budgets_of(@tenants, @now), slot)
-  proof fairness.nobody_gains((old self).round(), @round())
-}
-
-// Begins a new round, if no mix that's waiting has any credit.
-fn SharedCore.renew_allowances(edit self) {
-  proved require every tenant in @tenants { tenant.period_end > @now }
-  claim @has_same_buffers(old self),
-    @now == old @now,
-    @rankings.period_ends.keys == old @rankings.period_ends.keys
-  claim @rankings.priorities.keys.min() != next_round, @stays_fair(old self)
-
-  if @rankings.most_urgent().key < next_round { return }
-  while @rankings.least_allowance().key < @longest_period {
-    invariant @has_same_buffers(old self)
-    invariant @has_same_waiters(old self)
-    invariant every slot, left in old @rankings.allowances.keys {
-      @rankings.allowances.keys[slot] == left
-        or @rankings.allowances.keys[slot] == max(left, @longest_period)
-    }
-
-    decreases @rankings.allowances.keys.count(key => key < @longest_period)
-
-    @allow(@rankings.least_allowance().slot, @longest_period)
-  }
-
-  @newcomer_limit = max_ticks
-  proof fairness.round_begins((old self).round(), @round())
-}
-
-fn SharedCore.allow(edit self, slot: Size, allowance: Ticks) {
-  proved require slot < @tenants.size, not @tenants[slot].is_retired()
-  proved require allowance <= most_allowed(@tenants[slot], @longest_period)
-  claim @has_same_buffers(old self)
-  claim @rankings.allowances.keys == (old @rankings.allowances.keys).with_item_at(slot, allowance)
-  claim @has_same_waiters(old self)
-  claim @rankings.priorities.keys == old @rankings.priorities.keys
-    or min(allowance, (old @tenants)[slot].allowance) == 0
-
-  edit tenant = @tenants[slot]
-  tenant.allow(allowance)
-  @rankings.update_credit(slot, tenant)
-  prove budgets_of(@tenants, @now) == budgets_of(old @tenants, @now)
-  prove seats_of(@tenants) == seats_of(old @tenants)
+  proof fairness.nobody_gains((old self).standings(), @standings())
 }
 
 fn SharedCore.idle_until(edit self, limit: Ticks) {
@@ -301,10 +254,10 @@ fn SharedCore.idle_until(edit self, limit: Ticks) {
   if limit == @now { return }
   spec span = span_of(limit - @now, none, @tenants)
   @now = limit
-  @idled_until = limit
+  @round.note_idle_until(limit)
   @history = proof_only(extended(@history, span))
   proof edf.nothing_is_owed(budgets_of(@tenants, @now))
-  proof fairness.time_passes((old self).round(), @round(), span)
+  proof fairness.time_passes((old self).standings(), @standings(), span)
   @forget_if_just_idle()
   proof nothing_runs_unless_it_waits(self)
 }
@@ -314,7 +267,7 @@ fn SharedCore.switch_to(edit self, slot: Size, play: fn(Job) -> Ticks, observe: 
   claim @running == slot, @has_same_buffers(old self), @now == old @now
   claim @rankings.period_ends.keys == old @rankings.period_ends.keys,
     @rankings.priorities.keys == old @rankings.priorities.keys
-  claim @round() == (old self).round()
+  claim @standings() == (old self).standings()
 
   if @running == slot { return }
   if @running is some(other) {
@@ -338,7 +291,7 @@ fn SharedCore.run_slice(
 ) -> Bool {
   proved require @running == slot, @is_most_urgent(slot), limit >= @now
   proved require @rankings.priorities.keys[slot] < next_round,
-    @tenants[slot].allowance <= @longest_period
+    @tenants[slot].allowance <= @round.longest_period
   proved require every tenant in @tenants { tenant.period_end >= max(limit, @now + 1) }
   claim @seats() == (old self).seats(),
     result or @rankings.period_ends.keys == old @rankings.period_ends.keys
@@ -380,15 +333,15 @@ fn SharedCore.run_slice(
   prove seats_of(@tenants) == seats_of(old @tenants)
   proof ids_rise(old @tenants)
   prove every other, was in old @tenants { (was.mix.id == tenant.mix.id) == (other == slot) }
-  spec round = @round()
-  proof fairness.time_passes((old self).round(), round, span)
+  spec standings = @standings()
+  proof fairness.time_passes((old self).standings(), standings, span)
 
   // A mix that kept nobody waiting owes nothing, even if the next buffers leave no time to idle.
   if is_spare and @rankings.most_urgent().key == no_key {
     prove every other, was in old @tenants { other == slot or not was.has_buffer() }
     prove every mix in span.waiting { mix == (old @tenants)[slot].mix.id }
-    @allow(slot, @longest_period)
-    proof fairness.mix_is_refunded(round, @round(), slot)
+    @allow(slot, @round.longest_period)
+    proof fairness.mix_is_refunded(standings, @standings(), slot)
   }
 
   has_finished or has_new_priority
@@ -427,11 +380,4 @@ spec fn SharedCore.has_finished_more(self, before: SharedCore) -> Bool {
   @progress_left() < before.progress_left()
     or (@progress_left() == before.progress_left()
       and @count_unfinished() < before.count_unfinished())
-}
-
-spec fn SharedCore.has_same_waiters(self, before: SharedCore) -> Bool {
-  @tenants.size == before.tenants.size and every slot, was in before.tenants {
-    @tenants[slot].as_sharer(@now)
-      == Sharer { ..was.as_sharer(@now), allowance: @tenants[slot].allowance }
-  }
 }

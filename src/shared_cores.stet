@@ -29,10 +29,10 @@ pub type SharedCores {
   // that the core has had since it was last idle.
   claim every entry in @cores {
     if entry is some(shared) {
-      round = shared.round()
+      standings = shared.standings()
       shared.is_fair()
-        and fairness.is_even(round.history, 2 * round.longest_period)
-        and (round.longest_period == 0 or shared.has_had_since_idle(round.longest_period))
+        and fairness.is_even(standings.history, 2 * standings.longest_period)
+        and (standings.longest_period == 0 or shared.has_had_since_idle(standings.longest_period))
     }
   }
 

@@ -148,7 +148,7 @@ spec fn keeps_other_periods(
   was: Tenant,
   tenant: Tenant,
 ) -> Bool {
-  period = core.longest_period
+  period = core.round.longest_period
   is_seated(period, seats_of(tenants))
     or not is_seated(period, core.seats())
     or (not was.is_retired()
@@ -271,12 +271,16 @@ proof fn placeholders_do_not_matter(core: SharedCore, tenants: [Tenant]) {
   require are_in_order(seats_of(tenants)), occupied(tenants) == occupied(core.tenants)
 
   now = core.now
-  round = Round { ..core.round(), sharers: tenants.map(tenant => tenant.as_sharer(now)) }
+  standings = Standings {
+    ..core.standings(),
+    sharers: tenants.map(tenant => tenant.as_sharer(now)),
+  }
+
   claim are_within(seats_of(tenants), core.stakes), budgets_of(tenants, now).can_be_met()
   claim every mix: Int { find_seat(mix, seats_of(tenants)) == core.seat_of(mix) }
-  claim if core.round().is_fair() { round.is_fair() }
-  claim is_seated(core.longest_period, seats_of(tenants))
-    or not is_seated(core.longest_period, core.seats())
+  claim if core.standings().is_fair() { standings.is_fair() }
+  claim is_seated(core.round.longest_period, seats_of(tenants))
+    or not is_seated(core.round.longest_period, core.seats())
 
   periods_are_seated(core.tenants)
   periods_are_seated(tenants)
@@ -288,7 +292,7 @@ proof fn placeholders_do_not_matter(core: SharedCore, tenants: [Tenant]) {
   no_placeholder_is_underway(core.tenants, now)
   no_placeholder_is_underway(tenants, now)
   edf.only_periods_underway_matter(budgets_of(core.tenants, now), budgets_of(tenants, now))
-  fairness.only_present_mixes_matter(core.round(), round)
+  fairness.only_present_mixes_matter(core.standings(), standings)
 }
 
 proof fn no_placeholder_is_underway(tenants: [Tenant], now: Ticks) {

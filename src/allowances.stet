@@ -28,7 +28,7 @@ fn is_cut(tenant: Tenant, round: Round) -> Bool {
 // Whether every mix is as it was, but for a cut in its allowance.
 spec fn SharedCore.is_cut_from(self, before: SharedCore) -> Bool {
   @has_same_buffers(before)
-    and @rankings.period_ends.keys == before.rankings.period_ends.keys
+    and @has_same_period_ends(before)
     and @rankings.priorities.keys == before.rankings.priorities.keys
     and (@standings().is_fair() or not before.standings().is_fair())
 }
@@ -43,9 +43,7 @@ spec fn SharedCore.has_same_waiters(self, before: SharedCore) -> Bool {
 // Begins a new round, if no mix that's waiting has any credit.
 fn SharedCore.renew_allowances(edit self) {
   proved require every tenant in @tenants { tenant.period_end > @now }
-  claim @has_same_buffers(old self),
-    @now == old @now,
-    @rankings.period_ends.keys == old @rankings.period_ends.keys
+  claim @has_same_buffers(old self), @now == old @now, @has_same_period_ends(old self)
   claim @rankings.priorities.keys.min() != next_round, @stays_fair(old self)
 
   if @rankings.most_urgent().key < next_round { return }
@@ -64,6 +62,18 @@ fn SharedCore.renew_allowances(edit self) {
 
   @round.begin_next()
   proof fairness.round_begins((old self).standings(), @standings())
+}
+
+// A mix that kept nobody waiting owes nothing, even if the next buffers leave no time to idle.
+inline fn SharedCore.refund_if_alone(edit self, slot: Size) {
+  proved require slot < @tenants.size, not @tenants[slot].is_retired(), @keeps_waiters_but(slot)
+  claim @has_same_buffers(old self), @stays_fair(old self)
+  claim identical(self, old self) or not (old @tenants)[slot].has_buffer()
+
+  if @rankings.most_urgent().key != no_key { return }
+  proof nothing_runs_unless_it_waits(self)
+  @allow(slot, @round.longest_period)
+  proof fairness.mix_is_refunded((old self).standings(), @standings(), slot)
 }
 
 fn SharedCore.allow(edit self, slot: Size, allowance: Ticks) {

@@ -10,7 +10,7 @@ part seats, allowances, proofs/shared_core
 
 import ./edf { Budgets }
 import ./effect_graph { Graph }
-import ./fairness { Standings, Sharer, Span, busy_time, extended }
+import ./fairness { Sharer, Span, Standings, busy_time, extended }
 import ./headroom { Share, fit_one_core }
 import ./ledger { Terms }
 import ./mix { Event, Job, Mix }
@@ -245,9 +245,7 @@ fn SharedCore.renew(edit self, slot: Size) {
 fn SharedCore.idle_until(edit self, limit: Ticks) {
   proved require limit >= @now
   proved require every tenant in @tenants { tenant.period_end >= limit and not tenant.has_buffer() }
-  claim @has_same_buffers(old self),
-    @now == limit,
-    @rankings.period_ends.keys == old @rankings.period_ends.keys
+  claim @has_same_buffers(old self), @now == limit, @has_same_period_ends(old self)
   claim @stays_fair(old self), @is_quiet_until_renewal()
   claim @has_reached(limit) or not (old self).has_reached(limit)
 
@@ -265,8 +263,7 @@ fn SharedCore.idle_until(edit self, limit: Ticks) {
 fn SharedCore.switch_to(edit self, slot: Size, play: fn(Job) -> Ticks, observe: fn(Event)) {
   proved require slot < @tenants.size and @tenants[slot].has_buffer()
   claim @running == slot, @has_same_buffers(old self), @now == old @now
-  claim @rankings.period_ends.keys == old @rankings.period_ends.keys,
-    @rankings.priorities.keys == old @rankings.priorities.keys
+  claim @has_same_period_ends(old self), @rankings.priorities.keys == old @rankings.priorities.keys
   claim @standings() == (old self).standings()
 
   if @running == slot { return }
@@ -280,6 +277,36 @@ fn SharedCore.switch_to(edit self, slot: Size, play: fn(Job) -> Ticks, observe: 
   prove seats_of(@tenants) == seats_of(old @tenants)
 }
 
+// Whether this slot's mix is on the core by right, and no period ends before `limit`.
+spec fn SharedCore.may_run(self, slot: Size, limit: Int) -> Bool {
+  @running == slot
+    and @is_most_urgent(slot)
+    and limit >= @now
+    and @rankings.priorities.keys[slot] < next_round
+    and @tenants[slot].allowance <= @round.longest_period
+    and every tenant in @tenants { tenant.period_end >= max(limit, @now + 1) }
+}
+
+// Whether a slice made progress if it stopped by itself, and could otherwise go on from `limit`.
+spec fn SharedCore.ends_slice(
+  self,
+  slot: Size,
+  limit: Int,
+  has_stopped: Bool,
+  before: SharedCore,
+) -> Bool {
+  before.now <= @now <= limit
+    and if has_stopped {
+      @now > before.now or @has_finished_more(before)
+    } else {
+      @now == limit
+        and @running == slot
+        and @is_most_urgent(slot)
+        and @tenants[slot].slice() > 0
+        and @has_same_period_ends(before)
+    }
+}
+
 // Runs a mix until its buffer is delivered or its credit is spent, since its priority can't change
 // before then. Returns false if `limit` came first, and found it partway through an effect.
 fn SharedCore.run_slice(
@@ -289,33 +316,39 @@ fn SharedCore.run_slice(
   play: fn(Job) -> Ticks,
   observe: fn(Event),
 ) -> Bool {
-  proved require @running == slot, @is_most_urgent(slot), limit >= @now
-  proved require @rankings.priorities.keys[slot] < next_round,
-    @tenants[slot].allowance <= @round.longest_period
-  proved require every tenant in @tenants { tenant.period_end >= max(limit, @now + 1) }
-  claim @seats() == (old self).seats(),
-    result or @rankings.period_ends.keys == old @rankings.period_ends.keys
-  claim old @now <= @now <= limit, @stays_fair(old self)
-  claim if result {
-    @now > old @now or @has_finished_more(old self)
-  } else {
-    @now == limit and @running == slot and @is_most_urgent(slot) and @tenants[slot].slice() > 0
-  }
+  proved require @may_run(slot, limit)
+  claim @seats() == (old self).seats(), @stays_fair(old self)
+  claim @ends_slice(slot, limit, result, old self), result or @is_quiet_until_renewal()
 
-  claim result or @is_quiet_until_renewal()
+  is_spare = tenant_at(@tenants, slot).budget == 0
+  has_stopped = @run_tenant(slot, limit, play, observe)
+  @drop_needless_period(slot)
+  proof slice_is_fair(old self, self, slot)
+  if is_spare { @refund_if_alone(slot) }
+  has_stopped
+}
+
+// Plays the slice, and moves the clock. Returns false if the tenant could have gone on.
+inline fn SharedCore.run_tenant(
+  edit self,
+  slot: Size,
+  limit: Ticks,
+  play: fn(Job) -> Ticks,
+  observe: fn(Event),
+) -> Bool {
+  proved require @may_run(slot, limit)
+  claim @has_run(slot, old self), @ends_slice(slot, limit, result, old self)
 
   edit tenant = tenant_at(edit @tenants, slot)
-  is_spare = tenant.budget == 0
   @now = tenant.run_slice(@now, limit, @core, play, observe)
-  spec span = span_of(@now - old @now, slot, old @tenants)
-  @history = proof_only(extended(@history, span))
   has_finished = tenant.effect is none
   if has_finished { @running = none }
-
   has_new_priority = @rankings.update_credit(slot, tenant)
+
+  @history = proof_only(extended(@history, span_of(@now - old @now, slot, old @tenants)))
   proof {
     (before, after) = (budgets_of(old @tenants, old @now), budgets_of(@tenants, @now))
-    prove after.shares() == before.shares()
+    prove seats_of(@tenants) == seats_of(old @tenants), after.shares() == before.shares()
     if before.slots[slot].owed > 0 {
       edf.earliest_deadline_runs(before, after, slot)
     } else {
@@ -323,28 +356,26 @@ fn SharedCore.run_slice(
     }
   }
 
-  spec after_slice = budgets_of(@tenants, @now)
-  if tenant.drop_needless_period(@now) {
-    @rankings.update_period_end(slot, tenant)
-    prove budgets_of(@tenants, @now).shares() == after_slice.shares()
-    proof edf.budget_is_replaced(after_slice, budgets_of(@tenants, @now), slot)
-  }
-
-  prove seats_of(@tenants) == seats_of(old @tenants)
-  proof ids_rise(old @tenants)
-  prove every other, was in old @tenants { (was.mix.id == tenant.mix.id) == (other == slot) }
-  spec standings = @standings()
-  proof fairness.time_passes((old self).standings(), standings, span)
-
-  // A mix that kept nobody waiting owes nothing, even if the next buffers leave no time to idle.
-  if is_spare and @rankings.most_urgent().key == no_key {
-    prove every other, was in old @tenants { other == slot or not was.has_buffer() }
-    prove every mix in span.waiting { mix == (old @tenants)[slot].mix.id }
-    @allow(slot, @round.longest_period)
-    proof fairness.mix_is_refunded(standings, @standings(), slot)
-  }
-
   has_finished or has_new_priority
+}
+
+// Takes back a period that began on the tick of a closed mix's last delivery.
+inline fn SharedCore.drop_needless_period(edit self, slot: Size) {
+  proved require slot < @tenants.size, not @tenants[slot].is_retired()
+  claim @has_same_buffers(old self), @tenants == (old @tenants).with_item_at(slot, @tenants[slot])
+  claim @tenants[slot].allowance == (old @tenants)[slot].allowance
+  claim identical(self, old self) or @running != slot
+
+  edit tenant = tenant_at(edit @tenants, slot)
+  if not tenant.drop_needless_period(@now) { return }
+  @rankings.update_period_end(slot, tenant)
+
+  proof {
+    (before, after) = (budgets_of(old @tenants, @now), budgets_of(@tenants, @now))
+    prove seats_of(@tenants) == seats_of(old @tenants), after.shares() == before.shares()
+    prove tenant.mix.ledger.stage(tenant.effect else 0) is :waiting
+    edf.budget_is_replaced(before, after, slot)
+  }
 }
 
 // This is for the functions that take a caller's closures, where claims can't prove an index.
@@ -380,4 +411,8 @@ spec fn SharedCore.has_finished_more(self, before: SharedCore) -> Bool {
   @progress_left() < before.progress_left()
     or (@progress_left() == before.progress_left()
       and @count_unfinished() < before.count_unfinished())
+}
+
+spec fn SharedCore.has_same_period_ends(self, before: SharedCore) -> Bool {
+  @rankings.period_ends.keys == before.rankings.period_ends.keys
 }

@@ -75,6 +75,43 @@ proof fn nothing_runs_unless_it_waits(core: SharedCore) {
   }
 }
 
+// Whether only this slot's tenant has changed, and the history and its allowance show its slice.
+spec fn SharedCore.has_run(self, slot: Size, before: SharedCore) -> Bool {
+  was = before.tenants.get(slot) else return false
+  tenant = @tenants.get(slot) else return false
+  ticks = @now - before.now
+  ticks >= 0
+    and @tenants == before.tenants.with_item_at(slot, tenant)
+    and @seats() == before.seats()
+    and seat_for(tenant) == seat_for(was)
+    and @round == before.round
+    and @history == extended(before.history, span_of(ticks, slot, before.tenants))
+    and tenant.allowance == was.allowance - if was.budget > 0 { 0 } else { ticks }
+}
+
+// Whether each other mix that may get a buffer on this tick still has any that it had in the last.
+spec fn SharedCore.keeps_waiters_but(self, slot: Int) -> Bool {
+  every other, tenant in @tenants {
+    if other != slot and tenant.period_end == @now and not tenant.has_buffer() {
+      @history.last() is some(span) and not span.waiting.has(tenant.mix.id)
+    }
+  }
+}
+
+proof fn slice_is_fair(before: SharedCore, after: SharedCore, slot: Size) {
+  require before.may_run(slot, after.now), after.has_run(slot, before)
+  claim after.stays_fair(before), after.keeps_waiters_but(slot)
+
+  span = span_of(after.now - before.now, slot, before.tenants)
+  ids_rise(before.tenants)
+  prove every other, was in before.tenants {
+    (was.mix.id == before.tenants[slot].mix.id) == (other == slot)
+  }
+
+  prove every was in before.tenants { was.has_buffer() or not span.waiting.has(was.mix.id) }
+  fairness.time_passes(before.standings(), after.standings(), span)
+}
+
 proof fn following_is_transitive(first: SharedCore, second: SharedCore, third: SharedCore) {
   require second.follows(first), third.follows(second)
   claim third.follows(first)

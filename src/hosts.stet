@@ -142,7 +142,7 @@ internal fn Hosts.close(edit self, id: MixId, now: Ticks) {
   claim @promises == (old @promises).with_item_at(id, promise), @have_reached(now)
   claim @is_still_seated(id)
 
-  if @homes[id] is :light(core) and @has_handed_over(core, id) {
+  if @homes[id] is :light(core) and @has_retired(core, id) {
     panic("run_until makes every handover that's due")
   }
 
@@ -214,7 +214,7 @@ internal fn Hosts.try_handover(
 
   match edit home_at(edit @homes, id) {
     :heavy(boxed) => boxed[0].run_until(time, play, observe)
-    :light(core) => @light.try_handover(core, id, time, play, observe)
+    :light(core) => @light.try_to_retire(core, id, time, play, observe)
     :gone(_) => {}
   }
 
@@ -236,7 +236,7 @@ fn Hosts.next_chance(self, id: MixId, time: Ticks) -> Time? {
 
   match @homes[id] {
     :heavy(boxed) if not boxed[0].mix().has_ended_by(time) => boxed[0].next_chance(time)
-    :light(core) if not @has_handed_over(core, id) => @mix(id).period_end_after(time)
+    :light(core) if not @has_retired(core, id) => @mix(id).period_end_after(time)
     else => none
   }
 }
@@ -312,7 +312,7 @@ fn Hosts.is_staying(self, id: MixId) -> Bool {
 }
 
 // Whether a shared core has retired the graph that a mix was playing.
-fn Hosts.has_handed_over(self, core: Size, id: MixId) -> Bool {
+fn Hosts.has_retired(self, core: Size, id: MixId) -> Bool {
   proved require @light.lease(core, id).seat is not none
 
   if @is_staying(id) { not @light.has_next(core, id) } else { @light.tenant(core, id).is_retired() }

@@ -189,9 +189,9 @@ internal fn SharedCore.close(edit self, mix: MixId, now: Ticks) {
   proof seat_is_replaced(old self, @tenants, slot)
 }
 
-// Plays up to the end of one of a closed mix's periods, and makes its handover then if it has
-// delivered everything.
-internal fn SharedCore.try_handover(
+// Plays up to the end of one of a closed mix's periods, and no further into that tick than it takes
+// to learn whether the mix has delivered everything.
+internal fn SharedCore.play_out(
   edit self,
   mix: MixId,
   time: Ticks,
@@ -203,33 +203,31 @@ internal fn SharedCore.try_handover(
   claim @skips_nothing()
 
   @run_until(time, play, observe, :for_handovers)
-
-  // Only playing the tick shows whether a late mix's last effects take no time.
   spec start = self
-  closed = @tenant(mix).mix
-  if closed.closed_at < time and not closed.is_drained() { @run_until(time, play, observe) }
+  if @is_late(mix, time) { @run_until(time, play, observe, :when_all_is_done) }
   proof following_is_transitive(old self, start, self)
-  @hand_over_if_due(mix)
 }
 
-fn SharedCore.hand_over_if_due(edit self, mix: MixId) {
-  proved require @seat_of(mix) is not none, @skips_nothing()
-  claim @follows(old self), @now == old @now, @stays_fair(old self), @skips_nothing()
+// Whether a closed mix has a buffer left. It may yet finish on this tick, in effects of no time.
+fn SharedCore.is_late(self, mix: MixId, time: Ticks) -> Bool {
+  proved require @seat_of(mix) is not none
 
+  playing = @tenant(mix).mix
+  playing.closed_at < time and not playing.is_drained()
+}
+
+// Retires a closed mix's graph, if it has delivered everything and one of its periods ends now.
+internal fn SharedCore.retire_if_done(edit self, mix: MixId) {
+  proved require @seat_of(mix) is not none
+  claim @follows(old self), @now == old @now, @core == old @core
+  claim @stays_fair(old self), @skips_nothing()
+
+  @next_change = @now
   slot = @slot_of(mix)
   if @is_due_to_change(slot) {
     @change_in_place(slot)
-  } else if @tenants[slot].can_retire(@now) and not @has_next(mix) {
+  } else if @is_due_to_quit(slot) {
     @quit(slot)
-  }
-
-  @next_change = @now
-
-  // A core that's left empty isn't played on, so its round ends here.
-  if @next_renewal() == no_more_periods {
-    @renew_allowances()
-    proof nothing_runs_unless_it_waits(self)
-    @next_change = no_more_periods
   }
 }
 
@@ -238,6 +236,13 @@ fn SharedCore.is_due_to_change(self, slot: Size) -> Bool {
 
   tenant = @tenants[slot]
   tenant.mix.is_drained() and tenant.period_end == @now and @has_next(tenant.mix.id)
+}
+
+fn SharedCore.is_due_to_quit(self, slot: Size) -> Bool {
+  proved require slot < @tenants.size
+
+  tenant = @tenants[slot]
+  tenant.can_retire(@now) and not @has_next(tenant.mix.id)
 }
 
 // Retires a graph whose last period has just ended. The next one takes its slot and its allowance.
@@ -264,9 +269,8 @@ fn SharedCore.change_in_place(edit self, slot: Size) {
 
 // Retires a graph whose mix leaves, or goes on elsewhere.
 fn SharedCore.quit(edit self, slot: Size) {
-  proved require slot < @tenants.size, @tenants[slot].can_retire(@now)
-  proved require not @has_next(@tenants[slot].mix.id)
-  claim @follows(old self), @stays_fair(old self)
+  proved require slot < @tenants.size, @is_due_to_quit(slot), @next_change == @now
+  claim @follows(old self), @stays_fair(old self), @skips_nothing()
 
   edit tenant = @tenants[slot]
   tenant.retire()
@@ -275,6 +279,17 @@ fn SharedCore.quit(edit self, slot: Size) {
   proof tenant_is_replaced(old self, @tenants, slot)
   proof fairness.mix_quits((old self).standings(), @standings(), slot)
   @forget_if_just_idle()
+  if @next_renewal() == no_more_periods { @fall_silent() }
+}
+
+// Once its last mix has quit, a core's round is over, and nothing is due until another moves in.
+fn SharedCore.fall_silent(edit self) {
+  proved require every tenant in @tenants { tenant.is_retired() }
+  claim @has_same_buffers(old self), @stays_fair(old self), @skips_nothing()
+
+  @renew_allowances()
+  proof nothing_runs_unless_it_waits(self)
+  @next_change = no_more_periods
 }
 
 // Frees each of a mix's graphs that isn't playing, whether it's waiting or has retired.

@@ -168,7 +168,7 @@ internal fn SharedCore.run_until(
     }
 
     spec start = self
-    @renew_budgets()
+    @begin_periods()
     spec before = self
     proof following_is_transitive(old self, start, self)
     @renew_allowances()
@@ -205,9 +205,12 @@ fn SharedCore.note_next_change(edit self) {
   }
 }
 
-// Begins a new period for each mix whose last one has just ended, with its next graph if that's
-// due. One that's due to quit stays until its turn, since that limits the mixes that come after it.
-inline fn SharedCore.renew_budgets(edit self) {
+// Begins a new period for each mix whose last one has just ended.
+//
+// When a late mix has the core begin a tick, other handovers on it may not have had their turns. A
+// change in place can't wait, since its buffer competes for this tick. A mix that's due to quit
+// can, and has to, since quitting limits the mixes that come after it.
+inline fn SharedCore.begin_periods(edit self) {
   claim @follows(old self), @now == old @now, @stays_fair(old self)
   claim @has_same_buffers(old self) or @progress_left() < (old self).progress_left()
   claim every tenant in @tenants { tenant.period_end > @now }

@@ -79,7 +79,8 @@ test "the slots of mixes that have gone are removed, even while another's effect
   for mix in 0..2 { core.close(mix, 0) }
   expect core.starts_until(9) == ["0.0 at 0", "1.0 at 1", "2.0 at 2"]
   for mix in 0..2 {
-    core.try_handover(mix, 10, job => job.declared_cost, _ => {})
+    core.play_out(mix, 10, job => job.declared_cost, _ => {})
+    core.retire_if_done(mix)
   }
 
   expect core.starts_until(15) == []

@@ -219,9 +219,8 @@ pub fn SharedCores.clear_away(edit self, core: Size, mix: MixId) {
   }
 }
 
-// Plays a closed mix's core up to this time, and makes that core's part of the handover if it's
-// due.
-internal fn SharedCores.try_handover(
+// Plays a closed mix's core up to this time, and retires its graph there if it's done.
+internal fn SharedCores.try_to_retire(
   edit self,
   core: Size,
   mix: MixId,
@@ -233,7 +232,8 @@ internal fn SharedCores.try_handover(
   claim @follow(old self), @are_not_past(time)
 
   edit shared = shared_at(edit @cores, core)
-  shared.try_handover(mix, time, play, observe)
+  shared.play_out(mix, time, play, observe)
+  shared.retire_if_done(mix)
   if shared.next_change > max_ticks { @busy.remove(core) } else { @busy.add(core) }
 }
 

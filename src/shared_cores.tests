@@ -8,7 +8,7 @@ test "a core isn't visited once its last mix has retired, and is dropped when th
   }
 
   cores.close(0, mix: 0, now: 0)
-  cores.try_handover(0, 0, 10, job => job.declared_cost, _ => {})
+  cores.try_to_retire(0, 0, 10, job => job.declared_cost, _ => {})
   expect cores.tenant(0, 0).is_retired() and cores.busy.members() == [3]
 
   cores.clear_away(0, mix: 0)

@@ -1,6 +1,6 @@
-// Plays each mix where the plan put it, and takes it to its next place at a handover.
+// Plays each mix where the plan put it. handover.stet takes it to its next place.
 
-part proofs/hosts
+part handover, proofs/hosts
 
 import ./dedicated_cores { DedicatedCores }
 import ./effect_graph { Graph }
@@ -134,134 +134,6 @@ internal fn Hosts.add(
   @promises = proof_only(@promises + [Promise { here: role, next: none, phase: :settled }])
 }
 
-// Lets no more of a mix's buffers arrive, and drops any graph that was to follow. Unless another is
-// prepared, the mix will be gone at its handover.
-internal fn Hosts.close(edit self, id: MixId, now: Ticks) {
-  proved require @have_reached(now), @is_playing(id), @promises[id].phase is not :moved
-  spec promise = Promise { ..(old @promises)[id], next: none, phase: :moving }
-  claim @promises == (old @promises).with_item_at(id, promise), @have_reached(now)
-  claim @is_still_seated(id)
-
-  if @homes[id] is :light(core) and @has_retired(core, id) {
-    panic("run_until makes every handover that's due")
-  }
-
-  record = record_of(@mix(id), now)
-  if @other_homes.put(id, :gone(record)) is some(:light(core)) { @light.clear_away(core, id) }
-  match edit @homes[id] {
-    :heavy(boxed) => boxed[0].close(now)
-    :light(core) => @light.close(core, id, now)
-    :gone(_) => never
-  }
-
-  @promises = proof_only(@promises.with_item_at(id, promise))
-}
-
-// Readies the graph that a closed mix will play after its handover.
-internal fn Hosts.prepare(
-  edit self,
-  id: MixId,
-  graph: Graph,
-  period: Period,
-  placement: Placement,
-  now: Ticks,
-  rooms: ProofOnly<Rooms>,
-) {
-  spec role = Role { graph, period, placement, added_at: none }
-  proved require @have_reached(now), @can_take(id, role, rooms), @is_still_seated(id)
-  proved require @promises.get(id) is some(Promise { next: none, phase: :moving, .. })
-  spec promise = Promise { ..(old @promises)[id], next: role }
-  claim @promises == (old @promises).with_item_at(id, promise), @have_reached(now)
-
-  mix = Mix.new(id, graph, period, placement.cores(), now)
-  if placement is :shared(core) {
-    proof leases_keep_within(self, rooms, core)
-    @light.prepare(core, mix, graph, proof_only(rooms.stakes_in(core)))
-    @other_homes[id] = :light(core)
-  } else {
-    @other_homes[id] = :heavy([DedicatedCores.new(mix, graph, placement.cores())])
-  }
-
-  @promises = proof_only(@promises.with_item_at(id, promise))
-}
-
-// Frees the graph that a mix played before its handover.
-internal fn Hosts.settle(edit self, id: MixId) {
-  proved require @promises.get(id)?.phase == :moved
-  spec promise = Promise { ..(old @promises)[id], phase: :settled }
-  claim @promises == (old @promises).with_item_at(id, promise)
-  claim every time: Int { @have_reached(time) or not (old self).have_reached(time) }
-
-  if @other_homes.swap_remove(id) is some(:light(core)) { @light.clear_away(core, id) }
-  @promises = proof_only(@promises.with_item_at(id, promise))
-}
-
-// Plays a closed mix up to the end of one of its periods, and makes its handover then if it has
-// delivered everything. Otherwise returns the next time to try.
-internal fn Hosts.try_handover(
-  edit self,
-  id: MixId,
-  time: Ticks,
-  play: fn(Job) -> Ticks,
-  observe: fn(Event),
-) -> Time? {
-  proved require @are_not_past(time), @promises.get(id)?.phase == :moving
-  claim @are_not_past(time)
-  claim match result {
-    some(later) => later > time and @promises == old @promises
-    none => @promises == (old @promises).with_item_at(id, (old @promises)[id].kept())
-  }
-
-  match edit home_at(edit @homes, id) {
-    :heavy(boxed) => boxed[0].run_until(time, play, observe)
-    :light(core) => @light.try_to_retire(core, id, time, play, observe)
-    :gone(_) => {}
-  }
-
-  if @next_chance(id, time) is some(later) { return later }
-
-  // The allowance that it gets on another core depends on what has happened there so far.
-  if @other_homes.get(id) is some(:light(core)) and not @is_staying(id) {
-    @light.catch_up(core, time, play, observe)
-  }
-
-  @hand_over(id, time)
-  none
-}
-
-// Returns none if a closed mix has finished with its graph by this time.
-fn Hosts.next_chance(self, id: MixId, time: Ticks) -> Time? {
-  proved require @promises.get(id)?.phase == :moving
-  claim if result is some(later) { later > time } else { @is_ready_to_move(id, time) }
-
-  match @homes[id] {
-    :heavy(boxed) if not boxed[0].mix().has_ended_by(time) => boxed[0].next_chance(time)
-    :light(core) if not @has_retired(core, id) => @mix(id).period_end_after(time)
-    else => none
-  }
-}
-
-fn Hosts.hand_over(edit self, id: MixId, now: Ticks) {
-  proved require @are_not_past(now), @promises.get(id)?.phase == :moving, @is_ready_to_move(id, now)
-  claim @promises == (old @promises).with_item_at(id, (old @promises)[id].kept()),
-    @are_not_past(now)
-
-  (previous, is_staying) = (@mix(id), @is_staying(id))
-  edit next = @other_homes[id]
-  match edit next {
-    :heavy(boxed) => {
-      boxed[0].carry_on(previous, now)
-      if @homes[id] is :heavy(last) { boxed[0].keep_order_if_unchanged(last[0]) }
-    }
-    :light(core) => if not is_staying { @light.move_in(core, previous, now) }
-    :gone(record) => record = record_of(previous, now)
-  }
-
-  if next is :heavy(_) { @heavy.add(id) } else { @heavy.remove(id) }
-  swap(edit @homes[id], edit next)
-  @promises = proof_only(@promises.with_item_at(id, @promises[id].kept()))
-}
-
 internal fn Hosts.run_until(edit self, end: Ticks, play: fn(Job) -> Ticks, observe: fn(Event)) {
   proved require @are_not_past(end)
   claim @promises == old @promises, @have_reached(end)
@@ -303,24 +175,6 @@ internal fn Hosts.mix(self, id: MixId) -> Mix {
 }
 
 pub spec fn Hosts.is_playing(self, id: Int) -> Bool { promise_to(id, @promises).here is not none }
-
-// Whether a mix is on the same shared core on both sides of its handover.
-fn Hosts.is_staying(self, id: MixId) -> Bool {
-  @homes.get(id) is some(:light(core))
-    and @other_homes.get(id) is some(:light(other))
-    and other == core
-}
-
-// Whether a shared core has retired the graph that a mix was playing.
-fn Hosts.has_retired(self, core: Size, id: MixId) -> Bool {
-  proved require @light.lease(core, id).seat is not none
-
-  if @is_staying(id) { not @light.has_next(core, id) } else { @light.tenant(core, id).is_retired() }
-}
-
-fn record_of(mix: Mix, now: Ticks) -> Record {
-  Record { stats: mix.stats(now), ledger: mix.ledger }
-}
 
 // This is for the functions that take a caller's closures, where claims can't prove an index.
 inline fn home_at(homes: [Home], id: MixId) -> edit Home {

@@ -156,7 +156,8 @@ internal fn Plan.leave(edit self, mix: MixId) {
   @bookings[mix] = Booking { share: before.here.share, phase: :moving }
 }
 
-internal fn Plan.hand_over(edit self, mix: MixId) {
+// Has a mix play in its next place, and frees the cores of the last.
+internal fn Plan.record_move(edit self, mix: MixId) {
   proved require @phase(mix) is :moving
   spec before = (old @holdings.of)[mix]
   claim @spares_all_but(mix, old self), @placements.size == old @placements.size

@@ -85,7 +85,7 @@ test "a change holds both places until its handover, which frees the old one" {
   expect plan.status(mix) == :changing and plan.placements[mix] == :shared(0)
   expect plan.admit(series([1]), 100) fails :capacity(_)
 
-  plan.hand_over(mix)
+  plan.record_move(mix)
   expect plan.status(mix) == :playing and plan.placements[mix] == :dedicated([1, 2])
   plan.settle(mix)
   expect plan.try_admit(series([50]), 100) == "shares 0"
@@ -104,7 +104,7 @@ test "a refused change leaves the waiting one, whose cores it counts as free" {
 
   plan.leave(mix)
   expect plan.status(mix) == :leaving and plan.free_cores() == 2
-  plan.hand_over(mix)
+  plan.record_move(mix)
   expect plan.status(mix) == :gone and plan.free_cores() == 3
   plan.settle(mix)
   expect plan.bookings.is_empty()

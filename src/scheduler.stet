@@ -2,7 +2,7 @@
 import ./agenda { Agenda, Handover }
 import ./effect_graph { Graph }
 import ./hosts { Hosts, Promise, Role }
-import ./mix { Event, Job }
+import ./mix { Event, Job, Mix }
 import ./placement { Place, Placement }
 import ./plan { MixId, Plan, Status }
 import ./refusal { Refusal }
@@ -138,14 +138,9 @@ pub fn Scheduler.change(edit self, mix: MixId, graph: Graph, period: Period) -> 
   if status is :leaving | :gone { fail :departed }
 
   placement = @plan.change(mix, graph, period)
-  @hosts.close(mix, @now)
+  closed = close(mix, status, @now, edit @hosts, edit @agenda)
   proof promises_are_backed(@hosts.promises, @plan, mix)
   @hosts.prepare(mix, graph, period, placement, @now, proof_only(@plan.holdings.rooms))
-  closed = @hosts.mix(mix)
-  if status is :playing {
-    @agenda.add(Handover { time: closed.period_end_after(@now), mix })
-  }
-
   closed.first_unplayed()
 }
 
@@ -161,11 +156,29 @@ pub fn Scheduler.leave(edit self, mix: MixId) {
   if status is :leaving | :gone { return }
 
   @plan.leave(mix)
-  @hosts.close(mix, @now)
-  closed = @hosts.mix(mix)
-  if status is :playing {
-    @agenda.add(Handover { time: closed.period_end_after(@now), mix })
+  close(mix, status, @now, edit @hosts, edit @agenda)
+}
+
+// Stops a mix's buffers, and puts its handover on the agenda unless an earlier call has. Returns
+// the closed mix. handover.stet says what happens from here.
+inline fn close(
+  id: MixId,
+  was: Status,
+  now: Ticks,
+  edit hosts: Hosts,
+  edit agenda: Agenda,
+) -> ignorable Mix {
+  proved require hosts.have_reached(now),
+    hosts.is_playing(id),
+    hosts.promises[id].phase is not :moved
+
+  hosts.close(id, now)
+  closed = hosts.mix(id)
+  if was is :playing {
+    agenda.add(Handover { time: closed.period_end_after(now), mix: id })
   }
+
+  closed
 }
 
 // Sets how many cores the scheduler has, from now on. New cores take the lowest numbers that it
@@ -261,7 +274,7 @@ pub fn Scheduler.run_until(edit self, end: Ticks, play: fn(Job) -> Ticks, observ
   claim never allocates
   claim never frees
 
-  // They're made in time order, so that no mix is taken to a core that has already played on.
+  // Handovers are made in time order, so that no mix is taken to a core that has already played on.
   spec var reached: Int = @now
   while @agenda.first() is some(first) and first.time <= end {
     invariant follow_the_plan(@hosts.promises, @plan), is_agenda_for(@plan, @agenda)
@@ -270,11 +283,12 @@ pub fn Scheduler.run_until(edit self, end: Ticks, play: fn(Job) -> Ticks, observ
     decreases @agenda.time_left()
 
     spec reached = first.time
-    if @hosts.try_handover(first.mix, first.time, play, observe) is some(later) {
-      @agenda.put_off(first, later)
-    } else {
-      @agenda.mark_made(first)
-      @plan.hand_over(first.mix)
+    match @hosts.try_handover(first.mix, first.time, play, observe) {
+      :put_off(later) => @agenda.put_off(first, later)
+      :made => {
+        @agenda.mark_made(first)
+        @plan.record_move(first.mix)
+      }
     }
   }
 

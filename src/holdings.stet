@@ -3,7 +3,7 @@ import ./core_pool { CorePool }
 import ./core_set { CoreSet }
 import ./effect_graph { Graph }
 import ./headroom { Share }
-import ./placement { Holding, Place, Placement }
+import ./placement { Holding, Move, Place, Placement }
 import ./refusal { Cutback, LongChain, Refusal, Shortfall }
 import ./rooms { Rooms, Stake, leave_room }
 import ./sizing
@@ -25,7 +25,9 @@ pub type Holdings {
   claim every core: Size {
     @pool.holds_on(core) == @of.sum(holding => holding.holds_on(core))
   }
-  claim every holding in @of { is_sound(holding.here) and is_sound(holding.there) }
+  claim every holding in @of {
+    is_sound(holding.here) and is_sound(holding.move.far_end()) and holding.move.has_one_end()
+  }
 
   // A shared core's shares, which add up to at most 1, are those of the mixes that hold it.
   claim every core: Size { are_stakes(@rooms.stakes_in(core), core, @of) }
@@ -48,7 +50,7 @@ spec fn are_stakes(stakes: [Stake], core: Size, holdings: [Holding]) -> Bool {
 
 // Whether every handover so far has been cleared away.
 pub spec fn Holdings.are_settled(self) -> Bool {
-  every holding in @of { not holding.has_moved }
+  every holding in @of { not holding.move.is_made() }
 }
 
 // Whether a mix that holds nothing could take this place.
@@ -161,53 +163,78 @@ pub fn Holdings.enroll(edit self) {
 }
 
 internal fn Holdings.hold(edit self, mix: ProofOnly<Int>, holding: Holding) {
-  proved require @of.get(mix) == Holding {}, not holding.has_moved
-  proved require @offer(holding.here), @offer(holding.there)
+  proved require @of.get(mix) == Holding {}, holding.move.previous == Place {}
+  proved require @offer(holding.here), @offer(holding.move.next)
   claim @of == (old @of).with_item_at(mix, holding), @are_alike_for(mix, old self)
 
-  (here, there) = (holding.here.placement, holding.there.placement)
+  (here, next) = (holding.here.placement, holding.move.next.placement)
   prove every core: Size {
     not holding.dedicates(core) or @rooms.stakes_in(core).size == 0
   }
 
   hold_cores(edit @pool, here)
-  hold_cores(edit @pool, there)
+  hold_cores(edit @pool, next)
   if here is :shared(core) { @rooms.reserve(core, mix, holding.share_of(core)) }
-  if there is :shared(core) and there != here { @rooms.reserve(core, mix, holding.share_of(core)) }
+  if next is :shared(core) and next != here { @rooms.reserve(core, mix, holding.share_of(core)) }
   @of = proof_only(@of.with_item_at(mix, holding))
 }
 
 internal fn Holdings.release(edit self, mix: ProofOnly<Int>, holding: Holding) {
-  proved require @of.get(mix) == holding
+  proved require @of.get(mix) == holding, not holding.move.is_made()
   claim @of == (old @of).with_item_at(mix, Holding {}), @are_alike_for(mix, old self)
-  claim @offer(holding.here), holding.has_moved or @offer(holding.there)
+  claim @offer(holding.here), @offer(holding.move.next)
 
-  (here, there) = (holding.here.placement, holding.there.placement)
+  (here, next) = (holding.here.placement, holding.move.next.placement)
   prove every core: Size { @pool.holds_on(core) >= holding.holds_on(core) }
   release_cores(edit @pool, here)
-  if not holding.has_moved { release_cores(edit @pool, there) }
+  release_cores(edit @pool, next)
   if here is :shared(core) { @rooms.release(core, mix, holding.share_of(core)) }
-  if there is :shared(core) and there != here { @rooms.release(core, mix, holding.share_of(core)) }
+  if next is :shared(core) and next != here { @rooms.release(core, mix, holding.share_of(core)) }
   @of = proof_only(@of.with_item_at(mix, Holding {}))
   proof if here is :shared(core) {
     smaller_share_fits(@rooms.stakes_in(core), holding.here.share, holding.share_of(core))
   }
 
-  proof if there is :shared(core) {
-    smaller_share_fits(@rooms.stakes_in(core), holding.there.share, holding.share_of(core))
+  proof if next is :shared(core) {
+    smaller_share_fits(@rooms.stakes_in(core), holding.move.next.share, holding.share_of(core))
   }
 }
 
 // Frees the cores that a mix has been playing on. Giving a share back allocates, so that's left for
-// `release`.
+// `settle`.
 internal fn Holdings.move(edit self, mix: ProofOnly<Int>, from: Placement) {
-  proved require 0 <= mix < @of.size, @of[mix].here.placement == from, not @of[mix].has_moved
+  proved require 0 <= mix < @of.size, @of[mix].here.placement == from, not @of[mix].move.is_made()
   spec before = (old @of)[mix]
-  spec after = Holding { here: before.there, there: before.here, has_moved: true }
+  spec after = before.moved()
   claim @of == (old @of).with_item_at(mix, after), @pool.cores == old @pool.cores
 
   prove every core: Size { after.share_of(core) == before.share_of(core) }
   release_cores(edit @pool, from)
+  @of = proof_only(@of.with_item_at(mix, after))
+}
+
+// Gives back the share of the place that a mix has moved from.
+internal fn Holdings.settle(edit self, mix: ProofOnly<Int>, holding: Holding) {
+  proved require @of.get(mix) == holding, holding.move.is_made()
+  spec after = if holding.here.placement is :nowhere {
+    Holding {}
+  } else {
+    Holding { here: holding.here }
+  }
+
+  claim @of == (old @of).with_item_at(mix, after), @pool.cores == old @pool.cores
+
+  (here, previous) = (holding.here.placement, holding.move.previous.placement)
+  if previous is :shared(core) and previous != here {
+    @rooms.release(core, mix, holding.share_of(core))
+  }
+
+  if here is :shared(core) {
+    @rooms.release(core, mix, holding.share_of(core))
+    proof smaller_share_fits(@rooms.stakes_in(core), holding.here.share, holding.share_of(core))
+    @rooms.reserve(core, mix, Holding { here: holding.here }.share_of(core))
+  }
+
   @of = proof_only(@of.with_item_at(mix, after))
 }
 
@@ -339,7 +366,7 @@ proof fn free_cores_are_unheld(holdings: Holdings, mix: Int) {
 // Whether a mix has a stake that covers each of its places on a shared core.
 pub spec fn Holdings.back(self, mix: Int) -> Bool {
   holding = @of.get(mix) else Holding {}
-  @rooms.back(mix, holding.here) and @rooms.back(mix, holding.there)
+  @rooms.back(mix, holding.here) and @rooms.back(mix, holding.move.far_end())
 }
 
 pub proof fn Holdings.every_place_is_backed(self) {

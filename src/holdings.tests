@@ -1,8 +1,8 @@
 import ./samples { series, side_by_side }
 
-fn Holdings.enroll_with(edit self, mix: Int, here: Place, there: Place = Place {}) {
+fn Holdings.enroll_with(edit self, mix: Int, here: Place, next: Place = Place {}) {
   @enroll()
-  @hold(proof_only(mix), Holding { here, there })
+  @hold(proof_only(mix), Holding { here, move: Move { next } })
 }
 
 fn Holdings.place_for(edit self, own: Place, graph: Graph) -> Placement {

@@ -37,29 +37,48 @@ pub spec fn Place.suits(self, graph: Graph, period: Period) -> Bool {
   }
 }
 
-// The place where a mix plays, and the one on the other side of its handover.
-pub data Holding { here: Place = Place {}, there: Place = Place {}, has_moved: Bool = false }
+// A mix's change of place. Until its handover it has only a `next`, which is nowhere if the mix is
+// leaving. Afterward it has only a `previous`, whose cores are free. Giving that place's share back
+// would allocate, so it's kept until the mix is settled.
+pub data Move { next: Place = Place {}, previous: Place = Place {} }
 
-// Once it has moved, the other place is only kept so that its memory can be freed later.
+pub fn Move.is_made(self) -> Bool { @previous.placement is not :nowhere }
+
+pub spec fn Move.has_one_end(self) -> Bool {
+  if @is_made() { @next == Place {} } else { @previous == Place {} }
+}
+
+// The end that the mix isn't playing at, where it has a share all the same.
+pub fn Move.far_end(self) -> read Place {
+  if @is_made() { @previous } else { @next }
+}
+
+// The place where a mix plays, and any move that it's making.
+pub data Holding { here: Place = Place {}, move: Move = Move {} }
+
+pub spec fn Holding.moved(self) -> Holding {
+  Holding { here: @move.next, move: Move { previous: @here } }
+}
+
 pub spec fn Holding.holds_on(self, core: Int) -> Int {
-  Int(@here.placement.has(core)) + Int(not @has_moved and @there.placement.has(core))
+  Int(@here.placement.has(core)) + Int(@move.next.placement.has(core))
 }
 
 pub spec fn Holding.has(self, core: Int) -> Bool {
-  @here.placement.has(core) or @there.placement.has(core)
+  @here.placement.has(core) or @move.far_end().placement.has(core)
 }
 
 pub spec fn Holding.dedicates(self, core: Int) -> Bool {
-  @here.placement.dedicates(core) or @there.placement.dedicates(core)
+  @here.placement.dedicates(core) or @move.far_end().placement.dedicates(core)
 }
 
 pub spec fn Holding.shares(self, core: Int) -> Bool {
-  @here.placement.shares(core) or @there.placement.shares(core)
+  @here.placement.shares(core) or @move.far_end().placement.shares(core)
 }
 
 // It takes all of a core that's dedicated in either place, which leaves no room for another mix.
 pub fn Holding.share_of(self, core: Size) -> Share {
-  larger(@here.share_of(core), @there.share_of(core))
+  larger(@here.share_of(core), @move.far_end().share_of(core))
 }
 
 fn Place.share_of(self, core: Size) -> Share {

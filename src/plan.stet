@@ -4,7 +4,7 @@ import ./core_set { CoreSet }
 import ./effect_graph { Graph }
 import ./headroom { Share }
 import ./holdings { Holdings }
-import ./placement { Holding, Place, Placement }
+import ./placement { Holding, Move, Place, Placement }
 import ./refusal { Refusal }
 import ./sizing
 import ./ticks { Period }
@@ -18,34 +18,30 @@ pub type Status = playing | changing | leaving | gone
 // A handover can't free memory, so a mix that has moved is settled by a later call.
 pub type Phase = settled | moving | moved
 
-type Booking { share: Share, there: Place = Place {}, phase: Phase = :settled }
-
+// Each mix's holding is stored in three parts, so that callers can borrow the placements as a list.
 pub type Plan {
   pub readonly placements: List<Placement>,
+  shares: Map<MixId, Share>,  // A mix that's gone has none, once it's settled.
+  moves: Map<MixId, Move>,    // A mix has one from its `change` or `leave` until it's settled.
   pub readonly holdings: Holdings,
-  bookings: Map<MixId, Booking>,  // A mix that's gone has none, once it's settled.
 }
   claim @holdings.of.size == @placements.size
-  claim every mix, _ in @bookings { 0 <= mix < @placements.size }
+  claim every mix, _ in @shares { 0 <= mix < @placements.size }
+  claim every mix, _ in @moves { @shares.has(mix) }
   claim every mix, holding in @holdings.of {
-    holding.here.placement == @placements[mix] and match @bookings.get(mix) {
-      some(booking) => booking.describes(holding)
-      none => holding == Holding {}
-    }
+    holding.here.placement == @placements[mix]
+      and holding.move == (@moves.get(mix) else Move {})
+      and match @shares.get(mix) {
+        some(share) => holding.here.share == share
+          and (holding.move.is_made() or holding.here.placement is not :nowhere)
+        none => holding == Holding {}
+      }
   }
-
-spec fn Booking.describes(self, holding: Holding) -> Bool {
-  holding.here.share == @share
-    and holding.there == @there
-    and holding.has_moved == (@phase is :moved)
-    and (@phase is not :settled or @there == Place {})
-    and (@phase is :moved or holding.here.placement is not :nowhere)
-}
 
 pub fn Plan.new(cores: Size) -> Plan {
   claim result.cores() == CoreSet.new(cores), result.placements.size == 0
 
-  Plan { placements: [], holdings: Holdings.new(cores), bookings: Map() }
+  Plan { placements: [], shares: Map(), moves: Map(), holdings: Holdings.new(cores) }
 }
 
 pub fn Plan.cores(self) -> read CoreSet { @holdings.pool.cores }
@@ -57,14 +53,17 @@ pub fn Plan.set_cores(edit self, count: Size) fails Refusal { @holdings.set_core
 // Counts the cores that no mix holds.
 pub fn Plan.free_cores(self) -> Size { @holdings.free_cores() }
 
-pub fn Plan.phase(self, mix: MixId) -> Phase { @bookings.get(mix)?.phase else :settled }
+pub fn Plan.phase(self, mix: MixId) -> Phase {
+  move = @moves.get(mix) else return :settled
+  if move.is_made() { :moved } else { :moving }
+}
 
 pub fn Plan.status(self, mix: MixId) -> Status {
   require 0 <= mix < @placements.size
 
   if @placements[mix] is :nowhere { return :gone }
   if @phase(mix) is not :moving { return :playing }
-  if @bookings[mix].there.placement is :nowhere { :leaving } else { :changing }
+  if @moves[mix].next.placement is :nowhere { :leaving } else { :changing }
 }
 
 // Whether every other mix holds just what it did.
@@ -101,7 +100,7 @@ internal fn Plan.admit(edit self, graph: Graph, period: Period) -> MixId fails R
   here = @holdings.choose(proof_only(mix), Place {}, graph, period)
   @holdings.enroll()
   @holdings.hold(proof_only(mix), Holding { here })
-  @bookings[mix] = Booking { share: here.share }
+  @shares[mix] = here.share
   @placements.push(here.placement)
   mix
 }
@@ -118,8 +117,8 @@ internal fn Plan.change(edit self, mix: MixId, graph: Graph, period: Period) -> 
   }
 
   claim if succeeds {
-    there = @holdings.of[mix].there
-    @phase(mix) is :moving and there.placement == result and there.suits(graph, period)
+    next = @holdings.of[mix].move.next
+    @phase(mix) is :moving and next.placement == result and next.suits(graph, period)
   }
 
   claim if succeeds and result is :dedicated(cores) {
@@ -132,16 +131,17 @@ internal fn Plan.change(edit self, mix: MixId, graph: Graph, period: Period) -> 
   claim if fails :capacity(:cores(short)) { short.needed == sizing.cores_needed(graph, period) }
 
   // What the mix holds counts as free, so it lets go while its place is chosen.
-  before = @holding(mix)
-  @holdings.release(proof_only(mix), before)
-  there = @holdings.choose(proof_only(mix), before.here, graph, period) catch refusal {
-    @holdings.hold(proof_only(mix), before)
+  var holding = Holding { here: @place(mix), move: @moves.get(mix) else Move {} }
+  @holdings.release(proof_only(mix), holding)
+  next = @holdings.choose(proof_only(mix), holding.here, graph, period) catch refusal {
+    @holdings.hold(proof_only(mix), holding)
     fail refusal
   }
 
-  @holdings.hold(proof_only(mix), Holding { here: before.here, there })
-  @bookings[mix] = Booking { share: before.here.share, there, phase: :moving }
-  there.placement
+  holding.move.next = next
+  @holdings.hold(proof_only(mix), holding)
+  @moves[mix] = holding.move
+  next.placement
 }
 
 // Cancels any change that was waiting.
@@ -150,10 +150,9 @@ internal fn Plan.leave(edit self, mix: MixId) {
   claim @spares_all_but(mix, old self), @placements == old @placements, @phase(mix) is :moving
   claim @holdings.of[mix] == Holding { here: (old @holdings.of)[mix].here }
 
-  before = @holding(mix)
+  before = Holding { here: @place(mix), move: @moves.put(mix, Move {}) else Move {} }
   @holdings.release(proof_only(mix), before)
   @holdings.hold(proof_only(mix), Holding { here: before.here })
-  @bookings[mix] = Booking { share: before.here.share, phase: :moving }
 }
 
 // Has a mix play in its next place, and frees the cores of the last.
@@ -161,13 +160,15 @@ internal fn Plan.record_move(edit self, mix: MixId) {
   proved require @phase(mix) is :moving
   spec before = (old @holdings.of)[mix]
   claim @spares_all_but(mix, old self), @placements.size == old @placements.size
-  claim @holdings.of[mix] == Holding { here: before.there, there: before.here, has_moved: true }
+  claim @holdings.of[mix] == before.moved()
 
   @holdings.move(proof_only(mix), @placements[mix])
-  edit booking = @bookings[mix]
-  swap(edit @placements[mix], edit booking.there.placement)
-  swap(edit booking.share, edit booking.there.share)
-  booking.phase = :moved
+
+  // Swapping is the one way to move a list of cores that neither allocates nor frees.
+  edit move = @moves[mix]
+  swap(edit @placements[mix], edit move.next.placement)
+  swap(edit @shares[mix], edit move.next.share)
+  swap(edit move.next, edit move.previous)
 }
 
 // Forgets the place that a mix has moved from.
@@ -176,20 +177,14 @@ internal fn Plan.settle(edit self, mix: MixId) {
   claim @spares_all_but(mix, old self), @placements == old @placements, @phase(mix) is :settled
   claim @placements[mix] is :nowhere or @holdings.of[mix].here == (old @holdings.of)[mix].here
 
-  before = @holding(mix)
-  @holdings.release(proof_only(mix), before)
-  if before.here.placement is :nowhere {
-    @bookings.swap_remove(mix)
-  } else {
-    @holdings.hold(proof_only(mix), Holding { here: before.here })
-    @bookings[mix] = Booking { share: before.here.share }
-  }
+  before = Holding { here: @place(mix), move: @moves.swap_remove(mix) else never }
+  @holdings.settle(proof_only(mix), before)
+  if before.here.placement is :nowhere { @shares.swap_remove(mix) }
 }
 
-fn Plan.holding(self, mix: MixId) -> Holding {
-  proved require @bookings.has(mix)
-  claim result == @holdings.of[mix]
+fn Plan.place(self, mix: MixId) -> Place {
+  proved require @shares.has(mix)
+  claim result == @holdings.of[mix].here
 
-  Booking { share, there, phase } = @bookings[mix]
-  Holding { here: Place { placement: @placements[mix], share }, there, has_moved: phase is :moved }
+  Place { placement: @placements[mix], share: @shares[mix] }
 }

@@ -107,5 +107,5 @@ test "a refused change leaves the waiting one, whose cores it counts as free" {
   plan.record_move(mix)
   expect plan.status(mix) == :gone and plan.free_cores() == 3
   plan.settle(mix)
-  expect plan.bookings.is_empty()
+  expect plan.shares.is_empty() and plan.moves.is_empty()
 }

@@ -28,7 +28,7 @@ spec fn follow_the_plan(promises: [Promise], plan: Plan) -> Bool {
     promise.phase == plan.phase(mix)
       and is_place_of(promise.here, holding.here)
       and if promise.phase is :moving {
-        is_place_of(promise.next, holding.there)
+        is_place_of(promise.next, holding.move.next)
       } else {
         promise.next is none
       }
@@ -330,7 +330,7 @@ proof fn promises_are_backed(promises: [Promise], plan: Plan, mix: Int) {
   require every id, promise in promises {
     holding = plan.holdings.of[id]
     is_place_of(promise.here, holding.here)
-      and (promise.next is none or is_place_of(promise.next, holding.there))
+      and (promise.next is none or is_place_of(promise.next, holding.move.next))
   }
 
   claim every id, promise in promises { promise.is_backed_by(plan.holdings.rooms, id) }

@@ -91,7 +91,14 @@ spec fn Holdings.others_in(self, core: Size, mix: Int) -> [Stake] {
   @rooms.stakes_in(core).filter(stake => stake.mix != mix)
 }
 
-// Whether a refusal blames the right thing, with true numbers. What the mix holds counts as free.
+// Whether a graph would be accepted, if there were cores enough.
+pub spec fn is_playable(graph: Graph, period: Period) -> Bool {
+  graph.effects.size > 0 and graph.chain <= period
+}
+
+// Whether a refusal blames the right thing, with true numbers. The graph is blamed exactly when
+// it's empty or its chain is too long, and capacity only when it ran out. What the mix holds counts
+// as free.
 pub spec fn Holdings.justify(
   self,
   refusal: Refusal,
@@ -99,12 +106,16 @@ pub spec fn Holdings.justify(
   graph: Graph,
   period: Period,
 ) -> Bool {
+  if (refusal is :no_effects) != (graph.effects.size == 0) { return false }
+  if (refusal is :chain(_)) != (graph.chain > period) { return false }
   match refusal {
-    :no_effects => graph.effects.size == 0
+    :no_effects => true
     :departed | :cores_held(_) => false
-    :chain(long) => long.length == graph.chain and long.period == period and graph.chain > period
-    :capacity(:cores(short)) =>
-      graph.work > period and short.free == @free_for(mix) and short.free < short.needed
+    :chain(long) => long.length == graph.chain and long.period == period
+    :capacity(:cores(short)) => graph.work > period
+      and short.free == @free_for(mix)
+      and short.free < short.needed
+      and if sizing.cores_needed(graph, period) returns needed { short.needed == needed }
     :capacity(:ticks(short)) => graph.work <= period
       and @free_for(mix) == 0
       and short.needed == graph.work
@@ -254,10 +265,11 @@ internal fn Holdings.choose(
     cores.size == sizing.cores_needed(graph, period)
   }
 
-  claim (fails :chain(_)) == (graph.chain > period)
-  claim (fails :no_effects) == (graph.effects.size == 0)
-  claim if fails refusal { @justify(refusal, mix, graph, period) }
-  claim if fails :capacity(:cores(short)) { short.needed == sizing.cores_needed(graph, period) }
+  claim if fails refusal {
+    @justify(refusal, mix, graph, period)
+  } else {
+    is_playable(graph, period)
+  }
 
   if graph.effects.is_empty() { fail :no_effects }
   if graph.chain > period {

@@ -3,7 +3,7 @@
 import ./core_set { CoreSet }
 import ./effect_graph { Graph }
 import ./headroom { Share }
-import ./holdings { Holdings }
+import ./holdings { Holdings, is_playable }
 import ./placement { Holding, Move, Place, Placement }
 import ./refusal { Refusal }
 import ./sizing
@@ -90,11 +90,11 @@ internal fn Plan.admit(edit self, graph: Graph, period: Period) -> MixId fails R
     cores.size == sizing.cores_needed(graph, period)
   }
 
-  // The chain is blamed exactly when it's too long, and capacity only when the cores ran out.
-  claim (fails :chain(_)) == (graph.chain > period)
-  claim (fails :no_effects) == (graph.effects.size == 0)
-  claim if fails refusal { @holdings.justify(refusal, id, graph, period) }
-  claim if fails :capacity(:cores(short)) { short.needed == sizing.cores_needed(graph, period) }
+  claim if fails refusal {
+    @holdings.justify(refusal, id, graph, period)
+  } else {
+    is_playable(graph, period)
+  }
 
   mix = @placements.size
   here = @holdings.choose(proof_only(mix), Place {}, graph, period)
@@ -125,10 +125,11 @@ internal fn Plan.change(edit self, mix: MixId, graph: Graph, period: Period) -> 
     cores.size == sizing.cores_needed(graph, period)
   }
 
-  claim (fails :chain(_)) == (graph.chain > period)
-  claim (fails :no_effects) == (graph.effects.size == 0)
-  claim if fails refusal { @holdings.justify(refusal, mix, graph, period) }
-  claim if fails :capacity(:cores(short)) { short.needed == sizing.cores_needed(graph, period) }
+  claim if fails refusal {
+    @holdings.justify(refusal, mix, graph, period)
+  } else {
+    is_playable(graph, period)
+  }
 
   // What the mix holds counts as free, so it lets go while its place is chosen.
   var holding = Holding { here: @place(mix), move: @moves.get(mix) else Move {} }

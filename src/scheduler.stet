@@ -1,6 +1,7 @@
 // Admits mixes and their changes, and plays each one on the cores that it was given.
 import ./agenda { Agenda, Handover }
 import ./effect_graph { Graph }
+import ./holdings { is_playable }
 import ./hosts { Hosts, Promise, Role }
 import ./mix { Event, Job, Mix }
 import ./placement { Place, Placement }
@@ -80,19 +81,18 @@ pub fn Scheduler.add(edit self, graph: Graph, period: Period) -> MixId fails Ref
   }
 
   claim if succeeds { result == id and @spares_all_but(id, old self) }
-  claim (fails :chain(_)) == (graph.chain > period)
-  claim (fails :no_effects) == (graph.effects.size == 0)
-  claim if fails refusal { @plan.holdings.justify(refusal, id, graph, period) }
-  claim if fails :capacity(:cores(short)) { short.needed == sizing.cores_needed(graph, period) }
+  claim if fails refusal {
+    @plan.holdings.justify(refusal, id, graph, period)
+  } else {
+    is_playable(graph, period)
+  }
 
   // A mix is never given, or refused for lack of, more cores than it could use at once.
   claim if succeeds and @placements()[result] is :dedicated(cores) {
     width.can_use(graph, cores.size)
   }
 
-  claim if fails :capacity(:cores(short)) {
-    @free_cores() < short.needed and width.can_use(graph, short.needed)
-  }
+  claim if fails :capacity(:cores(short)) { width.can_use(graph, short.needed) }
 
   claim if succeeds {
     here = Role { graph, period, placement: @placements()[id], added_at: @now }
@@ -115,13 +115,12 @@ pub fn Scheduler.change(edit self, mix: MixId, graph: Graph, period: Period) -> 
   claim if fails { @spares_all_but(none, old self) } else { @spares_all_but(mix, old self) }
   claim @placements() == (old self).placements()
   claim (fails :departed) == has_departed
-  claim (fails :chain(_)) == (not has_departed and graph.chain > period)
-  claim (fails :no_effects) == (not has_departed and graph.effects.size == 0)
   claim if fails refusal {
     has_departed or @plan.holdings.justify(refusal, mix, graph, period)
+  } else {
+    is_playable(graph, period)
   }
 
-  claim if fails :capacity(:cores(short)) { short.needed == sizing.cores_needed(graph, period) }
   claim if succeeds {
     Promise { here, next, .. } = @hosts.promises[mix]
     here == (old @hosts.promises)[mix].here

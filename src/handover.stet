@@ -57,15 +57,15 @@ internal fn Hosts.prepare(
   now: Ticks,
   rooms: ProofOnly<Rooms>,
 ) {
-  spec role = Role { graph, period, placement, added_at: none }
-  proved require @have_reached(now), @can_take(id, role, rooms), @is_still_seated(id)
+  spec promised = PromisedGraph { graph, period, placement, added_at: none }
+  proved require @have_reached(now), @can_take(id, promised, rooms), @is_still_seated(id)
   proved require @promises.get(id) is some(Promise { next: none, phase: :moving, .. })
-  spec promise = Promise { ..(old @promises)[id], next: role }
+  spec promise = Promise { ..(old @promises)[id], next: promised }
   claim @promises == (old @promises).with_item_at(id, promise), @have_reached(now)
 
   mix = Mix.new(id, graph, period, placement.cores(), now)
   if placement is :shared(core) {
-    proof leases_keep_within(self, rooms, core)
+    proof seatings_keep_within(self, rooms, core)
     @light.prepare(core, mix, graph, proof_only(rooms.stakes_in(core)))
     @other_homes[id] = :light(core)
   } else {
@@ -171,7 +171,7 @@ fn Hosts.is_staying(self, id: MixId) -> Bool {
 
 // Whether a shared core has retired the graph that a mix was playing.
 fn Hosts.has_retired(self, core: Size, id: MixId) -> Bool {
-  proved require @light.lease(core, id).seat is not none
+  proved require @light.seating(core, id).seat is not none
 
   if @is_staying(id) { not @light.has_next(core, id) } else { @light.tenant(core, id).is_retired() }
 }

@@ -11,7 +11,7 @@ import ./placement { Place, Placement }
 import ./plan { MixId, Phase }
 import ./rooms { Rooms }
 import ./roster { Roster }
-import ./shared_cores { Lease, SharedCores }
+import ./shared_cores { Seating, SharedCores }
 import ./stats { Stats }
 import ./ticks { Period, Ticks, Time, max_ticks }
 
@@ -21,6 +21,7 @@ type Record { stats: Stats, ledger: ProofOnly<Ledger> }
 // This keeps a home small. It isn't a Box, since swapping two of those may allocate.
 type Boxed = List<DedicatedCores> where it.size == 1
 
+// What plays a mix: cores of its own, or the shared core with this number.
 type Home = heavy(Boxed) | light(Size) | gone(Record)
 
 pub type Hosts {
@@ -28,7 +29,8 @@ pub type Hosts {
   heavy: Roster,      // The mixes whose homes are heavy.
   light: SharedCores,
 
-  // The home on the other side of a mix's handover, with which its own then trades places.
+  // A closed mix's next home waits here. The two trade places at the handover, which can't free the
+  // old one, so that stays here until the mix is settled.
   other_homes: Map<MixId, Home>,
 
   pub readonly promises: ProofOnly<List<Promise>>,
@@ -46,17 +48,17 @@ pub type Hosts {
   // A shared core has just the graphs that were placed on it.
   claim every core: Size {
     every mix: Int {
-      promise_to(mix, @promises).allows(@light.lease(core, mix), mix, core, @other_homes.get(mix))
+      promise_to(mix, @promises).allows(@light.seating(core, mix), mix, core, @other_homes.get(mix))
     }
   }
 
 // A graph that was accepted, and where it's to be played. Only a mix's first has `added_at`.
-pub spec data Role { graph: Graph, period: Period, placement: Placement, added_at: Int? }
+pub spec data PromisedGraph { graph: Graph, period: Period, placement: Placement, added_at: Int? }
 
 // What a mix plays now, and will after its handover.
-pub spec data Promise { here: Role?, next: Role?, phase: Phase }
+pub spec data Promise { here: PromisedGraph?, next: PromisedGraph?, phase: Phase }
 
-pub spec fn Role.place(self) -> Place {
+pub spec fn PromisedGraph.place(self) -> Place {
   Place { placement: @placement, share: Share { work: @graph.work, period: @period } }
 }
 
@@ -72,13 +74,13 @@ pub spec fn Promise.is_met_by(self, terms: Terms, mix: Int) -> Bool {
 
 // Whether each graph that's promised a shared core has a stake in it.
 pub spec fn Promise.is_backed_by(self, rooms: Rooms, mix: Int) -> Bool {
-  (if @here is some(role) { rooms.back(mix, role.place()) })
-    and if @next is some(role) { rooms.back(mix, role.place()) }
+  (if @here is some(promised) { rooms.back(mix, promised.place()) })
+    and if @next is some(promised) { rooms.back(mix, promised.place()) }
 }
 
-pub spec fn Hosts.can_take(self, mix: Int, role: Role, rooms: Rooms) -> Bool {
-  role.place().suits(role.graph, role.period)
-    and rooms.back(mix, role.place())
+pub spec fn Hosts.can_take(self, mix: Int, promised: PromisedGraph, rooms: Rooms) -> Bool {
+  promised.place().suits(promised.graph, promised.period)
+    and rooms.back(mix, promised.place())
     and every other, promise in @promises { promise.is_backed_by(rooms, other) }
 }
 
@@ -114,14 +116,14 @@ internal fn Hosts.add(
   now: Ticks,
   rooms: ProofOnly<Rooms>,
 ) {
-  spec role = Role { graph, period, placement, added_at: now }
-  proved require @have_reached(now), @can_take(@promises.size, role, rooms)
-  claim @promises == old @promises + [Promise { here: role, next: none, phase: :settled }]
+  spec promised = PromisedGraph { graph, period, placement, added_at: now }
+  proved require @have_reached(now), @can_take(@promises.size, promised, rooms)
+  claim @promises == old @promises + [Promise { here: promised, next: none, phase: :settled }]
   claim @have_reached(now)
 
   id = @homes.size
   mix = Mix.new(id, graph, period, placement.cores(), now)
-  proof if placement is :shared(core) { leases_keep_within(self, rooms, core) }
+  proof if placement is :shared(core) { seatings_keep_within(self, rooms, core) }
   @heavy.make_room_for(id)
   if placement is :shared(core) {
     @light.add(core, mix, graph, proof_only(rooms.stakes_in(core)))
@@ -131,7 +133,7 @@ internal fn Hosts.add(
     @heavy.add(id)
   }
 
-  @promises = proof_only(@promises + [Promise { here: role, next: none, phase: :settled }])
+  @promises = proof_only(@promises + [Promise { here: promised, next: none, phase: :settled }])
 }
 
 internal fn Hosts.run_until(edit self, end: Ticks, play: fn(Job) -> Ticks, observe: fn(Event)) {

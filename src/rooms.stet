@@ -3,6 +3,7 @@ import ./headroom { Headroom, Share, denominator, fit_one_core, numerator }
 import ./placement { Place }
 import ./ticks { Cost, Period, Ticks }
 
+// The share of one core that a mix holds.
 pub spec data Stake { mix: Int, share: Share }
 
 pub spec fn shares_of(stakes: [Stake]) -> [Share] { stakes.map(stake => stake.share) }

@@ -1,8 +1,27 @@
 // Admits mixes and their changes, and plays each one on the cores that it was given.
+//
+// It has two halves. The plan decides where each mix goes, and the hosts play it there.
+//
+//   Plan              Each mix's `Holding`: its `Place`, and any `Move` to another. A place is
+//                     the caller's `Placement`, with the graph's work and period.
+//     Holdings        Chooses places, from the free cores (CorePool) and the room that's left
+//                     on shared ones (Rooms).
+//   Hosts             Each mix's `Home`, which is whatever plays it.
+//     DedicatedCores  Plays one heavy mix.
+//     SharedCores     Has a SharedCore for each core that light mixes play on. Each graph there
+//                     is a `Tenant`.
+//
+// Three more words exist only for proofs, which use them to tie one layer to the next.
+//
+//   Stake      A mix's share of one core. It ties Rooms to a SharedCore.
+//   Promise    A mix's `PromisedGraph` now, and any next one. It ties the plan to the hosts.
+//   Seat       A tenant, as the hosts see it. A `Seating` adds the graph that's waiting for it.
+//
+// handover.stet follows a change through all these layers.
 import ./agenda { Agenda, Handover }
 import ./effect_graph { Graph }
 import ./holdings { is_playable }
-import ./hosts { Hosts, Promise, Role }
+import ./hosts { Hosts, Promise, PromisedGraph }
 import ./mix { Event, Job, Mix }
 import ./placement { Place, Placement }
 import ./plan { MixId, Plan, Status }
@@ -36,8 +55,8 @@ spec fn follow_the_plan(promises: [Promise], plan: Plan) -> Bool {
   }
 }
 
-spec fn is_place_of(role: Role?, place: Place) -> Bool {
-  match role {
+spec fn is_place_of(promised: PromisedGraph?, place: Place) -> Bool {
+  match promised {
     some(played) => played.place() == place and place.placement is not :nowhere
     none => place.placement is :nowhere
   }
@@ -95,7 +114,7 @@ pub fn Scheduler.add(edit self, graph: Graph, period: Period) -> MixId fails Ref
   claim if fails :capacity(:cores(short)) { width.can_use(graph, short.needed) }
 
   claim if succeeds {
-    here = Role { graph, period, placement: @placements()[id], added_at: @now }
+    here = PromisedGraph { graph, period, placement: @placements()[id], added_at: @now }
     @hosts.promises[id] == Promise { here, next: none, phase: :settled }
   }
 
@@ -124,10 +143,10 @@ pub fn Scheduler.change(edit self, mix: MixId, graph: Graph, period: Period) -> 
   claim if succeeds {
     Promise { here, next, .. } = @hosts.promises[mix]
     here == (old @hosts.promises)[mix].here
-      and next is some(role)
-      and role.graph == graph
-      and role.period == period
-      and if role.placement is :dedicated(cores) {
+      and next is some(promised)
+      and promised.graph == graph
+      and promised.period == period
+      and if promised.placement is :dedicated(cores) {
         cores.size == sizing.cores_needed(graph, period)
       }
   }
@@ -247,8 +266,8 @@ pub fn Scheduler.cores(self) -> Size {
 pub fn Scheduler.has_core(self, core: Int) -> Bool {
   // No mix plays on a core that the scheduler doesn't have, or is waiting to.
   claim result or every promise in @hosts.promises {
-    (if promise.here is some(role) { not role.placement.has(core) })
-      and if promise.next is some(role) { not role.placement.has(core) }
+    (if promise.here is some(promised) { not promised.placement.has(core) })
+      and if promise.next is some(promised) { not promised.placement.has(core) }
   }
 
   @plan.has_core(core)
@@ -313,7 +332,7 @@ pub fn Scheduler.stats(self, mix: MixId) -> Stats {
   claim promise.is_met_by(ledger.terms, mix), ledger.is_honored_by(result, @now)
 
   // This is what that comes to for a mix that has never been changed.
-  claim if promise.here is some(Role { period, added_at: some(added_at), .. })
+  claim if promise.here is some(PromisedGraph { period, added_at: some(added_at), .. })
       and @status(mix) is :playing {
     ledger.has_overrun
       or (result.missed == 0

@@ -5,6 +5,7 @@
 
 part of shared_core
 
+// What the claims outside this core know of a tenant.
 pub spec data Seat { terms: Terms, is_retired: Bool }
 
 // The graph that a mix plays here, or last played if that hasn't been cleared away.

@@ -37,21 +37,21 @@ pub type SharedCores {
   }
 
 // What a mix has on one core: the graph in its slot, and the one that's waiting for that.
-pub spec data Lease { seat: Seat?, next: Terms? }
+pub spec data Seating { seat: Seat?, next: Terms? }
 
-pub spec fn SharedCores.lease(self, core: Int, mix: Int) -> Lease {
+pub spec fn SharedCores.seating(self, core: Int, mix: Int) -> Seating {
   if @cores.get(core) is some(some(shared)) {
-    Lease { seat: shared.seat_of(mix), next: shared.next_of(mix) }
+    Seating { seat: shared.seat_of(mix), next: shared.next_of(mix) }
   } else {
-    Lease { seat: none, next: none }
+    Seating { seat: none, next: none }
   }
 }
 
-pub spec fn Lease.follows(self, before: Lease) -> Bool {
+pub spec fn Seating.follows(self, before: Seating) -> Bool {
   self == before or (@next is none and shared_core.is_handover(before.seat, before.next, @seat))
 }
 
-pub spec fn Lease.keeps_within(self, stakes: [Stake]) -> Bool {
+pub spec fn Seating.keeps_within(self, stakes: [Stake]) -> Bool {
   (if @seat is some(seat) {
     seat.is_retired or shared_core.stake_of(seat.terms).is_within(stakes)
   }) and if @next is some(terms) { shared_core.stake_of(terms).is_within(stakes) }
@@ -59,14 +59,14 @@ pub spec fn Lease.keeps_within(self, stakes: [Stake]) -> Bool {
 
 pub spec fn SharedCores.follow(self, before: SharedCores) -> Bool {
   every core: Size {
-    every mix: Int { @lease(core, mix).follows(before.lease(core, mix)) }
+    every mix: Int { @seating(core, mix).follows(before.seating(core, mix)) }
   }
 }
 
 pub spec fn SharedCores.spare_all_but(self, core: Int, mix: Int, before: SharedCores) -> Bool {
   every each: Size {
     every other: Int {
-      (each == core and other == mix) or @lease(each, other) == before.lease(each, other)
+      (each == core and other == mix) or @seating(each, other) == before.seating(each, other)
     }
   }
 }
@@ -103,21 +103,23 @@ pub spec fn SharedCores.can_take(
     and graph.effects.size > 0
     and headroom.fit_one_core(rooms.shares_of(stakes))
     and shared_core.stake_of(terms).is_within(stakes)
-    and every other: Int { @lease(core, other).keeps_within(stakes) }
+    and every other: Int { @seating(core, other).keeps_within(stakes) }
 }
 
 pub fn SharedCores.new() -> SharedCores {
   claim result.have_reached(0)
   claim every core: Size {
-    every mix: Int { result.lease(core, mix) == Lease { seat: none, next: none } }
+    every mix: Int {
+      result.seating(core, mix) == Seating { seat: none, next: none }
+    }
   }
 
   SharedCores { cores: [], busy: Roster.new() }
 }
 
 internal fn SharedCores.tenant(self, core: Size, mix: MixId) -> read Tenant {
-  proved require @lease(core, mix).seat is not none
-  claim @lease(core, mix).seat
+  proved require @seating(core, mix).seat is not none
+  claim @seating(core, mix).seat
     == Seat { terms: result.mix.ledger.terms, is_retired: result.is_retired() }
   claim every time: Ticks {
     (not @have_reached(time) or result.mix.ledger.has_time_after(time))
@@ -128,8 +130,8 @@ internal fn SharedCores.tenant(self, core: Size, mix: MixId) -> read Tenant {
 }
 
 internal fn SharedCores.has_next(self, core: Size, mix: MixId) -> Bool {
-  proved require @lease(core, mix).seat is not none
-  claim result == (@lease(core, mix).next is not none)
+  proved require @seating(core, mix).seat is not none
+  claim result == (@seating(core, mix).next is not none)
 
   shared_at(@cores, core).has_next(mix)
 }
@@ -141,10 +143,10 @@ internal fn SharedCores.add(
   graph: Graph,
   stakes: ProofOnly<List<Stake>>,
 ) {
-  proved require @can_take(core, mix, graph, stakes), @lease(core, mix.id).seat is none
+  proved require @can_take(core, mix, graph, stakes), @seating(core, mix.id).seat is none
   claim @spare_all_but(core, mix.id, old self), @have_reached(mix.arrival)
-  claim @lease(core, mix.id)
-    == Lease { seat: Seat { terms: mix.ledger.terms, is_retired: false }, next: none }
+  claim @seating(core, mix.id)
+    == Seating { seat: Seat { terms: mix.ledger.terms, is_retired: false }, next: none }
 
   @open(core, mix.arrival)
   shared_at(edit @cores, core).add(mix, graph, stakes)
@@ -159,7 +161,8 @@ internal fn SharedCores.prepare(
 ) {
   proved require @can_take(core, mix, graph, stakes)
   claim @spare_all_but(core, mix.id, old self), @have_reached(mix.arrival)
-  claim @lease(core, mix.id) == Lease { ..(old self).lease(core, mix.id), next: mix.ledger.terms }
+  claim @seating(core, mix.id)
+    == Seating { ..(old self).seating(core, mix.id), next: mix.ledger.terms }
 
   @open(core, mix.arrival)
   shared_at(edit @cores, core).prepare(mix, graph, stakes)
@@ -169,7 +172,7 @@ fn SharedCores.open(edit self, core: Size, now: Ticks) {
   proved require @have_reached(now)
   claim @have_reached(now), @busy.has(core)
   claim every each: Size {
-    every mix: Int { @lease(each, mix) == (old self).lease(each, mix) }
+    every mix: Int { @seating(each, mix) == (old self).seating(each, mix) }
   }
 
   @cores.grow_to(core + 1, none)
@@ -179,11 +182,12 @@ fn SharedCores.open(edit self, core: Size, now: Ticks) {
 }
 
 internal fn SharedCores.close(edit self, core: Size, mix: MixId, now: Ticks) {
-  proved require @have_reached(now), @lease(core, mix).seat is not none
-  spec before = (old self).lease(core, mix)
+  proved require @have_reached(now), @seating(core, mix).seat is not none
+  spec before = (old self).seating(core, mix)
   claim @spare_all_but(core, mix, old self), @have_reached(now)
   claim before.seat is some(was)
-    and @lease(core, mix) == Lease { ..before, seat: Seat { ..was, terms: was.terms.closed(now) } }
+    and @seating(core, mix)
+      == Seating { ..before, seat: Seat { ..was, terms: was.terms.closed(now) } }
 
   shared_at(edit @cores, core).close(mix, now)
 }
@@ -191,10 +195,10 @@ internal fn SharedCores.close(edit self, core: Size, mix: MixId, now: Ticks) {
 // Seats a mix that played elsewhere until now.
 internal fn SharedCores.move_in(edit self, core: Size, previous: Mix, now: Ticks) {
   proved require @are_not_past(now), previous.has_ended_by(now)
-  proved require @lease(core, previous.id) is Lease { seat: none, next: some(_) }
+  proved require @seating(core, previous.id) is Seating { seat: none, next: some(_) }
   claim @spare_all_but(core, previous.id, old self), @are_not_past(now)
-  claim (old self).lease(core, previous.id).next is some(terms)
-    and @lease(core, previous.id) is Lease { seat: some(seat), next: none }
+  claim (old self).seating(core, previous.id).next is some(terms)
+    and @seating(core, previous.id) is Seating { seat: some(seat), next: none }
     and not seat.is_retired
     and seat.terms.is_like(terms)
 
@@ -204,11 +208,11 @@ internal fn SharedCores.move_in(edit self, core: Size, previous: Mix, now: Ticks
 
 // Frees each of a mix's graphs that isn't playing on a core, and the core if nothing else is on it.
 pub fn SharedCores.clear_away(edit self, core: Size, mix: MixId) {
-  spec was = (old self).lease(core, mix).seat
+  spec was = (old self).seating(core, mix).seat
   claim @spare_all_but(core, mix, old self)
   claim every time: Int { @have_reached(time) or not (old self).have_reached(time) }
-  claim @lease(core, mix)
-    == Lease { seat: if was?.is_retired == true { none } else { was }, next: none }
+  claim @seating(core, mix)
+    == Seating { seat: if was?.is_retired == true { none } else { was }, next: none }
 
   if edit @cores.get(core) is some(some(shared)) {
     shared.clear_away(mix)
@@ -228,7 +232,7 @@ internal fn SharedCores.try_to_retire(
   play: fn(Job) -> Ticks,
   observe: fn(Event),
 ) {
-  proved require @are_not_past(time), @lease(core, mix).seat is not none
+  proved require @are_not_past(time), @seating(core, mix).seat is not none
   claim @follow(old self), @are_not_past(time)
 
   edit shared = shared_at(edit @cores, core)
@@ -246,7 +250,7 @@ internal fn SharedCores.catch_up(
   observe: fn(Event),
 ) {
   proved require @are_not_past(time)
-  proved require any mix: Int { @lease(core, mix) != Lease { seat: none, next: none } }
+  proved require any mix: Int { @seating(core, mix) != Seating { seat: none, next: none } }
   claim @follow(old self), @are_not_past(time)
 
   shared_at(edit @cores, core).run_until(time, play, observe, :for_handovers)

@@ -8,7 +8,7 @@ spec fn promise_to(mix: Int, promises: [Promise]) -> Promise {
 
 pub spec fn Promise.kept(self) -> Promise { Promise { here: @next, next: none, phase: :moved } }
 
-spec fn Role.is_met_by(self, terms: Terms, mix: Int) -> Bool {
+spec fn PromisedGraph.is_met_by(self, terms: Terms, mix: Int) -> Bool {
   terms.id == mix
     and terms.graph == @graph
     and terms.period == @period
@@ -19,12 +19,12 @@ spec fn Role.is_met_by(self, terms: Terms, mix: Int) -> Bool {
 }
 
 // Whether a change's graph is met by terms under which its buffers keep arriving.
-spec fn Role.is_open_in(self, terms: Terms, mix: Int) -> Bool {
+spec fn PromisedGraph.is_open_in(self, terms: Terms, mix: Int) -> Bool {
   @added_at is none and @is_met_by(terms, mix) and terms.closed_at == max_ticks
 }
 
-spec fn is_home_of(role: Role?, mix: Int, home: Home) -> Bool {
-  played = role else return home is :gone(_)
+spec fn is_home_of(promised: PromisedGraph?, mix: Int, home: Home) -> Bool {
+  played = promised else return home is :gone(_)
   match home {
     :heavy(boxed) =>
       played.placement is :dedicated(_) and played.is_met_by(boxed[0].mix().ledger.terms, mix)
@@ -48,30 +48,30 @@ spec fn Promise.is_housed(self, mix: Int, home: Home, other: Home?) -> Bool {
     }
 }
 
-spec fn role_on(core: Size, role: Role?) -> Role? {
-  if role is some(played) and played.placement == :shared(core) { role } else { none }
+spec fn promised_on(core: Size, promised: PromisedGraph?) -> PromisedGraph? {
+  if promised is some(played) and played.placement == :shared(core) { promised } else { none }
 }
 
-spec fn Promise.allows(self, lease: Lease, mix: Int, core: Size, other: Home?) -> Bool {
-  next = role_on(core, @next)
+spec fn Promise.allows(self, seating: Seating, mix: Int, core: Size, other: Home?) -> Bool {
+  next = promised_on(core, @next)
   is_next_waiting = match next {
-    some(role) => lease.next is some(terms) and role.is_open_in(terms, mix)
-    none => lease.next is none
+    some(promised) => seating.next is some(terms) and promised.is_open_in(terms, mix)
+    none => seating.next is none
   }
 
-  here = role_on(core, @here) else {
+  here = promised_on(core, @here) else {
     has_just_left = @phase is :moved and other is some(:light(last)) and last == core
-    return is_next_waiting and if lease.seat is some(left) { left.is_retired and has_just_left }
+    return is_next_waiting and if seating.seat is some(left) { left.is_retired and has_just_left }
   }
 
-  seat = lease.seat else return false
+  seat = seating.seat else return false
   if is_next_waiting and not seat.is_retired and here.is_met_by(seat.terms, mix) {
     return @phase is :moving or seat.terms.closed_at == max_ticks
   }
 
   // The core does its part of a handover first.
-  @phase is :moving and lease.next is none and match next {
-    some(role) => not seat.is_retired and role.is_open_in(seat.terms, mix)
+  @phase is :moving and seating.next is none and match next {
+    some(promised) => not seat.is_retired and promised.is_open_in(seat.terms, mix)
     none => seat.is_retired and here.is_met_by(seat.terms, mix)
   }
 }
@@ -80,21 +80,21 @@ spec fn Hosts.is_ready_to_move(self, id: MixId, time: Ticks) -> Bool {
   match @homes.get(id) {
     some(:heavy(boxed)) => boxed[0].mix().has_ended_by(time)
     some(:light(core)) => {
-      lease = @light.lease(core, id)
-      if @is_staying(id) { lease.next is none } else { lease.seat?.is_retired == true }
+      seating = @light.seating(core, id)
+      if @is_staying(id) { seating.next is none } else { seating.seat?.is_retired == true }
     }
     else => false
   }
 }
 
-proof fn leases_keep_within(hosts: Hosts, rooms: Rooms, core: Size) {
+proof fn seatings_keep_within(hosts: Hosts, rooms: Rooms, core: Size) {
   require every mix, promise in hosts.promises { promise.is_backed_by(rooms, mix) }
   claim every mix: Int {
-    hosts.light.lease(core, mix).keeps_within(rooms.stakes_in(core))
+    hosts.light.seating(core, mix).keeps_within(rooms.stakes_in(core))
   }
 }
 
 // Whether any shared core that a mix plays on has yet to retire it.
 pub spec fn Hosts.is_still_seated(self, id: MixId) -> Bool {
-  if @homes.get(id) is some(:light(core)) { @light.lease(core, id).seat?.is_retired == false }
+  if @homes.get(id) is some(:light(core)) { @light.seating(core, id).seat?.is_retired == false }
 }

@@ -5,7 +5,7 @@ import ./stats { Stats }
 
 fn playing(graph: Graph, period: Int, count: Size) -> DedicatedCores {
   cores = List.filled_by(count, at => Size(4 + 3 * at))
-  DedicatedCores.new(Mix.new(0, graph, period, cores, 0), graph, cores)
+  DedicatedCores.new(Mix.new(0, graph, period, proof_only(cores), 0), graph, cores)
 }
 
 test "branches run side by side, and their sum waits for the slower" {

@@ -63,7 +63,7 @@ internal fn Hosts.prepare(
   spec promise = Promise { ..(old @promises)[id], next: promised }
   claim @promises == (old @promises).with_item_at(id, promise), @have_reached(now)
 
-  mix = Mix.new(id, graph, period, placement.cores(), now)
+  mix = Mix.new(id, graph, period, proof_only(placement.cores()), now)
   if placement is :shared(core) {
     proof seatings_keep_within(self, rooms, core)
     @light.prepare(core, mix, graph, proof_only(rooms.stakes_in(core)))

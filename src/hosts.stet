@@ -122,7 +122,7 @@ internal fn Hosts.add(
   claim @have_reached(now)
 
   id = @homes.size
-  mix = Mix.new(id, graph, period, placement.cores(), now)
+  mix = Mix.new(id, graph, period, proof_only(placement.cores()), now)
   proof if placement is :shared(core) { seatings_keep_within(self, rooms, core) }
   @heavy.make_room_for(id)
   if placement is :shared(core) {

@@ -42,7 +42,13 @@ pub type Mix {
     @late == before.missed and @slowest <= max(@period, before.slowest)
   }
 
-pub fn Mix.new(id: MixId, graph: Graph, period: Period, cores: [Size], now: Ticks) -> Mix {
+pub fn Mix.new(
+  id: MixId,
+  graph: Graph,
+  period: Period,
+  cores: ProofOnly<List<Size>>,
+  now: Ticks,
+) -> Mix {
   spec before = Stats { delivered: 0, missed: 0, slowest: 0 }
   spec terms = Terms { id, graph, period, cores, began_at: now, before, closed_at: max_ticks }
   claim result.ledger == Ledger.new(terms, now)

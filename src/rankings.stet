@@ -72,7 +72,7 @@ pub spec fn Rankings.are_updated(self, before: Rankings, slot: Int, tenant: Tena
     and @periods.keys == before.periods.keys.with_item_at(slot, period_key(tenant))
 }
 
-internal fn Rankings.update(edit self, slot: Size, tenant: Tenant) {
+internal inline fn Rankings.update(edit self, slot: Size, tenant: Tenant) {
   proved require slot < @slots()
   claim @are_updated(old self, slot, tenant)
 

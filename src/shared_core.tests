@@ -7,7 +7,7 @@ fn core_with(mixes: [(Cost, Period)]) -> SharedCore {
   var core = SharedCore.new(0, 0)
   for id, (cost, period) in mixes {
     graph = samples.series([cost])
-    core.add(Mix.new(id, graph, period, [0], 0), graph, proof_only([]))
+    core.add(Mix.new(id, graph, period, proof_only([0]), 0), graph, proof_only([]))
   }
 
   core
@@ -69,7 +69,7 @@ test "a mix's next graph takes its slot when the last period of the old one ends
   var core = core_with([(5, 10), (5, 10)])
   graph = samples.series([2])
   core.close(0, 0)
-  core.prepare(Mix.new(0, graph, 10, [0], 0), graph, proof_only([]))
+  core.prepare(Mix.new(0, graph, 10, proof_only([0]), 0), graph, proof_only([]))
   expect core.starts_until(19) == ["0.0 at 0", "1.0 at 5", "0.1 at 10", "1.1 at 12"]
   expect not core.has_next(0)
 }

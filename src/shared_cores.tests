@@ -4,7 +4,7 @@ test "a core isn't visited once its last mix has retired, and is dropped when th
   var cores = SharedCores.new()
   graph = samples.series([5])
   for id in 0..2 {
-    cores.add(3 * id, Mix.new(id, graph, 10, [3 * id], 0), graph, proof_only([]))
+    cores.add(3 * id, Mix.new(id, graph, 10, proof_only([3 * id]), 0), graph, proof_only([]))
   }
 
   cores.close(0, mix: 0, now: 0)

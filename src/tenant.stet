@@ -128,7 +128,7 @@ pub fn Tenant.placeholder(id: MixId, core: Size) -> Tenant {
 
   // It counts as retired, so its mix has to be drained: closed before its first buffer arrives.
   graph = Graph.new()
-  var mix = Mix.new(id, graph, period: 1, cores: [core], now: 1)
+  var mix = Mix.new(id, graph, period: 1, cores: proof_only([core]), now: 1)
   mix.close(0)
   Tenant { mix, work: 0, countdown: Countdown.new(graph), period_end: no_more_periods }
 }

@@ -215,6 +215,7 @@ internal fn Holdings.release(edit self, mix: ProofOnly<Int>, holding: Holding) {
 // `settle`.
 internal fn Holdings.move(edit self, mix: ProofOnly<Int>, from: Placement) {
   proved require 0 <= mix < @of.size, @of[mix].here.placement == from, not @of[mix].move.is_made()
+  proved require from is not :nowhere
   spec before = (old @of)[mix]
   spec after = before.moved()
   claim @of == (old @of).with_item_at(mix, after), @pool.cores == old @pool.cores
@@ -236,14 +237,16 @@ internal fn Holdings.settle(edit self, mix: ProofOnly<Int>, holding: Holding) {
   claim @of == (old @of).with_item_at(mix, after), @pool.cores == old @pool.cores
 
   (here, previous) = (holding.here.placement, holding.move.previous.placement)
+  if here is :shared(core) { @rooms.release(core, mix, holding.share_of(core)) }
   if previous is :shared(core) and previous != here {
     @rooms.release(core, mix, holding.share_of(core))
   }
 
+  spec others = @of.with_item_at(mix, Holding {})
+  prove every core: Size { are_stakes(@rooms.stakes_in(core), core, others) }
   if here is :shared(core) {
-    @rooms.release(core, mix, holding.share_of(core))
     proof smaller_share_fits(@rooms.stakes_in(core), holding.here.share, holding.share_of(core))
-    @rooms.reserve(core, mix, Holding { here: holding.here }.share_of(core))
+    @rooms.reserve(core, mix, holding.here.share)
   }
 
   @of = proof_only(@of.with_item_at(mix, after))

@@ -132,7 +132,7 @@ internal fn Plan.change(edit self, mix: MixId, graph: Graph, period: Period) -> 
   }
 
   // What the mix holds counts as free, so it lets go while its place is chosen.
-  var holding = Holding { here: @place(mix), move: @moves.get(mix) else Move {} }
+  var holding = Holding { here: @place(mix), move: copy @moves.get(mix) else Move {} }
   @holdings.release(proof_only(mix), holding)
   next = @holdings.choose(proof_only(mix), holding.here, graph, period) catch refusal {
     @holdings.hold(proof_only(mix), holding)
@@ -147,7 +147,8 @@ internal fn Plan.change(edit self, mix: MixId, graph: Graph, period: Period) -> 
 
 // Cancels any change that was waiting.
 internal fn Plan.leave(edit self, mix: MixId) {
-  proved require 0 <= mix < @placements.size, @placements[mix] is not :nowhere
+  proved require @holdings.are_settled(), 0 <= mix < @placements.size
+  proved require @placements[mix] is not :nowhere
   claim @spares_all_but(mix, old self), @placements == old @placements, @phase(mix) is :moving
   claim @holdings.of[mix] == Holding { here: (old @holdings.of)[mix].here }
 

@@ -44,6 +44,14 @@ pub spec fn Round.has_lost_since(self, time: Int, period: Int) -> Bool {
   has_departed_after(time, period, @departures)
 }
 
+spec fn Round.adds_departure(self, period: Int, now: Int, before: Round) -> Bool {
+  every time: Ticks {
+    @has_lost_since(time, @longest_period)
+      == (before.has_lost_since(time, @longest_period)
+        or (period == @longest_period and now > time))
+  }
+}
+
 pub fn Round.new(now: Ticks) -> Round { Round { idled_until: now } }
 
 pub fn Round.begin_next(edit self) { @newcomer_limit = max_ticks }
@@ -62,6 +70,8 @@ pub fn Round.cut(self, allowance: Ticks) -> Ticks { min(allowance, @longest_peri
 pub fn Round.note_idle_until(edit self, now: Ticks) { @idled_until = now }
 
 pub fn Round.note_change(edit self, period: Period, next_period: Period, now: Ticks) {
+  claim @adds_departure(period, now, old self)
+
   // Counting afresh would take in a mix that came on this tick, and so alter a later one's
   // allowance. A change to the same period mustn't do that.
   if next_period != period { @counts_gone_graphs = true }
@@ -69,6 +79,8 @@ pub fn Round.note_change(edit self, period: Period, next_period: Period, now: Ti
 }
 
 pub fn Round.note_quit(edit self, period: Period, allowance: Ticks, now: Ticks) {
+  claim @adds_departure(period, now, old self)
+
   @newcomer_limit = min(@newcomer_limit, @cut(allowance))
   @counts_gone_graphs = true
   @departures = proof_only(@departures + [Departure { period, time: now }])

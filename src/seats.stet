@@ -279,6 +279,7 @@ fn SharedCore.quit(edit self, slot: Size) {
   @round.note_quit(tenant.mix.period, tenant.allowance, @now)
   proof tenant_is_replaced(old self, @tenants, slot)
   proof fairness.mix_quits((old self).standings(), @standings(), slot)
+  prove @counts_recent_graphs() or @round.idled_until == @now or not (old self).is_fair()
   @forget_if_just_idle()
   if @next_renewal() == no_more_periods { @fall_silent() }
 }

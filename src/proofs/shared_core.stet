@@ -304,6 +304,16 @@ proof fn occupants_stay(before: [Tenant], after: [Tenant]) {
   claim every tenant in before { tenant.is_placeholder() or after.has(tenant) }
 }
 
+proof fn seat_is_still_found(before: [Tenant], after: [Tenant], mix: Int) {
+  require are_in_order(seats_of(after)), occupied(after) == occupied(before)
+  claim if find_seat(mix, seats_of(before)) is some(seat) {
+    find_seat(mix, seats_of(after)) == seat
+  }
+
+  ids_rise(after)
+  occupants_stay(before, after)
+}
+
 proof fn placeholders_do_not_matter(core: SharedCore, tenants: [Tenant]) {
   require are_in_order(seats_of(tenants)), occupied(tenants) == occupied(core.tenants)
 
@@ -318,6 +328,11 @@ proof fn placeholders_do_not_matter(core: SharedCore, tenants: [Tenant]) {
   claim if core.standings().is_fair() { standings.is_fair() }
   claim is_seated(core.round.longest_period, seats_of(tenants))
     or not is_seated(core.round.longest_period, core.seats())
+
+  prove every mix: Int { find_seat(mix, seats_of(tenants)) == core.seat_of(mix) } by {
+    seat_is_still_found(core.tenants, tenants, mix)
+    seat_is_still_found(tenants, core.tenants, mix)
+  }
 
   periods_are_seated(core.tenants)
   periods_are_seated(tenants)

@@ -40,8 +40,7 @@ Playing:
 Allowances:
 - Of the mixes with some allowance left, the one whose waiting buffer is newest runs first. A tie
   goes to the one that was added first.
-- A new round begins once no waiting mix has any budget or allowance left, as when the core idles,
-  or its last mix quits.
+- A round also ends when the core idles, or its last mix quits.
 - A newcomer's own period counts toward its first allowance at once, but toward the others' only
   once it begins to play.
 - A mix whose change stays on its core keeps the allowance that it had.

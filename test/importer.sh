@@ -13,5 +13,5 @@ stet add "$package" studio/mixcores
 sed -n '/^```stet$/,/^```$/p' "$package/README.md" | grep -v '^```' > src/main.stet
 stet release
 
-test "$(out/main)" = "1000 delivered, 0 missed
-2 cores free"
+shown=$(sed -n '/^```text$/,/^```$/p' "$package/README.md" | grep -v '^```')
+test "$(out/main)" = "$shown"

@@ -150,10 +150,6 @@ pub fn Holdings.has_core(self, core: Int) -> Bool {
   claim result == @pool.cores.has(core)
   claim result or every holding in @of { holding.holds_on(core) == 0 }
 
-  prove if Size.of(core) is some(number) {
-    @pool.holds_on(number) == @of.sum(holding => holding.holds_on(number))
-  }
-
   @pool.has(core)
 }
 

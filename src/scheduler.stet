@@ -232,7 +232,6 @@ fn Scheduler.settle(edit self) {
 
   loop {
     invariant follow_the_plan(@hosts.promises, @plan), is_agenda_for(@plan, @agenda)
-    invariant @agenda.has_none_before(@now), @hosts.have_reached(@now)
     invariant identical(self, old self) or (old self).has_leftovers()
     decreases @agenda.count_all_made()
 

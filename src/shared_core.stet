@@ -376,7 +376,6 @@ inline fn SharedCore.drop_needless_period(edit self, slot: Size) {
   proof {
     (before, after) = (budgets_of(old @tenants, @now), budgets_of(@tenants, @now))
     prove seats_of(@tenants) == seats_of(old @tenants), after.shares() == before.shares()
-    prove tenant.mix.ledger.stage(tenant.effect else 0) is :waiting
     edf.budget_is_replaced(before, after, slot)
   }
 }

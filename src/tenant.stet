@@ -325,6 +325,8 @@ fn Tenant.run_effects(
   while finish < stop and @countdown.has_untaken() {
     invariant @countdown.follows(@mix.ledger), is_only_underway(effect, @mix.ledger)
     invariant @mix.ledger.may_finish(effect, finish, core), @mix.ledger.is_later(old @mix.ledger)
+
+    // This is why the budget still covers the buffer, unless an effect has overrun.
     invariant keeps_to(planned, max(finish, now + 1), @mix.ledger, old @mix.ledger)
     decreases @mix.ledger.count_unfinished()
 

@@ -143,6 +143,7 @@ fn SharedCore.cut_allowance(edit self, slot: Size) {
     if other == slot or is_cut(was, @round) { is_cut(@tenants[other], @round) }
   }
 
+  if not @round.has_uncut_allowances { return }
   tenant = @tenants[slot]
   if is_cut(tenant, @round) { return }
   @allow(slot, @round.most_allowed(tenant.mix.period))

@@ -4,7 +4,10 @@
 // The key of a slot that has nothing to wait for.
 pub const no_key = Int.max_value()
 
-pub data Entry { key: Int, slot: Size }
+// Saying in its type that a key isn't negative saves `set` an overflow check at each level.
+pub type NotNegative = Int where it >= 0
+
+pub data Entry { key: NotNegative, slot: Size }
 
 // A complete binary tree. The root is at 1, the children of i are at 2i and 2i + 1, and the slots
 // are the second half. Each parent is a copy of its smaller child.

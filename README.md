@@ -207,7 +207,7 @@ rules, and src/mix.stet holds every event to them.
   lowest that it lacked, and are free. Any that went are the highest that were free.
 
 **Everywhere** (proved.stet). Every loop ends, and no index, sum or conversion can fail, apart from
-overflow checks on 64-bit counters. `stet add` doesn't use that file, so it still counts 161 guards
+overflow checks on 64-bit counters. `stet add` doesn't use that file, so it still counts 157 guards
 and 15 loops as unproved.
 
 ## What's only tested
@@ -236,8 +236,8 @@ and 15 loops as unproved.
 
 An independent audit checks every event of crowded sessions, of exactly full shared cores, and of
 mixes of hundreds of effects with no time to spare. Tests also compare every job, event and
-statistic, in order, with a plain scheduler's (tests/support/plain.tests). Sessions in which mixes keep
-changing and leaving, and cores come and go, get both, core by core, and each call's answer is
+statistic, in order, with a plain scheduler's (tests/support/plain.tests). Sessions in which mixes
+keep changing and leaving, and cores come and go, get both, core by core, and each call's answer is
 compared with a plain plan's (tests/churn.tests). That releasing an effect never searches the graph
 is only timed, by test/load.stet, and so is that gone mixes don't slow later calls, by
 test/churn.stet. Their memory was measured by hand.

@@ -264,6 +264,7 @@ fn SharedCore.change_in_place(edit self, slot: Size) {
   proof tenant_is_replaced(old self, @tenants, slot)
   proof fairness.nobody_gains((old self).standings(), @standings())
   prove @follows(old self)
+  prove @counts_recent_graphs() or @round.can_forget(@now) or not (old self).is_fair()
   @count_period(slot)
   @forget_if_just_idle()
 }

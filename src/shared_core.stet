@@ -179,6 +179,12 @@ internal fn SharedCore.run_until(
     if urgent.key == no_key {
       @idle_until(limit)
     } else {
+      // It has some credit, or a new round would have begun.
+      prove urgent.key < next_round by {
+        prove urgent.key == @tenants[urgent.slot].priority(), urgent.key <= next_round
+        prove @rankings.priorities.keys.min() == Int(urgent.key)
+      }
+
       @cut_allowance(urgent.slot)
       @switch_to(urgent.slot, play, observe)
       prove @has_same_buffers(before)

@@ -18,7 +18,7 @@ pub type Tournament {
 }
   claim @tree.size >= 2, @tree.size % 2 == 0, @keys.size == @slots, @slots <= @tree.size / 2
   claim is_power_of_two(@tree.size / 2)
-  claim every entry in @tree { entry.key >= 0 }
+  claim every key in @keys { key >= 0 }
   claim every slot in 0..@tree.size / 2 {
     @tree[@tree.size / 2 + slot] == Entry { key: @keys.get(slot) else no_key, slot }
   }
@@ -76,7 +76,6 @@ pub fn Tournament.first(self) -> Entry {
   }
 
   claim every slot in 0..min(result.slot, @slots) { result.key < @keys[slot] }
-  claim result.key >= 0
 
   proof is_a_leaf(self, 1)
   prove every slot in 0..@slots { @tree[1].beats(Entry { key: @keys[slot], slot }) } by {
